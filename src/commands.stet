@@ -1,0 +1,23 @@
+// The commands that change the records. Each edits a draft of the State, which is discarded if the
+// command is refused.
+import time
+import ./protocol { Command }
+import ./refusal { Refusal }
+import ./state { State }
+
+// Returns the reply.
+pub fn run(edit state: State, command: Command, now: Moment) -> Text {
+  match command {
+    :add(animal) => {
+      if animal.latest_date() < animal.born { fail Refusal.weighed_before_birth }
+      check_not_in_future(animal.latest_date(), now)
+      state.add(animal)
+      "OK added {animal.tag}"
+    }
+  }
+}
+
+// The ranch's time zone isn't known, so this allows for the one that's furthest ahead of UTC.
+fn check_not_in_future(date: time.Date, now: Moment) {
+  if date > time.date(now + 14h) { fail Refusal.in_the_future(date) }
+}

@@ -1,0 +1,31 @@
+// Plays an operator against the real main, on a simulated network, disk and clock.
+import time
+import server/scenarios { move_clock, write_bytes }
+import ./main
+
+// Runs `scene` against a new server, at noon UTC on 2026-10-15.
+pub fn with_server(scene: fn()) {
+  scenarios.run(main.main, settings: ["--listen", "127.0.0.1:8090"], () => {
+    noon = time.parse("2026-10-15T12:00:00Z") else panic("that's a time")
+    move_clock(noon - Clock.now())
+    scene()
+  })
+}
+
+// Sends a line on the named connection, which stays open. Returns the reply, if there was one.
+pub fn send(connection: Str, line: Str) -> Text {
+  write_bytes(connection, "{line}\n", 10s).bytes().utf8_lossy().trim_end()
+}
+
+// Sends commands that all have to be accepted.
+pub fn set_up(lines: [Str]) {
+  for line in lines { expect not send("chute", line).starts_with("ERR") }
+}
+
+// Sends each line of `transcript` that begins with "> ", and expects the others as the replies.
+pub fn play(transcript: Str) {
+  for exchange in "\n{transcript}".split_text("\n> ").list()[1..] {
+    (line, reply) = exchange.cut('\n')
+    expect "{line}\n{send("chute", line)}" == "{line}\n{reply else ""}"
+  }
+}

@@ -1,0 +1,23 @@
+// The requests that only read.
+import ./protocol { Query, Verb }
+import ./state { State }
+import ./terms { Reading }
+import ./wording
+
+pub fn run(state: State, query: Query) -> Text {
+  match query {
+    :find(reading) => find(state, reading)
+    :help => wording.reply(Verb.all.map(verb => "{verb.usage}"), "OK")
+  }
+}
+
+fn find(state: State, reading: Reading) -> Text {
+  var found = List<Text>()
+  for family in state.all_families() {
+    for animal in family.members {
+      if animal.fits(reading) { found.push(wording.describe(animal)) }
+    }
+  }
+
+  wording.reply(found, "OK {found.size} found")
+}

@@ -1,0 +1,39 @@
+// The stored data. A change runs on a draft, which is discarded if the change is refused.
+import server/saved_state
+import server/store
+import ./animal { Animal }
+import ./family { Family }
+import ./refusal { Refusal }
+import ./terms { Tag }
+
+pub const max_herd_size = 10_000
+
+// Finds a family by any member's tag. The store refuses a change that puts a tag in two families.
+data FamilyIndexes { member: store.Index<Tag> }
+
+FamilyIndexes is store.Indexes<Tag, Family> {
+  fn add_keys(edit self, _head: Tag, family: Family) {
+    for animal in family.members { @member.add_unique(animal.tag) }
+  }
+}
+
+pub type State {
+  // Each family is kept under its head's tag.
+  families: store.Table<Tag, Family, store.InMemory, FamilyIndexes> = store.Table(),
+}
+
+pub State is store.Tables
+
+pub State is saved_state.Stored {
+  fn rules(_before: State, _after: State, edit _tx: saved_state.Tx) {}
+}
+
+pub const database = saved_state.Database<State>.new()
+
+pub fn State.all_families(self) -> List<Family> { @families.all().values() }
+
+pub fn State.add(edit self, animal: Animal) {
+  if @families.count_by(it => it.member, animal.tag) > 0 { fail Refusal.tag_in_use(animal.tag) }
+  if @families.all_by(it => it.member).count() >= max_herd_size { fail Refusal.herd_full }
+  @families.insert(animal.tag, Family(animal))
+}
