@@ -14,6 +14,18 @@ pub fn run(edit state: State, command: Command, now: Moment) -> Text {
       state.add(animal)
       "OK added {animal.tag}"
     }
+    :pair(calf, mother) => {
+      state.pair(calf, mother)
+      "OK {calf} is the calf of {mother}"
+    }
+    :wean(calf) => {
+      state.wean(calf)
+      "OK weaned {calf}"
+    }
+    :remove(tag) => {
+      state.remove(tag)
+      "OK removed {tag}"
+    }
   }
 }
 

@@ -1,5 +1,5 @@
 import server/scenarios
-import ./operator { play, with_server }
+import ./operator { play, send, set_up, with_server }
 
 with scenarios
 
@@ -47,4 +47,69 @@ test "a record that can't be right is refused" {
     > ADD 2 cow
     ERR usage: ADD tag cow|heifer|bull|steer born [pounds date]
     """))
+}
+
+test "calves are paired with their mother, and weaned one at a time" {
+  with_server(() => {
+    set_up(["ADD 1 heifer 2024-03-01", "ADD 2 bull 2026-04-01", "ADD 3 heifer 2026-04-01"])
+    play("""
+      > PAIR 2 1
+      OK 2 is the calf of 1
+      > PAIR 2 1
+      OK 2 is the calf of 1
+      > PAIR 3 1
+      OK 3 is the calf of 1
+      > FIND *
+        1 cow, born 2024-03-01, nursing 2 and 3
+        2 bull, born 2026-04-01, calf of 1
+        3 heifer, born 2026-04-01, calf of 1
+      OK 3 found
+      > REMOVE 1
+      ERR 1 is nursing a calf; WEAN that first
+      > REMOVE 2
+      ERR 2 is unweaned; WEAN it first
+      > WEAN 1
+      ERR 1 isn't an unweaned calf
+      > WEAN 2
+      OK weaned 2
+      > REMOVE 2
+      OK removed 2
+      > FIND *
+        1 cow, born 2024-03-01, nursing 3
+        3 heifer, born 2026-04-01, calf of 1
+      OK 2 found
+      """)
+  })
+}
+
+test "a pair that can't be is refused" {
+  with_server(() => {
+    set_up(["ADD old cow 2015-03-01", "ADD cow cow 2020-03-01", "ADD bull bull 2020-03-01"])
+    set_up(["ADD calf heifer 2026-03-01", "ADD baby bull 2026-09-01", "PAIR calf cow"])
+    play("""
+      > PAIR baby bull
+      ERR BULL can't be the mother of BABY
+      > PAIR old cow
+      ERR COW can't be the mother of OLD
+      > PAIR old old
+      ERR OLD can't be the mother of OLD
+      > PAIR baby calf
+      ERR CALF is unweaned; WEAN it first
+      > PAIR calf old
+      ERR CALF is unweaned; WEAN it first
+      > PAIR cow old
+      ERR COW is nursing a calf; WEAN that first
+      > PAIR baby nobody
+      ERR no animal has tag NOBODY
+      """)
+  })
+}
+
+test "a cow nurses up to eight calves" {
+  with_server(() => {
+    set_up(["ADD cow cow 2020-03-01", "ADD 9 bull 2026-03-01"])
+    for calf in 1..=8 { set_up(["ADD {calf} bull 2026-03-01", "PAIR {calf} cow"]) }
+
+    expect send("chute", "PAIR 9 cow") == "ERR COW can't nurse any more calves"
+  })
 }

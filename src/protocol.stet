@@ -6,6 +6,9 @@ import ./terms { Kind, Pounds, Reading, Tag, max_pounds, max_word_size }
 
 pub table Verb | usage: Str {
   add          | "ADD tag cow|heifer|bull|steer born [pounds date]"
+  pair         | "PAIR calf mother"
+  wean         | "WEAN calf"
+  remove       | "REMOVE tag"
   find         | "FIND reading"
   help         | "HELP"
   quit         | "QUIT"
@@ -17,7 +20,7 @@ pub type Request = query(Query) | command(Command) | quit
 pub type Query = find(Reading) | help
 
 // A command changes the records.
-pub type Command = add(Animal)
+pub type Command = add(Animal) | pair(calf: Tag, mother: Tag) | wean(Tag) | remove(Tag)
 
 // Returns none if the line doesn't begin with a command's name.
 pub fn verb_of(line: Str) -> Verb? { Verb.from_name(try line.lower_ascii().words().first()) }
@@ -32,6 +35,9 @@ pub fn parse(line: Str) -> Request {
       weighing = Weighing { pounds: parse_pounds(pounds), date: parse_date(date) }
       :command(:add(Animal { ..animal, last_weighing: weighing }))
     }
+    (:pair, [calf, mother]) => :command(:pair(parse_tag(calf), parse_tag(mother)))
+    (:wean, [tag]) => :command(:wean(parse_tag(tag)))
+    (:remove, [tag]) => :command(:remove(parse_tag(tag)))
     (:find, [reading]) => :query(:find(parse_reading(reading)))
     (:help, []) => :query(:help)
     (:quit, []) => :quit

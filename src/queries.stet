@@ -15,7 +15,7 @@ fn find(state: State, reading: Reading) -> Text {
   var found = List<Text>()
   for family in state.all_families() {
     for animal in family.members {
-      if animal.fits(reading) { found.push(wording.describe(animal)) }
+      if animal.fits(reading) { found.push(wording.describe(family, animal)) }
     }
   }
 

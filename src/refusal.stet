@@ -10,6 +10,12 @@ pub type Refusal =
   | herd_full
   | in_the_future(time.Date)
   | weighed_before_birth
+  | no_such_tag(Tag)
+  | not_a_mother(mother: Tag, calf: Tag)
+  | unweaned(Tag)
+  | has_calves(Tag)
+  | too_many_calves(Tag)
+  | not_nursing(Tag)
 
 pub fn Refusal.message(self) -> Text {
   match self {
@@ -20,5 +26,11 @@ pub fn Refusal.message(self) -> Text {
     :herd_full => "the herd is full"
     :in_the_future(date) => "{date} is in the future"
     :weighed_before_birth => "it can't have been weighed before it was born"
+    :no_such_tag(tag) => "no animal has tag {tag}"
+    :not_a_mother(mother, calf) => "{mother} can't be the mother of {calf}"
+    :unweaned(tag) => "{tag} is unweaned; WEAN it first"
+    :has_calves(tag) => "{tag} is nursing a calf; WEAN that first"
+    :too_many_calves(tag) => "{tag} can't nurse any more calves"
+    :not_nursing(tag) => "{tag} isn't an unweaned calf"
   }
 }

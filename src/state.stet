@@ -37,3 +37,34 @@ pub fn State.add(edit self, animal: Animal) {
   if @families.all_by(it => it.member).count() >= max_herd_size { fail Refusal.herd_full }
   @families.insert(animal.tag, Family(animal))
 }
+
+pub fn State.family_of(self, tag: Tag) -> Family {
+  (_, family) = @families.find(it => it.member, tag) else fail Refusal.no_such_tag(tag)
+  family
+}
+
+fn State.put(edit self, take family: Family) { @families.put(family.head().tag, family) }
+
+pub fn State.pair(edit self, calf: Tag, mother: Tag) {
+  var family = @family_of(mother)
+  if family.head().tag != mother { fail Refusal.unweaned(mother) }
+  if family.calves().any(animal => animal.tag == calf) { return }
+
+  single = @family_of(calf)
+  single.check_is_alone(calf)
+  family.adopt(single.head())
+  @families.remove(calf)
+  @put(family)
+}
+
+pub fn State.wean(edit self, calf: Tag) {
+  var family = @family_of(calf)
+  weaned = family.wean(calf)
+  @put(family)
+  @put(weaned)
+}
+
+pub fn State.remove(edit self, tag: Tag) {
+  @family_of(tag).check_is_alone(tag)
+  @families.remove(tag)
+}
