@@ -4,6 +4,7 @@ import time
 import ./protocol { Command }
 import ./refusal { Refusal }
 import ./state { State }
+import ./wording
 
 // Returns the reply.
 pub fn run(edit state: State, command: Command, now: Moment) -> Text {
@@ -25,6 +26,18 @@ pub fn run(edit state: State, command: Command, now: Moment) -> Text {
     :remove(tag) => {
       state.remove(tag)
       "OK removed {tag}"
+    }
+    :open(date) => {
+      check_not_in_future(date, now)
+      is_resumed = state.session?.date == date
+      state.open(date)
+      if is_resumed { "OK resumed {date}" } else { "OK opened {date}" }
+    }
+    :goal(goal) => "OK goal {state.add_goal(goal)}"
+    :drop(number) => "OK dropped {wording.goal(state.drop_goal(number))}"
+    :close => {
+      state.close()
+      "OK closed"
     }
   }
 }

@@ -113,3 +113,45 @@ test "a cow nurses up to eight calves" {
     expect send("chute", "PAIR 9 cow") == "ERR COW can't nurse any more calves"
   })
 }
+
+test "one session is open at a time, and only the last can be resumed" {
+  with_server(() => {
+    set_up(["OPEN 2026-10-14", "GOAL north KEEP"])
+    play("""
+      > OPEN 2026-10-15
+      ERR the session of 2026-10-14 is still open; CLOSE it first
+      """)
+    set_up(["CLOSE"])
+    play("""
+      > GOALS
+      ERR no session is open
+      > OPEN 2026-10-14
+      OK resumed 2026-10-14
+      > GOALS
+        1: north KEEP
+      OK any other animal goes to rest
+      """)
+    set_up(["CLOSE"])
+    play("""
+      > OPEN 2026-10-15
+      OK opened 2026-10-15
+      > GOALS
+      OK any other animal goes to rest
+      """)
+  })
+}
+
+test "a session isn't dated in the future, or before a record" {
+  with_server(() => play("""
+    > ADD 1 cow 2020-03-01 1200 2026-04-01
+    OK added 1
+    > OPEN 2062-10-15
+    ERR 2062-10-15 is in the future
+    > OPEN 2025-10-15
+    ERR 1 has a record dated 2026-04-01, which is after the session
+    > OPEN 2026-04-01
+    OK opened 2026-04-01
+    > ADD 2 bull 2026-04-02
+    ERR 2 has a record dated 2026-04-02, which is after the session
+    """))
+}

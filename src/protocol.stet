@@ -1,8 +1,9 @@
 // Parses a line into a request. Case doesn't matter anywhere in a line.
 import time
 import ./animal { Animal, Weighing }
+import ./goals { Condition, Goal, Span }
 import ./refusal { Refusal }
-import ./terms { Kind, Pounds, Reading, Tag, max_pounds, max_word_size }
+import ./terms { Kind, Label, Pen, Pounds, Reading, Tag, Use, max_pounds, max_word_size }
 
 pub table Verb | usage: Str {
   add          | "ADD tag cow|heifer|bull|steer born [pounds date]"
@@ -10,6 +11,11 @@ pub table Verb | usage: Str {
   wean         | "WEAN calf"
   remove       | "REMOVE tag"
   find         | "FIND reading"
+  open         | "OPEN date"
+  goal         | "GOAL pen SALE|KEEP [kind,kind] [lb=a..b] [months=a..b] [tag=reading] [pair|single]"
+  goals        | "GOALS"
+  drop         | "DROP goal-number"
+  close        | "CLOSE"
   help         | "HELP"
   quit         | "QUIT"
 }
@@ -17,10 +23,18 @@ pub table Verb | usage: Str {
 pub type Request = query(Query) | command(Command) | quit
 
 // A query only reads.
-pub type Query = find(Reading) | help
+pub type Query = find(Reading) | goals | help
 
 // A command changes the records.
-pub type Command = add(Animal) | pair(calf: Tag, mother: Tag) | wean(Tag) | remove(Tag)
+pub type Command =
+  | add(Animal)
+  | pair(calf: Tag, mother: Tag)
+  | wean(Tag)
+  | remove(Tag)
+  | open(time.Date)
+  | goal(Goal)
+  | drop(number: Int)
+  | close
 
 // Returns none if the line doesn't begin with a command's name.
 pub fn verb_of(line: Str) -> Verb? { Verb.from_name(try line.lower_ascii().words().first()) }
@@ -28,7 +42,8 @@ pub fn verb_of(line: Str) -> Verb? { Verb.from_name(try line.lower_ascii().words
 pub fn parse(line: Str) -> Request {
   verb = verb_of(line) else fail Refusal.not_a_command
   lower = line.lower_ascii()
-  match (verb, lower.words().list()[1..]) {
+  words = lower.words().list()[1..]
+  match (verb, words) {
     (:add, [tag, kind, born]) => :command(:add(parse_animal(tag, kind, born)))
     (:add, [tag, kind, born, pounds, date]) => {
       animal = parse_animal(tag, kind, born)
@@ -39,6 +54,12 @@ pub fn parse(line: Str) -> Request {
     (:wean, [tag]) => :command(:wean(parse_tag(tag)))
     (:remove, [tag]) => :command(:remove(parse_tag(tag)))
     (:find, [reading]) => :query(:find(parse_reading(reading)))
+    (:open, [date]) => :command(:open(parse_date(date)))
+    (:goal, [pen, use, ..]) => :command(:goal(parse_goal(pen, use, words[2..])))
+    (:goals, []) => :query(:goals)
+    (:drop, [number]) =>
+      :command(:drop(number.parse_digits(10) else fail Refusal.bad_word("a goal's number")))
+    (:close, []) => :command(:close)
     (:help, []) => :query(:help)
     (:quit, []) => :quit
     else => fail Refusal.usage(verb.usage)
@@ -51,6 +72,69 @@ fn parse_animal(tag: Str, kind: Str, born: Str) -> Animal {
     kind: Kind.from_name(kind) else fail Refusal.bad_word("cow, heifer, bull or steer"),
     born: parse_date(born),
   }
+}
+
+fn parse_goal(pen: Str, use: Str, words: [Str]) -> Goal {
+  goal = Goal {
+    pen: Pen {
+      name: parse_label(pen),
+      use: Use.from_name(use) else fail Refusal.bad_word("SALE or KEEP"),
+    },
+    conditions: words.map(word => parse_condition(word)),
+  }
+
+  // All of a goal's conditions have to hold, so "steer bull" would silently suit no animal.
+  topics = goal.conditions.map(condition => topic(condition))
+  if Set.of(topics).size < topics.size {
+    fail Refusal.bad_word("each condition once, with kinds joined as in steer,bull")
+  }
+
+  goal
+}
+
+type Topic = kind | weight | age | tag | nursing
+
+table topic(condition: Condition) -> Topic {
+  :kinds(_)        => :kind
+  :weight(_)       => :weight
+  :age(_)          => :age
+  :tag(_)          => :tag
+  :pair or :single => :nursing
+}
+
+fn parse_condition(word: Str) -> Condition {
+  match word.cut('=') {
+    ("lb", some(span)) => :weight(parse_span(span))
+    ("months", some(span)) => :age(parse_span(span))
+    ("tag", some(reading)) => :tag(parse_reading(reading))
+    ("pair", none) => :pair
+    ("single", none) => :single
+    else => :kinds(word.split(',').list().map(name => {
+      Kind.from_name(name) else fail Refusal.bad_word(
+        "kinds such as steer,bull, or lb=, months=, tag=, pair or single"
+      )
+    }))
+  }
+}
+
+fn parse_span(word: Str) -> Span {
+  span_of(word) else fail Refusal.bad_word("a range such as 500..650, 500.. or ..650")
+}
+
+fn span_of(word: Str) -> Span? {
+  (low, after) = word.cut_text("..")
+  high = try after
+  span = Span {
+    low: if low.is_empty() { none } else { try low.parse_digits(10) },
+    high: if high.is_empty() { none } else { try high.parse_digits(10) },
+  }
+
+  if span.low is some(least) and not span.has(least) { none } else { span }
+}
+
+fn parse_label(word: Str) -> Label {
+  Label.of(word)
+    else fail Refusal.bad_word("a name of up to {max_word_size} letters, digits and hyphens")
 }
 
 fn parse_tag(word: Str) -> Tag {

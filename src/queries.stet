@@ -1,12 +1,13 @@
 // The requests that only read.
 import ./protocol { Query, Verb }
 import ./state { State }
-import ./terms { Reading }
+import ./terms { Reading, rest }
 import ./wording
 
 pub fn run(state: State, query: Query) -> Text {
   match query {
     :find(reading) => find(state, reading)
+    :goals => list_goals(state)
     :help => wording.reply(Verb.all.map(verb => "{verb.usage}"), "OK")
   }
 }
@@ -20,4 +21,10 @@ fn find(state: State, reading: Reading) -> Text {
   }
 
   wording.reply(found, "OK {found.size} found")
+}
+
+fn list_goals(state: State) -> Text {
+  goals = state.open_session().goals
+  lines = List.filled_by(goals.size, at => "{at + 1}: {wording.goal(goals[at])}")
+  wording.reply(lines, "OK any other animal goes to {rest.name}")
 }

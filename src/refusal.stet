@@ -1,6 +1,6 @@
 // Why a line was refused. The operator gets "ERR" and the message, and nothing is changed.
 import time
-import ./terms { Tag }
+import ./terms { Pen, Tag }
 
 pub type Refusal =
   | not_a_command
@@ -16,6 +16,12 @@ pub type Refusal =
   | has_calves(Tag)
   | too_many_calves(Tag)
   | not_nursing(Tag)
+  | no_session
+  | still_open(time.Date)
+  | later_record(tag: Tag, date: time.Date)
+  | too_many_goals
+  | no_such_goal(number: Int)
+  | other_use(Pen)
 
 pub fn Refusal.message(self) -> Text {
   match self {
@@ -32,5 +38,11 @@ pub fn Refusal.message(self) -> Text {
     :has_calves(tag) => "{tag} is nursing a calf; WEAN that first"
     :too_many_calves(tag) => "{tag} can't nurse any more calves"
     :not_nursing(tag) => "{tag} isn't an unweaned calf"
+    :no_session => "no session is open"
+    :still_open(date) => "the session of {date} is still open; CLOSE it first"
+    :later_record(tag, date) => "{tag} has a record dated {date}, which is after the session"
+    :too_many_goals => "there's no room for another goal"
+    :no_such_goal(number) => "there's no goal {number}"
+    :other_use(pen) => "{pen.name} is a {pen.use.word} pen"
   }
 }

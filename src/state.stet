@@ -1,9 +1,12 @@
 // The stored data. A change runs on a draft, which is discarded if the change is refused.
+import time
 import server/saved_state
 import server/store
 import ./animal { Animal }
 import ./family { Family }
+import ./goals { Goal }
 import ./refusal { Refusal }
+import ./session { Session }
 import ./terms { Tag }
 
 pub const max_herd_size = 10_000
@@ -20,6 +23,7 @@ FamilyIndexes is store.Indexes<Tag, Family> {
 pub type State {
   // Each family is kept under its head's tag.
   families: store.Table<Tag, Family, store.InMemory, FamilyIndexes> = store.Table(),
+  pub readonly session: Session? = none,
 }
 
 pub State is store.Tables
@@ -30,11 +34,14 @@ pub State is saved_state.Stored {
 
 pub const database = saved_state.Database<State>.new()
 
+// ## The herd
+
 pub fn State.all_families(self) -> List<Family> { @families.all().values() }
 
 pub fn State.add(edit self, animal: Animal) {
   if @families.count_by(it => it.member, animal.tag) > 0 { fail Refusal.tag_in_use(animal.tag) }
   if @families.all_by(it => it.member).count() >= max_herd_size { fail Refusal.herd_full }
+  if @session is some(session) and session.is_open { check_not_after(animal, session.date) }
   @families.insert(animal.tag, Family(animal))
 }
 
@@ -68,3 +75,51 @@ pub fn State.remove(edit self, tag: Tag) {
   @family_of(tag).check_is_alone(tag)
   @families.remove(tag)
 }
+
+// ## The session
+
+// Opening the last session's date again resumes it, for a straggler or after a mistaken CLOSE.
+pub fn State.open(edit self, date: time.Date) {
+  if @session is some(last) and last.is_open and last.date != date {
+    fail Refusal.still_open(last.date)
+  }
+
+  if edit @session is some(last) and last.date == date {
+    last.is_open = true
+  } else {
+    @session = Session { date }
+  }
+
+  for family in @all_families() {
+    for animal in family.members { check_not_after(animal, date) }
+  }
+}
+
+// Growth is measured from the records to the session, so none of them may be later than it.
+fn check_not_after(animal: Animal, date: time.Date) {
+  if animal.latest_date() > date { fail Refusal.later_record(animal.tag, animal.latest_date()) }
+}
+
+pub fn State.open_session(self) -> Session {
+  if @session is some(session) and session.is_open { session } else { fail Refusal.no_session }
+}
+
+// Returns the goal's number. A goal that's already there isn't added again.
+pub fn State.add_goal(edit self, goal: Goal) -> Int {
+  var session = @open_session()
+  if session.goals.find(goal) is some(at) { return at + 1 }
+  goals.check_can_add(session.goals, goal)
+  session.goals.push(goal)
+  @session = session
+  session.goals.size
+}
+
+pub fn State.drop_goal(edit self, number: Int) -> Goal {
+  var session = @open_session()
+  if not (1 <= number <= session.goals.size) { fail Refusal.no_such_goal(number) }
+  goal = session.goals.remove(number - 1)
+  @session = session
+  goal
+}
+
+pub fn State.close(edit self) { @session = Session { ..@open_session(), is_open: false } }

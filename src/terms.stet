@@ -14,6 +14,24 @@ pub type Pounds = Int where 1 <= it <= max_pounds
 
 pub type Kind = cow | heifer | bull | steer
 
+// A name that the operator makes up. These are kept in lower case.
+pub type Label = Text where is_label(it)
+
+pub table Use | word: Str {
+  sale        | "SALE"
+  keep        | "KEEP"
+}
+
+// The animals in a sale pen are a sale group.
+pub data Pen { name: Label, use: Use }
+
+// Where an animal goes if no goal suits it.
+pub const rest: Pen = Pen { name: "rest", use: :keep }
+
+fn is_label(text: Str) -> Bool {
+  1 <= text.size <= max_word_size and text.bytes.all(c => c is 'a'..='z' | '0'..='9' | '-')
+}
+
 fn is_tag(text: Str) -> Bool {
   1 <= text.size <= max_word_size and text.bytes.all(c => c is 'A'..='Z' | '0'..='9' | '-')
 }

@@ -1,6 +1,7 @@
 // The parts of replies that several commands share.
 import ./animal { Animal }
 import ./family { Family }
+import ./goals { Condition, Goal, Span }
 
 // A reply's details are indented, so a client knows that the first line that isn't ends the reply.
 pub fn reply(details: [Text], last_line: Str) -> Text {
@@ -20,3 +21,26 @@ pub fn describe(family: Family, animal: Animal) -> Text {
 }
 
 pub fn tags(animals: [Animal]) -> Text { animals.map(animal => animal.tag).join(" and ") }
+
+// Writes a goal as the operator would type it.
+pub fn goal(goal: Goal) -> Text {
+  conditions = goal.conditions.map(each => " {condition(each)}").join("")
+  "{goal.pen.name} {goal.pen.use.word}{conditions}"
+}
+
+fn condition(condition: Condition) -> Text {
+  match condition {
+    :kinds(kinds) => kinds.map(kind => kind.name).join(",")
+    :weight(pounds) => "lb={span(pounds)}"
+    :age(months) => "months={span(months)}"
+    :tag(reading) => "tag={reading}"
+    :pair => "pair"
+    :single => "single"
+  }
+}
+
+fn span(span: Span) -> Text {
+  low = span.low.map(number => "{number}") else ""
+  high = span.high.map(number => "{number}") else ""
+  "{low}..{high}"
+}

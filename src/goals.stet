@@ -1,0 +1,64 @@
+// The day's sorting goals. They're tried in order, and the first that suits an animal names its
+// pen.
+import ./animal { Animal }
+import ./refusal { Refusal }
+import ./terms { Kind, Pen, Pounds, Reading, rest }
+
+pub const max_goals = 100
+
+// Both ends are included, and a missing end is no limit.
+pub data Span { low: Int?, high: Int? }
+
+pub type Condition =
+  | kinds(List<Kind>)  // It's any of these.
+  | weight(Span)       // In pounds.
+  | age(Span)          // In whole months.
+  | tag(Reading)
+  | pair
+  | single
+
+pub data Goal { pen: Pen, conditions: List<Condition> }
+
+// What the goals are tried on. For a nursing pair, the animal is the mother.
+pub data Subject { animal: Animal, pounds: Pounds?, months: Int, is_pair: Bool }
+
+pub fn Span.has(self, number: Int) -> Bool {
+  (@low is none or (@low is some(low) and low <= number))
+    and (@high is none or (@high is some(high) and number <= high))
+}
+
+fn Condition.holds_for(self, subject: Subject) -> Bool {
+  match self {
+    :kinds(kinds) => kinds.has(subject.animal.kind)
+    :weight(span) => subject.pounds is some(pounds) and span.has(pounds)
+    :age(span) => span.has(subject.months)
+    :tag(reading) => subject.animal.fits(reading)
+    :pair => subject.is_pair
+    :single => not subject.is_pair
+  }
+}
+
+pub fn Goal.suits(self, subject: Subject) -> Bool {
+  @conditions.all(condition => condition.holds_for(subject))
+}
+
+pub fn choose_pen(goals: [Goal], subject: Subject) -> Pen {
+  // The first goal that suits decides.
+  claim every at, goal in goals {
+    if goal.suits(subject) and every earlier in goals[..at] { not earlier.suits(subject) } {
+      result == goal.pen
+    }
+  }
+
+  claim if every goal in goals { not goal.suits(subject) } { result == rest }
+
+  goals.first_where(goal => goal.suits(subject))?.pen else rest
+}
+
+// One name can't stand for both a sale pen and another, since there's only one gate behind it.
+pub fn check_can_add(goals: [Goal], goal: Goal) {
+  if goals.size >= max_goals { fail Refusal.too_many_goals }
+  for pen in goals.map(other => other.pen) + [rest] {
+    if pen.name == goal.pen.name and pen.use != goal.pen.use { fail Refusal.other_use(pen) }
+  }
+}
