@@ -1,13 +1,26 @@
 // What the ranch knows about one animal.
 import glob
 import time
-import ./terms { Kind, Pounds, Reading, Tag }
+import ./terms { Kind, Pen, Pounds, Reading, Tag }
 
 pub data Weighing { pounds: Pounds, date: time.Date }
 
-pub data Animal { tag: Tag, kind: Kind, born: time.Date, last_weighing: Weighing? = none }
+// What an animal weighed in the chute, and the pen that it was put in.
+pub data Trip { pounds: Pounds, pen: Pen }
+
+pub data Animal {
+  tag: Tag,
+  kind: Kind,
+  born: time.Date,
+  last_weighing: Weighing? = none,  // From before this session.
+  trip: Trip? = none,  // Its latest in this session. There's room for one, so none counts twice.
+}
+
+pub fn Animal.is_through(self) -> Bool { @trip is not none }
 
 pub fn Animal.fits(self, reading: Reading) -> Bool { glob.matches_wildcard(reading, @tag) }
 
-// The latest date that's recorded for this animal.
+// The latest date that's recorded for this animal, before this session.
 pub fn Animal.latest_date(self) -> time.Date { @last_weighing?.date else @born }
+
+pub fn Animal.latest_pounds(self) -> Pounds? { @trip?.pounds else @last_weighing?.pounds }

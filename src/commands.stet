@@ -1,6 +1,7 @@
 // The commands that change the records. Each edits a draft of the State, which is discarded if the
 // command is refused.
 import time
+import ./chute
 import ./protocol { Command }
 import ./refusal { Refusal }
 import ./state { State }
@@ -35,6 +36,11 @@ pub fn run(edit state: State, command: Command, now: Moment) -> Text {
     }
     :goal(goal) => "OK goal {state.add_goal(goal)}"
     :drop(number) => "OK dropped {wording.goal(state.drop_goal(number))}"
+    :chute(tag, pounds) => chute.sort(edit state, tag, pounds)
+    :undo(tag) => {
+      state.undo_trip(tag)
+      "OK {tag} isn't through"
+    }
     :close => {
       state.close()
       "OK closed"

@@ -56,9 +56,9 @@ pub fn choose_pen(goals: [Goal], subject: Subject) -> Pen {
 }
 
 // One name can't stand for both a sale pen and another, since there's only one gate behind it.
-pub fn check_can_add(goals: [Goal], goal: Goal) {
+pub fn check_can_add(goals: [Goal], occupied: [Pen], goal: Goal) {
   if goals.size >= max_goals { fail Refusal.too_many_goals }
-  for pen in goals.map(other => other.pen) + [rest] {
+  for pen in goals.map(other => other.pen) + occupied + [rest] {
     if pen.name == goal.pen.name and pen.use != goal.pen.use { fail Refusal.other_use(pen) }
   }
 }

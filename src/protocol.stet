@@ -15,6 +15,8 @@ pub table Verb | usage: Str {
   goal         | "GOAL pen SALE|KEEP [kind,kind] [lb=a..b] [months=a..b] [tag=reading] [pair|single]"
   goals        | "GOALS"
   drop         | "DROP goal-number"
+  chute        | "CHUTE tag pounds"
+  undo         | "UNDO tag"
   close        | "CLOSE"
   help         | "HELP"
   quit         | "QUIT"
@@ -34,6 +36,8 @@ pub type Command =
   | open(time.Date)
   | goal(Goal)
   | drop(number: Int)
+  | chute(Tag, Pounds)
+  | undo(Tag)
   | close
 
 // Returns none if the line doesn't begin with a command's name.
@@ -59,6 +63,8 @@ pub fn parse(line: Str) -> Request {
     (:goals, []) => :query(:goals)
     (:drop, [number]) =>
       :command(:drop(number.parse_digits(10) else fail Refusal.bad_word("a goal's number")))
+    (:chute, [tag, pounds]) => :command(:chute(parse_tag(tag), parse_pounds(pounds)))
+    (:undo, [tag]) => :command(:undo(parse_tag(tag)))
     (:close, []) => :command(:close)
     (:help, []) => :query(:help)
     (:quit, []) => :quit

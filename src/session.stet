@@ -1,5 +1,20 @@
 // A session is one working day. It stays on record after it's closed, until another is opened.
 import time
-import ./goals { Goal }
+import ./animal { Animal }
+import ./goals { Goal, Subject }
+import ./terms { Pen, Pounds }
 
 pub data Session { date: time.Date, is_open: Bool = true, goals: List<Goal> = [] }
+
+// Returns the pen that the goals choose for a family. `pounds` is its head's latest weight.
+pub fn Session.choose_pen(self, members: [Animal], pounds: Pounds?) -> Pen {
+  require members.size >= 1
+
+  head = members[0]
+  goals.choose_pen(@goals, Subject {
+    animal: head,
+    pounds,
+    months: head.born.months_until(@date),
+    is_pair: members.size > 1,
+  })
+}

@@ -7,7 +7,7 @@ import ./family { Family }
 import ./goals { Goal }
 import ./refusal { Refusal }
 import ./session { Session }
-import ./terms { Tag }
+import ./terms { Pen, Pounds, Tag }
 
 pub const max_herd_size = 10_000
 
@@ -52,6 +52,14 @@ pub fn State.family_of(self, tag: Tag) -> Family {
 
 fn State.put(edit self, take family: Family) { @families.put(family.head().tag, family) }
 
+// Returns the family as it is after the edit.
+fn State.edit_family(edit self, tag: Tag, make_edit: fn(edit Family) fails Refusal) -> Family {
+  var family = @family_of(tag)
+  make_edit(edit family)
+  @put(family)
+  family
+}
+
 pub fn State.pair(edit self, calf: Tag, mother: Tag) {
   var family = @family_of(mother)
   if family.head().tag != mother { fail Refusal.unweaned(mother) }
@@ -59,7 +67,7 @@ pub fn State.pair(edit self, calf: Tag, mother: Tag) {
 
   single = @family_of(calf)
   single.check_is_alone(calf)
-  family.adopt(single.head())
+  family.adopt(single.head(), @session)
   @families.remove(calf)
   @put(family)
 }
@@ -87,11 +95,18 @@ pub fn State.open(edit self, date: time.Date) {
   if edit @session is some(last) and last.date == date {
     last.is_open = true
   } else {
+    if @session is some(last) { @file_weights(last.date) }
     @session = Session { date }
   }
 
   for family in @all_families() {
     for animal in family.members { check_not_after(animal, date) }
+  }
+}
+
+fn State.file_weights(edit self, date: time.Date) {
+  for head in @families.all().keys() {
+    _ = @families.update(head, family => family.end_session(date))
   }
 }
 
@@ -108,10 +123,22 @@ pub fn State.open_session(self) -> Session {
 pub fn State.add_goal(edit self, goal: Goal) -> Int {
   var session = @open_session()
   if session.goals.find(goal) is some(at) { return at + 1 }
-  goals.check_can_add(session.goals, goal)
+  goals.check_can_add(session.goals, @occupied_pens(), goal)
   session.goals.push(goal)
   @session = session
   session.goals.size
+}
+
+// The pens that animals were put in, or belong in.
+fn State.occupied_pens(self) -> List<Pen> {
+  var pens = Set<Pen>()
+  for family in @all_families() {
+    for animal in family.members {
+      if animal.trip is some(trip) { pens.extend([trip.pen, family.pen]) }
+    }
+  }
+
+  pens.keys()
 }
 
 pub fn State.drop_goal(edit self, number: Int) -> Goal {
@@ -123,3 +150,15 @@ pub fn State.drop_goal(edit self, number: Int) -> Goal {
 }
 
 pub fn State.close(edit self) { @session = Session { ..@open_session(), is_open: false } }
+
+// ## The chute
+
+pub fn State.record_trip(edit self, tag: Tag, pounds: Pounds) -> Family {
+  session = @open_session()
+  @edit_family(tag, family => family.record_trip(tag, pounds, session))
+}
+
+pub fn State.undo_trip(edit self, tag: Tag) {
+  _ = @open_session()
+  _ = @edit_family(tag, family => family.undo_trip(tag))
+}

@@ -17,6 +17,7 @@ pub fn describe(family: Family, animal: Animal) -> Text {
     text.add(", nursing {tags(family.calves())}")
   }
 
+  if animal.trip is some(trip) { text.add(", through at {trip.pounds} lb to {trip.pen.name}") }
   text
 }
 
