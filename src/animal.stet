@@ -1,7 +1,7 @@
 // What the ranch knows about one animal.
 import glob
 import time
-import ./terms { Kind, Pen, Pounds, Reading, Tag }
+import ./terms { Kind, Label, Pen, Pounds, Reading, Tag }
 
 pub data Weighing { pounds: Pounds, date: time.Date }
 
@@ -12,9 +12,12 @@ pub data Animal {
   tag: Tag,
   kind: Kind,
   born: time.Date,
+  holds: List<Label> = [],  // The reasons that it mustn't be sold.
   last_weighing: Weighing? = none,  // From before this session.
   trip: Trip? = none,  // Its latest in this session. There's room for one, so none counts twice.
 }
+
+pub fn Animal.is_held(self) -> Bool { not @holds.is_empty() }
 
 pub fn Animal.is_through(self) -> Bool { @trip is not none }
 

@@ -11,11 +11,11 @@ pub fn sort(edit state: State, tag: Tag, pounds: Pounds) -> Text {
   var verdict = "PEN {family.pen.name}: {tag} {before.kind.name}, {pounds} lb"
   if before.trip is some(earlier) { verdict.add(", again (was {earlier.pounds} lb)") }
 
-  (through, to_come) = (
-    family.members.filter(other => other.tag != tag and other.is_through()),
-    family.members.filter(other => not other.is_through()),
-  )
+  through = family.members.filter(other => other.tag != tag and other.is_through())
+  to_come = family.members.filter(other => not other.is_through())
+  held = family.members.filter(animal => animal.is_held())
   if not through.is_empty() { verdict.add(", with {wording.tags(through)}") }
   if not to_come.is_empty() { verdict.add(", {wording.tags(to_come)} to follow") }
-  verdict
+  if not held.is_empty() { verdict.add(", hold on {wording.tags(held)}") }
+  wording.reply(wording.moves(family), verdict)
 }

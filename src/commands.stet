@@ -18,11 +18,19 @@ pub fn run(edit state: State, command: Command, now: Moment) -> Text {
     }
     :pair(calf, mother) => {
       state.pair(calf, mother)
-      "OK {calf} is the calf of {mother}"
+      wording.reply(wording.moves(state.family_of(calf)), "OK {calf} is the calf of {mother}")
     }
     :wean(calf) => {
       state.wean(calf)
       "OK weaned {calf}"
+    }
+    :hold(tag, reason) => {
+      family = state.hold(tag, reason)
+      wording.reply(wording.moves(family), "OK {tag} is {wording.holds(family.member(tag))}")
+    }
+    :release(tag, reason) => {
+      family = state.release(tag, reason)
+      "OK {tag} is {wording.holds(family.member(tag))}"
     }
     :remove(tag) => {
       state.remove(tag)
@@ -40,6 +48,10 @@ pub fn run(edit state: State, command: Command, now: Moment) -> Text {
     :undo(tag) => {
       state.undo_trip(tag)
       "OK {tag} isn't through"
+    }
+    :moved(tag, pen_name) => {
+      state.record_move(tag, pen_name)
+      "OK {tag} is in {pen_name}"
     }
     :close => {
       state.close()

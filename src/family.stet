@@ -4,14 +4,17 @@ import server/store
 import ./animal { Animal, Trip, Weighing }
 import ./refusal { Refusal }
 import ./session { Session }
-import ./terms { Pen, Pounds, Tag, rest }
+import ./terms { Label, Pen, Pounds, Tag, rest }
 
 const max_calves = 8  // Twins, and the calves that are grafted onto a nurse cow.
+const max_holds = 16
 
 pub type Family {
   pub readonly members: List<Animal>,  // The head comes first, and then her calves.
   pub readonly pen: Pen = rest,        // Where all of them belong, once any of them is through.
 } where members.size >= 1
+  // An animal under a sale hold is never in a sale group.
+  claim every animal in @members { animal.holds.size == 0 or @pen.use is not :sale }
 
 pub Family is store.Row
 
@@ -66,6 +69,61 @@ pub fn Family.end_session(edit self, date: time.Date) {
   }
 }
 
+// ## Holds
+
+pub fn Family.hold(edit self, tag: Tag, reason: Label, session: Session?) {
+  claim if succeeds {
+    any animal in @members { animal.tag == tag and animal.holds.has(reason) }
+  }
+
+  at = @position(tag)
+  if @members[at].holds.has(reason) { return }
+  if @members[at].holds.size >= max_holds { fail Refusal.too_many_holds(tag) }
+  @members[at].holds.push(reason)
+  if @pen.use is :sale { @pen = sort_afresh(@members, session) }
+}
+
+// Nobody changes pens. An animal that may now be sold is sorted again by another trip.
+pub fn Family.release(edit self, tag: Tag, reason: Label) {
+  at = @position(tag)
+  hold = @members[at].holds.find(reason) else fail Refusal.no_such_hold(tag, reason)
+  _ = @members[at].holds.remove(hold)
+}
+
+// ## Moves
+
+// A hold or a new calf can change a family's pen when some of it is already through. Those animals
+// are owed a move until the operator says that it's done, so a lost reply can't hide one.
+pub data Move { tag: Tag, from: Pen, to: Pen }
+
+pub fn Family.moves(self) -> List<Move> {
+  // Each animal that was put in some other pen than the family's is listed.
+  claim every animal in @members {
+    if animal.trip is some(trip) and trip.pen != @pen {
+      result.has(Move { tag: animal.tag, from: trip.pen, to: @pen })
+    }
+  }
+
+  @members.filter_map(animal => {
+    trip = try animal.trip
+    if trip.pen == @pen { none } else { Move { tag: animal.tag, from: trip.pen, to: @pen } }
+  })
+}
+
+pub fn Family.record_move(edit self, tag: Tag, pen_name: Label) {
+  at = @position(tag)
+  trip = @members[at].trip else fail Refusal.not_through(tag)
+  if pen_name != @pen.name { fail Refusal.wrong_pen(tag, @pen) }
+  @members[at].trip = Trip { ..trip, pen: @pen }
+}
+
+// Before the first session there are no goals, and nobody is through.
+fn sort_afresh(members: [Animal], session: Session?) -> Pen {
+  require members.size >= 1
+
+  session?.choose_pen(members, members[0].latest_pounds()) else rest
+}
+
 // ## Pairing and weaning
 
 pub fn Family.check_is_alone(self, tag: Tag) {
@@ -84,7 +142,7 @@ pub fn Family.adopt(edit self, take calf: Animal, session: Session?) {
   if @calves().size >= max_calves { fail Refusal.too_many_calves(mother) }
   @members[0].kind = :cow
   @members.push(calf)
-  @pen = session?.choose_pen(@members, @head().latest_pounds()) else rest
+  @pen = sort_afresh(@members, session)
 }
 
 // Takes a calf out, and returns it as a family of its own. Neither changes pens.

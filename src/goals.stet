@@ -20,7 +20,13 @@ pub type Condition =
 pub data Goal { pen: Pen, conditions: List<Condition> }
 
 // What the goals are tried on. For a nursing pair, the animal is the mother.
-pub data Subject { animal: Animal, pounds: Pounds?, months: Int, is_pair: Bool }
+pub data Subject {
+  animal: Animal,
+  pounds: Pounds?,
+  months: Int,
+  is_pair: Bool,
+  is_held: Bool,  // The animal or one of her calves is under a sale hold.
+}
 
 pub fn Span.has(self, number: Int) -> Bool {
   (@low is none or (@low is some(low) and low <= number))
@@ -39,10 +45,13 @@ fn Condition.holds_for(self, subject: Subject) -> Bool {
 }
 
 pub fn Goal.suits(self, subject: Subject) -> Bool {
+  if subject.is_held and @pen.use is :sale { return false }
   @conditions.all(condition => condition.holds_for(subject))
 }
 
 pub fn choose_pen(goals: [Goal], subject: Subject) -> Pen {
+  claim not (subject.is_held and result.use is :sale)
+
   // The first goal that suits decides.
   claim every at, goal in goals {
     if goal.suits(subject) and every earlier in goals[..at] { not earlier.suits(subject) } {

@@ -12,7 +12,7 @@ fn goal(line: Str) -> Goal {
 
 fn subject(kind: Kind, pounds: Pounds?) -> Subject {
   animal = Animal { tag: "Y12", kind, born: time.Date { year: 2026, month: 3, day: 1 } }
-  Subject { animal, pounds, months: 7, is_pair: false }
+  Subject { animal, pounds, months: 7, is_pair: false, is_held: false }
 }
 
 test "a goal suits an animal that meets all of its conditions" {

@@ -9,6 +9,8 @@ pub table Verb | usage: Str {
   add          | "ADD tag cow|heifer|bull|steer born [pounds date]"
   pair         | "PAIR calf mother"
   wean         | "WEAN calf"
+  hold         | "HOLD tag reason"
+  release      | "RELEASE tag reason"
   remove       | "REMOVE tag"
   find         | "FIND reading"
   open         | "OPEN date"
@@ -17,6 +19,7 @@ pub table Verb | usage: Str {
   drop         | "DROP goal-number"
   chute        | "CHUTE tag pounds"
   undo         | "UNDO tag"
+  moved        | "MOVED tag pen"
   close        | "CLOSE"
   help         | "HELP"
   quit         | "QUIT"
@@ -32,12 +35,15 @@ pub type Command =
   | add(Animal)
   | pair(calf: Tag, mother: Tag)
   | wean(Tag)
+  | hold(tag: Tag, reason: Label)
+  | release(tag: Tag, reason: Label)
   | remove(Tag)
   | open(time.Date)
   | goal(Goal)
   | drop(number: Int)
   | chute(Tag, Pounds)
   | undo(Tag)
+  | moved(tag: Tag, pen_name: Label)
   | close
 
 // Returns none if the line doesn't begin with a command's name.
@@ -56,6 +62,8 @@ pub fn parse(line: Str) -> Request {
     }
     (:pair, [calf, mother]) => :command(:pair(parse_tag(calf), parse_tag(mother)))
     (:wean, [tag]) => :command(:wean(parse_tag(tag)))
+    (:hold, [tag, reason]) => :command(:hold(parse_tag(tag), parse_label(reason)))
+    (:release, [tag, reason]) => :command(:release(parse_tag(tag), parse_label(reason)))
     (:remove, [tag]) => :command(:remove(parse_tag(tag)))
     (:find, [reading]) => :query(:find(parse_reading(reading)))
     (:open, [date]) => :command(:open(parse_date(date)))
@@ -65,6 +73,7 @@ pub fn parse(line: Str) -> Request {
       :command(:drop(number.parse_digits(10) else fail Refusal.bad_word("a goal's number")))
     (:chute, [tag, pounds]) => :command(:chute(parse_tag(tag), parse_pounds(pounds)))
     (:undo, [tag]) => :command(:undo(parse_tag(tag)))
+    (:moved, [tag, pen]) => :command(:moved(parse_tag(tag), parse_label(pen)))
     (:close, []) => :command(:close)
     (:help, []) => :query(:help)
     (:quit, []) => :quit

@@ -1,6 +1,6 @@
 // Why a line was refused. The operator gets "ERR" and the message, and nothing is changed.
 import time
-import ./terms { Pen, Tag }
+import ./terms { Label, Pen, Tag }
 
 pub type Refusal =
   | not_a_command
@@ -22,6 +22,11 @@ pub type Refusal =
   | too_many_goals
   | no_such_goal(number: Int)
   | other_use(Pen)
+  | held(Tag)
+  | too_many_holds(Tag)
+  | no_such_hold(tag: Tag, reason: Label)
+  | not_through(Tag)
+  | wrong_pen(tag: Tag, right_pen: Pen)
 
 pub fn Refusal.message(self) -> Text {
   match self {
@@ -44,5 +49,10 @@ pub fn Refusal.message(self) -> Text {
     :too_many_goals => "there's no room for another goal"
     :no_such_goal(number) => "there's no goal {number}"
     :other_use(pen) => "{pen.name} is a {pen.use.word} pen"
+    :held(tag) => "{tag} is under a sale hold; RELEASE it first"
+    :too_many_holds(tag) => "{tag} is already held, for as many reasons as there is room for"
+    :no_such_hold(tag, reason) => "{tag} isn't held for {reason}"
+    :not_through(tag) => "{tag} isn't through"
+    :wrong_pen(tag, pen) => "{tag} belongs in {pen.name}"
   }
 }

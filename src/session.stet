@@ -16,5 +16,6 @@ pub fn Session.choose_pen(self, members: [Animal], pounds: Pounds?) -> Pen {
     pounds,
     months: head.born.months_until(@date),
     is_pair: members.size > 1,
+    is_held: members.any(animal => animal.is_held()),
   })
 }

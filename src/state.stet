@@ -7,7 +7,7 @@ import ./family { Family }
 import ./goals { Goal }
 import ./refusal { Refusal }
 import ./session { Session }
-import ./terms { Pen, Pounds, Tag }
+import ./terms { Label, Pen, Pounds, Tag }
 
 pub const max_herd_size = 10_000
 
@@ -80,8 +80,26 @@ pub fn State.wean(edit self, calf: Tag) {
 }
 
 pub fn State.remove(edit self, tag: Tag) {
-  @family_of(tag).check_is_alone(tag)
+  family = @family_of(tag)
+  family.check_is_alone(tag)
+  if family.head().is_held() { fail Refusal.held(tag) }
   @families.remove(tag)
+}
+
+// ## Holds
+// These work after a session closes too, since its sale groups may still be waiting for the truck.
+
+pub fn State.hold(edit self, tag: Tag, reason: Label) -> Family {
+  session = @session
+  @edit_family(tag, family => family.hold(tag, reason, session))
+}
+
+pub fn State.release(edit self, tag: Tag, reason: Label) -> Family {
+  @edit_family(tag, family => family.release(tag, reason))
+}
+
+pub fn State.record_move(edit self, tag: Tag, pen_name: Label) {
+  _ = @edit_family(tag, family => family.record_move(tag, pen_name))
 }
 
 // ## The session

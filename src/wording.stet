@@ -17,11 +17,20 @@ pub fn describe(family: Family, animal: Animal) -> Text {
     text.add(", nursing {tags(family.calves())}")
   }
 
+  if animal.is_held() { text.add(", {holds(animal)}") }
   if animal.trip is some(trip) { text.add(", through at {trip.pounds} lb to {trip.pen.name}") }
   text
 }
 
 pub fn tags(animals: [Animal]) -> Text { animals.map(animal => animal.tag).join(" and ") }
+
+pub fn holds(animal: Animal) -> Text {
+  if animal.is_held() { "held for {animal.holds.join(" and ")}" } else { "not held" }
+}
+
+pub fn moves(family: Family) -> List<Text> {
+  family.moves().map(move => "MOVE {move.tag} from {move.from.name} to {move.to.name}")
+}
 
 // Writes a goal as the operator would type it.
 pub fn goal(goal: Goal) -> Text {

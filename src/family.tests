@@ -1,0 +1,105 @@
+import server/scenarios
+import ./operator { play, send, set_up, with_server }
+
+with scenarios
+
+// An old cow with a calf, and a yearling steer. The goals would sell all three.
+fn with_herd(scene: fn()) {
+  with_server(() => {
+    set_up(["ADD 10 cow 2014-03-01", "ADD 11 steer 2026-03-15", "PAIR 11 10"])
+    set_up(["ADD 21 steer 2025-09-01", "OPEN 2026-10-15"])
+    set_up(["GOAL culls SALE cow months=120..", "GOAL steers SALE steer", "GOAL north KEEP cow"])
+    scene()
+  })
+}
+
+test "a held animal passes over sale goals until its last hold is released" {
+  with_herd(() => play("""
+    > HOLD 21 antibiotic
+    OK 21 is held for antibiotic
+    > HOLD 21 lien
+    OK 21 is held for antibiotic and lien
+    > RELEASE 21 antibiotic
+    OK 21 is held for lien
+    > RELEASE 21 lein
+    ERR 21 isn't held for lein
+    > REMOVE 21
+    ERR 21 is under a sale hold; RELEASE it first
+    > CHUTE 21 800
+    PEN rest: 21 steer, 800 lb, hold on 21
+    > RELEASE 21 lien
+    OK 21 is not held
+    > CHUTE 21 800
+    PEN steers: 21 steer, 800 lb, again (was 800 lb)
+    """))
+}
+
+test "a hold on either of a pair keeps both from the sale, whichever comes first" {
+  held = each("10", "11")
+  order = each(["10 1200", "11 500"], ["11 500", "10 1200"])
+  with_herd(() => {
+    set_up(["HOLD {held} antibiotic"])
+    for trip in order {
+      expect send("chute", "CHUTE {trip}").starts_with("PEN north:")
+    }
+  })
+}
+
+test "a late hold calls a pair back out of the sale pen, and says so until that's done" {
+  with_herd(() => {
+    set_up(["CHUTE 10 1200"])
+    play("""
+      > HOLD 11 antibiotic
+        MOVE 10 from culls to north
+      OK 11 is held for antibiotic
+      > HOLD 11 antibiotic
+        MOVE 10 from culls to north
+      OK 11 is held for antibiotic
+      > MOVED 11 north
+      ERR 11 isn't through
+      > CHUTE 11 500
+        MOVE 10 from culls to north
+      PEN north: 11 steer, 500 lb, with 10, hold on 11
+      > MOVED 10 culls
+      ERR 10 belongs in north
+      > MOVED 10 north
+      OK 10 is in north
+      > HOLD 11 antibiotic
+      OK 11 is held for antibiotic
+      """)
+  })
+}
+
+test "a hold still works after the session closes" {
+  with_herd(() => {
+    set_up(["CHUTE 21 800", "CLOSE"])
+    play("""
+      > HOLD 21 lien
+        MOVE 21 from steers to rest
+      OK 21 is held for lien
+      """)
+  })
+}
+
+test "a calf that's paired late is moved to its mother, and brings its hold" {
+  with_herd(() => {
+    set_up(["WEAN 11", "CHUTE 10 1200", "CHUTE 11 500", "HOLD 21 lien"])
+    play("""
+      > PAIR 11 10
+        MOVE 11 from steers to culls
+      OK 11 is the calf of 10
+      > PAIR 21 10
+        MOVE 10 from culls to north
+        MOVE 11 from steers to north
+      OK 21 is the calf of 10
+      """)
+  })
+}
+
+test "an animal has up to sixteen holds" {
+  with_herd(() => {
+    for reason in 1..=16 { set_up(["HOLD 21 {reason}"]) }
+
+    expect send("chute", "HOLD 21 more").starts_with("ERR 21 is already held")
+  })
+}
