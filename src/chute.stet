@@ -1,14 +1,74 @@
-// The dialogue about the animal that's in the chute.
+// The dialogue about the animal that's in the chute. Each connection has at most one open question,
+// and nothing is recorded until it's settled.
+import time
+import ./growth { Expectation }
+import ./refusal { Refusal }
 import ./state { State }
 import ./terms { Pounds, Tag }
 import ./wording
 
+// What the operator says.
+pub type Step = enter(Tag, Pounds) | yes | no
+
+pub type Topic = weight(Tag, Expectation)
+
+// A question is about one entry, in the session on `date`.
+pub data Question { date: time.Date, pounds: Pounds, topic: Topic }
+
+pub data Turn { reply: Text, question: Question? = none }
+
+pub fn take_turn(edit state: State, question: Question?, step: Step) -> Turn {
+  match step {
+    :enter(tag, pounds) => weigh(edit state, tag, pounds)
+    :yes => {
+      asked = still_open(state, question)
+      :weight(tag, expected) = asked.topic
+      weigh(edit state, tag, asked.pounds, overruled: expected)
+    }
+    :no => {
+      _ = still_open(state, question)
+      Turn { reply: "OK nothing was recorded; enter the animal again" }
+    }
+  }
+}
+
+fn still_open(state: State, question: Question?) -> Question {
+  date = state.open_session().date
+  if question is some(asked) and asked.date == date { asked } else { fail Refusal.no_question }
+}
+
+// A YES overrules only the expectation that the operator was shown. If another connection has
+// weighed the animal since, the question is asked again.
+fn weigh(edit state: State, tag: Tag, pounds: Pounds, overruled: Expectation? = none) -> Turn {
+  date = state.open_session().date
+  expected = growth.expected_weight(state.family_of(tag).member(tag), date)
+  if expected.range.has(pounds) or overruled == expected {
+    return Turn { reply: sort(edit state, tag, pounds, date) }
+  }
+
+  Turn {
+    reply: "ASK is {pounds} lb right for {tag}? {explain(expected)}. YES or NO",
+    question: Question { date, pounds, topic: :weight(tag, expected) },
+  }
+}
+
+fn explain(expected: Expectation) -> Text {
+  basis = match expected.basis {
+    :age(months) => "At {months.with_noun("month", "months")} old"
+    :weighing(last) => "After {last.pounds} lb on {last.date}"
+    :trip(pounds) => "It's already through at {pounds} lb, so"
+  }
+
+  "{basis} it should be {expected.range.low} to {expected.range.high}"
+}
+
 // Records a trip, and returns the reply that names the pen.
-pub fn sort(edit state: State, tag: Tag, pounds: Pounds) -> Text {
+fn sort(edit state: State, tag: Tag, pounds: Pounds, date: time.Date) -> Text {
   before = state.family_of(tag).member(tag)
   family = state.record_trip(tag, pounds)
 
   var verdict = "PEN {family.pen.name}: {tag} {before.kind.name}, {pounds} lb"
+  if growth.daily_gain(before, pounds, date) is some(gain) { verdict.add(", gain {gain} lb/day") }
   if before.trip is some(earlier) { verdict.add(", again (was {earlier.pounds} lb)") }
 
   through = family.members.filter(other => other.tag != tag and other.is_through())

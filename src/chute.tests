@@ -1,5 +1,5 @@
 import server/scenarios
-import ./operator { play, set_up, with_server }
+import ./operator { play, send, set_up, with_server }
 
 with scenarios
 
@@ -17,7 +17,7 @@ fn with_herd(scene: fn()) {
 test "a calf follows its mother, though a goal would sell it" {
   with_herd(() => play("""
     > CHUTE 10 1150
-    PEN thin: 10 cow, 1150 lb, 11 to follow
+    PEN thin: 10 cow, 1150 lb, gain -0.3 lb/day, 11 to follow
     > CHUTE 11 500
     PEN thin: 11 steer, 500 lb, with 10
     """))
@@ -28,7 +28,7 @@ test "a calf that comes first goes by its mother's last weight, and she follows 
     > CHUTE 11 500
     PEN north: 11 steer, 500 lb, 10 to follow
     > CHUTE 10 1150
-    PEN north: 10 cow, 1150 lb, with 11
+    PEN north: 10 cow, 1150 lb, gain -0.3 lb/day, with 11
     """))
 }
 
@@ -49,7 +49,7 @@ test "a second trip replaces the first, and can't split a pair" {
       > CHUTE 21 805
       PEN heavy: 21 steer, 805 lb, again (was 790 lb)
       > CHUTE 10 1190
-      PEN north: 10 cow, 1190 lb, again (was 1200 lb), with 11
+      PEN north: 10 cow, 1190 lb, gain -0.1 lb/day, again (was 1200 lb), with 11
       """)
   })
 }
@@ -61,7 +61,7 @@ test "UNDO forgets a trip, and the pen that it settled" {
     > UNDO 11
     OK 11 isn't through
     > CHUTE 10 1150
-    PEN thin: 10 cow, 1150 lb, 11 to follow
+    PEN thin: 10 cow, 1150 lb, gain -0.3 lb/day, 11 to follow
     """))
 }
 
@@ -94,5 +94,66 @@ test "a pen with animals in it keeps its use after its goal is dropped" {
       > GOAL thin SALE
       OK goal 3
       """)
+  })
+}
+
+test "an unlikely weight is recorded only if the operator confirms it" {
+  with_herd(() => play("""
+    > CHUTE 10 120
+    ASK is 120 lb right for 10? After 1200 lb on 2026-04-15 it should be 900 to 1620. YES or NO
+    > NO
+    OK nothing was recorded; enter the animal again
+    > YES
+    ERR no question is open
+    > CHUTE 11 1100
+    ASK is 1100 lb right for 11? At 7 months old it should be 200 to 996. YES or NO
+    > FIND 1?
+      10 cow, born 2019-03-01, 1200 lb on 2026-04-15, nursing 11
+      11 steer, born 2026-03-15, calf of 10
+    OK 2 found
+    > YES
+    PEN north: 11 steer, 1100 lb, 10 to follow
+    > YES
+    ERR no question is open
+    """))
+}
+
+test "a second trip at another weight is questioned, since it may be another animal" {
+  with_herd(() => {
+    set_up(["CHUTE 21 800"])
+    play("""
+      > CHUTE 21 700
+      ASK is 700 lb right for 21? It's already through at 800 lb, so it should be 760 to 840. YES or NO
+      > CHUTE 22 700
+      PEN light: 22 steer, 700 lb
+      """)
+  })
+}
+
+test "a new entry ends the open question, even if it's refused" {
+  entry = each("CHUTE 22 800", "CHUTE 99 800", "CHUTE 22", "CHUTE 22 8oo")
+  with_herd(() => {
+    set_up(["CHUTE 21 80"])
+    _ = send("chute", entry)
+    expect send("chute", "YES") == "ERR no question is open"
+  })
+}
+
+test "a question belongs to its connection and its session" {
+  with_herd(() => {
+    set_up(["CHUTE 21 80"])
+    expect send("office", "YES") == "ERR no question is open"
+    set_up(["CLOSE", "OPEN 2026-10-16"])
+    expect send("chute", "YES") == "ERR no question is open"
+  })
+}
+
+test "an answer takes account of what happened while the question was open" {
+  with_herd(() => {
+    set_up(["CHUTE 21 80"])
+    expect send("office", "CHUTE 21 800") == "PEN heavy: 21 steer, 800 lb"
+    expect send("chute", "YES").contains("already through at 800 lb")
+    expect send("office", "HOLD 21 sick").ends_with("OK 21 is held for sick")
+    expect send("chute", "YES") == "PEN rest: 21 steer, 80 lb, again (was 800 lb), hold on 21"
   })
 }

@@ -1,7 +1,6 @@
 // The commands that change the records. Each edits a draft of the State, which is discarded if the
 // command is refused.
 import time
-import ./chute
 import ./protocol { Command }
 import ./refusal { Refusal }
 import ./state { State }
@@ -44,7 +43,6 @@ pub fn run(edit state: State, command: Command, now: Moment) -> Text {
     }
     :goal(goal) => "OK goal {state.add_goal(goal)}"
     :drop(number) => "OK dropped {wording.goal(state.drop_goal(number))}"
-    :chute(tag, pounds) => chute.sort(edit state, tag, pounds)
     :undo(tag) => {
       state.undo_trip(tag)
       "OK {tag} isn't through"

@@ -1,6 +1,7 @@
 // Parses a line into a request. Case doesn't matter anywhere in a line.
 import time
 import ./animal { Animal, Weighing }
+import ./chute { Step }
 import ./goals { Condition, Goal, Span }
 import ./refusal { Refusal }
 import ./terms { Kind, Label, Pen, Pounds, Reading, Tag, Use, max_pounds, max_word_size }
@@ -18,6 +19,8 @@ pub table Verb | usage: Str {
   goals        | "GOALS"
   drop         | "DROP goal-number"
   chute        | "CHUTE tag pounds"
+  yes          | "YES"
+  no           | "NO"
   undo         | "UNDO tag"
   moved        | "MOVED tag pen"
   close        | "CLOSE"
@@ -25,7 +28,7 @@ pub table Verb | usage: Str {
   quit         | "QUIT"
 }
 
-pub type Request = query(Query) | command(Command) | quit
+pub type Request = query(Query) | command(Command) | step(Step) | quit
 
 // A query only reads.
 pub type Query = find(Reading) | goals | help
@@ -41,7 +44,6 @@ pub type Command =
   | open(time.Date)
   | goal(Goal)
   | drop(number: Int)
-  | chute(Tag, Pounds)
   | undo(Tag)
   | moved(tag: Tag, pen_name: Label)
   | close
@@ -71,7 +73,9 @@ pub fn parse(line: Str) -> Request {
     (:goals, []) => :query(:goals)
     (:drop, [number]) =>
       :command(:drop(number.parse_digits(10) else fail Refusal.bad_word("a goal's number")))
-    (:chute, [tag, pounds]) => :command(:chute(parse_tag(tag), parse_pounds(pounds)))
+    (:chute, [tag, pounds]) => :step(:enter(parse_tag(tag), parse_pounds(pounds)))
+    (:yes, []) => :step(:yes)
+    (:no, []) => :step(:no)
     (:undo, [tag]) => :command(:undo(parse_tag(tag)))
     (:moved, [tag, pen]) => :command(:moved(parse_tag(tag), parse_label(pen)))
     (:close, []) => :command(:close)

@@ -27,6 +27,7 @@ pub type Refusal =
   | no_such_hold(tag: Tag, reason: Label)
   | not_through(Tag)
   | wrong_pen(tag: Tag, right_pen: Pen)
+  | no_question
 
 pub fn Refusal.message(self) -> Text {
   match self {
@@ -54,5 +55,6 @@ pub fn Refusal.message(self) -> Text {
     :no_such_hold(tag, reason) => "{tag} isn't held for {reason}"
     :not_through(tag) => "{tag} isn't through"
     :wrong_pen(tag, pen) => "{tag} belongs in {pen.name}"
+    :no_question => "no question is open"
   }
 }

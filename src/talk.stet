@@ -3,6 +3,7 @@ import error
 import net
 import server/listener
 import server/rules
+import ./chute { Question }
 import ./commands
 import ./protocol { Request }
 import ./queries
@@ -18,14 +19,18 @@ pub const options: listener.Options = listener.Options {
 }
 
 pub fn handle_connection(edit connection: listener.Connection) {
-  var has_sent_command = false
+  var has_sent_command = false, question: Question? = none
   loop {
     connection.mark_idle()  // A shutdown doesn't wait for a connection that is between requests.
     line = connection.read_line(max_line_size).utf8_lossy()
     if line.is_blank() { continue }
-    if protocol.verb_of(line) is not none { has_sent_command = true }
+    verb = protocol.verb_of(line)
+    if verb is not none { has_sent_command = true }
 
-    reply = respond(protocol.parse(line)) catch e {
+    // Even if this entry is refused, a later YES mustn't confirm the one before it.
+    if verb == :chute { question = none }
+
+    reply = respond(edit question, protocol.parse(line)) catch e {
       match e {
         Refusal(refusal) => "ERR {refusal.message()}"
         error.Error(failure) => failure_reply(failure)
@@ -50,10 +55,15 @@ pub fn send_goodbye(socket: net.Conn, reason: listener.EndReason) {
   }
 }
 
-fn respond(request: Request) -> Text {
+fn respond(edit question: Question?, request: Request) -> Text {
   match request {
     :query(query) => queries.run(database.state(), query)
     :command(command) => change((state, now) => commands.run(edit state, command, now))
+    :step(step) => {
+      turn = change((state, _) => chute.take_turn(edit state, question, step))
+      question = turn.question
+      turn.reply
+    }
     :quit => farewell
   }
 }
