@@ -1,16 +1,19 @@
 // The dialogue about the animal that's in the chute. Each connection has at most one open question,
 // and nothing is recorded until it's settled.
 import time
+import ./animal { Animal }
 import ./growth { Expectation }
 import ./refusal { Refusal }
 import ./state { State }
-import ./terms { Pounds, Tag }
+import ./terms { Pounds, Reading, Tag }
 import ./wording
 
-// What the operator says.
-pub type Step = enter(Tag, Pounds) | yes | no
+const max_choices = 10  // As many as an operator will read with an animal waiting.
 
-pub type Topic = weight(Tag, Expectation)
+// What the operator says.
+pub type Step = enter(Reading, Pounds) | pick(Tag) | yes | no
+
+pub type Topic = identity(Reading) | weight(Tag, Expectation)
 
 // A question is about one entry, in the session on `date`.
 pub data Question { date: time.Date, pounds: Pounds, topic: Topic }
@@ -19,10 +22,16 @@ pub data Turn { reply: Text, question: Question? = none }
 
 pub fn take_turn(edit state: State, question: Question?, step: Step) -> Turn {
   match step {
-    :enter(tag, pounds) => weigh(edit state, tag, pounds)
+    :enter(reading, pounds) => enter(edit state, reading, pounds)
+    :pick(tag) => {
+      asked = still_open(state, question)
+      :identity(reading) = asked.topic else fail Refusal.usage("YES or NO")
+      if not state.family_of(tag).member(tag).fits(reading) { fail Refusal.misfit(tag, reading) }
+      weigh(edit state, tag, asked.pounds)
+    }
     :yes => {
       asked = still_open(state, question)
-      :weight(tag, expected) = asked.topic
+      :weight(tag, expected) = asked.topic else fail Refusal.usage("PICK tag, or NO")
       weigh(edit state, tag, asked.pounds, overruled: expected)
     }
     :no => {
@@ -36,6 +45,49 @@ fn still_open(state: State, question: Question?) -> Question {
   date = state.open_session().date
   if question is some(asked) and asked.date == date { asked } else { fail Refusal.no_question }
 }
+
+// ## Which animal it is
+
+fn enter(edit state: State, reading: Reading, pounds: Pounds) -> Turn {
+  if Tag.of(reading) is some(tag) { return weigh(edit state, tag, pounds) }
+
+  date = state.open_session().date
+  herd = state.all_families().flat_map(family => family.members)
+  if identify(herd, reading) is some(tag) { return weigh(edit state, tag, pounds) }
+
+  candidates = herd.filter(animal => animal.fits(reading))
+  if candidates.is_empty() { fail Refusal.nothing_fits(reading) }
+
+  // The likeliest come first: those that are still to come, and that could weigh this much.
+  ranked = candidates.sorted_by(animal => {
+    (animal.is_through(), not growth.expected_weight(animal, date).range.has(pounds))
+  })
+
+  choices = ranked.first_items(max_choices)
+    .map(animal => wording.describe(state.family_of(animal.tag), animal))
+  Turn {
+    reply: wording.reply(
+      choices,
+      "ASK which one? Showing {choices.size} of {candidates.size} that fit {reading}. PICK tag, or NO",
+    ),
+    question: Question { date, pounds, topic: :identity(reading) },
+  }
+}
+
+// Returns the tag that a partial reading has to be. It isn't taken for an animal that's already
+// through, since a misreading would then overwrite that one's trip.
+fn identify(herd: [Animal], reading: Reading) -> Tag? {
+  // The server never guesses between two animals.
+  claim if result is some(tag) {
+    every animal in herd { not animal.fits(reading) or animal.tag == tag }
+  }
+
+  candidates = herd.filter(animal => animal.fits(reading))
+  [only] = candidates[..] else return none
+  if only.is_through() { none } else { only.tag }
+}
+
+// ## Whether its weight is right
 
 // A YES overrules only the expectation that the operator was shown. If another connection has
 // weighed the animal since, the question is asked again.
@@ -61,6 +113,8 @@ fn explain(expected: Expectation) -> Text {
 
   "{basis} it should be {expected.range.low} to {expected.range.high}"
 }
+
+// ## Where it goes
 
 // Records a trip, and returns the reply that names the pen.
 fn sort(edit state: State, tag: Tag, pounds: Pounds, date: time.Date) -> Text {

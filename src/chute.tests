@@ -157,3 +157,58 @@ test "an answer takes account of what happened while the question was open" {
     expect send("chute", "YES") == "PEN rest: 21 steer, 80 lb, again (was 800 lb), hold on 21"
   })
 }
+
+test "a partial tag that fits one animal identifies it, unless that one is through" {
+  with_herd(() => play("""
+    > CHUTE ?2 700
+    PEN light: 22 steer, 700 lb
+    > CHUTE *2 705
+      22 steer, born 2025-09-01, through at 700 lb to light
+    ASK which one? Showing 1 of 1 that fit *2. PICK tag, or NO
+    > PICK 22
+    PEN light: 22 steer, 705 lb, again (was 700 lb)
+    > CHUTE 3? 700
+    ERR no tag fits 3?
+    > CHUTE 2 700
+    ERR no animal has tag 2
+    """))
+}
+
+test "the operator chooses among the animals that fit, and the likeliest are listed first" {
+  with_herd(() => {
+    set_up(["CHUTE 11 500"])
+    play("""
+      > CHUTE ?? 500
+        21 steer, born 2025-09-01
+        22 steer, born 2025-09-01
+        10 cow, born 2019-03-01, 1200 lb on 2026-04-15, nursing 11
+        11 steer, born 2026-03-15, calf of 10, through at 500 lb to north
+      ASK which one? Showing 4 of 4 that fit ??. PICK tag, or NO
+      > CHUTE ?1 80
+        21 steer, born 2025-09-01
+        11 steer, born 2026-03-15, calf of 10, through at 500 lb to north
+      ASK which one? Showing 2 of 2 that fit ?1. PICK tag, or NO
+      > YES
+      ERR usage: PICK tag, or NO
+      > PICK 22
+      ERR 22 doesn't fit ?1
+      > PICK 21
+      ASK is 80 lb right for 21? At 13 months old it should be 346 to 1776. YES or NO
+      > PICK 11
+      ERR usage: YES or NO
+      > YES
+      PEN light: 21 steer, 80 lb
+      """)
+  })
+}
+
+test "with a lost tag, ten animals are offered, and any other can be picked" {
+  with_herd(() => {
+    for tag in 30..40 { set_up(["ADD {tag} steer 2025-09-01"]) }
+
+    reply = send("chute", "CHUTE * 800")
+    expect reply.lines().size == 11 and reply.contains("Showing 10 of 14")
+    expect not reply.contains("39 steer")
+    expect send("chute", "PICK 39") == "PEN heavy: 39 steer, 800 lb"
+  })
+}

@@ -18,7 +18,8 @@ pub table Verb | usage: Str {
   goal         | "GOAL pen SALE|KEEP [kind,kind] [lb=a..b] [months=a..b] [tag=reading] [pair|single]"
   goals        | "GOALS"
   drop         | "DROP goal-number"
-  chute        | "CHUTE tag pounds"
+  chute        | "CHUTE reading pounds"
+  pick         | "PICK tag"
   yes          | "YES"
   no           | "NO"
   undo         | "UNDO tag"
@@ -73,7 +74,8 @@ pub fn parse(line: Str) -> Request {
     (:goals, []) => :query(:goals)
     (:drop, [number]) =>
       :command(:drop(number.parse_digits(10) else fail Refusal.bad_word("a goal's number")))
-    (:chute, [tag, pounds]) => :step(:enter(parse_tag(tag), parse_pounds(pounds)))
+    (:chute, [reading, pounds]) => :step(:enter(parse_reading(reading), parse_pounds(pounds)))
+    (:pick, [tag]) => :step(:pick(parse_tag(tag)))
     (:yes, []) => :step(:yes)
     (:no, []) => :step(:no)
     (:undo, [tag]) => :command(:undo(parse_tag(tag)))

@@ -1,6 +1,6 @@
 // Why a line was refused. The operator gets "ERR" and the message, and nothing is changed.
 import time
-import ./terms { Label, Pen, Tag }
+import ./terms { Label, Pen, Reading, Tag }
 
 pub type Refusal =
   | not_a_command
@@ -28,6 +28,8 @@ pub type Refusal =
   | not_through(Tag)
   | wrong_pen(tag: Tag, right_pen: Pen)
   | no_question
+  | nothing_fits(Reading)
+  | misfit(Tag, Reading)
 
 pub fn Refusal.message(self) -> Text {
   match self {
@@ -56,5 +58,7 @@ pub fn Refusal.message(self) -> Text {
     :not_through(tag) => "{tag} isn't through"
     :wrong_pen(tag, pen) => "{tag} belongs in {pen.name}"
     :no_question => "no question is open"
+    :nothing_fits(reading) => "no tag fits {reading}"
+    :misfit(tag, reading) => "{tag} doesn't fit {reading}"
   }
 }
