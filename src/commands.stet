@@ -3,6 +3,7 @@
 import time
 import ./protocol { Command }
 import ./refusal { Refusal }
+import ./report
 import ./state { State }
 import ./wording
 
@@ -53,7 +54,7 @@ pub fn run(edit state: State, command: Command, now: Moment) -> Text {
     }
     :close => {
       state.close()
-      "OK closed"
+      report.write(state)
     }
   }
 }

@@ -24,6 +24,7 @@ pub table Verb | usage: Str {
   no           | "NO"
   undo         | "UNDO tag"
   moved        | "MOVED tag pen"
+  report       | "REPORT"
   close        | "CLOSE"
   help         | "HELP"
   quit         | "QUIT"
@@ -32,7 +33,7 @@ pub table Verb | usage: Str {
 pub type Request = query(Query) | command(Command) | step(Step) | quit
 
 // A query only reads.
-pub type Query = find(Reading) | goals | help
+pub type Query = find(Reading) | goals | report | help
 
 // A command changes the records.
 pub type Command =
@@ -80,6 +81,7 @@ pub fn parse(line: Str) -> Request {
     (:no, []) => :step(:no)
     (:undo, [tag]) => :command(:undo(parse_tag(tag)))
     (:moved, [tag, pen]) => :command(:moved(parse_tag(tag), parse_label(pen)))
+    (:report, []) => :query(:report)
     (:close, []) => :command(:close)
     (:help, []) => :query(:help)
     (:quit, []) => :quit

@@ -1,5 +1,6 @@
 // The requests that only read.
 import ./protocol { Query, Verb }
+import ./report
 import ./state { State }
 import ./terms { Reading, rest }
 import ./wording
@@ -8,6 +9,7 @@ pub fn run(state: State, query: Query) -> Text {
   match query {
     :find(reading) => find(state, reading)
     :goals => list_goals(state)
+    :report => report.write(state)
     :help => wording.reply(Verb.all.map(verb => "{verb.usage}"), "OK")
   }
 }

@@ -167,7 +167,11 @@ pub fn State.drop_goal(edit self, number: Int) -> Goal {
   goal
 }
 
-pub fn State.close(edit self) { @session = Session { ..@open_session(), is_open: false } }
+// Closing twice does no harm, so that a CLOSE whose report was lost can be sent again.
+pub fn State.close(edit self) {
+  edit session = @session else fail Refusal.no_session
+  session.is_open = false
+}
 
 // ## The chute
 

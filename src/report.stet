@@ -1,0 +1,45 @@
+// Writes the report that closes a session.
+import ./state { State }
+import ./refusal { Refusal }
+import ./tally { Place }
+import ./terms { Pen }
+import ./wording
+
+// What needs doing comes last, where it stays on the operator's screen.
+pub fn write(state: State) -> Text {
+  session = state.session else fail Refusal.no_session
+  families = state.all_families()
+  counted = tally.count(families)
+
+  var lines = List<Text>(), through = 0
+  for pen in counted.pens.keys().sorted_by(pen => (pen.use is :sale, pen.name[..])) {
+    places = counted.pens[pen]
+    through += places.size
+    lines.push(summary(pen, places))
+    if pen.use is :sale {
+      for place in places { lines.push("  {place.animal.tag} {place.pounds()} lb") }
+    }
+  }
+
+  for place in counted.missing { lines.push(missing_line(state, place)) }
+
+  moves = families.flat_map(family => wording.moves(family))
+  status = if session.is_open { "open" } else { "closed" }
+  wording.reply(
+    lines + moves,
+    "OK {session.date} {status}: {through} through, {counted.missing.size} missing, {moves.size} to move",
+  )
+}
+
+fn summary(pen: Pen, places: [Place]) -> Text {
+  pounds = tally.total_pounds(places)
+  average = pounds.mul_div(1, places.size, :half_up) else panic("no empty pen is listed")
+  "{pen.use.word} {pen.name}: {places.size} head, {pounds} lb, average {average} lb"
+}
+
+fn missing_line(state: State, place: Place) -> Text {
+  family = state.family_of(place.animal.tag)
+  line = "MISSING {wording.describe(family, place.animal)}"
+  waiting = family.members.filter(animal => animal.is_through())
+  if waiting.is_empty() { line } else { "{line}; join {wording.tags(waiting)} in {place.pen.name}" }
+}
