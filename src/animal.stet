@@ -27,3 +27,7 @@ pub fn Animal.fits(self, reading: Reading) -> Bool { glob.matches_wildcard(readi
 pub fn Animal.latest_date(self) -> time.Date { @last_weighing?.date else @born }
 
 pub fn Animal.latest_pounds(self) -> Pounds? { @trip?.pounds else @last_weighing?.pounds }
+
+pub fn Animal.trip_pounds(self) -> Int {
+  @trip?.pounds else panic("only an animal that's through is in a pen")
+}

@@ -56,6 +56,11 @@ pub fn run(edit state: State, command: Command, now: Moment) -> Text {
       state.close()
       report.write(state)
     }
+    :ship(pen_name) => {
+      shipped = state.ship(pen_name)
+      pounds = shipped.sum(animal => animal.trip_pounds())
+      "OK shipped {pen_name}: {shipped.size} head, {pounds} lb"
+    }
   }
 }
 

@@ -151,3 +151,35 @@ pub fn Family.wean(edit self, calf: Tag) -> Family {
   if at == 0 { fail Refusal.not_nursing(calf) }
   Family { members: [@members.remove(at)], pen: @pen }
 }
+
+// ## Shipping
+
+// Returns true if the family leaves with the truck that empties `pen`, and fails if it isn't safe
+// to load that pen yet.
+pub fn Family.leaves_with(self, pen: Pen) -> Bool {
+  require pen.use is :sale
+
+  // A family goes whole, from that pen, and with no hold on it.
+  claim if succeeds and result {
+    every animal in @members { animal.trip?.pen == pen and animal.holds.size == 0 }
+  }
+
+  // If it stays, none of it is standing in that pen.
+  claim if succeeds and not result {
+    every animal in @members { animal.trip?.pen != pen }
+  }
+
+  for animal in @members {
+    trip = animal.trip else continue
+    if trip.pen != @pen and (trip.pen == pen or @pen == pen) {
+      fail Refusal.move_owed(animal.tag, @pen)
+    }
+  }
+
+  if @pen != pen or not @members.any(animal => animal.is_through()) { return false }
+  if @members.first_where(animal => not animal.is_through()) is some(missing) {
+    fail Refusal.would_split_pair(missing.tag)
+  }
+
+  true
+}

@@ -26,6 +26,7 @@ pub table Verb | usage: Str {
   moved        | "MOVED tag pen"
   report       | "REPORT"
   close        | "CLOSE"
+  ship         | "SHIP pen"
   help         | "HELP"
   quit         | "QUIT"
 }
@@ -49,6 +50,7 @@ pub type Command =
   | undo(Tag)
   | moved(tag: Tag, pen_name: Label)
   | close
+  | ship(pen_name: Label)
 
 // Returns none if the line doesn't begin with a command's name.
 pub fn verb_of(line: Str) -> Verb? { Verb.from_name(try line.lower_ascii().words().first()) }
@@ -83,6 +85,7 @@ pub fn parse(line: Str) -> Request {
     (:moved, [tag, pen]) => :command(:moved(parse_tag(tag), parse_label(pen)))
     (:report, []) => :query(:report)
     (:close, []) => :command(:close)
+    (:ship, [pen]) => :command(:ship(parse_label(pen)))
     (:help, []) => :query(:help)
     (:quit, []) => :quit
     else => fail Refusal.usage(verb.usage)

@@ -30,6 +30,9 @@ pub type Refusal =
   | no_question
   | nothing_fits(Reading)
   | misfit(Tag, Reading)
+  | no_such_group(pen_name: Label)
+  | would_split_pair(missing: Tag)
+  | move_owed(tag: Tag, to: Pen)
 
 pub fn Refusal.message(self) -> Text {
   match self {
@@ -60,5 +63,8 @@ pub fn Refusal.message(self) -> Text {
     :no_question => "no question is open"
     :nothing_fits(reading) => "no tag fits {reading}"
     :misfit(tag, reading) => "{tag} doesn't fit {reading}"
+    :no_such_group(pen_name) => "no sale group is in {pen_name}"
+    :would_split_pair(tag) => "{tag} is missing, and its pair can't be sold without it"
+    :move_owed(tag, to) => "{tag} still has to be MOVED to {to.name}"
   }
 }

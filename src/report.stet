@@ -17,7 +17,9 @@ pub fn write(state: State) -> Text {
     through += places.size
     lines.push(summary(pen, places))
     if pen.use is :sale {
-      for place in places { lines.push("  {place.animal.tag} {place.pounds()} lb") }
+      for place in places {
+        lines.push("  {place.animal.tag} {place.animal.trip_pounds()} lb")
+      }
     }
   }
 
@@ -32,7 +34,7 @@ pub fn write(state: State) -> Text {
 }
 
 fn summary(pen: Pen, places: [Place]) -> Text {
-  pounds = tally.total_pounds(places)
+  pounds = places.sum(place => place.animal.trip_pounds())
   average = pounds.mul_div(1, places.size, :half_up) else panic("no empty pen is listed")
   "{pen.use.word} {pen.name}: {places.size} head, {pounds} lb, average {average} lb"
 }

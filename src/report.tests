@@ -61,3 +61,46 @@ test "there's no report before the first session, and an empty one has no lines"
     OK 2026-10-15 open: 0 through, 0 missing, 0 to move
     """))
 }
+
+test "a shipped group leaves the herd, so it isn't missing next time" {
+  with_herd(() => {
+    set_up(["CHUTE 21 800", "CHUTE 22 750", "CHUTE 10 1200", "CHUTE 11 500", "CHUTE 30 1900"])
+    play("""
+      > SHIP steers
+      ERR the session of 2026-10-15 is still open; CLOSE it first
+      """)
+    set_up(["CLOSE"])
+    play("""
+      > SHIP rest
+      ERR no sale group is in rest
+      > SHIP steers
+      OK shipped steers: 2 head, 1550 lb
+      > SHIP steers
+      ERR no sale group is in steers
+      > SHIP culls
+      OK shipped culls: 2 head, 1700 lb
+      > OPEN 2026-10-16
+      OK opened 2026-10-16
+      > REPORT
+        MISSING 23 steer, born 2025-09-01
+        MISSING 30 bull, born 2022-02-01, 1900 lb on 2026-10-15
+      OK 2026-10-16 open: 0 through, 2 missing, 0 to move
+      """)
+  })
+}
+
+test "a pen isn't shipped with half of a pair, or with a held animal still standing in it" {
+  with_herd(() => {
+    set_up(["CHUTE 21 800", "CHUTE 22 750", "CHUTE 10 1200", "CLOSE", "HOLD 22 lien"])
+    play("""
+      > SHIP culls
+      ERR 11 is missing, and its pair can't be sold without it
+      > SHIP steers
+      ERR 22 still has to be MOVED to rest
+      > MOVED 22 rest
+      OK 22 is in rest
+      > SHIP steers
+      OK shipped steers: 1 head, 800 lb
+      """)
+  })
+}

@@ -29,7 +29,14 @@ pub type State {
 pub State is store.Tables
 
 pub State is saved_state.Stored {
-  fn rules(_before: State, _after: State, edit _tx: saved_state.Tx) {}
+  // This runs after every change, and nothing is saved if the rule is broken.
+  fn rules(before: State, after: State, edit tx: saved_state.Tx) {
+    held_animals_stay = after.families.all_old_rows(before.families, family => {
+      family.members.all(animal => not animal.is_held() or after.has(animal.tag))
+    })
+
+    tx.guard_rule("a held animal never leaves the herd", held_animals_stay)
+  }
 }
 
 pub const database = saved_state.Database<State>.new()
@@ -38,8 +45,10 @@ pub const database = saved_state.Database<State>.new()
 
 pub fn State.all_families(self) -> List<Family> { @families.all().values() }
 
+fn State.has(self, tag: Tag) -> Bool { @families.count_by(it => it.member, tag) > 0 }
+
 pub fn State.add(edit self, animal: Animal) {
-  if @families.count_by(it => it.member, animal.tag) > 0 { fail Refusal.tag_in_use(animal.tag) }
+  if @has(animal.tag) { fail Refusal.tag_in_use(animal.tag) }
   if @families.all_by(it => it.member).count() >= max_herd_size { fail Refusal.herd_full }
   if @session is some(session) and session.is_open { check_not_after(animal, session.date) }
   @families.insert(animal.tag, Family(animal))
@@ -171,6 +180,17 @@ pub fn State.drop_goal(edit self, number: Int) -> Goal {
 pub fn State.close(edit self) {
   edit session = @session else fail Refusal.no_session
   session.is_open = false
+}
+
+// Takes a sale group out of the herd, and returns its animals.
+pub fn State.ship(edit self, pen_name: Label) -> List<Animal> {
+  if @session is some(session) and session.is_open { fail Refusal.still_open(session.date) }
+  pen = Pen { name: pen_name, use: :sale }
+  leaving = @all_families().filter(family => family.leaves_with(pen))
+  if leaving.is_empty() { fail Refusal.no_such_group(pen_name) }
+  for family in leaving { @families.remove(family.head().tag) }
+
+  leaving.flat_map(family => family.members)
 }
 
 // ## The chute

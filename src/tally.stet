@@ -68,9 +68,3 @@ fn divide(places: [Place]) -> Tally {
   proof sum_by_groups(through, place => place.pen, pens, _ => 1)
   Tally { pens, missing: places.filter(place => place.animal.trip is none) }
 }
-
-pub fn Place.pounds(self) -> Int {
-  @animal.trip?.pounds else panic("only an animal that's through is in a pen")
-}
-
-pub fn total_pounds(places: [Place]) -> Int { places.sum(place => place.pounds()) }
