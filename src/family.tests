@@ -70,13 +70,19 @@ test "a late hold calls a pair back out of the sale pen, and says so until that'
   })
 }
 
-test "a hold still works after the session closes" {
+test "a hold still works after the close, and the next session waits for its move" {
   with_herd(() => {
     set_up(["CHUTE 21 800", "CLOSE"])
     play("""
       > HOLD 21 lien
         MOVE 21 from steers to rest
       OK 21 is held for lien
+      > OPEN 2026-10-16
+      ERR 21 still has to be MOVED to rest
+      > MOVED 21 rest
+      OK 21 is in rest
+      > OPEN 2026-10-16
+      OK opened 2026-10-16
       """)
   })
 }

@@ -132,8 +132,10 @@ pub fn State.open(edit self, date: time.Date) {
 }
 
 fn State.file_weights(edit self, date: time.Date) {
-  for head in @families.all().keys() {
-    _ = @families.update(head, family => family.end_session(date))
+  for family in @all_families() {
+    // Otherwise a held animal could be forgotten in a sale pen.
+    if family.moves().first() is some(move) { fail Refusal.move_owed(move.tag, move.to) }
+    _ = @families.update(family.head().tag, row => row.end_session(date))
   }
 }
 
