@@ -1,8 +1,20 @@
 // Tests of connections, races and failures.
-import server/scenarios { write_bytes }
-import ./operator { play, send, with_server }
+import tasks
+import server/scenarios {
+  checkpoint, power_loss, send_sigterm, set_disk_fault, start, wait, write_bytes,
+}
+import ./operator { play, send, set_up, with_server }
 
 with scenarios
+
+// A pair that's sold if the cow goes by her last weight, and kept if she weighs in under it.
+fn with_pair(scene: fn()) {
+  with_server(() => {
+    set_up(["ADD 10 cow 2019-03-01 1200 2026-04-15", "ADD 11 steer 2026-03-15", "PAIR 11 10"])
+    set_up(["OPEN 2026-10-15", "GOAL big SALE lb=1200.."])
+    scene()
+  })
+}
 
 test "a client that doesn't begin with a command is cut off, and its later lines don't run" {
   with_server(() => {
@@ -26,5 +38,85 @@ test "a line that's too long closes the connection" {
   with_server(() => {
     reply = write_bytes("chute", "FIND {"9".repeat(600)}\n", 1s)
     expect reply.bytes() == "ERR that line is too long\n" and reply.is_closed()
+  })
+}
+
+test "a mother and her calf in two chutes at once get one pen" {
+  with_pair(() => simulate(only: [], () => {
+    replies = tasks.map(["10 1150", "11 500"], entry => send(entry, "CHUTE {entry}"))
+    pens = replies.map(reply => copy reply.cut(':').0)
+    expect pens == ["PEN big", "PEN big"] or pens == ["PEN rest", "PEN rest"]
+  }))
+}
+
+test "an animal that's entered twice at once is counted once" {
+  with_pair(() => simulate(only: [], () => {
+    replies = tasks.map_index(2, i => send("chute-{i}", "CHUTE 11 500"))
+    expect replies.count(reply => reply.contains("again")) == 1
+    expect send("office", "CLOSE").contains("SALE big: 1 head, 500 lb,")
+  }))
+}
+
+test "a hold that races a trip keeps the animal out of the sale pen, or calls it back" {
+  with_pair(() => simulate(only: [], () => {
+    (sorted, held) =
+      tasks.all(() => send("chute", "CHUTE 10 1200"), () => send("vet", "HOLD 11 sick"))
+    expect sorted.starts_with("PEN big") == held.contains("MOVE 10 from big to rest")
+    expect not send("office", "CLOSE").contains("SALE")
+  }))
+}
+
+test "after a power failure, a mother still follows her calf" {
+  with_pair(() => {
+    set_up(["CHUTE 11 500"])
+    power_loss()
+    start([])
+    expect send("after", "CHUTE 10 1150").starts_with("PEN big")
+  })
+}
+
+test "whatever fails, a trip that got its pen is kept, and sending it again counts it once" {
+  with_pair(() => {
+    reply = simulate(() => send("chute", "CHUTE 11 500"))
+
+    retry = send("after", "CHUTE 11 500")
+    expect retry.starts_with("PEN big")
+    if reply.starts_with("PEN") { expect retry.contains("again") }
+    if reply.starts_with("ERR that wasn't saved") { expect not retry.contains("again") }
+    expect send("after", "CLOSE").contains("SALE big: 1 head, 500 lb,")
+  })
+}
+
+test "whatever fails, a hold that's sent again still calls the animal back" {
+  with_pair(() => {
+    set_up(["CHUTE 10 1200"])
+    reply = simulate(() => send("chute", "HOLD 11 sick"))
+
+    if reply.contains("OK") { expect send("after", "FIND 11").contains("held for sick") }
+    expect send("after", "HOLD 11 sick") == "  MOVE 10 from big to rest\nOK 11 is held for sick"
+  })
+}
+
+test "no pen is named for a trip that can't be saved, and its question stays open" {
+  with_pair(() => {
+    set_up(["CHUTE 11 50"])
+    set_disk_fault(:full)
+    expect send("chute", "YES") == "ERR that wasn't saved; send it again"
+    expect send("chute", "REPORT").ends_with("0 through, 2 missing, 0 to move")
+    set_disk_fault(:ok)
+    expect send("chute", "YES") == "PEN big: 11 steer, 50 lb, 10 to follow"
+  })
+}
+
+test "a question outlasts lunch, but doesn't hold up a shutdown" {
+  with_pair(() => {
+    set_up(["CHUTE 11 50"])
+    wait(2h)
+    expect send("chute", "YES").starts_with("PEN big")
+
+    set_up(["CHUTE 10 120"])
+    since = checkpoint()
+    send_sigterm()
+    expect since.exit_codes() == [0] and checkpoint().at - since.at < 1000
   })
 }

@@ -73,7 +73,7 @@ fn failure_reply(failure: error.Error) -> Text {
   if failure.had_no_effect() {
     "ERR that wasn't saved; send it again"
   } else {
-    "ERR that may not have been saved; check, or send it again"
+    "ERR that may not have been saved; check before you send it again"
   }
 }
 
