@@ -82,6 +82,13 @@ fn identify(herd: [Animal], reading: Reading) -> Tag? {
     every animal in herd { not animal.fits(reading) or animal.tag == tag }
   }
 
+  // Nor does it ask when just one fits, and that one is still to come.
+  claim if herd.count(animal => animal.fits(reading)) == 1 {
+    every animal in herd {
+      if animal.fits(reading) and animal.trip is none { result == animal.tag }
+    }
+  }
+
   candidates = herd.filter(animal => animal.fits(reading))
   [only] = candidates[..] else return none
   if only.is_through() { none } else { only.tag }

@@ -76,6 +76,11 @@ pub fn Family.hold(edit self, tag: Tag, reason: Label, session: Session?) {
     any animal in @members { animal.tag == tag and animal.holds.has(reason) }
   }
 
+  // Even if there's no room for the reason, the animal ends up held.
+  claim if (old @members).any(animal => animal.tag == tag) {
+    any animal in @members { animal.tag == tag and animal.holds.size > 0 }
+  }
+
   at = @position(tag)
   if @members[at].holds.has(reason) { return }
   if @members[at].holds.size >= max_holds { fail Refusal.too_many_holds(tag) }
@@ -162,6 +167,11 @@ pub fn Family.leaves_with(self, pen: Pen) -> Bool {
   // A family goes whole, from that pen, and with no hold on it.
   claim if succeeds and result {
     every animal in @members { animal.trip?.pen == pen and animal.holds.size == 0 }
+  }
+
+  // A family that's all in its pen does go.
+  claim if @pen == pen and every animal in @members { animal.trip?.pen == pen } {
+    succeeds and result
   }
 
   // If it stays, none of it is standing in that pen.
