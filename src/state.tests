@@ -1,0 +1,32 @@
+// These break the store's rules on purpose, which the commands never do.
+
+const born: time.Date = time.Date { year: 2020, month: 3, day: 1 }
+
+// A cow and a calf that aren't paired yet. The calf is held.
+fn herd() -> State {
+  var state = State {}
+  state.add(Animal { tag: "10", kind: :cow, born })
+  state.add(Animal { tag: "11", kind: :bull, born: time.Date { ..born, year: 2026 } })
+  _ = state.hold("11", "lien")
+  state
+}
+
+fn is_allowed(make_edit: fn(edit State) fails Refusal) -> Bool {
+  var after = herd(), tx = saved_state.fake_tx("", Moment.epoch())
+  make_edit(edit after)
+  saved_state.run_rules(herd(), after, edit tx)
+  tx.broken_rule is none
+}
+
+test "a held animal can change families, but can't leave the herd" {
+  expect is_allowed(state => state.pair("11", "10"))
+  expect is_allowed(state => state.families.remove("10"))
+  expect not is_allowed(state => state.families.remove("11"))
+}
+
+test "a calf can't be a family of its own too" {
+  var state = herd()
+  alone = state.family_of("11")
+  state.pair("11", "10")
+  expect state.families.has_conflict("11", alone)
+}
