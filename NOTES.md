@@ -20,3 +20,42 @@
 5. The server never guesses between two animals, and never records an unlikely weight unless the
    operator confirms it.
 6. Nothing that the server has confirmed is lost, even if the power fails.
+
+## Other rules that a user would notice
+**The herd**
+- A heifer becomes a cow when she's paired with a calf. A mother has to be older than her calf, and
+  can't be unweaned herself.
+- An animal that's held, or is half of a pair, can't be removed.
+- To change a tag, a kind or a birth date, remove the animal and add it again.
+- Only an animal's last weighing is kept. A session's weights become those at the next `OPEN`.
+- Tags, pens and reasons have up to 20 letters, digits and hyphens. Leading zeros count.
+- A cow nurses up to 8 calves, an animal has up to 16 holds, and a session has up to 100 goals.
+
+**The chute**
+- A whole tag is never taken for a near miss. A partial one that fits only an animal that's already
+  through is asked about.
+- Up to ten candidates are shown, with those still to come first, and then those that could weigh
+  that much. Any animal that fits can be picked.
+- A weight is compared with the animal's earlier trip in this session (5% or 10 lb either way), or
+  else with its last weighing and its age. src/growth.stet has the figures.
+- A second trip replaces the weight, and sorts the animal again unless another of its family is
+  through. To sort a pair again, `UNDO` the calf and run the mother.
+- A question belongs to its connection and its session. Any `CHUTE` ends it, even a refused one.
+
+**Pens**
+- Weaning, releasing a hold and changing the goals move nobody who's already through.
+- Pairing sorts the family afresh, and so does a hold on one that's in a sale pen, even after the
+  close. The report counts an animal where it belongs, and repeats its `MOVE` until `MOVED` or
+  another trip. Until then neither pen can be shipped, and no new session can be opened.
+- A name can't stand for a sale pen and a keep pen at once. `rest` is a keep pen.
+- A weight condition doesn't hold for a mother who has never been weighed.
+
+**Sessions**
+- No date may be later than today in the time zone furthest ahead, and no record later than the
+  open session. For work that takes two days, keep one session open.
+- A new session starts with no goals, and replaces the last one's report and sale groups.
+- `REPORT` shows the herd as it is now, so a shipped group is no longer in it.
+
+**Connections**
+- A connection is closed if its first line isn't a command, if a line is over 512 bytes, or after
+  12 silent hours. Blank lines are ignored.
