@@ -1,0 +1,168 @@
+// UNDO, for an animal that was entered more than once.
+import server/scenarios { power_loss, start }
+import ./operator { play, send, set_up, with_server }
+
+with scenarios
+
+// A cow with a calf, and two yearling steers.
+fn with_herd(scene: fn()) {
+  with_server(() => {
+    set_up(["ADD 10 cow 2019-03-01 1200 2026-04-15", "ADD 11 steer 2026-03-15", "PAIR 11 10"])
+    set_up(["ADD 21 steer 2025-09-01", "ADD 22 steer 2025-09-01", "OPEN 2026-10-15"])
+    set_up(["GOAL heavy SALE steer lb=800..", "GOAL light SALE steer"])
+    set_up(["GOAL north KEEP cow lb=1200..", "GOAL thin KEEP cow"])
+    scene()
+  })
+}
+
+test "UNDO of a mistyped tag leaves that animal's real trip, so a hold still finds it" {
+  with_herd(() => {
+    set_up(["CHUTE 21 800", "CHUTE 21 790"])
+    play("""
+      > UNDO 21
+      OK 21 is through at 800 lb to heavy
+      > CHUTE 22 790
+      PEN light: 22 steer, 790 lb
+      > CLOSE
+        SALE heavy: 1 head, 800 lb, average 800 lb
+          21 800 lb
+        SALE light: 1 head, 790 lb, average 790 lb
+          22 790 lb
+        MISSING 10 cow, born 2019-03-01, 1200 lb on 2026-04-15, nursing 11
+        MISSING 11 steer, born 2026-03-15, calf of 10
+      OK 2026-10-15 closed: 2 through, 2 missing, 0 to move
+      > HOLD 21 antibiotic
+        MOVE 21 from heavy to rest
+      OK 21 is held for antibiotic
+      > SHIP heavy
+      ERR 21 still has to be MOVED to rest
+      """)
+  })
+}
+
+test "after a hold, UNDO calls the animal back from the pen that it really stands in" {
+  lines = each(["CHUTE 21 790", "HOLD 21 antibiotic"], ["HOLD 21 antibiotic", "CHUTE 21 790"])
+  with_herd(() => {
+    set_up(["CHUTE 21 800"])
+    set_up(lines)
+    play("""
+      > UNDO 21
+        MOVE 21 from heavy to rest
+      OK 21 is through at 800 lb to heavy
+      """)
+  })
+}
+
+test "UNDO leaves an animal where a MOVED has since placed it" {
+  with_herd(() => {
+    set_up(["CHUTE 21 800", "CHUTE 21 790", "HOLD 21 antibiotic", "MOVED 21 rest"])
+    expect send("chute", "UNDO 21") == "OK 21 is through at 800 lb to rest"
+  })
+}
+
+test "UNDO gives a family its pen back, and a calf that's still to come follows" {
+  with_herd(() => {
+    set_up(["CHUTE 10 1200", "CHUTE 10 1190"])
+    play("""
+      > UNDO 10
+      OK 10 is through at 1200 lb to north
+      > CHUTE 11 500
+      PEN north: 11 steer, 500 lb, with 10
+      """)
+  })
+}
+
+test "after UNDO, a mother is moved to the calf that followed the mistaken entry" {
+  with_herd(() => {
+    set_up(["CHUTE 10 1200", "CHUTE 10 1190"])
+    play("""
+      > CHUTE 11 500
+      PEN thin: 11 steer, 500 lb, with 10
+      > UNDO 10
+        MOVE 10 from north to thin
+      OK 10 is through at 1200 lb to north
+      > UNDO 11
+      OK 11 isn't through
+      """)
+  })
+}
+
+test "each UNDO takes back one more trip, after a restart or in a resumed session" {
+  is_resumed = each(false, true)
+  with_herd(() => {
+    set_up(["CHUTE 21 800", "CHUTE 21 790", "CHUTE 21 805"])
+    if is_resumed {
+      set_up(["CLOSE", "OPEN 2026-10-15"])
+    } else {
+      power_loss()
+      start([])
+      scenarios.close("chute")
+    }
+
+    play("""
+      > UNDO 21
+      OK 21 is through at 790 lb to light
+      > UNDO 21
+      OK 21 is through at 800 lb to heavy
+      > UNDO 21
+      OK 21 isn't through
+      > UNDO 21
+      OK 21 isn't through
+      """)
+  })
+}
+
+test "UNDO gives back a pen whose goal has been dropped" {
+  with_herd(() => {
+    set_up(["CHUTE 21 800", "DROP 1"])
+    play("""
+      > CHUTE 21 805
+      PEN light: 21 steer, 805 lb, again (was 800 lb)
+      > UNDO 21
+      OK 21 is through at 800 lb to heavy
+      """)
+  })
+}
+
+test "UNDO keeps the pen that a pairing has since chosen" {
+  with_herd(() => {
+    set_up(["WEAN 11", "CHUTE 11 500", "CHUTE 11 510", "PAIR 11 10"])
+    play("""
+      > UNDO 11
+        MOVE 11 from light to north
+      OK 11 is through at 500 lb to light
+      > CHUTE 10 1200
+        MOVE 11 from light to north
+      PEN north: 10 cow, 1200 lb, gain 0.0 lb/day, with 11
+      """)
+  })
+}
+
+test "UNDO doesn't give a sale pen back to a family that's now held" {
+  held = each("10", "11")
+  with_herd(() => {
+    set_up(["DROP 4", "GOAL culls SALE cow", "CHUTE 10 1190", "CHUTE 10 1200", "HOLD {held} lien"])
+    play("""
+      > UNDO 10
+        MOVE 10 from culls to rest
+      OK 10 is through at 1190 lb to culls
+      """)
+  })
+}
+
+test "a new session keeps only the latest weight" {
+  with_herd(() => {
+    set_up(["CHUTE 21 800", "CHUTE 21 790", "CLOSE", "OPEN 2026-10-16"])
+    play("""
+      > UNDO 21
+      OK 21 isn't through
+      > FIND 21
+        21 steer, born 2025-09-01, 790 lb on 2026-10-15
+      OK 1 found
+      > CHUTE 21 795
+      PEN rest: 21 steer, 795 lb, gain 5.0 lb/day
+      > UNDO 21
+      OK 21 isn't through
+      """)
+  })
+}
