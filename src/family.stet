@@ -60,6 +60,20 @@ pub fn Family.record_trip(edit self, tag: Tag, pounds: Pounds, session: Session)
 
 pub fn Family.undo_trip(edit self, tag: Tag) { @members[@position(tag)].trip = none }
 
+// An entry that's taken back leaves every animal with the trip that it had, and the family with the
+// pen that it had. Nothing calls this, since it's here to be proved.
+pub fn entry_can_be_taken_back(before: Family, tag: Tag, pounds: Pounds, session: Session) -> Bool {
+  require before.members.any(animal => animal.tag == tag)
+
+  claim succeeds and result
+
+  var after = before
+  after.record_trip(tag, pounds, session)
+  after.undo_trip(tag)
+  after.members.map(animal => animal.trip) == before.members.map(animal => animal.trip)
+    and (after.pen == before.pen or not before.members.any(animal => animal.is_through()))
+}
+
 // Files the weights of the session on `date`, so that nobody is through in the next one.
 pub fn Family.end_session(edit self, date: time.Date) {
   for edit animal in @members {

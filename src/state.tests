@@ -1,5 +1,8 @@
 // These break the store's rules on purpose, which the commands never do.
 
+// For the tests that run commands without a server.
+pub fn empty_state() -> State { State {} }
+
 const born: time.Date = time.Date { year: 2020, month: 3, day: 1 }
 
 // A cow and a calf that aren't paired yet. The calf is held.

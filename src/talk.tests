@@ -22,7 +22,10 @@ type Crew {
   held: Set<Text> = Set(),
   pens: Map<Text, Text> = Map(),
   weights: Map<Text, Int> = Map(),
+  earlier: Map<Text, List<Standing>> = Map(),  // How each animal stood before each repeated entry.
 }
+
+data Standing { pen: Text, pounds: Int }
 
 const sale_pens: List<Text> = ["big", "pairs", "steers"]
 
@@ -42,9 +45,11 @@ fn Crew.say(edit self, line: Str) -> Text {
   for detail in reply.lines() {
     if detail.words().list()[..] is ["MOVE", tag, "from", from, "to", to] {
       // Nothing else may make the crew fetch an animal back out of a pen.
-      expect line.starts_with("HOLD") or line.starts_with("PAIR")
+      expect line.starts_with("HOLD") or line.starts_with("PAIR") or line.starts_with("UNDO")
       expect @pens.get(tag) == from
       @pens[tag] = to
+      for edit standing in @earlier.get_or_insert(tag, []) { standing.pen = to }
+
       set_up(["MOVED {tag} {to}"])
     }
   }
@@ -63,18 +68,31 @@ fn Crew.run(edit self, tag: Str, pounds: Int, confirms: Bool) {
 
   ["PEN", pen, named, ..] = verdict.words().list()[..] else panic("no pen was named: {verdict}")
   expect named == tag
+  if @pens.has(tag) {
+    @earlier.get_or_insert(tag, []).push(Standing { pen: @pens[tag], pounds: @weights[tag] })
+  }
+
   @pens[tag] = pen.trim_suffix(":")
   @weights[tag] = pounds
+}
+
+// The latest entry was some other animal, so this one is as it was before that.
+fn Crew.undo(edit self, tag: Str) {
+  if @earlier.get_or_insert(tag, []).pop() is some(standing) {
+    @pens[tag] = standing.pen
+    @weights[tag] = standing.pounds
+    expect @say("UNDO {tag}") == "OK {tag} is through at {standing.pounds} lb to {standing.pen}"
+  } else {
+    _ = @pens.swap_remove(tag)
+    expect @say("UNDO {tag}") == "OK {tag} isn't through"
+  }
 }
 
 fn Crew.act(edit self, act: Act) {
   match act {
     :run(beast, is_heavy, confirms) =>
       @run(beast.tag(), if is_heavy { 1250 } else { 750 }, confirms)
-    :undo(beast) => {
-      expect @is_accepted("UNDO {beast.tag()}")
-      _ = @pens.swap_remove(beast.tag())
-    }
+    :undo(beast) => @undo(beast.tag())
     :hold(beast) => {
       expect @is_accepted("HOLD {beast.tag()} vet")
       @held.add(beast.tag())

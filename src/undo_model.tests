@@ -1,0 +1,201 @@
+// Compares the records with a plain model of UNDO, for a cow and her calf. The model notes when
+// each thing happened and never rewrites an entry. It uses none of the server's code.
+import ./chute
+import ./commands
+import ./protocol
+import ./queries
+import ./state { State, empty_state }
+
+type Beast = cow | calf
+
+// Each weight suits one goal. With a hold, a sale goal is passed over for the next one down.
+table Load | pounds: Int | pen: Str | pen_if_held: Str {
+  top      | 1300        | "culls"  | "north"
+  high     | 1100        | "north"  | "north"
+  low      | 900         | "feed"   | "thin"
+  bottom   | 700         | "thin"   | "thin"
+}
+
+type Act =
+  | run(Beast, Load)
+  | rerun(Beast, Load, Load)  // This makes long histories likelier.
+  | undo(Beast)
+  | hold(Beast)
+  | release(Beast)
+  | moved(Beast)
+  | pair_or_wean
+
+// A CHUTE, and how things stood just before it.
+data Entry { at: Int, load: Load, stood_in: Text, belonged_in: Text }
+
+data Record {
+  entries: List<Entry> = [],
+  stands_in: Text = "",
+  belongs_in: Text = "",
+  is_held: Bool = false,
+  moved_at: Int = 0,
+  sorted_afresh_at: Int = 0,
+}
+
+type Model { now: Int = 0, is_pair: Bool = true, records: [Record; 2] = [Record {}, Record {}] }
+
+fn Beast.tag(self) -> Text { @name.upper_ascii() }
+
+fn is_sale(pen: Str) -> Bool { pen is "culls" | "feed" }
+
+fn Model.of(self, beast: Beast) -> edit Record { @records[Int(beast)] }
+
+fn Model.family(self, beast: Beast) -> List<Beast> {
+  if @is_pair { [:cow, :calf] } else { [beast] }
+}
+
+fn Model.is_through(self, beast: Beast) -> Bool { not @of(beast).entries.is_empty() }
+
+fn Model.has_company(self, beast: Beast) -> Bool {
+  @family(beast).any(other => other != beast and @is_through(other))
+}
+
+fn Model.is_family_held(self, beast: Beast) -> Bool {
+  @family(beast).any(member => @of(member).is_held)
+}
+
+// The cow's last weighing, which stands in until she's through, is a high one.
+fn Model.goals_choose(self, beast: Beast) -> Text {
+  head = @family(beast)[0]
+  load = @of(head).entries.last()?.load else if head == :cow { Load.high } else { return "rest" }
+  if @is_family_held(beast) { load.pen_if_held } else { load.pen }
+}
+
+fn Model.assign(edit self, beast: Beast, pen: Str) {
+  for member in @family(beast) { @of(member).belongs_in = pen }
+}
+
+fn Model.sort_afresh(edit self, beast: Beast) {
+  @assign(beast, @goals_choose(beast))
+  for member in @family(beast) { @of(member).sorted_afresh_at = @now }
+}
+
+fn Model.run(edit self, beast: Beast, load: Load) {
+  before = @of(beast)
+  entry = Entry { at: @now, load, stood_in: before.stands_in, belonged_in: before.belongs_in }
+  @of(beast).entries.push(entry)
+  if not @has_company(beast) { @assign(beast, @goals_choose(beast)) }
+  @of(beast).stands_in = @of(beast).belongs_in
+}
+
+// Returns the reply.
+fn Model.undo(edit self, beast: Beast) -> Text {
+  not_through = "OK {beast.tag()} isn't through"
+  entry = @of(beast).entries.pop() else return not_through
+  if @of(beast).moved_at < entry.at { @of(beast).stands_in = entry.stood_in }
+  if not @has_company(beast) and @of(beast).sorted_afresh_at < entry.at {
+    is_barred = is_sale(entry.belonged_in) and @is_family_held(beast)
+    @assign(beast, if is_barred { @goals_choose(beast) } else { entry.belonged_in })
+  }
+
+  earlier = @of(beast).entries.last() else return not_through
+  "{@moves(@family(beast))}OK {beast.tag()} is through at {earlier.load.pounds} lb to {@of(beast).stands_in}"
+}
+
+fn Model.moves(self, beasts: [Beast]) -> Text {
+  beasts
+    .filter(beast => @is_through(beast) and @of(beast).stands_in != @of(beast).belongs_in)
+    .map(beast => "  MOVE {beast.tag()} from {@of(beast).stands_in} to {@of(beast).belongs_in}\n")
+    .join("")
+}
+
+// Sends a line that has to be accepted, and confirms any weight that's questioned.
+fn say(edit state: State, line: Str) -> Text {
+  match protocol.parse(line) {
+    :command(command) => commands.run(edit state, command, Clock.now())
+    :query(query) => queries.run(state, query)
+    :step(step) => {
+      turn = chute.take_turn(edit state, none, step)
+      if turn.question is none { return turn.reply }
+      chute.take_turn(edit state, turn.question, :yes).reply
+    }
+    :quit => panic("no act hangs up")
+  }
+}
+
+fn Model.act(edit self, edit state: State, act: Act) {
+  @now += 1
+  match act {
+    :run(beast, load) => {
+      @run(beast, load)
+      reply = say(edit state, "CHUTE {beast.tag()} {load.pounds}")
+      expect reply.contains("PEN {@of(beast).belongs_in}:")
+    }
+    :rerun(beast, first, second) => for load in [first, second] {
+      @act(edit state, :run(beast, load))
+    }
+    :undo(beast) => expect say(edit state, "UNDO {beast.tag()}") == @undo(beast)
+    :hold(beast) => {
+      _ = say(edit state, "HOLD {beast.tag()} vet")
+      @of(beast).is_held = true
+      if is_sale(@of(beast).belongs_in) { @sort_afresh(beast) }
+    }
+    :release(beast) => if @of(beast).is_held {
+      _ = say(edit state, "RELEASE {beast.tag()} vet")
+      @of(beast).is_held = false
+    }
+    :moved(beast) => if @is_through(beast) {
+      _ = say(edit state, "MOVED {beast.tag()} {@of(beast).belongs_in}")
+      @of(beast).stands_in = @of(beast).belongs_in
+      @of(beast).moved_at = @now
+    }
+    :pair_or_wean => {
+      _ = say(edit state, if @is_pair { "WEAN calf" } else { "PAIR calf cow" })
+      @is_pair = not @is_pair
+      if @is_pair { @sort_afresh(:cow) }
+    }
+  }
+}
+
+fn Model.check_report(self, report: Str) {
+  through = Beast.all.filter(beast => @is_through(beast))
+  expect report.contains("open: {through.size} through, {2 - through.size} missing")
+  expect report.count("  MOVE ") == @moves(Beast.all).count("  MOVE ")
+  for beast in through {
+    record = @of(beast)
+    expect report.contains(@moves([beast]))
+
+    group = through.filter(other => @of(other).belongs_in == record.belongs_in)
+    pounds = group.sum(other => @of(other).entries.last()?.load.pounds else 0)
+    expect report.contains(" {record.belongs_in}: {group.size} head, {pounds} lb,")
+
+    // Whatever the rules say, a held animal mustn't be left in a sale pen.
+    if record.is_held and is_sale(record.stands_in) {
+      expect report.contains("MOVE {beast.tag()} from {record.stands_in} ")
+    }
+  }
+}
+
+fn open_the_day() -> State {
+  var state = empty_state()
+  for line in [
+    "ADD cow cow 2019-03-01 1100 2026-04-15",
+    "ADD calf steer 2026-03-15",
+    "PAIR calf cow",
+    "OPEN 2026-10-15",
+    "GOAL culls SALE lb=1200..",
+    "GOAL north KEEP lb=1000..",
+    "GOAL feed SALE lb=800..",
+    "GOAL thin KEEP lb=600..",
+  ] {
+    _ = say(edit state, line)
+  }
+
+  state
+}
+
+test "in any order, UNDO takes back one entry and no more" (acts: List<Act>) {
+  var state = open_the_day(), model = Model {}
+
+  // Taking everything back at the end shows each trip that was kept.
+  unwinding = acts.flat_map(_ => [Act.undo(:cow), :undo(:calf), :undo(:calf), :undo(:cow)])
+  for act in acts + unwinding {
+    model.act(edit state, act)
+    model.check_report(say(edit state, "REPORT"))
+  }
+}
