@@ -9,6 +9,8 @@
   end one.
 - **Which weights are unlikely?** The spec gives no figures. Ours are rules of thumb for beef cattle
   in pounds, and a rancher should look them over. They only ever cause a question.
+- **If an `UNDO` sorts a held family afresh, does that outlast a further `UNDO`?** Here it doesn't.
+  Only the sorting done by a `HOLD` or a `PAIR` itself does.
 - **Who may connect?** The spec has no sign-in, so anyone who can reach the port may do anything.
 
 ## Rules that must always hold
@@ -20,6 +22,9 @@
 5. The server never guesses between two animals, and never records an unlikely weight unless the
    operator confirms it.
 6. Nothing that the server has confirmed is lost, even if the power fails.
+7. Taking back a mistaken entry never loses a trip that the animal made before it.
+8. After any `UNDO`, a pair belongs in one pen, and a held animal that stands in a sale pen is listed
+   to move.
 
 ## Other rules that a user would notice
 **The herd**
@@ -39,8 +44,18 @@
 - A weight is compared with the animal's earlier trip in this session (5% or 10 lb either way), or
   else with its last weighing and its age. src/growth.stet has the figures.
 - A second trip replaces the weight, and sorts the animal again unless another of its family is
-  through. To sort a pair again, `UNDO` the calf and run the mother.
+  through. To sort a pair again, `UNDO` the calf until it isn't through, and run the mother.
 - A question belongs to its connection and its session. Any `CHUTE` ends it, even a refused one.
+
+**UNDO**
+- Each `UNDO` takes back one trip of the open session, even after a restart or once it is resumed.
+  So if its reply is lost, `FIND` the animal before you send it again.
+- If a trip is left, the animal has that weight again, and stands where it stood before the mistaken
+  entry, unless a `MOVED` has placed it since. The reply names both, below its family's `MOVE` lines.
+  If none is left, the reply only says that it isn't through.
+- The family's pen stays if another of the family is through, or if a hold or a pairing has sorted
+  it afresh since that entry. Otherwise it goes back to what it was before the entry. If that's a
+  sale pen and one of the family is now held, the family is sorted afresh.
 
 **Pens**
 - Weaning, releasing a hold and changing the goals move nobody who's already through.

@@ -71,7 +71,7 @@ with `OK`, `PEN`, `ASK` or `ERR`.
 | `GOAL pen SALE\|KEEP conditions` | Adds a goal. `GOALS` lists them, and `DROP number` removes one |
 | `CHUTE reading pounds` | Enters the animal in the chute |
 | `PICK tag`, `YES`, `NO` | Answers a question. A new `CHUTE` replaces it |
-| `UNDO tag` | Forgets a trip that was entered for the wrong animal |
+| `UNDO tag` | Takes back the animal's latest trip, which was entered by mistake. Any earlier one counts again |
 | `MOVED tag pen` | Confirms a `MOVE`, which a late hold or pairing can ask for |
 | `CLOSE`, `REPORT` | Closes the session with a report, or just shows the report |
 | `SHIP pen` | After the close, takes a sale group out of the herd |

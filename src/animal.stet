@@ -8,13 +8,21 @@ pub data Weighing { pounds: Pounds, date: time.Date }
 // What an animal weighed in the chute, and the pen that it was put in.
 pub data Trip { pounds: Pounds, pen: Pen }
 
+// A trip that a later entry replaced, kept so that UNDO can bring it back.
+pub data EarlierTrip {
+  trip: Trip,
+  // Where the family belonged just before that entry, until a hold or a pairing sorts it afresh.
+  family_pen: Pen?,
+}
+
 pub data Animal {
   tag: Tag,
   kind: Kind,
   born: time.Date,
   holds: List<Label> = [],  // The reasons that it mustn't be sold.
   last_weighing: Weighing? = none,  // From before this session.
-  trip: Trip? = none,  // Its latest in this session. There's room for one, so none counts twice.
+  trip: Trip? = none,  // Its latest in this session. Only this one counts, so none counts twice.
+  earlier_trips: List<EarlierTrip> = [],  // Its others in this session, oldest first.
 }
 
 pub fn Animal.is_held(self) -> Bool { not @holds.is_empty() }

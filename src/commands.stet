@@ -45,8 +45,9 @@ pub fn run(edit state: State, command: Command, now: Moment) -> Text {
     :goal(goal) => "OK goal {state.add_goal(goal)}"
     :drop(number) => "OK dropped {wording.goal(state.drop_goal(number))}"
     :undo(tag) => {
-      state.undo_trip(tag)
-      "OK {tag} isn't through"
+      family = state.undo_trip(tag)
+      trip = family.member(tag).trip else return "OK {tag} isn't through"
+      wording.reply(wording.moves(family), "OK {tag} is {wording.trip(trip)}")
     }
     :moved(tag, pen_name) => {
       state.record_move(tag, pen_name)

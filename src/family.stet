@@ -1,7 +1,7 @@
 // A family is what gets sorted as one: a cow with her unweaned calves, or an animal by itself.
 import time
 import server/store
-import ./animal { Animal, Trip, Weighing }
+import ./animal { Animal, EarlierTrip, Trip, Weighing }
 import ./refusal { Refusal }
 import ./session { Session }
 import ./terms { Label, Pen, Pounds, Tag, rest }
@@ -33,6 +33,10 @@ fn Family.position(self, tag: Tag) -> Size fails Refusal {
 
 // ## The chute
 
+fn Family.is_another_through(self, tag: Tag) -> Bool {
+  @members.any(other => other.tag != tag and other.is_through())
+}
+
 pub fn Family.record_trip(edit self, tag: Tag, pounds: Pounds, session: Session) {
   // The animal goes to the family's pen, and its trip replaces any earlier one.
   claim succeeds == (old @members).any(animal => animal.tag == tag)
@@ -51,14 +55,28 @@ pub fn Family.record_trip(edit self, tag: Tag, pounds: Pounds, session: Session)
   }
 
   at = @position(tag)
-  if not @members.any(other => other.tag != tag and other.is_through()) {
+  if @members[at].trip is some(trip) {
+    @members[at].earlier_trips.push(EarlierTrip { trip, family_pen: @pen })
+  }
+
+  if not @is_another_through(tag) {
     @pen = session.choose_pen(@members, if at == 0 { pounds } else { @head().latest_pounds() })
   }
 
   @members[at].trip = Trip { pounds, pen: @pen }
 }
 
-pub fn Family.undo_trip(edit self, tag: Tag) { @members[@position(tag)].trip = none }
+// Takes back the animal's latest trip, and brings back the one before it.
+pub fn Family.undo_trip(edit self, tag: Tag, session: Session) {
+  at = @position(tag)
+  earlier = @members[at].earlier_trips.pop()
+  @members[at].trip = earlier?.trip
+
+  if earlier?.family_pen is some(pen) and not @is_another_through(tag) {
+    is_barred = pen.use is :sale and @members.any(animal => animal.is_held())
+    @pen = if is_barred { session.choose_pen(@members, @head().latest_pounds()) } else { pen }
+  }
+}
 
 // An entry that's taken back leaves every animal with the trip that it had, and the family with the
 // pen that it had. Nothing calls this, since it's here to be proved.
@@ -69,7 +87,7 @@ pub fn entry_can_be_taken_back(before: Family, tag: Tag, pounds: Pounds, session
 
   var after = before
   after.record_trip(tag, pounds, session)
-  after.undo_trip(tag)
+  after.undo_trip(tag, session)
   after.members.map(animal => animal.trip) == before.members.map(animal => animal.trip)
     and (after.pen == before.pen or not before.members.any(animal => animal.is_through()))
 }
@@ -77,6 +95,7 @@ pub fn entry_can_be_taken_back(before: Family, tag: Tag, pounds: Pounds, session
 // Files the weights of the session on `date`, so that nobody is through in the next one.
 pub fn Family.end_session(edit self, date: time.Date) {
   for edit animal in @members {
+    animal.earlier_trips.clear()
     if animal.trip.take() is some(trip) {
       animal.last_weighing = Weighing { pounds: trip.pounds, date }
     }
@@ -99,7 +118,7 @@ pub fn Family.hold(edit self, tag: Tag, reason: Label, session: Session?) {
   if @members[at].holds.has(reason) { return }
   if @members[at].holds.size >= max_holds { fail Refusal.too_many_holds(tag) }
   @members[at].holds.push(reason)
-  if @pen.use is :sale { @pen = sort_afresh(@members, session) }
+  if @pen.use is :sale { @pen = sort_afresh(edit @members, session) }
 }
 
 // Nobody changes pens. An animal that may now be sold is sorted again by another trip.
@@ -134,12 +153,20 @@ pub fn Family.record_move(edit self, tag: Tag, pen_name: Label) {
   trip = @members[at].trip else fail Refusal.not_through(tag)
   if pen_name != @pen.name { fail Refusal.wrong_pen(tag, @pen) }
   @members[at].trip = Trip { ..trip, pen: @pen }
+
+  // It stands here whichever of its entries turn out to be mistaken.
+  for edit earlier in @members[at].earlier_trips { earlier.trip.pen = @pen }
 }
 
-// Before the first session there are no goals, and nobody is through.
-fn sort_afresh(members: [Animal], session: Session?) -> Pen {
+// Returns the pen that a hold or a pairing gives the family, which no UNDO takes back.
+fn sort_afresh(edit members: [Animal], session: Session?) -> Pen {
   require members.size >= 1
 
+  for edit animal in members {
+    for edit earlier in animal.earlier_trips { earlier.family_pen = none }
+  }
+
+  // Before the first session there are no goals, and nobody is through.
   session?.choose_pen(members, members[0].latest_pounds()) else rest
 }
 
@@ -161,7 +188,7 @@ pub fn Family.adopt(edit self, take calf: Animal, session: Session?) {
   if @calves().size >= max_calves { fail Refusal.too_many_calves(mother) }
   @members[0].kind = :cow
   @members.push(calf)
-  @pen = sort_afresh(@members, session)
+  @pen = sort_afresh(edit @members, session)
 }
 
 // Takes a calf out, and returns it as a family of its own. Neither changes pens.

@@ -202,7 +202,7 @@ pub fn State.record_trip(edit self, tag: Tag, pounds: Pounds) -> Family {
   @edit_family(tag, family => family.record_trip(tag, pounds, session))
 }
 
-pub fn State.undo_trip(edit self, tag: Tag) {
-  _ = @open_session()
-  _ = @edit_family(tag, family => family.undo_trip(tag))
+pub fn State.undo_trip(edit self, tag: Tag) -> Family {
+  session = @open_session()
+  @edit_family(tag, family => family.undo_trip(tag, session))
 }

@@ -1,5 +1,5 @@
 // The parts of replies that several commands share.
-import ./animal { Animal }
+import ./animal { Animal, Trip }
 import ./family { Family }
 import ./goals { Condition, Goal, Span }
 
@@ -18,9 +18,11 @@ pub fn describe(family: Family, animal: Animal) -> Text {
   }
 
   if animal.is_held() { text.add(", {holds(animal)}") }
-  if animal.trip is some(trip) { text.add(", through at {trip.pounds} lb to {trip.pen.name}") }
+  if animal.trip is some(latest) { text.add(", {trip(latest)}") }
   text
 }
+
+pub fn trip(trip: Trip) -> Text { "through at {trip.pounds} lb to {trip.pen.name}" }
 
 pub fn tags(animals: [Animal]) -> Text { animals.map(animal => animal.tag).join(" and ") }
 
