@@ -11,6 +11,8 @@
   in pounds, and a rancher should look them over. They only ever cause a question.
 - **If an `UNDO` sorts a held family afresh, does that outlast a further `UNDO`?** Here it doesn't.
   Only the sorting done by a `HOLD` or a `PAIR` itself does.
+- **What if `UNDO` goes back to a keep pen that has since been made a sale pen?** Here the family is
+  sorted afresh even with no hold, so that it isn't sold just for standing there.
 - **Who may connect?** The spec has no sign-in, so anyone who can reach the port may do anything.
 
 ## Rules that must always hold
@@ -56,6 +58,8 @@
 - The family's pen stays if another of the family is through, or if a hold or a pairing has sorted
   it afresh since that entry. Otherwise it goes back to what it was before the entry. If that's a
   sale pen and one of the family is now held, the family is sorted afresh.
+- If a goal has since given a pen's name the other use, an animal that's put back there is in the pen
+  as it is now. A family whose keep pen has become a sale pen is sorted afresh.
 
 **Pens**
 - Weaning, releasing a hold and changing the goals move nobody who's already through.

@@ -66,14 +66,18 @@ pub fn Family.record_trip(edit self, tag: Tag, pounds: Pounds, session: Session)
   @members[at].trip = Trip { pounds, pen: @pen }
 }
 
-// Takes back the animal's latest trip, and brings back the one before it.
-pub fn Family.undo_trip(edit self, tag: Tag, session: Session) {
+// Takes back the animal's latest trip, and brings back the one before it. `pen_now` gives what an
+// earlier pen's name stands for now, since a goal may have given it the other use.
+pub fn Family.undo_trip(edit self, tag: Tag, session: Session, pen_now: fn(Pen) -> Pen) {
   at = @position(tag)
   earlier = @members[at].earlier_trips.pop()
-  @members[at].trip = earlier?.trip
+  @members[at].trip = earlier.map(kept => Trip { ..kept.trip, pen: pen_now(kept.trip.pen) })
 
-  if earlier?.family_pen is some(pen) and not @is_another_through(tag) {
-    is_barred = pen.use is :sale and @members.any(animal => animal.is_held())
+  if earlier?.family_pen is some(pen_then) and not @is_another_through(tag) {
+    // Going back mustn't sell a family that's now held, or one that was sorted to be kept.
+    pen = pen_now(pen_then)
+    is_held = @members.any(animal => animal.is_held())
+    is_barred = pen.use is :sale and (is_held or pen_then.use is :keep)
     @pen = if is_barred { session.choose_pen(@members, @head().latest_pounds()) } else { pen }
   }
 }
@@ -87,7 +91,7 @@ pub fn entry_can_be_taken_back(before: Family, tag: Tag, pounds: Pounds, session
 
   var after = before
   after.record_trip(tag, pounds, session)
-  after.undo_trip(tag, session)
+  after.undo_trip(tag, session, pen => pen)
   after.members.map(animal => animal.trip) == before.members.map(animal => animal.trip)
     and (after.pen == before.pen or not before.members.any(animal => animal.is_through()))
 }

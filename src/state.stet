@@ -7,7 +7,7 @@ import ./family { Family }
 import ./goals { Goal }
 import ./refusal { Refusal }
 import ./session { Session }
-import ./terms { Label, Pen, Pounds, Tag }
+import ./terms { Label, Pen, Pounds, Tag, rest }
 
 pub const max_herd_size = 10_000
 
@@ -204,5 +204,15 @@ pub fn State.record_trip(edit self, tag: Tag, pounds: Pounds) -> Family {
 
 pub fn State.undo_trip(edit self, tag: Tag) -> Family {
   session = @open_session()
-  @edit_family(tag, family => family.undo_trip(tag, session))
+  var family = @family_of(tag)
+  family.undo_trip(tag, session, pen => @pen_now(pen, session))
+  @put(family)
+  family
+}
+
+// Returns the pen that has this one's name now. The herd is searched only if no goal names it.
+fn State.pen_now(self, pen: Pen, session: Session) -> Pen {
+  if pen == rest { return pen }
+  if session.goals.first_where(goal => goal.pen.name == pen.name) is some(goal) { return goal.pen }
+  @occupied_pens().first_where(other => other.name == pen.name) else pen
 }

@@ -166,3 +166,40 @@ test "a new session keeps only the latest weight" {
       """)
   })
 }
+
+// The cow really stands in north, which seemed empty when it was made a sale pen. Its goal may be
+// gone again, leaving just the steer to say so.
+test "UNDO calls an animal out of a pen that has since become a sale pen" {
+  is_held = each(false, true)
+  is_dropped = each(false, true)
+  with_herd(() => {
+    set_up(["CHUTE 10 1200", "CHUTE 10 1190", "DROP 3", "DROP 2", "GOAL north SALE steer"])
+    set_up(["CHUTE 22 700"])
+    if is_held { set_up(["HOLD 10 lien"]) }
+    if is_dropped { set_up(["DROP 3"]) }
+    play("""
+      > UNDO 10
+        MOVE 10 from north to thin
+      OK 10 is through at 1200 lb to north
+      """)
+    set_up(["CLOSE"])
+    play("""
+      > SHIP north
+      ERR 10 still has to be MOVED to thin
+      > MOVED 10 thin
+      OK 10 is in thin
+      > SHIP north
+      OK shipped north: 1 head, 700 lb
+      """)
+  })
+}
+
+test "UNDO doesn't make a sale group in a pen that has since become a keep pen" {
+  with_herd(() => {
+    set_up(["CHUTE 21 800", "CHUTE 21 790", "DROP 3", "DROP 1"])
+    set_up(["DROP 2", "GOAL heavy KEEP cow", "CHUTE 10 1200"])
+    expect send("chute", "UNDO 21") == "OK 21 is through at 800 lb to heavy"
+    expect send("chute", "CLOSE").starts_with("  KEEP heavy: 2 head, 2000 lb,")
+    expect send("chute", "SHIP heavy") == "ERR no sale group is in heavy"
+  })
+}
