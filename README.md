@@ -77,6 +77,8 @@ with `OK`, `PEN`, `ASK` or `ERR`.
 | `SHIP pen` | After the close, takes a sale group out of the herd |
 | `HELP`, `QUIT` | Lists the commands, or hangs up |
 
+An animal's last 20 trips in a session are kept, and an `UNDO` that needs an older one is refused.
+
 The first goal whose conditions all hold names the pen, and any other animal goes to `rest`. The
 conditions are kinds (`steer,bull`), weight (`lb=500..650`), age (`months=120..`), a tag (`tag=Y*`),
 and `pair` or `single`. A pair is judged by the mother, and passes over sale goals if either is held.

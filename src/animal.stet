@@ -23,6 +23,7 @@ pub data Animal {
   last_weighing: Weighing? = none,  // From before this session.
   trip: Trip? = none,  // Its latest in this session. Only this one counts, so none counts twice.
   earlier_trips: List<EarlierTrip> = [],  // Its others in this session, oldest first.
+  has_dropped_trips: Bool = false,  // It made still earlier ones, which there was no room for.
 }
 
 pub fn Animal.is_held(self) -> Bool { not @holds.is_empty() }

@@ -8,6 +8,7 @@ import ./terms { Label, Pen, Pounds, Tag, rest }
 
 const max_calves = 8  // Twins, and the calves that are grafted onto a nurse cow.
 const max_holds = 16
+const max_trips = 20  // Kept for each animal. Every trip saves them all again.
 
 pub type Family {
   pub readonly members: List<Animal>,  // The head comes first, and then her calves.
@@ -56,7 +57,12 @@ pub fn Family.record_trip(edit self, tag: Tag, pounds: Pounds, session: Session)
 
   at = @position(tag)
   if @members[at].trip is some(trip) {
-    @members[at].earlier_trips.push(EarlierTrip { trip, family_pen: @pen })
+    edit animal = @members[at]
+    animal.earlier_trips.push(EarlierTrip { trip, family_pen: @pen })
+    if animal.earlier_trips.size >= max_trips {
+      _ = animal.earlier_trips.remove(0)
+      animal.has_dropped_trips = true
+    }
   }
 
   if not @is_another_through(tag) {
@@ -71,6 +77,7 @@ pub fn Family.record_trip(edit self, tag: Tag, pounds: Pounds, session: Session)
 pub fn Family.undo_trip(edit self, tag: Tag, session: Session, pen_now: fn(Pen) -> Pen) {
   at = @position(tag)
   earlier = @members[at].earlier_trips.pop()
+  if earlier is none and @members[at].has_dropped_trips { fail Refusal.trip_not_kept(tag) }
   @members[at].trip = earlier.map(kept => Trip { ..kept.trip, pen: pen_now(kept.trip.pen) })
 
   if earlier?.family_pen is some(pen_then) and not @is_another_through(tag) {
@@ -100,6 +107,7 @@ pub fn entry_can_be_taken_back(before: Family, tag: Tag, pounds: Pounds, session
 pub fn Family.end_session(edit self, date: time.Date) {
   for edit animal in @members {
     animal.earlier_trips.clear()
+    animal.has_dropped_trips = false
     if animal.trip.take() is some(trip) {
       animal.last_weighing = Weighing { pounds: trip.pounds, date }
     }

@@ -26,6 +26,7 @@ pub type Refusal =
   | too_many_holds(Tag)
   | no_such_hold(tag: Tag, reason: Label)
   | not_through(Tag)
+  | trip_not_kept(Tag)
   | wrong_pen(tag: Tag, right_pen: Pen)
   | no_question
   | nothing_fits(Reading)
@@ -59,6 +60,7 @@ pub fn Refusal.message(self) -> Text {
     :too_many_holds(tag) => "{tag} is already held, for as many reasons as there is room for"
     :no_such_hold(tag, reason) => "{tag} isn't held for {reason}"
     :not_through(tag) => "{tag} isn't through"
+    :trip_not_kept(tag) => "{tag}'s trip before this one is no longer kept; enter it again"
     :wrong_pen(tag, pen) => "{tag} belongs in {pen.name}"
     :no_question => "no question is open"
     :nothing_fits(reading) => "no tag fits {reading}"

@@ -203,3 +203,23 @@ test "UNDO doesn't make a sale group in a pen that has since become a keep pen" 
     expect send("chute", "SHIP heavy") == "ERR no sale group is in heavy"
   })
 }
+
+test "twenty trips are kept, and an UNDO that needs an older one is refused" {
+  trips = each(20, 21, 23)
+  with_herd(() => {
+    for trip in 1..=trips { set_up(["CHUTE 21 {800 + trip}"]) }
+
+    for back in 1..20 {
+      expect send("chute", "UNDO 21") == "OK 21 is through at {800 + trips - back} lb to heavy"
+    }
+
+    if trips > 20 {
+      expect send("chute", "UNDO 21")
+        == "ERR 21's trip before this one is no longer kept; enter it again"
+      expect send("chute", "FIND 21").contains("through at {800 + trips - 19} lb to heavy")
+      set_up(["CLOSE", "OPEN 2026-10-16", "CHUTE 21 800"])
+    }
+
+    expect send("chute", "UNDO 21") == "OK 21 isn't through"
+  })
+}

@@ -4,6 +4,7 @@ import ./chute
 import ./commands
 import ./protocol
 import ./queries
+import ./refusal { Refusal }
 import ./state { State, empty_state }
 
 type Beast = cow | calf
@@ -35,6 +36,7 @@ data Record {
   is_held: Bool = false,
   moved_at: Int = 0,
   sorted_afresh_at: Int = 0,
+  most_entries: Int = 0,  // The most that it has had at once.
 }
 
 type Model { now: Int = 0, is_pair: Bool = true, records: [Record; 2] = [Record {}, Record {}] }
@@ -79,8 +81,15 @@ fn Model.run(edit self, beast: Beast, load: Load) {
   before = @of(beast)
   entry = Entry { at: @now, load, stood_in: before.stands_in, belonged_in: before.belongs_in }
   @of(beast).entries.push(entry)
+  @of(beast).most_entries = max(@of(beast).most_entries, @of(beast).entries.size)
   if not @has_company(beast) { @assign(beast, @goals_choose(beast)) }
   @of(beast).stands_in = @of(beast).belongs_in
+}
+
+// Only the last 20 trips are kept.
+fn Model.needs_dropped_trip(self, beast: Beast) -> Bool {
+  dropped = @of(beast).most_entries - 20
+  dropped > 0 and @of(beast).entries.size - 1 <= dropped
 }
 
 // Returns the reply.
@@ -129,6 +138,8 @@ fn Model.act(edit self, edit state: State, act: Act) {
     :rerun(beast, first, second) => for load in [first, second] {
       @act(edit state, :run(beast, load))
     }
+    :undo(beast) if @needs_dropped_trip(beast) =>
+      expect say(edit state, "UNDO {beast.tag()}") fails Refusal.trip_not_kept(_)
     :undo(beast) => expect say(edit state, "UNDO {beast.tag()}") == @undo(beast)
     :hold(beast) => {
       _ = say(edit state, "HOLD {beast.tag()} vet")
