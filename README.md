@@ -91,6 +91,10 @@ A *family* is a cow with her unweaned calves, or an animal by itself.
   animal in a sale group. Any animal that was put in another pen than its family's is listed to move.
 - The tally has each animal of the families that it's given exactly once, in its family's pen or
   among the missing, however many trips it made.
+- An entry that's taken straight back leaves each animal of the family with the trip that it had, and
+  the family with its pen if any of it was through. No entry loses one of an animal's last 20 trips.
+  An `UNDO` takes away at most the latest, and keeps the family's pen if another of it is through.
+  What it gives back after a hold, a move, a pairing or a change of goals is only tested.
 - A family is shipped only whole, from that pen, and with no hold.
 - The first goal that suits decides. Whether a goal's conditions hold is only tested.
 - A partial tag is taken without a question only if no other animal fits it. Matching is only tested.

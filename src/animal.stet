@@ -24,7 +24,7 @@ pub data Animal {
   trip: Trip? = none,  // Its latest in this session. Only this one counts, so none counts twice.
   earlier_trips: List<EarlierTrip> = [],  // Its others in this session, oldest first.
   has_dropped_trips: Bool = false,  // It made still earlier ones, which there was no room for.
-}
+} where trip is not none or (earlier_trips.is_empty() and not has_dropped_trips)
 
 pub fn Animal.is_held(self) -> Bool { not @holds.is_empty() }
 

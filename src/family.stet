@@ -55,6 +55,13 @@ pub fn Family.record_trip(edit self, tag: Tag, pounds: Pounds, session: Session)
     }
   }
 
+  // No earlier trip is dropped unless the animal already has 20, counting its latest.
+  claim every at, animal in old @members {
+    if animal.earlier_trips.size + 1 < 20 {
+      @members[at].earlier_trips.first_items(animal.earlier_trips.size) == animal.earlier_trips[..]
+    }
+  }
+
   at = @position(tag)
   if @members[at].trip is some(trip) {
     edit animal = @members[at]
@@ -75,6 +82,23 @@ pub fn Family.record_trip(edit self, tag: Tag, pounds: Pounds, session: Session)
 // Takes back the animal's latest trip, and brings back the one before it. `pen_now` gives what an
 // earlier pen's name stands for now, since a goal may have given it the other use.
 pub fn Family.undo_trip(edit self, tag: Tag, session: Session, pen_now: fn(Pen) -> Pen) {
+  claim @members.size == (old @members).size
+
+  // The animal has its earlier weight again, and the trips before that one are all still there.
+  claim every at, animal in old @members {
+    if succeeds and @members[at] != animal {
+      animal.tag == tag
+        and @members[at].trip?.pounds == animal.earlier_trips.last()?.trip.pounds
+        and @members[at].earlier_trips[..]
+          == animal.earlier_trips[..max(animal.earlier_trips.size - 1, 0)]
+    }
+  }
+
+  // If another of the family is in a pen, that's still the pen.
+  claim if any other in old @members { other.tag != tag and other.is_through() } {
+    @pen == old @pen
+  }
+
   at = @position(tag)
   earlier = @members[at].earlier_trips.pop()
   if earlier is none and @members[at].has_dropped_trips { fail Refusal.trip_not_kept(tag) }
@@ -92,7 +116,7 @@ pub fn Family.undo_trip(edit self, tag: Tag, session: Session, pen_now: fn(Pen) 
 // An entry that's taken back leaves every animal with the trip that it had, and the family with the
 // pen that it had. Nothing calls this, since it's here to be proved.
 pub fn entry_can_be_taken_back(before: Family, tag: Tag, pounds: Pounds, session: Session) -> Bool {
-  require before.members.any(animal => animal.tag == tag)
+  require before.members.count(animal => animal.tag == tag) == 1
 
   claim succeeds and result
 
