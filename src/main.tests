@@ -66,6 +66,25 @@ test "a hold that races a trip keeps the animal out of the sale pen, or calls it
   }))
 }
 
+test "an UNDO that races a hold still leaves the held pair listed to move" {
+  with_pair(() => simulate(only: [], () => {
+    set_up(["CHUTE 10 1200", "CHUTE 10 1190"])
+    (undone, held) = tasks.all(() => send("chute", "UNDO 10"), () => send("vet", "HOLD 11 sick"))
+    expect undone.ends_with("OK 10 is through at 1200 lb to big")
+    expect (undone + held).count("MOVE 10 from big to rest") == 1
+    expect send("office", "CLOSE").ends_with("1 through, 1 missing, 1 to move")
+  }))
+}
+
+test "two UNDOs at once take back a trip each" {
+  with_pair(() => simulate(only: [], () => {
+    set_up(["CHUTE 11 500", "CHUTE 11 505", "CHUTE 11 510"])
+    replies = tasks.map_index(2, i => send("chute-{i}", "UNDO 11"))
+    expect replies.sorted()
+      == ["OK 11 is through at 500 lb to big", "OK 11 is through at 505 lb to big"]
+  }))
+}
+
 test "after a power failure, a mother still follows her calf" {
   with_pair(() => {
     set_up(["CHUTE 11 500"])
@@ -94,6 +113,19 @@ test "whatever fails, a hold that's sent again still calls the animal back" {
 
     if reply.contains("OK") { expect send("after", "FIND 11").contains("held for sick") }
     expect send("after", "HOLD 11 sick") == "  MOVE 10 from big to rest\nOK 11 is held for sick"
+  })
+}
+
+test "whatever fails, one UNDO takes back at most one trip" {
+  with_pair(() => {
+    set_up(["CHUTE 10 1200", "CHUTE 10 1190"])
+    reply = simulate(() => send("chute", "UNDO 10"))
+
+    found = send("after", "FIND 10")
+    is_undone = found.contains("through at 1200 lb to big")
+    expect is_undone or found.contains("through at 1190 lb to rest")
+    if reply.starts_with("OK") { expect is_undone }
+    if reply.starts_with("ERR that wasn't saved") { expect not is_undone }
   })
 }
 

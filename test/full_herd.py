@@ -81,6 +81,14 @@ def run_calf(operator, number):
     operator.send(f"CHUTE {calf(number)} 500", pen(number))
 
 
+def mistype_calf(operator, number):
+    operator.send(f"CHUTE {calf(number)} 510", pen(number))
+
+
+def undo_calf(operator, number):
+    operator.send(f"UNDO {calf(number)}", f"OK {calf(number)} is through at 500 lb")
+
+
 def run_cow(operator, number):
     operator.send(f"CHUTE {cow(number)} 1250", pen(number))
 
@@ -99,10 +107,12 @@ try:
     office.timed(f"CHUTE {'*0' * 10}{'*' * 19}X 500", "ERR no tag fits")
     office.timed("CHUTE CALF*4999 500", f"PEN pairs: {calf(4999)}")
     for_each_pair(run_calf)
+    for_each_pair(mistype_calf)
 
     server.kill()
     server.wait()
     server = start_server()
+    for_each_pair(undo_calf)
     for_each_pair(run_cow)
     office = Operator()
     office.timed("FIND *", "OK 10000 found")
