@@ -72,7 +72,7 @@ with `OK`, `PEN`, `ASK` or `ERR`.
 | `CHUTE reading pounds` | Enters the animal in the chute |
 | `PICK tag`, `YES`, `NO` | Answers a question. A new `CHUTE` replaces it |
 | `UNDO tag` | Takes back the animal's latest trip, which was entered by mistake. Any earlier one counts again |
-| `MOVED tag pen` | Confirms a `MOVE`, which a late hold or pairing can ask for |
+| `MOVED tag pen` | Confirms a `MOVE`, which a late hold, a pairing or an `UNDO` can ask for |
 | `CLOSE`, `REPORT` | Closes the session with a report, or just shows the report |
 | `SHIP pen` | After the close, takes a sale group out of the herd |
 | `HELP`, `QUIT` | Lists the commands, or hangs up |
@@ -91,10 +91,11 @@ A *family* is a cow with her unweaned calves, or an animal by itself.
   animal in a sale group. Any animal that was put in another pen than its family's is listed to move.
 - The tally has each animal of the families that it's given exactly once, in its family's pen or
   among the missing, however many trips it made.
-- An entry that's taken straight back leaves each animal of the family with the trip that it had, and
-  the family with its pen if any of it was through. No entry loses one of an animal's last 20 trips.
-  An `UNDO` takes away at most the latest, and keeps the family's pen if another of it is through.
-  What it gives back after a hold, a move, a pairing or a change of goals is only tested.
+- An entry that's taken straight back leaves each animal of the family with the latest trip that it
+  had, and the family with its pen if any of it was through. An entry loses no trip of an animal
+  that has fewer than 20. An `UNDO` takes away at most the latest, and keeps the family's pen if
+  another of it is through. What it gives back after a hold, a move or a pairing is only tested, and
+  so are the limit and looking up what a pen's name now stands for.
 - A family is shipped only whole, from that pen, and with no hold.
 - The first goal that suits decides. Whether a goal's conditions hold is only tested.
 - A partial tag is taken without a question only if no other animal fits it. Matching is only tested.

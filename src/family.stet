@@ -166,8 +166,8 @@ pub fn Family.release(edit self, tag: Tag, reason: Label) {
 
 // ## Moves
 
-// A hold or a new calf can change a family's pen when some of it is already through. Those animals
-// are owed a move until the operator says that it's done, so a lost reply can't hide one.
+// A hold, a new calf or an UNDO can leave an animal in another pen than its family's. It's owed a
+// move until the operator says that it's done, so a lost reply can't hide one.
 pub data Move { tag: Tag, from: Pen, to: Pen }
 
 pub fn Family.moves(self) -> List<Move> {
