@@ -1,5 +1,5 @@
-// Generated working days. A crew does whatever the server's replies say, and keeps its own account
-// of where the cattle stand. That account uses none of the server's code.
+// Generated working days. A crew does what the server's replies say, sooner or later, and keeps its
+// own account of where the cattle stand. That account uses none of the server's code.
 import server/scenarios { power_loss, start }
 import ./operator { send, set_up, with_server }
 
@@ -17,10 +17,18 @@ type Act =
   | drop_first_goal
   | lose_power
 
+// What happens between entries on a less orderly day.
+type Event = move(Beast) | move_all | set_prompt(Bool)
+
+// Every round has an entry, so that the pens fill.
+data Round { beast: Beast, is_heavy: Bool, act: Act?, event: Event? }
+
 type Crew {
+  is_prompt: Bool = true,  // It makes each move as soon as it's told to.
   mothers: Map<Text, Text> = Map.of_pairs([("CUB", "ANN"), ("DOT", "ANN")]),
   held: Set<Text> = Set(),
   pens: Map<Text, Text> = Map(),
+  owed: Map<Text, Text> = Map(),  // Where each animal still has to be moved to.
   weights: Map<Text, Int> = Map(),
   earlier: Map<Text, List<Standing>> = Map(),  // How each animal stood before each repeated entry.
 }
@@ -39,25 +47,64 @@ fn open_the_day() {
   set_up(["GOAL cows KEEP cow"])
 }
 
-// Sends a line, makes the moves that the reply asks for, and returns the reply's last line.
-fn Crew.say(edit self, line: Str) -> Text {
-  reply = send("chute", line)
+fn Crew.head(self, tag: Str) -> Text { @mothers.get(tag) else tag }
+
+fn Crew.family(self, tag: Str) -> List<Text> {
+  Beast.all.map(beast => beast.tag()).filter(other => @head(other) == @head(tag))
+}
+
+// Returns none for an animal that isn't through.
+fn Crew.belongs_in(self, tag: Str) -> Text? { @owed.get(tag) else @pens.get(tag) }
+
+// Returns where the MOVE lines of a reply send each animal.
+fn Crew.moves_in(self, reply: Str) -> Map<Text, Text> {
+  var moves = Map<Text, Text>()
   for detail in reply.lines() {
     if detail.words().list()[..] is ["MOVE", tag, "from", from, "to", to] {
-      // Nothing else may make the crew fetch an animal back out of a pen.
-      expect line.starts_with("HOLD") or line.starts_with("PAIR") or line.starts_with("UNDO")
-      expect @pens.get(tag) == from
-      @pens[tag] = to
-      for edit standing in @earlier.get_or_insert(tag, []) { standing.pen = to }
-
-      set_up(["MOVED {tag} {to}"])
+      expect @pens.get(tag) == from and to != from and not moves.has(tag)
+      moves[tag] = to
     }
   }
 
-  reply.lines().last() else panic("every line gets a reply")
+  moves
 }
 
-fn Crew.is_accepted(edit self, line: Str) -> Bool { @say(line).starts_with("OK") }
+fn last_line(reply: Str) -> Text { reply.lines().last() else panic("every line gets a reply") }
+
+// Sends a line, and returns the reply's last line. It mustn't make the crew fetch an animal back
+// out of a pen.
+fn Crew.say(self, line: Str) -> Text {
+  reply = send("chute", line)
+  for tag, to in @moves_in(reply) { expect @owed.get(tag) == to }
+
+  last_line(reply)
+}
+
+// Notes the moves in a reply that lists all that are owed in the family of `tag`.
+fn Crew.note_moves(edit self, tag: Str, reply: Str) {
+  family = @family(tag)
+  @owed.retain((other, _) => not family.has(other))
+  for moved, to in @moves_in(reply) {
+    expect family.has(moved)
+    @owed[moved] = to
+  }
+
+  if @is_prompt { @move_all() }
+}
+
+fn Crew.move(edit self, tag: Str) {
+  to = @belongs_in(tag) else return
+  expect @say("MOVED {tag} {to}") == "OK {tag} is in {to}"
+  _ = @owed.swap_remove(tag)
+  @pens[tag] = to
+  for edit standing in @earlier.get_or_insert(tag, []) { standing.pen = to }
+}
+
+fn Crew.move_all(edit self) {
+  for tag in @owed.keys() { @move(tag) }
+}
+
+fn Crew.is_accepted(self, line: Str) -> Bool { @say(line).starts_with("OK") }
 
 fn Crew.run(edit self, tag: Str, pounds: Int, confirms: Bool) {
   var verdict = @say("CHUTE {tag} {pounds}")
@@ -74,6 +121,7 @@ fn Crew.run(edit self, tag: Str, pounds: Int, confirms: Bool) {
 
   @pens[tag] = pen.trim_suffix(":")
   @weights[tag] = pounds
+  _ = @owed.swap_remove(tag)
 }
 
 // The latest entry was some other animal, so this one is as it was before that.
@@ -81,9 +129,12 @@ fn Crew.undo(edit self, tag: Str) {
   if @earlier.get_or_insert(tag, []).pop() is some(standing) {
     @pens[tag] = standing.pen
     @weights[tag] = standing.pounds
-    expect @say("UNDO {tag}") == "OK {tag} is through at {standing.pounds} lb to {standing.pen}"
+    reply = send("chute", "UNDO {tag}")
+    expect last_line(reply) == "OK {tag} is through at {standing.pounds} lb to {standing.pen}"
+    @note_moves(tag, reply)
   } else {
     _ = @pens.swap_remove(tag)
+    _ = @owed.swap_remove(tag)
     expect @say("UNDO {tag}") == "OK {tag} isn't through"
   }
 }
@@ -94,8 +145,10 @@ fn Crew.act(edit self, act: Act) {
       @run(beast.tag(), if is_heavy { 1250 } else { 750 }, confirms)
     :undo(beast) => @undo(beast.tag())
     :hold(beast) => {
-      expect @is_accepted("HOLD {beast.tag()} vet")
+      reply = send("chute", "HOLD {beast.tag()} vet")
+      expect last_line(reply).starts_with("OK")
       @held.add(beast.tag())
+      @note_moves(beast.tag(), reply)
     }
     :release(beast) => {
       expect @is_accepted("RELEASE {beast.tag()} vet") == @held.has(beast.tag())
@@ -107,7 +160,10 @@ fn Crew.act(edit self, act: Act) {
     }
     :pair(beast, to_ann) => {
       mother = if to_ann { "ANN" } else { "BEA" }
-      if @is_accepted("PAIR {beast.tag()} {mother}") { @mothers[beast.tag()] = mother }
+      reply = send("chute", "PAIR {beast.tag()} {mother}")
+      if reply.starts_with("ERR") { return }
+      @mothers[beast.tag()] = mother
+      @note_moves(mother, reply)
     }
     :drop_first_goal => _ = @say("DROP 1")
     :lose_power => {
@@ -119,21 +175,33 @@ fn Crew.act(edit self, act: Act) {
   }
 }
 
-fn Crew.check_pens(self) {
-  for calf, mother in @mothers {
-    if @pens.has(calf) and @pens.has(mother) { expect @pens[calf] == @pens[mother] }
+fn Crew.meet(edit self, event: Event) {
+  match event {
+    :move(beast) => @move(beast.tag())
+    :move_all => @move_all()
+    :set_prompt(is_prompt) => @is_prompt = is_prompt
   }
-
-  for tag, pen in @pens { expect not (@held.has(tag) and sale_pens.has(pen)) }
 }
 
-fn Crew.check_report(self, report: Str) {
+fn Crew.check_pens(self) {
+  for calf, mother in @mothers {
+    if @pens.has(calf) and @pens.has(mother) { expect @belongs_in(calf) == @belongs_in(mother) }
+  }
+
+  for tag in @held {
+    expect not (@belongs_in(tag) is some(pen) and sale_pens.has(pen))
+  }
+}
+
+fn Crew.check_report(self, report: Str, status: Str) {
   missing = Beast.all.map(beast => beast.tag()).filter(tag => not @pens.has(tag))
-  expect report.ends_with("closed: {@pens.size} through, {missing.size} missing, 0 to move")
+  counts = "{@pens.size} through, {missing.size} missing, {@owed.size} to move"
+  expect report.ends_with("{status}: {counts}")
+  expect @moves_in(report) == @owed
   for tag in missing { expect report.contains("MISSING {tag} ") }
 
   for pen in sale_pens {
-    tags = @pens.keys().filter(tag => @pens[tag] == pen)
+    tags = @pens.keys().filter(tag => @belongs_in(tag) == pen)
     pounds = tags.sum(tag => @weights[tag])
     if tags.is_empty() {
       expect not report.contains("SALE {pen}:")
@@ -141,6 +209,11 @@ fn Crew.check_report(self, report: Str) {
       expect report.contains("SALE {pen}: {tags.size} head, {pounds} lb,")
     }
   }
+}
+
+fn Crew.check(self) {
+  @check_pens()
+  @check_report(send("chute", "REPORT"), "open")
 }
 
 test "in any order, pairs stay together, holds aren't sold and the report adds up" (
@@ -154,7 +227,28 @@ test "in any order, pairs stay together, holds aren't sold and the report adds u
       crew.check_pens()
     }
 
-    crew.check_report(send("chute", "CLOSE"))
+    expect crew.owed.is_empty()
+    crew.check_report(send("chute", "CLOSE"), "closed")
+  })
+}
+
+test "on disorderly days, the report agrees with the crew after every step" (rounds: List<Round>) {
+  with_server(() => {
+    open_the_day()
+    var crew = Crew { is_prompt: false }
+    for round in rounds {
+      crew.act(:run(round.beast, round.is_heavy, true))
+      crew.check()
+      if round.act is some(act) {
+        crew.act(act)
+        crew.check()
+      }
+
+      if round.event is some(event) {
+        crew.meet(event)
+        crew.check()
+      }
+    }
   })
 }
 
