@@ -7,6 +7,25 @@ with scenarios
 
 type Beast = ann | bea | cub | dot | eli
 
+type Gate = big | steers | pairs | cows | rest
+
+table Condition | words: Str {
+  heavy         | "lb=1200.."
+  steer         | "steer"
+  pair          | "pair"
+  cow           | "cow"
+  anything      | ""
+}
+
+data Goal { gate: Gate, is_sale: Bool, condition: Condition }
+
+const first_goals: List<Goal> = [
+  Goal { gate: :big, is_sale: true, condition: :heavy },
+  Goal { gate: :steers, is_sale: true, condition: :steer },
+  Goal { gate: :pairs, is_sale: true, condition: :pair },
+  Goal { gate: :cows, is_sale: false, condition: :cow },
+]
+
 type Act =
   | run(Beast, is_heavy: Bool, confirms: Bool)
   | undo(Beast)
@@ -18,33 +37,45 @@ type Act =
   | lose_power
 
 // What happens between entries on a less orderly day.
-type Event = move(Beast) | move_all | set_prompt(Bool)
+type Event =
+  | move(Beast)
+  | move_all
+  | set_prompt(Bool)
+  | new_goal(Goal, drops_others: Bool)
+  | rename_and_undo(is_held: Bool)  // The pen that the animal has just left gets the other use.
 
 // Every round has an entry, so that the pens fill.
 data Round { beast: Beast, is_heavy: Bool, act: Act?, event: Event? }
 
 type Crew {
   is_prompt: Bool = true,  // It makes each move as soon as it's told to.
+  goals: List<Goal> = first_goals,
+  // Whether each pen is a sale pen, while it has a goal or an animal.
+  is_sale: Map<Text, Bool> = Map.of(first_goals, goal => (copy goal.gate.name, goal.is_sale)),
   mothers: Map<Text, Text> = Map.of_pairs([("CUB", "ANN"), ("DOT", "ANN")]),
   held: Set<Text> = Set(),
   pens: Map<Text, Text> = Map(),
   owed: Map<Text, Text> = Map(),  // Where each animal still has to be moved to.
   weights: Map<Text, Int> = Map(),
+  last_weights: Map<Text, Int> = Map.of_pairs([("ANN", 1300)]),
   earlier: Map<Text, List<Standing>> = Map(),  // How each animal stood before each repeated entry.
 }
 
-data Standing { pen: Text, pounds: Int }
-
-const sale_pens: List<Text> = ["big", "pairs", "steers"]
+data Standing { pen: Text, was_sale: Bool, pounds: Int }
 
 fn Beast.tag(self) -> Text { @name.upper_ascii() }
+
+fn use_word(is_sale: Bool) -> Str {
+  if is_sale { "SALE" } else { "KEEP" }
+}
+
+fn Goal.line(self) -> Text { "GOAL {@gate.name} {use_word(@is_sale)} {@condition.words}" }
 
 fn open_the_day() {
   set_up(["ADD ann cow 2018-03-01 1300 2026-05-01", "ADD bea cow 2019-03-01"])
   set_up(["ADD cub steer 2026-03-01", "ADD dot heifer 2026-03-01", "ADD eli steer 2025-09-01"])
   set_up(["PAIR cub ann", "PAIR dot ann", "OPEN 2026-10-15"])
-  set_up(["GOAL big SALE lb=1200..", "GOAL steers SALE steer", "GOAL pairs SALE pair"])
-  set_up(["GOAL cows KEEP cow"])
+  for goal in first_goals { set_up([goal.line()]) }
 }
 
 fn Crew.head(self, tag: Str) -> Text { @mothers.get(tag) else tag }
@@ -55,6 +86,25 @@ fn Crew.family(self, tag: Str) -> List<Text> {
 
 // Returns none for an animal that isn't through.
 fn Crew.belongs_in(self, tag: Str) -> Text? { @owed.get(tag) else @pens.get(tag) }
+
+fn Crew.is_sale_pen(self, pen: Str) -> Bool { pen != "rest" and @is_sale[pen] }
+
+fn Crew.goals_choose(self, tag: Str) -> Text {
+  family = @family(tag)
+  head = @head(tag)
+  is_held = family.any(member => @held.has(member))
+  chosen = @goals.first_where(goal => {
+    not (goal.is_sale and is_held) and match goal.condition {
+      :heavy => (@weights.get(head) else @last_weights.get(head)) is some(pounds) and pounds >= 1200
+      :steer => head is "CUB" | "ELI"
+      :pair => family.size > 1
+      :cow => head is "ANN" | "BEA"
+      :anything => true
+    }
+  })
+
+  chosen?.gate.name else "rest"
+}
 
 // Returns where the MOVE lines of a reply send each animal.
 fn Crew.moves_in(self, reply: Str) -> Map<Text, Text> {
@@ -88,8 +138,6 @@ fn Crew.note_moves(edit self, tag: Str, reply: Str) {
     expect family.has(moved)
     @owed[moved] = to
   }
-
-  if @is_prompt { @move_all() }
 }
 
 fn Crew.move(edit self, tag: Str) {
@@ -97,7 +145,11 @@ fn Crew.move(edit self, tag: Str) {
   expect @say("MOVED {tag} {to}") == "OK {tag} is in {to}"
   _ = @owed.swap_remove(tag)
   @pens[tag] = to
-  for edit standing in @earlier.get_or_insert(tag, []) { standing.pen = to }
+  is_sale = @is_sale_pen(to)
+  for edit standing in @earlier.get_or_insert(tag, []) {
+    standing.pen = to
+    standing.was_sale = is_sale
+  }
 }
 
 fn Crew.move_all(edit self) {
@@ -116,11 +168,21 @@ fn Crew.run(edit self, tag: Str, pounds: Int, confirms: Bool) {
   ["PEN", pen, named, ..] = verdict.words().list()[..] else panic("no pen was named: {verdict}")
   expect named == tag
   if @pens.has(tag) {
-    @earlier.get_or_insert(tag, []).push(Standing { pen: @pens[tag], pounds: @weights[tag] })
+    standing = Standing {
+      pen: @pens[tag],
+      was_sale: @is_sale_pen(@pens[tag]),
+      pounds: @weights[tag],
+    }
+
+    @earlier.get_or_insert(tag, []).push(standing)
   }
 
-  @pens[tag] = pen.trim_suffix(":")
   @weights[tag] = pounds
+  others = @family(tag).filter(other => other != tag)
+  company_pens = others.filter_map(other => @belongs_in(other))
+  expected = company_pens.first() else @goals_choose(tag)
+  expect pen == "{expected}:"
+  @pens[tag] = expected
   _ = @owed.swap_remove(tag)
 }
 
@@ -132,11 +194,52 @@ fn Crew.undo(edit self, tag: Str) {
     reply = send("chute", "UNDO {tag}")
     expect last_line(reply) == "OK {tag} is through at {standing.pounds} lb to {standing.pen}"
     @note_moves(tag, reply)
+
+    // A pen that was empty is in use again. The crew doesn't track what the family's pen was.
+    _ = @is_sale.get_or_insert(standing.pen, standing.was_sale)
+    if @owed.get(tag) is some(to) and not @is_sale.has(to) {
+      @is_sale[to] = send("chute", "REPORT").contains("SALE {to}:")
+    }
   } else {
     _ = @pens.swap_remove(tag)
+    _ = @weights.swap_remove(tag)
     _ = @owed.swap_remove(tag)
     expect @say("UNDO {tag}") == "OK {tag} isn't through"
   }
+}
+
+fn Crew.add_goal(edit self, goal: Goal) {
+  pen = goal.gate.name
+  reply = @say(goal.line())
+  if (pen == "rest" or @is_sale.has(pen)) and @is_sale_pen(pen) != goal.is_sale {
+    expect reply == "ERR {pen} is a {use_word(not goal.is_sale)} pen"
+  } else {
+    expect reply == "OK goal {(@goals.find(goal) else @goals.size) + 1}"
+    @goals.push_unique(goal)
+    @is_sale[pen] = goal.is_sale
+  }
+}
+
+fn Crew.drop_goal(edit self, at: Size) {
+  expect @is_accepted("DROP {at + 1}") == (at < @goals.size)
+  if at < @goals.size { _ = @goals.remove(at) }
+  @forget_unused_pens()
+}
+
+fn Crew.forget_unused_pens(edit self) {
+  in_use = @goals.map(goal => copy goal.gate.name) + @pens.values() + @owed.values()
+  @is_sale.retain((pen, _) => in_use.has(pen))
+}
+
+// Tries to give the other use to the pen that the animal was in before its latest entry.
+fn Crew.rename(edit self, tag: Str) {
+  standing = @earlier.get_or_insert(tag, []).last() else return
+  gate = Gate.from_name(standing.pen) else panic("no goal named that pen")
+  for at in reverse 0..@goals.size {
+    if @goals[at].gate == gate { @drop_goal(at) }
+  }
+
+  @add_goal(Goal { gate, is_sale: not standing.was_sale, condition: :anything })
 }
 
 fn Crew.act(edit self, act: Act) {
@@ -161,11 +264,12 @@ fn Crew.act(edit self, act: Act) {
     :pair(beast, to_ann) => {
       mother = if to_ann { "ANN" } else { "BEA" }
       reply = send("chute", "PAIR {beast.tag()} {mother}")
-      if reply.starts_with("ERR") { return }
-      @mothers[beast.tag()] = mother
-      @note_moves(mother, reply)
+      if not reply.starts_with("ERR") {
+        @mothers[beast.tag()] = mother
+        @note_moves(mother, reply)
+      }
     }
-    :drop_first_goal => _ = @say("DROP 1")
+    :drop_first_goal => @drop_goal(0)
     :lose_power => {
       power_loss()
       start([])
@@ -173,14 +277,30 @@ fn Crew.act(edit self, act: Act) {
       expect @say("OPEN 2026-10-15") == "OK resumed 2026-10-15"
     }
   }
+
+  if @is_prompt { @move_all() }
+  @forget_unused_pens()
 }
 
-fn Crew.meet(edit self, event: Event) {
+// `latest` is the animal that was entered last.
+fn Crew.meet(edit self, event: Event, latest: Beast) {
   match event {
     :move(beast) => @move(beast.tag())
     :move_all => @move_all()
     :set_prompt(is_prompt) => @is_prompt = is_prompt
+    :new_goal(goal, drops_others) => {
+      while drops_others and not @goals.is_empty() { @drop_goal(0) }
+
+      @add_goal(goal)
+    }
+    :rename_and_undo(is_held) => {
+      @rename(latest.tag())
+      if is_held { @act(:hold(latest)) }
+      @act(:undo(latest))
+    }
   }
+
+  @forget_unused_pens()
 }
 
 fn Crew.check_pens(self) {
@@ -189,7 +309,7 @@ fn Crew.check_pens(self) {
   }
 
   for tag in @held {
-    expect not (@belongs_in(tag) is some(pen) and sale_pens.has(pen))
+    expect not (@belongs_in(tag) is some(pen) and @is_sale_pen(pen))
   }
 }
 
@@ -200,13 +320,12 @@ fn Crew.check_report(self, report: Str, status: Str) {
   expect @moves_in(report) == @owed
   for tag in missing { expect report.contains("MISSING {tag} ") }
 
-  for pen in sale_pens {
+  for pen in Gate.all.map(gate => copy gate.name) {
     tags = @pens.keys().filter(tag => @belongs_in(tag) == pen)
     pounds = tags.sum(tag => @weights[tag])
-    if tags.is_empty() {
-      expect not report.contains("SALE {pen}:")
-    } else {
-      expect report.contains("SALE {pen}: {tags.size} head, {pounds} lb,")
+    expect report.count(" {pen}: ") == min(tags.size, 1)
+    if not tags.is_empty() {
+      expect report.contains("{use_word(@is_sale_pen(pen))} {pen}: {tags.size} head, {pounds} lb,")
     }
   }
 }
@@ -245,7 +364,7 @@ test "on disorderly days, the report agrees with the crew after every step" (rou
       }
 
       if round.event is some(event) {
-        crew.meet(event)
+        crew.meet(event, round.beast)
         crew.check()
       }
     }
