@@ -1,11 +1,18 @@
 // Generated working days. A crew does what the server's replies say, sooner or later, and keeps its
 // own account of where the cattle stand. That account uses none of the server's code.
-import server/scenarios { power_loss, start }
+import time
+import server/scenarios { move_clock, power_loss, start }
 import ./operator { send, set_up, with_server }
 
 with scenarios
 
-type Beast = ann | bea | cub | dot | eli
+table Beast | record: Str {
+  ann       | "cow 2018-03-01"
+  bea       | "cow 2019-03-01"
+  cub       | "steer 2026-03-01"
+  dot       | "heifer 2026-03-01"
+  eli       | "steer 2025-09-01"
+}
 
 type Gate = big | steers | pairs | cows | rest
 
@@ -43,12 +50,18 @@ type Event =
   | set_prompt(Bool)
   | new_goal(Goal, drops_others: Bool)
   | rename_and_undo(is_held: Bool)  // The pen that the animal has just left gets the other use.
+  | close
+  | ship(Gate?)  // If none is named, it's the pen that the animal has just gone to.
+  | next_day
 
 // Every round has an entry, so that the pens fill.
-data Round { beast: Beast, is_heavy: Bool, act: Act?, event: Event? }
+data Round { beast: Beast, is_heavy: Bool, event: Event?, act: Act? }
 
 type Crew {
   is_prompt: Bool = true,  // It makes each move as soon as it's told to.
+  date: time.Date = time.Date { year: 2026, month: 10, day: 15 },
+  is_open: Bool = true,
+  shipped: Set<Text> = Set(),
   goals: List<Goal> = first_goals,
   // Whether each pen is a sale pen, while it has a goal or an animal.
   is_sale: Map<Text, Bool> = Map.of(first_goals, goal => (copy goal.gate.name, goal.is_sale)),
@@ -72,17 +85,20 @@ fn use_word(is_sale: Bool) -> Str {
 fn Goal.line(self) -> Text { "GOAL {@gate.name} {use_word(@is_sale)} {@condition.words}" }
 
 fn open_the_day() {
-  set_up(["ADD ann cow 2018-03-01 1300 2026-05-01", "ADD bea cow 2019-03-01"])
-  set_up(["ADD cub steer 2026-03-01", "ADD dot heifer 2026-03-01", "ADD eli steer 2025-09-01"])
+  set_up(["ADD ann {Beast.ann.record} 1300 2026-05-01"])
+  for beast in Beast.all[1..] { set_up(["ADD {beast.name} {beast.record}"]) }
+
   set_up(["PAIR cub ann", "PAIR dot ann", "OPEN 2026-10-15"])
   for goal in first_goals { set_up([goal.line()]) }
 }
 
+fn Crew.herd(self) -> List<Text> {
+  Beast.all.map(beast => beast.tag()).filter(tag => not @shipped.has(tag))
+}
+
 fn Crew.head(self, tag: Str) -> Text { @mothers.get(tag) else tag }
 
-fn Crew.family(self, tag: Str) -> List<Text> {
-  Beast.all.map(beast => beast.tag()).filter(other => @head(other) == @head(tag))
-}
+fn Crew.family(self, tag: Str) -> List<Text> { @herd().filter(other => @head(other) == @head(tag)) }
 
 // Returns none for an animal that isn't through.
 fn Crew.belongs_in(self, tag: Str) -> Text? { @owed.get(tag) else @pens.get(tag) }
@@ -158,7 +174,24 @@ fn Crew.move_all(edit self) {
 
 fn Crew.is_accepted(self, line: Str) -> Bool { @say(line).starts_with("OK") }
 
+fn Crew.resume(edit self) {
+  if not @is_open { expect @say("OPEN {@date}") == "OK resumed {@date}" }
+  @is_open = true
+}
+
+fn Crew.close(edit self) {
+  @is_open = false
+  @check_report(send("chute", "CLOSE"))
+}
+
+// An animal that was shipped is bought back first.
+fn Crew.fetch(edit self, beast: Beast) -> Text {
+  if @shipped.swap_remove(beast.tag()) { set_up(["ADD {beast.name} {beast.record}"]) }
+  beast.tag()
+}
+
 fn Crew.run(edit self, tag: Str, pounds: Int, confirms: Bool) {
+  @resume()
   var verdict = @say("CHUTE {tag} {pounds}")
   if verdict.starts_with("ASK") {
     if not confirms { return }
@@ -188,6 +221,7 @@ fn Crew.run(edit self, tag: Str, pounds: Int, confirms: Bool) {
 
 // The latest entry was some other animal, so this one is as it was before that.
 fn Crew.undo(edit self, tag: Str) {
+  @resume()
   if @earlier.get_or_insert(tag, []).pop() is some(standing) {
     @pens[tag] = standing.pen
     @weights[tag] = standing.pounds
@@ -209,6 +243,7 @@ fn Crew.undo(edit self, tag: Str) {
 }
 
 fn Crew.add_goal(edit self, goal: Goal) {
+  @resume()
   pen = goal.gate.name
   reply = @say(goal.line())
   if (pen == "rest" or @is_sale.has(pen)) and @is_sale_pen(pen) != goal.is_sale {
@@ -221,6 +256,7 @@ fn Crew.add_goal(edit self, goal: Goal) {
 }
 
 fn Crew.drop_goal(edit self, at: Size) {
+  @resume()
   expect @is_accepted("DROP {at + 1}") == (at < @goals.size)
   if at < @goals.size { _ = @goals.remove(at) }
   @forget_unused_pens()
@@ -242,16 +278,71 @@ fn Crew.rename(edit self, tag: Str) {
   @add_goal(Goal { gate, is_sale: not standing.was_sale, condition: :anything })
 }
 
+// Whatever stands in the pen goes on the truck.
+fn Crew.ship(edit self, pen: Str) {
+  @close()
+  load = @pens.keys().filter(tag => @pens[tag] == pen)
+  is_safe = load.all(tag => @family(tag).all(member => load.has(member) and not @held.has(member)))
+  is_settled = not @owed.any((tag, to) => to == pen or load.has(tag))
+  reply = @say("SHIP {pen}")
+  if load.is_empty() or not (@is_sale_pen(pen) and is_safe and is_settled) {
+    expect reply.starts_with("ERR") and not reply.contains("saved")
+    return
+  }
+
+  expect reply == "OK shipped {pen}: {load.size} head, {load.sum(tag => @weights[tag])} lb"
+  for tag in load {
+    @shipped.add(tag)
+    _ = @mothers.swap_remove(tag)
+    _ = @pens.swap_remove(tag)
+    _ = @weights.swap_remove(tag)
+    _ = @last_weights.swap_remove(tag)
+    _ = @earlier.swap_remove(tag)
+  }
+}
+
+fn Crew.next_day(edit self) {
+  @close()
+  move_clock(24h)
+  tomorrow = @date.plus_days(1) else panic("that's a date")
+  if not @owed.is_empty() {
+    expect @say("OPEN {tomorrow}").contains("still has to be MOVED")
+    @check()
+    @move_all()
+  }
+
+  expect @say("OPEN {tomorrow}") == "OK opened {tomorrow}"
+  for tag, pounds in @weights {
+    expect send("chute", "FIND {tag}").contains(", {pounds} lb on {@date}")
+    @last_weights[tag] = pounds
+  }
+
+  @date = tomorrow
+  @is_open = true
+  @pens.clear()
+  @weights.clear()
+  @earlier.clear()
+  @goals.clear()
+  @forget_unused_pens()
+  for goal in first_goals { @add_goal(goal) }
+}
+
 fn Crew.act(edit self, act: Act) {
   match act {
-    :run(beast, is_heavy, confirms) =>
-      @run(beast.tag(), if is_heavy { 1250 } else { 750 }, confirms)
-    :undo(beast) => @undo(beast.tag())
+    :run(beast, is_heavy, confirms) => {
+      tag = @fetch(beast)
+      @run(tag, if is_heavy { 1250 } else { 750 }, confirms)
+    }
+    :undo(beast) => {
+      tag = @fetch(beast)
+      @undo(tag)
+    }
     :hold(beast) => {
-      reply = send("chute", "HOLD {beast.tag()} vet")
+      tag = @fetch(beast)
+      reply = send("chute", "HOLD {tag} vet")
       expect last_line(reply).starts_with("OK")
-      @held.add(beast.tag())
-      @note_moves(beast.tag(), reply)
+      @held.add(tag)
+      @note_moves(tag, reply)
     }
     :release(beast) => {
       expect @is_accepted("RELEASE {beast.tag()} vet") == @held.has(beast.tag())
@@ -274,7 +365,8 @@ fn Crew.act(edit self, act: Act) {
       power_loss()
       start([])
       scenarios.close("chute")
-      expect @say("OPEN 2026-10-15") == "OK resumed 2026-10-15"
+      expect @say("OPEN {@date}") == "OK resumed {@date}"
+      @is_open = true
     }
   }
 
@@ -298,6 +390,12 @@ fn Crew.meet(edit self, event: Event, latest: Beast) {
       if is_held { @act(:hold(latest)) }
       @act(:undo(latest))
     }
+    :close => @close()
+    :ship(gate) => {
+      pen: Text = gate?.name else @pens.get(latest.tag()) else "rest"
+      @ship(pen)
+    }
+    :next_day => @next_day()
   }
 
   @forget_unused_pens()
@@ -313,10 +411,10 @@ fn Crew.check_pens(self) {
   }
 }
 
-fn Crew.check_report(self, report: Str, status: Str) {
-  missing = Beast.all.map(beast => beast.tag()).filter(tag => not @pens.has(tag))
+fn Crew.check_report(self, report: Str) {
+  missing = @herd().filter(tag => not @pens.has(tag))
   counts = "{@pens.size} through, {missing.size} missing, {@owed.size} to move"
-  expect report.ends_with("{status}: {counts}")
+  expect report.ends_with("{@date} {if @is_open { "open" } else { "closed" }}: {counts}")
   expect @moves_in(report) == @owed
   for tag in missing { expect report.contains("MISSING {tag} ") }
 
@@ -330,9 +428,21 @@ fn Crew.check_report(self, report: Str, status: Str) {
   }
 }
 
+// No animal, hold or pairing comes or goes unless the crew asked for that.
+fn Crew.check_herd(self, found: Str) {
+  herd = @herd()
+  expect last_line(found) == "OK {herd.size} found"
+  for tag in herd {
+    line = found.lines().first_where(each => each.starts_with("  {tag} ")) else "missing"
+    expect line.contains("born") and line.contains("held for vet") == @held.has(tag)
+    expect line.contains("calf of {@mothers.get(tag) else ""}") == @mothers.has(tag)
+  }
+}
+
 fn Crew.check(self) {
   @check_pens()
-  @check_report(send("chute", "REPORT"), "open")
+  @check_report(send("chute", "REPORT"))
+  @check_herd(send("chute", "FIND *"))
 }
 
 test "in any order, pairs stay together, holds aren't sold and the report adds up" (
@@ -347,7 +457,7 @@ test "in any order, pairs stay together, holds aren't sold and the report adds u
     }
 
     expect crew.owed.is_empty()
-    crew.check_report(send("chute", "CLOSE"), "closed")
+    crew.close()
   })
 }
 
@@ -358,13 +468,13 @@ test "on disorderly days, the report agrees with the crew after every step" (rou
     for round in rounds {
       crew.act(:run(round.beast, round.is_heavy, true))
       crew.check()
-      if round.act is some(act) {
-        crew.act(act)
+      if round.event is some(event) {
+        crew.meet(event, round.beast)
         crew.check()
       }
 
-      if round.event is some(event) {
-        crew.meet(event, round.beast)
+      if round.act is some(act) {
+        crew.act(act)
         crew.check()
       }
     }
