@@ -54,8 +54,11 @@ type Event =
   | ship(Gate?)  // If none is named, it's the pen that the animal has just gone to.
   | next_day
 
+// How much of a tag could be read.
+type Sight = whole | all_but_first | first_letter | last_letter | nothing
+
 // Every round has an entry, so that the pens fill.
-data Round { beast: Beast, is_heavy: Bool, event: Event?, act: Act? }
+data Round { beast: Beast, sight: Sight, is_heavy: Bool, event: Event?, act: Act? }
 
 type Crew {
   is_prompt: Bool = true,  // It makes each move as soon as it's told to.
@@ -190,10 +193,36 @@ fn Crew.fetch(edit self, beast: Beast) -> Text {
   beast.tag()
 }
 
-fn Crew.run(edit self, tag: Str, pounds: Int, confirms: Bool) {
+// Enters what could be read of the tag, and picks the animal if that's asked for. Returns the last
+// line of the last reply.
+fn Crew.enter(self, tag: Str, sight: Sight, pounds: Int) -> Text {
+  (reading, fits) = match sight {
+    :whole => return @say("CHUTE {tag} {pounds}")
+    :all_but_first => ("?{tag[1..]}", @herd().filter(other => other[1..] == tag[1..]))
+    :first_letter => ("*{tag[..1]}*", @herd().filter(other => other.contains(tag[..1])))
+    :last_letter => ("*{tag[2..]}*", @herd().filter(other => other.contains(tag[2..])))
+    :nothing => ("???", @herd())
+  }
+
+  reply = send("chute", "CHUTE {reading} {pounds}")
+  if fits.size == 1 and not @pens.has(tag) { return last_line(reply) }
+
+  expect last_line(reply).starts_with("ASK which one? Showing {fits.size} of {fits.size} ")
+  for other in fits { expect reply.contains("  {other} ") }
+
+  @say("PICK {tag}")
+}
+
+fn Crew.run(edit self, beast: Beast, sight: Sight, is_heavy: Bool, confirms: Bool) {
   @resume()
-  var verdict = @say("CHUTE {tag} {pounds}")
+  tag = @fetch(beast)
+  pounds = if is_heavy { 1250 } else { 750 }
+  var verdict = @enter(tag, sight, pounds)
+
+  // Nothing gains or loses 500 lb in a day.
+  if @weights.get(tag) is some(earlier) { expect verdict.starts_with("ASK") == (earlier != pounds) }
   if verdict.starts_with("ASK") {
+    expect verdict.starts_with("ASK is {pounds} lb right for {tag}?")
     if not confirms { return }
     verdict = @say("YES")
   }
@@ -217,6 +246,7 @@ fn Crew.run(edit self, tag: Str, pounds: Int, confirms: Bool) {
   expect pen == "{expected}:"
   @pens[tag] = expected
   _ = @owed.swap_remove(tag)
+  @forget_unused_pens()
 }
 
 // The latest entry was some other animal, so this one is as it was before that.
@@ -329,10 +359,7 @@ fn Crew.next_day(edit self) {
 
 fn Crew.act(edit self, act: Act) {
   match act {
-    :run(beast, is_heavy, confirms) => {
-      tag = @fetch(beast)
-      @run(tag, if is_heavy { 1250 } else { 750 }, confirms)
-    }
+    :run(beast, is_heavy, confirms) => @run(beast, :whole, is_heavy, confirms)
     :undo(beast) => {
       tag = @fetch(beast)
       @undo(tag)
@@ -466,7 +493,7 @@ test "on disorderly days, the report agrees with the crew after every step" (rou
     open_the_day()
     var crew = Crew { is_prompt: false }
     for round in rounds {
-      crew.act(:run(round.beast, round.is_heavy, true))
+      crew.run(round.beast, round.sight, round.is_heavy, confirms: true)
       crew.check()
       if round.event is some(event) {
         crew.meet(event, round.beast)
