@@ -52,6 +52,7 @@ type Event =
   | rename_and_undo(is_held: Bool)  // The pen that the animal has just left gets the other use.
   | close
   | ship(Gate?)  // If none is named, it's the pen that the animal has just gone to.
+  | hold_and_ship
   | next_day
 
 // How much of a tag could be read.
@@ -420,6 +421,11 @@ fn Crew.meet(edit self, event: Event, latest: Beast) {
     :close => @close()
     :ship(gate) => {
       pen: Text = gate?.name else @pens.get(latest.tag()) else "rest"
+      @ship(pen)
+    }
+    :hold_and_ship => {
+      pen = @pens[latest.tag()]
+      @act(:hold(latest))
       @ship(pen)
     }
     :next_day => @next_day()
