@@ -2,6 +2,7 @@
 import time
 import server/store
 import ./animal { Animal, EarlierTrip, Trip, Weighing }
+import ./goals { Subject }
 import ./refusal { Refusal }
 import ./session { Session }
 import ./terms { Label, Pen, Pounds, Tag, rest }
@@ -38,6 +39,19 @@ fn Family.is_another_through(self, tag: Tag) -> Bool {
   @members.any(other => other.tag != tag and other.is_through())
 }
 
+// The pen that the goals choose for these animals: by the mother and her latest weight, and as a
+// held family if any of them is held.
+spec fn chosen_pen(members: List<Animal>, session: Session) -> Pen {
+  mother = members.first() else return rest
+  goals.choose_pen(session.goals, Subject {
+    animal: mother,
+    pounds: mother.trip?.pounds else mother.last_weighing?.pounds,
+    months: mother.born.months_until(session.date),
+    is_pair: members.size > 1,
+    is_held: any animal in members { animal.holds.size > 0 },
+  })
+}
+
 pub fn Family.record_trip(edit self, tag: Tag, pounds: Pounds, session: Session) {
   // The animal goes to the family's pen, and its trip replaces any earlier one.
   claim succeeds == (old @members).any(animal => animal.tag == tag)
@@ -46,6 +60,11 @@ pub fn Family.record_trip(edit self, tag: Tag, pounds: Pounds, session: Session)
     any animal in @members {
       animal.tag == tag and animal.trip == Trip { pounds, pen: @pen }
     }
+  }
+
+  // The first of the family through gets the pen that the goals choose.
+  claim if succeeds and every other in old @members { other.tag == tag or other.trip is none } {
+    @pen == chosen_pen(@members, session)
   }
 
   // Nothing changes for the others, and if one of them is already in a pen, that's the pen.
@@ -177,6 +196,15 @@ pub fn Family.moves(self) -> List<Move> {
       result.has(Move { tag: animal.tag, from: trip.pen, to: @pen })
     }
   }
+
+  // No other move is listed, and none twice.
+  claim every move in result {
+    move.to == @pen
+      and move.from != @pen
+      and any animal in @members { animal.tag == move.tag and animal.trip?.pen == move.from }
+  }
+
+  claim result.size == @members.count(animal => animal.trip is some(trip) and trip.pen != @pen)
 
   @members.filter_map(animal => {
     trip = try animal.trip

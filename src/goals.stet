@@ -44,7 +44,27 @@ fn Condition.holds_for(self, subject: Subject) -> Bool {
   }
 }
 
+// What README.md says that each condition means.
+spec fn meets(subject: Subject, condition: Condition) -> Bool {
+  match condition {
+    :kinds(kinds) => any kind in kinds { kind == subject.animal.kind }
+    :weight(span) => subject.pounds is some(pounds) and is_within(pounds, span)
+    :age(span) => is_within(subject.months, span)
+    :tag(reading) => subject.animal.fits(reading)
+    :pair => subject.is_pair
+    :single => not subject.is_pair
+  }
+}
+
+spec fn is_within(number: Int, span: Span) -> Bool {
+  (span.low else number) <= number <= (span.high else number)
+}
+
 pub fn Goal.suits(self, subject: Subject) -> Bool {
+  claim result
+    == ((@pen.use is :keep or not subject.is_held)
+      and every condition in @conditions { meets(subject, condition) })
+
   if subject.is_held and @pen.use is :sale { return false }
   @conditions.all(condition => condition.holds_for(subject))
 }
