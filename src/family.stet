@@ -17,6 +17,29 @@ pub type Family {
 } where members.size >= 1
   // An animal under a sale hold is never in a sale group.
   claim every animal in @members { animal.holds.size == 0 or @pen.use is not :sale }
+  // Only pairing and weaning change who is in a family.
+  claim every method except [adopt, wean] {
+    @members.size == (old @members).size
+      and every at, animal in old @members { @members[at].tag == animal.tag }
+  }
+  // A hold lasts until it's released.
+  claim every method except [release, wean] {
+    every at, animal in old @members {
+      at < @members.size and every reason in animal.holds { @members[at].holds.has(reason) }
+    }
+  }
+  // Nobody is taken to have left a pen just because the family's has changed.
+  claim every method except [record_trip, undo_trip, record_move, end_session, wean] {
+    every at, animal in old @members { at < @members.size and @members[at].trip == animal.trip }
+  }
+  // Only the chute, an UNDO or the end of a session changes what an animal weighs.
+  claim every method except [record_trip, undo_trip, end_session, wean] {
+    every at, animal in old @members {
+      at < @members.size
+        and @members[at].trip?.pounds == animal.trip?.pounds
+        and @members[at].last_weighing == animal.last_weighing
+    }
+  }
 
 pub Family is store.Row
 
@@ -148,6 +171,21 @@ pub fn entry_can_be_taken_back(before: Family, tag: Tag, pounds: Pounds, session
 
 // Files the weights of the session on `date`, so that nobody is through in the next one.
 pub fn Family.end_session(edit self, date: time.Date) {
+  // Each animal's latest weight is filed, its trips are forgotten, and nothing else changes.
+  claim every at, animal in old @members {
+    @members[at] == Animal {
+      tag: animal.tag,
+      kind: animal.kind,
+      born: animal.born,
+      holds: animal.holds,
+      last_weighing: if animal.trip is some(trip) {
+        Weighing { pounds: trip.pounds, date }
+      } else {
+        animal.last_weighing
+      },
+    }
+  }
+
   for edit animal in @members {
     animal.earlier_trips.clear()
     animal.has_dropped_trips = false
@@ -169,6 +207,10 @@ pub fn Family.hold(edit self, tag: Tag, reason: Label, session: Session?) {
     any animal in @members { animal.tag == tag and animal.holds.size > 0 }
   }
 
+  // Only a sale pen is given up, for the one that the goals now choose.
+  claim if (old @pen).use is :keep { @pen == old @pen }
+  claim if @pen != old @pen and session is some(day) { @pen == chosen_pen(@members, day) }
+
   at = @position(tag)
   if @members[at].holds.has(reason) { return }
   if @members[at].holds.size >= max_holds { fail Refusal.too_many_holds(tag) }
@@ -178,6 +220,14 @@ pub fn Family.hold(edit self, tag: Tag, reason: Label, session: Session?) {
 
 // Nobody changes pens. An animal that may now be sold is sorted again by another trip.
 pub fn Family.release(edit self, tag: Tag, reason: Label) {
+  // No other hold is lifted, and the pen stays.
+  claim @pen == old @pen
+  claim every at, animal in old @members {
+    every other in animal.holds {
+      @members[at].holds.has(other) or (animal.tag == tag and other == reason)
+    }
+  }
+
   at = @position(tag)
   hold = @members[at].holds.find(reason) else fail Refusal.no_such_hold(tag, reason)
   _ = @members[at].holds.remove(hold)
@@ -213,6 +263,14 @@ pub fn Family.moves(self) -> List<Move> {
 }
 
 pub fn Family.record_move(edit self, tag: Tag, pen_name: Label) {
+  // It settles that animal's move and no other, and only if it names the family's pen.
+  claim @pen == old @pen and (fails or pen_name == @pen.name)
+  claim if succeeds {
+    any animal in @members { animal.tag == tag and animal.trip?.pen == @pen }
+  }
+
+  claim every at, other in old @members { other.tag == tag or @members[at] == other }
+
   at = @position(tag)
   trip = @members[at].trip else fail Refusal.not_through(tag)
   if pen_name != @pen.name { fail Refusal.wrong_pen(tag, @pen) }
@@ -244,6 +302,26 @@ pub fn Family.check_is_alone(self, tag: Tag) {
 // Makes `calf` one of the head's calves. A heifer becomes a cow with her first. The family is
 // sorted afresh, since it isn't the one that the goals were tried on.
 pub fn Family.adopt(edit self, take calf: Animal, session: Session?) {
+  claim if fails { self == old self }
+  claim succeeds
+    == ((old self).head().kind is :cow | :heifer
+      and (old self).head().born < (old calf).born
+      and (old self).calves().size < 8)
+
+  // The calf brings its holds and its trip, and the goals choose the pen of the whole family.
+  claim if succeeds {
+    @members.size == (old @members).size + 1
+      and @members.last() is some(added)
+      and added.tag == (old calf).tag
+      and added.holds == (old calf).holds
+      and added.trip == (old calf).trip
+  }
+
+  claim if succeeds and session is some(day) { @pen == chosen_pen(@members, day) }
+
+  // The others keep their places.
+  claim every at, animal in old @members { @members[at].tag == animal.tag }
+
   mother = @head().tag
   if @head().kind is :bull | :steer or calf.born <= @head().born {
     fail Refusal.not_a_mother(mother, calf.tag)
@@ -257,6 +335,21 @@ pub fn Family.adopt(edit self, take calf: Animal, session: Session?) {
 
 // Takes a calf out, and returns it as a family of its own. Neither changes pens.
 pub fn Family.wean(edit self, calf: Tag) -> Family {
+  claim if fails { self == old self }
+  claim succeeds == (@head().tag != calf and (old @members).any(animal => animal.tag == calf))
+
+  // Every animal ends up in one of the two families just as it was, and the mother stays.
+  claim if succeeds {
+    result.members.size == 1
+      and result.head().tag == calf
+      and result.pen == old @pen
+      and @pen == old @pen
+      and @head() == (old self).head()
+      and any at in 0..(old @members).size {
+        result.head() == (old @members)[at] and @members == (old @members).without(at)
+      }
+  }
+
   at = @position(calf)
   if at == 0 { fail Refusal.not_nursing(calf) }
   Family { members: [@members.remove(at)], pen: @pen }
