@@ -7,6 +7,12 @@ import ./wording
 
 // What needs doing comes last, where it stays on the operator's screen.
 pub fn write(state: State) -> Text {
+  // Each pen's line has the head and the weight of the animals that belong in it.
+  claim before summary(pen, head, pounds) {
+    head == tally.head_in(state.all_families(), pen)
+      and pounds == tally.pounds_in(state.all_families(), pen)
+  }
+
   session = state.session else fail Refusal.no_session
   families = state.all_families()
   counted = tally.count(families)
@@ -15,7 +21,7 @@ pub fn write(state: State) -> Text {
   for pen in counted.pens.keys().sorted_by(pen => (pen.use is :sale, pen.name[..])) {
     places = counted.pens[pen]
     through += places.size
-    lines.push(summary(pen, places))
+    lines.push(summary(pen, places.size, tally.pounds(places)))
     if pen.use is :sale {
       for place in places {
         lines.push("  {place.animal.tag} {place.animal.trip_pounds()} lb")
@@ -33,10 +39,9 @@ pub fn write(state: State) -> Text {
   )
 }
 
-fn summary(pen: Pen, places: [Place]) -> Text {
-  pounds = places.sum(place => place.animal.trip_pounds())
-  average = pounds.mul_div(1, places.size, :half_up) else panic("no empty pen is listed")
-  "{pen.use.word} {pen.name}: {places.size} head, {pounds} lb, average {average} lb"
+fn summary(pen: Pen, head: Size, pounds: Int) -> Text {
+  average = pounds.mul_div(1, head, :half_up) else panic("no empty pen is listed")
+  "{pen.use.word} {pen.name}: {head} head, {pounds} lb, average {average} lb"
 }
 
 fn missing_line(state: State, place: Place) -> Text {
