@@ -20,7 +20,54 @@ pub data Question { date: time.Date, pounds: Pounds, topic: Topic }
 
 pub data Turn { reply: Text, question: Question? = none }
 
+// What the animal should weigh in the open session.
+spec fn expectation(state: State, tag: Tag) -> Expectation fails Refusal {
+  growth.expected_weight(state.family_of(tag).member(tag), state.open_session().date)
+}
+
 pub fn take_turn(edit state: State, question: Question?, step: Step) -> Turn {
+  // An unlikely weight is recorded only on a YES to a question about that animal and that weight,
+  // which showed the range that still applies.
+  claim before State.record_trip(herd, tag, pounds) {
+    expectation(herd, tag) returns expected
+      and (expected.range.low <= pounds <= expected.range.high
+        or (step is :yes
+          and question is some(asked)
+          and asked.pounds == pounds
+          and asked.topic == Topic.weight(tag, expected)))
+  }
+
+  // What's recorded is the weight that was typed, for the animal that was named or is the only fit.
+  claim before State.record_trip(herd, tag, pounds) {
+    match step {
+      :enter(reading, typed) => pounds == typed
+        and (reading == tag or every family in herd.all_families() {
+          every animal in family.members { animal.tag == tag or not animal.fits(reading) }
+        })
+      :pick(picked) => tag == picked and question?.pounds == pounds
+      :yes => question is some(asked)
+        and asked.pounds == pounds
+        and asked.topic is :weight(named, _)
+        and named == tag
+      :no => false
+    }
+  }
+
+  // A turn records one trip at most, and none if it asks a question.
+  claim State.record_trip.calls.size <= 1
+  claim if succeeds and result.question is some(asked) {
+    State.record_trip never called
+      and asked.pounds == if step is :enter(_, typed) { typed } else { question?.pounds }
+  }
+
+  // A likely weight for a whole tag is recorded with no question.
+  claim if step is :enter(reading, pounds)
+      and Tag.of(reading) is some(tag)
+      and expectation(old state, tag) returns expected
+      and expected.range.low <= pounds <= expected.range.high {
+    State.record_trip called
+  }
+
   match step {
     :enter(reading, pounds) => enter(edit state, reading, pounds)
     :pick(tag) => {

@@ -7,8 +7,14 @@ import system
 import tasks
 import server/listener
 import server/saved_state
-import ./state { database }
+import ./chute
+import ./family
+import ./state { State, database }
 import ./talk
+
+// A weight gets into the records only through the dialogue that questions it.
+claim never uses family.Family.record_trip except [State.record_trip]
+claim never uses State.record_trip except [chute.take_turn]
 
 data Options is cli.Cli {
   listen: net.Address,  // where operators connect

@@ -56,6 +56,9 @@ pub type Command =
 pub fn verb_of(line: Str) -> Verb? { Verb.from_name(try line.lower_ascii().words().first()) }
 
 pub fn parse(line: Str) -> Request {
+  // No other line confirms a weight.
+  claim if succeeds and result is :step(:yes) { verb_of(line) == :yes }
+
   verb = verb_of(line) else fail Refusal.not_a_command
   lower = line.lower_ascii()
   words = lower.words().list()[1..]
