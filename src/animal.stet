@@ -30,7 +30,12 @@ pub fn Animal.is_held(self) -> Bool { not @holds.is_empty() }
 
 pub fn Animal.is_through(self) -> Bool { @trip is not none }
 
-pub fn Animal.fits(self, reading: Reading) -> Bool { glob.matches_wildcard(reading, @tag) }
+pub fn Animal.fits(self, reading: Reading) -> Bool {
+  // A `?` is any one character, a `*` is any number of them, and the rest have to be the same.
+  claim result == glob.matches_bytewise(reading, @tag)
+
+  glob.matches_wildcard(reading, @tag)
+}
 
 // The latest date that's recorded for this animal, before this session.
 pub fn Animal.latest_date(self) -> time.Date { @last_weighing?.date else @born }

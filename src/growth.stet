@@ -29,6 +29,21 @@ pub fn expected_weight(animal: Animal, date: time.Date) -> Expectation {
   // Losing a third of its weight is always questioned, and so is a digit that was left out.
   claim if animal.latest_pounds() is some(last) and last >= 100 { 3 * result.range.low > 2 * last }
 
+  // So is gaining half on the same day, or since a weighing at two years or older.
+  claim if animal.trip is some(trip) and trip.pounds >= 100 {
+    2 * result.range.high < 3 * trip.pounds
+  }
+
+  claim if animal.trip is none
+      and animal.last_weighing is some(last)
+      and last.pounds >= 100
+      and time.days_between(animal.born, last.date) >= 730 {
+    2 * result.range.high < 3 * last.pounds
+  }
+
+  // An animal that was never weighed isn't let off.
+  claim if animal.latest_pounds() is none { 40 <= result.range.low and result.range.high <= 3_000 }
+
   if animal.trip is some(trip) {
     return Expectation { range: same_day(trip.pounds), basis: :trip(trip.pounds) }
   }
