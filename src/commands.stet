@@ -5,10 +5,29 @@ import ./protocol { Command }
 import ./refusal { Refusal }
 import ./report
 import ./state { State }
+import ./terms { Label, Tag }
 import ./wording
 
 // Returns the reply.
 pub fn run(edit state: State, command: Command, now: Moment) -> Text {
+  // Only REMOVE and SHIP take an animal out of the herd.
+  claim if (old state).is_sound() and command is not :ship(_) {
+    every tag: Tag {
+      if (old state).has_animal(tag) and command != :remove(tag) { state.has_animal(tag) }
+    }
+  }
+
+  // A hold ends only with its own RELEASE, so a held animal is never removed or shipped.
+  claim if (old state).is_sound() {
+    every tag: Tag {
+      every reason: Label {
+        if (old state).has_hold(tag, reason) and command != :release(tag, reason) {
+          state.has_hold(tag, reason)
+        }
+      }
+    }
+  }
+
   match command {
     :add(animal) => {
       if animal.latest_date() < animal.born { fail Refusal.weighed_before_birth }

@@ -56,6 +56,14 @@ fn Family.position(self, tag: Tag) -> Size fails Refusal {
   @members.find_where(animal => animal.tag == tag) else fail Refusal.no_such_tag(tag)
 }
 
+pub spec fn Family.has(self, tag: Tag) -> Bool {
+  any animal in @members { animal.tag == tag }
+}
+
+pub spec fn Family.has_hold(self, tag: Tag, reason: Label) -> Bool {
+  any animal in @members { animal.tag == tag and animal.holds.has(reason) }
+}
+
 // ## The chute
 
 fn Family.is_another_through(self, tag: Tag) -> Bool {
@@ -357,6 +365,10 @@ pub fn Family.wean(edit self, calf: Tag) -> Family {
 
 // ## Shipping
 
+pub spec fn Family.is_all_in(self, pen: Pen) -> Bool {
+  @pen == pen and every animal in @members { animal.trip?.pen == pen }
+}
+
 // Returns true if the family leaves with the truck that empties `pen`, and fails if it isn't safe
 // to load that pen yet.
 pub fn Family.leaves_with(self, pen: Pen) -> Bool {
@@ -370,6 +382,13 @@ pub fn Family.leaves_with(self, pen: Pen) -> Bool {
   // A family that's all in its pen does go.
   claim if @pen == pen and every animal in @members { animal.trip?.pen == pen } {
     succeeds and result
+  }
+
+  claim if succeeds and result { @pen == pen }
+
+  // If it stays, none of it belongs in that pen.
+  claim if succeeds and not result and @pen == pen {
+    every animal in @members { animal.trip is none }
   }
 
   // If it stays, none of it is standing in that pen.

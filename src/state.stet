@@ -7,6 +7,7 @@ import ./family { Family }
 import ./goals { Goal }
 import ./refusal { Refusal }
 import ./session { Session }
+import ./tally
 import ./terms { Label, Pen, Pounds, Tag, rest }
 
 pub const max_herd_size = 10_000
@@ -16,6 +17,10 @@ data FamilyIndexes { member: store.Index<Tag> }
 
 FamilyIndexes is store.Indexes<Tag, Family> {
   fn add_keys(edit self, _head: Tag, family: Family) {
+    claim every tag: Tag {
+      @member.has(tag) == ((old @member).has(tag) or family.has(tag))
+    }
+
     for animal in family.members { @member.add_unique(animal.tag) }
   }
 }
@@ -36,16 +41,58 @@ pub State is saved_state.Stored {
     })
 
     tx.guard_rule("a held animal never leaves the herd", held_animals_stay)
+
+    // Only a test skips these proofs, when it breaks a rule on purpose.
+    if not tx.skips_proof {
+      proved require if before.is_sound() { after.is_sound() }
+      proved require if before.is_sound() { held_animals_stay }
+    }
   }
 }
 
 pub const database = saved_state.Database<State>.new()
 
+// ## Terms for claims
+
+// Every change keeps this true, so any claim may start from it.
+pub spec fn State.is_sound(self) -> Bool { @is_keyed_by_heads() }
+
+pub proof fn new_state_is_sound() { claim State {}.is_sound() }
+
+spec fn State.is_keyed_by_heads(self) -> Bool {
+  every key: Tag {
+    if @families.row(key) is some(family) { family.head().tag == key }
+  }
+}
+
+pub spec fn State.has_animal(self, tag: Tag) -> Bool {
+  any key: Tag { @families.row(key) is some(family) and family.has(tag) }
+}
+
+pub spec fn State.has_hold(self, tag: Tag, reason: Label) -> Bool {
+  any key: Tag {
+    @families.row(key) is some(family) and family.has_hold(tag, reason)
+  }
+}
+
+// The herd has the same animals as `before`, and all of their holds.
+pub spec fn State.keeps_herd_of(self, before: State) -> Bool {
+  (every tag: Tag { @has_animal(tag) == before.has_animal(tag) }) and every tag: Tag {
+    every reason: Label {
+      if before.has_hold(tag, reason) { @has_hold(tag, reason) }
+    }
+  }
+}
+
 // ## The herd
 
 pub fn State.all_families(self) -> List<Family> { @families.all().values() }
 
-fn State.has(self, tag: Tag) -> Bool { @families.count_by(it => it.member, tag) > 0 }
+fn State.has(self, tag: Tag) -> Bool {
+  claim result == @has_animal(tag)
+
+  @families.count_by(it => it.member, tag) > 0
+}
 
 pub fn State.add(edit self, animal: Animal) {
   if @has(animal.tag) { fail Refusal.tag_in_use(animal.tag) }
@@ -55,6 +102,10 @@ pub fn State.add(edit self, animal: Animal) {
 }
 
 pub fn State.family_of(self, tag: Tag) -> Family {
+  claim if succeeds {
+    result.has(tag) and any key: Tag { @families.row(key) == result }
+  }
+
   (_, family) = @families.find(it => it.member, tag) else fail Refusal.no_such_tag(tag)
   family
 }
@@ -70,6 +121,8 @@ fn State.edit_family(edit self, tag: Tag, make_edit: fn(edit Family) fails Refus
 }
 
 pub fn State.pair(edit self, calf: Tag, mother: Tag) {
+  claim if (old self).is_sound() { @is_sound() and @keeps_herd_of(old self) }
+
   var family = @family_of(mother)
   if family.head().tag != mother { fail Refusal.unweaned(mother) }
   if family.calves().any(animal => animal.tag == calf) { return }
@@ -82,10 +135,12 @@ pub fn State.pair(edit self, calf: Tag, mother: Tag) {
 }
 
 pub fn State.wean(edit self, calf: Tag) {
+  claim if (old self).is_sound() { @is_sound() and @keeps_herd_of(old self) }
+
   var family = @family_of(calf)
   weaned = family.wean(calf)
   @put(family)
-  @put(weaned)
+  @families.insert(calf, weaned)
 }
 
 pub fn State.remove(edit self, tag: Tag) {
@@ -99,6 +154,8 @@ pub fn State.remove(edit self, tag: Tag) {
 // These work after a session closes too, since its sale groups may still be waiting for the truck.
 
 pub fn State.hold(edit self, tag: Tag, reason: Label) -> Family {
+  claim if (old self).is_sound() { @is_sound() and @keeps_herd_of(old self) }
+
   session = @session
   @edit_family(tag, family => family.hold(tag, reason, session))
 }
@@ -108,6 +165,8 @@ pub fn State.release(edit self, tag: Tag, reason: Label) -> Family {
 }
 
 pub fn State.record_move(edit self, tag: Tag, pen_name: Label) {
+  claim if (old self).is_sound() { @is_sound() and @keeps_herd_of(old self) }
+
   _ = @edit_family(tag, family => family.record_move(tag, pen_name))
 }
 
@@ -115,6 +174,8 @@ pub fn State.record_move(edit self, tag: Tag, pen_name: Label) {
 
 // Opening the last session's date again resumes it, for a straggler or after a mistaken CLOSE.
 pub fn State.open(edit self, date: time.Date) {
+  claim if (old self).is_sound() { @is_sound() and @keeps_herd_of(old self) }
+
   if @session is some(last) and last.is_open and last.date != date {
     fail Refusal.still_open(last.date)
   }
@@ -132,6 +193,8 @@ pub fn State.open(edit self, date: time.Date) {
 }
 
 fn State.file_weights(edit self, date: time.Date) {
+  claim if (old self).is_sound() { @is_sound() and @keeps_herd_of(old self) }
+
   for family in @all_families() {
     // Otherwise a held animal could be forgotten in a sale pen.
     if family.moves().first() is some(move) { fail Refusal.move_owed(move.tag, move.to) }
@@ -186,23 +249,106 @@ pub fn State.close(edit self) {
 
 // Takes a sale group out of the herd, and returns its animals.
 pub fn State.ship(edit self, pen_name: Label) -> List<Animal> {
+  spec sale_pen = Pen { name: pen_name, use: :sale }
+  claim if fails { identical(self, old self) }
+  claim @session == old @session
+
+  // The families that are all in that pen leave, and every other stays as it was.
+  claim if succeeds and (old self).is_sound() {
+    every key: Tag {
+      if (old @families).row(key) is some(family) and not family.is_all_in(sale_pen) {
+        @families.row(key) == family
+      } else {
+        @families.row(key) is none
+      }
+    }
+  }
+
+  // The load is the group that the report shows.
+  claim if succeeds {
+    result.size == tally.head_in((old self).all_families(), sale_pen)
+      and result.sum(animal => animal.trip?.pounds else 0)
+        == tally.pounds_in((old self).all_families(), sale_pen)
+  }
+
   if @session is some(session) and session.is_open { fail Refusal.still_open(session.date) }
   pen = Pen { name: pen_name, use: :sale }
-  leaving = @all_families().filter(family => family.leaves_with(pen))
+  families = @all_families()
+  leaving = leaving_with(families, pen)
   if leaving.is_empty() { fail Refusal.no_such_group(pen_name) }
-  for family in leaving { @families.remove(family.head().tag) }
 
-  leaving.flat_map(family => family.members)
+  spec before = self
+  prove every key: Tag {
+    if @families.row(key) is some(family) { families.has(family) }
+  }
+
+  prove if @is_sound() {
+    every family in families { @families.row(family.head().tag) == family }
+  }
+
+  prove if @is_sound() {
+    every family in leaving { @families.row(family.head().tag) == family }
+  }
+
+  for done, family in leaving {
+    invariant @session == before.session
+    invariant every key: Tag {
+      if leaving[..done].any(gone => gone.head().tag == key) {
+        @families.row(key) is none
+      } else {
+        @families.row(key) == before.families.row(key)
+      }
+    }
+
+    @families.remove(family.head().tag)
+  }
+
+  members_of(leaving)
+}
+
+// Returns the families that go on the truck that empties `pen`.
+fn leaving_with(families: [Family], pen: Pen) -> List<Family> {
+  require pen.use is :sale
+
+  claim if succeeds {
+    every family in result { families.has(family) and family.is_all_in(pen) }
+  }
+
+  claim if succeeds {
+    every family in families {
+      if family.is_all_in(pen) { result.has(family) }
+    }
+  }
+
+  claim if succeeds {
+    result.sum(family => family.members.size) == tally.head_in(families, pen)
+      and result.sum(family => family.members.sum(animal => animal.trip?.pounds else 0))
+        == tally.pounds_in(families, pen)
+  }
+
+  families.filter(family => family.leaves_with(pen))
+}
+
+fn members_of(families: [Family]) -> List<Animal> {
+  claim result.size == families.sum(family => family.members.size)
+  claim result.sum(animal => animal.trip?.pounds else 0)
+    == families.sum(family => family.members.sum(animal => animal.trip?.pounds else 0))
+
+  families.flat_map(family => family.members)
 }
 
 // ## The chute
 
 pub fn State.record_trip(edit self, tag: Tag, pounds: Pounds) -> Family {
+  claim if (old self).is_sound() { @is_sound() and @keeps_herd_of(old self) }
+
   session = @open_session()
   @edit_family(tag, family => family.record_trip(tag, pounds, session))
 }
 
 pub fn State.undo_trip(edit self, tag: Tag) -> Family {
+  claim if (old self).is_sound() { @is_sound() and @keeps_herd_of(old self) }
+
   session = @open_session()
   var family = @family_of(tag)
   family.undo_trip(tag, session, pen => @pen_now(pen, session))
