@@ -17,6 +17,17 @@ pub fn run(edit state: State, command: Command, now: Moment) -> Text {
     }
   }
 
+  // A calf stays in its mother's family until it's weaned, or they're shipped.
+  claim if (old state).is_sound() and command is not :ship(_) {
+    every mother: Tag {
+      every calf: Tag {
+        if (old state).nurses(mother, calf) and command != :wean(calf) {
+          state.nurses(mother, calf)
+        }
+      }
+    }
+  }
+
   // A hold ends only with its own RELEASE, so a held animal is never removed or shipped.
   claim if (old state).is_sound() {
     every tag: Tag {

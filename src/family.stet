@@ -17,6 +17,11 @@ pub type Family {
 } where members.size >= 1
   // An animal under a sale hold is never in a sale group.
   claim every animal in @members { animal.holds.size == 0 or @pen.use is not :sale }
+  // No animal is in it twice.
+  // allow(slow-guard): a family has at most nine members.
+  claim every at, animal in @members {
+    every other in @members[..at] { other.tag != animal.tag }
+  }
   // Only pairing and weaning change who is in a family.
   claim every method except [adopt, wean] {
     @members.size == (old @members).size
@@ -177,10 +182,9 @@ pub fn entry_can_be_taken_back(before: Family, tag: Tag, pounds: Pounds, session
     and (after.pen == before.pen or not before.members.any(animal => animal.is_through()))
 }
 
-// Files the weights of the session on `date`, so that nobody is through in the next one.
-pub fn Family.end_session(edit self, date: time.Date) {
-  // Each animal's latest weight is filed, its trips are forgotten, and nothing else changes.
-  claim every at, animal in old @members {
+// Each animal has its latest weight on file and no trips, and is otherwise as it was in `before`.
+pub spec fn Family.has_filed(self, before: Family, date: time.Date) -> Bool {
+  @members.size == before.members.size and every at, animal in before.members {
     @members[at] == Animal {
       tag: animal.tag,
       kind: animal.kind,
@@ -193,6 +197,11 @@ pub fn Family.end_session(edit self, date: time.Date) {
       },
     }
   }
+}
+
+// Files the weights of the session on `date`, so that nobody is through in the next one.
+pub fn Family.end_session(edit self, date: time.Date) {
+  claim @has_filed(old self, date)
 
   for edit animal in @members {
     animal.earlier_trips.clear()
@@ -310,6 +319,8 @@ pub fn Family.check_is_alone(self, tag: Tag) {
 // Makes `calf` one of the head's calves. A heifer becomes a cow with her first. The family is
 // sorted afresh, since it isn't the one that the goals were tried on.
 pub fn Family.adopt(edit self, take calf: Animal, session: Session?) {
+  proved require not @has(calf.tag)
+
   claim if fails { self == old self }
   claim succeeds
     == ((old self).head().kind is :cow | :heifer

@@ -75,6 +75,18 @@ pub spec fn State.has_hold(self, tag: Tag, reason: Label) -> Bool {
   }
 }
 
+pub spec fn State.nurses(self, mother: Tag, calf: Tag) -> Bool {
+  calf != mother and @families.row(mother) is some(family) and family.has(calf)
+}
+
+pub spec fn State.keeps_pairs_of(self, before: State) -> Bool {
+  every mother: Tag {
+    every calf: Tag {
+      if before.nurses(mother, calf) { @nurses(mother, calf) }
+    }
+  }
+}
+
 // The herd has the same animals as `before`, and all of their holds.
 pub spec fn State.keeps_herd_of(self, before: State) -> Bool {
   (every tag: Tag { @has_animal(tag) == before.has_animal(tag) }) and every tag: Tag {
@@ -121,7 +133,9 @@ fn State.edit_family(edit self, tag: Tag, make_edit: fn(edit Family) fails Refus
 }
 
 pub fn State.pair(edit self, calf: Tag, mother: Tag) {
+  claim if (old self).is_sound() and succeeds { @nurses(mother, calf) }
   claim if (old self).is_sound() { @is_sound() and @keeps_herd_of(old self) }
+  claim if (old self).is_sound() { @keeps_pairs_of(old self) }
 
   var family = @family_of(mother)
   if family.head().tag != mother { fail Refusal.unweaned(mother) }
@@ -129,6 +143,7 @@ pub fn State.pair(edit self, calf: Tag, mother: Tag) {
 
   single = @family_of(calf)
   single.check_is_alone(calf)
+  if calf == mother { fail Refusal.not_a_mother(mother, calf) }
   family.adopt(single.head(), @session)
   @families.remove(calf)
   @put(family)
@@ -136,6 +151,15 @@ pub fn State.pair(edit self, calf: Tag, mother: Tag) {
 
 pub fn State.wean(edit self, calf: Tag) {
   claim if (old self).is_sound() { @is_sound() and @keeps_herd_of(old self) }
+
+  // No other calf is weaned.
+  claim if (old self).is_sound() {
+    every mother: Tag {
+      every other: Tag {
+        if (old self).nurses(mother, other) and other != calf { @nurses(mother, other) }
+      }
+    }
+  }
 
   var family = @family_of(calf)
   weaned = family.wean(calf)
@@ -154,7 +178,9 @@ pub fn State.remove(edit self, tag: Tag) {
 // These work after a session closes too, since its sale groups may still be waiting for the truck.
 
 pub fn State.hold(edit self, tag: Tag, reason: Label) -> Family {
+  claim if succeeds { @has_hold(tag, reason) }
   claim if (old self).is_sound() { @is_sound() and @keeps_herd_of(old self) }
+  claim if (old self).is_sound() { @keeps_pairs_of(old self) }
 
   session = @session
   @edit_family(tag, family => family.hold(tag, reason, session))
@@ -166,6 +192,7 @@ pub fn State.release(edit self, tag: Tag, reason: Label) -> Family {
 
 pub fn State.record_move(edit self, tag: Tag, pen_name: Label) {
   claim if (old self).is_sound() { @is_sound() and @keeps_herd_of(old self) }
+  claim if (old self).is_sound() { @keeps_pairs_of(old self) }
 
   _ = @edit_family(tag, family => family.record_move(tag, pen_name))
 }
@@ -175,6 +202,7 @@ pub fn State.record_move(edit self, tag: Tag, pen_name: Label) {
 // Opening the last session's date again resumes it, for a straggler or after a mistaken CLOSE.
 pub fn State.open(edit self, date: time.Date) {
   claim if (old self).is_sound() { @is_sound() and @keeps_herd_of(old self) }
+  claim if (old self).is_sound() { @keeps_pairs_of(old self) }
 
   if @session is some(last) and last.is_open and last.date != date {
     fail Refusal.still_open(last.date)
@@ -194,11 +222,35 @@ pub fn State.open(edit self, date: time.Date) {
 
 fn State.file_weights(edit self, date: time.Date) {
   claim if (old self).is_sound() { @is_sound() and @keeps_herd_of(old self) }
+  claim if (old self).is_sound() { @keeps_pairs_of(old self) }
 
-  for family in @all_families() {
-    // Otherwise a held animal could be forgotten in a sale pen.
-    if family.moves().first() is some(move) { fail Refusal.move_owed(move.tag, move.to) }
-    _ = @families.update(family.head().tag, row => row.end_session(date))
+  // No move is still owed, and every family's weights are filed.
+  claim if succeeds {
+    every key: Tag {
+      if (old @families).row(key) is some(before) {
+        before.moves().is_empty()
+          and @families.row(key) is some(after)
+          and after.has_filed(before, date)
+      }
+    }
+  }
+
+  spec start = @families
+  heads = @families.keys_in(:all)
+  for done, head in heads {
+    invariant every at in done..heads.size { @families.row(heads[at]) == start.row(heads[at]) }
+    invariant every at in 0..done {
+      start.row(heads[at]) is some(before)
+        and before.moves().is_empty()
+        and @families.row(heads[at]) is some(after)
+        and after.has_filed(before, date)
+    }
+
+    _ = @families.update(head, family => {
+      // Otherwise a held animal could be forgotten in a sale pen.
+      if family.moves().first() is some(move) { fail Refusal.move_owed(move.tag, move.to) }
+      family.end_session(date)
+    })
   }
 }
 
@@ -341,6 +393,7 @@ fn members_of(families: [Family]) -> List<Animal> {
 
 pub fn State.record_trip(edit self, tag: Tag, pounds: Pounds) -> Family {
   claim if (old self).is_sound() { @is_sound() and @keeps_herd_of(old self) }
+  claim if (old self).is_sound() { @keeps_pairs_of(old self) }
 
   session = @open_session()
   @edit_family(tag, family => family.record_trip(tag, pounds, session))
@@ -348,6 +401,7 @@ pub fn State.record_trip(edit self, tag: Tag, pounds: Pounds) -> Family {
 
 pub fn State.undo_trip(edit self, tag: Tag) -> Family {
   claim if (old self).is_sound() { @is_sound() and @keeps_herd_of(old self) }
+  claim if (old self).is_sound() { @keeps_pairs_of(old self) }
 
   session = @open_session()
   var family = @family_of(tag)
