@@ -60,8 +60,9 @@ pub fn take_turn(edit state: State, question: Question?, step: Step) -> Turn {
       and asked.pounds == if step is :enter(_, typed) { typed } else { question?.pounds }
   }
 
-  claim if (old state).is_sound() {
-    state.keeps_herd_of(old state) and state.keeps_pairs_of(old state)
+  claim if (old state).has_one_pen_per_name() { state.has_one_pen_per_name() }
+  claim if (old state).is_keyed() {
+    state.is_keyed() and state.keeps_herd_of(old state) and state.keeps_pairs_of(old state)
   }
 
   // A likely weight for a whole tag is recorded with no question.

@@ -10,15 +10,18 @@ import ./wording
 
 // Returns the reply.
 pub fn run(edit state: State, command: Command, now: Moment) -> Text {
+  claim if (old state).is_keyed() { state.is_keyed() }
+  claim if (old state).has_one_pen_per_name() { state.has_one_pen_per_name() }
+
   // Only REMOVE and SHIP take an animal out of the herd.
-  claim if (old state).is_sound() and command is not :ship(_) {
+  claim if (old state).is_keyed() and command is not :ship(_) {
     every tag: Tag {
       if (old state).has_animal(tag) and command != :remove(tag) { state.has_animal(tag) }
     }
   }
 
   // A calf stays in its mother's family until it's weaned, or they're shipped.
-  claim if (old state).is_sound() and command is not :ship(_) {
+  claim if (old state).is_keyed() and command is not :ship(_) {
     every mother: Tag {
       every calf: Tag {
         if (old state).nurses(mother, calf) and command != :wean(calf) {
@@ -29,7 +32,7 @@ pub fn run(edit state: State, command: Command, now: Moment) -> Text {
   }
 
   // A hold ends only with its own RELEASE, so a held animal is never removed or shipped.
-  claim if (old state).is_sound() {
+  claim if (old state).is_keyed() {
     every tag: Tag {
       every reason: Label {
         if (old state).has_hold(tag, reason) and command != :release(tag, reason) {

@@ -69,6 +69,28 @@ pub spec fn Family.has_hold(self, tag: Tag, reason: Label) -> Bool {
   any animal in @members { animal.tag == tag and animal.holds.has(reason) }
 }
 
+// One of its animals stands in the pen, or is through and belongs there.
+pub spec fn Family.occupies(self, pen: Pen) -> Bool {
+  any animal in @members {
+    animal.trip is some(trip) and (trip.pen == pen or @pen == pen)
+  }
+}
+
+pub fn pens_occupied_by(families: [Family]) -> List<Pen> {
+  claim every pen: Pen {
+    result.has(pen) == any family in families { family.occupies(pen) }
+  }
+
+  var pens = Set<Pen>()
+  for family in families {
+    for animal in family.members {
+      if animal.trip is some(trip) { pens.extend([trip.pen, family.pen]) }
+    }
+  }
+
+  pens.keys()
+}
+
 // ## The chute
 
 fn Family.is_another_through(self, tag: Tag) -> Bool {
@@ -89,6 +111,10 @@ spec fn chosen_pen(members: List<Animal>, session: Session) -> Pen {
 }
 
 pub fn Family.record_trip(edit self, tag: Tag, pounds: Pounds, session: Session) {
+  claim every pen: Pen {
+    if @occupies(pen) { (old self).occupies(pen) or session.can_choose(pen) }
+  }
+
   // The animal goes to the family's pen, and its trip replaces any earlier one.
   claim succeeds == (old @members).any(animal => animal.tag == tag)
   claim @members.size == (old @members).size
@@ -137,6 +163,18 @@ pub fn Family.record_trip(edit self, tag: Tag, pounds: Pounds, session: Session)
 // Takes back the animal's latest trip, and brings back the one before it. `pen_now` gives what an
 // earlier pen's name stands for now, since a goal may have given it the other use.
 pub fn Family.undo_trip(edit self, tag: Tag, session: Session, pen_now: fn(Pen) -> Pen) {
+  // It's back in the pen that has the name of its old one, and any other pen that comes into use is
+  // the family's old one, or is chosen by the goals.
+  claim every at, animal in old @members {
+    if succeeds and animal.tag == tag {
+      @members[at].trip?.pen == animal.earlier_trips.last().map(kept => pen_now(kept.trip.pen))
+        and (@pen == old @pen
+          or session.can_choose(@pen)
+          or animal.earlier_trips.last()?.family_pen is some(pen_then)
+            and @pen == pen_now(pen_then))
+    }
+  }
+
   claim @members.size == (old @members).size
 
   // The animal has its earlier weight again, and the trips before that one are all still there.
@@ -215,6 +253,7 @@ pub fn Family.end_session(edit self, date: time.Date) {
 // ## Holds
 
 pub fn Family.hold(edit self, tag: Tag, reason: Label, session: Session?) {
+  claim @pen == old @pen or @pen == rest or (session is some(day) and day.can_choose(@pen))
   claim if succeeds {
     any animal in @members { animal.tag == tag and animal.holds.has(reason) }
   }
@@ -337,6 +376,8 @@ pub fn Family.adopt(edit self, take calf: Animal, session: Session?) {
   }
 
   claim if succeeds and session is some(day) { @pen == chosen_pen(@members, day) }
+
+  claim if succeeds and session is none { @pen == rest }
 
   // The others keep their places.
   claim every at, animal in old @members { @members[at].tag == animal.tag }

@@ -72,6 +72,8 @@ pub fn Goal.suits(self, subject: Subject) -> Bool {
 pub fn choose_pen(goals: [Goal], subject: Subject) -> Pen {
   claim not (subject.is_held and result.use is :sale)
 
+  claim result == rest or any goal in goals { goal.pen == result }
+
   // The first goal that suits decides.
   claim every at, goal in goals {
     if goal.suits(subject) and every earlier in goals[..at] { not earlier.suits(subject) } {
@@ -84,8 +86,17 @@ pub fn choose_pen(goals: [Goal], subject: Subject) -> Pen {
   goals.first_where(goal => goal.suits(subject))?.pen else rest
 }
 
+spec fn clash(one: Pen, other: Pen) -> Bool { one.name == other.name and one != other }
+
 // One name can't stand for both a sale pen and another, since there's only one gate behind it.
 pub fn check_can_add(goals: [Goal], occupied: [Pen], goal: Goal) {
+  // No other goal is refused, while there's room.
+  claim succeeds
+    == (goals.size < 100
+      and (every other in goals { not clash(other.pen, goal.pen) })
+      and (every pen in occupied { not clash(pen, goal.pen) })
+      and not clash(rest, goal.pen))
+
   if goals.size >= max_goals { fail Refusal.too_many_goals }
   for pen in goals.map(other => other.pen) + occupied + [rest] {
     if pen.name == goal.pen.name and pen.use != goal.pen.use { fail Refusal.other_use(pen) }

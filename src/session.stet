@@ -2,13 +2,19 @@
 import time
 import ./animal { Animal }
 import ./goals { Goal, Subject }
-import ./terms { Pen, Pounds }
+import ./terms { Pen, Pounds, rest }
 
 pub data Session { date: time.Date, is_open: Bool = true, goals: List<Goal> = [] }
+
+pub spec fn Session.can_choose(self, pen: Pen) -> Bool {
+  pen == rest or any goal in @goals { goal.pen == pen }
+}
 
 // Returns the pen that the goals choose for a family. `pounds` is its head's latest weight.
 pub fn Session.choose_pen(self, members: [Animal], pounds: Pounds?) -> Pen {
   require members.size >= 1
+
+  claim @can_choose(result)
 
   head = members[0]
   goals.choose_pen(@goals, Subject {

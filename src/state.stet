@@ -45,7 +45,7 @@ pub State is saved_state.Stored {
     // Only a test skips these proofs, when it breaks a rule on purpose.
     if not tx.skips_proof {
       proved require if before.is_sound() { after.is_sound() }
-      proved require if before.is_sound() { held_animals_stay }
+      proved require if before.is_keyed() { held_animals_stay }
     }
   }
 }
@@ -55,13 +55,37 @@ pub const database = saved_state.Database<State>.new()
 // ## Terms for claims
 
 // Every change keeps this true, so any claim may start from it.
-pub spec fn State.is_sound(self) -> Bool { @is_keyed_by_heads() }
+pub spec fn State.is_sound(self) -> Bool { @is_keyed() and @has_one_pen_per_name() }
 
 pub proof fn new_state_is_sound() { claim State {}.is_sound() }
 
-spec fn State.is_keyed_by_heads(self) -> Bool {
+// Each family is kept under its head's tag.
+pub spec fn State.is_keyed(self) -> Bool {
   every key: Tag {
     if @families.row(key) is some(family) { family.head().tag == key }
+  }
+}
+
+pub spec fn State.has_one_pen_per_name(self) -> Bool {
+  every one: Pen {
+    every other: Pen {
+      if @is_in_use(one) and @is_in_use(other) and one.name == other.name { one == other }
+    }
+  }
+}
+
+// A goal or an animal gives this pen's name its use. `rest` always has one.
+spec fn State.is_in_use(self, pen: Pen) -> Bool {
+  pen == rest or (@session is some(session) and session.can_choose(pen)) or @is_occupied(pen)
+}
+
+spec fn State.is_occupied(self, pen: Pen) -> Bool {
+  any key: Tag { @families.row(key) is some(family) and family.occupies(pen) }
+}
+
+spec fn State.uses_only_pens_of(self, before: State) -> Bool {
+  every pen: Pen {
+    if @is_in_use(pen) { before.is_in_use(pen) }
   }
 }
 
@@ -107,6 +131,8 @@ fn State.has(self, tag: Tag) -> Bool {
 }
 
 pub fn State.add(edit self, animal: Animal) {
+  require animal.trip is none
+
   if @has(animal.tag) { fail Refusal.tag_in_use(animal.tag) }
   if @families.all_by(it => it.member).count() >= max_herd_size { fail Refusal.herd_full }
   if @session is some(session) and session.is_open { check_not_after(animal, session.date) }
@@ -122,7 +148,16 @@ pub fn State.family_of(self, tag: Tag) -> Family {
   family
 }
 
-fn State.put(edit self, take family: Family) { @families.put(family.head().tag, family) }
+fn State.put(edit self, take family: Family) {
+  claim @families.row((old family).head().tag) == old family
+  claim @families.differs_only_at(old @families, (old family).head().tag)
+    and @session == old @session
+  claim every pen: Pen {
+    if @is_in_use(pen) { (old self).is_in_use(pen) or (old family).occupies(pen) }
+  }
+
+  @families.put(family.head().tag, family)
+}
 
 // Returns the family as it is after the edit.
 fn State.edit_family(edit self, tag: Tag, make_edit: fn(edit Family) fails Refusal) -> Family {
@@ -133,9 +168,10 @@ fn State.edit_family(edit self, tag: Tag, make_edit: fn(edit Family) fails Refus
 }
 
 pub fn State.pair(edit self, calf: Tag, mother: Tag) {
-  claim if (old self).is_sound() and succeeds { @nurses(mother, calf) }
-  claim if (old self).is_sound() { @is_sound() and @keeps_herd_of(old self) }
-  claim if (old self).is_sound() { @keeps_pairs_of(old self) }
+  claim @uses_only_pens_of(old self)
+  claim if (old self).is_keyed() and succeeds { @nurses(mother, calf) }
+  claim if (old self).is_keyed() { @is_keyed() and @keeps_herd_of(old self) }
+  claim if (old self).is_keyed() { @keeps_pairs_of(old self) }
 
   var family = @family_of(mother)
   if family.head().tag != mother { fail Refusal.unweaned(mother) }
@@ -144,16 +180,60 @@ pub fn State.pair(edit self, calf: Tag, mother: Tag) {
   single = @family_of(calf)
   single.check_is_alone(calf)
   if calf == mother { fail Refusal.not_a_mother(mother, calf) }
+  spec without_calf = family
   family.adopt(single.head(), @session)
+  prove every tag: Tag {
+    family.has(tag) == (without_calf.has(tag) or single.has(tag))
+  }
+
+  prove every tag: Tag {
+    every reason: Label {
+      if without_calf.has_hold(tag, reason) or single.has_hold(tag, reason) {
+        family.has_hold(tag, reason)
+      }
+    }
+  }
+
+  spec before = self
+  prove if @is_keyed() {
+    @families.row(mother) == without_calf and @families.row(calf) == single
+  }
+
+  prove family.head().tag == mother
   @families.remove(calf)
   @put(family)
+  prove every key: Tag {
+    key == calf or key == mother or @families.row(key) == before.families.row(key)
+  }
+
+  prove if before.is_keyed() { @is_keyed() }
+  prove if before.is_keyed() {
+    every tag: Tag {
+      if before.has_animal(tag) { @has_animal(tag) }
+    }
+  }
+
+  prove if before.is_keyed() {
+    every tag: Tag {
+      if @has_animal(tag) { before.has_animal(tag) }
+    }
+  }
+
+  prove if before.is_keyed() {
+    every tag: Tag {
+      every reason: Label {
+        if before.has_hold(tag, reason) { @has_hold(tag, reason) }
+      }
+    }
+  }
 }
 
 pub fn State.wean(edit self, calf: Tag) {
-  claim if (old self).is_sound() { @is_sound() and @keeps_herd_of(old self) }
+  claim @uses_only_pens_of(old self)
+  claim if (old self).is_keyed() { @is_keyed() and @keeps_herd_of(old self) }
 
   // No other calf is weaned.
-  claim if (old self).is_sound() {
+  claim if (old self).is_keyed() {
     every mother: Tag {
       every other: Tag {
         if (old self).nurses(mother, other) and other != calf { @nurses(mother, other) }
@@ -178,9 +258,10 @@ pub fn State.remove(edit self, tag: Tag) {
 // These work after a session closes too, since its sale groups may still be waiting for the truck.
 
 pub fn State.hold(edit self, tag: Tag, reason: Label) -> Family {
+  claim @uses_only_pens_of(old self)
   claim if succeeds { @has_hold(tag, reason) }
-  claim if (old self).is_sound() { @is_sound() and @keeps_herd_of(old self) }
-  claim if (old self).is_sound() { @keeps_pairs_of(old self) }
+  claim if (old self).is_keyed() { @is_keyed() and @keeps_herd_of(old self) }
+  claim if (old self).is_keyed() { @keeps_pairs_of(old self) }
 
   session = @session
   @edit_family(tag, family => family.hold(tag, reason, session))
@@ -191,8 +272,9 @@ pub fn State.release(edit self, tag: Tag, reason: Label) -> Family {
 }
 
 pub fn State.record_move(edit self, tag: Tag, pen_name: Label) {
-  claim if (old self).is_sound() { @is_sound() and @keeps_herd_of(old self) }
-  claim if (old self).is_sound() { @keeps_pairs_of(old self) }
+  claim @uses_only_pens_of(old self)
+  claim if (old self).is_keyed() { @is_keyed() and @keeps_herd_of(old self) }
+  claim if (old self).is_keyed() { @keeps_pairs_of(old self) }
 
   _ = @edit_family(tag, family => family.record_move(tag, pen_name))
 }
@@ -201,8 +283,9 @@ pub fn State.record_move(edit self, tag: Tag, pen_name: Label) {
 
 // Opening the last session's date again resumes it, for a straggler or after a mistaken CLOSE.
 pub fn State.open(edit self, date: time.Date) {
-  claim if (old self).is_sound() { @is_sound() and @keeps_herd_of(old self) }
-  claim if (old self).is_sound() { @keeps_pairs_of(old self) }
+  claim @uses_only_pens_of(old self)
+  claim if (old self).is_keyed() { @is_keyed() and @keeps_herd_of(old self) }
+  claim if (old self).is_keyed() { @keeps_pairs_of(old self) }
 
   if @session is some(last) and last.is_open and last.date != date {
     fail Refusal.still_open(last.date)
@@ -221,8 +304,9 @@ pub fn State.open(edit self, date: time.Date) {
 }
 
 fn State.file_weights(edit self, date: time.Date) {
-  claim if (old self).is_sound() { @is_sound() and @keeps_herd_of(old self) }
-  claim if (old self).is_sound() { @keeps_pairs_of(old self) }
+  claim @uses_only_pens_of(old self)
+  claim if (old self).is_keyed() { @is_keyed() and @keeps_herd_of(old self) }
+  claim if (old self).is_keyed() { @keeps_pairs_of(old self) }
 
   // No move is still owed, and every family's weights are filed.
   claim if succeeds {
@@ -265,6 +349,9 @@ pub fn State.open_session(self) -> Session {
 
 // Returns the goal's number. A goal that's already there isn't added again.
 pub fn State.add_goal(edit self, goal: Goal) -> Int {
+  claim if (old self).has_one_pen_per_name() { @has_one_pen_per_name() }
+  claim identical(@families, old @families)
+
   var session = @open_session()
   if session.goals.find(goal) is some(at) { return at + 1 }
   goals.check_can_add(session.goals, @occupied_pens(), goal)
@@ -275,14 +362,18 @@ pub fn State.add_goal(edit self, goal: Goal) -> Int {
 
 // The pens that animals were put in, or belong in.
 fn State.occupied_pens(self) -> List<Pen> {
-  var pens = Set<Pen>()
-  for family in @all_families() {
-    for animal in family.members {
-      if animal.trip is some(trip) { pens.extend([trip.pen, family.pen]) }
-    }
+  claim every pen: Pen { result.has(pen) == @is_occupied(pen) }
+
+  families = @all_families()
+  prove every key: Tag {
+    if @families.row(key) is some(family) { families.has(family) }
   }
 
-  pens.keys()
+  prove every family in families {
+    any key: Tag { @families.row(key) == family }
+  }
+
+  family.pens_occupied_by(families)
 }
 
 pub fn State.drop_goal(edit self, number: Int) -> Goal {
@@ -303,10 +394,10 @@ pub fn State.close(edit self) {
 pub fn State.ship(edit self, pen_name: Label) -> List<Animal> {
   spec sale_pen = Pen { name: pen_name, use: :sale }
   claim if fails { identical(self, old self) }
-  claim @session == old @session
+  claim @session == old @session and @uses_only_pens_of(old self)
 
   // The families that are all in that pen leave, and every other stays as it was.
-  claim if succeeds and (old self).is_sound() {
+  claim if succeeds and (old self).is_keyed() {
     every key: Tag {
       if (old @families).row(key) is some(family) and not family.is_all_in(sale_pen) {
         @families.row(key) == family
@@ -334,11 +425,11 @@ pub fn State.ship(edit self, pen_name: Label) -> List<Animal> {
     if @families.row(key) is some(family) { families.has(family) }
   }
 
-  prove if @is_sound() {
+  prove if @is_keyed() {
     every family in families { @families.row(family.head().tag) == family }
   }
 
-  prove if @is_sound() {
+  prove if @is_keyed() {
     every family in leaving { @families.row(family.head().tag) == family }
   }
 
@@ -392,27 +483,42 @@ fn members_of(families: [Family]) -> List<Animal> {
 // ## The chute
 
 pub fn State.record_trip(edit self, tag: Tag, pounds: Pounds) -> Family {
-  claim if (old self).is_sound() { @is_sound() and @keeps_herd_of(old self) }
-  claim if (old self).is_sound() { @keeps_pairs_of(old self) }
+  claim @uses_only_pens_of(old self)
+  claim if (old self).is_keyed() { @is_keyed() and @keeps_herd_of(old self) }
+  claim if (old self).is_keyed() { @keeps_pairs_of(old self) }
 
   session = @open_session()
   @edit_family(tag, family => family.record_trip(tag, pounds, session))
 }
 
 pub fn State.undo_trip(edit self, tag: Tag) -> Family {
-  claim if (old self).is_sound() { @is_sound() and @keeps_herd_of(old self) }
-  claim if (old self).is_sound() { @keeps_pairs_of(old self) }
+  claim if (old self).has_one_pen_per_name() { @has_one_pen_per_name() }
+  claim if (old self).is_keyed() { @is_keyed() and @keeps_herd_of(old self) }
+  claim if (old self).is_keyed() { @keeps_pairs_of(old self) }
 
   session = @open_session()
   var family = @family_of(tag)
-  family.undo_trip(tag, session, pen => @pen_now(pen, session))
+
+  // If the animal's old pen is empty, its name gets its use back, for the family's pen too.
+  stood_in = family.member(tag).earlier_trips.last()?.trip.pen
+  family.undo_trip(tag, session, pen => {
+    @pen_now(if stood_in is some(own) and own.name == pen.name { own } else { pen })
+  })
+
   @put(family)
   family
 }
 
 // Returns the pen that has this one's name now. The herd is searched only if no goal names it.
-fn State.pen_now(self, pen: Pen, session: Session) -> Pen {
-  if pen == rest { return pen }
-  if session.goals.first_where(goal => goal.pen.name == pen.name) is some(goal) { return goal.pen }
+fn State.pen_now(self, pen: Pen) -> Pen {
+  claim result.name == pen.name
+  claim @is_in_use(result) or every other: Pen { not @is_in_use(other) or other.name != pen.name }
+
+  if pen.name == rest.name { return rest }
+  if @session is some(session)
+      and session.goals.first_where(goal => goal.pen.name == pen.name) is some(goal) {
+    return goal.pen
+  }
+
   @occupied_pens().first_where(other => other.name == pen.name) else pen
 }
