@@ -187,6 +187,16 @@ pub fn Family.undo_trip(edit self, tag: Tag, session: Session, pen_now: fn(Pen) 
     }
   }
 
+  // A family that was sorted to be kept goes into a sale pen only if the goals now choose that.
+  claim every animal in old @members {
+    if animal.tag == tag
+        and animal.earlier_trips.last()?.family_pen is some(pen_then)
+        and pen_then.use is :keep
+        and @pen.use is :sale {
+      @pen == old @pen or @pen == chosen_pen(@members, session)
+    }
+  }
+
   // If another of the family is in a pen, that's still the pen.
   claim if any other in old @members { other.tag != tag and other.is_through() } {
     @pen == old @pen

@@ -3,7 +3,7 @@ import time
 import server/saved_state
 import server/store
 import ./animal { Animal }
-import ./family { Family }
+import ./family { Family, Move }
 import ./goals { Goal }
 import ./refusal { Refusal }
 import ./session { Session }
@@ -87,6 +87,26 @@ spec fn State.uses_only_pens_of(self, before: State) -> Bool {
   every pen: Pen {
     if @is_in_use(pen) { before.is_in_use(pen) }
   }
+}
+
+// Each held animal of the family is listed to move to a keep pen, if it stands in a pen whose name
+// any goal or any animal has as a sale pen's.
+spec fn State.calls_held_out_of_sale(self, family: Family) -> Bool {
+  every animal in family.members {
+    if animal.holds.size > 0
+        and animal.trip is some(trip)
+        and @is_in_use(Pen { name: trip.pen.name, use: :sale }) {
+      family.moves().has(Move { tag: animal.tag, from: trip.pen, to: family.pen })
+        and not @is_in_use(Pen { name: family.pen.name, use: :sale })
+    }
+  }
+}
+
+// That's so after any change, and not only an UNDO.
+pub proof fn no_held_animal_is_left_in_a_sale_pen(state: State, key: Tag) {
+  require state.has_one_pen_per_name()
+
+  claim if state.families.row(key) is some(family) { state.calls_held_out_of_sale(family) }
 }
 
 pub spec fn State.has_animal(self, tag: Tag) -> Bool {
@@ -492,6 +512,12 @@ pub fn State.record_trip(edit self, tag: Tag, pounds: Pounds) -> Family {
 }
 
 pub fn State.undo_trip(edit self, tag: Tag) -> Family {
+  // The family that's returned for the reply is the one that's stored. Whatever use a pen's name
+  // had when a held animal was put there, it's listed to move if that's a sale pen now.
+  claim if succeeds and (old self).has_one_pen_per_name() {
+    @families.row(result.head().tag) == result and @calls_held_out_of_sale(result)
+  }
+
   claim if (old self).has_one_pen_per_name() { @has_one_pen_per_name() }
   claim if (old self).is_keyed() { @is_keyed() and @keeps_herd_of(old self) }
   claim if (old self).is_keyed() { @keeps_pairs_of(old self) }
@@ -506,6 +532,10 @@ pub fn State.undo_trip(edit self, tag: Tag) -> Family {
   })
 
   @put(family)
+  proof if @has_one_pen_per_name() {
+    no_held_animal_is_left_in_a_sale_pen(self, family.head().tag)
+  }
+
   family
 }
 
