@@ -2,7 +2,7 @@
 import time
 import server/saved_state
 import server/store
-import ./animal { Animal }
+import ./animal { Animal, Trip }
 import ./family { Family, Move }
 import ./goals { Goal }
 import ./refusal { Refusal }
@@ -303,6 +303,13 @@ pub fn State.record_move(edit self, tag: Tag, pen_name: Label) {
 
 // Opening the last session's date again resumes it, for a straggler or after a mistaken CLOSE.
 pub fn State.open(edit self, date: time.Date) {
+  // A new session files the last one's weights under that one's date. Resuming files nothing.
+  claim if succeeds and old @session is some(last) and last.date != date {
+    State.file_weights(date: last.date) returned _
+  }
+
+  claim if (old @session)?.date == date { identical(@families, old @families) }
+
   claim @uses_only_pens_of(old self)
   claim if (old self).is_keyed() { @is_keyed() and @keeps_herd_of(old self) }
   claim if (old self).is_keyed() { @keeps_pairs_of(old self) }
@@ -503,6 +510,19 @@ fn members_of(families: [Family]) -> List<Animal> {
 // ## The chute
 
 pub fn State.record_trip(edit self, tag: Tag, pounds: Pounds) -> Family {
+  // The trip is stored as it was given, under the open session's goals, and in no other family.
+  claim before Family.record_trip(_, entered, weight, day) {
+    entered == tag and weight == pounds and old @session == day
+  }
+
+  claim if succeeds {
+    @families.row(result.head().tag) == result
+      and @families.differs_only_at(old @families, result.head().tag)
+      and any animal in result.members {
+        animal.tag == tag and animal.trip == Trip { pounds, pen: result.pen }
+      }
+  }
+
   claim @uses_only_pens_of(old self)
   claim if (old self).is_keyed() { @is_keyed() and @keeps_herd_of(old self) }
   claim if (old self).is_keyed() { @keeps_pairs_of(old self) }

@@ -3,6 +3,7 @@ import error
 import net
 import server/listener
 import server/rules
+import server/saved_state
 import ./chute { Question }
 import ./commands
 import ./protocol { Request }
@@ -56,6 +57,9 @@ pub fn send_goodbye(socket: net.Conn, reason: listener.EndReason) {
 }
 
 fn respond(edit question: Question?, request: Request) -> Text {
+  // A change is confirmed only after the store has said that it's on disk.
+  claim if succeeds and request is :command(_) | :step(_) { saved_state.Database.change returned _ }
+
   match request {
     :query(query) => queries.run(database.state(), query)
     :command(command) => change((state, now) => commands.run(edit state, command, now))
