@@ -392,13 +392,6 @@ fn State.occupied_pens(self) -> List<Pen> {
   claim every pen: Pen { result.has(pen) == @is_occupied(pen) }
 
   families = @all_families()
-  prove every key: Tag {
-    if @families.row(key) is some(family) { families.has(family) }
-  }
-
-  prove every family in families {
-    any key: Tag { @families.row(key) == family }
-  }
 
   family.pens_occupied_by(families)
 }
@@ -461,7 +454,6 @@ pub fn State.ship(edit self, pen_name: Label) -> List<Animal> {
   }
 
   for done, family in leaving {
-    invariant @session == before.session
     invariant every key: Tag {
       if leaving[..done].any(gone => gone.head().tag == key) {
         @families.row(key) is none
