@@ -69,6 +69,15 @@ pub spec fn Family.has_hold(self, tag: Tag, reason: Label) -> Bool {
   any animal in @members { animal.tag == tag and animal.holds.has(reason) }
 }
 
+// It has just the animals of the two families, and all of their holds.
+pub spec fn Family.joins(self, one: Family, other: Family) -> Bool {
+  (every tag: Tag { @has(tag) == (one.has(tag) or other.has(tag)) }) and every tag: Tag {
+    every reason: Label {
+      if one.has_hold(tag, reason) or other.has_hold(tag, reason) { @has_hold(tag, reason) }
+    }
+  }
+}
+
 // One of its animals stands in the pen, or is through and belongs there.
 pub spec fn Family.occupies(self, pen: Pen) -> Bool {
   any animal in @members {
@@ -388,6 +397,14 @@ pub fn Family.adopt(edit self, take calf: Animal, session: Session?) {
   claim if succeeds and session is some(day) { @pen == chosen_pen(@members, day) }
 
   claim if succeeds and session is none { @pen == rest }
+  claim every pen: Pen {
+    if @occupies(pen) {
+      (old self).occupies(pen)
+        or (old calf).trip?.pen == pen
+        or pen == rest
+        or (session is some(day) and day.can_choose(pen))
+    }
+  }
 
   // The others keep their places.
   claim every at, animal in old @members { @members[at].tag == animal.tag }

@@ -1,4 +1,6 @@
 // The stored data. A change runs on a draft, which is discarded if the change is refused.
+part soundness
+
 import time
 import server/saved_state
 import server/store
@@ -52,94 +54,6 @@ pub State is saved_state.Stored {
 
 pub const database = saved_state.Database<State>.new()
 
-// ## Terms for claims
-
-// Every change keeps this true, so any claim may start from it.
-pub spec fn State.is_sound(self) -> Bool { @is_keyed() and @has_one_pen_per_name() }
-
-pub proof fn new_state_is_sound() { claim State {}.is_sound() }
-
-// Each family is kept under its head's tag.
-pub spec fn State.is_keyed(self) -> Bool {
-  every key: Tag {
-    if @families.row(key) is some(family) { family.head().tag == key }
-  }
-}
-
-pub spec fn State.has_one_pen_per_name(self) -> Bool {
-  every one: Pen {
-    every other: Pen {
-      if @is_in_use(one) and @is_in_use(other) and one.name == other.name { one == other }
-    }
-  }
-}
-
-// A goal or an animal gives this pen's name its use. `rest` always has one.
-spec fn State.is_in_use(self, pen: Pen) -> Bool {
-  pen == rest or (@session is some(session) and session.can_choose(pen)) or @is_occupied(pen)
-}
-
-spec fn State.is_occupied(self, pen: Pen) -> Bool {
-  any key: Tag { @families.row(key) is some(family) and family.occupies(pen) }
-}
-
-spec fn State.uses_only_pens_of(self, before: State) -> Bool {
-  every pen: Pen {
-    if @is_in_use(pen) { before.is_in_use(pen) }
-  }
-}
-
-// Each held animal of the family is listed to move to a keep pen, if it stands in a pen whose name
-// any goal or any animal has as a sale pen's.
-spec fn State.calls_held_out_of_sale(self, family: Family) -> Bool {
-  every animal in family.members {
-    if animal.holds.size > 0
-        and animal.trip is some(trip)
-        and @is_in_use(Pen { name: trip.pen.name, use: :sale }) {
-      family.moves().has(Move { tag: animal.tag, from: trip.pen, to: family.pen })
-        and not @is_in_use(Pen { name: family.pen.name, use: :sale })
-    }
-  }
-}
-
-// That's so after any change, and not only an UNDO.
-pub proof fn no_held_animal_is_left_in_a_sale_pen(state: State, key: Tag) {
-  require state.has_one_pen_per_name()
-
-  claim if state.families.row(key) is some(family) { state.calls_held_out_of_sale(family) }
-}
-
-pub spec fn State.has_animal(self, tag: Tag) -> Bool {
-  any key: Tag { @families.row(key) is some(family) and family.has(tag) }
-}
-
-pub spec fn State.has_hold(self, tag: Tag, reason: Label) -> Bool {
-  any key: Tag {
-    @families.row(key) is some(family) and family.has_hold(tag, reason)
-  }
-}
-
-pub spec fn State.nurses(self, mother: Tag, calf: Tag) -> Bool {
-  calf != mother and @families.row(mother) is some(family) and family.has(calf)
-}
-
-pub spec fn State.keeps_pairs_of(self, before: State) -> Bool {
-  every mother: Tag {
-    every calf: Tag {
-      if before.nurses(mother, calf) { @nurses(mother, calf) }
-    }
-  }
-}
-
-// The herd has the same animals as `before`, and all of their holds.
-pub spec fn State.keeps_herd_of(self, before: State) -> Bool {
-  (every tag: Tag { @has_animal(tag) == before.has_animal(tag) }) and every tag: Tag {
-    every reason: Label {
-      if before.has_hold(tag, reason) { @has_hold(tag, reason) }
-    }
-  }
-}
-
 // ## The herd
 
 pub fn State.all_families(self) -> List<Family> { @families.all().values() }
@@ -188,10 +102,8 @@ fn State.edit_family(edit self, tag: Tag, make_edit: fn(edit Family) fails Refus
 }
 
 pub fn State.pair(edit self, calf: Tag, mother: Tag) {
-  claim @uses_only_pens_of(old self)
+  claim @keeps_all_of(old self)
   claim if (old self).is_keyed() and succeeds { @nurses(mother, calf) }
-  claim if (old self).is_keyed() { @is_keyed() and @keeps_herd_of(old self) }
-  claim if (old self).is_keyed() { @keeps_pairs_of(old self) }
 
   var family = @family_of(mother)
   if family.head().tag != mother { fail Refusal.unweaned(mother) }
@@ -200,52 +112,32 @@ pub fn State.pair(edit self, calf: Tag, mother: Tag) {
   single = @family_of(calf)
   single.check_is_alone(calf)
   if calf == mother { fail Refusal.not_a_mother(mother, calf) }
-  spec without_calf = family
   family.adopt(single.head(), @session)
-  prove every tag: Tag {
-    family.has(tag) == (without_calf.has(tag) or single.has(tag))
-  }
-
-  prove every tag: Tag {
-    every reason: Label {
-      if without_calf.has_hold(tag, reason) or single.has_hold(tag, reason) {
-        family.has_hold(tag, reason)
-      }
-    }
-  }
-
   spec before = self
-  prove if @is_keyed() {
-    @families.row(mother) == without_calf and @families.row(calf) == single
+  prove every pen: Pen {
+    if family.occupies(pen) { @is_in_use(pen) }
   }
 
-  prove family.head().tag == mother
   @families.remove(calf)
   @put(family)
+
+  // The mother's row now has all that the two rows had, and no other row has changed.
+  prove if before.is_keyed() {
+    before.families.row(calf) == single
+      and before.families.row(mother) is some(was)
+      and @families.row(mother) is some(now)
+      and now.joins(was, single)
+  }
+
   prove every key: Tag {
     key == calf or key == mother or @families.row(key) == before.families.row(key)
   }
 
+  // Each part of the claim is quicker to prove by itself.
+  prove @uses_only_pens_of(before)
   prove if before.is_keyed() { @is_keyed() }
-  prove if before.is_keyed() {
-    every tag: Tag {
-      if before.has_animal(tag) { @has_animal(tag) }
-    }
-  }
-
-  prove if before.is_keyed() {
-    every tag: Tag {
-      if @has_animal(tag) { before.has_animal(tag) }
-    }
-  }
-
-  prove if before.is_keyed() {
-    every tag: Tag {
-      every reason: Label {
-        if before.has_hold(tag, reason) { @has_hold(tag, reason) }
-      }
-    }
-  }
+  prove if before.is_keyed() { @keeps_pairs_of(before) }
+  prove if before.is_keyed() { @keeps_herd_of(before) }
 }
 
 pub fn State.wean(edit self, calf: Tag) {
@@ -278,10 +170,8 @@ pub fn State.remove(edit self, tag: Tag) {
 // These work after a session closes too, since its sale groups may still be waiting for the truck.
 
 pub fn State.hold(edit self, tag: Tag, reason: Label) -> Family {
-  claim @uses_only_pens_of(old self)
+  claim @keeps_all_of(old self)
   claim if succeeds { @has_hold(tag, reason) }
-  claim if (old self).is_keyed() { @is_keyed() and @keeps_herd_of(old self) }
-  claim if (old self).is_keyed() { @keeps_pairs_of(old self) }
 
   session = @session
   @edit_family(tag, family => family.hold(tag, reason, session))
@@ -292,9 +182,7 @@ pub fn State.release(edit self, tag: Tag, reason: Label) -> Family {
 }
 
 pub fn State.record_move(edit self, tag: Tag, pen_name: Label) {
-  claim @uses_only_pens_of(old self)
-  claim if (old self).is_keyed() { @is_keyed() and @keeps_herd_of(old self) }
-  claim if (old self).is_keyed() { @keeps_pairs_of(old self) }
+  claim @keeps_all_of(old self)
 
   _ = @edit_family(tag, family => family.record_move(tag, pen_name))
 }
@@ -310,9 +198,7 @@ pub fn State.open(edit self, date: time.Date) {
 
   claim if (old @session)?.date == date { identical(@families, old @families) }
 
-  claim @uses_only_pens_of(old self)
-  claim if (old self).is_keyed() { @is_keyed() and @keeps_herd_of(old self) }
-  claim if (old self).is_keyed() { @keeps_pairs_of(old self) }
+  claim @keeps_all_of(old self)
 
   if @session is some(last) and last.is_open and last.date != date {
     fail Refusal.still_open(last.date)
@@ -331,9 +217,7 @@ pub fn State.open(edit self, date: time.Date) {
 }
 
 fn State.file_weights(edit self, date: time.Date) {
-  claim @uses_only_pens_of(old self)
-  claim if (old self).is_keyed() { @is_keyed() and @keeps_herd_of(old self) }
-  claim if (old self).is_keyed() { @keeps_pairs_of(old self) }
+  claim @keeps_all_of(old self)
 
   // No move is still owed, and every family's weights are filed.
   claim if succeeds {
@@ -391,9 +275,7 @@ pub fn State.add_goal(edit self, goal: Goal) -> Int {
 fn State.occupied_pens(self) -> List<Pen> {
   claim every pen: Pen { result.has(pen) == @is_occupied(pen) }
 
-  families = @all_families()
-
-  family.pens_occupied_by(families)
+  family.pens_occupied_by(@all_families())
 }
 
 pub fn State.drop_goal(edit self, number: Int) -> Goal {
@@ -515,9 +397,7 @@ pub fn State.record_trip(edit self, tag: Tag, pounds: Pounds) -> Family {
       }
   }
 
-  claim @uses_only_pens_of(old self)
-  claim if (old self).is_keyed() { @is_keyed() and @keeps_herd_of(old self) }
-  claim if (old self).is_keyed() { @keeps_pairs_of(old self) }
+  claim @keeps_all_of(old self)
 
   session = @open_session()
   @edit_family(tag, family => family.record_trip(tag, pounds, session))
