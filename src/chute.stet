@@ -105,7 +105,18 @@ fn enter(edit state: State, reading: Reading, pounds: Pounds) -> Turn {
 
   date = state.open_session().date
   herd = state.all_families().flat_map(family => family.members)
-  if identify(herd, reading) is some(tag) { return weigh(edit state, tag, pounds) }
+  if identify(herd, reading) is some(tag) {
+    // `herd` leaves nobody out.
+    prove every family in state.all_families() {
+      every animal in family.members { herd.has(animal) }
+    }
+
+    prove every family in state.all_families() {
+      every animal in family.members { animal.tag == tag or not animal.fits(reading) }
+    }
+
+    return weigh(edit state, tag, pounds)
+  }
 
   candidates = herd.filter(animal => animal.fits(reading))
   if candidates.is_empty() { fail Refusal.nothing_fits(reading) }

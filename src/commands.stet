@@ -13,6 +13,12 @@ pub fn run(edit state: State, command: Command, now: Moment) -> Text {
   claim if (old state).is_keyed() { state.is_keyed() }
   claim if (old state).has_one_pen_per_name() { state.has_one_pen_per_name() }
 
+  // A hold or a pairing that's confirmed is on record.
+  claim if succeeds and command is :hold(tag, reason) { state.has_hold(tag, reason) }
+  claim if succeeds and (old state).is_keyed() and command is :pair(calf, mother) {
+    state.nurses(mother, calf)
+  }
+
   // Only REMOVE and SHIP take an animal out of the herd.
   claim if (old state).is_keyed() and command is not :ship(_) {
     every tag: Tag {

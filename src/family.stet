@@ -55,7 +55,11 @@ pub fn Family.head(self) -> read Animal { @members[0] }
 
 pub fn Family.calves(self) -> [Animal] { @members[1..] }
 
-pub fn Family.member(self, tag: Tag) -> read Animal fails Refusal { @members[@position(tag)] }
+pub fn Family.member(self, tag: Tag) -> read Animal fails Refusal {
+  claim if succeeds { result.tag == tag and @members.has(result) } else { not @has(tag) }
+
+  @members[@position(tag)]
+}
 
 fn Family.position(self, tag: Tag) -> Size fails Refusal {
   @members.find_where(animal => animal.tag == tag) else fail Refusal.no_such_tag(tag)
@@ -295,6 +299,11 @@ pub fn Family.hold(edit self, tag: Tag, reason: Label, session: Session?) {
 
 // Nobody changes pens. An animal that may now be sold is sorted again by another trip.
 pub fn Family.release(edit self, tag: Tag, reason: Label) {
+  claim succeeds == (old self).has_hold(tag, reason)
+  claim every at, animal in old @members {
+    if succeeds and animal.tag == tag { @members[at].holds.size == animal.holds.size - 1 }
+  }
+
   // No other hold is lifted, and the pen stays.
   claim @pen == old @pen
   claim every at, animal in old @members {

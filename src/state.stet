@@ -56,7 +56,13 @@ pub const database = saved_state.Database<State>.new()
 
 // ## The herd
 
-pub fn State.all_families(self) -> List<Family> { @families.all().values() }
+pub fn State.all_families(self) -> List<Family> {
+  // The claims about the report and the dialogue go by this, so it has to be each row, once.
+  claim result.size == @families.entries().size
+  claim every at, entry in @families.entries() { result[at] == entry.1 }
+
+  @families.all().values()
+}
 
 fn State.has(self, tag: Tag) -> Bool {
   claim result == @has_animal(tag)
@@ -141,6 +147,10 @@ pub fn State.pair(edit self, calf: Tag, mother: Tag) {
 }
 
 pub fn State.wean(edit self, calf: Tag) {
+  claim if succeeds {
+    @families.row(calf) is some(weaned) and weaned.members.size == 1
+  }
+
   claim @uses_only_pens_of(old self)
   claim if (old self).is_keyed() { @is_keyed() and @keeps_herd_of(old self) }
 
