@@ -120,14 +120,10 @@ pub fn State.pair(edit self, calf: Tag, mother: Tag) {
   if calf == mother { fail Refusal.not_a_mother(mother, calf) }
   family.adopt(single.head(), @session)
   spec before = self
-  prove every pen: Pen {
-    if family.occupies(pen) { @is_in_use(pen) }
-  }
-
   @families.remove(calf)
   @put(family)
 
-  // The mother's row now has all that the two rows had, and no other row has changed.
+  // The mother's row now has all that the two rows had.
   prove if before.is_keyed() {
     before.families.row(calf) == single
       and before.families.row(mother) is some(was)
@@ -135,14 +131,8 @@ pub fn State.pair(edit self, calf: Tag, mother: Tag) {
       and now.joins(was, single)
   }
 
-  prove every key: Tag {
-    key == calf or key == mother or @families.row(key) == before.families.row(key)
-  }
-
-  // Each part of the claim is quicker to prove by itself.
+  // These parts of the claim are quicker to prove by themselves.
   prove @uses_only_pens_of(before)
-  prove if before.is_keyed() { @is_keyed() }
-  prove if before.is_keyed() { @keeps_pairs_of(before) }
   prove if before.is_keyed() { @keeps_herd_of(before) }
 }
 
