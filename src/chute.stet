@@ -25,6 +25,22 @@ spec fn expectation(state: State, tag: Tag) -> Expectation fails Refusal {
   growth.expected_weight(state.family_of(tag).member(tag), state.open_session().date)
 }
 
+// The operator named this animal, or it's the only one that fits the reading.
+spec fn is_meant(state: State, question: Question?, step: Step, tag: Tag) -> Bool {
+  match step {
+    :enter(reading, _) => reading == tag or every family in state.all_families() {
+      every animal in family.members { animal.tag == tag or not animal.fits(reading) }
+    }
+    :pick(picked) => picked == tag
+    :yes => question?.topic is some(:weight(named, _)) and named == tag
+    :no => false
+  }
+}
+
+spec fn typed_pounds(question: Question?, step: Step) -> Pounds? {
+  if step is :enter(_, pounds) { pounds } else { question?.pounds }
+}
+
 pub fn take_turn(edit state: State, question: Question?, step: Step) -> Turn {
   // An unlikely weight is recorded only on a YES to a question about that animal and that weight,
   // which showed the range that still applies.
@@ -37,28 +53,24 @@ pub fn take_turn(edit state: State, question: Question?, step: Step) -> Turn {
           and asked.topic == Topic.weight(tag, expected)))
   }
 
-  // What's recorded is the weight that was typed, for the animal that was named or is the only fit.
+  // What's recorded is the weight that was typed, for the animal that the operator meant.
   claim before State.record_trip(herd, tag, pounds) {
-    match step {
-      :enter(reading, typed) => pounds == typed
-        and (reading == tag or every family in herd.all_families() {
-          every animal in family.members { animal.tag == tag or not animal.fits(reading) }
-        })
-      :pick(picked) => tag == picked and question?.pounds == pounds
-      :yes => question is some(asked)
-        and asked.pounds == pounds
-        and asked.topic is :weight(named, _)
-        and named == tag
-      :no => false
-    }
+    is_meant(herd, question, step, tag) and pounds == typed_pounds(question, step)
+  }
+
+  // So is what a question asks about.
+  claim if succeeds and result.question is some(asked) {
+    asked.pounds == typed_pounds(question, step)
+      and if asked.topic is :weight(tag, _) {
+        is_meant(old state, question, step, tag)
+      } else {
+        true
+      }
   }
 
   // A turn records one trip at most, and none if it asks a question.
   claim State.record_trip.calls.size <= 1
-  claim if succeeds and result.question is some(asked) {
-    State.record_trip never called
-      and asked.pounds == if step is :enter(_, typed) { typed } else { question?.pounds }
-  }
+  claim if succeeds and result.question is not none { State.record_trip never called }
 
   claim if (old state).has_one_pen_per_name() { state.has_one_pen_per_name() }
   claim if (old state).is_keyed() {

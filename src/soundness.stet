@@ -96,3 +96,12 @@ spec fn State.keeps_all_of(self, before: State) -> Bool {
       true
     }
 }
+
+// No move was still owed in `before`, and each of its families now has its weights filed.
+spec fn State.has_filed(self, before: State, date: time.Date) -> Bool {
+  every key: Tag {
+    if before.families.row(key) is some(was) {
+      was.moves().is_empty() and @families.row(key) is some(now) and now.has_filed(was, date)
+    }
+  }
+}

@@ -193,7 +193,7 @@ pub fn State.record_move(edit self, tag: Tag, pen_name: Label) {
 pub fn State.open(edit self, date: time.Date) {
   // A new session files the last one's weights under that one's date. Resuming files nothing.
   claim if succeeds and old @session is some(last) and last.date != date {
-    State.file_weights(date: last.date) returned _
+    @has_filed(old self, last.date)
   }
 
   claim if (old @session)?.date == date { identical(@families, old @families) }
@@ -219,16 +219,7 @@ pub fn State.open(edit self, date: time.Date) {
 fn State.file_weights(edit self, date: time.Date) {
   claim @keeps_all_of(old self)
 
-  // No move is still owed, and every family's weights are filed.
-  claim if succeeds {
-    every key: Tag {
-      if (old @families).row(key) is some(before) {
-        before.moves().is_empty()
-          and @families.row(key) is some(after)
-          and after.has_filed(before, date)
-      }
-    }
-  }
+  claim if succeeds { @has_filed(old self, date) }
 
   spec start = @families
   heads = @families.keys_in(:all)
