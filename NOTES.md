@@ -9,6 +9,9 @@
   end one.
 - **Which weights are unlikely?** The spec gives no figures. Ours are rules of thumb for beef cattle
   in pounds, and a rancher should look them over. They only ever cause a question.
+- **Should a weighing that's typed with `ADD` be questioned?** Here it isn't, even at 9,999 lb, since
+  it's copied from the ranch's own records. So rule 5 holds only at the chute. A slip there shifts the
+  animal's likely range, and can choose a pair's pen if the calf comes first.
 - **If an `UNDO` sorts a held family afresh, does that outlast a further `UNDO`?** Here it doesn't.
   Only the sorting done by a `HOLD` or a `PAIR` itself does.
 - **What if `UNDO` goes back to a keep pen that has since been made a sale pen?** Here the family is
@@ -27,6 +30,8 @@
 7. Taking back a mistaken entry never loses a trip that the animal made before it.
 8. After any `UNDO`, a pair belongs in one pen, and a held animal that stands in a sale pen is listed
    to move.
+9. A name stands for one pen only, and never for a sale pen and a keep pen at once.
+10. Only `REMOVE` and `SHIP` take an animal out of the herd, and only `RELEASE` ends a hold.
 
 ## Other rules that a user would notice
 **The herd**
@@ -66,7 +71,8 @@
 - Pairing sorts the family afresh, and so does a hold on one that's in a sale pen, even after the
   close. The report counts an animal where it belongs, and repeats its `MOVE` until `MOVED` or
   another trip. Until then neither pen can be shipped, and no new session can be opened.
-- A name can't stand for a sale pen and a keep pen at once. `rest` is a keep pen.
+- A name keeps its use while a goal has it, or an animal stands or belongs in that pen. `rest` is
+  always a keep pen.
 - A weight condition doesn't hold for a mother who has never been weighed.
 
 **Sessions**

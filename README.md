@@ -84,27 +84,64 @@ conditions are kinds (`steer,bull`), weight (`lb=500..650`), age (`months=120..`
 and `pair` or `single`. A pair is judged by the mother, and passes over sale goals if either is held.
 
 ## What's proved
-A *family* is a cow with her unweaned calves, or an animal by itself.
+A *family* is a cow with her unweaned calves, or an animal by itself. The proofs take the store's
+word that it keeps what it's given. They cover what's recorded and what a reply is made from, and
+stop short of its wording.
+
+**The chute**
+- A weight outside the likely range is recorded only on a `YES` to a question about that animal, that
+  weight and that range. A likely one for a whole tag isn't questioned. That the question is the one
+  last shown on that connection is only tested. A weighing that's typed with `ADD` isn't questioned.
+- A trip is recorded only for the weight that was entered, and for the animal whose whole tag was
+  typed or picked, or that alone fits the reading. What `?` and `*` fit is proved too.
+- The likely range is never empty. For an animal that last weighed 100 lb or more, it leaves out a
+  loss of a third, and a gain of half within the session or since a weighing at two years or older.
+  For one that was never weighed, it's within 40 to 3,000 lb. The exact figures are only tested.
+
+**Pens**
+- The first of a family through gets the pen of the first goal whose conditions hold for the mother,
+  or else `rest`. A held family passes over sale goals. Pairing, or a hold that takes a family out of
+  a sale pen, chooses in the same way.
 - An animal in the chute gets its family's pen. If another of the family is already through, that
   pen doesn't change, and nor does anything about the others.
-- A family with a held animal is never given a sale pen, and the tally behind the report has no held
-  animal in a sale group. Any animal that was put in another pen than its family's is listed to move.
-- The tally has each animal of the families that it's given exactly once, in its family's pen or
-  among the missing, however many trips it made.
+- A family with a held animal is never given a sale pen. A family's list of moves has each animal
+  that stands in another pen than the family's, once, and no other.
+- After every change, a name stands for one pen only, among the goals and the pens that animals stand
+  in or belong in. So a held animal that stands in what's now a sale pen is on its family's list of
+  moves, even if an `UNDO` put it back there after the name changed its use.
 - An entry that's taken straight back leaves each animal of the family with the latest trip that it
   had, and the family with its pen if any of it was through. An entry loses no trip of an animal
   that has fewer than 20. An `UNDO` takes away at most the latest, and keeps the family's pen if
-  another of it is through. What it gives back after a hold, a move or a pairing is only tested, and
-  so are the limit and looking up what a pen's name now stands for.
-- A family is shipped only whole, from that pen, and with no hold.
-- The first goal that suits decides. Whether a goal's conditions hold is only tested.
-- A partial tag is taken without a question only if no other animal fits it. Matching is only tested.
-- The likely range of weights is never empty. For an animal that last weighed 100 lb or more, it
-  leaves out a loss of a third.
+  another of it is through. Which pens it gives back after a hold, a move or a pairing is only
+  tested, and so is the limit.
 
-Two rules are checked on every change, and nothing is saved if one is broken: no tag is in two
-families, and a held animal never leaves the herd.
+**The herd**
+- Only `REMOVE` and `SHIP` take an animal out of the herd. A hold ends only with its own `RELEASE`, so
+  a held animal never leaves. A calf stays with its mother until it's weaned or they're shipped.
+- A new session opens only if no move is owed. Each animal's latest weight then becomes its last
+  weighing, and its trips are forgotten, but nothing else about it changes.
+- A command or an entry is confirmed only after the store has said that it's saved.
 
-The rest is only tested. That includes parsing, that each command calls the right rule, the
-questions and answers, the growth figures, the report's weights and wording, several operators at
-once, and that what was confirmed survives a crash or a power failure.
+**The report and the truck**
+- The tally behind the report has each animal exactly once, in its family's pen or among the
+  missing, however many trips it made. No held animal is in a sale group.
+- The head and the weight that go into a pen's line are those of the animals that belong in it, by
+  their latest trips. That every line is written, and the averages, are only tested.
+- A family is shipped only whole, from that pen, and with no hold. The load has the head and the
+  weight of that sale group, and every other family stays as it was.
+
+## What's checked as it runs
+Nothing is saved if a change would put a tag in two families, or take a held animal out of the herd.
+The first of those isn't proved, and counting each animal once rests on it.
+
+The proofs about the herd and about pens' names go from one change to the next, starting with an
+empty herd. Nothing checks a data folder's pen names when it's opened.
+
+## What's only tested
+That's all the rest: parsing, the wording of replies and the `MOVE` lines in them, most refusals, the
+order of candidates, several operators at once, and that what was confirmed survives a crash or a
+power failure.
+
+In the generated working days of src/talk.tests, a crew enters whole and partial tags, changes the
+goals, leaves moves owed, ships and opens new sessions. It keeps its own account of five animals,
+which the report has to agree with after every step.
