@@ -44,6 +44,18 @@ pub fn expected_weight(animal: Animal, date: time.Date) -> Expectation {
   // An animal that was never weighed isn't let off.
   claim if animal.latest_pounds() is none { 40 <= result.range.low and result.range.high <= 3_000 }
 
+  // However long ago it was weighed, it can't outgrow its kind unless it already nearly had.
+  claim result.range.high <= (if animal.kind is :bull { 3_000 } else { 2_200 })
+    or animal.latest_pounds() is some(last) and 2 * result.range.high < 3 * last
+
+  // However small it was in its first six months, it's expected to have grown up by two years.
+  claim if animal.trip is none
+      and animal.last_weighing is some(last)
+      and time.days_between(animal.born, last.date) <= 180
+      and time.days_between(animal.born, date) >= 730 {
+    result.range.low >= 400
+  }
+
   if animal.trip is some(trip) {
     return Expectation { range: same_day(trip.pounds), basis: :trip(trip.pounds) }
   }
