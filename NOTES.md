@@ -50,6 +50,8 @@
   that much. Any animal that fits can be picked.
 - A weight is compared with the animal's earlier trip in this session (5% or 10 lb either way), or
   else with its last weighing and its age. src/growth.stet has the figures.
+- A known runt or giant is compared with its own last weighing. If it was under two then, it still
+  has to grow up, and mustn't outgrow its kind.
 - A second trip replaces the weight, and sorts the animal again unless another of its family is
   through. To sort a pair again, `UNDO` the calf until it isn't through, and run the mother.
 - A question belongs to its connection and its session. Any `CHUTE` ends it, even a refused one.

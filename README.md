@@ -96,7 +96,10 @@ stop short of its wording.
   typed or picked, or that alone fits the reading. What `?` and `*` fit is proved too.
 - The likely range is never empty. For an animal that last weighed 100 lb or more, it leaves out a
   loss of a third, and a gain of half within the session or since a weighing at two years or older.
-  For one that was never weighed, it's within 40 to 3,000 lb. The exact figures are only tested.
+  For one that was never weighed, it's within 40 to 3,000 lb.
+- The range goes over 2,200 lb, or 3,000 for a bull, only if that's a gain of less than half. From
+  two years old, it starts at 400 lb or more for an animal that was last weighed in its first 180
+  days. The exact figures are only tested.
 
 **Pens**
 - The first of a family through gets the pen of the first goal whose conditions hold for the mother,

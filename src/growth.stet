@@ -19,6 +19,10 @@ pub type PoundsPerDay = Decimal(1)
 
 pub fn Range.has(self, pounds: Int) -> Bool { @low <= pounds <= @high }
 
+fn Range.overlap(self, other: Range) -> Range {
+  Range { low: max(@low, other.low), high: min(@high, other.high) }
+}
+
 // None of the animal's records may be later than `date`.
 pub fn expected_weight(animal: Animal, date: time.Date) -> Expectation {
   require animal.born <= animal.latest_date() <= date
@@ -67,9 +71,12 @@ pub fn expected_weight(animal: Animal, date: time.Date) -> Expectation {
   age_then = time.days_between(animal.born, last.date)
   grown = after_growth(last.pounds, age_then, time.days_between(last.date, date))
 
-  // A known runt or giant is only compared with itself.
-  range = if for_age(animal.kind, age_then).has(last.pounds) {
-    Range { low: max(grown.low, usual.low), high: min(grown.high, usual.high) }
+  // A known runt or giant is compared with itself, but a young one still has to grow up.
+  usual_then = for_age(animal.kind, age_then)
+  range = if usual_then.has(last.pounds) {
+    grown.overlap(usual)
+  } else if age_then < grown_days {
+    grown.overlap(for_outlier(animal.kind, last.pounds, usual.low - usual_then.low))
   } else {
     grown
   }
@@ -91,6 +98,14 @@ table heaviest(kind: Kind) -> Int {
 
 fn for_age(kind: Kind, days_old: Int) -> Range {
   Range { low: min(40 + days_old * 3 / 4, 700), high: min(140 + 4 * days_old, heaviest(kind)) }
+}
+
+// The limits for a young runt or giant that weighed `pounds`. It has to keep up with the lightest
+// of its age, who have since gained `least_gain`, and can't outgrow its kind. At both ends it has
+// the leeway that an adult of that weight has over a year.
+fn for_outlier(kind: Kind, pounds: Pounds, least_gain: Int) -> Range {
+  as_adult = after_growth(pounds, grown_days, 365)
+  Range { low: min(as_adult.low + least_gain, 700), high: max(as_adult.high, heaviest(kind)) }
 }
 
 // The range `days` after an animal weighed `pounds`, at the age of `days_old`.

@@ -41,6 +41,22 @@ test "an old birth weight doesn't excuse an odd adult, but a known runt isn't as
   expect likely(weighed(:cow, 3_000, 500, 100)) == (375, 675)
 }
 
+test "a young runt or giant is compared with itself, but has to grow into an adult of its kind" {
+  expect likely(weighed(:steer, 200, 35, 200)) == (168, 845)
+  expect likely(weighed(:steer, 200, 600, 100)) == (620, 1_030)
+  expect likely(weighed(:cow, 3_000, 35, 3_000)) == (678, 2_000)
+  expect likely(weighed(:bull, 3_000, 145, 3_000)) == (700, 3_000)
+  expect likely(weighed(:steer, 1_500, 1_800, 1_100)) == (1_350, 2_430)
+}
+
+test "whatever an animal weighed, the same again that day isn't asked about" (
+  kind: Kind,
+  days_old: u16,
+  pounds: Pounds,
+) {
+  expect expected_weight(weighed(kind, days_old, pounds, 0), today).range.has(pounds)
+}
+
 test "a second trip is compared with the first" {
   cow = Animal { ..weighed(:cow, 3_000, 1_200, 365), trip: Trip { pounds: 1_000, pen: rest } }
   expect likely(cow) == (950, 1_050)
