@@ -158,6 +158,15 @@ test "a question belongs to its connection and its session" {
   })
 }
 
+test "a question doesn't carry over to a new session on the same date" {
+  (entry, answer) = each(("CHUTE 21 80", "YES"), ("CHUTE 2? 800", "PICK 21"))
+  with_herd(() => {
+    set_up([entry, "CLOSE", "OPEN 2026-10-16", "CLOSE"])
+    expect send("office", "OPEN 2026-10-15") == "OK opened 2026-10-15"
+    expect send("chute", answer) == "ERR no question is open"
+  })
+}
+
 test "an answer takes account of what happened while the question was open" {
   with_herd(() => {
     set_up(["CHUTE 21 80"])
