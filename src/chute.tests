@@ -167,6 +167,30 @@ test "a question doesn't carry over to a new session on the same date" {
   })
 }
 
+type Day = yesterday | today | tomorrow
+
+// The office's replies say when a new session has begun.
+test "a question can be answered for just as long as its session can be resumed" (days: List<Day>) {
+  (entry, answer) = each(("CHUTE 21 80", "YES"), ("CHUTE 2? 800", "PICK 21"), ("CHUTE 21 80", "NO"))
+  with_herd(() => {
+    set_up([entry])
+    var is_same_session = true
+    for day in days {
+      set_up(["CLOSE"])
+      reply = send("office", "OPEN 2026-10-{14 + Int(day)}")
+      expect reply.starts_with("OK")
+      if not reply.starts_with("OK resumed") { is_same_session = false }
+    }
+
+    reply = send("chute", answer)
+    if is_same_session {
+      expect reply.starts_with(if answer == "NO" { "OK nothing was recorded" } else { "PEN" })
+    } else {
+      expect reply == "ERR no question is open"
+    }
+  })
+}
+
 test "an answer takes account of what happened while the question was open" {
   with_herd(() => {
     set_up(["CHUTE 21 80"])
