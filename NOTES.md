@@ -54,7 +54,8 @@
   has to grow up, and mustn't outgrow its kind.
 - A second trip replaces the weight, and sorts the animal again unless another of its family is
   through. To sort a pair again, `UNDO` the calf until it isn't through, and run the mother.
-- A question belongs to its connection and its session. Any `CHUTE` ends it, even a refused one.
+- A question belongs to its connection and its session, so it outlasts a resumed session, but not a
+  new one on the same date. Any `CHUTE` ends it, even a refused one.
 
 **UNDO**
 - Each `UNDO` takes back one trip of the open session, even after a restart or once it is resumed.

@@ -15,8 +15,8 @@ pub type Step = enter(Reading, Pounds) | pick(Tag) | yes | no
 
 pub type Topic = identity(Reading) | weight(Tag, Expectation)
 
-// A question is about one entry, in the session on `date`.
-pub data Question { date: time.Date, pounds: Pounds, topic: Topic }
+// A question is about one entry, in one session.
+pub data Question { session_number: Int, pounds: Pounds, topic: Topic }
 
 pub data Turn { reply: Text, question: Question? = none }
 
@@ -106,8 +106,9 @@ pub fn take_turn(edit state: State, question: Question?, step: Step) -> Turn {
 }
 
 fn still_open(state: State, question: Question?) -> Question {
-  date = state.open_session().date
-  if question is some(asked) and asked.date == date { asked } else { fail Refusal.no_question }
+  number = state.open_session().number
+  if question is some(asked) and asked.session_number == number { return asked }
+  fail Refusal.no_question
 }
 
 // ## Which animal it is
@@ -115,7 +116,7 @@ fn still_open(state: State, question: Question?) -> Question {
 fn enter(edit state: State, reading: Reading, pounds: Pounds) -> Turn {
   if Tag.of(reading) is some(tag) { return weigh(edit state, tag, pounds) }
 
-  date = state.open_session().date
+  session = state.open_session()
   herd = state.all_families().flat_map(family => family.members)
   if identify(herd, reading) is some(tag) {
     // `herd` leaves nobody out.
@@ -135,7 +136,7 @@ fn enter(edit state: State, reading: Reading, pounds: Pounds) -> Turn {
 
   // The likeliest come first: those that are still to come, and that could weigh this much.
   ranked = candidates.sorted_by(animal => {
-    (animal.is_through(), not growth.expected_weight(animal, date).range.has(pounds))
+    (animal.is_through(), not growth.expected_weight(animal, session.date).range.has(pounds))
   })
 
   choices = ranked.first_items(max_choices)
@@ -145,7 +146,7 @@ fn enter(edit state: State, reading: Reading, pounds: Pounds) -> Turn {
       choices,
       "ASK which one? Showing {choices.size} of {candidates.size} that fit {reading}. PICK tag, or NO",
     ),
-    question: Question { date, pounds, topic: :identity(reading) },
+    question: Question { session_number: session.number, pounds, topic: :identity(reading) },
   }
 }
 
@@ -174,15 +175,15 @@ fn identify(herd: [Animal], reading: Reading) -> Tag? {
 // A YES overrules only the expectation that the operator was shown. If another connection has
 // weighed the animal since, the question is asked again.
 fn weigh(edit state: State, tag: Tag, pounds: Pounds, overruled: Expectation? = none) -> Turn {
-  date = state.open_session().date
-  expected = growth.expected_weight(state.family_of(tag).member(tag), date)
+  session = state.open_session()
+  expected = growth.expected_weight(state.family_of(tag).member(tag), session.date)
   if expected.range.has(pounds) or overruled == expected {
-    return Turn { reply: sort(edit state, tag, pounds, date) }
+    return Turn { reply: sort(edit state, tag, pounds, session.date) }
   }
 
   Turn {
     reply: "ASK is {pounds} lb right for {tag}? {explain(expected)}. YES or NO",
-    question: Question { date, pounds, topic: :weight(tag, expected) },
+    question: Question { session_number: session.number, pounds, topic: :weight(tag, expected) },
   }
 }
 

@@ -4,7 +4,12 @@ import ./animal { Animal }
 import ./goals { Goal, Subject }
 import ./terms { Pen, Pounds, rest }
 
-pub data Session { date: time.Date, is_open: Bool = true, goals: List<Goal> = [] }
+pub data Session {
+  date: time.Date,
+  is_open: Bool = true,
+  goals: List<Goal> = [],
+  number: Int = 0,  // One more than the last session's, since a date can be opened afresh.
+}
 
 pub spec fn Session.can_choose(self, pen: Pen) -> Bool {
   pen == rest or any goal in @goals { goal.pen == pen }

@@ -207,8 +207,9 @@ pub fn State.open(edit self, date: time.Date) {
   if edit @session is some(last) and last.date == date {
     last.is_open = true
   } else {
+    number = (@session?.number else 0) + 1
     if @session is some(last) { @file_weights(last.date) }
-    @session = Session { date }
+    @session = Session { date, number }
   }
 
   for family in @all_families() {
