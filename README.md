@@ -91,7 +91,8 @@ stop short of its wording.
 **The chute**
 - A weight outside the likely range is recorded only on a `YES` to a question about that animal, that
   weight and that range. A likely one for a whole tag isn't questioned. That the question is the one
-  last shown on that connection is only tested. A weighing that's typed with `ADD` isn't questioned.
+  last shown on that connection, and in this session, is only tested. A weighing that's typed with
+  `ADD` isn't questioned.
 - A trip is recorded only for the weight that was entered, and for the animal whose whole tag was
   typed or picked, or that alone fits the reading. What `?` and `*` fit is proved too.
 - The likely range is never empty. For an animal that last weighed 100 lb or more, it leaves out a
@@ -116,7 +117,7 @@ stop short of its wording.
   had, and the family with its pen if any of it was through. An entry loses no trip of an animal
   that has fewer than 20. An `UNDO` takes away at most the latest, and keeps the family's pen if
   another of it is through. Which pens it gives back after a hold, a move or a pairing is only
-  tested, and so is the limit.
+  tested. So are the limit, and that a pen that was left empty comes back with the use that it had.
 
 **The herd**
 - Only `REMOVE` and `SHIP` take an animal out of the herd. A hold ends only with its own `RELEASE`, so

@@ -19,6 +19,10 @@ pub fn run(edit state: State, command: Command, now: Moment) -> Text {
     state.nurses(mother, calf)
   }
 
+  // An entry is taken back only by that animal's UNDO, and only one at a time.
+  claim before State.undo_trip(_, tag) { command == :undo(tag) }
+  claim State.undo_trip.calls.size <= 1
+
   // Only REMOVE and SHIP take an animal out of the herd.
   claim if (old state).is_keyed() and command is not :ship(_) {
     every tag: Tag {

@@ -111,6 +111,9 @@ pub fn State.pair(edit self, calf: Tag, mother: Tag) {
   claim @keeps_all_of(old self)
   claim if (old self).is_keyed() and succeeds { @nurses(mother, calf) }
 
+  // It's the present session's goals that sort the pair.
+  claim before Family.adopt(_, _, day) { day == old @session }
+
   var family = @family_of(mother)
   if family.head().tag != mother { fail Refusal.unweaned(mother) }
   if family.calves().any(animal => animal.tag == calf) { return }
@@ -172,6 +175,9 @@ pub fn State.remove(edit self, tag: Tag) {
 pub fn State.hold(edit self, tag: Tag, reason: Label) -> Family {
   claim @keeps_all_of(old self)
   claim if succeeds { @has_hold(tag, reason) }
+
+  // It's the present session's goals that sort the family afresh.
+  claim before Family.hold(_, _, _, day) { day == old @session }
 
   session = @session
   @edit_family(tag, family => family.hold(tag, reason, session))
@@ -396,6 +402,10 @@ pub fn State.record_trip(edit self, tag: Tag, pounds: Pounds) -> Family {
 }
 
 pub fn State.undo_trip(edit self, tag: Tag) -> Family {
+  // One entry is taken back, for that animal and under the open session's goals.
+  claim if succeeds { Family.undo_trip.calls.size == 1 }
+  claim before Family.undo_trip(_, undone, day, _) { undone == tag and old @session == day }
+
   // The family that's returned for the reply is the one that's stored. Whatever use a pen's name
   // had when a held animal was put there, it's listed to move if that's a sale pen now.
   claim if succeeds and (old self).has_one_pen_per_name() {
