@@ -11,7 +11,18 @@
   in pounds, and a rancher should look them over. They only ever cause a question.
 - **Should a weighing that's typed with `ADD` be questioned?** Here it isn't, even at 9,999 lb, since
   it's copied from the ranch's own records. So rule 5 holds only at the chute. A slip there shifts the
-  animal's likely range, and can choose a pair's pen if the calf comes first.
+  animal's likely range, and can choose a pair's pen if the calf comes first: with 125 typed for 1250,
+  a pair goes to `culls SALE lb=..900`, and stays there when the cow weighs in. `ADD` could instead
+  ask, or refuse a weight that's impossible for the age.
+- **Should `OPEN` be refused while a sale group hasn't been shipped?** Here it isn't. So opening a
+  wrong date after the close forgets every pen and the report, with no warning and no way back. A
+  hold then asks for no move, though the animal may still stand in the sale pen. Refusing would need
+  a command that calls a sale off.
+- **Should a calf that's born after the session stop it from being resumed?** Here it does, since no
+  record may be later than an open session. To run a straggler, remove the calf and add it afterward.
+- **Should `UNDO` sort a pair again if the mistaken weight chose its pen?** Here it doesn't, once a
+  `PAIR` has sorted it or the calf has followed. So a cow can be listed to move to a sale pen that her
+  real weight wouldn't give her. The alternative is to sort afresh, and move any calf too.
 - **If an `UNDO` sorts a held family afresh, does that outlast a further `UNDO`?** Here it doesn't.
   Only the sorting done by a `HOLD` or a `PAIR` itself does.
 - **What if `UNDO` goes back to a keep pen that has since been made a sale pen?** Here the family is
@@ -87,3 +98,4 @@
 **Connections**
 - A connection is closed if its first line isn't a command, if a line is over 512 bytes, or after
   12 silent hours. Blank lines are ignored.
+- A last line with no line ending isn't run and gets no reply, since it may have been cut short.
