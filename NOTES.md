@@ -1,14 +1,6 @@
 # Notes
 
 ## Open questions about the spec
-- **Whose traits choose a pair's pen?** Here, always the mother's. If her calf comes first, her last
-  recorded weight stands in for today's, and she then follows the calf whatever she weighs.
-- **Does a hold on a calf keep its mother out of a sale?** Here it does, and the other way round,
-  since otherwise the pair rule or the hold rule would have to break.
-- **Does a hold run out?** Here it lasts until someone releases it, so that a mistyped date can't
-  end one.
-- **Which weights are unlikely?** The spec gives no figures. Ours are rules of thumb for beef cattle
-  in pounds, and a rancher should look them over. They only ever cause a question.
 - **Should a weighing that's typed with `ADD` be questioned?** Here it isn't, even at 9,999 lb, since
   it's copied from the ranch's own records. So rule 5 holds only at the chute. A slip there shifts the
   animal's likely range, and can choose a pair's pen if the calf comes first: with 125 typed for 1250,
@@ -18,16 +10,9 @@
   wrong date after the close forgets every pen and the report, with no warning and no way back. A
   hold then asks for no move, though the animal may still stand in the sale pen. Refusing would need
   a command that calls a sale off.
-- **Should a calf that's born after the session stop it from being resumed?** Here it does, since no
-  record may be later than an open session. To run a straggler, remove the calf and add it afterward.
 - **Should `UNDO` sort a pair again if the mistaken weight chose its pen?** Here it doesn't, once a
   `PAIR` has sorted it or the calf has followed. So a cow can be listed to move to a sale pen that her
   real weight wouldn't give her. The alternative is to sort afresh, and move any calf too.
-- **If an `UNDO` sorts a held family afresh, does that outlast a further `UNDO`?** Here it doesn't.
-  Only the sorting done by a `HOLD` or a `PAIR` itself does.
-- **What if `UNDO` goes back to a keep pen that has since been made a sale pen?** Here the family is
-  sorted afresh even with no hold, so that it isn't sold just for standing there.
-- **Who may connect?** The spec has no sign-in, so anyone who can reach the port may do anything.
 
 ## Rules that must always hold
 1. An unweaned calf goes to its mother's pen, whichever comes through first.
@@ -48,6 +33,7 @@
 **The herd**
 - A heifer becomes a cow when she's paired with a calf. A mother has to be older than her calf, and
   can't be unweaned herself.
+- A hold lasts until someone releases it, and never runs out by date.
 - An animal that's held, or is half of a pair, can't be removed.
 - To change a tag, a kind or a birth date, remove the animal and add it again.
 - Only an animal's last weighing is kept. A session's weights become those at the next `OPEN`.
@@ -60,7 +46,8 @@
 - Up to ten candidates are shown, with those still to come first, and then those that could weigh
   that much. Any animal that fits can be picked.
 - A weight is compared with the animal's earlier trip in this session (5% or 10 lb either way), or
-  else with its last weighing and its age. src/growth.stet has the figures.
+  else with its last weighing and its age. src/growth.stet has the figures, which are rules of thumb
+  for beef cattle. At the chute they only ever cause a question.
 - A known runt or giant is compared with its own last weighing. If it was under two then, it still
   has to grow up, and mustn't outgrow its kind.
 - A second trip replaces the weight, and sorts the animal again unless another of its family is
@@ -78,9 +65,12 @@
   it afresh since that entry. Otherwise it goes back to what it was before the entry. If that's a
   sale pen and one of the family is now held, the family is sorted afresh.
 - If a goal has since given a pen's name the other use, an animal that's put back there is in the pen
-  as it is now. A family whose keep pen has become a sale pen is sorted afresh.
+  as it is now. A family whose keep pen has become a sale pen is sorted afresh, even with no hold.
+- Neither of those two sortings outlasts a further `UNDO`, as one by a `HOLD` or a `PAIR` does.
 
 **Pens**
+- If a calf comes first, its mother's last weighing stands in for today's weight, and she then
+  follows the calf whatever she weighs.
 - Weaning, releasing a hold and changing the goals move nobody who's already through.
 - Pairing sorts the family afresh, and so does a hold on one that's in a sale pen, even after the
   close. The report counts an animal where it belongs, and repeats its `MOVE` until `MOVED` or
@@ -92,10 +82,13 @@
 **Sessions**
 - No date may be later than today in the time zone furthest ahead, and no record later than the
   open session. For work that takes two days, keep one session open.
+- So a calf that's born after a session stops it from being resumed. To run a straggler, remove the
+  calf and add it afterward.
 - A new session starts with no goals, and replaces the last one's report and sale groups.
 - `REPORT` shows the herd as it is now, so a shipped group is no longer in it.
 
 **Connections**
+- Anyone who can reach the port may do anything.
 - A connection is closed if its first line isn't a command, if a line is over 512 bytes, or after
   12 silent hours. Blank lines are ignored.
 - A last line with no line ending isn't run and gets no reply, since it may have been cut short.
