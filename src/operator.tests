@@ -1,6 +1,6 @@
 // Plays an operator against the real main, on a simulated network, disk and clock.
 import time
-import server/scenarios { move_clock, write_bytes }
+import server/scenarios { move_clock, power_loss, start, write_bytes }
 import ./main
 
 // Runs `scene` against a new server, at noon UTC on 2026-10-15.
@@ -10,6 +10,23 @@ pub fn with_server(scene: fn()) {
     move_clock(noon - Clock.now())
     scene()
   })
+}
+
+// A pair and a yearling steer. The steer is for sale, and so is the pair if the cow is light.
+pub fn with_sale_day(scene: fn()) {
+  with_server(() => {
+    set_up(["ADD 10 cow 2019-03-01 1050 2026-04-15", "ADD 11 steer 2026-03-15", "PAIR 11 10"])
+    set_up(["ADD 21 steer 2025-09-01", "OPEN 2026-10-15"])
+    set_up(["GOAL steers SALE steer", "GOAL culls SALE cow lb=..900", "GOAL north KEEP cow"])
+    scene()
+  })
+}
+
+// Cuts the power, and starts the server again. The chute's next line is on a new connection.
+pub fn restart() {
+  power_loss()
+  start([])
+  scenarios.close("chute")
 }
 
 // Sends a line on the named connection, which stays open. Returns the reply, if there was one.

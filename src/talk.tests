@@ -1,8 +1,8 @@
 // Generated working days. A crew does what the server's replies say, sooner or later, and keeps its
 // own account of where the cattle stand. That account uses none of the server's code.
 import time
-import server/scenarios { move_clock, power_loss, start }
-import ./operator { send, set_up, with_server }
+import server/scenarios { move_clock }
+import ./operator { restart, send, set_up, with_server }
 
 with scenarios
 
@@ -390,9 +390,7 @@ fn Crew.act(edit self, act: Act) {
     }
     :drop_first_goal => @drop_goal(0)
     :lose_power => {
-      power_loss()
-      start([])
-      scenarios.close("chute")
+      restart()
       expect @say("OPEN {@date}") == "OK resumed {@date}"
       @is_open = true
     }

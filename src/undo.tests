@@ -1,6 +1,6 @@
 // UNDO, for an animal that was entered more than once.
-import server/scenarios { power_loss, start }
-import ./operator { play, send, set_up, with_server }
+import server/scenarios
+import ./operator { play, restart, send, set_up, with_server }
 
 with scenarios
 
@@ -91,13 +91,7 @@ test "each UNDO takes back one more trip, after a restart or in a resumed sessio
   is_resumed = each(false, true)
   with_herd(() => {
     set_up(["CHUTE 21 800", "CHUTE 21 790", "CHUTE 21 805"])
-    if is_resumed {
-      set_up(["CLOSE", "OPEN 2026-10-15"])
-    } else {
-      power_loss()
-      start([])
-      scenarios.close("chute")
-    }
+    if is_resumed { set_up(["CLOSE", "OPEN 2026-10-15"]) } else { restart() }
 
     play("""
       > UNDO 21
