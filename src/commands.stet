@@ -23,6 +23,11 @@ pub fn run(edit state: State, command: Command, now: Moment) -> Text {
   claim before State.undo_trip(_, tag) { command == :undo(tag) }
   claim State.undo_trip.calls.size <= 1
 
+  // A new session never wipes out a sale group, unless the operator says that it's unsold.
+  claim if succeeds and state.session?.date != (old state).session?.date {
+    command is :open(_, true) or every name: Label { not (old state).has_sale_group(name) }
+  }
+
   // Only REMOVE and SHIP take an animal out of the herd.
   claim if (old state).is_keyed() and command is not :ship(_) {
     every tag: Tag {
@@ -79,7 +84,7 @@ pub fn run(edit state: State, command: Command, now: Moment) -> Text {
       state.remove(tag)
       "OK removed {tag}"
     }
-    :open(date) => {
+    :open(date, _) => {
       check_not_in_future(date, now)
       is_resumed = state.session?.date == date
       state.open(date)

@@ -14,7 +14,7 @@ pub table Verb | usage: Str {
   release      | "RELEASE tag reason"
   remove       | "REMOVE tag"
   find         | "FIND reading"
-  open         | "OPEN date"
+  open         | "OPEN date [UNSOLD]"
   goal         | "GOAL pen SALE|KEEP [kind,kind] [lb=a..b] [months=a..b] [tag=reading] [pair|single]"
   goals        | "GOALS"
   drop         | "DROP goal-number"
@@ -44,7 +44,7 @@ pub type Command =
   | hold(tag: Tag, reason: Label)
   | release(tag: Tag, reason: Label)
   | remove(Tag)
-  | open(time.Date)
+  | open(date: time.Date, is_unsold: Bool)
   | goal(Goal)
   | drop(number: Int)
   | undo(Tag)
@@ -75,7 +75,8 @@ pub fn parse(line: Str) -> Request {
     (:release, [tag, reason]) => :command(:release(parse_tag(tag), parse_label(reason)))
     (:remove, [tag]) => :command(:remove(parse_tag(tag)))
     (:find, [reading]) => :query(:find(parse_reading(reading)))
-    (:open, [date]) => :command(:open(parse_date(date)))
+    (:open, [date]) => :command(:open(parse_date(date), is_unsold: false))
+    (:open, [date, "unsold"]) => :command(:open(parse_date(date), is_unsold: true))
     (:goal, [pen, use, ..]) => :command(:goal(parse_goal(pen, use, words[2..])))
     (:goals, []) => :query(:goals)
     (:drop, [number]) =>

@@ -30,6 +30,15 @@ spec fn State.is_occupied(self, pen: Pen) -> Bool {
   any key: Tag { @families.row(key) is some(family) and family.occupies(pen) }
 }
 
+// An animal is through, and belongs in the sale pen of this name.
+pub spec fn State.has_sale_group(self, name: Label) -> Bool {
+  any key: Tag {
+    @families.row(key) is some(family)
+      and family.pen == Pen { name, use: :sale }
+      and any animal in family.members { animal.trip is not none }
+  }
+}
+
 spec fn State.uses_only_pens_of(self, before: State) -> Bool {
   every pen: Pen {
     if @is_in_use(pen) { before.is_in_use(pen) }
