@@ -6,10 +6,6 @@
   animal's likely range, and can choose a pair's pen if the calf comes first: with 125 typed for 1250,
   a pair goes to `culls SALE lb=..900`, and stays there when the cow weighs in. `ADD` could instead
   ask, or refuse a weight that's impossible for the age.
-- **Should `OPEN` be refused while a sale group hasn't been shipped?** Here it isn't. So opening a
-  wrong date after the close forgets every pen and the report, with no warning and no way back. A
-  hold then asks for no move, though the animal may still stand in the sale pen. Refusing would need
-  a command that calls a sale off.
 - **Should `UNDO` sort a pair again if the mistaken weight chose its pen?** Here it doesn't, once a
   `PAIR` has sorted it or the calf has followed. So a cow can be listed to move to a sale pen that her
   real weight wouldn't give her. The alternative is to sort afresh, and move any calf too.
@@ -28,6 +24,7 @@
    to move.
 9. A name stands for one pen only, and never for a sale pen and a keep pen at once.
 10. Only `REMOVE` and `SHIP` take an animal out of the herd, and only `RELEASE` ends a hold.
+11. A new session never wipes out a sale group unless the operator says that it's unsold.
 
 ## Other rules that a user would notice
 **The herd**
@@ -84,7 +81,10 @@
   open session. For work that takes two days, keep one session open.
 - So a calf that's born after a session stops it from being resumed. To run a straggler, remove the
   calf and add it afterward.
-- A new session starts with no goals, and replaces the last one's report and sale groups.
+- A new session starts with no goals, and replaces the last one's report.
+- An `OPEN` that's refused for a sale group names the report's first, even if that's only half of a
+  pair. Every other refusal comes before that one, with `UNSOLD` or without.
+- `UNSOLD` does no harm if no group is waiting, and a resumed session keeps its groups.
 - `REPORT` shows the herd as it is now, so a shipped group is no longer in it.
 
 **Connections**

@@ -67,7 +67,7 @@ with `OK`, `PEN`, `ASK` or `ERR`.
 | `PAIR calf mother`, `WEAN calf` | Starts or ends a nursing pair |
 | `HOLD tag reason`, `RELEASE tag reason` | Places or lifts a sale hold. The reason is one word |
 | `FIND reading`, `REMOVE tag` | Shows animals, or takes one out of the herd |
-| `OPEN date` | Opens a session, or resumes the last one if it has that date |
+| `OPEN date [UNSOLD]` | Opens a session, or resumes the last one if it has that date. A new one is refused while a sale group hasn't been shipped, unless `UNSOLD` says that the sales are off and those animals are back in the herd |
 | `GOAL pen SALE\|KEEP conditions` | Adds a goal. `GOALS` lists them, and `DROP number` removes one |
 | `CHUTE reading pounds` | Enters the animal in the chute |
 | `PICK tag`, `YES`, `NO` | Answers a question. A new `CHUTE` replaces it |
@@ -124,6 +124,9 @@ stop short of its wording.
   a held animal never leaves. A calf stays with its mother until it's weaned or they're shipped.
 - A new session opens only if no move is owed. Each animal's latest weight then becomes its last
   weighing, and its trips are forgotten, but nothing else about it changes.
+- A new session never opens while a sale group has an animal in it, except by an `OPEN` with
+  `UNSOLD`. Neither that nor resuming is refused for a sale group. That the group which a refusal
+  names is the report's first is only tested.
 - A command or an entry is confirmed only after the store has said that it's saved.
 
 **The report and the truck**

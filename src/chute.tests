@@ -76,7 +76,7 @@ test "a session's weights are the next one's last weights" {
       OK 1 found
       > OPEN 2026-10-14
       ERR 21 has a record dated 2026-10-15, which is after the session
-      > OPEN 2026-10-16
+      > OPEN 2026-10-16 UNSOLD
       OK opened 2026-10-16
       > FIND 21
         21 steer, born 2025-09-01, 790 lb on 2026-10-15

@@ -28,6 +28,9 @@ pub fn run(edit state: State, command: Command, now: Moment) -> Text {
     command is :open(_, true) or every name: Label { not (old state).has_sale_group(name) }
   }
 
+  // OPEN is given the date and the word that were typed.
+  claim before State.open(_, date, is_unsold) { command == :open(date, is_unsold) }
+
   // Only REMOVE and SHIP take an animal out of the herd.
   claim if (old state).is_keyed() and command is not :ship(_) {
     every tag: Tag {
@@ -84,10 +87,10 @@ pub fn run(edit state: State, command: Command, now: Moment) -> Text {
       state.remove(tag)
       "OK removed {tag}"
     }
-    :open(date, _) => {
+    :open(date, is_unsold) => {
       check_not_in_future(date, now)
       is_resumed = state.session?.date == date
-      state.open(date)
+      state.open(date, is_unsold)
       if is_resumed { "OK resumed {date}" } else { "OK opened {date}" }
     }
     :goal(goal) => "OK goal {state.add_goal(goal)}"

@@ -19,6 +19,7 @@ pub type Refusal =
   | no_session
   | still_open(time.Date)
   | later_record(tag: Tag, date: time.Date)
+  | unshipped(pen_name: Label, date: time.Date)
   | too_many_goals
   | no_such_goal(number: Int)
   | other_use(Pen)
@@ -53,6 +54,7 @@ pub fn Refusal.message(self) -> Text {
     :no_session => "no session is open"
     :still_open(date) => "the session of {date} is still open; CLOSE it first"
     :later_record(tag, date) => "{tag} has a record dated {date}, which is after the session"
+    :unshipped(pen_name, date) => "{pen_name} hasn't been shipped; SHIP it, or OPEN {date} UNSOLD"
     :too_many_goals => "there's no room for another goal"
     :no_such_goal(number) => "there's no goal {number}"
     :other_use(pen) => "{pen.name} is a {pen.use.word} pen"

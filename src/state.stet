@@ -196,7 +196,7 @@ pub fn State.record_move(edit self, tag: Tag, pen_name: Label) {
 // ## The session
 
 // Opening the last session's date again resumes it, for a straggler or after a mistaken CLOSE.
-pub fn State.open(edit self, date: time.Date) {
+pub fn State.open(edit self, date: time.Date, is_unsold: Bool) {
   // A new session files the last one's weights under that one's date. Resuming files nothing.
   claim if succeeds and old @session is some(last) and last.date != date {
     @has_filed(old self, last.date)
@@ -204,12 +204,22 @@ pub fn State.open(edit self, date: time.Date) {
 
   claim if (old @session)?.date == date { identical(@families, old @families) }
 
+  // A sale group stops a new session, and nothing else, unless it's unsold.
+  claim if succeeds and (old @session)?.date != date and not is_unsold {
+    every name: Label { not (old self).has_sale_group(name) }
+  }
+
+  claim if fails Refusal.unshipped(name, _) {
+    (old self).has_sale_group(name) and (old @session)?.date != date and not is_unsold
+  }
+
   claim @keeps_all_of(old self)
 
   if @session is some(last) and last.is_open and last.date != date {
     fail Refusal.still_open(last.date)
   }
 
+  wiped_out = if is_unsold or @session?.date == date { none } else { @first_sale_group() }
   if edit @session is some(last) and last.date == date {
     last.is_open = true
   } else {
@@ -221,6 +231,23 @@ pub fn State.open(edit self, date: time.Date) {
   for family in @all_families() {
     for animal in family.members { check_not_after(animal, date) }
   }
+
+  // This comes last, so that it only offers an UNSOLD that would be taken.
+  if wiped_out is some(pen_name) { fail Refusal.unshipped(pen_name, date) }
+}
+
+// Returns the name of the sale group that the report lists first.
+fn State.first_sale_group(self) -> Label? {
+  claim if result is some(name) {
+    @has_sale_group(name)
+  } else {
+    every name: Label { not @has_sale_group(name) }
+  }
+
+  @all_families()
+    .filter(family => family.pen.use is :sale and family.members.any(animal => animal.is_through()))
+    .map(family => family.pen.name)
+    .min()
 }
 
 fn State.file_weights(edit self, date: time.Date) {

@@ -342,7 +342,14 @@ fn Crew.next_day(edit self) {
     @move_all()
   }
 
-  expect @say("OPEN {tomorrow}") == "OK opened {tomorrow}"
+  var reply = @say("OPEN {tomorrow}")
+  if @pens.values().filter(pen => @is_sale_pen(pen)).min() is some(pen) {
+    expect reply == "ERR {pen} hasn't been shipped; SHIP it, or OPEN {tomorrow} UNSOLD"
+    @check()
+    reply = @say("OPEN {tomorrow} UNSOLD")
+  }
+
+  expect reply == "OK opened {tomorrow}"
   for tag, pounds in @weights {
     expect send("chute", "FIND {tag}").contains(", {pounds} lb on {@date}")
     @last_weights[tag] = pounds
@@ -519,6 +526,7 @@ const odd_words: List<Text> = [
   "?",
   "big",
   "SALE",
+  "UNSOLD",
   "cow",
   "0",
   "1",

@@ -146,7 +146,7 @@ test "UNDO doesn't give a sale pen back to a family that's now held" {
 
 test "a new session keeps only the latest weight" {
   with_herd(() => {
-    set_up(["CHUTE 21 800", "CHUTE 21 790", "CLOSE", "OPEN 2026-10-16"])
+    set_up(["CHUTE 21 800", "CHUTE 21 790", "CLOSE", "OPEN 2026-10-16 UNSOLD"])
     play("""
       > UNDO 21
       OK 21 isn't through
@@ -211,7 +211,7 @@ test "twenty trips are kept, and an UNDO that needs an older one is refused" {
       expect send("chute", "UNDO 21")
         == "ERR 21's trip before this one is no longer kept; enter it again"
       expect send("chute", "FIND 21").contains("through at {800 + trips - 19} lb to heavy")
-      set_up(["CLOSE", "OPEN 2026-10-16", "CHUTE 21 800"])
+      set_up(["CLOSE", "OPEN 2026-10-16 UNSOLD", "CHUTE 21 800"])
     }
 
     expect send("chute", "UNDO 21") == "OK 21 isn't through"

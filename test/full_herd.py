@@ -118,6 +118,7 @@ try:
     office.timed("FIND *", "OK 10000 found")
     report = office.timed("CLOSE", "OK 2020-10-15 closed: 10000 through, 0 missing, 0 to move")
     assert "  SALE pairs: 9000 head, 7875000 lb, average 875 lb" in report
+    office.timed("OPEN 2020-10-16", "ERR pairs hasn't been shipped")
     office.timed("SHIP pairs", "OK shipped pairs: 9000 head, 7875000 lb")
     office.timed("OPEN 2020-10-16")
 
