@@ -1,5 +1,5 @@
 import server/scenarios
-import ./operator { play, send, set_up, with_server }
+import ./operator { play, send, set_up, with_sale_day, with_server }
 
 with scenarios
 
@@ -46,6 +46,25 @@ test "a record that can't be right is refused" {
     ERR expected a weight in whole pounds, from 1 to 9999
     > ADD 2 cow
     ERR usage: ADD tag cow|heifer|bull|steer born [pounds date]
+    """))
+}
+
+test "ADD refuses a weighing that's unlikely for the age" {
+  with_sale_day(() => play("""
+    > ADD 101 cow 2019-03-02 125 2026-04-20
+    ERR 125 lb is unlikely for 101. At 85 months old it should be 700 to 2000. If it's right, end the line with SURE
+    > FIND 101
+    OK 0 found
+    > ADD 101 cow 2019-03-02 699 2026-04-20
+    ERR 699 lb is unlikely for 101. At 85 months old it should be 700 to 2000. If it's right, end the line with SURE
+    > ADD 101 cow 2019-03-02 2001 2026-04-20
+    ERR 2001 lb is unlikely for 101. At 85 months old it should be 700 to 2000. If it's right, end the line with SURE
+    > ADD 101 cow 2019-03-02 700 2026-04-20
+    OK added 101
+    > ADD 101 cow 2019-03-02 125 2026-04-20
+    ERR tag 101 is in use
+    > ADD 101 cow 2019-03-02 125 2026-04-20 SURE
+    ERR tag 101 is in use
     """))
 }
 
