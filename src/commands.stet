@@ -1,6 +1,8 @@
 // The commands that change the records. Each edits a draft of the State, which is discarded if the
 // command is refused.
 import time
+import ./animal { Animal }
+import ./growth
 import ./protocol { Command }
 import ./refusal { Refusal }
 import ./report
@@ -17,6 +19,15 @@ pub fn run(edit state: State, command: Command, now: Moment) -> Text {
   claim if succeeds and command is :hold(tag, reason) { state.has_hold(tag, reason) }
   claim if succeeds and (old state).is_keyed() and command is :pair(calf, mother) {
     state.nurses(mother, calf)
+  }
+
+  // An animal is added as it was typed. Unless the operator is sure, its weighing has to be one
+  // that the chute would have taken on that day, as the animal's first.
+  claim before State.add(_, added) { command is :add(animal, _) and added == animal }
+  claim if succeeds and command is :add(animal, false) and animal.last_weighing is some(weighing) {
+    unweighed = Animal { tag: animal.tag, kind: animal.kind, born: animal.born }
+    range = growth.expected_weight(unweighed, weighing.date).range
+    range.low <= weighing.pounds <= range.high
   }
 
   // An entry is taken back only by that animal's UNDO, and only one at a time.
@@ -61,7 +72,7 @@ pub fn run(edit state: State, command: Command, now: Moment) -> Text {
   }
 
   match command {
-    :add(animal) => {
+    :add(animal, _) => {
       if animal.latest_date() < animal.born { fail Refusal.weighed_before_birth }
       check_not_in_future(animal.latest_date(), now)
       state.add(animal)

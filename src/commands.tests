@@ -45,7 +45,7 @@ test "a record that can't be right is refused" {
     > ADD 2 cow 2020-01-01 0 2026-01-01
     ERR expected a weight in whole pounds, from 1 to 9999
     > ADD 2 cow
-    ERR usage: ADD tag cow|heifer|bull|steer born [pounds date]
+    ERR usage: ADD tag cow|heifer|bull|steer born [pounds date [SURE]]
     """))
 }
 

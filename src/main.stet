@@ -8,13 +8,17 @@ import tasks
 import server/listener
 import server/saved_state
 import ./chute
+import ./commands
 import ./family
 import ./state { State, database }
 import ./talk
 
-// A weight gets into the records only through the dialogue that questions it.
+// A weight gets into the records only through the dialogue that questions it, or the ADD that
+// checks it.
 claim never uses family.Family.record_trip except [State.record_trip]
 claim never uses State.record_trip except [chute.take_turn]
+claim never uses family.Family.new except [State.add]
+claim never uses State.add except [commands.run]
 
 data Options is cli.Cli {
   listen: net.Address,  // where operators connect

@@ -7,7 +7,7 @@ import ./refusal { Refusal }
 import ./terms { Kind, Label, Pen, Pounds, Reading, Tag, Use, max_pounds, max_word_size }
 
 pub table Verb | usage: Str {
-  add          | "ADD tag cow|heifer|bull|steer born [pounds date]"
+  add          | "ADD tag cow|heifer|bull|steer born [pounds date [SURE]]"
   pair         | "PAIR calf mother"
   wean         | "WEAN calf"
   hold         | "HOLD tag reason"
@@ -38,7 +38,7 @@ pub type Query = find(Reading) | goals | report | help
 
 // A command changes the records.
 pub type Command =
-  | add(Animal)
+  | add(animal: Animal, is_sure: Bool)
   | pair(calf: Tag, mother: Tag)
   | wean(Tag)
   | hold(tag: Tag, reason: Label)
@@ -63,11 +63,11 @@ pub fn parse(line: Str) -> Request {
   lower = line.lower_ascii()
   words = lower.words().list()[1..]
   match (verb, words) {
-    (:add, [tag, kind, born]) => :command(:add(parse_animal(tag, kind, born)))
-    (:add, [tag, kind, born, pounds, date]) => {
+    (:add, [tag, kind, born]) => :command(:add(parse_animal(tag, kind, born), is_sure: false))
+    (:add, [tag, kind, born, pounds, date] | [tag, kind, born, pounds, date, "sure"]) => {
       animal = parse_animal(tag, kind, born)
       weighing = Weighing { pounds: parse_pounds(pounds), date: parse_date(date) }
-      :command(:add(Animal { ..animal, last_weighing: weighing }))
+      :command(:add(Animal { ..animal, last_weighing: weighing }, is_sure: words[5..] is ["sure"]))
     }
     (:pair, [calf, mother]) => :command(:pair(parse_tag(calf), parse_tag(mother)))
     (:wean, [tag]) => :command(:wean(parse_tag(tag)))
