@@ -1,11 +1,6 @@
 # Notes
 
 ## Open questions about the spec
-- **Should a weighing that's typed with `ADD` be questioned?** Here it isn't, even at 9,999 lb, since
-  it's copied from the ranch's own records. So rule 5 holds only at the chute. A slip there shifts the
-  animal's likely range, and can choose a pair's pen if the calf comes first: with 125 typed for 1250,
-  a pair goes to `culls SALE lb=..900`, and stays there when the cow weighs in. `ADD` could instead
-  ask, or refuse a weight that's impossible for the age.
 - **Should `UNDO` sort a pair again if the mistaken weight chose its pen?** Here it doesn't, once a
   `PAIR` has sorted it or the calf has followed. So a cow can be listed to move to a sale pen that her
   real weight wouldn't give her. The alternative is to sort afresh, and move any calf too.
@@ -17,7 +12,7 @@
 4. When the session closes, every animal is either in one pen or listed as missing, and a sale
    group weighs what its animals weigh.
 5. The server never guesses between two animals, and never records an unlikely weight unless the
-   operator confirms it.
+   operator confirms it, at the chute or with `ADD`.
 6. Nothing that the server has confirmed is lost, even if the power fails.
 7. Taking back a mistaken entry never loses a trip that the animal made before it.
 8. After any `UNDO`, a pair belongs in one pen, and a held animal that stands in a sale pen is listed
@@ -32,6 +27,9 @@
   can't be unweaned herself.
 - A hold lasts until someone releases it, and never runs out by date.
 - An animal that's held, or is half of a pair, can't be removed.
+- A weighing in `ADD` is held to the chute's range for a never-weighed animal of that kind and age, on
+  the weighing's date. Every other refusal comes before that one, and `SURE` lifts no other. `SURE`
+  with no weighing is a usage error. Saved weighings aren't checked again.
 - To change a tag, a kind or a birth date, remove the animal and add it again.
 - Only an animal's last weighing is kept. A session's weights become those at the next `OPEN`.
 - Tags, pens and reasons have up to 20 letters, digits and hyphens. Leading zeros count.

@@ -63,7 +63,7 @@ with `OK`, `PEN`, `ASK` or `ERR`.
 
 | Command | What it does |
 |-|-|
-| `ADD tag kind born [pounds date]` | Adds a cow, heifer, bull or steer, with its last weighing if it has one |
+| `ADD tag kind born [pounds date [SURE]]` | Adds a cow, heifer, bull or steer, with its last weighing if it has one. A weight that's unlikely for its age is refused, unless the line ends with `SURE` |
 | `PAIR calf mother`, `WEAN calf` | Starts or ends a nursing pair |
 | `HOLD tag reason`, `RELEASE tag reason` | Places or lifts a sale hold. The reason is one word |
 | `FIND reading`, `REMOVE tag` | Shows animals, or takes one out of the herd |
@@ -89,10 +89,12 @@ word that it keeps what it's given. They cover what's recorded and what a reply 
 stop short of its wording.
 
 **The chute**
-- A weight outside the likely range is recorded only on a `YES` to a question about that animal, that
-  weight and that range. A likely one for a whole tag isn't questioned. That the question is the one
-  last shown on that connection, and in this session, is only tested. A weighing that's typed with
-  `ADD` isn't questioned.
+- A trip's weight outside the likely range is recorded only on a `YES` to a question about that
+  animal, that weight and that range. A likely one for a whole tag isn't questioned. That the question
+  is the one last shown on that connection, and in this session, is only tested.
+- Without `SURE`, `ADD` takes a weighing only if it's in the likely range for a never-weighed animal
+  of that kind and birth date, on that day. That it takes every such weighing, and any with `SURE`,
+  is only tested.
 - A trip is recorded only for the weight that was entered, and for the animal whose whole tag was
   typed or picked, or that alone fits the reading. What `?` and `*` fit is proved too.
 - The likely range is never empty. For an animal that last weighed 100 lb or more, it leaves out a

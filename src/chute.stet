@@ -182,19 +182,9 @@ fn weigh(edit state: State, tag: Tag, pounds: Pounds, overruled: Expectation? = 
   }
 
   Turn {
-    reply: "ASK is {pounds} lb right for {tag}? {explain(expected)}. YES or NO",
+    reply: "ASK is {pounds} lb right for {tag}? {wording.expectation(expected)}. YES or NO",
     question: Question { session_number: session.number, pounds, topic: :weight(tag, expected) },
   }
-}
-
-fn explain(expected: Expectation) -> Text {
-  basis = match expected.basis {
-    :age(months) => "At {months.with_noun("month", "months")} old"
-    :weighing(last) => "After {last.pounds} lb on {last.date}"
-    :trip(pounds) => "It's already through at {pounds} lb, so"
-  }
-
-  "{basis} it should be {expected.range.low} to {expected.range.high}"
 }
 
 // ## Where it goes

@@ -122,7 +122,7 @@ test "a cow that was born small or large is still asked about a weight that no c
   birth_weight = each(35, 145)
   pounds = each(320, 2100, 9999)
   with_herd(() => {
-    set_up(["ADD 30 cow 2019-03-01 {birth_weight} 2019-03-01"])
+    set_up(["ADD 30 cow 2019-03-01 {birth_weight} 2019-03-01 SURE"])
     expect send("chute", "CHUTE 30 {pounds}").starts_with("ASK is {pounds} lb right for 30?")
     expect send("chute", "CHUTE 30 1200").starts_with("PEN north")
   })

@@ -72,10 +72,11 @@ pub fn run(edit state: State, command: Command, now: Moment) -> Text {
   }
 
   match command {
-    :add(animal, _) => {
+    :add(animal, is_sure) => {
       if animal.latest_date() < animal.born { fail Refusal.weighed_before_birth }
       check_not_in_future(animal.latest_date(), now)
       state.add(animal)
+      if not is_sure { check_weighing(animal) }  // Every other refusal comes first.
       "OK added {animal.tag}"
     }
     :pair(calf, mother) => {
@@ -124,6 +125,15 @@ pub fn run(edit state: State, command: Command, now: Moment) -> Text {
       pounds = shipped.sum(animal => animal.trip_pounds())
       "OK shipped {pen_name}: {shipped.size} head, {pounds} lb"
     }
+  }
+}
+
+// This refuses where the chute would ask, since ADD lines are pasted by the hundred.
+fn check_weighing(animal: Animal) {
+  weighing = animal.last_weighing else return
+  expected = growth.expected_weight(Animal { ..animal, last_weighing: none }, weighing.date)
+  if not expected.range.has(weighing.pounds) {
+    fail Refusal.unlikely_weight(animal.tag, weighing.pounds, expected)
   }
 }
 

@@ -1,5 +1,6 @@
 import server/scenarios
 import ./operator { play, send, set_up, with_sale_day, with_server }
+import ./terms { Kind, Pounds }
 
 with scenarios
 
@@ -66,6 +67,65 @@ test "ADD refuses a weighing that's unlikely for the age" {
     > ADD 101 cow 2019-03-02 125 2026-04-20 SURE
     ERR tag 101 is in use
     """))
+}
+
+test "SURE confirms a weighing, and ADD leaves an open question alone" {
+  with_sale_day(() => {
+    expect send("chute", "CHUTE 21 80").starts_with("ASK")
+    play("""
+      > ADD 12 heifer 2026-03-15 35 2026-03-15
+      ERR 35 lb is unlikely for 12. At 0 months old it should be 40 to 140. If it's right, end the line with SURE
+      > ADD 12 heifer 2026-03-15 35 2026-03-15 SURE
+      OK added 12
+      > YES
+      PEN steers: 21 steer, 80 lb
+      > ADD 13 heifer 2026-03-15 SURE
+      ERR usage: ADD tag cow|heifer|bull|steer born [pounds date [SURE]]
+      > ADD 13 heifer 2026-03-15 35 2026-03-15 YES
+      ERR usage: ADD tag cow|heifer|bull|steer born [pounds date [SURE]]
+      > FIND 13
+      OK 0 found
+      """)
+  })
+}
+
+test "every other refusal of ADD comes before an unlikely weight's, and SURE lifts none" {
+  word = each("", " SURE")
+  with_sale_day(() => play("""
+    > ADD 2 cow 2020-01-01 1 2019-12-31{word}
+    ERR it can't have been weighed before it was born
+    > ADD 2 cow 2020-01-01 1 2027-01-01{word}
+    ERR 2027-01-01 is in the future
+    > ADD 2 cow 2020-01-01 1 2026-10-16{word}
+    ERR 2 has a record dated 2026-10-16, which is after the session
+    > ADD 2 cow 2020-01-01 10000 2026-01-01{word}
+    ERR expected a weight in whole pounds, from 1 to 9999
+    """))
+}
+
+test "ADD refuses just the weights that the chute asks about, and takes any with SURE" (
+  kind: Kind,
+  days_old: u16,
+  pounds: Pounds,
+) {
+  date = time.Date { year: 2026, month: 4, day: 20 }
+  born = date.plus_days(-Int(days_old)) else panic("that's a date")
+  with_server(() => {
+    set_up(["ADD 1 {kind.name} {born}", "OPEN {date}"])
+    (_, range) = send("chute", "CHUTE 1 {pounds}").cut('?')
+    set_up(["REMOVE 1", "CLOSE", "OPEN 2026-10-15"])
+
+    line = "ADD 1 {kind.name} {born} {pounds} {date}"
+    if range is some(asked) {
+      expect send("chute", line)
+        == "ERR {pounds} lb is unlikely for 1.{asked.trim_suffix("YES or NO")}If it's right, end the line with SURE"
+    } else {
+      set_up([line, "REMOVE 1"])
+    }
+
+    expect send("chute", "{line} sure") == "OK added 1"
+    expect send("chute", "FIND 1").contains(", {pounds} lb on {date}")
+  })
 }
 
 test "calves are paired with their mother, and weaned one at a time" {

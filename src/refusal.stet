@@ -1,6 +1,8 @@
 // Why a line was refused. The operator gets "ERR" and the message, and nothing is changed.
 import time
-import ./terms { Label, Pen, Reading, Tag }
+import ./growth { Expectation }
+import ./terms { Label, Pen, Pounds, Reading, Tag }
+import ./wording
 
 pub type Refusal =
   | not_a_command
@@ -10,6 +12,7 @@ pub type Refusal =
   | herd_full
   | in_the_future(time.Date)
   | weighed_before_birth
+  | unlikely_weight(Tag, Pounds, Expectation)
   | no_such_tag(Tag)
   | not_a_mother(mother: Tag, calf: Tag)
   | unweaned(Tag)
@@ -45,6 +48,7 @@ pub fn Refusal.message(self) -> Text {
     :herd_full => "the herd is full"
     :in_the_future(date) => "{date} is in the future"
     :weighed_before_birth => "it can't have been weighed before it was born"
+    :unlikely_weight(tag, pounds, expected) => "{pounds} lb is unlikely for {tag}. {wording.expectation(expected)}. If it's right, end the line with SURE"
     :no_such_tag(tag) => "no animal has tag {tag}"
     :not_a_mother(mother, calf) => "{mother} can't be the mother of {calf}"
     :unweaned(tag) => "{tag} is unweaned; WEAN it first"

@@ -527,6 +527,7 @@ const odd_words: List<Text> = [
   "big",
   "SALE",
   "UNSOLD",
+  "SURE",
   "cow",
   "0",
   "1",

@@ -2,6 +2,7 @@
 import ./animal { Animal, Trip }
 import ./family { Family }
 import ./goals { Condition, Goal, Span }
+import ./growth { Expectation }
 
 // A reply's details are indented, so a client knows that the first line that isn't ends the reply.
 pub fn reply(details: [Text], last_line: Str) -> Text {
@@ -28,6 +29,16 @@ pub fn tags(animals: [Animal]) -> Text { animals.map(animal => animal.tag).join(
 
 pub fn holds(animal: Animal) -> Text {
   if animal.is_held() { "held for {animal.holds.join(" and ")}" } else { "not held" }
+}
+
+pub fn expectation(expected: Expectation) -> Text {
+  basis = match expected.basis {
+    :age(months) => "At {months.with_noun("month", "months")} old"
+    :weighing(last) => "After {last.pounds} lb on {last.date}"
+    :trip(pounds) => "It's already through at {pounds} lb, so"
+  }
+
+  "{basis} it should be {expected.range.low} to {expected.range.high}"
 }
 
 pub fn moves(family: Family) -> List<Text> {

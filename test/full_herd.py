@@ -98,6 +98,7 @@ try:
     for_each_pair(add_pair)
     office = Operator()
     office.send("ADD one-more cow 2015-03-01", "ERR the herd is full")
+    office.timed("ADD one-more cow 2015-03-01 125 2020-04-15", "ERR the herd is full")
     office.timed("OPEN 2020-10-15")
     for number in range(99):
         office.send(f"GOAL pen-{number} SALE tag=*X{number}")
