@@ -1,6 +1,6 @@
 // UNDO, for an animal that was entered more than once.
 import server/scenarios
-import ./operator { play, restart, send, set_up, with_server }
+import ./operator { play, restart, send, set_up, with_sale_day, with_server }
 
 with scenarios
 
@@ -215,5 +215,64 @@ test "twenty trips are kept, and an UNDO that needs an older one is refused" {
     }
 
     expect send("chute", "UNDO 21") == "OK 21 isn't through"
+  })
+}
+
+// ## A sale pen that the mistaken weight chose
+
+test "UNDO of the weight that chose a sale pen calls back the calf that followed" {
+  with_sale_day(() => {
+    set_up(["CHUTE 10 1100", "CHUTE 10 850", "YES", "CHUTE 11 500"])
+    restart()
+    play("""
+      > UNDO 10
+        MOVE 11 from culls to north
+      OK 10 is through at 1100 lb to north
+      > CLOSE
+        KEEP north: 2 head, 1600 lb, average 800 lb
+        MISSING 21 steer, born 2025-09-01
+        MOVE 11 from culls to north
+      OK 2026-10-15 closed: 2 through, 1 missing, 1 to move
+      """)
+  })
+}
+
+test "with no trip left, the mother's last weighing sorts the pair, and that outlasts an UNDO" {
+  with_sale_day(() => {
+    set_up(["CHUTE 10 850", "CHUTE 11 500", "CHUTE 11 505"])
+    play("""
+      > UNDO 10
+        MOVE 11 from culls to north
+      OK 10 isn't through
+      > UNDO 11
+        MOVE 11 from culls to north
+      OK 11 is through at 500 lb to culls
+      """)
+    expect send("chute", "CHUTE 10 1100").contains("PEN north:")
+  })
+}
+
+test "UNDO gives up a sale pen that a pairing chose by the mistaken weight" {
+  with_sale_day(() => {
+    set_up(["WEAN 11", "CHUTE 10 1100", "CHUTE 10 850", "YES", "PAIR 11 10"])
+    play("""
+      > UNDO 10
+      OK 10 is through at 1100 lb to north
+      > CHUTE 11 500
+      PEN north: 11 steer, 500 lb, with 10
+      """)
+  })
+}
+
+test "UNDO keeps a sale pen that another weight chose" {
+  with_sale_day(() => {
+    set_up(["CHUTE 10 850", "CHUTE 11 500", "DROP 2", "CHUTE 10 860"])
+    play("""
+      > UNDO 10
+      OK 10 is through at 850 lb to culls
+      > UNDO 10
+        MOVE 11 from culls to north
+      OK 10 isn't through
+      """)
   })
 }
