@@ -243,6 +243,39 @@ pub fn entry_can_be_taken_back(before: Family, tag: Tag, pounds: Pounds, session
     and (after.pen == before.pen or not before.members.any(animal => animal.is_through()))
 }
 
+// A mother's entry chooses the pen, a calf follows her, and her entry is taken back. They're then
+// for sale only if the weight that she's left with says so. This too is only here to be proved.
+pub fn follow_mistaken_entry(
+  before: Family,
+  pounds: Pounds,
+  calf: Tag,
+  calf_pounds: Pounds,
+  session: Session,
+) -> Family {
+  require before.calves().any(animal => animal.tag == calf)
+  require before.calves().all(animal => not animal.is_through())
+
+  claim succeeds and (result.pen.use is :keep or result.pen == chosen_pen(result.members, session))
+
+  var after = before
+  after.record_trip(before.head().tag, pounds, session)
+  after.record_trip(calf, calf_pounds, session)
+  after.undo_trip(before.head().tag, session, pen => pen)
+  after
+}
+
+// The same goes for a pen that a pairing chose by her latest entry.
+pub fn pair_on_mistaken_entry(before: Family, calf: Animal, session: Session) -> Family {
+  proved require before.head().is_through() and not before.has(calf.tag)
+
+  claim if succeeds { result.pen.use is :keep or result.pen == chosen_pen(result.members, session) }
+
+  var after = before
+  after.adopt(calf, session)
+  after.undo_trip(before.head().tag, session, pen => pen)
+  after
+}
+
 // Each animal has its latest weight on file and no trips, and is otherwise as it was in `before`.
 pub spec fn Family.has_filed(self, before: Family, date: time.Date) -> Bool {
   @members.size == before.members.size and every at, animal in before.members {

@@ -27,12 +27,13 @@ type Act =
   | pair_or_wean
 
 // A CHUTE, and how things stood just before it.
-data Entry { at: Int, load: Load, stood_in: Text, belonged_in: Text }
+data Entry { at: Int, load: Load, stood_in: Text, belonged_in: Text, was_chosen_by: Int? }
 
 data Record {
   entries: List<Entry> = [],
   stands_in: Text = "",
   belongs_in: Text = "",
+  chosen_by: Int? = none,  // When the weight that chose that pen was entered, if it was today.
   is_held: Bool = false,
   moved_at: Int = 0,
   sorted_afresh_at: Int = 0,
@@ -68,21 +69,35 @@ fn Model.goals_choose(self, beast: Beast) -> Text {
   if @is_family_held(beast) { load.pen_if_held } else { load.pen }
 }
 
-fn Model.assign(edit self, beast: Beast, pen: Str) {
-  for member in @family(beast) { @of(member).belongs_in = pen }
+fn Model.assign(edit self, beast: Beast, pen: Str, chosen_by: Int?) {
+  for member in @family(beast) {
+    @of(member).belongs_in = pen
+    @of(member).chosen_by = chosen_by
+  }
+}
+
+fn Model.sort(edit self, beast: Beast) {
+  @assign(beast, @goals_choose(beast), @of(@family(beast)[0]).entries.last()?.at)
 }
 
 fn Model.sort_afresh(edit self, beast: Beast) {
-  @assign(beast, @goals_choose(beast))
+  @sort(beast)
   for member in @family(beast) { @of(member).sorted_afresh_at = @now }
 }
 
 fn Model.run(edit self, beast: Beast, load: Load) {
   before = @of(beast)
-  entry = Entry { at: @now, load, stood_in: before.stands_in, belonged_in: before.belongs_in }
+  entry = Entry {
+    at: @now,
+    load,
+    stood_in: before.stands_in,
+    belonged_in: before.belongs_in,
+    was_chosen_by: before.chosen_by,
+  }
+
   @of(beast).entries.push(entry)
   @of(beast).most_entries = max(@of(beast).most_entries, @of(beast).entries.size)
-  if not @has_company(beast) { @assign(beast, @goals_choose(beast)) }
+  if not @has_company(beast) { @sort(beast) }
   @of(beast).stands_in = @of(beast).belongs_in
 }
 
@@ -92,18 +107,24 @@ fn Model.needs_dropped_trip(self, beast: Beast) -> Bool {
   dropped > 0 and @of(beast).entries.size - 1 <= dropped
 }
 
+fn Model.take_back(edit self, beast: Beast) {
+  entry = @of(beast).entries.pop() else return
+  if @of(beast).moved_at < entry.at { @of(beast).stands_in = entry.stood_in }
+  if @has_company(beast) or @of(beast).sorted_afresh_at > entry.at {
+    if is_sale(@of(beast).belongs_in) and @of(beast).chosen_by == entry.at { @sort_afresh(beast) }
+  } else if is_sale(entry.belonged_in) and @is_family_held(beast) {
+    @sort(beast)
+  } else {
+    @assign(beast, entry.belonged_in, entry.was_chosen_by)
+  }
+}
+
 // Returns the reply.
 fn Model.undo(edit self, beast: Beast) -> Text {
-  not_through = "OK {beast.tag()} isn't through"
-  entry = @of(beast).entries.pop() else return not_through
-  if @of(beast).moved_at < entry.at { @of(beast).stands_in = entry.stood_in }
-  if not @has_company(beast) and @of(beast).sorted_afresh_at < entry.at {
-    is_barred = is_sale(entry.belonged_in) and @is_family_held(beast)
-    @assign(beast, if is_barred { @goals_choose(beast) } else { entry.belonged_in })
-  }
-
-  earlier = @of(beast).entries.last() else return not_through
-  "{@moves(@family(beast))}OK {beast.tag()} is through at {earlier.load.pounds} lb to {@of(beast).stands_in}"
+  @take_back(beast)
+  moves = @moves(@family(beast))
+  earlier = @of(beast).entries.last() else return "{moves}OK {beast.tag()} isn't through"
+  "{moves}OK {beast.tag()} is through at {earlier.load.pounds} lb to {@of(beast).stands_in}"
 }
 
 fn Model.moves(self, beasts: [Beast]) -> Text {
@@ -178,6 +199,11 @@ fn Model.check_report(self, report: Str) {
     // Whatever the rules say, a held animal mustn't be left in a sale pen.
     if record.is_held and is_sale(record.stands_in) {
       expect report.contains("MOVE {beast.tag()} from {record.stands_in} ")
+    }
+
+    // Nor may a pair be for sale on a weight that was taken back.
+    if @is_pair and is_sale(record.belongs_in) and record.chosen_by is some(at) {
+      expect @of(:cow).entries.any(entry => entry.at == at)
     }
   }
 }
