@@ -1,9 +1,9 @@
 # Notes
 
 ## Open questions about the spec
-- **Should `UNDO` sort a pair again if the mistaken weight chose its pen?** Here it doesn't, once a
-  `PAIR` has sorted it or the calf has followed. So a cow can be listed to move to a sale pen that her
-  real weight wouldn't give her. The alternative is to sort afresh, and move any calf too.
+- **Should `UNDO` call back a calf that has been weaned since it followed its mother into a sale pen?**
+  Here it doesn't, even if the weight that's taken back chose that pen, since they're no longer a pair
+  and weaning moves nobody. Another trip sorts the calf by itself.
 
 ## Rules that must always hold
 1. An unweaned calf goes to its mother's pen, whichever comes through first.
@@ -20,6 +20,7 @@
 9. A name stands for one pen only, and never for a sale pen and a keep pen at once.
 10. Only `REMOVE` and `SHIP` take an animal out of the herd, and only `RELEASE` ends a hold.
 11. A new session never wipes out a sale group unless the operator says that it's unsold.
+12. A pair is never sold on a weight that was taken back.
 
 ## Other rules that a user would notice
 **The herd**
@@ -54,14 +55,20 @@
 - Each `UNDO` takes back one trip of the open session, even after a restart or once it is resumed.
   So if its reply is lost, `FIND` the animal before you send it again.
 - If a trip is left, the animal has that weight again, and stands where it stood before the mistaken
-  entry, unless a `MOVED` has placed it since. The reply names both, below its family's `MOVE` lines.
-  If none is left, the reply only says that it isn't through.
-- The family's pen stays if another of the family is through, or if a hold or a pairing has sorted
-  it afresh since that entry. Otherwise it goes back to what it was before the entry. If that's a
-  sale pen and one of the family is now held, the family is sorted afresh.
+  entry, unless a `MOVED` has placed it since. The reply names both, or says that it isn't through.
+  Either way, it lists the family's `MOVE` lines.
+- The family's pen stays if another of the family is through, or if it has been sorted afresh since
+  that entry. The exception is a sale pen that the mistaken weight chose, at the chute or in a later
+  sorting. Then the family is sorted afresh as by a pairing, by the mother's latest remaining trip, or
+  else her last weighing.
+- A weight chose a pen if it was the mother's latest when the goals were tried, even if no goal has a
+  weight condition. A pen that was saved with no note of what chose it stays.
+- Otherwise the pen goes back to what it was before the entry. If that's a sale pen and one of the
+  family is now held, the goals choose again.
 - If a goal has since given a pen's name the other use, an animal that's put back there is in the pen
-  as it is now. A family whose keep pen has become a sale pen is sorted afresh, even with no hold.
-- Neither of those two sortings outlasts a further `UNDO`, as one by a `HOLD` or a `PAIR` does.
+  as it is now. If a family would go back to a keep pen that has become a sale pen, the goals choose
+  again, even with no hold.
+- Neither of those two choices outlasts a further `UNDO`, as a sorting afresh does.
 
 **Pens**
 - If a calf comes first, its mother's last weighing stands in for today's weight, and she then

@@ -71,7 +71,7 @@ with `OK`, `PEN`, `ASK` or `ERR`.
 | `GOAL pen SALE\|KEEP conditions` | Adds a goal. `GOALS` lists them, and `DROP number` removes one |
 | `CHUTE reading pounds` | Enters the animal in the chute |
 | `PICK tag`, `YES`, `NO` | Answers a question. A new `CHUTE` replaces it |
-| `UNDO tag` | Takes back the animal's latest trip, which was entered by mistake. Any earlier one counts again |
+| `UNDO tag` | Takes back the animal's latest trip, which was entered by mistake. Any earlier one counts again. If that weight chose a sale pen for its family, the family is sorted again without it |
 | `MOVED tag pen` | Confirms a `MOVE`, which a late hold, a pairing or an `UNDO` can ask for |
 | `CLOSE`, `REPORT` | Closes the session with a report, or just shows the report |
 | `SHIP pen` | After the close, takes a sale group out of the herd |
@@ -117,9 +117,15 @@ stop short of its wording.
   moves, even if an `UNDO` put it back there after the name changed its use.
 - An entry that's taken straight back leaves each animal of the family with the latest trip that it
   had, and the family with its pen if any of it was through. An entry loses no trip of an animal
-  that has fewer than 20. An `UNDO` takes away at most the latest, and keeps the family's pen if
-  another of it is through. Which pens it gives back after a hold, a move or a pairing is only
-  tested. So are the limit, and that a pen that was left empty comes back with the use that it had.
+  that has fewer than 20. An `UNDO` takes away at most the latest. Which pens it gives back after a
+  hold or a move is only tested. So are the limit, and that a pen that was left empty comes back with
+  the use that it had.
+- If another of the family is through, or it has been sorted afresh since the entry, an `UNDO` keeps
+  its pen, unless that's a sale pen and the trip is marked as having chosen it. Then the goals choose
+  by the weight that's left.
+- So if a mother's entry chooses the pen and a calf follows, or a pairing goes by her entry, and that
+  entry is taken back next, the pair is for sale only if the weight that's left says so. That the right
+  trip is still marked after any longer run of commands is only tested.
 
 **The herd**
 - Only `REMOVE` and `SHIP` take an animal out of the herd. A hold ends only with its own `RELEASE`, so

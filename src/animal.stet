@@ -6,12 +6,17 @@ import ./terms { Kind, Label, Pen, Pounds, Reading, Tag }
 pub data Weighing { pounds: Pounds, date: time.Date }
 
 // What an animal weighed in the chute, and the pen that it was put in.
-pub data Trip { pounds: Pounds, pen: Pen }
+pub data Trip {
+  pounds: Pounds,
+  pen: Pen,
+  // The goals chose the family's pen by this weight, at the chute or later. Only a head's can.
+  chose_pen: Bool = false,
+}
 
 // A trip that a later entry replaced, kept so that UNDO can bring it back.
 pub data EarlierTrip {
   trip: Trip,
-  // Where the family belonged just before that entry, until a hold or a pairing sorts it afresh.
+  // Where the family belonged just before that entry, until it's sorted afresh.
   family_pen: Pen?,
 }
 

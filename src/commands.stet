@@ -109,8 +109,8 @@ pub fn run(edit state: State, command: Command, now: Moment) -> Text {
     :drop(number) => "OK dropped {wording.goal(state.drop_goal(number))}"
     :undo(tag) => {
       family = state.undo_trip(tag)
-      trip = family.member(tag).trip else return "OK {tag} isn't through"
-      wording.reply(wording.moves(family), "OK {tag} is {wording.trip(trip)}")
+      status = family.member(tag).trip.map(trip => "is {wording.trip(trip)}") else "isn't through"
+      wording.reply(wording.moves(family), "OK {tag} {status}")
     }
     :moved(tag, pen_name) => {
       state.record_move(tag, pen_name)

@@ -35,7 +35,9 @@ pub type Family {
   }
   // Nobody is taken to have left a pen just because the family's has changed.
   claim every method except [record_trip, undo_trip, record_move, end_session, wean] {
-    every at, animal in old @members { at < @members.size and @members[at].trip == animal.trip }
+    every at, animal in old @members {
+      at < @members.size and @members[at].trip?.pen == animal.trip?.pen
+    }
   }
   // Only the chute, an UNDO or the end of a session changes what an animal weighs.
   claim every method except [record_trip, undo_trip, end_session, wean] {
@@ -133,7 +135,7 @@ pub fn Family.record_trip(edit self, tag: Tag, pounds: Pounds, session: Session)
   claim @members.size == (old @members).size
   claim if succeeds {
     any animal in @members {
-      animal.tag == tag and animal.trip == Trip { pounds, pen: @pen }
+      animal.tag == tag and animal.trip?.pounds == pounds and animal.trip?.pen == @pen
     }
   }
 
@@ -166,16 +168,21 @@ pub fn Family.record_trip(edit self, tag: Tag, pounds: Pounds, session: Session)
     }
   }
 
-  if not @is_another_through(tag) {
+  is_first = not @is_another_through(tag)
+  if is_first {
     @pen = session.choose_pen(@members, if at == 0 { pounds } else { @head().latest_pounds() })
   }
 
-  @members[at].trip = Trip { pounds, pen: @pen }
+  @members[at].trip = Trip { pounds, pen: @pen, chose_pen: is_first and at == 0 }
 }
 
 // Takes back the animal's latest trip, and brings back the one before it. `pen_now` gives what an
 // earlier pen's name stands for now, since a goal may have given it the other use.
 pub fn Family.undo_trip(edit self, tag: Tag, session: Session, pen_now: fn(Pen) -> Pen) {
+  // The family is in a sale pen that the mistaken weight chose.
+  spec is_sold_on_it = (old @pen).use is :sale
+    and any animal in old @members { animal.tag == tag and animal.trip?.chose_pen == true }
+
   // It's back in the pen that has the name of its old one, and any other pen that comes into use is
   // the family's old one, or is chosen by the goals.
   claim every at, animal in old @members {
@@ -190,14 +197,35 @@ pub fn Family.undo_trip(edit self, tag: Tag, session: Session, pen_now: fn(Pen) 
 
   claim @members.size == (old @members).size
 
-  // The animal has its earlier weight again, and the trips before that one are all still there.
+  // The animal has its earlier weight again, and the others keep their weights, pens and records.
   claim every at, animal in old @members {
-    if succeeds and @members[at] != animal {
-      animal.tag == tag
-        and @members[at].trip?.pounds == animal.earlier_trips.last()?.trip.pounds
-        and @members[at].earlier_trips[..]
-          == animal.earlier_trips[..max(animal.earlier_trips.size - 1, 0)]
+    if succeeds and animal.tag == tag {
+      @members[at].trip?.pounds == animal.earlier_trips.last()?.trip.pounds
+        and @members[at].earlier_trips.size == max(animal.earlier_trips.size - 1, 0)
+    } else if succeeds {
+      @members[at].trip?.pounds == animal.trip?.pounds
+        and @members[at].trip?.pen == animal.trip?.pen
+        and @members[at].earlier_trips.size == animal.earlier_trips.size
+        and Animal { ..@members[at], trip: animal.trip, earlier_trips: animal.earlier_trips }
+          == animal
+    } else {
+      true
     }
+  }
+
+  // The trips before those are all still there. Only a fresh sorting forgets the family's old pens.
+  claim every at, animal in old @members {
+    every back, kept in @members[at].earlier_trips {
+      animal.earlier_trips.get(back) is some(was)
+        and kept.trip.pounds == was.trip.pounds
+        and kept.trip.pen == was.trip.pen
+        and (is_sold_on_it or kept == was)
+    }
+  }
+
+  // Unless the family is sold on that weight, nothing at all changes for the others.
+  claim every at, other in old @members {
+    is_sold_on_it or other.tag == tag or @members[at] == other
   }
 
   // A family that was sorted to be kept goes into a sale pen only if the goals now choose that.
@@ -210,12 +238,22 @@ pub fn Family.undo_trip(edit self, tag: Tag, session: Session, pen_now: fn(Pen) 
     }
   }
 
-  // If another of the family is in a pen, that's still the pen.
-  claim if any other in old @members { other.tag != tag and other.is_through() } {
-    @pen == old @pen
+  // If another of the family is in a pen, or it has been sorted afresh since, that's still the pen.
+  // But a sale pen that the mistaken weight chose is given up, for the one that the goals now
+  // choose.
+  claim if (any other in old @members { other.tag != tag and other.is_through() })
+      or any animal in old @members {
+        animal.tag == tag and animal.earlier_trips.last()?.family_pen is none
+      } {
+    if succeeds and is_sold_on_it {
+      @pen == chosen_pen(@members, session) and @head().trip?.chose_pen != false
+    } else {
+      @pen == old @pen
+    }
   }
 
   at = @position(tag)
+  mistaken = @members[at].trip
   earlier = @members[at].earlier_trips.pop()
   if earlier is none and @members[at].has_dropped_trips { fail Refusal.trip_not_kept(tag) }
   @members[at].trip = earlier.map(kept => Trip { ..kept.trip, pen: pen_now(kept.trip.pen) })
@@ -225,7 +263,9 @@ pub fn Family.undo_trip(edit self, tag: Tag, session: Session, pen_now: fn(Pen) 
     pen = pen_now(pen_then)
     is_held = @members.any(animal => animal.is_held())
     is_barred = pen.use is :sale and (is_held or pen_then.use is :keep)
-    @pen = if is_barred { session.choose_pen(@members, @head().latest_pounds()) } else { pen }
+    @pen = if is_barred { sort_by_head(edit @members, session) } else { pen }
+  } else if mistaken?.chose_pen == true and @pen.use is :sale {
+    @pen = sort_afresh(edit @members, session)
   }
 }
 
@@ -238,7 +278,26 @@ pub fn entry_can_be_taken_back(before: Family, tag: Tag, pounds: Pounds, session
 
   var after = before
   after.record_trip(tag, pounds, session)
+  prove every at, animal in before.members {
+    if animal.tag == tag {
+      after.members[at].earlier_trips.last()
+        == animal.trip.map(trip => EarlierTrip { trip, family_pen: before.pen })
+    }
+  }
+
+  prove if any other in before.members { other.tag != tag and other.is_through() } {
+    every animal in after.members { animal.tag != tag or animal.trip?.chose_pen == false }
+  }
+
   after.undo_trip(tag, session, pen => pen)
+  prove every at, animal in before.members {
+    if animal.tag != tag { after.members[at].trip == animal.trip }
+  }
+
+  prove every at, animal in before.members {
+    if animal.tag == tag { after.members[at].trip == animal.trip }
+  }
+
   after.members.map(animal => animal.trip) == before.members.map(animal => animal.trip)
     and (after.pen == before.pen or not before.members.any(animal => animal.is_through()))
 }
@@ -268,7 +327,9 @@ pub fn follow_mistaken_entry(
 pub fn pair_on_mistaken_entry(before: Family, calf: Animal, session: Session) -> Family {
   proved require before.head().is_through() and not before.has(calf.tag)
 
-  claim if succeeds { result.pen.use is :keep or result.pen == chosen_pen(result.members, session) }
+  claim if succeeds {
+    result.pen.use is :keep or result.pen == chosen_pen(result.members, session)
+  }
 
   var after = before
   after.adopt(calf, session)
@@ -397,16 +458,43 @@ pub fn Family.record_move(edit self, tag: Tag, pen_name: Label) {
   for edit earlier in @members[at].earlier_trips { earlier.trip.pen = @pen }
 }
 
-// Returns the pen that a hold or a pairing gives the family, which no UNDO takes back.
+// Returns the pen that the goals choose by the head's latest weight, and notes that it did.
+fn sort_by_head(edit members: [Animal], session: Session) -> Pen {
+  require members.size >= 1
+
+  claim session.can_choose(result)
+
+  if edit members[0].trip is some(trip) { trip.chose_pen = true }
+  session.choose_pen(members, members[0].latest_pounds())
+}
+
+// Sorts the family, and forgets how it was sorted before, so that no UNDO goes back to that.
 fn sort_afresh(edit members: [Animal], session: Session?) -> Pen {
   require members.size >= 1
 
+  claim if session is some(day) { day.can_choose(result) } else { result == rest }
+
+  // Every trip keeps its weight and its pen.
+  claim every at, animal in old members {
+    members[at].trip?.pounds == animal.trip?.pounds and members[at].trip?.pen == animal.trip?.pen
+  }
+
+  claim every animal in members {
+    every earlier in animal.earlier_trips { earlier.family_pen is none }
+  }
+
+  claim if session is not none { members[0].trip?.chose_pen != false }
+
   for edit animal in members {
-    for edit earlier in animal.earlier_trips { earlier.family_pen = none }
+    if edit animal.trip is some(trip) { trip.chose_pen = false }
+    for edit earlier in animal.earlier_trips {
+      earlier.family_pen = none
+      earlier.trip.chose_pen = false
+    }
   }
 
   // Before the first session there are no goals, and nobody is through.
-  session?.choose_pen(members, members[0].latest_pounds()) else rest
+  if session is some(day) { sort_by_head(edit members, day) } else { rest }
 }
 
 // ## Pairing and weaning
@@ -433,7 +521,8 @@ pub fn Family.adopt(edit self, take calf: Animal, session: Session?) {
       and @members.last() is some(added)
       and added.tag == (old calf).tag
       and added.holds == (old calf).holds
-      and added.trip == (old calf).trip
+      and added.trip?.pounds == (old calf).trip?.pounds
+      and added.trip?.pen == (old calf).trip?.pen
   }
 
   claim if succeeds and session is some(day) { @pen == chosen_pen(@members, day) }

@@ -76,6 +76,16 @@ test "an UNDO that races a hold still leaves the held pair listed to move" {
   }))
 }
 
+test "a calf that races the UNDO of its mother's sale weight isn't left in the sale" {
+  with_pair(() => simulate(only: [], () => {
+    set_up(["CHUTE 10 1190", "CHUTE 10 1200"])
+    (sorted, undone) =
+      tasks.all(() => send("chute", "CHUTE 11 500"), () => send("office", "UNDO 10"))
+    expect sorted.starts_with("PEN big") == undone.contains("MOVE 11 from big to rest")
+    expect send("office", "CLOSE").starts_with("  KEEP rest: 2 head, 1690 lb,")
+  }))
+}
+
 test "two UNDOs at once take back a trip each" {
   with_pair(() => simulate(only: [], () => {
     set_up(["CHUTE 11 500", "CHUTE 11 505", "CHUTE 11 510"])

@@ -4,7 +4,7 @@ part soundness
 import time
 import server/saved_state
 import server/store
-import ./animal { Animal, Trip }
+import ./animal { Animal }
 import ./family { Family, Move }
 import ./goals { Goal }
 import ./refusal { Refusal }
@@ -418,7 +418,7 @@ pub fn State.record_trip(edit self, tag: Tag, pounds: Pounds) -> Family {
     @families.row(result.head().tag) == result
       and @families.differs_only_at(old @families, result.head().tag)
       and any animal in result.members {
-        animal.tag == tag and animal.trip == Trip { pounds, pen: result.pen }
+        animal.tag == tag and animal.trip?.pounds == pounds and animal.trip?.pen == result.pen
       }
   }
 
@@ -448,9 +448,40 @@ pub fn State.undo_trip(edit self, tag: Tag) -> Family {
 
   // If the animal's old pen is empty, its name gets its use back, for the family's pen too.
   stood_in = family.member(tag).earlier_trips.last()?.trip.pen
+  spec before = family
   family.undo_trip(tag, session, pen => {
     @pen_now(if stood_in is some(own) and own.name == pen.name { own } else { pen })
   })
+
+  // The family has the same animals and holds.
+  prove family.head().tag == before.head().tag and family.joins(before, before)
+
+  // Only the animal's old pen and the family's can have come into use, and neither's name is taken.
+  prove every pen: Pen {
+    if before.occupies(pen) { @is_in_use(pen) }
+  }
+
+  prove every animal in before.members {
+    if animal.tag == tag { animal.earlier_trips.last()?.trip.pen == stood_in }
+  }
+
+  spec back_in = stood_in.map(own => @pen_now(own))
+  prove every animal in family.members {
+    if animal.trip is some(trip) { before.occupies(trip.pen) or back_in == trip.pen }
+  }
+
+  prove if family.occupies(family.pen) { before.occupies(before.pen) }
+  prove if family.occupies(family.pen) {
+    @is_in_use(family.pen)
+      or every other: Pen { not @is_in_use(other) or other.name != family.pen.name }
+  }
+
+  prove if family.occupies(family.pen)
+      and back_in is some(pen)
+      and pen.name == family.pen.name
+      and @has_one_pen_per_name() {
+    pen == family.pen
+  }
 
   @put(family)
   proof if @has_one_pen_per_name() {

@@ -268,8 +268,9 @@ fn Crew.undo(edit self, tag: Str) {
   } else {
     _ = @pens.swap_remove(tag)
     _ = @weights.swap_remove(tag)
-    _ = @owed.swap_remove(tag)
-    expect @say("UNDO {tag}") == "OK {tag} isn't through"
+    reply = send("chute", "UNDO {tag}")
+    expect last_line(reply) == "OK {tag} isn't through"
+    @note_moves(tag, reply)
   }
 }
 

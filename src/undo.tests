@@ -82,6 +82,7 @@ test "after UNDO, a mother is moved to the calf that followed the mistaken entry
         MOVE 10 from north to thin
       OK 10 is through at 1200 lb to north
       > UNDO 11
+        MOVE 10 from north to thin
       OK 11 isn't through
       """)
   })
@@ -273,6 +274,47 @@ test "UNDO keeps a sale pen that another weight chose" {
       > UNDO 10
         MOVE 11 from culls to north
       OK 10 isn't through
+      """)
+  })
+}
+
+test "a sale pen that one UNDO chose is given up when that weight is taken back too" {
+  with_sale_day(() => {
+    set_up(["DROP 3", "GOAL fat SALE cow lb=1080..", "CHUTE 10 1100", "CHUTE 10 850", "YES"])
+    set_up(["CHUTE 11 500"])
+    play("""
+      > UNDO 10
+        MOVE 11 from culls to fat
+      OK 10 is through at 1100 lb to fat
+      > UNDO 10
+        MOVE 11 from culls to rest
+      OK 10 isn't through
+      """)
+  })
+}
+
+// The 850 chooses nothing until the first UNDO 10 finds that north has become a sale pen.
+test "so is one that an UNDO chose in place of a keep pen that's gone" {
+  with_sale_day(() => {
+    set_up(["CHUTE 11 500", "CHUTE 10 850", "UNDO 11", "CHUTE 10 860"])
+    set_up(["DROP 3", "GOAL north SALE bull", "UNDO 10", "CHUTE 11 500"])
+    play("""
+      > UNDO 10
+        MOVE 11 from culls to rest
+      OK 10 isn't through
+      """)
+  })
+}
+
+test "a weaned calf keeps its mother's sale pen, whichever of its own weights is taken back" {
+  with_sale_day(() => {
+    set_up(["WEAN 11", "CHUTE 11 500", "CHUTE 11 505", "CHUTE 11 510", "CHUTE 10 850"])
+    set_up(["PAIR 11 10", "MOVED 11 culls", "WEAN 11"])
+    play("""
+      > UNDO 11
+      OK 11 is through at 505 lb to culls
+      > UNDO 11
+      OK 11 is through at 500 lb to culls
       """)
   })
 }
