@@ -34,6 +34,9 @@ pub fn run(edit state: State, command: Command, now: Moment) -> Text {
   claim before State.undo_trip(_, tag) { command == :undo(tag) }
   claim State.undo_trip.calls.size <= 1
 
+  // Only OPEN begins a session.
+  claim command is :open(_, _) or state.session?.date == (old state).session?.date
+
   // A new session never wipes out a sale group, unless the operator says that it's unsold.
   claim if succeeds and state.session?.date != (old state).session?.date {
     command is :open(_, true) or every name: Label { not (old state).has_sale_group(name) }

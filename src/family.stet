@@ -114,7 +114,7 @@ fn Family.is_another_through(self, tag: Tag) -> Bool {
 
 // The pen that the goals choose for these animals: by the mother and her latest weight, and as a
 // held family if any of them is held.
-spec fn chosen_pen(members: List<Animal>, session: Session) -> Pen {
+spec fn chosen_pen(members: [Animal], session: Session) -> Pen {
   mother = members.first() else return rest
   goals.choose_pen(session.goals, Subject {
     animal: mother,
@@ -182,6 +182,11 @@ pub fn Family.undo_trip(edit self, tag: Tag, session: Session, pen_now: fn(Pen) 
   // The family is in a sale pen that the mistaken weight chose.
   spec is_sold_on_it = (old @pen).use is :sale
     and any animal in old @members { animal.tag == tag and animal.trip?.chose_pen == true }
+
+  // It's refused only for another family's tag, or if the trip before is no longer kept.
+  claim succeeds == any animal in old @members {
+    animal.tag == tag and (animal.earlier_trips.size > 0 or not animal.has_dropped_trips)
+  }
 
   // It's back in the pen that has the name of its old one, and any other pen that comes into use is
   // the family's old one, or is chosen by the goals.
@@ -290,9 +295,6 @@ pub fn entry_can_be_taken_back(before: Family, tag: Tag, pounds: Pounds, session
   }
 
   after.undo_trip(tag, session, pen => pen)
-  prove every at, animal in before.members {
-    if animal.tag != tag { after.members[at].trip == animal.trip }
-  }
 
   prove every at, animal in before.members {
     if animal.tag == tag { after.members[at].trip == animal.trip }
@@ -318,7 +320,11 @@ pub fn follow_mistaken_entry(
 
   var after = before
   after.record_trip(before.head().tag, pounds, session)
+  spec mother = after.head()
+  prove mother.earlier_trips.size > 0 or not mother.has_dropped_trips
+  prove mother.trip?.chose_pen == true
   after.record_trip(calf, calf_pounds, session)
+  prove after.head() == mother
   after.undo_trip(before.head().tag, session, pen => pen)
   after
 }
@@ -462,7 +468,7 @@ pub fn Family.record_move(edit self, tag: Tag, pen_name: Label) {
 fn sort_by_head(edit members: [Animal], session: Session) -> Pen {
   require members.size >= 1
 
-  claim session.can_choose(result)
+  claim session.can_choose(result) and result == chosen_pen(members, session)
 
   if edit members[0].trip is some(trip) { trip.chose_pen = true }
   session.choose_pen(members, members[0].latest_pounds())
@@ -472,7 +478,11 @@ fn sort_by_head(edit members: [Animal], session: Session) -> Pen {
 fn sort_afresh(edit members: [Animal], session: Session?) -> Pen {
   require members.size >= 1
 
-  claim if session is some(day) { day.can_choose(result) } else { result == rest }
+  claim if session is some(day) {
+    day.can_choose(result) and result == chosen_pen(members, day)
+  } else {
+    result == rest
+  }
 
   // Every trip keeps its weight and its pen.
   claim every at, animal in old members {

@@ -455,6 +455,7 @@ pub fn State.undo_trip(edit self, tag: Tag) -> Family {
 
   // The family has the same animals and holds.
   prove family.head().tag == before.head().tag and family.joins(before, before)
+  prove if @is_keyed() { @families.row(family.head().tag) == before }
 
   // Only the animal's old pen and the family's can have come into use, and neither's name is taken.
   prove every pen: Pen {
@@ -483,7 +484,13 @@ pub fn State.undo_trip(edit self, tag: Tag) -> Family {
     pen == family.pen
   }
 
+  spec start = self
   @put(family)
+  prove if start.is_keyed() {
+    every other: Tag { @has_animal(other) == start.has_animal(other) }
+  }
+
+  prove if start.is_keyed() { @keeps_herd_of(start) }
   proof if @has_one_pen_per_name() {
     no_held_animal_is_left_in_a_sale_pen(self, family.head().tag)
   }
