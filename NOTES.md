@@ -1,9 +1,12 @@
 # Notes
 
 ## Open questions about the spec
-- **Should `UNDO` call back a calf that has been weaned since it followed its mother into a sale pen?**
-  Here it doesn't, even if the weight that's taken back chose that pen, since they're no longer a pair
-  and weaning moves nobody. Another trip sorts the calf by itself.
+- **Should a calf that the chute weaned still be kept from its mother once it's paired with another
+  cow, or given a calf of its own?** Here it isn't. Any `PAIR` of it ends its weaning, and the new
+  pair goes where the goals say, which may be its mother's pen.
+- **What if a session that an earlier release saved has an ordinary pen called `rest-calves`?** Here
+  that pen keeps its use while a goal or an animal has it, by rule 9. Until then weaning goals are
+  refused, in its name, since they could send a calf there.
 
 ## Rules that must always hold
 1. An unweaned calf goes to its mother's pen, whichever comes through first.
@@ -21,6 +24,9 @@
 10. Only `REMOVE` and `SHIP` take an animal out of the herd, and only `RELEASE` ends a hold.
 11. A new session never wipes out a sale group unless the operator says that it's unsold.
 12. A pair is never sold on a weight that was taken back.
+13. In the session that weans it at the chute, a calf never belongs in the same pen as its mother,
+    unless they're paired again.
+14. The chute weans a calf only by its own recorded trip, and a weaning goal that fits it.
 
 ## Other rules that a user would notice
 **The herd**
@@ -51,6 +57,16 @@
 - A question belongs to its connection and its session, so it outlasts a resumed session, but not a
   new one on the same date. Any `CHUTE` ends it, even a refused one.
 
+**Weaning at the chute**
+- A name is a weaning pen or not just as it's `SALE` or `KEEP`, whose refusal comes first. `rest` is
+  never a weaning pen, and `rest-calves` is always a keep weaning pen.
+- A weaning goal with `cow` or `pair` is accepted, though cows and pairs pass over it.
+- A calf that was weaned by hand is like any other animal by itself, and tries all the goals.
+- A nursing calf's trip, or an `UNDO` of a calf that's then nursing, sorts the family afresh if the
+  mother now counts differently from when her pen was chosen. That goes for an `UNDO` with no trip to
+  take back too. Either way, the reply lists her family's `MOVE` lines.
+- A `WEANED` line has the calf's latest weight, and its age on the session's date.
+
 **UNDO**
 - Each `UNDO` takes back one trip of the open session, even after a restart or once it is resumed.
   So if its reply is lost, `FIND` the animal before you send it again.
@@ -67,13 +83,19 @@
   family is now held, the goals choose again.
 - If a goal has since given a pen's name the other use, an animal that's put back there is in the pen
   as it is now. If a family would go back to a keep pen that has become a sale pen, the goals choose
-  again, even with no hold.
-- Neither of those two choices outlasts a further `UNDO`, as a sorting afresh does.
+  again, even with no hold. So they do if a cow would go back to a weaning pen, or a calf that the
+  chute weaned to any other.
+- None of those choices outlasts a further `UNDO`, as a sorting afresh does.
+- A mother's `UNDO` doesn't call back a calf that has been weaned since it followed her, even from a
+  sale pen that the mistaken weight chose. Another trip sorts the calf by itself.
+- Taking back the trip that weaned a calf pairs it again with the animal that has its mother's tag,
+  as the last of her calves. If the calf is held or still through, they're sorted afresh. If `PAIR`
+  would refuse them, it stays weaned, as if by hand. After a `PAIR` of it, that trip is like any other.
 
 **Pens**
 - If a calf comes first, its mother's last weighing stands in for today's weight, and she then
   follows the calf whatever she weighs.
-- Weaning, releasing a hold and changing the goals move nobody who's already through.
+- `WEAN`, releasing a hold and changing the goals move nobody who's already through.
 - Pairing sorts the family afresh, and so does a hold on one that's in a sale pen, even after the
   close. The report counts an animal where it belongs, and repeats its `MOVE` until `MOVED` or
   another trip. Until then neither pen can be shipped, and no new session can be opened.
