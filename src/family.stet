@@ -264,14 +264,19 @@ pub fn Family.undo_trip(edit self, tag: Tag, session: Session, pen_now: fn(Pen) 
   @members[at].trip = earlier.map(kept => Trip { ..kept.trip, pen: pen_now(kept.trip.pen) })
 
   if earlier?.family_pen is some(pen_then) and not @is_another_through(tag) {
-    // Going back mustn't sell a family that's now held, or one that was sorted to be kept.
     pen = pen_now(pen_then)
-    is_held = @members.any(animal => animal.is_held())
-    is_barred = pen.use is :sale and (is_held or pen_then.use is :keep)
-    @pen = if is_barred { sort_by_head(edit @members, session) } else { pen }
+    @pen = if @can_go_back(pen_then, pen) { pen } else { sort_by_head(edit @members, session) }
   } else if mistaken?.chose_pen == true and @pen.use is :sale {
     @pen = sort_afresh(edit @members, session)
   }
+}
+
+// `pen` is what the name of the family's old pen stands for now.
+fn Family.can_go_back(self, pen_then: Pen, pen: Pen) -> Bool {
+  // Going back mustn't sell a family that's now held, or one that was sorted to be kept.
+  is_held = @members.any(animal => animal.is_held())
+  if pen.use is :sale and (is_held or pen_then.use is :keep) { return false }
+  not (pen.is_weaning and @head().kind is :cow)
 }
 
 // An entry that's taken back leaves every animal with the trip that it had, and the family with the

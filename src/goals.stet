@@ -2,7 +2,7 @@
 // pen.
 import ./animal { Animal }
 import ./refusal { Refusal }
-import ./terms { Kind, Pen, Pounds, Reading, rest }
+import ./terms { Kind, Pen, Pounds, Reading, rest, rest_calves }
 
 pub const max_goals = 100
 
@@ -16,8 +16,10 @@ pub type Condition =
   | tag(Reading)
   | pair
   | single
+  | wean  // It isn't a cow. This makes the goal's pen a weaning pen.
 
 pub data Goal { pen: Pen, conditions: List<Condition> }
+  where not pen.is_weaning or conditions.has(:wean)
 
 // What the goals are tried on. For a nursing pair, the animal is the mother.
 pub data Subject {
@@ -41,6 +43,7 @@ fn Condition.holds_for(self, subject: Subject) -> Bool {
     :tag(reading) => subject.animal.fits(reading)
     :pair => subject.is_pair
     :single => not subject.is_pair
+    :wean => subject.animal.kind is not :cow
   }
 }
 
@@ -53,6 +56,7 @@ spec fn meets(subject: Subject, condition: Condition) -> Bool {
     :tag(reading) => subject.animal.fits(reading)
     :pair => subject.is_pair
     :single => not subject.is_pair
+    :wean => subject.animal.kind is :heifer | :bull | :steer
   }
 }
 
@@ -88,17 +92,33 @@ pub fn choose_pen(goals: [Goal], subject: Subject) -> Pen {
 
 spec fn clash(one: Pen, other: Pen) -> Bool { one.name == other.name and one != other }
 
-// One name can't stand for both a sale pen and another, since there's only one gate behind it.
+spec fn is_free(goals: [Goal], occupied: [Pen], wanted: Pen) -> Bool {
+  (every goal in goals { not clash(goal.pen, wanted) })
+    and (every pen in occupied { not clash(pen, wanted) })
+    and not clash(rest, wanted)
+    and not clash(rest_calves, wanted)
+}
+
+// One name can't stand for pens with different uses, since there's only one gate behind it.
 pub fn check_can_add(goals: [Goal], occupied: [Pen], goal: Goal) {
   // No other goal is refused, while there's room.
   claim succeeds
     == (goals.size < 100
-      and (every other in goals { not clash(other.pen, goal.pen) })
-      and (every pen in occupied { not clash(pen, goal.pen) })
-      and not clash(rest, goal.pen))
+      and is_free(goals, occupied, goal.pen)
+      and (not goal.pen.is_weaning or is_free(goals, occupied, rest_calves)))
 
   if goals.size >= max_goals { fail Refusal.too_many_goals }
-  for pen in goals.map(other => other.pen) + occupied + [rest] {
-    if pen.name == goal.pen.name and pen.use != goal.pen.use { fail Refusal.other_use(pen) }
+  in_use = goals.map(other => other.pen) + occupied + [rest, rest_calves]
+  check_name(in_use, goal.pen)
+
+  // A session that was saved before there were weaning pens may have another use for this name.
+  if goal.pen.is_weaning { check_name(in_use, rest_calves) }
+}
+
+fn check_name(in_use: [Pen], wanted: Pen) {
+  for pen in in_use {
+    if pen.name != wanted.name { continue }
+    if pen.use != wanted.use { fail Refusal.other_use(pen) }
+    if pen.is_weaning != wanted.is_weaning { fail Refusal.other_weaning_use(pen) }
   }
 }

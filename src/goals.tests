@@ -94,3 +94,11 @@ test "a session takes up to 100 goals" {
     expect send("chute", "GOAL more SALE") == "ERR there's no room for another goal"
   })
 }
+
+test "no weaning goal is added while an earlier release's rest-calves has another use" {
+  weaning = goal("steers sale wean")
+  for_sale = Pen { name: "rest-calves", use: :sale }
+  expect check_can_add([], [for_sale], weaning) fails Refusal.other_use(_)
+  expect check_can_add([goal("rest-calves keep")], [], weaning) fails Refusal.other_weaning_use(_)
+  check_can_add([], [for_sale], goal("steers sale"))
+}

@@ -22,6 +22,17 @@ pub fn with_sale_day(scene: fn()) {
   })
 }
 
+// Two pairs, and goals that wean both calves if they're heavy enough. The older cow is then culled.
+pub fn with_weaning_day(scene: fn()) {
+  with_server(() => {
+    set_up(["ADD 10 cow 2019-03-01", "ADD 11 steer 2026-03-15", "PAIR 11 10"])
+    set_up(["ADD 20 cow 2013-03-01", "ADD 21 heifer 2026-04-01", "PAIR 21 20", "OPEN 2026-10-15"])
+    set_up(["GOAL steers SALE wean steer lb=450..", "GOAL heifers KEEP wean heifer lb=400.."])
+    set_up(["GOAL culls SALE cow single months=144..", "GOAL pairs KEEP pair", "GOAL dry KEEP cow"])
+    scene()
+  })
+}
+
 // Cuts the power, and starts the server again. The chute's next line is on a new connection.
 pub fn restart() {
   power_loss()

@@ -15,7 +15,7 @@ pub table Verb | usage: Str {
   remove       | "REMOVE tag"
   find         | "FIND reading"
   open         | "OPEN date [UNSOLD]"
-  goal         | "GOAL pen SALE|KEEP [kind,kind] [lb=a..b] [months=a..b] [tag=reading] [pair|single]"
+  goal         | "GOAL pen SALE|KEEP [kind,kind] [lb=a..b] [months=a..b] [tag=reading] [pair|single] [wean]"
   goals        | "GOALS"
   drop         | "DROP goal-number"
   chute        | "CHUTE reading pounds"
@@ -104,25 +104,21 @@ fn parse_animal(tag: Str, kind: Str, born: Str) -> Animal {
   }
 }
 
-fn parse_goal(pen: Str, use: Str, words: [Str]) -> Goal {
-  goal = Goal {
-    pen: Pen {
-      name: parse_label(pen),
-      use: Use.from_name(use) else fail Refusal.bad_word("SALE or KEEP"),
-    },
-    conditions: words.map(word => parse_condition(word)),
-  }
+fn parse_goal(pen: Str, use_word: Str, words: [Str]) -> Goal {
+  name = parse_label(pen)
+  use = Use.from_name(use_word) else fail Refusal.bad_word("SALE or KEEP")
+  conditions = words.map(word => parse_condition(word))
 
   // All of a goal's conditions have to hold, so "steer bull" would silently suit no animal.
-  topics = goal.conditions.map(condition => topic(condition))
+  topics = conditions.map(condition => topic(condition))
   if Set.of(topics).size < topics.size {
     fail Refusal.bad_word("each condition once, with kinds joined as in steer,bull")
   }
 
-  goal
+  Goal { pen: Pen { name, use, is_weaning: conditions.has(:wean) }, conditions }
 }
 
-type Topic = kind | weight | age | tag | nursing
+type Topic = kind | weight | age | tag | nursing | weaning
 
 table topic(condition: Condition) -> Topic {
   :kinds(_)        => :kind
@@ -130,6 +126,7 @@ table topic(condition: Condition) -> Topic {
   :age(_)          => :age
   :tag(_)          => :tag
   :pair or :single => :nursing
+  :wean            => :weaning
 }
 
 fn parse_condition(word: Str) -> Condition {
@@ -139,6 +136,7 @@ fn parse_condition(word: Str) -> Condition {
     ("tag", some(reading)) => :tag(parse_reading(reading))
     ("pair", none) => :pair
     ("single", none) => :single
+    ("wean", none) => :wean
     else => :kinds(word.split(',').list().map(name => {
       Kind.from_name(name) else fail Refusal.bad_word(
         "kinds such as steer,bull, or lb=, months=, tag=, pair or single"

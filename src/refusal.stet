@@ -26,6 +26,7 @@ pub type Refusal =
   | too_many_goals
   | no_such_goal(number: Int)
   | other_use(Pen)
+  | other_weaning_use(Pen)
   | held(Tag)
   | too_many_holds(Tag)
   | no_such_hold(tag: Tag, reason: Label)
@@ -62,6 +63,8 @@ pub fn Refusal.message(self) -> Text {
     :too_many_goals => "there's no room for another goal"
     :no_such_goal(number) => "there's no goal {number}"
     :other_use(pen) => "{pen.name} is a {pen.use.word} pen"
+    :other_weaning_use(pen) if pen.is_weaning => "{pen.name} is a weaning pen"
+    :other_weaning_use(pen) => "{pen.name} isn't a weaning pen"
     :held(tag) => "{tag} is under a sale hold; RELEASE it first"
     :too_many_holds(tag) => "{tag} is already held, for as many reasons as there is room for"
     :no_such_hold(tag, reason) => "{tag} isn't held for {reason}"

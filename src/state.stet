@@ -10,7 +10,7 @@ import ./goals { Goal }
 import ./refusal { Refusal }
 import ./session { Session }
 import ./tally
-import ./terms { Label, Pen, Pounds, Tag, rest }
+import ./terms { Label, Pen, Pounds, Tag, rest, rest_calves }
 
 pub const max_herd_size = 10_000
 
@@ -319,7 +319,7 @@ pub fn State.close(edit self) {
 
 // Takes a sale group out of the herd, and returns its animals.
 pub fn State.ship(edit self, pen_name: Label) -> List<Animal> {
-  spec sale_pen = Pen { name: pen_name, use: :sale }
+  spec sale_pen = (old self).sale_pen(pen_name)
   claim if fails { identical(self, old self) }
   claim @session == old @session and @uses_only_pens_of(old self)
 
@@ -342,7 +342,7 @@ pub fn State.ship(edit self, pen_name: Label) -> List<Animal> {
   }
 
   if @session is some(session) and session.is_open { fail Refusal.still_open(session.date) }
-  pen = Pen { name: pen_name, use: :sale }
+  pen = @sale_pen(pen_name)
   families = @all_families()
   leaving = leaving_with(families, pen)
   if leaving.is_empty() { fail Refusal.no_such_group(pen_name) }
@@ -373,6 +373,12 @@ pub fn State.ship(edit self, pen_name: Label) -> List<Animal> {
   }
 
   members_of(leaving)
+}
+
+// Returns the sale pen of this name, which may be a weaning pen.
+fn State.sale_pen(self, name: Label) -> Pen {
+  weaning_pen = Pen { name, use: :sale, is_weaning: true }
+  if @occupied_pens().has(weaning_pen) { weaning_pen } else { Pen { name, use: :sale } }
 }
 
 // Returns the families that go on the truck that empties `pen`.
@@ -509,5 +515,7 @@ fn State.pen_now(self, pen: Pen) -> Pen {
     return goal.pen
   }
 
-  @occupied_pens().first_where(other => other.name == pen.name) else pen
+  // Animals may stand in an ordinary rest-calves, if it was saved before there were weaning pens.
+  if @occupied_pens().first_where(other => other.name == pen.name) is some(other) { return other }
+  if pen.name == rest_calves.name { rest_calves } else { pen }
 }

@@ -22,11 +22,14 @@ pub table Use | word: Str {
   keep        | "KEEP"
 }
 
-// The animals in a sale pen are a sale group.
-pub data Pen { name: Label, use: Use }
+// The animals in a sale pen are a sale group. No cow belongs in a weaning pen.
+pub data Pen { name: Label, use: Use, is_weaning: Bool = false }
 
 // Where an animal goes if no goal suits it.
 pub const rest: Pen = Pen { name: "rest", use: :keep }
+
+// The same, for a calf that the chute weaned.
+pub const rest_calves: Pen = Pen { name: "rest-calves", use: :keep, is_weaning: true }
 
 fn is_label(text: Str) -> Bool {
   1 <= text.size <= max_word_size and text.bytes.all(c => c is 'a'..='z' | '0'..='9' | '-')

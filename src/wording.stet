@@ -59,6 +59,7 @@ fn condition(condition: Condition) -> Text {
     :tag(reading) => "tag={reading}"
     :pair => "pair"
     :single => "single"
+    :wean => "wean"
   }
 }
 
