@@ -11,6 +11,8 @@ pub data Trip {
   pen: Pen,
   // The goals chose the family's pen by this weight, at the chute or later. Only a head's can.
   chose_pen: Bool = false,
+  // Its mother, if the chute weaned it on this trip or an earlier one, until a PAIR of it.
+  weaned_from: Tag? = none,
 }
 
 // A trip that a later entry replaced, kept so that UNDO can bring it back.
@@ -34,6 +36,14 @@ pub data Animal {
 pub fn Animal.is_held(self) -> Bool { not @holds.is_empty() }
 
 pub fn Animal.is_through(self) -> Bool { @trip is not none }
+
+// Returns the mother of a calf that the chute weaned in this session.
+pub fn Animal.weaned_from(self) -> Tag? { @trip?.weaned_from }
+
+pub fn Animal.forget_weaning(edit self) {
+  if edit @trip is some(trip) { trip.weaned_from = none }
+  for edit earlier in @earlier_trips { earlier.trip.weaned_from = none }
+}
 
 pub fn Animal.fits(self, reading: Reading) -> Bool {
   // A `?` is any one character, a `*` is any number of them, and the rest have to be the same.

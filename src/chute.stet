@@ -191,7 +191,8 @@ fn weigh(edit state: State, tag: Tag, pounds: Pounds, overruled: Expectation? = 
 
 // Records a trip, and returns the reply that names the pen.
 fn sort(edit state: State, tag: Tag, pounds: Pounds, date: time.Date) -> Text {
-  before = state.family_of(tag).member(tag)
+  came_with = state.family_of(tag)
+  before = came_with.member(tag)
   family = state.record_trip(tag, pounds)
 
   var verdict = "PEN {family.pen.name}: {tag} {before.kind.name}, {pounds} lb"
@@ -202,7 +203,10 @@ fn sort(edit state: State, tag: Tag, pounds: Pounds, date: time.Date) -> Text {
   to_come = family.members.filter(other => not other.is_through())
   held = family.members.filter(animal => animal.is_held())
   if not through.is_empty() { verdict.add(", with {wording.tags(through)}") }
+  if family.head().weaned_from() is some(mother) { verdict.add(", weaned from {mother}") }
   if not to_come.is_empty() { verdict.add(", {wording.tags(to_come)} to follow") }
   if not held.is_empty() { verdict.add(", hold on {wording.tags(held)}") }
-  wording.reply(wording.moves(family), verdict)
+
+  // A calf that has just been weaned has no move of its own, but the family that it left may.
+  wording.reply(wording.moves(state.family_of(came_with.head().tag)), verdict)
 }

@@ -122,6 +122,7 @@ spec fn chosen_pen(members: [Animal], session: Session) -> Pen {
     months: mother.born.months_until(session.date),
     is_pair: members.size > 1,
     is_held: any animal in members { animal.holds.size > 0 },
+    needs_weaning_pen: mother.trip?.weaned_from is not none,
   })
 }
 
@@ -159,21 +160,38 @@ pub fn Family.record_trip(edit self, tag: Tag, pounds: Pounds, session: Session)
   }
 
   at = @position(tag)
-  if @members[at].trip is some(trip) {
-    edit animal = @members[at]
-    animal.earlier_trips.push(EarlierTrip { trip, family_pen: @pen })
+  is_first = not @is_another_through(tag)
+  entry = Trip { pounds, pen: @pen, weaned_from: @members[at].weaned_from() }
+  replace_trip(edit @members[at], entry, @pen)
+  if is_first { @pen = sort_by_head(edit @members, session) }
+  @members[at].trip = Trip { ..entry, pen: @pen, chose_pen: is_first and at == 0 }
+}
+
+// Keeps the animal's latest trip for UNDO, along with where its family belongs.
+fn replace_trip(edit animal: Animal, take entry: Trip, family_pen: Pen) {
+  if animal.trip is some(trip) {
+    animal.earlier_trips.push(EarlierTrip { trip, family_pen })
     if animal.earlier_trips.size >= max_trips {
       _ = animal.earlier_trips.remove(0)
       animal.has_dropped_trips = true
     }
   }
 
-  is_first = not @is_another_through(tag)
-  if is_first {
-    @pen = session.choose_pen(@members, if at == 0 { pounds } else { @head().latest_pounds() })
-  }
+  animal.trip = entry
+}
 
-  @members[at].trip = Trip { pounds, pen: @pen, chose_pen: is_first and at == 0 }
+// If the animal is a nursing calf that a weaning goal fits, this records its trip and returns it as
+// a family of its own. Otherwise nothing is recorded.
+pub fn Family.wean_by_trip(edit self, tag: Tag, pounds: Pounds, session: Session) -> Family? {
+  mother = @head().tag
+  if tag == mother or not session.weans(@member(tag), pounds) { return none }
+
+  var members = @wean(tag).members
+  entry = Trip { pounds, pen: @pen, chose_pen: true, weaned_from: mother }
+  replace_trip(edit members[0], entry, @pen)
+  pen = session.choose_pen(members)
+  members[0].trip = Trip { ..entry, pen }
+  Family { members, pen }
 }
 
 // Takes back the animal's latest trip, and brings back the one before it. `pen_now` gives what an
@@ -276,7 +294,7 @@ fn Family.can_go_back(self, pen_then: Pen, pen: Pen) -> Bool {
   // Going back mustn't sell a family that's now held, or one that was sorted to be kept.
   is_held = @members.any(animal => animal.is_held())
   if pen.use is :sale and (is_held or pen_then.use is :keep) { return false }
-  not (pen.is_weaning and @head().kind is :cow)
+  if pen.is_weaning { @head().kind is not :cow } else { @head().weaned_from() is none }
 }
 
 // An entry that's taken back leaves every animal with the trip that it had, and the family with the
@@ -476,7 +494,7 @@ fn sort_by_head(edit members: [Animal], session: Session) -> Pen {
   claim session.can_choose(result) and result == chosen_pen(members, session)
 
   if edit members[0].trip is some(trip) { trip.chose_pen = true }
-  session.choose_pen(members, members[0].latest_pounds())
+  session.choose_pen(members)
 }
 
 // Sorts the family, and forgets how it was sorted before, so that no UNDO goes back to that.
@@ -520,7 +538,8 @@ pub fn Family.check_is_alone(self, tag: Tag) {
 }
 
 // Makes `calf` one of the head's calves. A heifer becomes a cow with her first. The family is
-// sorted afresh, since it isn't the one that the goals were tried on.
+// sorted afresh, since it isn't the one that the goals were tried on. Neither of the two counts as
+// weaned by the chute any longer.
 pub fn Family.adopt(edit self, take calf: Animal, session: Session?) {
   proved require not @has(calf.tag)
 
@@ -562,6 +581,8 @@ pub fn Family.adopt(edit self, take calf: Animal, session: Session?) {
 
   if @calves().size >= max_calves { fail Refusal.too_many_calves(mother) }
   @members[0].kind = :cow
+  @members[0].forget_weaning()
+  calf.forget_weaning()
   @members.push(calf)
   @pen = sort_afresh(edit @members, session)
 }

@@ -27,7 +27,8 @@ pub data Subject {
   pounds: Pounds?,
   months: Int,
   is_pair: Bool,
-  is_held: Bool,  // The animal or one of her calves is under a sale hold.
+  is_held: Bool,                    // The animal or one of her calves is under a sale hold.
+  needs_weaning_pen: Bool = false,  // It's a calf that tries only the weaning goals.
 }
 
 pub fn Span.has(self, number: Int) -> Bool {
@@ -67,16 +68,18 @@ spec fn is_within(number: Int, span: Span) -> Bool {
 pub fn Goal.suits(self, subject: Subject) -> Bool {
   claim result
     == ((@pen.use is :keep or not subject.is_held)
+      and (@pen.is_weaning or not subject.needs_weaning_pen)
       and every condition in @conditions { meets(subject, condition) })
 
   if subject.is_held and @pen.use is :sale { return false }
+  if subject.needs_weaning_pen and not @pen.is_weaning { return false }
   @conditions.all(condition => condition.holds_for(subject))
 }
 
 pub fn choose_pen(goals: [Goal], subject: Subject) -> Pen {
   claim not (subject.is_held and result.use is :sale)
 
-  claim result == rest or any goal in goals { goal.pen == result }
+  claim result == rest or result == rest_calves or any goal in goals { goal.pen == result }
 
   // The first goal that suits decides.
   claim every at, goal in goals {
@@ -85,9 +88,12 @@ pub fn choose_pen(goals: [Goal], subject: Subject) -> Pen {
     }
   }
 
-  claim if every goal in goals { not goal.suits(subject) } { result == rest }
+  claim if every goal in goals { not goal.suits(subject) } {
+    result == if subject.needs_weaning_pen { rest_calves } else { rest }
+  }
 
-  goals.first_where(goal => goal.suits(subject))?.pen else rest
+  if goals.first_where(goal => goal.suits(subject)) is some(goal) { return goal.pen }
+  if subject.needs_weaning_pen { rest_calves } else { rest }
 }
 
 spec fn clash(one: Pen, other: Pen) -> Bool { one.name == other.name and one != other }

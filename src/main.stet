@@ -16,6 +16,7 @@ import ./talk
 // A weight gets into the records only through the dialogue that questions it, or the ADD that
 // checks it.
 claim never uses family.Family.record_trip except [State.record_trip]
+claim never uses family.Family.wean_by_trip except [State.record_trip]
 claim never uses State.record_trip except [chute.take_turn]
 claim never uses family.Family.new except [State.add]
 claim never uses State.add except [commands.run]

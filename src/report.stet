@@ -1,4 +1,6 @@
 // Writes the report that closes a session.
+import time
+import ./animal { Animal }
 import ./state { State }
 import ./refusal { Refusal }
 import ./tally { Place }
@@ -29,6 +31,8 @@ pub fn write(state: State) -> Text {
     }
   }
 
+  // A weaned calf is a family by itself, and families come in the order of their heads' tags.
+  lines.append(families.filter_map(family => weaned_line(family.head(), session.date)))
   for place in counted.missing { lines.push(missing_line(state, place)) }
 
   moves = families.flat_map(family => wording.moves(family))
@@ -42,6 +46,13 @@ pub fn write(state: State) -> Text {
 fn summary(pen: Pen, head: Size, pounds: Int) -> Text {
   average = pounds.mul_div(1, head, :half_up) else panic("no empty pen is listed")
   "{pen.use.word} {pen.name}: {head} head, {pounds} lb, average {average} lb"
+}
+
+// Returns none unless the chute weaned the animal.
+fn weaned_line(calf: Animal, date: time.Date) -> Text? {
+  mother = try calf.weaned_from()
+  days = time.days_between(calf.born, date)
+  "WEANED {calf.tag} from {mother}: {calf.trip_pounds()} lb at {days} days"
 }
 
 fn missing_line(state: State, place: Place) -> Text {

@@ -2,7 +2,7 @@
 import time
 import ./animal { Animal }
 import ./goals { Goal, Subject }
-import ./terms { Pen, Pounds, rest }
+import ./terms { Pen, Pounds, rest, rest_calves }
 
 pub data Session {
   date: time.Date,
@@ -12,11 +12,11 @@ pub data Session {
 }
 
 pub spec fn Session.can_choose(self, pen: Pen) -> Bool {
-  pen == rest or any goal in @goals { goal.pen == pen }
+  pen == rest or pen == rest_calves or any goal in @goals { goal.pen == pen }
 }
 
-// Returns the pen that the goals choose for a family. `pounds` is its head's latest weight.
-pub fn Session.choose_pen(self, members: [Animal], pounds: Pounds?) -> Pen {
+// Returns the pen that the goals choose for a family, by its head's latest weight.
+pub fn Session.choose_pen(self, members: [Animal]) -> Pen {
   require members.size >= 1
 
   claim @can_choose(result)
@@ -24,9 +24,28 @@ pub fn Session.choose_pen(self, members: [Animal], pounds: Pounds?) -> Pen {
   head = members[0]
   goals.choose_pen(@goals, Subject {
     animal: head,
-    pounds,
+    pounds: head.latest_pounds(),
     months: head.born.months_until(@date),
     is_pair: members.size > 1,
     is_held: members.any(animal => animal.is_held()),
+    needs_weaning_pen: head.weaned_from() is not none,
   })
+}
+
+// Returns true if a weaning goal fits a nursing calf that weighs this much.
+pub fn Session.weans(self, calf: Animal, pounds: Pounds) -> Bool {
+  subject = @by_itself(calf, pounds)
+  @goals.any(goal => goal.suits(subject))
+}
+
+// A nursing calf, as the weaning goals see it.
+fn Session.by_itself(self, calf: Animal, pounds: Pounds?) -> Subject {
+  Subject {
+    animal: calf,
+    pounds,
+    months: calf.born.months_until(@date),
+    is_pair: false,
+    is_held: calf.is_held(),
+    needs_weaning_pen: true,
+  }
 }

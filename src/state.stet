@@ -414,6 +414,7 @@ fn members_of(families: [Family]) -> List<Animal> {
 
 // ## The chute
 
+// Returns the animal's family, which is a new one if the trip weaned it.
 pub fn State.record_trip(edit self, tag: Tag, pounds: Pounds) -> Family {
   // The trip is stored as it was given, under the open session's goals, and in no other family.
   claim before Family.record_trip(_, entered, weight, day) {
@@ -431,7 +432,16 @@ pub fn State.record_trip(edit self, tag: Tag, pounds: Pounds) -> Family {
   claim @keeps_all_of(old self)
 
   session = @open_session()
-  @edit_family(tag, family => family.record_trip(tag, pounds, session))
+  var family = @family_of(tag)
+  if family.wean_by_trip(tag, pounds, session) is some(weaned) {
+    @put(family)
+    @families.insert(tag, weaned)
+    return weaned
+  }
+
+  family.record_trip(tag, pounds, session)
+  @put(family)
+  family
 }
 
 pub fn State.undo_trip(edit self, tag: Tag) -> Family {

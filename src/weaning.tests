@@ -79,3 +79,103 @@ test "UNDO calls a cow out of a pen that has since become a weaning pen" {
       """)
   })
 }
+
+// ## The calf
+
+test "a calf that's too light goes with its mother, and a question weans nobody" {
+  with_weaning_day(() => {
+    expect send("chute", "CHUTE 11 449") == "PEN pairs: 11 steer, 449 lb, 10 to follow"
+    expect send("chute", "CHUTE 10 1100") == "PEN pairs: 10 cow, 1100 lb, with 11"
+    expect send("chute", "CHUTE 21 4500").starts_with("ASK")
+    set_up(["NO"])
+    expect send("chute", "FIND 21") == "  21 heifer, born 2026-04-01, calf of 20\nOK 1 found"
+  })
+}
+
+test "a calf is weaned by its own age, tag and holds, and as a single" {
+  with_weaning_day(() => {
+    set_up(["HOLD 10 lien", "GOAL early SALE wean single months=7..7 tag=11"])
+    expect send("chute", "CHUTE 11 300") == "PEN early: 11 steer, 300 lb, weaned from 10"
+  })
+}
+
+test "a calf that the chute weaned goes on trying only the weaning goals" {
+  has_catch_all = each(false, true)
+  with_weaning_day(() => {
+    if has_catch_all { set_up(["GOAL dry KEEP"]) }
+    set_up(["CHUTE 10 1100", "CHUTE 11 500", "CHUTE 11 440"])
+    play("""
+      > YES
+      PEN rest-calves: 11 steer, 440 lb, again (was 500 lb), weaned from 10
+      > UNDO 11
+      OK 11 is through at 500 lb to steers
+      """)
+    set_up(["CLOSE"])
+    play("""
+      > HOLD 11 pinkeye
+        MOVE 11 from steers to rest-calves
+      OK 11 is held for pinkeye
+      > SHIP steers
+      ERR 11 still has to be MOVED to rest-calves
+      """)
+  })
+}
+
+test "the report lists the weaned calves by tag, with their latest weights" {
+  with_weaning_day(() => {
+    set_up(["CHUTE 21 450", "CHUTE 11 500", "CHUTE 11 505"])
+    play("""
+      > REPORT
+        KEEP heifers: 1 head, 450 lb, average 450 lb
+        SALE steers: 1 head, 505 lb, average 505 lb
+          11 505 lb
+        WEANED 11 from 10: 505 lb at 214 days
+        WEANED 21 from 20: 450 lb at 197 days
+        MISSING 10 cow, born 2019-03-01
+        MISSING 20 cow, born 2013-03-01
+      OK 2026-10-15 open: 2 through, 2 missing, 0 to move
+      """)
+  })
+}
+
+test "PAIR puts a weaned calf back with its mother" {
+  with_weaning_day(() => {
+    set_up(["DROP 5", "GOAL young KEEP wean", "CHUTE 11 500"])
+    play("""
+      > CHUTE 10 1100
+      PEN rest: 10 cow, 1100 lb
+      > PAIR 11 10
+        MOVE 10 from rest to pairs
+        MOVE 11 from steers to pairs
+      OK 11 is the calf of 10
+      > WEAN 11
+      OK weaned 11
+      > FIND 11
+        11 steer, born 2026-03-15, through at 500 lb to steers
+      OK 1 found
+      """)
+  })
+}
+
+test "a weaned heifer that's given a calf is a cow like any other, even after an UNDO" {
+  with_weaning_day(() => {
+    set_up(["ADD 22 bull 2026-10-01", "CHUTE 21 450", "CHUTE 21 455", "PAIR 22 21"])
+    play("""
+      > UNDO 21
+        MOVE 21 from heifers to pairs
+      OK 21 is through at 450 lb to heifers
+      """)
+    expect not send("chute", "REPORT").contains("WEANED")
+  })
+}
+
+test "UNDO calls a weaned calf out of a pen that has since been given to the cows" {
+  with_weaning_day(() => {
+    set_up(["CHUTE 21 450", "DROP 2", "CHUTE 21 455", "GOAL heifers KEEP cow"])
+    play("""
+      > UNDO 21
+        MOVE 21 from heifers to rest-calves
+      OK 21 is through at 450 lb to heifers
+      """)
+  })
+}

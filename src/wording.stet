@@ -16,6 +16,8 @@ pub fn describe(family: Family, animal: Animal) -> Text {
     text.add(", calf of {family.head().tag}")
   } else if not family.calves().is_empty() {
     text.add(", nursing {tags(family.calves())}")
+  } else if animal.weaned_from() is some(mother) {
+    text.add(", weaned from {mother}")
   }
 
   if animal.is_held() { text.add(", {holds(animal)}") }
