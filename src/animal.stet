@@ -20,6 +20,7 @@ pub data EarlierTrip {
   trip: Trip,
   // Where the family belonged just before that entry, until it's sorted afresh.
   family_pen: Pen?,
+  sorted_as_single: Bool = false,  // How its head counted when that pen was chosen.
 }
 
 pub data Animal {

@@ -1,9 +1,9 @@
 // The dialogue about the animal that's in the chute. Each connection has at most one open question,
 // and nothing is recorded until it's settled.
-import time
 import ./animal { Animal }
 import ./growth { Expectation }
 import ./refusal { Refusal }
+import ./session { Session }
 import ./state { State }
 import ./terms { Pounds, Reading, Tag }
 import ./wording
@@ -178,7 +178,7 @@ fn weigh(edit state: State, tag: Tag, pounds: Pounds, overruled: Expectation? = 
   session = state.open_session()
   expected = growth.expected_weight(state.family_of(tag).member(tag), session.date)
   if expected.range.has(pounds) or overruled == expected {
-    return Turn { reply: sort(edit state, tag, pounds, session.date) }
+    return Turn { reply: sort(edit state, tag, pounds, session) }
   }
 
   Turn {
@@ -190,21 +190,26 @@ fn weigh(edit state: State, tag: Tag, pounds: Pounds, overruled: Expectation? = 
 // ## Where it goes
 
 // Records a trip, and returns the reply that names the pen.
-fn sort(edit state: State, tag: Tag, pounds: Pounds, date: time.Date) -> Text {
+fn sort(edit state: State, tag: Tag, pounds: Pounds, session: Session) -> Text {
   came_with = state.family_of(tag)
   before = came_with.member(tag)
   family = state.record_trip(tag, pounds)
 
   var verdict = "PEN {family.pen.name}: {tag} {before.kind.name}, {pounds} lb"
-  if growth.daily_gain(before, pounds, date) is some(gain) { verdict.add(", gain {gain} lb/day") }
+  if growth.daily_gain(before, pounds, session.date) is some(gain) {
+    verdict.add(", gain {gain} lb/day")
+  }
+
   if before.trip is some(earlier) { verdict.add(", again (was {earlier.pounds} lb)") }
 
   through = family.members.filter(other => other.tag != tag and other.is_through())
-  to_come = family.members.filter(other => not other.is_through())
+  due = family.calves().filter(calf => session.is_due(calf))
+  to_come = family.members.filter(other => not other.is_through() and not due.has(other))
   held = family.members.filter(animal => animal.is_held())
   if not through.is_empty() { verdict.add(", with {wording.tags(through)}") }
   if family.head().weaned_from() is some(mother) { verdict.add(", weaned from {mother}") }
   if not to_come.is_empty() { verdict.add(", {wording.tags(to_come)} to follow") }
+  if not due.is_empty() { verdict.add(", {wording.tags(due)} to wean") }
   if not held.is_empty() { verdict.add(", hold on {wording.tags(held)}") }
 
   // A calf that has just been weaned has no move of its own, but the family that it left may.

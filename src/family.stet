@@ -14,6 +14,7 @@ const max_trips = 20  // Kept for each animal. Every trip saves them all again.
 pub type Family {
   pub readonly members: List<Animal>,  // The head comes first, and then her calves.
   pub readonly pen: Pen = rest,        // Where all of them belong, once any of them is through.
+  sorted_as_single: Bool = false,      // How the head counted when that pen was chosen.
 } where members.size >= 1
   // An animal under a sale hold is never in a sale group.
   claim every animal in @members { animal.holds.size == 0 or @pen.use is not :sale }
@@ -112,15 +113,15 @@ fn Family.is_another_through(self, tag: Tag) -> Bool {
   @members.any(other => other.tag != tag and other.is_through())
 }
 
-// The pen that the goals choose for these animals: by the mother and her latest weight, and as a
-// held family if any of them is held.
+// The pen that the goals choose for these animals: by the mother and her latest weight, as a pair
+// if a calf isn't due, and as a held family if any of them is held.
 spec fn chosen_pen(members: [Animal], session: Session) -> Pen {
   mother = members.first() else return rest
   goals.choose_pen(session.goals, Subject {
     animal: mother,
     pounds: mother.trip?.pounds else mother.last_weighing?.pounds,
     months: mother.born.months_until(session.date),
-    is_pair: members.size > 1,
+    is_pair: any calf in members[1..] { not session.is_due(calf) },
     is_held: any animal in members { animal.holds.size > 0 },
     needs_weaning_pen: mother.trip?.weaned_from is not none,
   })
@@ -162,15 +163,20 @@ pub fn Family.record_trip(edit self, tag: Tag, pounds: Pounds, session: Session)
   at = @position(tag)
   is_first = not @is_another_through(tag)
   entry = Trip { pounds, pen: @pen, weaned_from: @members[at].weaned_from() }
-  replace_trip(edit @members[at], entry, @pen)
-  if is_first { @pen = sort_by_head(edit @members, session) }
+  replace_trip(edit @members[at], entry, @pen, @sorted_as_single)
+  if is_first {
+    @pen = sort_by_head(edit @members, edit @sorted_as_single, session)
+  } else if at > 0 {
+    @recount(session)
+  }
+
   @members[at].trip = Trip { ..entry, pen: @pen, chose_pen: is_first and at == 0 }
 }
 
-// Keeps the animal's latest trip for UNDO, along with where its family belongs.
-fn replace_trip(edit animal: Animal, take entry: Trip, family_pen: Pen) {
+// Keeps the animal's latest trip for UNDO, along with how its family is sorted.
+fn replace_trip(edit animal: Animal, take entry: Trip, family_pen: Pen, sorted_as_single: Bool) {
   if animal.trip is some(trip) {
-    animal.earlier_trips.push(EarlierTrip { trip, family_pen })
+    animal.earlier_trips.push(EarlierTrip { trip, family_pen, sorted_as_single })
     if animal.earlier_trips.size >= max_trips {
       _ = animal.earlier_trips.remove(0)
       animal.has_dropped_trips = true
@@ -188,10 +194,18 @@ pub fn Family.wean_by_trip(edit self, tag: Tag, pounds: Pounds, session: Session
 
   var members = @wean(tag).members
   entry = Trip { pounds, pen: @pen, chose_pen: true, weaned_from: mother }
-  replace_trip(edit members[0], entry, @pen)
+  replace_trip(edit members[0], entry, @pen, @sorted_as_single)
   pen = session.choose_pen(members)
   members[0].trip = Trip { ..entry, pen }
-  Family { members, pen }
+  @recount(session)
+  Family { members, pen, sorted_as_single: true }
+}
+
+// Sorts the family afresh if the mother no longer counts as she did when its pen was chosen.
+fn Family.recount(edit self, session: Session) {
+  if session.counts_as_single(@members) != @sorted_as_single {
+    @pen = sort_afresh(edit @members, edit @sorted_as_single, session)
+  }
 }
 
 // Takes back the animal's latest trip, and brings back the one before it. `pen_now` gives what an
@@ -281,20 +295,29 @@ pub fn Family.undo_trip(edit self, tag: Tag, session: Session, pen_now: fn(Pen) 
   if earlier is none and @members[at].has_dropped_trips { fail Refusal.trip_not_kept(tag) }
   @members[at].trip = earlier.map(kept => Trip { ..kept.trip, pen: pen_now(kept.trip.pen) })
 
-  if earlier?.family_pen is some(pen_then) and not @is_another_through(tag) {
+  if earlier is some(kept) and kept.family_pen is some(pen_then) and not @is_another_through(tag) {
     pen = pen_now(pen_then)
-    @pen = if @can_go_back(pen_then, pen) { pen } else { sort_by_head(edit @members, session) }
+    if can_go_back(@members, pen_then, pen) {
+      @pen = pen
+      @sorted_as_single = kept.sorted_as_single
+    } else {
+      @pen = sort_by_head(edit @members, edit @sorted_as_single, session)
+    }
   } else if mistaken?.chose_pen == true and @pen.use is :sale {
-    @pen = sort_afresh(edit @members, session)
+    @pen = sort_afresh(edit @members, edit @sorted_as_single, session)
   }
+
+  if at > 0 { @recount(session) }
 }
 
 // `pen` is what the name of the family's old pen stands for now.
-fn Family.can_go_back(self, pen_then: Pen, pen: Pen) -> Bool {
+fn can_go_back(members: [Animal], pen_then: Pen, pen: Pen) -> Bool {
+  require members.size >= 1
+
   // Going back mustn't sell a family that's now held, or one that was sorted to be kept.
-  is_held = @members.any(animal => animal.is_held())
+  is_held = members.any(animal => animal.is_held())
   if pen.use is :sale and (is_held or pen_then.use is :keep) { return false }
-  if pen.is_weaning { @head().kind is not :cow } else { @head().weaned_from() is none }
+  if pen.is_weaning { members[0].kind is not :cow } else { members[0].weaned_from() is none }
 }
 
 // An entry that's taken back leaves every animal with the trip that it had, and the family with the
@@ -308,8 +331,11 @@ pub fn entry_can_be_taken_back(before: Family, tag: Tag, pounds: Pounds, session
   after.record_trip(tag, pounds, session)
   prove every at, animal in before.members {
     if animal.tag == tag {
-      after.members[at].earlier_trips.last()
-        == animal.trip.map(trip => EarlierTrip { trip, family_pen: before.pen })
+      after.members[at].earlier_trips.last() == animal.trip.map(trip => EarlierTrip {
+        trip,
+        family_pen: before.pen,
+        sorted_as_single: before.sorted_as_single,
+      })
     }
   }
 
@@ -417,7 +443,9 @@ pub fn Family.hold(edit self, tag: Tag, reason: Label, session: Session?) {
   if @members[at].holds.has(reason) { return }
   if @members[at].holds.size >= max_holds { fail Refusal.too_many_holds(tag) }
   @members[at].holds.push(reason)
-  if @pen.use is :sale { @pen = sort_afresh(edit @members, session) }
+  if @pen.use is :sale {
+    @pen = sort_afresh(edit @members, edit @sorted_as_single, session)
+  }
 }
 
 // Nobody changes pens. An animal that may now be sold is sorted again by another trip.
@@ -487,18 +515,20 @@ pub fn Family.record_move(edit self, tag: Tag, pen_name: Label) {
   for edit earlier in @members[at].earlier_trips { earlier.trip.pen = @pen }
 }
 
-// Returns the pen that the goals choose by the head's latest weight, and notes that it did.
-fn sort_by_head(edit members: [Animal], session: Session) -> Pen {
+// Returns the pen that the goals choose by the head's latest weight, and notes that it did. Sets
+// `as_single` to how she counted.
+fn sort_by_head(edit members: [Animal], edit as_single: Bool, session: Session) -> Pen {
   require members.size >= 1
 
   claim session.can_choose(result) and result == chosen_pen(members, session)
 
   if edit members[0].trip is some(trip) { trip.chose_pen = true }
+  as_single = session.counts_as_single(members)
   session.choose_pen(members)
 }
 
 // Sorts the family, and forgets how it was sorted before, so that no UNDO goes back to that.
-fn sort_afresh(edit members: [Animal], session: Session?) -> Pen {
+fn sort_afresh(edit members: [Animal], edit as_single: Bool, session: Session?) -> Pen {
   require members.size >= 1
 
   claim if session is some(day) {
@@ -527,7 +557,7 @@ fn sort_afresh(edit members: [Animal], session: Session?) -> Pen {
   }
 
   // Before the first session there are no goals, and nobody is through.
-  if session is some(day) { sort_by_head(edit members, day) } else { rest }
+  if session is some(day) { sort_by_head(edit members, edit as_single, day) } else { rest }
 }
 
 // ## Pairing and weaning
@@ -584,7 +614,7 @@ pub fn Family.adopt(edit self, take calf: Animal, session: Session?) {
   @members[0].forget_weaning()
   calf.forget_weaning()
   @members.push(calf)
-  @pen = sort_afresh(edit @members, session)
+  @pen = sort_afresh(edit @members, edit @sorted_as_single, session)
 }
 
 // Takes a calf out, and returns it as a family of its own. Neither changes pens.
@@ -606,7 +636,7 @@ pub fn Family.wean(edit self, calf: Tag) -> Family {
 
   at = @position(calf)
   if at == 0 { fail Refusal.not_nursing(calf) }
-  Family { members: [@members.remove(at)], pen: @pen }
+  Family { members: [@members.remove(at)], pen: @pen, sorted_as_single: @sorted_as_single }
 }
 
 // ## Shipping

@@ -71,9 +71,16 @@ pub fn Goal.suits(self, subject: Subject) -> Bool {
       and (@pen.is_weaning or not subject.needs_weaning_pen)
       and every condition in @conditions { meets(subject, condition) })
 
-  if subject.is_held and @pen.use is :sale { return false }
-  if subject.needs_weaning_pen and not @pen.is_weaning { return false }
-  @conditions.all(condition => condition.holds_for(subject))
+  not subject.passes_over(@pen) and @conditions.all(condition => condition.holds_for(subject))
+}
+
+pub fn Goal.suits_apart_from_weight(self, subject: Subject) -> Bool {
+  not subject.passes_over(@pen)
+    and @conditions.all(condition => condition is :weight(_) or condition.holds_for(subject))
+}
+
+fn Subject.passes_over(self, pen: Pen) -> Bool {
+  (@is_held and pen.use is :sale) or (@needs_weaning_pen and not pen.is_weaning)
 }
 
 pub fn choose_pen(goals: [Goal], subject: Subject) -> Pen {

@@ -26,10 +26,24 @@ pub fn Session.choose_pen(self, members: [Animal]) -> Pen {
     animal: head,
     pounds: head.latest_pounds(),
     months: head.born.months_until(@date),
-    is_pair: members.size > 1,
+    is_pair: not @counts_as_single(members),
     is_held: members.any(animal => animal.is_held()),
     needs_weaning_pen: head.weaned_from() is not none,
   })
+}
+
+// For the goals, a family's head is single if all her calves are due, or she has none.
+pub fn Session.counts_as_single(self, members: [Animal]) -> Bool {
+  require members.size >= 1
+
+  members[1..].all(calf => @is_due(calf))
+}
+
+// A nursing calf is due if it's still to come, and only its weight could stop it from being weaned.
+pub fn Session.is_due(self, calf: Animal) -> Bool {
+  if calf.is_through() { return false }
+  subject = @by_itself(calf, none)
+  @goals.any(goal => goal.suits_apart_from_weight(subject))
 }
 
 // Returns true if a weaning goal fits a nursing calf that weighs this much.

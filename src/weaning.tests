@@ -1,6 +1,6 @@
 // Weaning at the chute.
 import server/scenarios
-import ./operator { play, send, set_up, with_weaning_day }
+import ./operator { play, restart, send, set_up, with_weaning_day }
 
 with scenarios
 
@@ -176,6 +176,130 @@ test "UNDO calls a weaned calf out of a pen that has since been given to the cow
       > UNDO 21
         MOVE 21 from heifers to rest-calves
       OK 21 is through at 450 lb to heifers
+      """)
+  })
+}
+
+// ## The mother
+
+test "a mother is sorted as a single, whether her calf is weaned before her or after" {
+  with_weaning_day(() => {
+    play("""
+      > CHUTE 11 500
+      PEN steers: 11 steer, 500 lb, weaned from 10
+      > CHUTE 10 1100
+      PEN dry: 10 cow, 1100 lb
+      > CHUTE 20 1000
+      PEN culls: 20 cow, 1000 lb, 21 to wean
+      > CHUTE 21 450
+      PEN heifers: 21 heifer, 450 lb, weaned from 20
+      """)
+    restart()
+    play("""
+      > FIND 11
+        11 steer, born 2026-03-15, weaned from 10, through at 500 lb to steers
+      OK 1 found
+      > CLOSE
+        KEEP dry: 1 head, 1100 lb, average 1100 lb
+        KEEP heifers: 1 head, 450 lb, average 450 lb
+        SALE culls: 1 head, 1000 lb, average 1000 lb
+          20 1000 lb
+        SALE steers: 1 head, 500 lb, average 500 lb
+          11 500 lb
+        WEANED 11 from 10: 500 lb at 214 days
+        WEANED 21 from 20: 450 lb at 197 days
+      OK 2026-10-15 closed: 4 through, 0 missing, 0 to move
+      """)
+    set_up(["SHIP steers", "SHIP culls", "OPEN 2026-10-16"])
+    play("""
+      > FIND 21
+        21 heifer, born 2026-04-01, 450 lb on 2026-10-15
+      OK 1 found
+      > CHUTE 21 450
+      PEN rest: 21 heifer, 450 lb, gain 0.0 lb/day
+      """)
+  })
+}
+
+test "a due calf that proves too light calls its mother back, until that's taken back" {
+  with_weaning_day(() => {
+    set_up(["CHUTE 20 1000"])
+    restart()
+    play("""
+      > CHUTE 21 399
+        MOVE 20 from culls to pairs
+      PEN pairs: 21 heifer, 399 lb, with 20
+      > UNDO 21
+      OK 21 isn't through
+      > CHUTE 21 399
+        MOVE 20 from culls to pairs
+      PEN pairs: 21 heifer, 399 lb, with 20
+      > CHUTE 21 400
+      PEN heifers: 21 heifer, 400 lb, again (was 399 lb), weaned from 20
+      """)
+  })
+}
+
+test "a held calf is due only for a keep goal, and still keeps its mother from the sale" {
+  with_weaning_day(() => {
+    set_up(["HOLD 11 pinkeye", "HOLD 21 pinkeye"])
+    play("""
+      > CHUTE 10 1100
+      PEN pairs: 10 cow, 1100 lb, 11 to follow, hold on 11
+      > CHUTE 11 500
+      PEN pairs: 11 steer, 500 lb, with 10, hold on 11
+      > CHUTE 20 1000
+      PEN dry: 20 cow, 1000 lb, 21 to wean, hold on 21
+      > CHUTE 21 450
+      PEN heifers: 21 heifer, 450 lb, weaned from 20, hold on 21
+      > CHUTE 20 1000
+      PEN culls: 20 cow, 1000 lb, again (was 1000 lb)
+      """)
+  })
+}
+
+test "one twin is weaned, and the other stays on the cow" {
+  with_weaning_day(() => {
+    set_up(["ADD 12 heifer 2026-03-15", "PAIR 12 10"])
+    play("""
+      > CHUTE 10 1100
+      PEN dry: 10 cow, 1100 lb, 11 and 12 to wean
+      > CHUTE 11 500
+      PEN steers: 11 steer, 500 lb, weaned from 10
+      > CHUTE 12 380
+        MOVE 10 from dry to pairs
+      PEN pairs: 12 heifer, 380 lb, with 10
+      """)
+  })
+}
+
+test "due calves are listed after those that are to follow" {
+  with_weaning_day(() => {
+    set_up(["ADD 12 bull 2026-03-15", "PAIR 12 10"])
+    expect send("chute", "CHUTE 10 1100") == "PEN pairs: 10 cow, 1100 lb, 12 to follow, 11 to wean"
+  })
+}
+
+test "weaning moves a mother that was sorted as a pair, and no other" {
+  with_weaning_day(() => {
+    set_up(["HOLD 11 pinkeye", "CHUTE 10 1100", "RELEASE 11 pinkeye", "CHUTE 20 1000", "DROP 3"])
+    play("""
+      > CHUTE 11 500
+        MOVE 10 from pairs to dry
+      PEN steers: 11 steer, 500 lb, weaned from 10
+      > CHUTE 21 450
+      PEN heifers: 21 heifer, 450 lb, weaned from 20
+      """)
+  })
+}
+
+test "a pen that UNDO gives back to a mother still counts as it was chosen" {
+  with_weaning_day(() => {
+    set_up(["CHUTE 20 1000", "DROP 2", "CHUTE 20 1005", "UNDO 20"])
+    play("""
+      > CHUTE 21 450
+        MOVE 20 from culls to pairs
+      PEN pairs: 21 heifer, 450 lb, with 20
       """)
   })
 }
