@@ -604,17 +604,35 @@ pub fn Family.adopt(edit self, take calf: Animal, session: Session?) {
   // The others keep their places.
   claim every at, animal in old @members { @members[at].tag == animal.tag }
 
+  @check_can_nurse(calf)
+  @members[0].kind = :cow
+  @members[0].forget_weaning()
+  calf.forget_weaning()
+  @members.push(calf)
+  @pen = sort_afresh(edit @members, edit @sorted_as_single, session)
+}
+
+// Takes back a calf whose weaning was a mistake. Unless it's held or through, the mother keeps her
+// pen if she still counts as she did.
+pub fn Family.take_back(edit self, take calf: Animal, session: Session) {
+  proved require not @has(calf.tag)
+
+  // She's in a weaning pen only if she was removed, and added again as a heifer.
+  if calf.is_held() or calf.is_through() or @pen.is_weaning { return @adopt(calf, session) }
+
+  @check_can_nurse(calf)
+  @members[0].kind = :cow
+  @members.push(calf)
+  @recount(session)
+}
+
+fn Family.check_can_nurse(self, calf: Animal) {
   mother = @head().tag
   if @head().kind is :bull | :steer or calf.born <= @head().born {
     fail Refusal.not_a_mother(mother, calf.tag)
   }
 
   if @calves().size >= max_calves { fail Refusal.too_many_calves(mother) }
-  @members[0].kind = :cow
-  @members[0].forget_weaning()
-  calf.forget_weaning()
-  @members.push(calf)
-  @pen = sort_afresh(edit @members, edit @sorted_as_single, session)
 }
 
 // Takes a calf out, and returns it as a family of its own. Neither changes pens.

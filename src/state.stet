@@ -114,14 +114,25 @@ pub fn State.pair(edit self, calf: Tag, mother: Tag) {
   // It's the present session's goals that sort the pair.
   claim before Family.adopt(_, _, day) { day == old @session }
 
+  session = @session
+  _ = @join(calf, mother, (family, animal) => family.adopt(animal, session))
+}
+
+// Moves the calf into the mother's family, by `add_calf`, and returns that family.
+fn State.join(
+  edit self,
+  calf: Tag,
+  mother: Tag,
+  add_calf: fn(edit Family, Animal) fails Refusal,
+) -> Family {
   var family = @family_of(mother)
   if family.head().tag != mother { fail Refusal.unweaned(mother) }
-  if family.calves().any(animal => animal.tag == calf) { return }
+  if family.calves().any(animal => animal.tag == calf) { return family }
 
   single = @family_of(calf)
   single.check_is_alone(calf)
   if calf == mother { fail Refusal.not_a_mother(mother, calf) }
-  family.adopt(single.head(), @session)
+  add_calf(edit family, single.head())
   spec before = self
   @families.remove(calf)
   @put(family)
@@ -137,6 +148,7 @@ pub fn State.pair(edit self, calf: Tag, mother: Tag) {
   // These parts of the claim are quicker to prove by themselves.
   prove @uses_only_pens_of(before)
   prove if before.is_keyed() { @keeps_herd_of(before) }
+  family
 }
 
 pub fn State.wean(edit self, calf: Tag) {
@@ -444,6 +456,7 @@ pub fn State.record_trip(edit self, tag: Tag, pounds: Pounds) -> Family {
   family
 }
 
+// Returns the animal's family, which is its mother's again if the trip had weaned it.
 pub fn State.undo_trip(edit self, tag: Tag) -> Family {
   // One entry is taken back, for that animal and under the open session's goals.
   claim if succeeds { Family.undo_trip.calls.size == 1 }
@@ -460,6 +473,17 @@ pub fn State.undo_trip(edit self, tag: Tag) -> Family {
   claim if (old self).is_keyed() { @keeps_pairs_of(old self) }
 
   session = @open_session()
+  weaned_from = @family_of(tag).member(tag).weaned_from()
+  family = @undo_in_family(tag, session)
+  if weaned_from is some(mother) and family.member(tag).weaned_from() is none {
+    // If PAIR would refuse them, the calf stays weaned, as if by hand.
+    return @join(tag, mother, (hers, calf) => hers.take_back(calf, session)) catch _ { family }
+  }
+
+  family
+}
+
+fn State.undo_in_family(edit self, tag: Tag, session: Session) -> Family {
   var family = @family_of(tag)
 
   // If the animal's old pen is empty, its name gets its use back, for the family's pen too.

@@ -1,6 +1,6 @@
 // Weaning at the chute.
 import server/scenarios
-import ./operator { play, restart, send, set_up, with_weaning_day }
+import ./operator { play, restart, send, set_up, with_sale_day, with_weaning_day }
 
 with scenarios
 
@@ -236,6 +236,9 @@ test "a due calf that proves too light calls its mother back, until that's taken
       PEN pairs: 21 heifer, 399 lb, with 20
       > CHUTE 21 400
       PEN heifers: 21 heifer, 400 lb, again (was 399 lb), weaned from 20
+      > UNDO 21
+        MOVE 20 from culls to pairs
+      OK 21 is through at 399 lb to pairs
       """)
   })
 }
@@ -301,5 +304,96 @@ test "a pen that UNDO gives back to a mother still counts as it was chosen" {
         MOVE 20 from culls to pairs
       PEN pairs: 21 heifer, 450 lb, with 20
       """)
+  })
+}
+
+// ## UNDO
+
+test "taking back the trip that weaned a calf makes them a pair again" {
+  with_weaning_day(() => {
+    set_up(["CHUTE 21 450", "CHUTE 20 1000"])
+    restart()
+    play("""
+      > UNDO 21
+      OK 21 isn't through
+      > CLOSE
+        SALE culls: 1 head, 1000 lb, average 1000 lb
+          20 1000 lb
+        MISSING 10 cow, born 2019-03-01, nursing 11
+        MISSING 11 steer, born 2026-03-15, calf of 10
+        MISSING 21 heifer, born 2026-04-01, calf of 20; join 20 in culls
+      OK 2026-10-15 closed: 1 through, 3 missing, 0 to move
+      > SHIP culls
+      ERR 21 is missing, and its pair can't be sold without it
+      """)
+    set_up(["OPEN 2026-10-15", "CHUTE 21 450", "HOLD 21 pinkeye"])
+    play("""
+      > UNDO 21
+        MOVE 20 from culls to dry
+      OK 21 isn't through
+      """)
+  })
+}
+
+test "a mother that gets her calf back keeps her pen only if it's still due" {
+  (dropped, moves) = each((3, ""), (2, "  MOVE 20 from culls to pairs\n"))
+  with_weaning_day(() => {
+    set_up(["CHUTE 21 450", "CHUTE 20 1000", "DROP {dropped}"])
+    expect send("chute", "UNDO 21") == "{moves}OK 21 isn't through"
+  })
+}
+
+test "a calf whose mother has been removed stays weaned, as if by hand" {
+  with_weaning_day(() => {
+    set_up(["CHUTE 21 450", "REMOVE 20"])
+    play("""
+      > UNDO 21
+      OK 21 isn't through
+      > FIND 21
+        21 heifer, born 2026-04-01
+      OK 1 found
+      """)
+  })
+}
+
+test "so does one whose mother has no room or is unweaned, and it's back in its earlier pen" {
+  is_full = each(false, true)
+  with_weaning_day(() => {
+    set_up(["CHUTE 11 449", "CHUTE 11 450"])
+    if is_full {
+      for calf in 1..=8 { set_up(["ADD {calf} bull 2026-03-01", "PAIR {calf} 10"]) }
+    } else {
+      set_up(["PAIR 10 20"])
+    }
+
+    play("""
+      > UNDO 11
+      OK 11 is through at 449 lb to pairs
+      > FIND 11
+        11 steer, born 2026-03-15, through at 449 lb to pairs
+      OK 1 found
+      """)
+  })
+}
+
+test "a mother that was added again as a heifer is called out of the weaning pen" {
+  with_weaning_day(() => {
+    set_up(["CHUTE 11 500", "REMOVE 10", "ADD 10 heifer 2024-03-01", "CHUTE 10 1000"])
+    expect send("chute", "UNDO 11") == "  MOVE 10 from heifers to dry\nOK 11 isn't through"
+  })
+}
+
+test "UNDO doesn't reverse a later PAIR and WEAN" {
+  with_weaning_day(() => {
+    set_up(["CHUTE 11 500", "CHUTE 11 505", "PAIR 11 10", "WEAN 11", "UNDO 11", "UNDO 11"])
+    expect send("chute", "FIND 11") == "  11 steer, born 2026-03-15\nOK 1 found"
+  })
+}
+
+test "a mother's UNDO doesn't call back a calf that was weaned by hand after it followed her" {
+  with_sale_day(() => {
+    set_up(["CHUTE 10 850", "CHUTE 11 500", "WEAN 11"])
+    expect send("chute", "UNDO 10") == "OK 10 isn't through"
+    expect send("chute", "REPORT").starts_with("  SALE culls: 1 head, 500 lb,")
   })
 }
