@@ -3,7 +3,7 @@ import tasks
 import server/scenarios {
   checkpoint, power_loss, send_sigterm, set_disk_fault, start, wait, write_bytes,
 }
-import ./operator { play, send, set_up, with_server }
+import ./operator { play, send, set_up, with_server, with_weaning_day }
 
 with scenarios
 
@@ -86,6 +86,15 @@ test "a calf that races the UNDO of its mother's sale weight isn't left in the s
   }))
 }
 
+test "a mother that races her calf ends up in the same pen, whichever is first" {
+  (pounds, line) =
+    each((450, "SALE culls: 1 head, 1000 lb,"), (399, "KEEP pairs: 2 head, 1399 lb,"))
+  with_weaning_day(() => simulate(only: [], () => {
+    _ = tasks.map(["20 1000", "21 {pounds}"], entry => send(entry, "CHUTE {entry}"))
+    expect send("office", "CLOSE").contains(line)
+  }))
+}
+
 test "two UNDOs at once take back a trip each" {
   with_pair(() => simulate(only: [], () => {
     set_up(["CHUTE 11 500", "CHUTE 11 505", "CHUTE 11 510"])
@@ -113,6 +122,19 @@ test "whatever fails, a trip that got its pen is kept, and sending it again coun
     if reply.starts_with("PEN") { expect retry.contains("again") }
     if reply.starts_with("ERR that wasn't saved") { expect not retry.contains("again") }
     expect send("after", "CLOSE").contains("SALE big: 1 head, 500 lb,")
+  })
+}
+
+test "whatever fails, a calf is weaned only along with its trip" {
+  with_weaning_day(() => {
+    reply = simulate(() => send("chute", "CHUTE 11 500"))
+
+    found = send("after", "FIND 1?")
+    is_weaned = found.contains("weaned from 10, through at 500 lb to steers\n")
+    expect found.ends_with("OK 2 found")
+    expect found.contains("calf of 10\n") == not is_weaned
+    if reply.starts_with("PEN") { expect is_weaned }
+    if reply.starts_with("ERR that wasn't saved") { expect not is_weaned }
   })
 }
 

@@ -1,5 +1,5 @@
-// Compares the records with a plain model of UNDO, for a cow and her calf. The model notes when
-// each thing happened and never rewrites an entry. It uses none of the server's code.
+// Compares the records with a plain model of UNDO and weaning, for a cow and her twins. The model
+// notes when each thing happened and never rewrites an entry. It uses none of the server's code.
 import ./chute
 import ./commands
 import ./protocol
@@ -7,7 +7,7 @@ import ./queries
 import ./refusal { Refusal }
 import ./state { State, empty_state }
 
-type Beast = cow | calf
+type Beast = cow | calf | twin  // The calf is a steer, and its twin is a heifer.
 
 // Each weight suits one goal. With a hold, a sale goal is passed over for the next one down.
 table Load | pounds: Int | pen: Str | pen_if_held: Str {
@@ -24,32 +24,49 @@ type Act =
   | hold(Beast)
   | release(Beast)
   | moved(Beast)
-  | pair_or_wean
+  | pair_or_wean(is_twin: Bool)
+
+// Which weaning goals there are. They come after the others, which suit any animal that's through.
+data Plan { sells_steers: Bool = false, keeps_young: Bool = false }
 
 // A CHUTE, and how things stood just before it.
-data Entry { at: Int, load: Load, stood_in: Text, belonged_in: Text, was_chosen_by: Int? }
+data Entry {
+  at: Int,
+  load: Load,
+  stood_in: Text,
+  belonged_in: Text,
+  was_chosen_by: Int?,
+  was_single: Bool,
+}
 
 data Record {
   entries: List<Entry> = [],
   stands_in: Text = "",
   belongs_in: Text = "",
-  chosen_by: Int? = none,  // When the weight that chose that pen was entered, if it was today.
+  chosen_by: Int? = none,   // When the weight that chose that pen was entered, if it was today.
+  as_single: Bool = false,  // How the cow counted then.
+  weaned_at: Int? = none,   // When the chute weaned it, while that lasts.
   is_held: Bool = false,
   moved_at: Int = 0,
   sorted_afresh_at: Int = 0,
   most_entries: Int = 0,  // The most that it has had at once.
 }
 
-type Model { now: Int = 0, is_pair: Bool = true, records: [Record; 2] = [Record {}, Record {}] }
+type Model {
+  now: Int = 0,
+  nursing: List<Beast> = [:calf],
+  plan: Plan = Plan {},
+  records: [Record; 3] = [Record {}, Record {}, Record {}],
+}
 
 fn Beast.tag(self) -> Text { @name.upper_ascii() }
 
-fn is_sale(pen: Str) -> Bool { pen is "culls" | "feed" }
+fn is_sale(pen: Str) -> Bool { pen is "culls" | "feed" | "steers" }
 
 fn Model.of(self, beast: Beast) -> edit Record { @records[Int(beast)] }
 
 fn Model.family(self, beast: Beast) -> List<Beast> {
-  if @is_pair { [:cow, :calf] } else { [beast] }
+  if beast == :cow or @nursing.has(beast) { [Beast.cow] + @nursing } else { [beast] }
 }
 
 fn Model.is_through(self, beast: Beast) -> Bool { not @of(beast).entries.is_empty() }
@@ -62,27 +79,55 @@ fn Model.is_family_held(self, beast: Beast) -> Bool {
   @family(beast).any(member => @of(member).is_held)
 }
 
+// The pen of the first weaning goal that fits a calf.
+fn Model.weaning_pen(self, calf: Beast, load: Load) -> Text? {
+  if @plan.sells_steers and calf == :calf and load == :top and not @of(calf).is_held {
+    return "steers"
+  }
+
+  if @plan.keeps_young and load is :top | :high { "young" } else { none }
+}
+
+fn Model.is_due(self, calf: Beast) -> Bool {
+  not @is_through(calf) and @weaning_pen(calf, :top) is not none
+}
+
+fn Model.is_cow_single(self) -> Bool { @nursing.all(calf => @is_due(calf)) }
+
 // The cow's last weighing, which stands in until she's through, is a high one.
 fn Model.goals_choose(self, beast: Beast) -> Text {
   head = @family(beast)[0]
   load = @of(head).entries.last()?.load else if head == :cow { Load.high } else { return "rest" }
+  if @of(head).weaned_at is not none { return @weaning_pen(head, load) else "rest-calves" }
   if @is_family_held(beast) { load.pen_if_held } else { load.pen }
 }
 
-fn Model.assign(edit self, beast: Beast, pen: Str, chosen_by: Int?) {
+fn Model.assign(edit self, beast: Beast, pen: Str, chosen_by: Int?, as_single: Bool) {
   for member in @family(beast) {
     @of(member).belongs_in = pen
     @of(member).chosen_by = chosen_by
+    @of(member).as_single = as_single
   }
 }
 
 fn Model.sort(edit self, beast: Beast) {
-  @assign(beast, @goals_choose(beast), @of(@family(beast)[0]).entries.last()?.at)
+  @assign(beast, @goals_choose(beast), @of(@family(beast)[0]).entries.last()?.at, @is_cow_single())
 }
 
 fn Model.sort_afresh(edit self, beast: Beast) {
   @sort(beast)
   for member in @family(beast) { @of(member).sorted_afresh_at = @now }
+}
+
+fn Model.recount(edit self) {
+  if @of(:cow).as_single != @is_cow_single() { @sort_afresh(:cow) }
+}
+
+fn Model.pair(edit self, calf: Beast) {
+  @nursing.push(calf)
+  @of(calf).weaned_at = none
+  cow = @of(:cow)
+  @assign(calf, cow.belongs_in, cow.chosen_by, cow.as_single)
 }
 
 fn Model.run(edit self, beast: Beast, load: Load) {
@@ -93,11 +138,19 @@ fn Model.run(edit self, beast: Beast, load: Load) {
     stood_in: before.stands_in,
     belonged_in: before.belongs_in,
     was_chosen_by: before.chosen_by,
+    was_single: before.as_single,
   }
 
   @of(beast).entries.push(entry)
   @of(beast).most_entries = max(@of(beast).most_entries, @of(beast).entries.size)
+  was_nursing = @nursing.has(beast)
+  if was_nursing and @weaning_pen(beast, load) is not none {
+    @nursing.retain(calf => calf != beast)
+    @of(beast).weaned_at = @now
+  }
+
   if not @has_company(beast) { @sort(beast) }
+  if was_nursing { @recount() }
   @of(beast).stands_in = @of(beast).belongs_in
 }
 
@@ -110,18 +163,23 @@ fn Model.needs_dropped_trip(self, beast: Beast) -> Bool {
 fn Model.take_back(edit self, beast: Beast) {
   entry = @of(beast).entries.pop() else return
   if @of(beast).moved_at < entry.at { @of(beast).stands_in = entry.stood_in }
-  if @has_company(beast) or @of(beast).sorted_afresh_at > entry.at {
+  had_weaned = @of(beast).weaned_at == entry.at
+  if had_weaned {
+    @pair(beast)
+    if @of(beast).is_held or @is_through(beast) { @sort_afresh(beast) }
+  } else if @has_company(beast) or @of(beast).sorted_afresh_at > entry.at {
     if is_sale(@of(beast).belongs_in) and @of(beast).chosen_by == entry.at { @sort_afresh(beast) }
   } else if is_sale(entry.belonged_in) and @is_family_held(beast) {
     @sort(beast)
   } else {
-    @assign(beast, entry.belonged_in, entry.was_chosen_by)
+    @assign(beast, entry.belonged_in, entry.was_chosen_by, entry.was_single)
   }
 }
 
 // Returns the reply.
 fn Model.undo(edit self, beast: Beast) -> Text {
   @take_back(beast)
+  if @nursing.has(beast) { @recount() }
   moves = @moves(@family(beast))
   earlier = @of(beast).entries.last() else return "{moves}OK {beast.tag()} isn't through"
   "{moves}OK {beast.tag()} is through at {earlier.load.pounds} lb to {@of(beast).stands_in}"
@@ -152,9 +210,14 @@ fn Model.act(edit self, edit state: State, act: Act) {
   @now += 1
   match act {
     :run(beast, load) => {
+      head = @family(beast)[0]
       @run(beast, load)
       reply = say(edit state, "CHUTE {beast.tag()} {load.pounds}")
-      expect reply.contains("PEN {@of(beast).belongs_in}:")
+      expect reply.starts_with("{@moves(@family(head))}PEN {@of(beast).belongs_in}:")
+      expect reply.contains(", weaned from COW") == (@of(beast).weaned_at is not none)
+      due = @family(beast)[1..].filter(calf => @is_due(calf)).map(calf => calf.tag())
+      expect reply.contains(" to wean") == not due.is_empty()
+      expect due.is_empty() or reply.contains(", {due.join(" and ")} to wean")
     }
     :rerun(beast, first, second) => for load in [first, second] {
       @act(edit state, :run(beast, load))
@@ -176,18 +239,33 @@ fn Model.act(edit self, edit state: State, act: Act) {
       @of(beast).stands_in = @of(beast).belongs_in
       @of(beast).moved_at = @now
     }
-    :pair_or_wean => {
-      _ = say(edit state, if @is_pair { "WEAN calf" } else { "PAIR calf cow" })
-      @is_pair = not @is_pair
-      if @is_pair { @sort_afresh(:cow) }
+    :pair_or_wean(is_twin) => {
+      calf = if is_twin { Beast.twin } else { Beast.calf }
+      if @nursing.has(calf) {
+        _ = say(edit state, "WEAN {calf.tag()}")
+        @nursing.retain(other => other != calf)
+      } else {
+        _ = say(edit state, "PAIR {calf.tag()} cow")
+        @pair(calf)
+        @sort_afresh(:cow)
+      }
     }
   }
 }
 
+fn Model.set_plan(edit self, edit state: State, plan: Plan) {
+  if @plan.sells_steers { _ = say(edit state, "DROP 5") }
+  if @plan.keeps_young { _ = say(edit state, "DROP 5") }
+  if plan.sells_steers { _ = say(edit state, "GOAL steers SALE wean steer lb=1200..") }
+  if plan.keeps_young { _ = say(edit state, "GOAL young KEEP wean lb=1000..") }
+  @plan = plan
+}
+
 fn Model.check_report(self, report: Str) {
   through = Beast.all.filter(beast => @is_through(beast))
-  expect report.contains("open: {through.size} through, {2 - through.size} missing")
+  expect report.contains("open: {through.size} through, {3 - through.size} missing")
   expect report.count("  MOVE ") == @moves(Beast.all).count("  MOVE ")
+  expect report.count("  WEANED ") == @records.count(record => record.weaned_at is not none)
   for beast in through {
     record = @of(beast)
     expect report.contains(@moves([beast]))
@@ -202,8 +280,13 @@ fn Model.check_report(self, report: Str) {
     }
 
     // Nor may a pair be for sale on a weight that was taken back.
-    if @is_pair and is_sale(record.belongs_in) and record.chosen_by is some(at) {
+    if @family(beast).size > 1 and is_sale(record.belongs_in) and record.chosen_by is some(at) {
       expect @of(:cow).entries.any(entry => entry.at == at)
+    }
+
+    // Nor may a calf that the chute weaned be with its mother.
+    if record.weaned_at is not none and @is_through(:cow) {
+      expect record.belongs_in != @of(:cow).belongs_in
     }
   }
 }
@@ -213,6 +296,7 @@ fn open_the_day() -> State {
   for line in [
     "ADD cow cow 2019-03-01 1100 2026-04-15",
     "ADD calf steer 2026-03-15",
+    "ADD twin heifer 2026-03-15",
     "PAIR calf cow",
     "OPEN 2026-10-15",
     "GOAL culls SALE lb=1200..",
@@ -226,13 +310,38 @@ fn open_the_day() -> State {
   state
 }
 
+const undo_twice: List<Act> = [
+  :undo(:cow),
+  :undo(:calf),
+  :undo(:twin),
+  :undo(:twin),
+  :undo(:calf),
+  :undo(:cow),
+]
+
 test "in any order, UNDO takes back one entry and no more" (acts: List<Act>) {
   var state = open_the_day(), model = Model {}
 
   // Taking everything back at the end shows each trip that was kept.
-  unwinding = acts.flat_map(_ => [Act.undo(:cow), :undo(:calf), :undo(:calf), :undo(:cow)])
+  unwinding = acts.flat_map(_ => undo_twice)
   for act in acts + unwinding {
     model.act(edit state, act)
     model.check_report(say(edit state, "REPORT"))
   }
+}
+
+test "in any order, the chute weans the calves that fit, as the weaning goals come and go" (
+  spells: List<(Plan, [Act; 4])>,
+) {
+  var state = open_the_day(), model = Model {}
+  model.act(edit state, :pair_or_wean(is_twin: true))
+  for (plan, acts) in spells {
+    model.set_plan(edit state, plan)
+    for act in acts {
+      model.act(edit state, act)
+      model.check_report(say(edit state, "REPORT"))
+    }
+  }
+
+  for act in spells.flat_map(_ => undo_twice) { model.act(edit state, act) }
 }
