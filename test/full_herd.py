@@ -93,6 +93,17 @@ def run_cow(operator, number):
     operator.send(f"CHUTE {cow(number)} 1250", pen(number))
 
 
+def buy_back(operator, number):
+    if not is_held(number):
+        add_pair(operator, number)
+
+
+def wean_pair(operator, number):
+    """A held calf passes over the weaning goals, which all sell, and stays on the cow."""
+    operator.send(f"CHUTE {cow(number)} 1250", "PEN rest:" if is_held(number) else "PEN dry:")
+    operator.send(f"CHUTE {calf(number)} 500", "PEN rest:" if is_held(number) else "PEN steers:")
+
+
 server = start_server()
 try:
     for_each_pair(add_pair)
@@ -122,6 +133,18 @@ try:
     office.timed("OPEN 2020-10-16", "ERR pairs hasn't been shipped")
     office.timed("SHIP pairs", "OK shipped pairs: 9000 head, 7875000 lb")
     office.timed("OPEN 2020-10-16")
+
+    for_each_pair(buy_back)
+    for number in range(98):
+        office.send(f"GOAL pen-{number} SALE wean tag=*X{number}")
+    office.timed("GOAL steers SALE wean lb=450..")
+    office.send("GOAL dry KEEP single")
+    for_each_pair(wean_pair)
+    office.timed(f"UNDO {calf(1)}", f"OK {calf(1)} isn't through")
+    office.timed(f"CHUTE {calf(1)} 500", f"PEN steers: {calf(1)} steer, 500 lb, weaned from")
+    report = office.timed("CLOSE", "OK 2020-10-16 closed: 10000 through, 0 missing, 0 to move")
+    assert sum(line.startswith("  WEANED ") for line in report) == 4500
+    office.timed("SHIP steers", "OK shipped steers: 4500 head, 2250000 lb")
 
     server.terminate()
     assert server.wait(10) == 0
