@@ -43,7 +43,6 @@ pub fn Animal.weaned_from(self) -> Tag? { @trip?.weaned_from }
 
 pub fn Animal.forget_weaning(edit self) {
   if edit @trip is some(trip) { trip.weaned_from = none }
-  for edit earlier in @earlier_trips { earlier.trip.weaned_from = none }
 }
 
 pub fn Animal.fits(self, reading: Reading) -> Bool {

@@ -73,9 +73,10 @@ pub fn take_turn(edit state: State, question: Question?, step: Step) -> Turn {
   claim if succeeds and result.question is not none { State.record_trip never called }
 
   claim if (old state).has_one_pen_per_name() { state.has_one_pen_per_name() }
-  claim if (old state).is_keyed() {
-    state.is_keyed() and state.keeps_herd_of(old state) and state.keeps_pairs_of(old state)
-  }
+  claim if (old state).is_keyed() { state.is_keyed() and state.keeps_herd_of(old state) }
+
+  // A calf is weaned only by its own trip, and a weaning goal that fits it.
+  claim if (old state).is_keyed() { state.weans_only_at(old state, typed_pounds(question, step)) }
 
   // A likely weight for a whole tag is recorded with no question.
   claim if step is :enter(reading, pounds)

@@ -74,6 +74,8 @@ pub fn run(edit state: State, command: Command, now: Moment) -> Text {
     }
   }
 
+  claim if (old state).is_keyed() { state.keeps_held_animals_of(old state) }
+
   match command {
     :add(animal, is_sure) => {
       if animal.latest_date() < animal.born { fail Refusal.weighed_before_birth }

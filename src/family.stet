@@ -13,45 +13,62 @@ const max_trips = 20  // Kept for each animal. Every trip saves them all again.
 
 pub type Family {
   pub readonly members: List<Animal>,  // The head comes first, and then her calves.
-  pub readonly pen: Pen = rest,        // Where all of them belong, once any of them is through.
-  sorted_as_single: Bool = false,      // How the head counted when that pen was chosen.
+  pub readonly pen: Pen = rest,  // Where all of them belong, once any of them is through.
+  pub readonly sorted_as_single: Bool = false,  // How the head counted when that pen was chosen.
 } where members.size >= 1
   // An animal under a sale hold is never in a sale group.
   claim every animal in @members { animal.holds.size == 0 or @pen.use is not :sale }
+  // A mother is a cow, and no cow is ever in a weaning pen. A calf that the chute weaned always is.
+  claim @members.size == 1 or @members[0].kind is :cow
+  claim every animal in @members {
+    if @pen.is_weaning { animal.kind is not :cow } else { animal.trip?.weaned_from is none }
+  }
   // No animal is in it twice.
   // allow(slow-guard): a family has at most nine members.
   claim every at, animal in @members {
     every other in @members[..at] { other.tag != animal.tag }
   }
   // Only pairing and weaning change who is in a family.
-  claim every method except [adopt, wean] {
+  claim every method except [adopt, take_back, wean, wean_by_trip] {
     @members.size == (old @members).size
       and every at, animal in old @members { @members[at].tag == animal.tag }
   }
   // A hold lasts until it's released.
-  claim every method except [release, wean] {
+  claim every method except [release, wean, wean_by_trip] {
     every at, animal in old @members {
       at < @members.size and every reason in animal.holds { @members[at].holds.has(reason) }
     }
   }
   // Nobody is taken to have left a pen just because the family's has changed.
-  claim every method except [record_trip, undo_trip, record_move, end_session, wean] {
+  claim every method except [record_trip, undo_trip, record_move, end_session, wean, wean_by_trip] {
     every at, animal in old @members {
       at < @members.size and @members[at].trip?.pen == animal.trip?.pen
     }
   }
   // Only the chute, an UNDO or the end of a session changes what an animal weighs.
-  claim every method except [record_trip, undo_trip, end_session, wean] {
+  claim every method except [record_trip, undo_trip, end_session, wean, wean_by_trip] {
     every at, animal in old @members {
       at < @members.size
         and @members[at].trip?.pounds == animal.trip?.pounds
         and @members[at].last_weighing == animal.last_weighing
     }
   }
+  // A mother stays a cow when her calves are gone.
+  claim every method {
+    @members[0].kind is :cow or (old @members)[0].kind is not :cow
+  }
+  // Only a pairing, an UNDO or the end of the session ends a weaning at the chute.
+  claim every method except [adopt, take_back, undo_trip, end_session] {
+    @members[0].trip?.weaned_from == (old @members)[0].trip?.weaned_from
+  }
 
 pub Family is store.Row
 
-pub fn Family.new(take head: Animal) -> Family { Family { members: [head] } }
+pub fn Family.new(take head: Animal) -> Family {
+  require head.trip is none
+
+  Family { members: [head] }
+}
 
 // The mother, or the only animal.
 pub fn Family.head(self) -> read Animal { @members[0] }
@@ -81,6 +98,15 @@ pub spec fn Family.joins(self, one: Family, other: Family) -> Bool {
   (every tag: Tag { @has(tag) == (one.has(tag) or other.has(tag)) }) and every tag: Tag {
     every reason: Label {
       if one.has_hold(tag, reason) or other.has_hold(tag, reason) { @has_hold(tag, reason) }
+    }
+  }
+}
+
+// The two families have just its animals, and all of their holds.
+pub spec fn Family.splits_into(self, one: Family, other: Family) -> Bool {
+  (every tag: Tag { @has(tag) == (one.has(tag) or other.has(tag)) }) and every tag: Tag {
+    every reason: Label {
+      if @has_hold(tag, reason) { one.has_hold(tag, reason) or other.has_hold(tag, reason) }
     }
   }
 }
@@ -121,10 +147,15 @@ spec fn chosen_pen(members: [Animal], session: Session) -> Pen {
     animal: mother,
     pounds: mother.trip?.pounds else mother.last_weighing?.pounds,
     months: mother.born.months_until(session.date),
-    is_pair: any calf in members[1..] { not session.is_due(calf) },
+    is_pair: not session.has_all_due(members),
     is_held: any animal in members { animal.holds.size > 0 },
     needs_weaning_pen: mother.trip?.weaned_from is not none,
   })
+}
+
+// `tag` is a calf, and its mother doesn't count as she did when the pen in `before` was chosen.
+spec fn Family.is_recounted(self, before: Family, tag: Tag, session: Session) -> Bool {
+  tag != before.members[0].tag and session.has_all_due(@members) != before.sorted_as_single
 }
 
 pub fn Family.record_trip(edit self, tag: Tag, pounds: Pounds, session: Session) {
@@ -146,9 +177,26 @@ pub fn Family.record_trip(edit self, tag: Tag, pounds: Pounds, session: Session)
     @pen == chosen_pen(@members, session)
   }
 
-  // Nothing changes for the others, and if one of them is already in a pen, that's the pen.
+  claim if succeeds and tag != @members[0].tag { not @sorted_as_single }
+
+  // So does a calf whose mother was sorted as a single. The others keep their weights and stay put.
+  spec is_resorted = tag != (old @members)[0].tag and old @sorted_as_single
+  claim if succeeds and is_resorted {
+    @pen == chosen_pen(@members, session) and @head().trip?.chose_pen != false
+  }
+
   claim every at, other in old @members {
     if other.tag != tag {
+      @members[at].trip?.pounds == other.trip?.pounds
+        and @members[at].trip?.pen == other.trip?.pen
+        and @members[at].earlier_trips.size == other.earlier_trips.size
+        and @members[at].has_dropped_trips == other.has_dropped_trips
+    }
+  }
+
+  // Otherwise nothing changes for them, and if one of them is already in a pen, that's the pen.
+  claim every at, other in old @members {
+    if other.tag != tag and not is_resorted {
       @members[at] == other and (not other.is_through() or @pen == old @pen)
     }
   }
@@ -156,7 +204,12 @@ pub fn Family.record_trip(edit self, tag: Tag, pounds: Pounds, session: Session)
   // No earlier trip is dropped unless the animal already has 20, counting its latest.
   claim every at, animal in old @members {
     if animal.earlier_trips.size + 1 < 20 {
-      @members[at].earlier_trips.first_items(animal.earlier_trips.size) == animal.earlier_trips[..]
+      every back, was in animal.earlier_trips {
+        @members[at].earlier_trips.get(back) is some(kept)
+          and kept.trip.pounds == was.trip.pounds
+          and kept.trip.pen == was.trip.pen
+          and (is_resorted or kept == was)
+      }
     }
   }
 
@@ -189,6 +242,43 @@ fn replace_trip(edit animal: Animal, take entry: Trip, family_pen: Pen, sorted_a
 // If the animal is a nursing calf that a weaning goal fits, this records its trip and returns it as
 // a family of its own. Otherwise nothing is recorded.
 pub fn Family.wean_by_trip(edit self, tag: Tag, pounds: Pounds, session: Session) -> Family? {
+  claim succeeds == (old self).has(tag)
+  claim if fails or result is none { self == old self }
+  claim if succeeds {
+    (result is not none)
+      == any calf in (old @members)[1..] { calf.tag == tag and session.has_goal_for(calf, pounds) }
+  }
+
+  // The calf is in the pen that the weaning goals choose for it.
+  claim if succeeds and result is some(weaned) {
+    weaned.members.size == 1
+      and weaned.head().tag == tag
+      and weaned.head().trip
+        == Trip { pounds, pen: weaned.pen, chose_pen: true, weaned_from: @head().tag }
+      and weaned.pen == chosen_pen(weaned.members, session)
+  }
+
+  // Every animal and every hold ends up in one of the two families, and the mother stays.
+  claim @head().tag == (old self).head().tag
+  claim if succeeds and result is some(weaned) { (old self).splits_into(self, weaned) }
+  claim if succeeds and result is some(weaned) {
+    every pen: Pen {
+      if @occupies(pen) or weaned.occupies(pen) {
+        (old self).occupies(pen) or session.can_choose(pen)
+      }
+    }
+  }
+
+  // She keeps her pen unless she now counts differently.
+  claim if succeeds and result is not none {
+    @pen
+      == if @is_recounted(old self, tag, session) {
+        chosen_pen(@members, session)
+      } else {
+        old @pen
+      }
+  }
+
   mother = @head().tag
   if tag == mother or not session.weans(@member(tag), pounds) { return none }
 
@@ -203,6 +293,18 @@ pub fn Family.wean_by_trip(edit self, tag: Tag, pounds: Pounds, session: Session
 
 // Sorts the family afresh if the mother no longer counts as she did when its pen was chosen.
 fn Family.recount(edit self, session: Session) {
+  claim session.has_all_due(@members) == session.has_all_due(old @members)
+  claim @sorted_as_single == session.has_all_due(@members)
+  claim if @sorted_as_single == old @sorted_as_single {
+    self == old self
+  } else {
+    session.can_choose(@pen)
+      and @pen == chosen_pen(@members, session)
+      and @members[0].trip?.chose_pen != false
+  }
+
+  claim every at, animal in old @members { has_same_trips(@members[at], animal) }
+
   if session.counts_as_single(@members) != @sorted_as_single {
     @pen = sort_afresh(edit @members, edit @sorted_as_single, session)
   }
@@ -250,19 +352,32 @@ pub fn Family.undo_trip(edit self, tag: Tag, session: Session, pen_now: fn(Pen) 
     }
   }
 
+  // A calf stays weaned, unless this is the trip that weaned it.
+  claim every at, animal in old @members {
+    if succeeds
+        and animal.tag == tag
+        and animal.earlier_trips.last() is some(kept)
+        and animal.trip?.weaned_from == kept.trip.weaned_from {
+      @members[at].trip?.weaned_from == kept.trip.weaned_from
+    }
+  }
+
   // The trips before those are all still there. Only a fresh sorting forgets the family's old pens.
   claim every at, animal in old @members {
     every back, kept in @members[at].earlier_trips {
       animal.earlier_trips.get(back) is some(was)
         and kept.trip.pounds == was.trip.pounds
         and kept.trip.pen == was.trip.pen
-        and (is_sold_on_it or kept == was)
+        and (is_sold_on_it or @is_recounted(old self, tag, session) or kept == was)
     }
   }
 
-  // Unless the family is sold on that weight, nothing at all changes for the others.
+  // Unless the family is sorted afresh, nothing at all changes for the others.
   claim every at, other in old @members {
-    is_sold_on_it or other.tag == tag or @members[at] == other
+    is_sold_on_it
+      or @is_recounted(old self, tag, session)
+      or other.tag == tag
+      or @members[at] == other
   }
 
   // A family that was sorted to be kept goes into a sale pen only if the goals now choose that.
@@ -277,15 +392,38 @@ pub fn Family.undo_trip(edit self, tag: Tag, session: Session, pen_now: fn(Pen) 
 
   // If another of the family is in a pen, or it has been sorted afresh since, that's still the pen.
   // But a sale pen that the mistaken weight chose is given up, for the one that the goals now
-  // choose.
+  // choose. So is any pen, if a calf's UNDO leaves its mother counting differently.
   claim if (any other in old @members { other.tag != tag and other.is_through() })
       or any animal in old @members {
         animal.tag == tag and animal.earlier_trips.last()?.family_pen is none
       } {
-    if succeeds and is_sold_on_it {
+    if succeeds and (is_sold_on_it or @is_recounted(old self, tag, session)) {
       @pen == chosen_pen(@members, session) and @head().trip?.chose_pen != false
     } else {
       @pen == old @pen
+    }
+  }
+
+  claim if succeeds
+      and not is_sold_on_it
+      and not @is_recounted(old self, tag, session)
+      and any other in old @members { other.tag != tag and other.is_through() } {
+    every at, animal in old @members {
+      animal.tag != tag
+        or @members[at].trip?.chose_pen == animal.earlier_trips.last()?.trip.chose_pen
+    }
+  }
+
+  // Otherwise the family has its old pen back, if that's allowed.
+  claim every at, animal in old @members {
+    if animal.tag == tag
+        and animal.earlier_trips.last()?.family_pen is some(pen_then)
+        and (every other in old @members { other.tag == tag or other.trip is none })
+        and pen_now(pen_then) == pen_then
+        and animal.trip?.weaned_from == animal.earlier_trips.last()?.trip.weaned_from
+        and is_allowed(old @members, pen_then) {
+      @pen == pen_then
+        and @members[at].trip?.chose_pen == animal.earlier_trips.last()?.trip.chose_pen
     }
   }
 
@@ -293,7 +431,12 @@ pub fn Family.undo_trip(edit self, tag: Tag, session: Session, pen_now: fn(Pen) 
   mistaken = @members[at].trip
   earlier = @members[at].earlier_trips.pop()
   if earlier is none and @members[at].has_dropped_trips { fail Refusal.trip_not_kept(tag) }
-  @members[at].trip = earlier.map(kept => Trip { ..kept.trip, pen: pen_now(kept.trip.pen) })
+  @members[at].trip = earlier.map(kept => Trip {
+    ..kept.trip,
+    pen: pen_now(kept.trip.pen),
+    // A weaning that a PAIR has ended doesn't come back.
+    weaned_from: if mistaken?.weaned_from is none { none } else { kept.trip.weaned_from },
+  })
 
   if earlier is some(kept) and kept.family_pen is some(pen_then) and not @is_another_through(tag) {
     pen = pen_now(pen_then)
@@ -305,9 +448,9 @@ pub fn Family.undo_trip(edit self, tag: Tag, session: Session, pen_now: fn(Pen) 
     }
   } else if mistaken?.chose_pen == true and @pen.use is :sale {
     @pen = sort_afresh(edit @members, edit @sorted_as_single, session)
+  } else if at > 0 {
+    @recount(session)
   }
-
-  if at > 0 { @recount(session) }
 }
 
 // `pen` is what the name of the family's old pen stands for now.
@@ -321,16 +464,29 @@ fn can_go_back(members: [Animal], pen_then: Pen, pen: Pen) -> Bool {
 }
 
 // An entry that's taken back leaves every animal with the trip that it had, and the family with the
-// pen that it had. Nothing calls this, since it's here to be proved.
+// pen that it had. But if it's a calf whose mother counts as single, or did, they may be sorted
+// afresh. Nothing calls this, since it's here to be proved.
 pub fn entry_can_be_taken_back(before: Family, tag: Tag, pounds: Pounds, session: Session) -> Bool {
   require before.members.count(animal => animal.tag == tag) == 1
 
   claim succeeds and result
 
+  may_resort = tag != before.head().tag
+    and (before.sorted_as_single or session.counts_as_single(before.members))
+  prove can_go_back(before.members, before.pen, before.pen)
+  prove is_allowed(before.members, before.pen)
   var after = before
   after.record_trip(tag, pounds, session)
   prove every at, animal in before.members {
     if animal.tag == tag {
+      after.members[at].earlier_trips.last()?.trip.pounds == animal.trip?.pounds
+        and after.members[at].earlier_trips.last()?.trip.pen == animal.trip?.pen
+        and after.members[at].trip?.weaned_from == animal.trip?.weaned_from
+    }
+  }
+
+  prove every at, animal in before.members {
+    if animal.tag == tag and not may_resort {
       after.members[at].earlier_trips.last() == animal.trip.map(trip => EarlierTrip {
         trip,
         family_pen: before.pen,
@@ -343,10 +499,48 @@ pub fn entry_can_be_taken_back(before: Family, tag: Tag, pounds: Pounds, session
     every animal in after.members { animal.tag != tag or animal.trip?.chose_pen == false }
   }
 
+  prove is_allowed(after.members, before.pen)
+  prove tag == before.head().tag or not after.sorted_as_single
   after.undo_trip(tag, session, pen => pen)
 
   prove every at, animal in before.members {
-    if animal.tag == tag { after.members[at].trip == animal.trip }
+    after.members[at].trip?.pounds == animal.trip?.pounds
+      and after.members[at].trip?.pen == animal.trip?.pen
+  }
+
+  prove if not may_resort {
+    every at, animal in before.members { animal.trip is not none or after.members[at] == animal }
+  }
+
+  prove may_resort or session.has_all_due(after.members) == session.has_all_due(before.members)
+  prove every at, animal in before.members {
+    if animal.tag == tag {
+      after.members[at].trip?.weaned_from == animal.trip?.weaned_from
+    }
+  }
+
+  prove every at, animal in before.members {
+    if animal.tag == tag and not may_resort {
+      after.members[at].trip?.chose_pen == animal.trip?.chose_pen
+    }
+  }
+
+  prove every at, animal in before.members {
+    if animal.tag == tag and not may_resort { after.members[at].trip == animal.trip }
+  }
+
+  prove if not may_resort
+      and any other in before.members { other.tag != tag and other.is_through() } {
+    after.pen == before.pen
+  }
+
+  prove every animal in before.members {
+    if not may_resort and animal.tag == tag and animal.is_through() { after.pen == before.pen }
+  }
+
+  if may_resort {
+    return after.members.map(animal => (animal.trip?.pounds, animal.trip?.pen))
+      == before.members.map(animal => (animal.trip?.pounds, animal.trip?.pen))
   }
 
   after.members.map(animal => animal.trip) == before.members.map(animal => animal.trip)
@@ -373,7 +567,8 @@ pub fn follow_mistaken_entry(
   prove mother.earlier_trips.size > 0 or not mother.has_dropped_trips
   prove mother.trip?.chose_pen == true
   after.record_trip(calf, calf_pounds, session)
-  prove after.head() == mother
+  prove after.head().earlier_trips.size > 0 or not after.head().has_dropped_trips
+  prove after.head().trip?.chose_pen == true
   after.undo_trip(before.head().tag, session, pen => pen)
   after
 }
@@ -425,6 +620,8 @@ pub fn Family.end_session(edit self, date: time.Date) {
 // ## Holds
 
 pub fn Family.hold(edit self, tag: Tag, reason: Label, session: Session?) {
+  require session is not none or @head().weaned_from() is none
+
   claim @pen == old @pen or @pen == rest or (session is some(day) and day.can_choose(@pen))
   claim if succeeds {
     any animal in @members { animal.tag == tag and animal.holds.has(reason) }
@@ -515,12 +712,37 @@ pub fn Family.record_move(edit self, tag: Tag, pen_name: Label) {
   for edit earlier in @members[at].earlier_trips { earlier.trip.pen = @pen }
 }
 
+// Nothing about these animals bars them from the pen.
+spec fn is_allowed(members: [Animal], pen: Pen) -> Bool {
+  head = members.first() else return true
+  (every animal in members { animal.holds.size == 0 or pen.use is :keep })
+    and if head.trip?.weaned_from is none {
+      head.kind is not :cow or not pen.is_weaning
+    } else {
+      pen.is_weaning
+    }
+}
+
+// The two differ at most in their trips' notes of how the family was sorted.
+spec fn has_same_trips(now: Animal, was: Animal) -> Bool {
+  (was.trip is not none or now == was)
+    and now.trip?.pounds == was.trip?.pounds
+    and now.trip?.pen == was.trip?.pen
+    and now.trip?.weaned_from == was.trip?.weaned_from
+    and now.earlier_trips.size == was.earlier_trips.size
+    and every back, kept in was.earlier_trips {
+      now.earlier_trips[back].trip.pounds == kept.trip.pounds
+        and now.earlier_trips[back].trip.pen == kept.trip.pen
+    }
+}
+
 // Returns the pen that the goals choose by the head's latest weight, and notes that it did. Sets
 // `as_single` to how she counted.
 fn sort_by_head(edit members: [Animal], edit as_single: Bool, session: Session) -> Pen {
   require members.size >= 1
 
   claim session.can_choose(result) and result == chosen_pen(members, session)
+  claim as_single == session.has_all_due(members) and is_allowed(members, result)
 
   if edit members[0].trip is some(trip) { trip.chose_pen = true }
   as_single = session.counts_as_single(members)
@@ -537,10 +759,11 @@ fn sort_afresh(edit members: [Animal], edit as_single: Bool, session: Session?) 
     result == rest
   }
 
+  claim if session is some(day) { as_single == day.has_all_due(members) }
+  claim if session is not none { is_allowed(members, result) }
+
   // Every trip keeps its weight and its pen.
-  claim every at, animal in old members {
-    members[at].trip?.pounds == animal.trip?.pounds and members[at].trip?.pen == animal.trip?.pen
-  }
+  claim every at, animal in old members { has_same_trips(members[at], animal) }
 
   claim every animal in members {
     every earlier in animal.earlier_trips { earlier.family_pen is none }
@@ -565,6 +788,13 @@ fn sort_afresh(edit members: [Animal], edit as_single: Bool, session: Session?) 
 pub fn Family.check_is_alone(self, tag: Tag) {
   if @head().tag != tag { fail Refusal.unweaned(tag) }
   if @members.size > 1 { fail Refusal.has_calves(tag) }
+}
+
+// It has the same head as `before`, just its animals and the calf, and the calf's holds.
+spec fn Family.has_taken_in(self, before: Family, calf: Animal) -> Bool {
+  @members[0].tag == before.members[0].tag
+    and (every tag: Tag { @has(tag) == (before.has(tag) or tag == calf.tag) })
+    and (every reason in calf.holds { @has_hold(calf.tag, reason) })
 }
 
 // Makes `calf` one of the head's calves. A heifer becomes a cow with her first. The family is
@@ -601,6 +831,8 @@ pub fn Family.adopt(edit self, take calf: Animal, session: Session?) {
     }
   }
 
+  claim if succeeds { @has_taken_in(old self, old calf) }
+
   // The others keep their places.
   claim every at, animal in old @members { @members[at].tag == animal.tag }
 
@@ -616,6 +848,23 @@ pub fn Family.adopt(edit self, take calf: Animal, session: Session?) {
 // pen if she still counts as she did.
 pub fn Family.take_back(edit self, take calf: Animal, session: Session) {
   proved require not @has(calf.tag)
+
+  claim if fails { self == old self }
+  claim if succeeds { @has_taken_in(old self, old calf) }
+
+  claim if succeeds {
+    is_resorted = (old calf).holds.size > 0
+      or (old calf).trip is not none
+      or (old @pen).is_weaning
+      or @is_recounted(old self, (old calf).tag, session)
+    @pen == if is_resorted { chosen_pen(@members, session) } else { old @pen }
+  }
+
+  claim every pen: Pen {
+    if @occupies(pen) {
+      (old self).occupies(pen) or (old calf).trip?.pen == pen or session.can_choose(pen)
+    }
+  }
 
   // She's in a weaning pen only if she was removed, and added again as a heifer.
   if calf.is_held() or calf.is_through() or @pen.is_weaning { return @adopt(calf, session) }

@@ -1,5 +1,6 @@
 // The day's sorting goals. They're tried in order, and the first that suits an animal names its
 // pen.
+import glob
 import ./animal { Animal }
 import ./refusal { Refusal }
 import ./terms { Kind, Pen, Pounds, Reading, rest, rest_calves }
@@ -49,12 +50,12 @@ fn Condition.holds_for(self, subject: Subject) -> Bool {
 }
 
 // What README.md says that each condition means.
-spec fn meets(subject: Subject, condition: Condition) -> Bool {
+pub spec fn meets(subject: Subject, condition: Condition) -> Bool {
   match condition {
     :kinds(kinds) => any kind in kinds { kind == subject.animal.kind }
     :weight(span) => subject.pounds is some(pounds) and is_within(pounds, span)
     :age(span) => is_within(subject.months, span)
-    :tag(reading) => subject.animal.fits(reading)
+    :tag(reading) => glob.matches_bytewise(reading, subject.animal.tag)
     :pair => subject.is_pair
     :single => not subject.is_pair
     :wean => subject.animal.kind is :heifer | :bull | :steer
@@ -65,16 +66,22 @@ spec fn is_within(number: Int, span: Span) -> Bool {
   (span.low else number) <= number <= (span.high else number)
 }
 
+spec fn may_enter(subject: Subject, pen: Pen) -> Bool {
+  (pen.use is :keep or not subject.is_held) and (pen.is_weaning or not subject.needs_weaning_pen)
+}
+
 pub fn Goal.suits(self, subject: Subject) -> Bool {
   claim result
-    == ((@pen.use is :keep or not subject.is_held)
-      and (@pen.is_weaning or not subject.needs_weaning_pen)
-      and every condition in @conditions { meets(subject, condition) })
+    == (may_enter(subject, @pen) and every condition in @conditions { meets(subject, condition) })
 
   not subject.passes_over(@pen) and @conditions.all(condition => condition.holds_for(subject))
 }
 
 pub fn Goal.suits_apart_from_weight(self, subject: Subject) -> Bool {
+  claim result
+    == (may_enter(subject, @pen)
+      and every condition in @conditions { condition is :weight(_) or meets(subject, condition) })
+
   not subject.passes_over(@pen)
     and @conditions.all(condition => condition is :weight(_) or condition.holds_for(subject))
 }
@@ -85,6 +92,11 @@ fn Subject.passes_over(self, pen: Pen) -> Bool {
 
 pub fn choose_pen(goals: [Goal], subject: Subject) -> Pen {
   claim not (subject.is_held and result.use is :sale)
+  claim if subject.needs_weaning_pen {
+    result.is_weaning
+  } else {
+    not (subject.animal.kind is :cow and result.is_weaning)
+  }
 
   claim result == rest or result == rest_calves or any goal in goals { goal.pen == result }
 

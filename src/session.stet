@@ -32,15 +32,42 @@ pub fn Session.choose_pen(self, members: [Animal]) -> Pen {
   })
 }
 
+// ## Weaning
+
+// A weaning goal fits the calf as a single, by its own kind, age, tag and holds, and by its weight
+// unless that's none.
+pub spec fn Session.has_goal_for(self, calf: Animal, pounds: Pounds?) -> Bool {
+  opaque
+  months = calf.born.months_until(@date)
+  subject = Subject { animal: calf, pounds, months, is_pair: false, is_held: false }
+  any goal in @goals {
+    goal.pen.is_weaning
+      and (goal.pen.use is :keep or calf.holds.size == 0)
+      and every condition in goal.conditions {
+        goals.meets(subject, condition) or (pounds is none and condition is :weight(_))
+      }
+  }
+}
+
+pub spec fn Session.has_all_due(self, members: [Animal]) -> Bool {
+  every at in 1..members.size {
+    members[at].trip is none and @has_goal_for(members[at], none)
+  }
+}
+
 // For the goals, a family's head is single if all her calves are due, or she has none.
 pub fn Session.counts_as_single(self, members: [Animal]) -> Bool {
   require members.size >= 1
+
+  claim result == @has_all_due(members)
 
   members[1..].all(calf => @is_due(calf))
 }
 
 // A nursing calf is due if it's still to come, and only its weight could stop it from being weaned.
 pub fn Session.is_due(self, calf: Animal) -> Bool {
+  claim result == (calf.trip is none and @has_goal_for(calf, none))
+
   if calf.is_through() { return false }
   subject = @by_itself(calf, none)
   @goals.any(goal => goal.suits_apart_from_weight(subject))
@@ -48,6 +75,8 @@ pub fn Session.is_due(self, calf: Animal) -> Bool {
 
 // Returns true if a weaning goal fits a nursing calf that weighs this much.
 pub fn Session.weans(self, calf: Animal, pounds: Pounds) -> Bool {
+  claim result == @has_goal_for(calf, pounds)
+
   subject = @by_itself(calf, pounds)
   @goals.any(goal => goal.suits(subject))
 }

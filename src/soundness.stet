@@ -21,9 +21,16 @@ pub spec fn State.has_one_pen_per_name(self) -> Bool {
   }
 }
 
-// A goal or an animal gives this pen's name its use. `rest` always has one.
+// A goal or an animal gives this pen's name its use. `rest` and `rest-calves` always have one.
 spec fn State.is_in_use(self, pen: Pen) -> Bool {
-  pen == rest or (@session is some(session) and session.can_choose(pen)) or @is_occupied(pen)
+  pen == rest
+    or pen == rest_calves
+    or (@session is some(session) and session.can_choose(pen))
+    or @is_occupied(pen)
+}
+
+spec fn State.names_sale_pen(self, name: Label) -> Bool {
+  @is_in_use(Pen { name, use: :sale }) or @is_in_use(Pen { name, use: :sale, is_weaning: true })
 }
 
 spec fn State.is_occupied(self, pen: Pen) -> Bool {
@@ -34,7 +41,8 @@ spec fn State.is_occupied(self, pen: Pen) -> Bool {
 pub spec fn State.has_sale_group(self, name: Label) -> Bool {
   any key: Tag {
     @families.row(key) is some(family)
-      and family.pen == Pen { name, use: :sale }
+      and family.pen.name == name
+      and family.pen.use is :sale
       and any animal in family.members { animal.trip is not none }
   }
 }
@@ -49,11 +57,9 @@ spec fn State.uses_only_pens_of(self, before: State) -> Bool {
 // any goal or any animal has as a sale pen's.
 spec fn State.calls_held_out_of_sale(self, family: Family) -> Bool {
   every animal in family.members {
-    if animal.holds.size > 0
-        and animal.trip is some(trip)
-        and @is_in_use(Pen { name: trip.pen.name, use: :sale }) {
+    if animal.holds.size > 0 and animal.trip is some(trip) and @names_sale_pen(trip.pen.name) {
       family.moves().has(Move { tag: animal.tag, from: trip.pen, to: family.pen })
-        and not @is_in_use(Pen { name: family.pen.name, use: :sale })
+        and not @names_sale_pen(family.pen.name)
     }
   }
 }
@@ -63,6 +69,18 @@ pub proof fn no_held_animal_is_left_in_a_sale_pen(state: State, key: Tag) {
   require state.has_one_pen_per_name()
 
   claim if state.families.row(key) is some(family) { state.calls_held_out_of_sale(family) }
+}
+
+// A calf that the chute weaned never belongs behind the same gate as a cow, such as its mother.
+pub proof fn no_weaned_calf_is_with_a_cow(state: State, one: Tag, other: Tag) {
+  require state.has_one_pen_per_name()
+
+  claim if state.families.row(one) is some(its)
+      and state.families.row(other) is some(hers)
+      and (any calf in its.members { calf.trip?.weaned_from is not none })
+      and (any cow in hers.members { cow.kind is :cow and cow.trip is not none }) {
+    its.pen.name != hers.pen.name
+  }
 }
 
 pub spec fn State.has_animal(self, tag: Tag) -> Bool {
@@ -83,6 +101,34 @@ pub spec fn State.keeps_pairs_of(self, before: State) -> Bool {
   every mother: Tag {
     every calf: Tag {
       if before.nurses(mother, calf) { @nurses(mother, calf) }
+    }
+  }
+}
+
+// The only calf that has left its mother is one that a weaning goal fits at this weight, and whose
+// trip at that weight is now on record.
+pub spec fn State.weans_only_at(self, before: State, pounds: Pounds?) -> Bool {
+  every mother: Tag {
+    every calf: Tag {
+      if before.nurses(mother, calf) and not @nurses(mother, calf) {
+        pounds is some(weight)
+          and before.session is some(day)
+          and before.families.row(mother) is some(family)
+          and (any animal in family.members {
+            animal.tag == calf and day.has_goal_for(animal, weight)
+          })
+          and @families.row(calf) is some(weaned)
+          and weaned.head().trip?.pounds == weight
+          and weaned.head().trip?.weaned_from == mother
+      }
+    }
+  }
+}
+
+pub spec fn State.keeps_held_animals_of(self, before: State) -> Bool {
+  every key: Tag {
+    if before.families.row(key) is some(family) {
+      every animal in family.members { animal.holds.size == 0 or @has_animal(animal.tag) }
     }
   }
 }

@@ -114,25 +114,39 @@ pub fn State.pair(edit self, calf: Tag, mother: Tag) {
   // It's the present session's goals that sort the pair.
   claim before Family.adopt(_, _, day) { day == old @session }
 
-  session = @session
-  _ = @join(calf, mother, (family, animal) => family.adopt(animal, session))
+  family = @family_of(mother)
+  if family.head().tag == mother and family.calves().any(animal => animal.tag == calf) { return }
+
+  _ = @join(calf, mother, is_undo: false)
 }
 
-// Moves the calf into the mother's family, by `add_calf`, and returns that family.
-fn State.join(
-  edit self,
-  calf: Tag,
-  mother: Tag,
-  add_calf: fn(edit Family, Animal) fails Refusal,
-) -> Family {
+// Moves the calf into the mother's family, for a PAIR or an UNDO, and returns that family.
+fn State.join(edit self, calf: Tag, mother: Tag, is_undo: Bool) -> Family {
+  claim @keeps_all_of(old self)
+  claim if fails { identical(self, old self) }
+  claim if succeeds and (old self).is_keyed() { @nurses(mother, calf) }
+  claim if succeeds { @families.row(result.head().tag) == result }
+
   var family = @family_of(mother)
   if family.head().tag != mother { fail Refusal.unweaned(mother) }
-  if family.calves().any(animal => animal.tag == calf) { return family }
 
   single = @family_of(calf)
   single.check_is_alone(calf)
   if calf == mother { fail Refusal.not_a_mother(mother, calf) }
-  add_calf(edit family, single.head())
+  if is_undo {
+    family.take_back(single.head(), @open_session())
+  } else {
+    family.adopt(single.head(), @session)
+  }
+
+  prove every pen: Pen {
+    if single.head().trip?.pen == pen { single.occupies(pen) }
+  }
+
+  prove every pen: Pen {
+    if family.occupies(pen) { @is_in_use(pen) }
+  }
+
   spec before = self
   @families.remove(calf)
   @put(family)
@@ -433,15 +447,32 @@ pub fn State.record_trip(edit self, tag: Tag, pounds: Pounds) -> Family {
     entered == tag and weight == pounds and old @session == day
   }
 
-  claim if succeeds {
-    @families.row(result.head().tag) == result
-      and @families.differs_only_at(old @families, result.head().tag)
-      and any animal in result.members {
-        animal.tag == tag and animal.trip?.pounds == pounds and animal.trip?.pen == result.pen
-      }
+  claim before Family.wean_by_trip(_, entered, weight, day) {
+    entered == tag and weight == pounds and old @session == day
   }
 
-  claim @keeps_all_of(old self)
+  // The weaning goals are always tried first.
+  claim before Family.record_trip(_, _, _, _) { Family.wean_by_trip returned none }
+
+  claim if succeeds and result.head().trip?.weaned_from is none {
+    @families.differs_only_at(old @families, result.head().tag)
+  }
+
+  claim if (old self).is_keyed() {
+    every key: Tag {
+      key == tag or (old self).nurses(key, tag) or @families.row(key) == (old @families).row(key)
+    }
+  }
+
+  claim if succeeds {
+    @families.row(result.head().tag) == result and any animal in result.members {
+      animal.tag == tag and animal.trip?.pounds == pounds and animal.trip?.pen == result.pen
+    }
+  }
+
+  claim @uses_only_pens_of(old self)
+  claim if (old self).is_keyed() { @is_keyed() and @keeps_herd_of(old self) }
+  claim if (old self).is_keyed() { @weans_only_at(old self, pounds) }
 
   session = @open_session()
   var family = @family_of(tag)
@@ -474,16 +505,29 @@ pub fn State.undo_trip(edit self, tag: Tag) -> Family {
 
   session = @open_session()
   weaned_from = @family_of(tag).member(tag).weaned_from()
-  family = @undo_in_family(tag, session)
+  var family = @undo_in_family(tag, session)
   if weaned_from is some(mother) and family.member(tag).weaned_from() is none {
     // If PAIR would refuse them, the calf stays weaned, as if by hand.
-    return @join(tag, mother, (hers, calf) => hers.take_back(calf, session)) catch _ { family }
+    family = @join(tag, mother, is_undo: true) catch _ { family }
+  }
+
+  prove @families.row(family.head().tag) == family
+  proof if @has_one_pen_per_name() {
+    no_held_animal_is_left_in_a_sale_pen(self, family.head().tag)
   }
 
   family
 }
 
 fn State.undo_in_family(edit self, tag: Tag, session: Session) -> Family {
+  proved require @session == session
+
+  claim @session == old @session
+  claim if succeeds { @families.row(result.head().tag) == result }
+  claim if (old self).has_one_pen_per_name() { @has_one_pen_per_name() }
+  claim if (old self).is_keyed() { @is_keyed() and @keeps_herd_of(old self) }
+  claim if (old self).is_keyed() { @keeps_pairs_of(old self) }
+
   var family = @family_of(tag)
 
   // If the animal's old pen is empty, its name gets its use back, for the family's pen too.
@@ -531,10 +575,6 @@ fn State.undo_in_family(edit self, tag: Tag, session: Session) -> Family {
   }
 
   prove if start.is_keyed() { @keeps_herd_of(start) }
-  proof if @has_one_pen_per_name() {
-    no_held_animal_is_left_in_a_sale_pen(self, family.head().tag)
-  }
-
   family
 }
 
