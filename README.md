@@ -1,8 +1,8 @@
 # Cattle chute sorting dialogue
 A TCP server for working day. The operator types what can be read of a tag, and a weight. The server
 identifies the animal, questions an unlikely weight, and names a pen by the day's goals, keeping
-nursing pairs together and held animals out of the sale. Closing lists the missing and the weights
-of the sale groups.
+nursing pairs together and held animals out of the sale. It can wean the calves as they come through.
+Closing lists the missing and the weights of the sale groups.
 
     stet build
     tmp/main --listen 127.0.0.1:7000 --data data
@@ -56,6 +56,64 @@ You type the lines that are marked with `>`, without the mark.
       MISSING 90 bull, born 2021-02-01
     OK 2026-10-15 closed: 4 through, 1 missing, 0 to move
 
+## A weaning day
+A goal with `wean` weans each nursing calf that fits it. Here the steer is heavy enough, but the
+heifer isn't, so she stays on the cow, who is called back from the sale.
+
+    > ADD 10 cow 2019-03-01
+    OK added 10
+    > ADD 11 steer 2026-03-15
+    OK added 11
+    > PAIR 11 10
+    OK 11 is the calf of 10
+    > ADD 20 cow 2013-03-01
+    OK added 20
+    > ADD 21 heifer 2026-04-01
+    OK added 21
+    > PAIR 21 20
+    OK 21 is the calf of 20
+    > OPEN 2026-10-15
+    OK opened 2026-10-15
+    > GOAL steers SALE wean steer lb=450..
+    OK goal 1
+    > GOAL heifers KEEP wean heifer lb=400..
+    OK goal 2
+    > GOAL culls SALE cow single months=144..
+    OK goal 3
+    > GOAL pairs KEEP pair
+    OK goal 4
+    > GOAL dry KEEP cow
+    OK goal 5
+    > CHUTE 11 500
+    PEN steers: 11 steer, 500 lb, weaned from 10
+    > CHUTE 10 1100
+    PEN dry: 10 cow, 1100 lb
+    > CHUTE 20 1000
+    PEN culls: 20 cow, 1000 lb, 21 to wean
+    > CHUTE 21 380
+      MOVE 20 from culls to pairs
+    PEN pairs: 21 heifer, 380 lb, with 20
+    > MOVED 20 pairs
+    OK 20 is in pairs
+    > CLOSE
+      KEEP dry: 1 head, 1100 lb, average 1100 lb
+      KEEP pairs: 2 head, 1380 lb, average 690 lb
+      SALE steers: 1 head, 500 lb, average 500 lb
+        11 500 lb
+      WEANED 11 from 10: 500 lb at 214 days
+    OK 2026-10-15 closed: 4 through, 0 missing, 0 to move
+
+- A weaning goal's pen is a *weaning pen*, which no other kind of goal can share. Cows and pairs pass
+  over the goal. For any other animal by itself, such as an orphan, it's an ordinary one.
+- A nursing calf tries only the weaning goals, as `single`, by its own kind, age, tag, weight and
+  holds. If none fits, it goes with its mother.
+- A calf that the chute weaned goes on trying only those, and else goes to `rest-calves`. A `PAIR` of
+  it, or a new session, ends that.
+- A nursing calf is *due*, and is shown as `to wean`, if it isn't through and would fit a weaning goal
+  with `lb=` left aside. For the goals, a mother is `single` if all her calves are due. For holds and
+  `SHIP` they're still a pair. If a calf's trip or `UNDO` changes how she counts, she's sorted afresh.
+- An `UNDO` of the trip that weaned a calf makes them a pair again, unless `PAIR` would refuse that.
+
 ## Commands
 Case doesn't matter, and weights are whole pounds. A *reading* is a tag with `?` for one unreadable
 character and `*` for any number. A reply may have indented lines, and ends with one that begins
@@ -72,7 +130,7 @@ with `OK`, `PEN`, `ASK` or `ERR`.
 | `CHUTE reading pounds` | Enters the animal in the chute |
 | `PICK tag`, `YES`, `NO` | Answers a question. A new `CHUTE` replaces it |
 | `UNDO tag` | Takes back the animal's latest trip, which was entered by mistake. Any earlier one counts again. If that weight chose a sale pen for its family, the family is sorted again without it |
-| `MOVED tag pen` | Confirms a `MOVE`, which a late hold, a pairing or an `UNDO` can ask for |
+| `MOVED tag pen` | Confirms a `MOVE`, which a late hold, a pairing, a calf's trip or an `UNDO` can ask for |
 | `CLOSE`, `REPORT` | Closes the session with a report, or just shows the report |
 | `SHIP pen` | After the close, takes a sale group out of the herd |
 | `HELP`, `QUIT` | Lists the commands, or hangs up |
@@ -81,7 +139,8 @@ An animal's last 20 trips in a session are kept, and an `UNDO` that needs an old
 
 The first goal whose conditions all hold names the pen, and any other animal goes to `rest`. The
 conditions are kinds (`steer,bull`), weight (`lb=500..650`), age (`months=120..`), a tag (`tag=Y*`),
-and `pair` or `single`. A pair is judged by the mother, and passes over sale goals if either is held.
+`pair` or `single`, and `wean`. A pair is judged by the mother, and passes over sale goals if either
+is held.
 
 ## What's proved
 A *family* is a cow with her unweaned calves, or an animal by itself. The proofs take the store's
@@ -106,26 +165,38 @@ stop short of its wording.
 
 **Pens**
 - The first of a family through gets the pen of the first goal whose conditions hold for the mother,
-  or else `rest`. A held family passes over sale goals. Pairing, or a hold that takes a family out of
-  a sale pen, chooses in the same way.
+  or else `rest`. She's `single` if all her calves are due, and a held family passes over sale goals.
+  Pairing, or a hold that takes a family out of a sale pen, chooses in the same way.
 - An animal in the chute gets its family's pen. If another of the family is already through, that
-  pen doesn't change, and nor does anything about the others.
+  pen doesn't change, and nor does anything about the others. The exceptions are under Weaning.
 - A family with a held animal is never given a sale pen. A family's list of moves has each animal
   that stands in another pen than the family's, once, and no other.
 - After every change, a name stands for one pen only, among the goals and the pens that animals stand
   in or belong in. So a held animal that stands in what's now a sale pen is on its family's list of
   moves, even if an `UNDO` put it back there after the name changed its use.
 - An entry that's taken straight back leaves each animal of the family with the latest trip that it
-  had, and the family with its pen if any of it was through. An entry loses no trip of an animal
-  that has fewer than 20. An `UNDO` takes away at most the latest. Which pens it gives back after a
-  hold or a move is only tested. So are the limit, and that a pen that was left empty comes back with
-  the use that it had.
+  had, and the family with its pen if any of it was through. The pen may differ if it's a calf's entry
+  and the mother counts as single, or did. Taking back an entry that weaned a calf is only tested.
+- An entry loses no trip of an animal that has fewer than 20. An `UNDO` takes away at most the latest.
+  Which pens it gives back after a hold or a move is only tested. So are the limit, and that a pen
+  that was left empty comes back with the use that it had.
 - If another of the family is through, or it has been sorted afresh since the entry, an `UNDO` keeps
-  its pen, unless that's a sale pen and the trip is marked as having chosen it. Then the goals choose
-  by the weight that's left.
+  its pen, unless that's a sale pen and the trip is marked as having chosen it, or a calf's `UNDO`
+  leaves the mother counting differently. Then the goals choose by the weight that's left.
 - So if a mother's entry chooses the pen and a calf follows, or a pairing goes by her entry, and that
   entry is taken back next, the pair is for sale only if the weight that's left says so. That the right
   trip is still marked after any longer run of commands is only tested.
+
+**Weaning**
+- The chute takes a calf from its mother only if a weaning goal fits the calf at the weight that was
+  typed, and its own trip at that weight is then on record. The weaning goals are tried on every trip
+  of a nursing calf, and the first that fits names its pen.
+- A mother is a cow, and stays one. No cow belongs in a weaning pen, and a calf that's marked as weaned
+  by the chute always does, so the two never belong behind one gate. No trip, hold or move takes the
+  mark off. That only the right `UNDO` does, and then pairs them again, is only tested.
+- When her calf is weaned, a mother keeps her pen unless she now counts differently from what's noted
+  with it. Then the goals choose, as they do if she's noted as single and a calf comes through
+  unweaned. That the note is still right after any run of commands is only tested.
 
 **The herd**
 - Only `REMOVE` and `SHIP` take an animal out of the herd. A hold ends only with its own `RELEASE`, so
@@ -150,7 +221,8 @@ Nothing is saved if a change would put a tag in two families, or take a held ani
 The first of those isn't proved, and counting each animal once rests on it.
 
 The proofs about the herd and about pens' names go from one change to the next, starting with an
-empty herd. Nothing checks a data folder's pen names when it's opened.
+empty herd. Nothing checks a data folder's pen names when it's opened. So those about names don't
+cover a session that an earlier release saved with its own `rest-calves` (see NOTES.md).
 
 ## What's only tested
 That's all the rest: parsing, the wording of replies and the `MOVE` lines in them, most refusals, the
@@ -159,4 +231,5 @@ power failure.
 
 In the generated working days of src/talk.tests, a crew enters whole and partial tags, changes the
 goals, leaves moves owed, ships and opens new sessions. It keeps its own account of five animals,
-which the report has to agree with after every step.
+which the report has to agree with after every step. src/undo_model.tests compares generated runs of
+entries, `UNDO`s and weaning goals with a plain model, for a cow and her twins.
