@@ -269,6 +269,25 @@ pub fn Family.wean_by_trip(edit self, tag: Tag, pounds: Pounds, session: Session
     }
   }
 
+  // The others keep their weights, and stay put.
+  claim every other in old @members {
+    other.tag == tag or any now in @members {
+      now.tag == other.tag
+        and now.last_weighing == other.last_weighing
+        and has_same_trips(now, other)
+    }
+  }
+
+  // The calf keeps its earlier trips, unless it already has 20.
+  claim if succeeds and result is some(weaned) {
+    every calf in old @members {
+      if calf.tag == tag and calf.earlier_trips.size + 1 < 20 {
+        weaned.head().earlier_trips.first_items(calf.earlier_trips.size) == calf.earlier_trips[..]
+          and weaned.head().earlier_trips.last()?.trip == calf.trip
+      }
+    }
+  }
+
   // She keeps her pen unless she now counts differently.
   claim if succeeds and result is not none {
     @pen
@@ -567,7 +586,6 @@ pub fn follow_mistaken_entry(
   prove mother.earlier_trips.size > 0 or not mother.has_dropped_trips
   prove mother.trip?.chose_pen == true
   after.record_trip(calf, calf_pounds, session)
-  prove after.head().earlier_trips.size > 0 or not after.head().has_dropped_trips
   prove after.head().trip?.chose_pen == true
   after.undo_trip(before.head().tag, session, pen => pen)
   after

@@ -123,6 +123,7 @@ pub fn State.pair(edit self, calf: Tag, mother: Tag) {
 // Moves the calf into the mother's family, for a PAIR or an UNDO, and returns that family.
 fn State.join(edit self, calf: Tag, mother: Tag, is_undo: Bool) -> Family {
   claim @keeps_all_of(old self)
+  claim @session == old @session
   claim if fails { identical(self, old self) }
   claim if succeeds and (old self).is_keyed() { @nurses(mother, calf) }
   claim if succeeds { @families.row(result.head().tag) == result }
@@ -137,14 +138,6 @@ fn State.join(edit self, calf: Tag, mother: Tag, is_undo: Bool) -> Family {
     family.take_back(single.head(), @open_session())
   } else {
     family.adopt(single.head(), @session)
-  }
-
-  prove every pen: Pen {
-    if single.head().trip?.pen == pen { single.occupies(pen) }
-  }
-
-  prove every pen: Pen {
-    if family.occupies(pen) { @is_in_use(pen) }
   }
 
   spec before = self
@@ -210,6 +203,17 @@ pub fn State.hold(edit self, tag: Tag, reason: Label) -> Family {
 }
 
 pub fn State.release(edit self, tag: Tag, reason: Label) -> Family {
+  // No other hold is lifted.
+  claim if (old self).is_keyed() {
+    every held: Tag {
+      every why: Label {
+        if (old self).has_hold(held, why) and (held != tag or why != reason) {
+          @has_hold(held, why)
+        }
+      }
+    }
+  }
+
   @edit_family(tag, family => family.release(tag, reason))
 }
 
@@ -360,6 +364,15 @@ pub fn State.ship(edit self, pen_name: Label) -> List<Animal> {
     }
   }
 
+  // So no hold leaves with them.
+  claim if (old self).is_keyed() {
+    every tag: Tag {
+      every reason: Label {
+        if (old self).has_hold(tag, reason) { @has_hold(tag, reason) }
+      }
+    }
+  }
+
   // The load is the group that the report shows.
   claim if succeeds {
     result.size == tally.head_in((old self).all_families(), sale_pen)
@@ -403,6 +416,9 @@ pub fn State.ship(edit self, pen_name: Label) -> List<Animal> {
 
 // Returns the sale pen of this name, which may be a weaning pen.
 fn State.sale_pen(self, name: Label) -> Pen {
+  claim result.name == name and result.use is :sale
+  claim result.is_weaning == @is_occupied(Pen { name, use: :sale, is_weaning: true })
+
   weaning_pen = Pen { name, use: :sale, is_weaning: true }
   if @occupied_pens().has(weaning_pen) { weaning_pen } else { Pen { name, use: :sale } }
 }
@@ -477,8 +493,23 @@ pub fn State.record_trip(edit self, tag: Tag, pounds: Pounds) -> Family {
   session = @open_session()
   var family = @family_of(tag)
   if family.wean_by_trip(tag, pounds, session) is some(weaned) {
+    spec start = self
+    spec left = family
     @put(family)
     @families.insert(tag, weaned)
+
+    // The two rows have all that the mother's had.
+    prove if start.is_keyed() {
+      start.families.row(tag) is none
+        and @families.row(left.head().tag) == left
+        and start.families.row(left.head().tag) is some(was)
+        and was.splits_into(left, weaned)
+    }
+
+    prove if start.is_keyed() {
+      every other: Tag { @has_animal(other) == start.has_animal(other) }
+    }
+
     return weaned
   }
 
@@ -492,6 +523,7 @@ pub fn State.undo_trip(edit self, tag: Tag) -> Family {
   // One entry is taken back, for that animal and under the open session's goals.
   claim if succeeds { Family.undo_trip.calls.size == 1 }
   claim before Family.undo_trip(_, undone, day, _) { undone == tag and old @session == day }
+  claim @session == old @session
 
   // The family that's returned for the reply is the one that's stored. Whatever use a pen's name
   // had when a held animal was put there, it's listed to move if that's a sale pen now.
@@ -544,10 +576,6 @@ fn State.undo_in_family(edit self, tag: Tag, session: Session) -> Family {
   // Only the animal's old pen and the family's can have come into use, and neither's name is taken.
   prove every pen: Pen {
     if before.occupies(pen) { @is_in_use(pen) }
-  }
-
-  prove every animal in before.members {
-    if animal.tag == tag { animal.earlier_trips.last()?.trip.pen == stood_in }
   }
 
   spec back_in = stood_in.map(own => @pen_now(own))
