@@ -40,8 +40,6 @@ pub fn run(edit state: State, command: Command, now: Moment) -> Text {
   // A new session never wipes out a sale group, unless the operator says that it's unsold.
   claim if succeeds and state.session?.date != (old state).session?.date {
     command is :open(_, true) or every name: Label { not (old state).has_sale_group(name) }
-  } by {
-    cases command
   }
 
   // OPEN is given the date and the word that were typed.
@@ -76,7 +74,7 @@ pub fn run(edit state: State, command: Command, now: Moment) -> Text {
     }
   }
 
-  claim if (old state).is_keyed() { state.keeps_held_animals_of(old state) } by { cases command }
+  claim if (old state).is_keyed() { state.keeps_held_animals_of(old state) }
 
   match command {
     :add(animal, is_sure) => {

@@ -543,7 +543,6 @@ pub fn State.undo_trip(edit self, tag: Tag) -> Family {
     family = @join(tag, mother, is_undo: true) catch _ { family }
   }
 
-  prove @families.row(family.head().tag) == family
   proof if @has_one_pen_per_name() {
     no_held_animal_is_left_in_a_sale_pen(self, family.head().tag)
   }
@@ -598,9 +597,6 @@ fn State.undo_in_family(edit self, tag: Tag, session: Session) -> Family {
 
   spec start = self
   @put(family)
-  prove if start.is_keyed() {
-    every other: Tag { @has_animal(other) == start.has_animal(other) }
-  }
 
   prove if start.is_keyed() { @keeps_herd_of(start) }
   family
