@@ -1,12 +1,12 @@
 # Notes
 
 ## Open questions about the spec
-- **Should a calf that the chute weaned still be kept from its mother once it's paired with another
-  cow, or given a calf of its own?** Here it isn't. Any `PAIR` of it ends its weaning, and the new
-  pair goes where the goals say, which may be its mother's pen.
-- **What if a session that an earlier release saved has an ordinary pen called `rest-calves`?** Here
-  that pen keeps its use while a goal or an animal has it, by rule 9. Until then weaning goals are
-  refused, in its name, since they could send a calf there.
+- **Should `PUT` let a cow share a pen with calves that the chute weaned, if none of them is hers?**
+  Here it doesn't, since keeping cows and those calves in different kinds of pen is what keeps rule 13
+  through every later sorting. So a lame cow and a lame weaned calf need two sick pens.
+- **Should an `UNDO` of a calf's trip bring back the pen that its mother was `PUT` in, if that trip
+  sorted her again?** Here only an `UNDO` of the animal's own trip does. The calf's `UNDO` sorts her by
+  the goals, as it always has, so she may need another `PUT`.
 
 ## Rules that must always hold
 1. An unweaned calf goes to its mother's pen, whichever comes through first.
@@ -27,6 +27,8 @@
 13. In the session that weans it at the chute, a calf never belongs in the same pen as its mother,
     unless they're paired again.
 14. The chute weans a calf only by its own recorded trip, and a weaning goal that fits it.
+15. Once a `PUT` is confirmed, the animal is counted in that pen, once, and that survives a restart.
+16. `PUT` never changes a weight, or who is through.
 
 ## Other rules that a user would notice
 **The herd**
@@ -60,6 +62,10 @@
 **Weaning at the chute**
 - A name is a weaning pen or not just as it's `SALE` or `KEEP`, whose refusal comes first. `rest` is
   never a weaning pen, and `rest-calves` is always a keep weaning pen.
+- If a session that an earlier release saved has an ordinary pen called `rest-calves`, that pen keeps
+  its use while a goal or an animal has it. Until then weaning goals are refused, in its name.
+- Any `PAIR` of a calf that the chute weaned ends its weaning, even with another cow or a calf of its
+  own. The new pair goes where the goals say, which may be its mother's pen.
 - A weaning goal with `cow` or `pair` is accepted, though cows and pairs pass over it.
 - A calf that was weaned by hand is like any other animal by itself, and tries all the goals.
 - A nursing calf's trip, or an `UNDO` of a calf that's then nursing, sorts the family afresh if the
@@ -67,16 +73,30 @@
   take back too. Either way, the reply lists her family's `MOVE` lines.
 - A `WEANED` line has the calf's latest weight, and its age on the session's date.
 
+**PUT**
+- A `PUT` of one of a pair, mother or calf, gives the whole family that pen. The reply lists a `MOVE`
+  for each of the others that stands elsewhere, and those still to come follow.
+- A sale pen is refused if the animal or any of its family is held.
+- A weaning pen is refused for a cow or her nursing calf, and any other pen for a calf that the chute
+  weaned. For such a calf, a new name makes a keep weaning pen. A hold's refusal comes before these.
+- A pen that a `PUT` chose wasn't chosen by a weight, and goes by how the mother counted at the `PUT`.
+- A hold on a family in a sale pen, a pairing, or a calf's trip or `UNDO` that changes how its mother
+  counts still sorts the family by the goals. A later `UNDO` of an earlier trip doesn't reverse that.
+- An `UNDO` of the animal's own trip that sorted it again gives its family the `PUT`'s pen back. That's
+  so even if another has followed it since, a hold has sorted it afresh, or the trip weaned it. It isn't
+  after a `PAIR` or another `PUT` in the family, or if it couldn't go back to that pen (see UNDO).
+- If an `UNDO` pairs a calf again that was `PUT` in a weaning pen, the goals sort the pair.
+
 **UNDO**
 - Each `UNDO` takes back one trip of the open session, even after a restart or once it is resumed.
   So if its reply is lost, `FIND` the animal before you send it again.
 - If a trip is left, the animal has that weight again, and stands where it stood before the mistaken
-  entry, unless a `MOVED` has placed it since. The reply names both, or says that it isn't through.
-  Either way, it lists the family's `MOVE` lines.
-- The family's pen stays if another of the family is through, or if it has been sorted afresh since
-  that entry. The exception is a sale pen that the mistaken weight chose, at the chute or in a later
-  sorting. Then the family is sorted afresh as by a pairing, by the mother's latest remaining trip, or
-  else her last weighing.
+  entry, unless a `MOVED` or a `PUT` has placed it since. The reply names both, or says that it isn't
+  through. Either way, it lists the family's `MOVE` lines.
+- Unless a `PUT`'s pen comes back, the family's pen stays if another of the family is through, or if it
+  has been sorted afresh or `PUT` since that entry. The exception is a sale pen that the mistaken weight
+  chose, at the chute or in a later sorting. Then the family is sorted afresh as by a pairing, by the
+  mother's latest remaining trip, or else her last weighing.
 - A weight chose a pen if it was the mother's latest when the goals were tried, even if no goal has a
   weight condition. A pen that was saved with no note of what chose it stays.
 - Otherwise the pen goes back to what it was before the entry. If that's a sale pen and one of the
@@ -97,8 +117,8 @@
   follows the calf whatever she weighs.
 - `WEAN`, releasing a hold and changing the goals move nobody who's already through.
 - Pairing sorts the family afresh, and so does a hold on one that's in a sale pen, even after the
-  close. The report counts an animal where it belongs, and repeats its `MOVE` until `MOVED` or
-  another trip. Until then neither pen can be shipped, and no new session can be opened.
+  close. The report counts an animal where it belongs, and repeats its `MOVE` until `MOVED`, `PUT`
+  or another trip. Until then neither pen can be shipped, and no new session can be opened.
 - A name keeps its use while a goal has it, or an animal stands or belongs in that pen. `rest` is
   always a keep pen.
 - A weight condition doesn't hold for a mother who has never been weighed.
