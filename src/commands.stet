@@ -121,6 +121,10 @@ pub fn run(edit state: State, command: Command, now: Moment) -> Text {
       state.record_move(tag, pen_name)
       "OK {tag} is in {pen_name}"
     }
+    :put(tag, pen_name) => {
+      family = state.put_in_pen(tag, pen_name)
+      wording.reply(wording.moves(family), "OK {tag} is in {pen_name}, a {family.pen.use.word} pen")
+    }
     :close => {
       state.close()
       report.write(state)

@@ -40,7 +40,15 @@ pub type Family {
     }
   }
   // Nobody is taken to have left a pen just because the family's has changed.
-  claim every method except [record_trip, undo_trip, record_move, end_session, wean, wean_by_trip] {
+  claim every method except [
+    record_trip,
+    undo_trip,
+    record_move,
+    put_in,
+    end_session,
+    wean,
+    wean_by_trip,
+  ] {
     every at, animal in old @members {
       at < @members.size and @members[at].trip?.pen == animal.trip?.pen
     }
@@ -479,6 +487,13 @@ fn can_go_back(members: [Animal], pen_then: Pen, pen: Pen) -> Bool {
   // Going back mustn't sell a family that's now held, or one that was sorted to be kept.
   is_held = members.any(animal => animal.is_held())
   if pen.use is :sale and (is_held or pen_then.use is :keep) { return false }
+  is_right_kind(members, pen)
+}
+
+// No cow goes in a weaning pen, and a calf that the chute weaned goes in no other.
+fn is_right_kind(members: [Animal], pen: Pen) -> Bool {
+  require members.size >= 1
+
   if pen.is_weaning { members[0].kind is not :cow } else { members[0].weaned_from() is none }
 }
 
@@ -685,8 +700,8 @@ pub fn Family.release(edit self, tag: Tag, reason: Label) {
 
 // ## Moves
 
-// A hold, a new calf or an UNDO can leave an animal in another pen than its family's. It's owed a
-// move until the operator says that it's done, so a lost reply can't hide one.
+// A hold, a new calf, a PUT or an UNDO can leave an animal in another pen than its family's. It's
+// owed a move until the operator says that it's done, so a lost reply can't hide one.
 pub data Move { tag: Tag, from: Pen, to: Pen }
 
 pub fn Family.moves(self) -> List<Move> {
@@ -722,12 +737,30 @@ pub fn Family.record_move(edit self, tag: Tag, pen_name: Label) {
   claim every at, other in old @members { other.tag == tag or @members[at] == other }
 
   at = @position(tag)
-  trip = @members[at].trip else fail Refusal.not_through(tag)
+  if not @members[at].is_through() { fail Refusal.not_through(tag) }
   if pen_name != @pen.name { fail Refusal.wrong_pen(tag, @pen) }
-  @members[at].trip = Trip { ..trip, pen: @pen }
+  stand_in(edit @members[at], @pen)
+}
 
-  // It stands here whichever of its entries turn out to be mistaken.
-  for edit earlier in @members[at].earlier_trips { earlier.trip.pen = @pen }
+// The animal stands in the pen, whichever of its entries turn out to be mistaken.
+fn stand_in(edit animal: Animal, pen: Pen) {
+  if edit animal.trip is some(trip) { trip.pen = pen }
+  for edit earlier in animal.earlier_trips { earlier.trip.pen = pen }
+}
+
+// The operator has put the animal in `pen`, so its whole family belongs there.
+pub fn Family.put_in(edit self, tag: Tag, pen: Pen, session: Session) {
+  at = @position(tag)
+  if not @members[at].is_through() { fail Refusal.not_through(tag) }
+  if pen.use is :sale and @members.first_where(animal => animal.is_held()) is some(held) {
+    fail Refusal.held(held.tag)
+  }
+
+  if not is_right_kind(@members, pen) { fail Refusal.other_weaning_use(pen) }
+  forget_sortings(edit @members)
+  stand_in(edit @members[at], pen)
+  @pen = pen
+  @sorted_as_single = session.counts_as_single(@members)
 }
 
 // Nothing about these animals bars them from the pen.
@@ -789,6 +822,14 @@ fn sort_afresh(edit members: [Animal], edit as_single: Bool, session: Session?) 
 
   claim if session is not none { members[0].trip?.chose_pen != false }
 
+  forget_sortings(edit members)
+
+  // Before the first session there are no goals, and nobody is through.
+  if session is some(day) { sort_by_head(edit members, edit as_single, day) } else { rest }
+}
+
+// Forgets which pens the family had, and which weights chose them.
+fn forget_sortings(edit members: [Animal]) {
   for edit animal in members {
     if edit animal.trip is some(trip) { trip.chose_pen = false }
     for edit earlier in animal.earlier_trips {
@@ -796,9 +837,6 @@ fn sort_afresh(edit members: [Animal], edit as_single: Bool, session: Session?) 
       earlier.trip.chose_pen = false
     }
   }
-
-  // Before the first session there are no goals, and nobody is through.
-  if session is some(day) { sort_by_head(edit members, edit as_single, day) } else { rest }
 }
 
 // ## Pairing and weaning

@@ -25,6 +25,15 @@ test "a client that doesn't begin with a command is cut off, and its later lines
   })
 }
 
+test "a client may begin with PUT, but not with HTTP's" {
+  with_pair(() => {
+    set_up(["CHUTE 10 1200"])
+    expect send("office", "PUT 10 sick") == "OK 10 is in sick, a KEEP pen"
+    expect write_bytes("stranger", "PUT /10 HTTP/1.1\r\n\r\nPUT 10 big\n", 1s).is_closed()
+    expect send("chute", "FIND 10").contains("through at 1200 lb to sick")
+  })
+}
+
 test "an operator's typo leaves the connection open, and QUIT closes it" {
   with_server(() => {
     expect send("chute", "help\r").ends_with("\n  HELP\n  QUIT\nOK")

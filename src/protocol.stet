@@ -24,6 +24,7 @@ pub table Verb | usage: Str {
   no           | "NO"
   undo         | "UNDO tag"
   moved        | "MOVED tag pen"
+  put          | "PUT tag pen"
   report       | "REPORT"
   close        | "CLOSE"
   ship         | "SHIP pen"
@@ -49,6 +50,7 @@ pub type Command =
   | drop(number: Int)
   | undo(Tag)
   | moved(tag: Tag, pen_name: Label)
+  | put(tag: Tag, pen_name: Label)
   | close
   | ship(pen_name: Label)
 
@@ -87,6 +89,7 @@ pub fn parse(line: Str) -> Request {
     (:no, []) => :step(:no)
     (:undo, [tag]) => :command(:undo(parse_tag(tag)))
     (:moved, [tag, pen]) => :command(:moved(parse_tag(tag), parse_label(pen)))
+    (:put, [tag, pen]) => :command(:put(parse_tag(tag), parse_label(pen)))
     (:report, []) => :query(:report)
     (:close, []) => :command(:close)
     (:ship, [pen]) => :command(:ship(parse_label(pen)))

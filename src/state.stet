@@ -223,6 +223,18 @@ pub fn State.record_move(edit self, tag: Tag, pen_name: Label) {
   _ = @edit_family(tag, family => family.record_move(tag, pen_name))
 }
 
+// Overrules the goals for the animal's family, even after the session closes.
+pub fn State.put_in_pen(edit self, tag: Tag, pen_name: Label) -> Family {
+  var family = @family_of(tag)
+  session = @session else fail Refusal.not_through(tag)
+
+  // A name that isn't in use makes a keep pen, of the kind that the animal needs.
+  is_weaning = family.head().weaned_from() is not none
+  family.put_in(tag, @pen_now(Pen { name: pen_name, use: :keep, is_weaning }), session)
+  @put(family)
+  family
+}
+
 // ## The session
 
 // Opening the last session's date again resumes it, for a straggler or after a mistaken CLOSE.
