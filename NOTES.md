@@ -84,7 +84,8 @@
   counts still sorts the family by the goals. A later `UNDO` of an earlier trip doesn't reverse that.
 - An `UNDO` of the animal's own trip that sorted it again gives its family the `PUT`'s pen back. That's
   so even if another has followed it since, a hold has sorted it afresh, or the trip weaned it. It isn't
-  after a `PAIR` or another `PUT` in the family, or if it couldn't go back to that pen (see UNDO).
+  after another `PUT` in the family or a pairing that sorted it afresh, or if the family couldn't go
+  back to that pen (see UNDO).
 - If an `UNDO` pairs a calf again that was `PUT` in a weaning pen, the goals sort the pair.
 
 **UNDO**

@@ -21,6 +21,8 @@ pub data EarlierTrip {
   // Where the family belonged just before that entry, until it's sorted afresh.
   family_pen: Pen?,
   sorted_as_single: Bool = false,  // How its head counted when that pen was chosen.
+  // The pen of a PUT that the entry overruled, until the family's next PUT or pairing.
+  put_in: Pen? = none,
 }
 
 pub data Animal {
@@ -32,6 +34,7 @@ pub data Animal {
   trip: Trip? = none,  // Its latest in this session. Only this one counts, so none counts twice.
   earlier_trips: List<EarlierTrip> = [],  // Its others in this session, oldest first.
   has_dropped_trips: Bool = false,  // It made still earlier ones, which there was no room for.
+  is_put: Bool = false,  // A PUT placed it, and the goals haven't sorted it since.
 } where trip is not none or (earlier_trips.is_empty() and not has_dropped_trips)
 
 pub fn Animal.is_held(self) -> Bool { not @holds.is_empty() }

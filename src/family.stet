@@ -224,7 +224,7 @@ pub fn Family.record_trip(edit self, tag: Tag, pounds: Pounds, session: Session)
   at = @position(tag)
   is_first = not @is_another_through(tag)
   entry = Trip { pounds, pen: @pen, weaned_from: @members[at].weaned_from() }
-  replace_trip(edit @members[at], entry, @pen, @sorted_as_single)
+  replace_trip(edit @members[at], entry, @pen, @sorted_as_single, is_sorted: is_first)
   if is_first {
     @pen = sort_by_head(edit @members, edit @sorted_as_single, session)
   } else if at > 0 {
@@ -234,10 +234,18 @@ pub fn Family.record_trip(edit self, tag: Tag, pounds: Pounds, session: Session)
   @members[at].trip = Trip { ..entry, pen: @pen, chose_pen: is_first and at == 0 }
 }
 
-// Keeps the animal's latest trip for UNDO, along with how its family is sorted.
-fn replace_trip(edit animal: Animal, take entry: Trip, family_pen: Pen, sorted_as_single: Bool) {
+// Keeps the animal's latest trip for UNDO, along with how its family is sorted. If the goals sort
+// the animal on this entry, they overrule any PUT of it.
+fn replace_trip(
+  edit animal: Animal,
+  take entry: Trip,
+  family_pen: Pen,
+  sorted_as_single: Bool,
+  is_sorted: Bool,
+) {
   if animal.trip is some(trip) {
-    animal.earlier_trips.push(EarlierTrip { trip, family_pen, sorted_as_single })
+    put_in: Pen? = if is_sorted and animal.is_put { family_pen } else { none }
+    animal.earlier_trips.push(EarlierTrip { trip, family_pen, sorted_as_single, put_in })
     if animal.earlier_trips.size >= max_trips {
       _ = animal.earlier_trips.remove(0)
       animal.has_dropped_trips = true
@@ -245,6 +253,7 @@ fn replace_trip(edit animal: Animal, take entry: Trip, family_pen: Pen, sorted_a
   }
 
   animal.trip = entry
+  if is_sorted { animal.is_put = false }
 }
 
 // If the animal is a nursing calf that a weaning goal fits, this records its trip and returns it as
@@ -311,7 +320,7 @@ pub fn Family.wean_by_trip(edit self, tag: Tag, pounds: Pounds, session: Session
 
   var members = @wean(tag).members
   entry = Trip { pounds, pen: @pen, chose_pen: true, weaned_from: mother }
-  replace_trip(edit members[0], entry, @pen, @sorted_as_single)
+  replace_trip(edit members[0], entry, @pen, @sorted_as_single, is_sorted: true)
   pen = session.choose_pen(members)
   members[0].trip = Trip { ..entry, pen }
   @recount(session)
@@ -465,14 +474,18 @@ pub fn Family.undo_trip(edit self, tag: Tag, session: Session, pen_now: fn(Pen) 
     weaned_from: if mistaken?.weaned_from is none { none } else { kept.trip.weaned_from },
   })
 
+  if earlier is none { @members[at].is_put = false }
   if earlier is some(kept) and kept.family_pen is some(pen_then) and not @is_another_through(tag) {
     pen = pen_now(pen_then)
     if can_go_back(@members, pen_then, pen) {
       @pen = pen
       @sorted_as_single = kept.sorted_as_single
+      if kept.put_in is not none { @members[at].is_put = true }
     } else {
       @pen = sort_by_head(edit @members, edit @sorted_as_single, session)
     }
+  } else if earlier?.put_in is some(put_in) and can_go_back(@members, put_in, pen_now(put_in)) {
+    @choose_by_eye(at, pen_now(put_in), session)
   } else if mistaken?.chose_pen == true and @pen.use is :sale {
     @pen = sort_afresh(edit @members, edit @sorted_as_single, session)
   } else if at > 0 {
@@ -644,6 +657,7 @@ pub fn Family.end_session(edit self, date: time.Date) {
   for edit animal in @members {
     animal.earlier_trips.clear()
     animal.has_dropped_trips = false
+    animal.is_put = false
     if animal.trip.take() is some(trip) {
       animal.last_weighing = Weighing { pounds: trip.pounds, date }
     }
@@ -757,10 +771,24 @@ pub fn Family.put_in(edit self, tag: Tag, pen: Pen, session: Session) {
   }
 
   if not is_right_kind(@members, pen) { fail Refusal.other_weaning_use(pen) }
-  forget_sortings(edit @members)
+  forget_overruled_puts(edit @members)
   stand_in(edit @members[at], pen)
+  @choose_by_eye(at, pen, session)
+}
+
+// Gives the family the pen that the animal at `at` was put in.
+fn Family.choose_by_eye(edit self, at: Size, pen: Pen, session: Session) {
+  forget_sortings(edit @members)
+  @members[at].is_put = true
   @pen = pen
   @sorted_as_single = session.counts_as_single(@members)
+}
+
+// No UNDO goes back to an earlier PUT's pen after this.
+fn forget_overruled_puts(edit members: [Animal]) {
+  for edit animal in members {
+    for edit earlier in animal.earlier_trips { earlier.put_in = none }
+  }
 }
 
 // Nothing about these animals bars them from the pen.
@@ -823,6 +851,7 @@ fn sort_afresh(edit members: [Animal], edit as_single: Bool, session: Session?) 
   claim if session is not none { members[0].trip?.chose_pen != false }
 
   forget_sortings(edit members)
+  for edit animal in members { animal.is_put = false }
 
   // Before the first session there are no goals, and nobody is through.
   if session is some(day) { sort_by_head(edit members, edit as_single, day) } else { rest }
@@ -897,12 +926,13 @@ pub fn Family.adopt(edit self, take calf: Animal, session: Session?) {
   @members[0].forget_weaning()
   calf.forget_weaning()
   @members.push(calf)
+  forget_overruled_puts(edit @members)
   @pen = sort_afresh(edit @members, edit @sorted_as_single, session)
 }
 
 // Takes back a calf whose weaning was a mistake. Unless it's held or through, the mother keeps her
-// pen if she still counts as she did.
-pub fn Family.take_back(edit self, take calf: Animal, session: Session) {
+// pen if she still counts as she did. If a PUT chose `calf_pen`, they go there if they may.
+pub fn Family.take_back(edit self, take calf: Animal, calf_pen: Pen, session: Session) {
   proved require not @has(calf.tag)
 
   claim if fails { self == old self }
@@ -923,7 +953,15 @@ pub fn Family.take_back(edit self, take calf: Animal, session: Session) {
   }
 
   // She's in a weaning pen only if she was removed, and added again as a heifer.
-  if calf.is_held() or calf.is_through() or @pen.is_weaning { return @adopt(calf, session) }
+  if calf.is_held() or calf.is_through() or @pen.is_weaning {
+    is_put = calf.is_put and calf.is_through()
+    @adopt(calf, session)
+    if is_put and can_go_back(@members, calf_pen, calf_pen) {
+      @choose_by_eye(@members.size - 1, calf_pen, session)
+    }
+
+    return
+  }
 
   @check_can_nurse(calf)
   @members[0].kind = :cow

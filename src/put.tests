@@ -270,3 +270,73 @@ test "a second trip sorts the animal by the goals, and its UNDO brings back the 
       """)
   })
 }
+
+test "it does so even if a calf has followed that trip, and after a restart" {
+  with_sale_day(() => {
+    set_up(["CHUTE 10 880", "PUT 10 sick", "CHUTE 10 885", "CHUTE 11 500"])
+    restart()
+    play("""
+      > UNDO 10
+        MOVE 11 from culls to sick
+      OK 10 is through at 880 lb to sick
+      """)
+  })
+}
+
+test "or if a hold has sorted the animal since, unless that pen is for sale" {
+  (pen, moves) = each(("show", ""), ("culls", "  MOVE 21 from culls to rest\n"))
+  with_sale_day(() => {
+    set_up(["CHUTE 21 800", "PUT 21 {pen}", "CHUTE 21 805", "HOLD 21 lien"])
+    expect send("chute", "UNDO 21") == "{moves}OK 21 is through at 800 lb to {pen}"
+  })
+}
+
+test "or if that trip weaned the calf, unless it would sell a mother who's now held" {
+  (lines, moves) = each(
+    (["MOVED 10 dry"], "  MOVE 10 from dry to culls\n"),
+    (["HOLD 10 lien"], "  MOVE 11 from culls to pairs\n"),
+  )
+  with_weaning_day(() => {
+    set_up(["CHUTE 10 1100", "CHUTE 11 449", "MOVED 10 pairs", "PUT 11 culls", "CHUTE 11 450"])
+    set_up(lines)
+    expect send("chute", "UNDO 11") == "{moves}OK 11 is through at 449 lb to culls"
+    expect send("chute", "FIND 11").contains("calf of 10")
+  })
+}
+
+test "but not after a pairing, or a PUT of another of the family" {
+  (lines, pen) = each((["WEAN 11", "PAIR 11 10"], "north"), (["PUT 10 sick"], "sick"))
+  with_sale_day(() => {
+    set_up(["CHUTE 11 500", "PUT 11 steers", "CHUTE 11 505", "CHUTE 10 1100"])
+    set_up(lines)
+    expect send("chute", "UNDO 11")
+      == "  MOVE 11 from steers to {pen}\nOK 11 is through at 500 lb to steers"
+  })
+}
+
+test "nor if the PUT's keep pen has become a sale pen" {
+  with_sale_day(() => {
+    set_up(["CHUTE 10 1100", "PUT 10 sick", "CHUTE 10 1105", "CHUTE 11 500", "GOAL sick SALE bull"])
+    expect send("chute", "UNDO 10")
+      == "  MOVE 10 from sick to north\nOK 10 is through at 1100 lb to sick"
+  })
+}
+
+test "no UNDO goes back to a PUT that a hold overruled" {
+  with_sale_day(() => {
+    set_up(["CHUTE 10 1100", "CHUTE 10 1105", "CHUTE 11 500", "PUT 10 culls", "CHUTE 10 1110"])
+    set_up(["HOLD 10 lien", "RELEASE 10 lien"])
+    for pounds in [1105, 1100] {
+      expect send("chute", "UNDO 10")
+        == "  MOVE 10 from culls to north\nOK 10 is through at {pounds} lb to culls"
+    }
+  })
+}
+
+test "a calf that UNDO pairs again doesn't take its mother into a weaning pen" {
+  with_weaning_day(() => {
+    set_up(["CHUTE 11 449", "CHUTE 11 450", "PUT 11 heifers"])
+    expect send("chute", "UNDO 11")
+      == "  MOVE 11 from heifers to pairs\nOK 11 is through at 449 lb to heifers"
+  })
+}

@@ -135,7 +135,7 @@ fn State.join(edit self, calf: Tag, mother: Tag, is_undo: Bool) -> Family {
   single.check_is_alone(calf)
   if calf == mother { fail Refusal.not_a_mother(mother, calf) }
   if is_undo {
-    family.take_back(single.head(), @open_session())
+    family.take_back(single.head(), single.pen, @open_session())
   } else {
     family.adopt(single.head(), @session)
   }
