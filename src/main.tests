@@ -104,6 +104,24 @@ test "a mother that races her calf ends up in the same pen, whichever is first" 
   }))
 }
 
+test "a PUT in a sale pen that races a hold is refused, or called back" {
+  with_pair(() => simulate(only: [], () => {
+    set_up(["CHUTE 10 1150"])
+    (put, held) = tasks.all(() => send("chute", "PUT 10 big"), () => send("vet", "HOLD 11 sick"))
+    expect put.starts_with("OK") == held.contains("MOVE 10 from big to rest")
+    expect not send("office", "CLOSE").contains("SALE")
+  }))
+}
+
+test "a mother and her calf that are put in two pens at once belong in one" {
+  with_pair(() => simulate(only: [], () => {
+    set_up(["CHUTE 10 1150", "CHUTE 11 500"])
+    _ = tasks.map(["10 sick", "11 show"], words => send(words, "PUT {words}"))
+    report = send("office", "CLOSE")
+    expect report.contains(": 2 head, 1650 lb,") and report.ends_with("1 to move")
+  }))
+}
+
 test "two UNDOs at once take back a trip each" {
   with_pair(() => simulate(only: [], () => {
     set_up(["CHUTE 11 500", "CHUTE 11 505", "CHUTE 11 510"])
@@ -167,6 +185,20 @@ test "whatever fails, one UNDO takes back at most one trip" {
     expect is_undone or found.contains("through at 1190 lb to rest")
     if reply.starts_with("OK") { expect is_undone }
     if reply.starts_with("ERR that wasn't saved") { expect not is_undone }
+  })
+}
+
+test "whatever fails, a PUT that's confirmed is kept, and the animal is counted once" {
+  with_pair(() => {
+    set_up(["CHUTE 10 1200"])
+    reply = simulate(() => send("chute", "PUT 10 sick"))
+
+    report = send("after", "REPORT")
+    is_put = report.contains("KEEP sick: 1 head, 1200 lb,")
+    expect report.contains("SALE big: 1 head, 1200 lb,") == not is_put
+    expect report.ends_with("1 through, 1 missing, 0 to move")
+    if reply.starts_with("OK") { expect is_put }
+    if reply.starts_with("ERR that wasn't saved") { expect not is_put }
   })
 }
 

@@ -36,6 +36,7 @@ const first_goals: List<Goal> = [
 type Act =
   | run(Beast, is_heavy: Bool, confirms: Bool)
   | undo(Beast)
+  | put(Beast, Gate)
   | hold(Beast)
   | release(Beast)
   | wean(Beast)
@@ -163,13 +164,34 @@ fn Crew.note_moves(edit self, tag: Str, reply: Str) {
 fn Crew.move(edit self, tag: Str) {
   to = @belongs_in(tag) else return
   expect @say("MOVED {tag} {to}") == "OK {tag} is in {to}"
+  @stand_in(tag, to)
+}
+
+fn Crew.stand_in(edit self, tag: Str, pen: Str) {
   _ = @owed.swap_remove(tag)
-  @pens[tag] = to
-  is_sale = @is_sale_pen(to)
+  @pens[tag] = pen
+  is_sale = @is_sale_pen(pen)
   for edit standing in @earlier.get_or_insert(tag, []) {
-    standing.pen = to
+    standing.pen = pen
     standing.was_sale = is_sale
   }
+}
+
+// The rest of the family has to join the animal.
+fn Crew.put(edit self, tag: Str, pen: Str) {
+  is_sale = @is_sale.get(pen) else false
+  is_held = @family(tag).any(member => @held.has(member))
+  reply = send("chute", "PUT {tag} {pen}")
+  if not @pens.has(tag) or (is_sale and is_held) {
+    expect reply.ends_with(if @pens.has(tag) { "RELEASE it first" } else { "isn't through" })
+    return
+  }
+
+  expect last_line(reply) == "OK {tag} is in {pen}, a {use_word(is_sale)} pen"
+  @is_sale[pen] = is_sale
+  @stand_in(tag, pen)
+  @note_moves(tag, reply)
+  for member in @family(tag) { expect (@belongs_in(member) else pen) == pen }
 }
 
 fn Crew.move_all(edit self) {
@@ -372,6 +394,10 @@ fn Crew.act(edit self, act: Act) {
     :undo(beast) => {
       tag = @fetch(beast)
       @undo(tag)
+    }
+    :put(beast, gate) => {
+      tag = @fetch(beast)
+      @put(tag, gate.name)
     }
     :hold(beast) => {
       tag = @fetch(beast)

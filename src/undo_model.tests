@@ -1,4 +1,4 @@
-// Compares the records with a plain model of UNDO and weaning, for a cow and her twins. The model
+// Compares the records with a plain model of UNDO, PUT and weaning, for a cow and her twins. It
 // notes when each thing happened and never rewrites an entry. It uses none of the server's code.
 import ./chute
 import ./commands
@@ -17,6 +17,9 @@ table Load | pounds: Int | pen: Str | pen_if_held: Str {
   bottom   | 700         | "thin"   | "thin"
 }
 
+// Where a PUT sends an animal. No goal names the sick pens, and weaned calves have their own.
+type Gate = culls | north | sick | rest_calves
+
 type Act =
   | run(Beast, Load)
   | rerun(Beast, Load, Load)  // This makes long histories likelier.
@@ -24,6 +27,8 @@ type Act =
   | hold(Beast)
   | release(Beast)
   | moved(Beast)
+  | put(Beast, Gate)
+  | overrule(Beast, Gate, Load)  // A PUT between two trips, which makes UNDOs around one likelier.
   | pair_or_wean(is_twin: Bool)
 
 // Which weaning goals there are. They come after the others, which suit any animal that's through.
@@ -37,6 +42,7 @@ data Entry {
   belonged_in: Text,
   was_chosen_by: Int?,
   was_single: Bool,
+  overruled_put: Bool,
 }
 
 data Record {
@@ -47,9 +53,11 @@ data Record {
   as_single: Bool = false,  // How the cow counted then.
   weaned_at: Int? = none,   // When the chute weaned it, while that lasts.
   is_held: Bool = false,
+  is_put: Bool = false,  // The goals haven't sorted it since a PUT of it.
   moved_at: Int = 0,
-  sorted_afresh_at: Int = 0,
-  most_entries: Int = 0,  // The most that it has had at once.
+  sorted_afresh_at: Int = 0,  // By the goals, or by eye.
+  put_or_paired_at: Int = 0,  // The latest in its family.
+  most_entries: Int = 0,      // The most that it has had at once.
 }
 
 type Model {
@@ -62,6 +70,8 @@ type Model {
 fn Beast.tag(self) -> Text { @name.upper_ascii() }
 
 fn is_sale(pen: Str) -> Bool { pen is "culls" | "feed" | "steers" }
+
+fn is_weaning(pen: Str) -> Bool { pen is "steers" | "young" | "rest-calves" | "sick-calves" }
 
 fn Model.of(self, beast: Beast) -> edit Record { @records[Int(beast)] }
 
@@ -112,11 +122,37 @@ fn Model.assign(edit self, beast: Beast, pen: Str, chosen_by: Int?, as_single: B
 
 fn Model.sort(edit self, beast: Beast) {
   @assign(beast, @goals_choose(beast), @of(@family(beast)[0]).entries.last()?.at, @is_cow_single())
+  for member in @family(beast) { @of(member).is_put = false }
 }
 
 fn Model.sort_afresh(edit self, beast: Beast) {
   @sort(beast)
   for member in @family(beast) { @of(member).sorted_afresh_at = @now }
+}
+
+fn Model.sort_by_eye(edit self, beast: Beast, pen: Str) {
+  @assign(beast, pen, none, @is_cow_single())
+  @of(beast).is_put = true
+  for member in @family(beast) { @of(member).sorted_afresh_at = @now }
+}
+
+fn Model.note_put_or_pairing(edit self, beast: Beast) {
+  for member in @family(beast) { @of(member).put_or_paired_at = @now }
+}
+
+fn Model.may_go_in(self, beast: Beast, pen: Str) -> Bool {
+  if is_sale(pen) and @is_family_held(beast) { return false }
+  if is_weaning(pen) { @family(beast)[0] != :cow } else { @of(beast).weaned_at is none }
+}
+
+// Returns the reply.
+fn Model.put(edit self, beast: Beast, pen: Str) -> Text {
+  @sort_by_eye(beast, pen)
+  @note_put_or_pairing(beast)
+  @of(beast).stands_in = pen
+  @of(beast).moved_at = @now
+  use = if is_sale(pen) { "SALE" } else { "KEEP" }
+  "{@moves(@family(beast))}OK {beast.tag()} is in {pen}, a {use} pen"
 }
 
 fn Model.recount(edit self) {
@@ -132,6 +168,8 @@ fn Model.pair(edit self, calf: Beast) {
 
 fn Model.run(edit self, beast: Beast, load: Load) {
   before = @of(beast)
+  was_nursing = @nursing.has(beast)
+  weans = was_nursing and @weaning_pen(beast, load) is not none
   entry = Entry {
     at: @now,
     load,
@@ -139,12 +177,12 @@ fn Model.run(edit self, beast: Beast, load: Load) {
     belonged_in: before.belongs_in,
     was_chosen_by: before.chosen_by,
     was_single: before.as_single,
+    overruled_put: before.is_put and (weans or not @has_company(beast)),
   }
 
   @of(beast).entries.push(entry)
   @of(beast).most_entries = max(@of(beast).most_entries, @of(beast).entries.size)
-  was_nursing = @nursing.has(beast)
-  if was_nursing and @weaning_pen(beast, load) is not none {
+  if weans {
     @nursing.retain(calf => calf != beast)
     @of(beast).weaned_at = @now
   }
@@ -163,16 +201,28 @@ fn Model.needs_dropped_trip(self, beast: Beast) -> Bool {
 fn Model.take_back(edit self, beast: Beast) {
   entry = @of(beast).entries.pop() else return
   if @of(beast).moved_at < entry.at { @of(beast).stands_in = entry.stood_in }
+  if not @is_through(beast) { @of(beast).is_put = false }
   had_weaned = @of(beast).weaned_at == entry.at
+  owes_put = entry.overruled_put and @of(beast).put_or_paired_at < entry.at
   if had_weaned {
     @pair(beast)
-    if @of(beast).is_held or @is_through(beast) { @sort_afresh(beast) }
+    if @of(beast).is_held or @is_through(beast) {
+      @sort_afresh(beast)
+      @note_put_or_pairing(beast)
+    }
+
+    if owes_put and @may_go_in(beast, entry.belonged_in) { @sort_by_eye(beast, entry.belonged_in) }
   } else if @has_company(beast) or @of(beast).sorted_afresh_at > entry.at {
-    if is_sale(@of(beast).belongs_in) and @of(beast).chosen_by == entry.at { @sort_afresh(beast) }
+    if owes_put and @may_go_in(beast, entry.belonged_in) {
+      @sort_by_eye(beast, entry.belonged_in)
+    } else if is_sale(@of(beast).belongs_in) and @of(beast).chosen_by == entry.at {
+      @sort_afresh(beast)
+    }
   } else if is_sale(entry.belonged_in) and @is_family_held(beast) {
     @sort(beast)
   } else {
     @assign(beast, entry.belonged_in, entry.was_chosen_by, entry.was_single)
+    if owes_put { @of(beast).is_put = true }
   }
 }
 
@@ -239,6 +289,29 @@ fn Model.act(edit self, edit state: State, act: Act) {
       @of(beast).stands_in = @of(beast).belongs_in
       @of(beast).moved_at = @now
     }
+    :put(beast, gate) => {
+      pen = match gate {
+        :sick if @of(beast).weaned_at is not none => "sick-calves"
+        :rest_calves => "rest-calves"
+        else => gate.name
+      }
+
+      line = "PUT {beast.tag()} {pen}"
+      if @is_through(beast) and @may_go_in(beast, pen) {
+        expect say(edit state, line) == @put(beast, pen)
+      } else {
+        expect say(edit state, line) fails Refusal.not_through(_)
+          | Refusal.held(_)
+          | Refusal.other_weaning_use(_)
+      }
+    }
+    :overrule(beast, gate, load) => for step in [
+      Act.run(beast, :low),
+      :put(beast, gate),
+      :run(beast, load),
+    ] {
+      @act(edit state, step)
+    }
     :pair_or_wean(is_twin) => {
       calf = if is_twin { Beast.twin } else { Beast.calf }
       if @nursing.has(calf) {
@@ -248,6 +321,7 @@ fn Model.act(edit self, edit state: State, act: Act) {
         _ = say(edit state, "PAIR {calf.tag()} cow")
         @pair(calf)
         @sort_afresh(:cow)
+        @note_put_or_pairing(:cow)
       }
     }
   }

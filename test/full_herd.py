@@ -128,6 +128,9 @@ try:
     for_each_pair(run_cow)
     office = Operator()
     office.timed("FIND *", "OK 10000 found")
+    office.timed(f"PUT {cow(1)} sick", f"OK {cow(1)} is in sick, a KEEP pen")
+    office.timed(f"PUT {cow(0)} pairs", f"ERR {calf(0)} is under a sale hold")
+    office.timed(f"PUT {cow(1)} pairs", f"OK {cow(1)} is in pairs, a SALE pen")
     report = office.timed("CLOSE", "OK 2020-10-15 closed: 10000 through, 0 missing, 0 to move")
     assert "  SALE pairs: 9000 head, 7875000 lb, average 875 lb" in report
     office.timed("OPEN 2020-10-16", "ERR pairs hasn't been shipped")
