@@ -340,3 +340,12 @@ test "a calf that UNDO pairs again doesn't take its mother into a weaning pen" {
       == "  MOVE 11 from heifers to pairs\nOK 11 is through at 449 lb to heifers"
   })
 }
+
+test "a PUT is forgotten once the animal isn't through, so a later pen isn't taken for it" {
+  with_sale_day(() => {
+    set_up(["CHUTE 10 1100", "PUT 10 sick", "UNDO 10", "CHUTE 11 500", "CHUTE 10 1100", "UNDO 11"])
+    set_up(["DROP 3", "CHUTE 10 1105", "CHUTE 11 500"])
+    expect send("chute", "UNDO 10")
+      == "  MOVE 10 from north to rest\nOK 10 is through at 1100 lb to north"
+  })
+}
