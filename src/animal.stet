@@ -35,7 +35,7 @@ pub data Animal {
   earlier_trips: List<EarlierTrip> = [],  // Its others in this session, oldest first.
   has_dropped_trips: Bool = false,  // It made still earlier ones, which there was no room for.
   is_put: Bool = false,  // A PUT placed it, and the goals haven't sorted it since.
-} where trip is not none or (earlier_trips.is_empty() and not has_dropped_trips)
+} where trip is not none or (earlier_trips.is_empty() and not has_dropped_trips and not is_put)
 
 pub fn Animal.is_held(self) -> Bool { not @holds.is_empty() }
 

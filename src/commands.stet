@@ -6,7 +6,7 @@ import ./growth
 import ./protocol { Command }
 import ./refusal { Refusal }
 import ./report
-import ./state { State }
+import ./state { State, holds_keep_their_animals }
 import ./terms { Label, Tag }
 import ./wording
 
@@ -20,6 +20,10 @@ pub fn run(edit state: State, command: Command, now: Moment) -> Text {
   claim if succeeds and (old state).is_keyed() and command is :pair(calf, mother) {
     state.nurses(mother, calf)
   }
+
+  // So is a PUT, which changes no weight, or who is through.
+  claim if succeeds and command is :put(tag, pen_name) { state.has_in_pen(tag, pen_name) }
+  claim if (old state).is_keyed() and command is :put(_, _) { state.has_weights_of(old state) }
 
   // An animal is added as it was typed. Unless the operator is sure, its weighing has to be one
   // that the chute would have taken on that day, as the animal's first.
@@ -74,7 +78,9 @@ pub fn run(edit state: State, command: Command, now: Moment) -> Text {
     }
   }
 
-  claim if (old state).is_keyed() { state.keeps_held_animals_of(old state) }
+  claim if (old state).is_keyed() { state.keeps_held_animals_of(old state) } by {
+    holds_keep_their_animals(old state, state)
+  }
 
   match command {
     :add(animal, is_sure) => {

@@ -216,6 +216,7 @@ pub fn Family.record_trip(edit self, tag: Tag, pounds: Pounds, session: Session)
         @members[at].earlier_trips.get(back) is some(kept)
           and kept.trip.pounds == was.trip.pounds
           and kept.trip.pen == was.trip.pen
+          and kept.put_in == was.put_in
           and (is_resorted or kept == was)
       }
     }
@@ -353,20 +354,24 @@ pub fn Family.undo_trip(edit self, tag: Tag, session: Session, pen_now: fn(Pen) 
   spec is_sold_on_it = (old @pen).use is :sale
     and any animal in old @members { animal.tag == tag and animal.trip?.chose_pen == true }
 
+  // The pen of a PUT that the trip overruled.
+  spec undone = (old @members).first_where(animal => animal.tag == tag)
+  spec put_pen = (undone?.earlier_trips.last()?.put_in).map(pen => pen_now(pen))
+
   // It's refused only for another family's tag, or if the trip before is no longer kept.
   claim succeeds == any animal in old @members {
     animal.tag == tag and (animal.earlier_trips.size > 0 or not animal.has_dropped_trips)
   }
 
   // It's back in the pen that has the name of its old one, and any other pen that comes into use is
-  // the family's old one, or is chosen by the goals.
+  // the family's old one or a PUT's, or is chosen by the goals.
   claim every at, animal in old @members {
     if succeeds and animal.tag == tag {
       @members[at].trip?.pen == animal.earlier_trips.last().map(kept => pen_now(kept.trip.pen))
         and (@pen == old @pen
           or session.can_choose(@pen)
-          or animal.earlier_trips.last()?.family_pen is some(pen_then)
-            and @pen == pen_now(pen_then))
+          or animal.earlier_trips.last()?.family_pen is some(pen_then) and @pen == pen_now(pen_then)
+          or put_pen == @pen)
     }
   }
 
@@ -381,8 +386,12 @@ pub fn Family.undo_trip(edit self, tag: Tag, session: Session, pen_now: fn(Pen) 
       @members[at].trip?.pounds == animal.trip?.pounds
         and @members[at].trip?.pen == animal.trip?.pen
         and @members[at].earlier_trips.size == animal.earlier_trips.size
-        and Animal { ..@members[at], trip: animal.trip, earlier_trips: animal.earlier_trips }
-          == animal
+        and Animal {
+          ..@members[at],
+          trip: animal.trip,
+          earlier_trips: animal.earlier_trips,
+          is_put: animal.is_put,
+        } == animal
     } else {
       true
     }
@@ -398,19 +407,24 @@ pub fn Family.undo_trip(edit self, tag: Tag, session: Session, pen_now: fn(Pen) 
     }
   }
 
-  // The trips before those are all still there. Only a fresh sorting forgets the family's old pens.
+  // The trips before those are all still there. Only a fresh sorting, or a PUT's pen, makes the
+  // family forget its old ones.
   claim every at, animal in old @members {
     every back, kept in @members[at].earlier_trips {
       animal.earlier_trips.get(back) is some(was)
         and kept.trip.pounds == was.trip.pounds
         and kept.trip.pen == was.trip.pen
-        and (is_sold_on_it or @is_recounted(old self, tag, session) or kept == was)
+        and (is_sold_on_it
+          or put_pen == @pen
+          or @is_recounted(old self, tag, session)
+          or kept == was)
     }
   }
 
-  // Unless the family is sorted afresh, nothing at all changes for the others.
+  // Unless the family is sorted afresh or put back, nothing at all changes for the others.
   claim every at, other in old @members {
     is_sold_on_it
+      or put_pen == @pen
       or @is_recounted(old self, tag, session)
       or other.tag == tag
       or @members[at] == other
@@ -421,18 +435,33 @@ pub fn Family.undo_trip(edit self, tag: Tag, session: Session, pen_now: fn(Pen) 
     if animal.tag == tag
         and animal.earlier_trips.last()?.family_pen is some(pen_then)
         and pen_then.use is :keep
+        and animal.earlier_trips.last()?.put_in?.use != :sale
         and @pen.use is :sale {
       @pen == old @pen or @pen == chosen_pen(@members, session)
     }
   }
 
-  // If another of the family is in a pen, or it has been sorted afresh since, that's still the pen.
-  // But a sale pen that the mistaken weight chose is given up, for the one that the goals now
-  // choose. So is any pen, if a calf's UNDO leaves its mother counting differently.
-  claim if (any other in old @members { other.tag != tag and other.is_through() })
-      or any animal in old @members {
-        animal.tag == tag and animal.earlier_trips.last()?.family_pen is none
-      } {
+  // The pen of a PUT that the trip overruled comes back, if that's allowed.
+  claim every animal in old @members {
+    if animal.tag == tag
+        and animal.earlier_trips.last() is some(kept)
+        and kept.put_in is some(put_in)
+        and (kept.family_pen else put_in) == put_in
+        and pen_now(put_in) == put_in
+        and is_allowed(@members, put_in) {
+      @pen == put_in
+    }
+  }
+
+  // Apart from that, if another of the family is in a pen, or it has been sorted afresh since,
+  // that's still the pen. But a sale pen that the mistaken weight chose is given up, for the one
+  // that the goals now choose. So is any pen, if a calf's UNDO leaves its mother counting
+  // differently.
+  claim if put_pen != @pen
+      and ((any other in old @members { other.tag != tag and other.is_through() })
+        or any animal in old @members {
+          animal.tag == tag and animal.earlier_trips.last()?.family_pen is none
+        }) {
     if succeeds and (is_sold_on_it or @is_recounted(old self, tag, session)) {
       @pen == chosen_pen(@members, session) and @head().trip?.chose_pen != false
     } else {
@@ -442,6 +471,7 @@ pub fn Family.undo_trip(edit self, tag: Tag, session: Session, pen_now: fn(Pen) 
 
   claim if succeeds
       and not is_sold_on_it
+      and put_pen != @pen
       and not @is_recounted(old self, tag, session)
       and any other in old @members { other.tag != tag and other.is_through() } {
     every at, animal in old @members {
@@ -467,6 +497,7 @@ pub fn Family.undo_trip(edit self, tag: Tag, session: Session, pen_now: fn(Pen) 
   mistaken = @members[at].trip
   earlier = @members[at].earlier_trips.pop()
   if earlier is none and @members[at].has_dropped_trips { fail Refusal.trip_not_kept(tag) }
+  if earlier is none { @members[at].is_put = false }
   @members[at].trip = earlier.map(kept => Trip {
     ..kept.trip,
     pen: pen_now(kept.trip.pen),
@@ -474,7 +505,6 @@ pub fn Family.undo_trip(edit self, tag: Tag, session: Session, pen_now: fn(Pen) 
     weaned_from: if mistaken?.weaned_from is none { none } else { kept.trip.weaned_from },
   })
 
-  if earlier is none { @members[at].is_put = false }
   if earlier is some(kept) and kept.family_pen is some(pen_then) and not @is_another_through(tag) {
     pen = pen_now(pen_then)
     if can_go_back(@members, pen_then, pen) {
@@ -485,7 +515,8 @@ pub fn Family.undo_trip(edit self, tag: Tag, session: Session, pen_now: fn(Pen) 
       @pen = sort_by_head(edit @members, edit @sorted_as_single, session)
     }
   } else if earlier?.put_in is some(put_in) and can_go_back(@members, put_in, pen_now(put_in)) {
-    @choose_by_eye(at, pen_now(put_in), session)
+    @pen = pen_now(put_in)
+    note_put(edit @members, at, edit @sorted_as_single, session)
   } else if mistaken?.chose_pen == true and @pen.use is :sale {
     @pen = sort_afresh(edit @members, edit @sorted_as_single, session)
   } else if at > 0 {
@@ -538,6 +569,11 @@ pub fn entry_can_be_taken_back(before: Family, tag: Tag, pounds: Pounds, session
         trip,
         family_pen: before.pen,
         sorted_as_single: before.sorted_as_single,
+        put_in: if animal.is_put and not before.is_another_through(tag) {
+          before.pen
+        } else {
+          none
+        },
       })
     }
   }
@@ -595,7 +631,8 @@ pub fn entry_can_be_taken_back(before: Family, tag: Tag, pounds: Pounds, session
 }
 
 // A mother's entry chooses the pen, a calf follows her, and her entry is taken back. They're then
-// for sale only if the weight that she's left with says so. This too is only here to be proved.
+// for sale only if the weight that she's left with says so, or she was PUT there before that entry.
+// This too is only here to be proved.
 pub fn follow_mistaken_entry(
   before: Family,
   pounds: Pounds,
@@ -606,15 +643,21 @@ pub fn follow_mistaken_entry(
   require before.calves().any(animal => animal.tag == calf)
   require before.calves().all(animal => not animal.is_through())
 
-  claim succeeds and (result.pen.use is :keep or result.pen == chosen_pen(result.members, session))
+  claim succeeds
+    and (result.pen.use is :keep
+      or result.pen == chosen_pen(result.members, session)
+      or (before.head().is_put and result.pen == before.pen))
 
   var after = before
   after.record_trip(before.head().tag, pounds, session)
   spec mother = after.head()
   prove mother.earlier_trips.size > 0 or not mother.has_dropped_trips
   prove mother.trip?.chose_pen == true
+  spec put_in = mother.earlier_trips.last()?.put_in
+  prove put_in is none or (before.head().is_put and put_in == before.pen)
   after.record_trip(calf, calf_pounds, session)
   prove after.head().trip?.chose_pen == true
+  prove after.head().earlier_trips.last()?.put_in == put_in
   after.undo_trip(before.head().tag, session, pen => pen)
   after
 }
@@ -758,12 +801,57 @@ pub fn Family.record_move(edit self, tag: Tag, pen_name: Label) {
 
 // The animal stands in the pen, whichever of its entries turn out to be mistaken.
 fn stand_in(edit animal: Animal, pen: Pen) {
+  claim every earlier in animal.earlier_trips { earlier.trip.pen == pen }
+
   if edit animal.trip is some(trip) { trip.pen = pen }
   for edit earlier in animal.earlier_trips { earlier.trip.pen = pen }
 }
 
+pub spec fn Family.stands_in(self, tag: Tag, pen: Pen) -> Bool {
+  any animal in @members { animal.tag == tag and animal.trip?.pen == pen }
+}
+
+// It has the same animals as `before`, and each has the same weighing and trips' weights.
+pub spec fn Family.has_weights_of(self, before: Family) -> Bool {
+  @members.size == before.members.size and every at, was in before.members {
+    now = @members[at]
+    now.tag == was.tag
+      and now.last_weighing == was.last_weighing
+      and now.trip?.pounds == was.trip?.pounds
+      and now.earlier_trips.size == was.earlier_trips.size
+      and every back, kept in was.earlier_trips {
+        now.earlier_trips[back].trip.pounds == kept.trip.pounds
+      }
+  }
+}
+
 // The operator has put the animal in `pen`, so its whole family belongs there.
 pub fn Family.put_in(edit self, tag: Tag, pen: Pen, session: Session) {
+  // It's refused only for an animal that isn't through, or a pen that its family is barred from.
+  claim succeeds
+    == (is_allowed(old @members, pen)
+      and any animal in old @members { animal.tag == tag and animal.trip is not none })
+
+  claim if fails { self == old self } else { @pen == pen and @stands_in(tag, pen) }
+  claim every other: Pen {
+    if @occupies(other) { other == pen or (old self).occupies(other) }
+  }
+
+  // No UNDO goes back to how things stood before it.
+  claim if succeeds {
+    @sorted_as_single == session.has_all_due(@members) and every animal in @members {
+      animal.trip?.chose_pen != true and every earlier in animal.earlier_trips {
+        earlier.family_pen is none
+          and earlier.put_in is none
+          and (animal.tag != tag or earlier.trip.pen == pen)
+      }
+    }
+  }
+
+  // Every trip keeps its weight, and nobody else is taken to have moved.
+  claim @has_weights_of(old self)
+  claim every at, other in old @members { other.tag == tag or has_same_trips(@members[at], other) }
+
   at = @position(tag)
   if not @members[at].is_through() { fail Refusal.not_through(tag) }
   if pen.use is :sale and @members.first_where(animal => animal.is_held()) is some(held) {
@@ -773,22 +861,50 @@ pub fn Family.put_in(edit self, tag: Tag, pen: Pen, session: Session) {
   if not is_right_kind(@members, pen) { fail Refusal.other_weaning_use(pen) }
   forget_overruled_puts(edit @members)
   stand_in(edit @members[at], pen)
-  @choose_by_eye(at, pen, session)
+  @pen = pen
+  note_put(edit @members, at, edit @sorted_as_single, session)
 }
 
-// Gives the family the pen that the animal at `at` was put in.
-fn Family.choose_by_eye(edit self, at: Size, pen: Pen, session: Session) {
-  forget_sortings(edit @members)
-  @members[at].is_put = true
-  @pen = pen
-  @sorted_as_single = session.counts_as_single(@members)
+// Notes that a PUT of the animal at `at` chose the family's pen, and forgets how it was sorted
+// before. Sets `as_single` to how the head counts.
+fn note_put(edit members: [Animal], at: Size, edit as_single: Bool, session: Session) {
+  require at < members.size and members[at].trip is not none
+
+  claim as_single == session.has_all_due(members) and members[at].is_put
+  claim every index, animal in old members { has_same_trips(members[index], animal) }
+
+  forget_sortings(edit members)
+  members[at].is_put = true
+  as_single = session.counts_as_single(members)
 }
 
 // No UNDO goes back to an earlier PUT's pen after this.
 fn forget_overruled_puts(edit members: [Animal]) {
+  claim every at, animal in old members { has_same_trips(members[at], animal) }
+  claim every animal in members {
+    every earlier in animal.earlier_trips { earlier.put_in is none }
+  }
+
   for edit animal in members {
     for edit earlier in animal.earlier_trips { earlier.put_in = none }
   }
+}
+
+// An UNDO of a trip from before a PUT leaves the animal there, if it's still through. Nothing calls
+// this, since it's here to be proved.
+pub fn undo_after_put(before: Family, tag: Tag, pen: Pen, session: Session) -> Family {
+  require before.members.any(animal => animal.tag == tag and not animal.earlier_trips.is_empty())
+
+  claim if succeeds { result.pen == pen and result.stands_in(tag, pen) }
+
+  var after = before
+  after.put_in(tag, pen, session)
+  spec put = after
+  prove tag == put.head().tag or not put.sorted_as_single
+  after.undo_trip(tag, session, pen_then => pen_then)
+  prove every at, animal in put.members { animal.tag != tag or after.members[at].trip?.pen == pen }
+  prove not after.is_recounted(put, tag, session)
+  after
 }
 
 // Nothing about these animals bars them from the pen.
@@ -859,6 +975,12 @@ fn sort_afresh(edit members: [Animal], edit as_single: Bool, session: Session?) 
 
 // Forgets which pens the family had, and which weights chose them.
 fn forget_sortings(edit members: [Animal]) {
+  claim every at, animal in old members { has_same_trips(members[at], animal) }
+  claim every animal in members {
+    animal.trip?.chose_pen != true
+      and every earlier in animal.earlier_trips { earlier.family_pen is none }
+  }
+
   for edit animal in members {
     if edit animal.trip is some(trip) { trip.chose_pen = false }
     for edit earlier in animal.earlier_trips {
@@ -943,21 +1065,33 @@ pub fn Family.take_back(edit self, take calf: Animal, calf_pen: Pen, session: Se
       or (old calf).trip is not none
       or (old @pen).is_weaning
       or @is_recounted(old self, (old calf).tag, session)
-    @pen == if is_resorted { chosen_pen(@members, session) } else { old @pen }
+    @pen
+      == if (old calf).is_put and is_allowed(@members, calf_pen) {
+        calf_pen
+      } else if is_resorted {
+        chosen_pen(@members, session)
+      } else {
+        old @pen
+      }
   }
 
   claim every pen: Pen {
     if @occupies(pen) {
-      (old self).occupies(pen) or (old calf).trip?.pen == pen or session.can_choose(pen)
+      (old self).occupies(pen)
+        or (old calf).trip?.pen == pen
+        or session.can_choose(pen)
+        or ((old calf).is_put and pen == calf_pen)
     }
   }
 
   // She's in a weaning pen only if she was removed, and added again as a heifer.
   if calf.is_held() or calf.is_through() or @pen.is_weaning {
-    is_put = calf.is_put and calf.is_through()
+    is_put = calf.is_put
     @adopt(calf, session)
     if is_put and can_go_back(@members, calf_pen, calf_pen) {
-      @choose_by_eye(@members.size - 1, calf_pen, session)
+      @pen = calf_pen
+      at = @members.size - 1
+      note_put(edit @members, at, edit @sorted_as_single, session)
     }
 
     return

@@ -97,6 +97,26 @@ pub spec fn State.nurses(self, mother: Tag, calf: Tag) -> Bool {
   calf != mother and @families.row(mother) is some(family) and family.has(calf)
 }
 
+// The animal stands in the pen of this name, and its family belongs there.
+pub spec fn State.has_in_pen(self, tag: Tag, name: Label) -> Bool {
+  any key: Tag {
+    @families.row(key) is some(family)
+      and family.pen.name == name
+      and family.stands_in(tag, family.pen)
+  }
+}
+
+// It has the same families as `before`, with the same animals through and all the same weights.
+pub spec fn State.has_weights_of(self, before: State) -> Bool {
+  every key: Tag {
+    if before.families.row(key) is some(was) {
+      @families.row(key) is some(now) and now.has_weights_of(was)
+    } else {
+      @families.row(key) is none
+    }
+  }
+}
+
 pub spec fn State.keeps_pairs_of(self, before: State) -> Bool {
   every mother: Tag {
     every calf: Tag {
@@ -129,6 +149,25 @@ pub spec fn State.keeps_held_animals_of(self, before: State) -> Bool {
   every key: Tag {
     if before.families.row(key) is some(family) {
       every animal in family.members { animal.holds.size == 0 or @has_animal(animal.tag) }
+    }
+  }
+}
+
+// It's enough that each hold's animal is still in the herd.
+pub proof fn holds_keep_their_animals(before: State, after: State) {
+  claim if every tag: Tag {
+    every reason: Label {
+      if before.has_hold(tag, reason) { after.has_animal(tag) }
+    }
+  } {
+    after.keeps_held_animals_of(before)
+  }
+
+  prove every key: Tag {
+    if before.families.row(key) is some(family) {
+      every animal in family.members {
+        animal.holds.size == 0 or before.has_hold(animal.tag, animal.holds[0])
+      }
     }
   }
 }

@@ -225,13 +225,40 @@ pub fn State.record_move(edit self, tag: Tag, pen_name: Label) {
 
 // Overrules the goals for the animal's family, even after the session closes.
 pub fn State.put_in_pen(edit self, tag: Tag, pen_name: Label) -> Family {
+  claim if succeeds {
+    @families.row(result.head().tag) == result and @has_in_pen(tag, pen_name)
+  }
+
+  // A name that's in use keeps its use, and no other starts a sale group.
+  claim if succeeds {
+    result.pen.name == pen_name
+      and ((old self).is_in_use(result.pen)
+        or (result.pen.use is :keep
+          and every other: Pen { not (old self).is_in_use(other) or other.name != pen_name }))
+  }
+
+  claim @session == old @session
+  claim if (old self).has_one_pen_per_name() { @has_one_pen_per_name() }
+  claim if (old self).is_keyed() { @is_keyed() and @keeps_herd_of(old self) }
+  claim if (old self).is_keyed() { @keeps_pairs_of(old self) }
+  claim if (old self).is_keyed() { @has_weights_of(old self) }
+
   var family = @family_of(tag)
   session = @session else fail Refusal.not_through(tag)
 
   // A name that isn't in use makes a keep pen, of the kind that the animal needs.
   is_weaning = family.head().weaned_from() is not none
+  spec before = family
   family.put_in(tag, @pen_now(Pen { name: pen_name, use: :keep, is_weaning }), session)
+
+  // The family has the same animals and holds.
+  prove family.head().tag == before.head().tag and family.joins(before, before)
+  prove if @is_keyed() { @families.row(family.head().tag) == before }
+
+  spec start = self
   @put(family)
+
+  prove if start.is_keyed() { @keeps_herd_of(start) }
   family
 }
 
