@@ -114,6 +114,26 @@ heifer isn't, so she stays on the cow, who is called back from the sale.
   `SHIP` they're still a pair. If a calf's trip or `UNDO` changes how she counts, she's sorted afresh.
 - An `UNDO` of the trip that weaned a calf makes them a pair again, unless `PAIR` would refuse that.
 
+## Putting an animal in a pen by eye
+`PUT` overrules the goals for an animal that's through, even after `CLOSE`. Suppose that on the working
+day above, the cow turns out to be lame.
+
+    > PUT 101 sick
+      MOVE 601 from north to sick
+    OK 101 is in sick, a KEEP pen
+    > MOVED 601 sick
+    OK 601 is in sick
+    > PUT 517 steers
+    ERR 517 is under a sale hold; RELEASE it first
+
+- The animal stands and belongs in that pen, with no `MOVED`. A pair stays together, so the other
+  has to join it.
+- A name that's in use keeps its use, and any other makes a keep pen.
+- A held family can't be put in a sale pen, nor a cow or a pair in a weaning pen. A calf that the chute
+  weaned can only be put in a weaning pen, which a new name then makes.
+- It isn't a trip, so another `PUT` takes it back, and `UNDO` doesn't. Whatever else sorts an animal
+  again, such as a second trip, still goes by the goals. An `UNDO` of its trip brings your pen back.
+
 ## Commands
 Case doesn't matter, and weights are whole pounds. A *reading* is a tag with `?` for one unreadable
 character and `*` for any number. A reply may have indented lines, and ends with one that begins
@@ -130,7 +150,8 @@ with `OK`, `PEN`, `ASK` or `ERR`.
 | `CHUTE reading pounds` | Enters the animal in the chute |
 | `PICK tag`, `YES`, `NO` | Answers a question. A new `CHUTE` replaces it |
 | `UNDO tag` | Takes back the animal's latest trip, which was entered by mistake. Any earlier one counts again. If that weight chose a sale pen for its family, the family is sorted again without it |
-| `MOVED tag pen` | Confirms a `MOVE`, which a late hold, a pairing, a calf's trip or an `UNDO` can ask for |
+| `MOVED tag pen` | Confirms a `MOVE`, which a late hold, a pairing, a calf's trip, a `PUT` or an `UNDO` can ask for |
+| `PUT tag pen` | Says where you've put an animal that's through, whatever the goals say |
 | `CLOSE`, `REPORT` | Closes the session with a report, or just shows the report |
 | `SHIP pen` | After the close, takes a sale group out of the herd |
 | `HELP`, `QUIT` | Lists the commands, or hangs up |
@@ -182,10 +203,24 @@ stop short of its wording.
   that was left empty comes back with the use that it had.
 - If another of the family is through, or it has been sorted afresh since the entry, an `UNDO` keeps
   its pen, unless that's a sale pen and the trip is marked as having chosen it, or a calf's `UNDO`
-  leaves the mother counting differently. Then the goals choose by the weight that's left.
+  leaves the mother counting differently. Then the goals choose by the weight that's left. The one
+  other exception is a `PUT`'s pen that comes back.
 - So if a mother's entry chooses the pen and a calf follows, or a pairing goes by her entry, and that
-  entry is taken back next, the pair is for sale only if the weight that's left says so. That the right
-  trip is still marked after any longer run of commands is only tested.
+  entry is taken back next, the pair is for sale only if the weight that's left says so, or if that
+  entry overruled a `PUT` in that pen. That the right trip is still marked after any longer run of
+  commands is only tested.
+
+**PUT**
+- After a `PUT` that's confirmed, the animal stands in the pen of that name, and its family belongs
+  there. No `PUT` changes a weight, who is through or who is in a family.
+- The pen is the one that had the name, or else a keep pen.
+- A family refuses a pen only if the animal isn't through, or a hold or the rule on weaning pens bars
+  it. That the command is refused for nothing else is only tested.
+- If a `PUT` is followed straight away by an `UNDO` that leaves the animal a trip, it stays in that
+  pen. That's only tested after other commands, and not covered if the `UNDO` pairs a calf again.
+- An `UNDO` of a trip that's noted as overruling a `PUT` gives back that pen, if it has the same use
+  and nothing bars the family. That the right trips are noted, and a trip that weaned a calf, are only
+  tested.
 
 **Weaning**
 - The chute takes a calf from its mother only if a weaning goal fits the calf at the weight that was
@@ -230,6 +265,6 @@ order of candidates, several operators at once, and that what was confirmed surv
 power failure.
 
 In the generated working days of src/talk.tests, a crew enters whole and partial tags, changes the
-goals, leaves moves owed, ships and opens new sessions. It keeps its own account of five animals,
-which the report has to agree with after every step. src/undo_model.tests compares generated runs of
-entries, `UNDO`s and weaning goals with a plain model, for a cow and her twins.
+goals, overrules them, leaves moves owed, ships and opens new sessions. It keeps its own account of five
+animals, which the report has to agree with after every step. src/undo_model.tests compares generated
+runs of entries, `PUT`s, `UNDO`s and weaning goals with a plain model, for a cow and her twins.
