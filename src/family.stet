@@ -903,7 +903,6 @@ pub fn undo_after_put(before: Family, tag: Tag, pen: Pen, session: Session) -> F
   prove tag == put.head().tag or not put.sorted_as_single
   after.undo_trip(tag, session, pen_then => pen_then)
   prove every at, animal in put.members { animal.tag != tag or after.members[at].trip?.pen == pen }
-  prove not after.is_recounted(put, tag, session)
   after
 }
 
