@@ -164,15 +164,20 @@ conditions are kinds (`steer,bull`), weight (`lb=500..650`), age (`months=120..`
 is held.
 
 ## What's proved
-A *family* is a cow with her unweaned calves, or an animal by itself. The proofs take the store's
-word that it keeps what it's given. They cover what's recorded and what a reply is made from, and
-stop short of its wording.
+A *family* is a cow with her unweaned calves, or an animal by itself. The proofs cover what's
+recorded, and take the store's word that it keeps what it's given. They share three gaps, which are
+only tested:
+- Reading a line, and writing the reply.
+- That a refused command's changes are thrown away, and a confirmed one's are kept. The rules below on
+  `ADD`'s weighing and on opening a new session depend on this.
+- An `UNDO` of the trip that weaned a calf. The rules below on which trips and pens an `UNDO` leaves
+  aren't proved for that one, and nor is it proved that the two are paired again.
 
 **The chute**
 - A trip's weight outside the likely range is recorded only on a `YES` to a question about that
   animal, that weight and that range. A likely one for a whole tag isn't questioned. That the question
   is the one last shown on that connection, and in this session, is only tested.
-- Without `SURE`, `ADD` takes a weighing only if it's in the likely range for a never-weighed animal
+- Without `SURE`, `ADD` confirms a weighing only if it's in the likely range for a never-weighed animal
   of that kind and birth date, on that day. That it takes every such weighing, and any with `SURE`,
   is only tested.
 - A trip is recorded only for the weight that was entered, and for the animal whose whole tag was
@@ -187,69 +192,72 @@ stop short of its wording.
 **Pens**
 - The first of a family through gets the pen of the first goal whose conditions hold for the mother,
   or else `rest`. She's `single` if all her calves are due, and a held family passes over sale goals.
-  Pairing, or a hold that takes a family out of a sale pen, chooses in the same way.
+  Pairing, or a hold that takes a family out of a sale pen, chooses in the same way. That `GOAL` and
+  `DROP` leave the right goals, in the right order, is only tested.
 - An animal in the chute gets its family's pen. If another of the family is already through, that
-  pen doesn't change, and nor does anything about the others. The exceptions are under Weaning.
-- A family with a held animal is never given a sale pen. A family's list of moves has each animal
-  that stands in another pen than the family's, once, and no other.
-- After every change, a name stands for one pen only, among the goals and the pens that animals stand
-  in or belong in. So a held animal that stands in what's now a sale pen is on its family's list of
-  moves, even if an `UNDO` put it back there after the name changed its use.
-- An entry that's taken straight back leaves each animal of the family with the latest trip that it
-  had, and the family with its pen if any of it was through. The pen may differ if it's a calf's entry
-  and the mother counts as single, or did. Taking back an entry that weaned a calf is only tested.
-- An entry loses no trip of an animal that has fewer than 20. An `UNDO` takes away at most the latest.
-  Which pens it gives back after a hold or a move is only tested. So are the limit, and that a pen
-  that was left empty comes back with the use that it had.
+  pen doesn't change, and nor does anything about the others. Weaning, below, makes exceptions to this
+  rule and the one before it.
+- A family with a held animal is never given a sale pen.
+- An animal is owed a move exactly when it stands in another pen than its family's.
+- A name stands for one pen only. So a held animal that stands in a sale pen is always owed a move,
+  even if that name was a keep pen's when it first went there.
+
+**UNDO**
+- An entry loses no trip of an animal that has fewer than 20, and an `UNDO` takes away only the latest.
+  What happens at that limit is only tested.
+- If you take an entry straight back, the whole family has the weights that it had, and stands where
+  it stood. If any of it was through, it also belongs where it did. That last part isn't proved for a
+  calf's entry if the mother counts as `single`, or did, since they may be sorted afresh.
 - If another of the family is through, or it has been sorted afresh since the entry, an `UNDO` keeps
-  its pen, unless that's a sale pen and the trip is marked as having chosen it, or a calf's `UNDO`
-  leaves the mother counting differently. Then the goals choose by the weight that's left. The one
-  other exception is a `PUT`'s pen that comes back.
-- So if a mother's entry chooses the pen and a calf follows, or a pairing goes by her entry, and that
-  entry is taken back next, the pair is for sale only if the weight that's left says so, or if that
-  entry overruled a `PUT` in that pen. That the right trip is still marked after any longer run of
-  commands is only tested.
+  its pen, with three exceptions. A `PUT`'s pen may come back. The goals choose again if the mistaken
+  weight chose a sale pen, or if a calf's `UNDO` changes whether its mother counts as `single`.
+- Suppose that a mother's entry chooses the pen, and a calf follows her or is paired with her. If you
+  take her entry back next, they're for sale only if the weight that's left says so, or if a `PUT`'s
+  sale pen comes back.
+- The server keeps notes of which weight chose a pen, which `PUT` a trip overruled, and how a mother
+  counted. That they're still right after a longer run of commands is only tested. So is which pen
+  comes back after a hold or a move, and that a pen that was left empty comes back with the same use.
 
 **PUT**
 - After a `PUT` that's confirmed, the animal stands in the pen of that name, and its family belongs
   there. No `PUT` changes a weight, who is through or who is in a family.
-- The pen is the one that had the name, or else a keep pen.
-- A family refuses a pen only if the animal isn't through, or a hold or the rule on weaning pens bars
-  it. That the command is refused for nothing else is only tested.
-- If a `PUT` is followed straight away by an `UNDO` that leaves the animal a trip, it stays in that
-  pen. That's only tested after other commands, and not covered if the `UNDO` pairs a calf again.
-- An `UNDO` of a trip that's noted as overruling a `PUT` gives back that pen, if it has the same use
-  and nothing bars the family. That the right trips are noted, and a trip that weaned a calf, are only
-  tested.
+- A name that's in use keeps its use, and any other makes a keep pen.
+- A `PUT` is refused if the animal isn't through, or if a hold or the rule on weaning pens bars its
+  family. That it's refused for nothing else is only tested.
+- If an `UNDO` of the animal comes straight after the `PUT` and leaves it a trip, it stays in that pen.
+  That isn't so if the `UNDO` pairs a weaned calf again, since the goals then sort the pair.
+- If the animal's own trip overrules a `PUT`, and you take it straight back, your pen comes back, with
+  the gaps listed under UNDO. After other commands it may not, and NOTES.md says when.
 
 **Weaning**
 - The chute takes a calf from its mother only if a weaning goal fits the calf at the weight that was
   typed, and its own trip at that weight is then on record. The weaning goals are tried on every trip
   of a nursing calf, and the first that fits names its pen.
-- A mother is a cow, and stays one. No cow belongs in a weaning pen, and a calf that's marked as weaned
-  by the chute always does, so the two never belong behind one gate. No trip, hold or move takes the
-  mark off. That only the right `UNDO` does, and then pairs them again, is only tested.
-- When her calf is weaned, a mother keeps her pen unless she now counts differently from what's noted
-  with it. Then the goals choose, as they do if she's noted as single and a calf comes through
-  unweaned. That the note is still right after any run of commands is only tested.
+- A mother is a cow, and stays one. No cow belongs in a weaning pen, and a calf that the chute weaned
+  always does, so the two never belong behind one gate. No trip, hold, move or `PUT` ends that weaning.
+  That only the right `UNDO` does is only tested.
+- When the chute weans her calf, a mother keeps her pen unless that changes whether she counts as
+  `single`. Then the goals choose, even if you `PUT` her there. So they do if she was sorted as `single`
+  and a calf comes through unweaned. Both go by the server's note of how she counted (see UNDO).
 
 **The herd**
 - Only `REMOVE` and `SHIP` take an animal out of the herd. A hold ends only with its own `RELEASE`, so
   a held animal never leaves. A calf stays with its mother until it's weaned or they're shipped.
-- A new session opens only if no move is owed. Each animal's latest weight then becomes its last
-  weighing, and its trips are forgotten, but nothing else about it changes.
-- A new session never opens while a sale group has an animal in it, except by an `OPEN` with
-  `UNSOLD`. Neither that nor resuming is refused for a sale group. That the group which a refusal
-  names is the report's first is only tested.
-- A command or an entry is confirmed only after the store has said that it's saved.
+- `OPEN` confirms a new session only if no move is owed. Each animal's latest weight then becomes its
+  last weighing, and its trips are forgotten, but nothing else about it changes.
+- While a sale group has an animal in it, `OPEN` confirms a new session only with `UNSOLD`. Neither
+  that nor resuming is refused for a sale group. That a refusal names the report's first group is only
+  tested.
+- A command or an entry is confirmed only after the store has answered that it has finished saving.
 
 **The report and the truck**
 - The tally behind the report has each animal exactly once, in its family's pen or among the
   missing, however many trips it made. No held animal is in a sale group.
 - The head and the weight that go into a pen's line are those of the animals that belong in it, by
   their latest trips. That every line is written, and the averages, are only tested.
-- A family is shipped only whole, from that pen, and with no hold. The load has the head and the
-  weight of that sale group, and every other family stays as it was.
+- A family is shipped only whole, from that pen, and with no hold. The animals that leave have the head
+  and the weight of that sale group, and every other family stays as it was. The totals in `SHIP`'s
+  reply are only tested, and so is its refusal while an animal still has to be moved out of the pen.
 
 ## What's checked as it runs
 Nothing is saved if a change would put a tag in two families, or take a held animal out of the herd.
