@@ -46,3 +46,55 @@ bug. Cases 1 to 6 start from README.md's weaning day, just after its five goals.
 9. **A journal that's cut short loses confirmed changes, and only the log says so.** With the end cut
    off data/state.1, as by a bad copy, the server starts with the older records. The store takes that for
    a crash in mid-write. It does refuse to start if a byte in the middle is changed, or the file is gone.
+
+## 2027-01-09, a second look (00faf8f)
+**No bug found.** This one looked where the review above didn't, on the built server:
+- Upgrades. About 3,900 data folders from six earlier releases, killed in the middle of a random day, all
+  opened with the same `FIND *`, `REPORT` and `GOALS`. Two older builds refused newer data, and left it whole.
+- Over two million random steps after such a restart, across sessions, with `ADD`, `REMOVE`, partial tags
+  and questions open on two connections. Each answer recorded the animal and weight that were asked about,
+  each new move was announced, each weight was filed under its own date, and `SHIP`'s totals were right.
+- 18,000 readings against a plain model: what fits, the order of candidates, gains, averages, and ages at
+  a month's end and on a leap day. README.md's three dialogues come out as printed.
+- 9,999 head in families of nine, with 21 trips each, 16 holds on half of them, and 100 goals. `FIND *`,
+  the report, `OPEN` and a restart each took about 0.1 s or less. Five kills under load lost nothing.
+- 10,000 pasted lines with a SIGTERM, a data file that can't grow (changes are refused until it can),
+  a data folder that's moved, removed or replaced while in use, and a question left open for minutes.
+
+### For the owner to decide
+These are new, worst first. Cases 1 to 5 follow from NOTES.md and README.md, and the rest are the server
+library's ways, so none is counted as a bug. Cases 1 to 4 each start from these lines:
+
+    ADD 10 cow 2019-03-01
+    ADD 11 steer 2026-03-15
+    PAIR 11 10
+    OPEN 2026-10-15
+    GOAL north KEEP cow lb=1000..
+    GOAL culls SALE cow
+
+1. **Correcting a cow's weight leaves the pair for sale on the wrong one.** After `CHUTE 10 920`,
+   `CHUTE 11 500` and `CHUTE 10 1290`, `YES` answers `PEN culls: 10 cow, 1290 lb, again (was 920 lb), with 11`,
+   and `SHIP culls` takes both. Rule 12 covers only a weight that `UNDO` took back. Should it cover one
+   that a second trip replaced?
+2. **A cow that was never weighed is sold because her calf came first.** `CHUTE 11 500` names `culls`,
+   and then so does `CHUTE 10 1200`, with no remark. In the other order, both go to `north`. This is like
+   case 7 above, but needs no old weight, so it can happen to any pair on the ranch's first working day.
+3. **A mistyped `PAIR` turns a heifer calf into a cow for good.** After `ADD 12 heifer 2026-03-14` and
+   `ADD 13 steer 2026-03-15`, `PAIR 13 12` is accepted, since she's a day older. `WEAN 13` doesn't change
+   her back, so `CHUTE 12 480` answers `PEN culls: 12 cow, 480 lb`. Only `REMOVE` and `ADD` mend it. A
+   five-year-old bull is accepted as a calf too, and follows the cow to the sale. Should `PAIR` ask for
+   likely ages?
+4. **`FIND` doesn't show a move that's owed.** After `CHUTE 10 920`, `CHUTE 11 500` and `HOLD 10 x`,
+   `FIND 10` ends `held for x, through at 920 lb to culls`, though she belongs in `rest`. NOTES.md says to
+   use `FIND` when an `UNDO`'s reply is lost, but only the report repeats that reply's `MOVE` lines.
+5. **One wrong date loses the day's report, if no sale group is waiting.** After `CLOSE`, suppose that you
+   mean to resume 2026-10-15 and type `OPEN 2026-10-16`. The weights are kept, but the pens, the goals, the
+   missing list and the `WEANED` lines are gone. `CLOSE` and `OPEN 2026-10-15` then give an empty session.
+6. **Don't touch the data folder while the server runs.** If an older copy of state.1 is written over
+   the live one, the server goes on answering `OK`, and then refuses to start again, as the journal is
+   damaged. If the folder is moved, changes soon get `ERR that wasn't saved; send it again`, and sending
+   them again doesn't help. Started with its folder gone, the server has an empty herd, and only the log
+   says so. The log also says that `DATA_THERE=1` prevents that, but README.md mentions neither it nor backups.
+7. **Half a line that waits over five minutes ends the connection,** with no reply. That could happen on
+   a terminal that sends each key, with `CHUTE 10 ` typed while the scale settles. Nothing is lost but that
+   line and any open question. NOTES.md's list of when a connection is closed leaves it out.
