@@ -22,6 +22,15 @@ pub fn with_sale_day(scene: fn()) {
   })
 }
 
+// A pair whose cow has never been weighed. They're for sale unless she's heavy enough.
+pub fn with_culling_day(scene: fn()) {
+  with_server(() => {
+    set_up(["ADD 10 cow 2019-03-01", "ADD 11 steer 2026-03-15", "PAIR 11 10", "OPEN 2026-10-15"])
+    set_up(["GOAL north KEEP cow lb=1000..", "GOAL culls SALE cow"])
+    scene()
+  })
+}
+
 // Two pairs, and goals that wean both calves if they're heavy enough. The older cow is then culled.
 pub fn with_weaning_day(scene: fn()) {
   with_server(() => {
