@@ -243,7 +243,7 @@ fn Model.moves(self, beasts: [Beast]) -> Text {
 }
 
 // Sends a line that has to be accepted, and confirms any weight that's questioned.
-fn say(edit state: State, line: Str) -> Text {
+pub fn say(edit state: State, line: Str) -> Text {
   match protocol.parse(line) {
     :command(command) => commands.run(edit state, command, Clock.now())
     :query(query) => queries.run(state, query)

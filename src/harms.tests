@@ -1,0 +1,115 @@
+// Generated days that look only for the harms that must never happen. Unlike the models, these
+// don't know the rules, so they can't share a mistake in one.
+import ./state { State, empty_state }
+import ./undo_model { say }
+
+// The granny is there so that a mistyped PAIR can make a calf of the cow.
+table Beast | record: Str {
+  cow       | "cow 2019-03-01 900 2026-04-15"
+  calf      | "steer 2026-03-15"
+  twin      | "heifer 2026-03-15"
+  granny    | "cow 2012-03-01"
+}
+
+// Where the goals send a cow of this weight. A calf is weaned unless it's light.
+table Load | pounds: Int | pen: Str {
+  light    | 900         | "culls"
+  middling | 1100        | "north"
+  heavy    | 1300        | "fat"
+}
+
+// No goal chooses these for anyone, so only a PUT can. `load` is a sale pen.
+type Gate = sick | show | load
+
+type Act =
+  | run(Beast, Load)
+  | run_pair(first: Load, second: Load, is_calf_first: Bool)
+  | undo(Beast)
+  | put(Beast, Gate)
+  | hold(Beast, is_released: Bool)
+  | pair(Beast)
+  | wean(Beast)
+  | mispair  // The cow is paired as the granny's calf, and then weaned from her.
+  | toggle_weaning
+
+type Ranch {
+  state: State,
+  loads: Map<Beast, List<Load>> = Map(),  // Each animal's trips that haven't been taken back.
+  is_weaning: Bool = true,
+}
+
+const weaning_goal = "GOAL young KEEP wean lb=1000.."
+
+fn Beast.tag(self) -> Text { @name.upper_ascii() }
+
+fn open_the_day() -> Ranch {
+  var state = empty_state()
+  for beast in Beast.all { _ = say(edit state, "ADD {beast.name} {beast.record}") }
+
+  for line in [
+    "PAIR calf cow",
+    "OPEN 2026-10-15",
+    "GOAL culls SALE cow lb=..999",
+    "GOAL north KEEP cow lb=..1199",
+    "GOAL fat SALE cow lb=1200..",
+    "GOAL load SALE bull",
+    weaning_goal,
+  ] {
+    _ = say(edit state, line)
+  }
+
+  Ranch { state }
+}
+
+// Returns false if the line is refused.
+fn Ranch.send(edit self, line: Str) -> Bool {
+  _ = say(edit @state, line) catch _ { return false }
+  true
+}
+
+fn Ranch.act(edit self, act: Act) {
+  match act {
+    :run(beast, load) => {
+      expect @send("CHUTE {beast.name} {load.pounds}")
+      @loads.get_or_insert(beast, []).push(load)
+    }
+    :run_pair(first, second, is_calf_first) => {
+      @act(:run(if is_calf_first { :calf } else { :cow }, first))
+      @act(:run(if is_calf_first { :cow } else { :calf }, second))
+    }
+    :undo(beast) => if @send("UNDO {beast.name}") { _ = @loads.get_or_insert(beast, []).pop() }
+    :put(beast, gate) => _ = @send("PUT {beast.name} {gate.name}")
+    :hold(beast, is_released) => {
+      expect @send("HOLD {beast.name} vet")
+      if is_released { expect @send("RELEASE {beast.name} vet") }
+    }
+    :pair(beast) => _ = @send("PAIR {beast.name} cow")
+    :wean(beast) => _ = @send("WEAN {beast.name}")
+    :mispair => if @send("PAIR cow granny") { expect @send("WEAN cow") }
+    :toggle_weaning => {
+      expect @send(if @is_weaning { "DROP 5" } else { weaning_goal })
+      @is_weaning = not @is_weaning
+    }
+  }
+}
+
+// ## A pair that's sold on another weight
+
+fn Ranch.check_sale(self) {
+  family = @state.family_of("COW")
+  is_sold = family.pen.use is :sale and family.members.any(animal => animal.is_through())
+  if is_sold and family.members.size > 1 and family.pen.name != "load" {
+    latest = @loads.get(:cow)?.last() else Load.light
+    expect family.pen.name == latest.pen
+  }
+}
+
+test "a pair is sold only by its mother's latest weight, unless a PUT chose the pen" (
+  acts: List<Act>,
+) {
+  var ranch = open_the_day()
+  for act in acts + acts.flat_map(_ => [Act.undo(:calf), :undo(:cow), :undo(:twin)]) {
+    ranch.act(act)
+    ranch.check_sale()
+  }
+}
