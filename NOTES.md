@@ -29,6 +29,7 @@
 14. The chute weans a calf only by its own recorded trip, and a weaning goal that fits it.
 15. Once a `PUT` is confirmed, the animal is counted in that pen, once, and that survives a restart.
 16. `PUT` never changes a weight, or who is through.
+17. A pair is sold only by its mother's latest weight, unless a `PUT` chose the pen.
 
 ## Other rules that a user would notice
 **The herd**
@@ -55,7 +56,7 @@
 - A known runt or giant is compared with its own last weighing. If it was under two then, it still
   has to grow up, and mustn't outgrow its kind.
 - A second trip replaces the weight, and sorts the animal again unless another of its family is
-  through. To sort a pair again, `UNDO` the calf until it isn't through, and run the mother.
+  through. To sort a pair in a keep pen again, `UNDO` the calf until it isn't through, and run the mother.
 - A question belongs to its connection and its session, so it outlasts a resumed session, but not a
   new one on the same date. Any `CHUTE` ends it, even a refused one.
 
@@ -94,7 +95,10 @@
 - If a trip is left, the animal has that weight again, and stands where it stood before the mistaken
   entry, unless a `MOVED` or a `PUT` has placed it since. The reply names both, or says that it isn't
   through. Either way, it lists the family's `MOVE` lines.
-- Unless a `PUT`'s pen comes back, the family's pen stays if another of the family is through, or if it
+- Taking back a mother's trip that sorted her family afresh sorts them afresh again, even out of a keep
+  pen, and even after a hold, a pairing or a weaning. After a later `PUT` in the family, it's like any
+  other trip.
+- Apart from that, and unless a `PUT`'s pen comes back, the family's pen stays if another of the family is through, or if it
   has been sorted afresh or `PUT` since that entry. The exception is a sale pen that the mistaken weight
   chose, at the chute or in a later sorting. Then the family is sorted afresh as by a pairing, by the
   mother's latest remaining trip, or else her last weighing.
@@ -110,12 +114,16 @@
 - A mother's `UNDO` doesn't call back a calf that has been weaned since it followed her, even from a
   sale pen that the mistaken weight chose. Another trip sorts the calf by itself.
 - Taking back the trip that weaned a calf pairs it again with the animal that has its mother's tag,
-  as the last of her calves. If the calf is held or still through, they're sorted afresh. If `PAIR`
+  as the last of her calves. If the calf is held or still through, they're sorted afresh. So they are
+  if she has had a sale pen from another cow, as that one's calf. If `PAIR`
   would refuse them, it stays weaned, as if by hand. After a `PAIR` of it, that trip is like any other.
 
 **Pens**
-- If a calf comes first, its mother's last weighing stands in for today's weight, and she then
-  follows the calf whatever she weighs.
+- If a calf comes first, its mother's last weighing stands in for today's weight.
+- If a calf is through and the family belongs in a sale pen that no `PUT` chose, each trip of the mother
+  sorts them afresh. She follows it to any other pen, whatever she weighs.
+- A pen is still one that a `PUT` chose after that animal has been weaned or is no longer through. If
+  an earlier release saved the pen, it counts as a `PUT`'s only while that animal is there.
 - `WEAN`, releasing a hold and changing the goals move nobody who's already through.
 - Pairing sorts the family afresh, and so does a hold on one that's in a sale pen, even after the
   close. The report counts an animal where it belongs, and repeats its `MOVE` until `MOVED`, `PUT`

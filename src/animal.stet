@@ -13,7 +13,15 @@ pub data Trip {
   chose_pen: Bool = false,
   // Its mother, if the chute weaned it on this trip or an earlier one, until a PAIR of it.
   weaned_from: Tag? = none,
+  // A calf was through and they were for sale, so it sorted them afresh. A later PUT clears this.
+  resorted_pair: Bool = false,
 }
+
+// What chose a family's pen.
+pub type Chooser =
+  | unnoted  // It has no pen yet, or an earlier release saved it.
+  | goals
+  | put
 
 // A trip that a later entry replaced, kept so that UNDO can bring it back.
 pub data EarlierTrip {
@@ -21,6 +29,7 @@ pub data EarlierTrip {
   // Where the family belonged just before that entry, until it's sorted afresh.
   family_pen: Pen?,
   sorted_as_single: Bool = false,  // How its head counted when that pen was chosen.
+  chosen_by: Chooser = :unnoted,
   // The pen of a PUT that the entry overruled, until the family's next PUT or pairing.
   put_in: Pen? = none,
 }

@@ -1,7 +1,7 @@
 // A family is what gets sorted as one: a cow with her unweaned calves, or an animal by itself.
 import time
 import server/store
-import ./animal { Animal, EarlierTrip, Trip, Weighing }
+import ./animal { Animal, Chooser, EarlierTrip, Trip, Weighing }
 import ./goals { Subject }
 import ./refusal { Refusal }
 import ./session { Session }
@@ -15,6 +15,7 @@ pub type Family {
   pub readonly members: List<Animal>,  // The head comes first, and then her calves.
   pub readonly pen: Pen = rest,  // Where all of them belong, once any of them is through.
   pub readonly sorted_as_single: Bool = false,  // How the head counted when that pen was chosen.
+  pub readonly chosen_by: Chooser = :unnoted,
 } where members.size >= 1
   // An animal under a sale hold is never in a sale group.
   claim every animal in @members { animal.holds.size == 0 or @pen.use is not :sale }
@@ -147,6 +148,15 @@ fn Family.is_another_through(self, tag: Tag) -> Bool {
   @members.any(other => other.tag != tag and other.is_through())
 }
 
+// The family's pen is a sale pen, and no PUT chose it.
+fn Family.is_sold_by_goals(self) -> Bool {
+  @pen.use is :sale and match @chosen_by {
+    :unnoted => not @members.any(animal => animal.is_put)
+    :goals => true
+    :put => false
+  }
+}
+
 // The pen that the goals choose for these animals: by the mother and her latest weight, as a pair
 // if a calf isn't due, and as a held family if any of them is held.
 spec fn chosen_pen(members: [Animal], session: Session) -> Pen {
@@ -224,15 +234,19 @@ pub fn Family.record_trip(edit self, tag: Tag, pounds: Pounds, session: Session)
 
   at = @position(tag)
   is_first = not @is_another_through(tag)
-  entry = Trip { pounds, pen: @pen, weaned_from: @members[at].weaned_from() }
-  replace_trip(edit @members[at], entry, @pen, @sorted_as_single, is_sorted: is_first)
+  resorted_pair = at == 0 and not is_first and @is_sold_by_goals()
+  entry = Trip { pounds, pen: @pen, weaned_from: @members[at].weaned_from(), resorted_pair }
+  replace_trip(edit @members[at], entry, @pen, @sorted_as_single, @chosen_by, is_sorted: is_first)
   if is_first {
-    @pen = sort_by_head(edit @members, edit @sorted_as_single, session)
+    @pen = sort_by_head(edit @members, edit @sorted_as_single, edit @chosen_by, session)
+  } else if resorted_pair {
+    @pen = sort_afresh(edit @members, edit @sorted_as_single, edit @chosen_by, session)
   } else if at > 0 {
     @recount(session)
   }
 
-  @members[at].trip = Trip { ..entry, pen: @pen, chose_pen: is_first and at == 0 }
+  chose_pen = at == 0 and (is_first or resorted_pair)
+  @members[at].trip = Trip { ..entry, pen: @pen, chose_pen }
 }
 
 // Keeps the animal's latest trip for UNDO, along with how its family is sorted. If the goals sort
@@ -242,11 +256,12 @@ fn replace_trip(
   take entry: Trip,
   family_pen: Pen,
   sorted_as_single: Bool,
+  chosen_by: Chooser,
   is_sorted: Bool,
 ) {
   if animal.trip is some(trip) {
     put_in: Pen? = if is_sorted and animal.is_put { family_pen } else { none }
-    animal.earlier_trips.push(EarlierTrip { trip, family_pen, sorted_as_single, put_in })
+    animal.earlier_trips.push(EarlierTrip { trip, family_pen, sorted_as_single, chosen_by, put_in })
     if animal.earlier_trips.size >= max_trips {
       _ = animal.earlier_trips.remove(0)
       animal.has_dropped_trips = true
@@ -321,11 +336,11 @@ pub fn Family.wean_by_trip(edit self, tag: Tag, pounds: Pounds, session: Session
 
   var members = @wean(tag).members
   entry = Trip { pounds, pen: @pen, chose_pen: true, weaned_from: mother }
-  replace_trip(edit members[0], entry, @pen, @sorted_as_single, is_sorted: true)
+  replace_trip(edit members[0], entry, @pen, @sorted_as_single, @chosen_by, is_sorted: true)
   pen = session.choose_pen(members)
   members[0].trip = Trip { ..entry, pen }
   @recount(session)
-  Family { members, pen, sorted_as_single: true }
+  Family { members, pen, sorted_as_single: true, chosen_by: :goals }
 }
 
 // Sorts the family afresh if the mother no longer counts as she did when its pen was chosen.
@@ -343,7 +358,7 @@ fn Family.recount(edit self, session: Session) {
   claim every at, animal in old @members { has_same_trips(@members[at], animal) }
 
   if session.counts_as_single(@members) != @sorted_as_single {
-    @pen = sort_afresh(edit @members, edit @sorted_as_single, session)
+    @pen = sort_afresh(edit @members, edit @sorted_as_single, edit @chosen_by, session)
   }
 }
 
@@ -510,15 +525,17 @@ pub fn Family.undo_trip(edit self, tag: Tag, session: Session, pen_now: fn(Pen) 
     if can_go_back(@members, pen_then, pen) {
       @pen = pen
       @sorted_as_single = kept.sorted_as_single
+      @chosen_by = kept.chosen_by
       if kept.put_in is not none { @members[at].is_put = true }
     } else {
-      @pen = sort_by_head(edit @members, edit @sorted_as_single, session)
+      @pen = sort_by_head(edit @members, edit @sorted_as_single, edit @chosen_by, session)
     }
   } else if earlier?.put_in is some(put_in) and can_go_back(@members, put_in, pen_now(put_in)) {
     @pen = pen_now(put_in)
-    note_put(edit @members, at, edit @sorted_as_single, session)
-  } else if mistaken?.chose_pen == true and @pen.use is :sale {
-    @pen = sort_afresh(edit @members, edit @sorted_as_single, session)
+    note_put(edit @members, at, edit @sorted_as_single, edit @chosen_by, session)
+  } else if mistaken is some(trip)
+      and (trip.resorted_pair or (trip.chose_pen and @pen.use is :sale)) {
+    @pen = sort_afresh(edit @members, edit @sorted_as_single, edit @chosen_by, session)
   } else if at > 0 {
     @recount(session)
   }
@@ -569,6 +586,7 @@ pub fn entry_can_be_taken_back(before: Family, tag: Tag, pounds: Pounds, session
         trip,
         family_pen: before.pen,
         sorted_as_single: before.sorted_as_single,
+        chosen_by: before.chosen_by,
         put_in: if animal.is_put and not before.is_another_through(tag) {
           before.pen
         } else {
@@ -731,7 +749,7 @@ pub fn Family.hold(edit self, tag: Tag, reason: Label, session: Session?) {
   if @members[at].holds.size >= max_holds { fail Refusal.too_many_holds(tag) }
   @members[at].holds.push(reason)
   if @pen.use is :sale {
-    @pen = sort_afresh(edit @members, edit @sorted_as_single, session)
+    @pen = sort_afresh(edit @members, edit @sorted_as_single, edit @chosen_by, session)
   }
 }
 
@@ -860,14 +878,21 @@ pub fn Family.put_in(edit self, tag: Tag, pen: Pen, session: Session) {
 
   if not is_right_kind(@members, pen) { fail Refusal.other_weaning_use(pen) }
   forget_overruled_puts(edit @members)
+  forget_resorts(edit @members[0])
   stand_in(edit @members[at], pen)
   @pen = pen
-  note_put(edit @members, at, edit @sorted_as_single, session)
+  note_put(edit @members, at, edit @sorted_as_single, edit @chosen_by, session)
 }
 
 // Notes that a PUT of the animal at `at` chose the family's pen, and forgets how it was sorted
 // before. Sets `as_single` to how the head counts.
-fn note_put(edit members: [Animal], at: Size, edit as_single: Bool, session: Session) {
+fn note_put(
+  edit members: [Animal],
+  at: Size,
+  edit as_single: Bool,
+  edit chosen_by: Chooser,
+  session: Session,
+) {
   require at < members.size and members[at].trip is not none
 
   claim as_single == session.has_all_due(members) and members[at].is_put
@@ -876,6 +901,15 @@ fn note_put(edit members: [Animal], at: Size, edit as_single: Bool, session: Ses
   forget_sortings(edit members)
   members[at].is_put = true
   as_single = session.counts_as_single(members)
+  chosen_by = :put
+}
+
+// Taking back one of the mother's trips no longer sorts the family afresh just because it did.
+fn forget_resorts(edit mother: Animal) {
+  claim has_same_trips(mother, old mother)
+
+  if edit mother.trip is some(trip) { trip.resorted_pair = false }
+  for edit earlier in mother.earlier_trips { earlier.trip.resorted_pair = false }
 }
 
 // No UNDO goes back to an earlier PUT's pen after this.
@@ -932,7 +966,12 @@ spec fn has_same_trips(now: Animal, was: Animal) -> Bool {
 
 // Returns the pen that the goals choose by the head's latest weight, and notes that it did. Sets
 // `as_single` to how she counted.
-fn sort_by_head(edit members: [Animal], edit as_single: Bool, session: Session) -> Pen {
+fn sort_by_head(
+  edit members: [Animal],
+  edit as_single: Bool,
+  edit chosen_by: Chooser,
+  session: Session,
+) -> Pen {
   require members.size >= 1
 
   claim session.can_choose(result) and result == chosen_pen(members, session)
@@ -940,11 +979,17 @@ fn sort_by_head(edit members: [Animal], edit as_single: Bool, session: Session) 
 
   if edit members[0].trip is some(trip) { trip.chose_pen = true }
   as_single = session.counts_as_single(members)
+  chosen_by = :goals
   session.choose_pen(members)
 }
 
 // Sorts the family, and forgets how it was sorted before, so that no UNDO goes back to that.
-fn sort_afresh(edit members: [Animal], edit as_single: Bool, session: Session?) -> Pen {
+fn sort_afresh(
+  edit members: [Animal],
+  edit as_single: Bool,
+  edit chosen_by: Chooser,
+  session: Session?,
+) -> Pen {
   require members.size >= 1
 
   claim if session is some(day) {
@@ -969,7 +1014,11 @@ fn sort_afresh(edit members: [Animal], edit as_single: Bool, session: Session?) 
   for edit animal in members { animal.is_put = false }
 
   // Before the first session there are no goals, and nobody is through.
-  if session is some(day) { sort_by_head(edit members, edit as_single, day) } else { rest }
+  if session is some(day) {
+    sort_by_head(edit members, edit as_single, edit chosen_by, day)
+  } else {
+    rest
+  }
 }
 
 // Forgets which pens the family had, and which weights chose them.
@@ -1048,7 +1097,7 @@ pub fn Family.adopt(edit self, take calf: Animal, session: Session?) {
   calf.forget_weaning()
   @members.push(calf)
   forget_overruled_puts(edit @members)
-  @pen = sort_afresh(edit @members, edit @sorted_as_single, session)
+  @pen = sort_afresh(edit @members, edit @sorted_as_single, edit @chosen_by, session)
 }
 
 // Takes back a calf whose weaning was a mistake. Unless it's held or through, the mother keeps her
@@ -1084,13 +1133,13 @@ pub fn Family.take_back(edit self, take calf: Animal, calf_pen: Pen, session: Se
   }
 
   // She's in a weaning pen only if she was removed, and added again as a heifer.
-  if calf.is_held() or calf.is_through() or @pen.is_weaning {
+  if calf.is_held() or calf.is_through() or @pen.is_weaning or @has_inherited_sale_pen() {
     is_put = calf.is_put
     @adopt(calf, session)
     if is_put and can_go_back(@members, calf_pen, calf_pen) {
       @pen = calf_pen
       at = @members.size - 1
-      note_put(edit @members, at, edit @sorted_as_single, session)
+      note_put(edit @members, at, edit @sorted_as_single, edit @chosen_by, session)
     }
 
     return
@@ -1100,6 +1149,14 @@ pub fn Family.take_back(edit self, take calf: Animal, calf_pen: Pen, session: Se
   @members[0].kind = :cow
   @members.push(calf)
   @recount(session)
+}
+
+// The head is in a sale pen that another cow's weight chose, or an UNDO could put her back in one.
+// That happens if she was paired as that cow's calf, and then weaned.
+fn Family.has_inherited_sale_pen(self) -> Bool {
+  (@is_sold_by_goals() and @head().trip?.chose_pen == false) or @head().earlier_trips.any(kept => {
+    kept.family_pen?.use == :sale and kept.chosen_by is :goals and not kept.trip.chose_pen
+  })
 }
 
 fn Family.check_can_nurse(self, calf: Animal) {
@@ -1130,7 +1187,12 @@ pub fn Family.wean(edit self, calf: Tag) -> Family {
 
   at = @position(calf)
   if at == 0 { fail Refusal.not_nursing(calf) }
-  Family { members: [@members.remove(at)], pen: @pen, sorted_as_single: @sorted_as_single }
+  Family {
+    members: [@members.remove(at)],
+    pen: @pen,
+    sorted_as_single: @sorted_as_single,
+    chosen_by: @chosen_by,
+  }
 }
 
 // ## Shipping

@@ -54,7 +54,9 @@ test "a mother and her calf in two chutes at once get one pen" {
   with_pair(() => simulate(only: [], () => {
     replies = tasks.map(["10 1150", "11 500"], entry => send(entry, "CHUTE {entry}"))
     pens = replies.map(reply => copy reply.cut(':').0)
-    expect pens == ["PEN big", "PEN big"] or pens == ["PEN rest", "PEN rest"]
+    expect pens == ["PEN rest", "PEN rest"]
+      or pens == ["  MOVE 11 from big to rest\nPEN rest", "PEN big"]
+    expect send("office", "CLOSE").starts_with("  KEEP rest: 2 head, 1650 lb,")
   }))
 }
 
@@ -131,12 +133,12 @@ test "two UNDOs at once take back a trip each" {
   }))
 }
 
-test "after a power failure, a mother still follows her calf" {
+test "after a power failure, a mother is still sorted with her calf" {
   with_pair(() => {
     set_up(["CHUTE 11 500"])
     power_loss()
     start([])
-    expect send("after", "CHUTE 10 1150").starts_with("PEN big")
+    expect send("after", "CHUTE 10 1150").starts_with("  MOVE 11 from big to rest\nPEN rest:")
   })
 }
 

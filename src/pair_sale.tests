@@ -56,6 +56,16 @@ test "a second trip that corrects her weight sorts the pair afresh, and so does 
   })
 }
 
+test "a cow that was taken for another's calf doesn't bring that one's sale pen to her own" {
+  lines = each(["UNDO 11"], ["CHUTE 10 1205", "UNDO 11", "UNDO 10"])
+  with_culling_day(() => {
+    set_up(["GOAL young KEEP wean", "CHUTE 11 500", "ADD 30 cow 2012-03-01", "PAIR 10 30"])
+    set_up(["CHUTE 30 900", "CHUTE 10 1200", "WEAN 10"])
+    set_up(lines)
+    expect send("chute", "REPORT").contains("MOVE 10 from culls to north")
+  })
+}
+
 // ## Pens that stay
 
 test "a keep pen stays, and so does a sale pen that a PUT chose" {

@@ -62,6 +62,9 @@ type Sight = whole | all_but_first | first_letter | last_letter | nothing
 // Every round has an entry, so that the pens fill.
 data Round { beast: Beast, sight: Sight, is_heavy: Bool, event: Event?, act: Act? }
 
+// What has come of a family's latest PUT. The crew doesn't work out which pen an UNDO goes back to.
+type Eye = chose_pen | overruled | unsure
+
 type Crew {
   is_prompt: Bool = true,  // It makes each move as soon as it's told to.
   date: time.Date = time.Date { year: 2026, month: 10, day: 15 },
@@ -74,6 +77,7 @@ type Crew {
   held: Set<Text> = Set(),
   pens: Map<Text, Text> = Map(),
   owed: Map<Text, Text> = Map(),  // Where each animal still has to be moved to.
+  eyes: Map<Text, Eye> = Map(),   // For each animal whose family has been PUT today.
   weights: Map<Text, Int> = Map(),
   last_weights: Map<Text, Int> = Map.of_pairs([("ANN", 1300)]),
   earlier: Map<Text, List<Standing>> = Map(),  // How each animal stood before each repeated entry.
@@ -191,7 +195,16 @@ fn Crew.put(edit self, tag: Str, pen: Str) {
   @is_sale[pen] = is_sale
   @stand_in(tag, pen)
   @note_moves(tag, reply)
-  for member in @family(tag) { expect (@belongs_in(member) else pen) == pen }
+  for member in @family(tag) {
+    expect (@belongs_in(member) else pen) == pen
+    @eyes[member] = :chose_pen
+  }
+}
+
+fn Crew.note_eye(edit self, tag: Str, eye: Eye) {
+  for member in @family(tag) {
+    if @eyes.has(member) { @eyes[member] = eye }
+  }
 }
 
 fn Crew.move_all(edit self) {
@@ -217,10 +230,10 @@ fn Crew.fetch(edit self, beast: Beast) -> Text {
 }
 
 // Enters what could be read of the tag, and picks the animal if that's asked for. Returns the last
-// line of the last reply.
+// reply.
 fn Crew.enter(self, tag: Str, sight: Sight, pounds: Int) -> Text {
   (reading, fits) = match sight {
-    :whole => return @say("CHUTE {tag} {pounds}")
+    :whole => return send("chute", "CHUTE {tag} {pounds}")
     :all_but_first => ("?{tag[1..]}", @herd().filter(other => other[1..] == tag[1..]))
     :first_letter => ("*{tag[..1]}*", @herd().filter(other => other.contains(tag[..1])))
     :last_letter => ("*{tag[2..]}*", @herd().filter(other => other.contains(tag[2..])))
@@ -228,28 +241,29 @@ fn Crew.enter(self, tag: Str, sight: Sight, pounds: Int) -> Text {
   }
 
   reply = send("chute", "CHUTE {reading} {pounds}")
-  if fits.size == 1 and not @pens.has(tag) { return last_line(reply) }
+  if fits.size == 1 and not @pens.has(tag) { return reply }
 
   expect last_line(reply).starts_with("ASK which one? Showing {fits.size} of {fits.size} ")
   for other in fits { expect reply.contains("  {other} ") }
 
-  @say("PICK {tag}")
+  send("chute", "PICK {tag}")
 }
 
 fn Crew.run(edit self, beast: Beast, sight: Sight, is_heavy: Bool, confirms: Bool) {
   @resume()
   tag = @fetch(beast)
   pounds = if is_heavy { 1250 } else { 750 }
-  var verdict = @enter(tag, sight, pounds)
+  var reply = @enter(tag, sight, pounds)
 
   // Nothing gains or loses 500 lb in a day.
-  if @weights.get(tag) is some(earlier) { expect verdict.starts_with("ASK") == (earlier != pounds) }
-  if verdict.starts_with("ASK") {
-    expect verdict.starts_with("ASK is {pounds} lb right for {tag}?")
+  if @weights.get(tag) is some(earlier) { expect reply.starts_with("ASK") == (earlier != pounds) }
+  if reply.starts_with("ASK") {
+    expect reply.starts_with("ASK is {pounds} lb right for {tag}?")
     if not confirms { return }
-    verdict = @say("YES")
+    reply = send("chute", "YES")
   }
 
+  verdict = last_line(reply)
   ["PEN", pen, named, ..] = verdict.words().list()[..] else panic("no pen was named: {verdict}")
   expect named == tag
   if @pens.has(tag) {
@@ -265,16 +279,29 @@ fn Crew.run(edit self, beast: Beast, sight: Sight, is_heavy: Bool, confirms: Boo
   @weights[tag] = pounds
   others = @family(tag).filter(other => other != tag)
   company_pens = others.filter_map(other => @belongs_in(other))
-  expected = company_pens.first() else @goals_choose(tag)
+  var expected = company_pens.first() else @goals_choose(tag)
+  if company_pens.is_empty() {
+    @note_eye(tag, :overruled)
+  } else if tag == @head(tag) and @is_sale_pen(expected) {
+    // A mother sorts a family that's for sale afresh, unless a PUT chose the pen.
+    eye = @eyes.get(tag) else Eye.overruled
+    if eye is :overruled or (eye is :unsure and pen != "{expected}:") {
+      expected = @goals_choose(tag)
+    }
+  }
+
   expect pen == "{expected}:"
   @pens[tag] = expected
-  _ = @owed.swap_remove(tag)
+  @note_moves(tag, reply)
+  for member in @family(tag) { expect (@belongs_in(member) else expected) == expected }
+
   @forget_unused_pens()
 }
 
 // The latest entry was some other animal, so this one is as it was before that.
 fn Crew.undo(edit self, tag: Str) {
   @resume()
+  @note_eye(tag, :unsure)
   if @earlier.get_or_insert(tag, []).pop() is some(standing) {
     @pens[tag] = standing.pen
     @weights[tag] = standing.pounds
@@ -352,6 +379,7 @@ fn Crew.ship(edit self, pen: Str) {
     _ = @weights.swap_remove(tag)
     _ = @last_weights.swap_remove(tag)
     _ = @earlier.swap_remove(tag)
+    _ = @eyes.swap_remove(tag)
   }
 }
 
@@ -383,6 +411,7 @@ fn Crew.next_day(edit self) {
   @pens.clear()
   @weights.clear()
   @earlier.clear()
+  @eyes.clear()
   @goals.clear()
   @forget_unused_pens()
   for goal in first_goals { @add_goal(goal) }
@@ -401,6 +430,8 @@ fn Crew.act(edit self, act: Act) {
     }
     :hold(beast) => {
       tag = @fetch(beast)
+      pens = @family(tag).filter_map(member => @belongs_in(member))
+      if pens.any(pen => @is_sale_pen(pen)) { @note_eye(tag, :overruled) }
       reply = send("chute", "HOLD {tag} vet")
       expect last_line(reply).starts_with("OK")
       @held.add(tag)
@@ -418,7 +449,9 @@ fn Crew.act(edit self, act: Act) {
       mother = if to_ann { "ANN" } else { "BEA" }
       reply = send("chute", "PAIR {beast.tag()} {mother}")
       if not reply.starts_with("ERR") {
+        is_new = @mothers.get(beast.tag()) != mother
         @mothers[beast.tag()] = mother
+        if is_new { @note_eye(mother, :overruled) }
         @note_moves(mother, reply)
       }
     }

@@ -265,11 +265,16 @@ test "UNDO gives up a sale pen that a pairing chose by the mistaken weight" {
   })
 }
 
-test "UNDO keeps a sale pen that another weight chose" {
+test "a second trip and its UNDO sort a pair that's for sale by the goals as they now are" {
   with_sale_day(() => {
-    set_up(["CHUTE 10 850", "CHUTE 11 500", "DROP 2", "CHUTE 10 860"])
+    set_up(["CHUTE 10 850", "CHUTE 11 500", "DROP 2"])
     play("""
+      > CHUTE 10 860
+        MOVE 11 from culls to north
+      PEN north: 10 cow, 860 lb, gain -1.0 lb/day, again (was 850 lb), with 11
       > UNDO 10
+        MOVE 10 from culls to north
+        MOVE 11 from culls to north
       OK 10 is through at 850 lb to culls
       > UNDO 10
         MOVE 11 from culls to north

@@ -42,7 +42,9 @@ data Entry {
   belonged_in: Text,
   was_chosen_by: Int?,
   was_single: Bool,
+  was_by_eye: Bool,
   overruled_put: Bool,
+  resorted_pair: Bool,
 }
 
 data Record {
@@ -51,13 +53,15 @@ data Record {
   belongs_in: Text = "",
   chosen_by: Int? = none,   // When the weight that chose that pen was entered, if it was today.
   as_single: Bool = false,  // How the cow counted then.
+  is_by_eye: Bool = false,  // A PUT chose that pen.
   weaned_at: Int? = none,   // When the chute weaned it, while that lasts.
   is_held: Bool = false,
   is_put: Bool = false,  // The goals haven't sorted it since a PUT of it.
   moved_at: Int = 0,
   sorted_afresh_at: Int = 0,  // By the goals, or by eye.
-  put_or_paired_at: Int = 0,  // The latest in its family.
-  most_entries: Int = 0,      // The most that it has had at once.
+  put_at: Int = 0,            // The latest in its family.
+  put_or_paired_at: Int = 0,
+  most_entries: Int = 0,  // The most that it has had at once.
 }
 
 type Model {
@@ -112,16 +116,25 @@ fn Model.goals_choose(self, beast: Beast) -> Text {
   if @is_family_held(beast) { load.pen_if_held } else { load.pen }
 }
 
-fn Model.assign(edit self, beast: Beast, pen: Str, chosen_by: Int?, as_single: Bool) {
+fn Model.assign(
+  edit self,
+  beast: Beast,
+  pen: Str,
+  chosen_by: Int?,
+  as_single: Bool,
+  is_by_eye: Bool,
+) {
   for member in @family(beast) {
     @of(member).belongs_in = pen
     @of(member).chosen_by = chosen_by
     @of(member).as_single = as_single
+    @of(member).is_by_eye = is_by_eye
   }
 }
 
 fn Model.sort(edit self, beast: Beast) {
-  @assign(beast, @goals_choose(beast), @of(@family(beast)[0]).entries.last()?.at, @is_cow_single())
+  weighed_at = @of(@family(beast)[0]).entries.last()?.at
+  @assign(beast, @goals_choose(beast), weighed_at, @is_cow_single(), is_by_eye: false)
   for member in @family(beast) { @of(member).is_put = false }
 }
 
@@ -131,7 +144,7 @@ fn Model.sort_afresh(edit self, beast: Beast) {
 }
 
 fn Model.sort_by_eye(edit self, beast: Beast, pen: Str) {
-  @assign(beast, pen, none, @is_cow_single())
+  @assign(beast, pen, none, @is_cow_single(), is_by_eye: true)
   @of(beast).is_put = true
   for member in @family(beast) { @of(member).sorted_afresh_at = @now }
 }
@@ -149,6 +162,8 @@ fn Model.may_go_in(self, beast: Beast, pen: Str) -> Bool {
 fn Model.put(edit self, beast: Beast, pen: Str) -> Text {
   @sort_by_eye(beast, pen)
   @note_put_or_pairing(beast)
+  for member in @family(beast) { @of(member).put_at = @now }
+
   @of(beast).stands_in = pen
   @of(beast).moved_at = @now
   use = if is_sale(pen) { "SALE" } else { "KEEP" }
@@ -163,7 +178,7 @@ fn Model.pair(edit self, calf: Beast) {
   @nursing.push(calf)
   @of(calf).weaned_at = none
   cow = @of(:cow)
-  @assign(calf, cow.belongs_in, cow.chosen_by, cow.as_single)
+  @assign(calf, cow.belongs_in, cow.chosen_by, cow.as_single, cow.is_by_eye)
 }
 
 fn Model.run(edit self, beast: Beast, load: Load) {
@@ -177,7 +192,12 @@ fn Model.run(edit self, beast: Beast, load: Load) {
     belonged_in: before.belongs_in,
     was_chosen_by: before.chosen_by,
     was_single: before.as_single,
+    was_by_eye: before.is_by_eye,
     overruled_put: before.is_put and (weans or not @has_company(beast)),
+    resorted_pair: beast == :cow
+      and @has_company(beast)
+      and is_sale(before.belongs_in)
+      and not before.is_by_eye,
   }
 
   @of(beast).entries.push(entry)
@@ -188,6 +208,7 @@ fn Model.run(edit self, beast: Beast, load: Load) {
   }
 
   if not @has_company(beast) { @sort(beast) }
+  if entry.resorted_pair { @sort_afresh(beast) }
   if was_nursing { @recount() }
   @of(beast).stands_in = @of(beast).belongs_in
 }
@@ -212,6 +233,8 @@ fn Model.take_back(edit self, beast: Beast) {
     }
 
     if owes_put and @may_go_in(beast, entry.belonged_in) { @sort_by_eye(beast, entry.belonged_in) }
+  } else if entry.resorted_pair and @of(beast).put_at < entry.at {
+    @sort_afresh(beast)
   } else if @has_company(beast) or @of(beast).sorted_afresh_at > entry.at {
     if owes_put and @may_go_in(beast, entry.belonged_in) {
       @sort_by_eye(beast, entry.belonged_in)
@@ -221,7 +244,7 @@ fn Model.take_back(edit self, beast: Beast) {
   } else if is_sale(entry.belonged_in) and @is_family_held(beast) {
     @sort(beast)
   } else {
-    @assign(beast, entry.belonged_in, entry.was_chosen_by, entry.was_single)
+    @assign(beast, entry.belonged_in, entry.was_chosen_by, entry.was_single, entry.was_by_eye)
     if owes_put { @of(beast).is_put = true }
   }
 }
