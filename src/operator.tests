@@ -42,6 +42,16 @@ pub fn with_weaning_day(scene: fn()) {
   })
 }
 
+// One pair. The cow is culled if her calf is weaned, and only a PUT sends either to `load`.
+pub fn with_old_cow(scene: fn()) {
+  with_server(() => {
+    set_up(["ADD 20 cow 2013-03-01", "ADD 21 heifer 2026-04-01", "PAIR 21 20", "OPEN 2026-10-15"])
+    set_up(["GOAL heifers KEEP wean heifer lb=400..", "GOAL culls SALE cow single months=144.."])
+    set_up(["GOAL pairs KEEP pair", "GOAL load SALE bull"])
+    scene()
+  })
+}
+
 // Cuts the power, and starts the server again. The chute's next line is on a new connection.
 pub fn restart() {
   power_loss()
