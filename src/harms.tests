@@ -113,3 +113,67 @@ test "a pair is sold only by its mother's latest weight, unless a PUT chose the 
     ranch.check_sale()
   }
 }
+
+// ## A cow that's taken out of her keep pen
+
+type CalfAct =
+  | run(is_twin: Bool, Load)
+  | undo(is_twin: Bool)
+  | wean_and_undo(is_twin: Bool)
+  | hold(is_twin: Bool, is_released: Bool)
+  | toggle_weaning
+
+fn calf_or_twin(is_twin: Bool) -> Beast {
+  if is_twin { :twin } else { :calf }
+}
+
+fn CalfAct.steps(self) -> List<Act> {
+  match self {
+    :run(is_twin, load) => [:run(calf_or_twin(is_twin), load)]
+    :undo(is_twin) => [:undo(calf_or_twin(is_twin))]
+    :wean_and_undo(is_twin) => [:run(calf_or_twin(is_twin), :heavy), :undo(calf_or_twin(is_twin))]
+    :hold(is_twin, is_released) => [:hold(calf_or_twin(is_twin), is_released)]
+    :toggle_weaning => [:toggle_weaning]
+  }
+}
+
+// Whatever has happened before, the cow goes through and is put in the sick pen.
+fn with_lame_cow(before: [Act]) -> Ranch {
+  var ranch = open_the_day()
+  for act in before { ranch.act(act) }
+
+  ranch.act(:run(:cow, :light))
+  expect ranch.send("PUT cow sick")
+  ranch
+}
+
+fn Ranch.check_stays_sick(edit self, acts: [CalfAct]) {
+  expect @state.family_of("COW").pen.name == "sick"
+  unwinding = acts.flat_map(_ => [CalfAct.undo(is_twin: false), :undo(is_twin: true)])
+  for act in (acts + unwinding).flat_map(each => each.steps()) {
+    @act(act)
+    expect @state.family_of("COW").pen.name == "sick"
+  }
+}
+
+test "no calf's trip or UNDO takes a cow out of a keep pen that she was put in" (
+  before: List<Act>,
+  after: List<CalfAct>,
+) {
+  var ranch = with_lame_cow(before)
+  ranch.check_stays_sick(after)
+}
+
+test "nor once her next trip has been taken back, whatever her calves did in between" (
+  before: List<Act>,
+  load: Load,
+  between: List<CalfAct>,
+  after: List<CalfAct>,
+) {
+  var ranch = with_lame_cow(before)
+  ranch.act(:run(:cow, load))
+  for act in between.flat_map(each => each.steps()) { ranch.act(act) }
+
+  ranch.act(:undo(:cow))
+  ranch.check_stays_sick(after)
+}
