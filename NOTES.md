@@ -1,12 +1,7 @@
 # Notes
 
 ## Open questions about the spec
-- **Should `PUT` let a cow share a pen with calves that the chute weaned, if none of them is hers?**
-  Here it doesn't, since keeping cows and those calves in different kinds of pen is what keeps rule 13
-  through every later sorting. So a lame cow and a lame weaned calf need two sick pens.
-- **Should an `UNDO` of a calf's trip bring back the pen that its mother was `PUT` in, if that trip
-  sorted her again?** Here only an `UNDO` of the animal's own trip does. The calf's `UNDO` sorts her by
-  the goals, as it always has, so she may need another `PUT`.
+None.
 
 ## Rules that must always hold
 1. An unweaned calf goes to its mother's pen, whichever comes through first.
@@ -30,6 +25,7 @@
 15. Once a `PUT` is confirmed, the animal is counted in that pen, once, and that survives a restart.
 16. `PUT` never changes a weight, or who is through.
 17. A pair is sold only by its mother's latest weight, unless a `PUT` chose the pen.
+18. No calf's trip or `UNDO` takes a cow out of a keep pen that she herself was `PUT` in.
 
 ## Other rules that a user would notice
 **The herd**
@@ -70,8 +66,8 @@
 - A weaning goal with `cow` or `pair` is accepted, though cows and pairs pass over it.
 - A calf that was weaned by hand is like any other animal by itself, and tries all the goals.
 - A nursing calf's trip, or an `UNDO` of a calf that's then nursing, sorts the family afresh if the
-  mother now counts differently from when her pen was chosen. That goes for an `UNDO` with no trip to
-  take back too. Either way, the reply lists her family's `MOVE` lines.
+  mother now counts differently from when her pen was chosen, unless she's pinned (see PUT). That goes
+  for an `UNDO` with no trip to take back too. Either way, the reply lists her family's `MOVE` lines.
 - A `WEANED` line has the calf's latest weight, and its age on the session's date.
 
 **PUT**
@@ -80,14 +76,25 @@
 - A sale pen is refused if the animal or any of its family is held.
 - A weaning pen is refused for a cow or her nursing calf, and any other pen for a calf that the chute
   weaned. For such a calf, a new name makes a keep weaning pen. A hold's refusal comes before these.
+- So a cow never shares a pen with calves that the chute weaned, even if none of them is hers. A lame cow
+  and a lame weaned calf need two sick pens.
 - A pen that a `PUT` chose wasn't chosen by a weight, and goes by how the mother counted at the `PUT`.
-- A hold on a family in a sale pen, a pairing, or a calf's trip or `UNDO` that changes how its mother
-  counts still sorts the family by the goals. A later `UNDO` of an earlier trip doesn't reverse that.
+- A `PUT` of the cow herself in a keep pen *pins* her. No calf's trip or `UNDO` then changes her pen,
+  however she counts. A calf that's nursing, or that an `UNDO` pairs with her again, belongs there with
+  her, and any `PUT` that it had is forgotten. The chute still weans a calf that fits.
+- She's pinned while she's through, until her own trip or a typed `PAIR` sorts her again, or a `PUT` gives
+  her family another pen. A trip on which she only joins her calf doesn't sort her.
+- If an earlier release saved a `PUT` of a cow, she's pinned in any keep pen that her family still has by
+  a `PUT`, even a later one of her calf.
+- Any other `PUT` gives way to the goals on a hold in a sale pen, a pairing, or a calf's trip or `UNDO` that
+  changes how its mother counts. Neither that calf's `UNDO` nor one of an earlier trip reverses that.
 - An `UNDO` of the animal's own trip that sorted it again gives its family the `PUT`'s pen back. That's
   so even if another has followed it since, a hold has sorted it afresh, or the trip weaned it. It isn't
   after another `PUT` in the family or a pairing that sorted it afresh, or if the family couldn't go
   back to that pen (see UNDO).
-- If an `UNDO` pairs a calf again that was `PUT` in a weaning pen, the goals sort the pair.
+- A pin comes back along with its pen, and a pairing by `UNDO` doesn't stop that.
+- If an `UNDO` pairs a calf again that was `PUT` in a weaning pen, the goals sort the pair, unless the
+  mother is pinned.
 
 **UNDO**
 - Each `UNDO` takes back one trip of the open session, even after a restart or once it is resumed.
@@ -114,7 +121,7 @@
 - A mother's `UNDO` doesn't call back a calf that has been weaned since it followed her, even from a
   sale pen that the mistaken weight chose. Another trip sorts the calf by itself.
 - Taking back the trip that weaned a calf pairs it again with the animal that has its mother's tag,
-  as the last of her calves. If the calf is held or still through, they're sorted afresh. So they are
+  as the last of her calves. Unless she's pinned, they're sorted afresh if the calf is held or still through. So they are
   if she has had a sale pen from another cow, as that one's calf. If `PAIR`
   would refuse them, it stays weaned, as if by hand. After a `PAIR` of it, that trip is like any other.
 

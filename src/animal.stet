@@ -22,6 +22,10 @@ pub type Chooser =
   | unnoted  // It has no pen yet, or an earlier release saved it.
   | goals
   | put
+  | pin  // A PUT of its head in a keep pen, which a cow's calves can't take her out of.
+
+// A PUT that an earlier release saved is given the benefit of the doubt.
+pub fn Chooser.may_pin(self) -> Bool { self is :pin | :unnoted }
 
 // A trip that a later entry replaced, kept so that UNDO can bring it back.
 pub data EarlierTrip {
@@ -30,9 +34,13 @@ pub data EarlierTrip {
   family_pen: Pen?,
   sorted_as_single: Bool = false,  // How its head counted when that pen was chosen.
   chosen_by: Chooser = :unnoted,
-  // The pen of a PUT that the entry overruled, until the family's next PUT or pairing.
+  // The pen of a PUT that the entry overruled, until the family's next PUT or pairing. A pin's
+  // outlasts a pairing by UNDO.
   put_in: Pen? = none,
 }
+
+// Only means something for the trip of a family's head.
+pub fn EarlierTrip.overruled_pin(self) -> Bool { @put_in?.use == :keep and @chosen_by.may_pin() }
 
 pub data Animal {
   tag: Tag,

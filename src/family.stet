@@ -153,8 +153,13 @@ fn Family.is_sold_by_goals(self) -> Bool {
   @pen.use is :sale and match @chosen_by {
     :unnoted => not @members.any(animal => animal.is_put)
     :goals => true
-    :put => false
+    :put | :pin => false
   }
+}
+
+// The head is a cow that's still in the keep pen that she herself was PUT in.
+pub fn Family.is_pinned(self) -> Bool {
+  @head().kind is :cow and @head().is_put and @pen.use is :keep and @chosen_by.may_pin()
 }
 
 // The pen that the goals choose for these animals: by the mother and her latest weight, as a pair
@@ -343,7 +348,8 @@ pub fn Family.wean_by_trip(edit self, tag: Tag, pounds: Pounds, session: Session
   Family { members, pen, sorted_as_single: true, chosen_by: :goals }
 }
 
-// Sorts the family afresh if the mother no longer counts as she did when its pen was chosen.
+// Sorts the family afresh if the mother no longer counts as she did when its pen was chosen, unless
+// she's pinned.
 fn Family.recount(edit self, session: Session) {
   claim session.has_all_due(@members) == session.has_all_due(old @members)
   claim @sorted_as_single == session.has_all_due(@members)
@@ -357,7 +363,7 @@ fn Family.recount(edit self, session: Session) {
 
   claim every at, animal in old @members { has_same_trips(@members[at], animal) }
 
-  if session.counts_as_single(@members) != @sorted_as_single {
+  if not @is_pinned() and session.counts_as_single(@members) != @sorted_as_single {
     @pen = sort_afresh(edit @members, edit @sorted_as_single, edit @chosen_by, session)
   }
 }
@@ -520,6 +526,7 @@ pub fn Family.undo_trip(edit self, tag: Tag, session: Session, pen_now: fn(Pen) 
     weaned_from: if mistaken?.weaned_from is none { none } else { kept.trip.weaned_from },
   })
 
+  if at > 0 and @is_pinned() { return }
   if earlier is some(kept) and kept.family_pen is some(pen_then) and not @is_another_through(tag) {
     pen = pen_now(pen_then)
     if can_go_back(@members, pen_then, pen) {
@@ -530,9 +537,12 @@ pub fn Family.undo_trip(edit self, tag: Tag, session: Session, pen_now: fn(Pen) 
     } else {
       @pen = sort_by_head(edit @members, edit @sorted_as_single, edit @chosen_by, session)
     }
-  } else if earlier?.put_in is some(put_in) and can_go_back(@members, put_in, pen_now(put_in)) {
+  } else if earlier is some(kept)
+      and kept.put_in is some(put_in)
+      and can_go_back(@members, put_in, pen_now(put_in)) {
     @pen = pen_now(put_in)
-    note_put(edit @members, at, edit @sorted_as_single, edit @chosen_by, session)
+    @chosen_by = if at == 0 and kept.overruled_pin() { :pin } else { :put }
+    note_put(edit @members, at, edit @sorted_as_single, session)
   } else if mistaken is some(trip)
       and (trip.resorted_pair or (trip.chose_pen and @pen.use is :sale)) {
     @pen = sort_afresh(edit @members, edit @sorted_as_single, edit @chosen_by, session)
@@ -877,22 +887,18 @@ pub fn Family.put_in(edit self, tag: Tag, pen: Pen, session: Session) {
   }
 
   if not is_right_kind(@members, pen) { fail Refusal.other_weaning_use(pen) }
-  forget_overruled_puts(edit @members)
+  is_pin = if at == 0 { pen.use is :keep } else { @is_pinned() and pen == @pen }
+  forget_overruled_puts(edit @members, keeps_pin: false)
   forget_resorts(edit @members[0])
   stand_in(edit @members[at], pen)
   @pen = pen
-  note_put(edit @members, at, edit @sorted_as_single, edit @chosen_by, session)
+  @chosen_by = if is_pin { :pin } else { :put }
+  note_put(edit @members, at, edit @sorted_as_single, session)
 }
 
 // Notes that a PUT of the animal at `at` chose the family's pen, and forgets how it was sorted
 // before. Sets `as_single` to how the head counts.
-fn note_put(
-  edit members: [Animal],
-  at: Size,
-  edit as_single: Bool,
-  edit chosen_by: Chooser,
-  session: Session,
-) {
+fn note_put(edit members: [Animal], at: Size, edit as_single: Bool, session: Session) {
   require at < members.size and members[at].trip is not none
 
   claim as_single == session.has_all_due(members) and members[at].is_put
@@ -901,7 +907,6 @@ fn note_put(
   forget_sortings(edit members)
   members[at].is_put = true
   as_single = session.counts_as_single(members)
-  chosen_by = :put
 }
 
 // Taking back one of the mother's trips no longer sorts the family afresh just because it did.
@@ -912,15 +917,19 @@ fn forget_resorts(edit mother: Animal) {
   for edit earlier in mother.earlier_trips { earlier.trip.resorted_pair = false }
 }
 
-// No UNDO goes back to an earlier PUT's pen after this.
-fn forget_overruled_puts(edit members: [Animal]) {
+// No UNDO goes back to an earlier PUT's pen after this, except to a pin of the head that's kept.
+fn forget_overruled_puts(edit members: [Animal], keeps_pin: Bool) {
   claim every at, animal in old members { has_same_trips(members[at], animal) }
   claim every animal in members {
-    every earlier in animal.earlier_trips { earlier.put_in is none }
+    every earlier in animal.earlier_trips {
+      earlier.put_in is none or (keeps_pin and earlier.overruled_pin())
+    }
   }
 
-  for edit animal in members {
-    for edit earlier in animal.earlier_trips { earlier.put_in = none }
+  for at, edit animal in members {
+    for edit earlier in animal.earlier_trips {
+      if not (keeps_pin and at == 0 and earlier.overruled_pin()) { earlier.put_in = none }
+    }
   }
 }
 
@@ -1055,7 +1064,7 @@ spec fn Family.has_taken_in(self, before: Family, calf: Animal) -> Bool {
 // Makes `calf` one of the head's calves. A heifer becomes a cow with her first. The family is
 // sorted afresh, since it isn't the one that the goals were tried on. Neither of the two counts as
 // weaned by the chute any longer.
-pub fn Family.adopt(edit self, take calf: Animal, session: Session?) {
+pub fn Family.adopt(edit self, take calf: Animal, session: Session?, is_undo: Bool = false) {
   proved require not @has(calf.tag)
 
   claim if fails { self == old self }
@@ -1096,12 +1105,13 @@ pub fn Family.adopt(edit self, take calf: Animal, session: Session?) {
   @members[0].forget_weaning()
   calf.forget_weaning()
   @members.push(calf)
-  forget_overruled_puts(edit @members)
+  forget_overruled_puts(edit @members, keeps_pin: is_undo)
   @pen = sort_afresh(edit @members, edit @sorted_as_single, edit @chosen_by, session)
 }
 
-// Takes back a calf whose weaning was a mistake. Unless it's held or through, the mother keeps her
-// pen if she still counts as she did. If a PUT chose `calf_pen`, they go there if they may.
+// Takes back a calf whose weaning was a mistake. A mother who's pinned keeps her pen. So does any
+// other if she still counts as she did, unless the calf is held or through. Then they're sorted
+// afresh, or go to `calf_pen` if a PUT chose that and they may.
 pub fn Family.take_back(edit self, take calf: Animal, calf_pen: Pen, session: Session) {
   proved require not @has(calf.tag)
 
@@ -1133,22 +1143,38 @@ pub fn Family.take_back(edit self, take calf: Animal, calf_pen: Pen, session: Se
   }
 
   // She's in a weaning pen only if she was removed, and added again as a heifer.
-  if calf.is_held() or calf.is_through() or @pen.is_weaning or @has_inherited_sale_pen() {
+  needs_sorting =
+    calf.is_held() or calf.is_through() or @pen.is_weaning or @has_inherited_sale_pen()
+  if needs_sorting and not @is_pinned() {
     is_put = calf.is_put
-    @adopt(calf, session)
+    @adopt(calf, session, is_undo: true)
     if is_put and can_go_back(@members, calf_pen, calf_pen) {
       @pen = calf_pen
+      @chosen_by = :put
       at = @members.size - 1
-      note_put(edit @members, at, edit @sorted_as_single, edit @chosen_by, session)
+      note_put(edit @members, at, edit @sorted_as_single, session)
     }
 
     return
   }
 
   @check_can_nurse(calf)
+  forget_own_pens(edit calf)
   @members[0].kind = :cow
   @members.push(calf)
   @recount(session)
+}
+
+// The calf goes by its mother's pen from now on, so no UNDO goes back to one that it had.
+fn forget_own_pens(edit calf: Animal) {
+  calf.is_put = false
+  calf.forget_weaning()
+  if edit calf.trip is some(trip) { trip.chose_pen = false }
+  for edit earlier in calf.earlier_trips {
+    earlier.family_pen = none
+    earlier.put_in = none
+    earlier.trip.chose_pen = false
+  }
 }
 
 // The head is in a sale pen that another cow's weight chose, or an UNDO could put her back in one.

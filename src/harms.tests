@@ -19,7 +19,7 @@ table Load | pounds: Int | pen: Str {
 }
 
 // No goal chooses these for anyone, so only a PUT can. `load` is a sale pen.
-type Gate = sick | show | load
+type Gate = shed | show | load
 
 type Act =
   | run(Beast, Load)

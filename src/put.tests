@@ -222,15 +222,15 @@ test "PUT weans nobody, so a calf can go in a weaning pen only once it's by itse
   })
 }
 
-test "a calf's trip sorts its mother again only if she counts differently than at the PUT" {
+test "a calf's trip sorts its mother out of a sale pen only if she counts differently than at the PUT" {
   with_weaning_day(() => {
-    set_up(["HOLD 11 pinkeye", "CHUTE 10 1100", "RELEASE 11 pinkeye", "PUT 10 sick"])
-    set_up(["CHUTE 20 1000", "PUT 20 sick"])
+    set_up(["HOLD 11 pinkeye", "CHUTE 10 1100", "RELEASE 11 pinkeye", "PUT 10 culls"])
+    set_up(["CHUTE 20 1000", "PUT 20 culls"])
     play("""
       > CHUTE 11 500
       PEN steers: 11 steer, 500 lb, weaned from 10
       > CHUTE 21 399
-        MOVE 20 from sick to pairs
+        MOVE 20 from culls to pairs
       PEN pairs: 21 heifer, 399 lb, with 20
       """)
   })

@@ -44,6 +44,7 @@ data Entry {
   was_single: Bool,
   was_by_eye: Bool,
   overruled_put: Bool,
+  overruled_pin: Bool,
   resorted_pair: Bool,
 }
 
@@ -61,6 +62,7 @@ data Record {
   sorted_afresh_at: Int = 0,  // By the goals, or by eye.
   put_at: Int = 0,            // The latest in its family.
   put_or_paired_at: Int = 0,
+  typed_at: Int = 0,      // The same, leaving out a pairing by UNDO.
   most_entries: Int = 0,  // The most that it has had at once.
 }
 
@@ -68,6 +70,7 @@ type Model {
   now: Int = 0,
   nursing: List<Beast> = [:calf],
   plan: Plan = Plan {},
+  is_pinned: Bool = false,  // The cow was PUT in a keep pen, and that still lasts.
   records: [Record; 3] = [Record {}, Record {}, Record {}],
 }
 
@@ -136,6 +139,8 @@ fn Model.sort(edit self, beast: Beast) {
   weighed_at = @of(@family(beast)[0]).entries.last()?.at
   @assign(beast, @goals_choose(beast), weighed_at, @is_cow_single(), is_by_eye: false)
   for member in @family(beast) { @of(member).is_put = false }
+
+  if @family(beast).has(:cow) { @is_pinned = false }
 }
 
 fn Model.sort_afresh(edit self, beast: Beast) {
@@ -149,8 +154,11 @@ fn Model.sort_by_eye(edit self, beast: Beast, pen: Str) {
   for member in @family(beast) { @of(member).sorted_afresh_at = @now }
 }
 
-fn Model.note_put_or_pairing(edit self, beast: Beast) {
-  for member in @family(beast) { @of(member).put_or_paired_at = @now }
+fn Model.note_put_or_pairing(edit self, beast: Beast, is_typed: Bool = true) {
+  for member in @family(beast) {
+    @of(member).put_or_paired_at = @now
+    if is_typed { @of(member).typed_at = @now }
+  }
 }
 
 fn Model.may_go_in(self, beast: Beast, pen: Str) -> Bool {
@@ -160,6 +168,8 @@ fn Model.may_go_in(self, beast: Beast, pen: Str) -> Bool {
 
 // Returns the reply.
 fn Model.put(edit self, beast: Beast, pen: Str) -> Text {
+  if @family(beast).has(:cow) and pen != @of(:cow).belongs_in { @is_pinned = false }
+  if beast == :cow and not is_sale(pen) { @is_pinned = true }
   @sort_by_eye(beast, pen)
   @note_put_or_pairing(beast)
   for member in @family(beast) { @of(member).put_at = @now }
@@ -171,7 +181,7 @@ fn Model.put(edit self, beast: Beast, pen: Str) -> Text {
 }
 
 fn Model.recount(edit self) {
-  if @of(:cow).as_single != @is_cow_single() { @sort_afresh(:cow) }
+  if not @is_pinned and @of(:cow).as_single != @is_cow_single() { @sort_afresh(:cow) }
 }
 
 fn Model.pair(edit self, calf: Beast) {
@@ -194,6 +204,7 @@ fn Model.run(edit self, beast: Beast, load: Load) {
     was_single: before.as_single,
     was_by_eye: before.is_by_eye,
     overruled_put: before.is_put and (weans or not @has_company(beast)),
+    overruled_pin: beast == :cow and @is_pinned and not @has_company(beast),
     resorted_pair: beast == :cow
       and @has_company(beast)
       and is_sale(before.belongs_in)
@@ -219,17 +230,27 @@ fn Model.needs_dropped_trip(self, beast: Beast) -> Bool {
   dropped > 0 and @of(beast).entries.size - 1 <= dropped
 }
 
-fn Model.take_back(edit self, beast: Beast) {
-  entry = @of(beast).entries.pop() else return
+// Returns true if the family has gone back to how it was sorted before the entry.
+fn Model.take_back(edit self, beast: Beast) -> Bool {
+  entry = @of(beast).entries.pop() else return false
   if @of(beast).moved_at < entry.at { @of(beast).stands_in = entry.stood_in }
   if not @is_through(beast) { @of(beast).is_put = false }
   had_weaned = @of(beast).weaned_at == entry.at
-  owes_put = entry.overruled_put and @of(beast).put_or_paired_at < entry.at
-  if had_weaned {
+  if not @is_through(:cow) { @is_pinned = false }
+  owes_pin = entry.overruled_pin and @of(beast).typed_at < entry.at
+  owes_put = owes_pin or (entry.overruled_put and @of(beast).put_or_paired_at < entry.at)
+  if had_weaned and @is_pinned {
+    @pair(beast)
+    @of(beast).is_put = false
+    @of(beast).sorted_afresh_at = @now
+    @of(beast).put_or_paired_at = @now
+  } else if @nursing.has(beast) and @is_pinned {
+    return false
+  } else if had_weaned {
     @pair(beast)
     if @of(beast).is_held or @is_through(beast) {
       @sort_afresh(beast)
-      @note_put_or_pairing(beast)
+      @note_put_or_pairing(beast, is_typed: false)
     }
 
     if owes_put and @may_go_in(beast, entry.belonged_in) { @sort_by_eye(beast, entry.belonged_in) }
@@ -238,6 +259,7 @@ fn Model.take_back(edit self, beast: Beast) {
   } else if @has_company(beast) or @of(beast).sorted_afresh_at > entry.at {
     if owes_put and @may_go_in(beast, entry.belonged_in) {
       @sort_by_eye(beast, entry.belonged_in)
+      if owes_pin { @is_pinned = true }
     } else if is_sale(@of(beast).belongs_in) and @of(beast).chosen_by == entry.at {
       @sort_afresh(beast)
     }
@@ -246,13 +268,17 @@ fn Model.take_back(edit self, beast: Beast) {
   } else {
     @assign(beast, entry.belonged_in, entry.was_chosen_by, entry.was_single, entry.was_by_eye)
     if owes_put { @of(beast).is_put = true }
+    if owes_pin { @is_pinned = true }
+    return true
   }
+
+  false
 }
 
 // Returns the reply.
 fn Model.undo(edit self, beast: Beast) -> Text {
-  @take_back(beast)
-  if @nursing.has(beast) { @recount() }
+  has_gone_back = @take_back(beast)
+  if @nursing.has(beast) and not has_gone_back { @recount() }
   moves = @moves(@family(beast))
   earlier = @of(beast).entries.last() else return "{moves}OK {beast.tag()} isn't through"
   "{moves}OK {beast.tag()} is through at {earlier.load.pounds} lb to {@of(beast).stands_in}"
