@@ -1,5 +1,5 @@
 import server/scenarios
-import ./operator { play, send, set_up, with_sale_day, with_server }
+import ./operator { play, send, set_up, with_culling_day, with_sale_day, with_server }
 import ./terms { Kind, Pounds }
 
 with scenarios
@@ -181,6 +181,35 @@ test "a pair that can't be is refused" {
       > PAIR baby nobody
       ERR no animal has tag NOBODY
       """)
+  })
+}
+
+test "a heifer calf isn't made a cow by a mistyped PAIR" {
+  with_culling_day(() => {
+    set_up(["ADD 12 heifer 2025-03-15", "ADD 13 steer 2026-03-14", "ADD 14 steer 2026-03-15"])
+    play("""
+      > PAIR 13 12
+      ERR 12 can't be the mother of 13
+      > FIND 12
+        12 heifer, born 2025-03-15
+      OK 1 found
+      > PAIR 14 12
+      OK 14 is the calf of 12
+      """)
+  })
+}
+
+test "a mother is twelve whole months older than her calf, however old that is" {
+  (mother, calf, reply) = each(
+    ("2026-03-14", "2026-03-15", "ERR 1 can't be the mother of 2"),
+    ("2024-02-29", "2025-02-28", "ERR 1 can't be the mother of 2"),
+    ("2024-02-29", "2025-03-01", "OK 2 is the calf of 1"),
+    ("2015-03-01", "2016-03-01", "OK 2 is the calf of 1"),
+  )
+  kind = each("cow", "heifer")
+  with_server(() => {
+    set_up(["ADD 1 {kind} {mother}", "ADD 2 bull {calf}"])
+    expect send("chute", "PAIR 2 1") == reply
   })
 }
 
