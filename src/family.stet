@@ -62,6 +62,12 @@ pub type Family {
         and @members[at].last_weighing == animal.last_weighing
     }
   }
+  // No calf joins a mother who wasn't a year old at its birth. Saved pairs may be closer in age.
+  claim every method {
+    @members.size <= (old @members).size or every calf in @members[(old @members).size..] {
+      @members[0].born.months_until(calf.born) >= 12
+    }
+  }
   // A mother stays a cow when her calves are gone.
   claim every method {
     @members[0].kind is :cow or (old @members)[0].kind is not :cow
