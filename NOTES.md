@@ -29,8 +29,10 @@ None.
 
 ## Other rules that a user would notice
 **The herd**
-- A heifer becomes a cow when she's paired with a calf. A mother has to be older than her calf, and
-  can't be unweaned herself.
+- A heifer becomes a cow when she's paired with a calf. A mother has to be at least 12 whole months old
+  on her calf's birth date, counted as for `months=`, and can't be unweaned herself.
+- A saved pair that's closer in age stays, and repeating its `PAIR` does no harm. Once that calf is
+  weaned, neither `PAIR` nor `UNDO` pairs them again.
 - A hold lasts until someone releases it, and never runs out by date.
 - An animal that's held, or is half of a pair, can't be removed.
 - A weighing in `ADD` is held to the chute's range for a never-weighed animal of that kind and age, on

@@ -7,7 +7,8 @@ import ./refusal { Refusal }
 import ./session { Session }
 import ./terms { Label, Pen, Pounds, Tag, rest }
 
-const max_calves = 8  // Twins, and the calves that are grafted onto a nurse cow.
+const max_calves = 8          // Twins, and the calves that are grafted onto a nurse cow.
+const min_mother_months = 12  // Her age at the calf's birth.
 const max_holds = 16
 const max_trips = 20  // Kept for each animal. Every trip saves them all again.
 
@@ -1076,7 +1077,7 @@ pub fn Family.adopt(edit self, take calf: Animal, session: Session?, is_undo: Bo
   claim if fails { self == old self }
   claim succeeds
     == ((old self).head().kind is :cow | :heifer
-      and (old self).head().born < (old calf).born
+      and (old self).head().born.months_until((old calf).born) >= 12
       and (old self).calves().size < 8)
 
   // The calf brings its holds and its trip, and the goals choose the pen of the whole family.
@@ -1193,7 +1194,7 @@ fn Family.has_inherited_sale_pen(self) -> Bool {
 
 fn Family.check_can_nurse(self, calf: Animal) {
   mother = @head().tag
-  if @head().kind is :bull | :steer or calf.born <= @head().born {
+  if @head().kind is :bull | :steer or @head().born.months_until(calf.born) < min_mother_months {
     fail Refusal.not_a_mother(mother, calf.tag)
   }
 

@@ -159,11 +159,12 @@ test "PAIR puts a weaned calf back with its mother" {
 
 test "a weaned heifer that's given a calf is a cow like any other, even after an UNDO" {
   with_weaning_day(() => {
-    set_up(["ADD 22 bull 2026-10-01", "CHUTE 21 450", "CHUTE 21 455", "PAIR 22 21"])
+    set_up(["ADD 22 heifer 2025-10-01", "PAIR 22 20", "ADD 23 bull 2026-10-01"])
+    set_up(["CHUTE 22 650", "CHUTE 22 655", "PAIR 23 22"])
     play("""
-      > UNDO 21
-        MOVE 21 from heifers to pairs
-      OK 21 is through at 450 lb to heifers
+      > UNDO 22
+        MOVE 22 from heifers to pairs
+      OK 22 is through at 650 lb to heifers
       """)
     expect not send("chute", "REPORT").contains("WEANED")
   })
