@@ -25,6 +25,29 @@ test "an animal is found by its whole tag or a part of it, in any case" {
     """))
 }
 
+test "FIND lists the moves that are owed in each family that it shows, once" {
+  with_culling_day(() => {
+    set_up(["ADD 9 cow 2019-03-01", "CHUTE 9 950", "HOLD 9 y"])
+    set_up(["CHUTE 10 920", "CHUTE 11 500", "HOLD 10 x"])
+    play("""
+      > FIND 10
+        10 cow, born 2019-03-01, nursing 11, held for x, through at 920 lb to culls
+        MOVE 10 from culls to rest
+        MOVE 11 from culls to rest
+      OK 1 found
+      > MOVED 10 rest
+      OK 10 is in rest
+      > FIND 1?
+        10 cow, born 2019-03-01, nursing 11, held for x, through at 920 lb to rest
+        11 steer, born 2026-03-15, calf of 10, through at 500 lb to culls
+        MOVE 11 from culls to rest
+      OK 2 found
+      """)
+    expect send("chute", "FIND *")
+      .ends_with("culls\n  MOVE 11 from culls to rest\n  MOVE 9 from culls to rest\nOK 3 found")
+  })
+}
+
 test "a record that can't be right is refused" {
   with_server(() => play("""
     > ADD 1 cow 2026-10-16
