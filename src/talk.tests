@@ -537,10 +537,27 @@ fn Crew.check_herd(self, found: Str) {
   }
 }
 
+fn move_lines(reply: Str) -> List<Text> {
+  reply.lines().filter(line => line.starts_with("  MOVE ")).map(line => copy line)
+}
+
+// Looking an animal up shows every move that's owed in its family, and no other.
+fn Crew.check_lookup(self, tag: Str) {
+  var owed = copy @owed
+  owed.retain((other, _) => @head(other) == @head(tag))
+  expect @moves_in(send("chute", "FIND {tag}")) == owed
+}
+
 fn Crew.check(self) {
   @check_pens()
-  @check_report(send("chute", "REPORT"))
-  @check_herd(send("chute", "FIND *"))
+  report = send("chute", "REPORT")
+  found = send("chute", "FIND *")
+  @check_report(report)
+  @check_herd(found)
+  expect move_lines(found) == move_lines(report)
+  if not @owed.is_empty() {
+    for tag in @herd() { @check_lookup(tag) }
+  }
 }
 
 test "in any order, pairs stay together, holds aren't sold and the report adds up" (
