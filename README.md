@@ -144,7 +144,7 @@ with `OK`, `PEN`, `ASK` or `ERR`.
 | `ADD tag kind born [pounds date [SURE]]` | Adds a cow, heifer, bull or steer, with its last weighing if it has one. A weight that's unlikely for its age is refused, unless the line ends with `SURE` |
 | `PAIR calf mother`, `WEAN calf` | Starts or ends a nursing pair. The mother has to be at least 12 months old at the calf's birth. The calf's own age isn't checked, so a grown animal is accepted as one |
 | `HOLD tag reason`, `RELEASE tag reason` | Places or lifts a sale hold. The reason is one word |
-| `FIND reading`, `REMOVE tag` | Shows animals, or takes one out of the herd |
+| `FIND reading`, `REMOVE tag` | Shows animals, and then any `MOVE` that's owed in their families, or takes one out of the herd |
 | `OPEN date [UNSOLD]` | Opens a session, or resumes the last one if it has that date. A new one is refused while a sale group hasn't been shipped, unless `UNSOLD` says that the sales are off and those animals are back in the herd |
 | `GOAL pen SALE\|KEEP conditions` | Adds a goal. `GOALS` lists them, and `DROP number` removes one |
 | `CHUTE reading pounds` | Enters the animal in the chute |

@@ -15,14 +15,18 @@ pub fn run(state: State, query: Query) -> Text {
 }
 
 fn find(state: State, reading: Reading) -> Text {
-  var found = List<Text>()
+  var found = List<Text>(), moves = List<Text>()
   for family in state.all_families() {
+    found_before = found.size
     for animal in family.members {
       if animal.fits(reading) { found.push(wording.describe(family, animal)) }
     }
+
+    if found.size > found_before { moves.append(wording.moves(family)) }
   }
 
-  wording.reply(found, "OK {found.size} found")
+  count = found.size
+  wording.reply(found + moves, "OK {count} found")
 }
 
 fn list_goals(state: State) -> Text {

@@ -152,6 +152,7 @@ test "PAIR puts a weaned calf back with its mother" {
       OK weaned 11
       > FIND 11
         11 steer, born 2026-03-15, through at 500 lb to steers
+        MOVE 11 from steers to pairs
       OK 1 found
       """)
   })
