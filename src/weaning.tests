@@ -1,6 +1,6 @@
 // Weaning at the chute.
 import server/scenarios
-import ./operator { play, restart, send, set_up, with_sale_day, with_weaning_day }
+import ./operator { play, restart, send, set_up, with_old_cow, with_sale_day, with_weaning_day }
 
 with scenarios
 
@@ -358,7 +358,31 @@ test "a calf whose mother has been removed stays weaned, as if by hand" {
   })
 }
 
-test "so does one whose mother has no room or is unweaned, and it's back in its earlier pen" {
+test "it isn't paired with another animal that has been given her tag" {
+  with_old_cow(() => {
+    set_up(["CHUTE 21 450", "REMOVE 20", "ADD 20 cow 2020-04-01"])
+    restart()
+    play("""
+      > UNDO 21
+      OK 21 isn't through
+      > FIND 2?
+        20 cow, born 2020-04-01
+        21 heifer, born 2026-04-01
+      OK 2 found
+      """)
+  })
+}
+
+test "nor if she was shipped, even with an animal that has just the same record" {
+  record = each("heifer 2025-04-01", "cow 2013-03-01")
+  with_old_cow(() => {
+    set_up(["CHUTE 21 450", "CHUTE 20 1000", "CLOSE", "SHIP culls", "ADD 20 {record}"])
+    set_up(["OPEN 2026-10-15", "UNDO 21"])
+    expect send("chute", "FIND 20") == "  20 {record.replace(" ", ", born ")}\nOK 1 found"
+  })
+}
+
+test "a calf also stays weaned if its mother has no room or is unweaned, and it's back in its earlier pen" {
   is_full = each(false, true)
   with_weaning_day(() => {
     set_up(["CHUTE 11 449", "CHUTE 11 450"])
