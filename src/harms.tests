@@ -177,3 +177,54 @@ test "nor once her next trip has been taken back, whatever her calves did in bet
   ranch.act(:undo(:cow))
   ranch.check_stays_sick(after)
 }
+
+// ## A calf that's paired with a stranger
+
+type Turnover =
+  | run(is_twin: Bool, Load)
+  | undo(is_twin: Bool)
+  | pair(is_twin: Bool)
+  | replace_cow(by_truck: Bool, is_alike: Bool)  // She leaves, and another animal gets her tag.
+
+// Returns false if the cow can't leave, since she's nursing.
+fn Ranch.replace_cow(edit self, by_truck: Bool, is_alike: Bool) -> Bool {
+  if @state.family_of("COW").members.size > 1 { return false }
+  leaving: List<Text> = if by_truck {
+    ["CHUTE cow 900", "PUT cow load", "CLOSE", "SHIP load", "OPEN 2026-10-15"]
+  } else {
+    ["REMOVE cow"]
+  }
+
+  for line in leaving { expect @send(line) }
+
+  expect @send("ADD cow {if is_alike { Beast.cow.record } else { "heifer 2024-03-01" }}")
+  true
+}
+
+fn Ranch.is_nursing(self, calf: Beast) -> Bool { @state.family_of(calf.tag()).head().tag == "COW" }
+
+test "an UNDO pairs a calf with its own mother, and never with another" (steps: List<Turnover>) {
+  var ranch = open_the_day()
+
+  // The calves that the animal which now has the cow's tag has been given by PAIR.
+  var own_calves = Set.of([Beast.calf])
+  unwinding = steps.flat_map(_ => [Turnover.undo(is_twin: false), :undo(is_twin: true)])
+  for step in steps + unwinding {
+    match step {
+      :run(is_twin, load) => ranch.act(:run(calf_or_twin(is_twin), load))
+      :undo(is_twin) => ranch.act(:undo(calf_or_twin(is_twin)))
+      :pair(is_twin) => {
+        expect ranch.send("PAIR {calf_or_twin(is_twin).name} cow")
+        own_calves.add(calf_or_twin(is_twin))
+      }
+      :replace_cow(by_truck, is_alike) => if ranch.replace_cow(by_truck, is_alike) {
+        own_calves.clear()
+      }
+    }
+
+    for calf in [Beast.calf, :twin] {
+      is_weaned = ranch.state.family_of(calf.tag()).head().weaned_from() is not none
+      expect ranch.is_nursing(calf) == (own_calves.has(calf) and not is_weaned)
+    }
+  }
+}
