@@ -26,6 +26,7 @@ None.
 16. `PUT` never changes a weight, or who is through.
 17. A pair is sold only by its mother's latest weight, unless a `PUT` chose the pen.
 18. No calf's trip or `UNDO` takes a cow out of a keep pen that she herself was `PUT` in.
+19. An `UNDO` never pairs a calf with any animal but its own mother.
 
 ## Other rules that a user would notice
 **The herd**
@@ -122,10 +123,12 @@ None.
 - None of those choices outlasts a further `UNDO`, as a sorting afresh does.
 - A mother's `UNDO` doesn't call back a calf that has been weaned since it followed her, even from a
   sale pen that the mistaken weight chose. Another trip sorts the calf by itself.
-- Taking back the trip that weaned a calf pairs it again with the animal that has its mother's tag,
+- Taking back the trip that weaned a calf pairs it again with its mother,
   as the last of her calves. Unless she's pinned, they're sorted afresh if the calf is held or still through. So they are
   if she has had a sale pen from another cow, as that one's calf. If `PAIR`
   would refuse them, it stays weaned, as if by hand. After a `PAIR` of it, that trip is like any other.
+- It also stays weaned if she has been removed or shipped since, even if she was then added again. Only
+  if an earlier release saved both the weaning and the new animal does the `UNDO` go by her tag.
 
 **Pens**
 - If a calf comes first, its mother's last weighing stands in for today's weight.

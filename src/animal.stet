@@ -13,6 +13,7 @@ pub data Trip {
   chose_pen: Bool = false,
   // Its mother, if the chute weaned it on this trip or an earlier one, until a PAIR of it.
   weaned_from: Tag? = none,
+  mother_serial: Int = 0,  // Which animal had that tag. Only the trip that weaned it says.
   // A calf was through and they were for sale, so it sorted them afresh. A later PUT clears this.
   resorted_pair: Bool = false,
 }
@@ -44,6 +45,8 @@ pub fn EarlierTrip.overruled_pin(self) -> Bool { @put_in?.use == :keep and @chos
 
 pub data Animal {
   tag: Tag,
+  // Tells it from the others that have had its tag. It's 0 if an earlier release added it.
+  serial: Int = 0,
   kind: Kind,
   born: time.Date,
   holds: List<Label> = [],  // The reasons that it mustn't be sold.

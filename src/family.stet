@@ -298,8 +298,13 @@ pub fn Family.wean_by_trip(edit self, tag: Tag, pounds: Pounds, session: Session
   claim if succeeds and result is some(weaned) {
     weaned.members.size == 1
       and weaned.head().tag == tag
-      and weaned.head().trip
-        == Trip { pounds, pen: weaned.pen, chose_pen: true, weaned_from: @head().tag }
+      and weaned.head().trip == Trip {
+        pounds,
+        pen: weaned.pen,
+        chose_pen: true,
+        weaned_from: @head().tag,
+        mother_serial: @head().serial,
+      }
       and weaned.pen == chosen_pen(weaned.members, session)
   }
 
@@ -347,7 +352,14 @@ pub fn Family.wean_by_trip(edit self, tag: Tag, pounds: Pounds, session: Session
   if tag == mother or not session.weans(@member(tag), pounds) { return none }
 
   var members = @wean(tag).members
-  entry = Trip { pounds, pen: @pen, chose_pen: true, weaned_from: mother }
+  entry = Trip {
+    pounds,
+    pen: @pen,
+    chose_pen: true,
+    weaned_from: mother,
+    mother_serial: @head().serial,
+  }
+
   replace_trip(edit members[0], entry, @pen, @sorted_as_single, @chosen_by, is_sorted: true)
   pen = session.choose_pen(members)
   members[0].trip = Trip { ..entry, pen }
@@ -716,6 +728,7 @@ pub spec fn Family.has_filed(self, before: Family, date: time.Date) -> Bool {
   @members.size == before.members.size and every at, animal in before.members {
     @members[at] == Animal {
       tag: animal.tag,
+      serial: animal.serial,
       kind: animal.kind,
       born: animal.born,
       holds: animal.holds,

@@ -31,6 +31,7 @@ pub type State {
   // Each family is kept under its head's tag.
   families: store.Table<Tag, Family, store.InMemory, FamilyIndexes> = store.Table(),
   pub readonly session: Session? = none,
+  last_serial: Int = 0,  // That of the latest animal to be added.
 }
 
 pub State is store.Tables
@@ -76,7 +77,8 @@ pub fn State.add(edit self, animal: Animal) {
   if @has(animal.tag) { fail Refusal.tag_in_use(animal.tag) }
   if @families.all_by(it => it.member).count() >= max_herd_size { fail Refusal.herd_full }
   if @session is some(session) and session.is_open { check_not_after(animal, session.date) }
-  @families.insert(animal.tag, Family(animal))
+  @last_serial += 1
+  @families.insert(animal.tag, Family(Animal { ..animal, serial: @last_serial }))
 }
 
 pub fn State.family_of(self, tag: Tag) -> Family {
@@ -575,10 +577,10 @@ pub fn State.undo_trip(edit self, tag: Tag) -> Family {
   claim if (old self).is_keyed() { @keeps_pairs_of(old self) }
 
   session = @open_session()
-  weaned_from = @family_of(tag).member(tag).weaned_from()
+  weaned_from = @own_mother(@family_of(tag).member(tag))
   var family = @undo_in_family(tag, session)
   if weaned_from is some(mother) and family.member(tag).weaned_from() is none {
-    // If PAIR would refuse them, the calf stays weaned, as if by hand.
+    // If PAIR would refuse them, or she's gone, the calf stays weaned, as if by hand.
     family = @join(tag, mother, is_undo: true) catch _ { family }
   }
 
@@ -587,6 +589,16 @@ pub fn State.undo_trip(edit self, tag: Tag) -> Family {
   }
 
   family
+}
+
+// Returns the cow that the calf's latest trip weaned it from, unless she has left the herd.
+fn State.own_mother(self, calf: Animal) -> Tag? {
+  trip = try calf.trip
+  mother = try trip.weaned_from
+
+  // A cow that's now a calf herself isn't found, and PAIR would refuse her.
+  family = try @families.get(mother)
+  if family.head().serial == trip.mother_serial { mother } else { none }
 }
 
 fn State.undo_in_family(edit self, tag: Tag, session: Session) -> Family {

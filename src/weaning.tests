@@ -402,10 +402,10 @@ test "a calf also stays weaned if its mother has no room or is unweaned, and it'
   })
 }
 
-test "a mother that was added again as a heifer is called out of the weaning pen" {
+test "a heifer that has been given the mother's tag stays in her weaning pen" {
   with_weaning_day(() => {
     set_up(["CHUTE 11 500", "REMOVE 10", "ADD 10 heifer 2024-03-01", "CHUTE 10 1000"])
-    expect send("chute", "UNDO 11") == "  MOVE 10 from heifers to dry\nOK 11 isn't through"
+    expect send("chute", "UNDO 11") == "OK 11 isn't through"
   })
 }
 
