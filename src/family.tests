@@ -109,3 +109,18 @@ test "an animal has up to sixteen holds" {
     expect send("chute", "HOLD 21 more").starts_with("ERR 21 is already held")
   })
 }
+
+// Returns the family as it's read from what the last release saved, which had fewer notes.
+pub fn as_saved_earlier(family: Family) -> Family {
+  var members = family.members
+  for edit animal in members {
+    animal.serial = 0
+    if edit animal.trip is some(trip) { trip.mother_serial = 0 }
+    for edit earlier in animal.earlier_trips {
+      earlier.chosen_by = :unnoted
+      earlier.trip.mother_serial = 0
+    }
+  }
+
+  Family { ..family, members, chosen_by: :unnoted }
+}

@@ -33,3 +33,10 @@ test "a calf can't be a family of its own too" {
   state.pair("11", "10")
   expect state.families.has_conflict("11", alone)
 }
+
+// For the tests of records that the last release saved.
+pub fn save_as_earlier(edit state: State) {
+  for saved in state.all_families() { state.put(family.as_saved_earlier(saved)) }
+
+  state.last_serial = 0
+}
