@@ -69,6 +69,15 @@ pub type Family {
       @members[0].born.months_until(calf.born) >= 12
     }
   }
+  // A cow that's pinned stays so, in that pen. Trips, UNDOs and PUTs say for themselves when she
+  // does.
+  claim every method except [record_trip, undo_trip, undo_sorting, put_in, adopt, end_session] {
+    if (old self).is_pinned() { @is_pinned() and @pen == old @pen }
+  }
+  // Any other new pen than a PUT's, or one that an UNDO brings back, is noted as the goals' choice.
+  claim every method except [undo_trip, undo_sorting, put_in, take_back] {
+    @chosen_by is :goals or (@chosen_by == old @chosen_by and @pen == old @pen)
+  }
   // A mother stays a cow when her calves are gone.
   claim every method {
     @members[0].kind is :cow or (old @members)[0].kind is not :cow
@@ -184,8 +193,20 @@ spec fn chosen_pen(members: [Animal], session: Session) -> Pen {
 }
 
 // `tag` is a calf, and its mother doesn't count as she did when the pen in `before` was chosen.
+// That doesn't matter if she's pinned.
 spec fn Family.is_recounted(self, before: Family, tag: Tag, session: Session) -> Bool {
-  tag != before.members[0].tag and session.has_all_due(@members) != before.sorted_as_single
+  tag != before.members[0].tag
+    and not before.is_pinned()
+    and session.has_all_due(@members) != before.sorted_as_single
+}
+
+// A trip of this animal sorts the family afresh, though another of it may be through.
+spec fn Family.is_resorted_by(self, tag: Tag) -> Bool {
+  if tag == @members[0].tag {
+    @is_sold_by_goals() and any other in @members { other.tag != tag and other.trip is not none }
+  } else {
+    @sorted_as_single and not @is_pinned()
+  }
 }
 
 pub fn Family.record_trip(edit self, tag: Tag, pounds: Pounds, session: Session) {
@@ -207,17 +228,36 @@ pub fn Family.record_trip(edit self, tag: Tag, pounds: Pounds, session: Session)
     @pen == chosen_pen(@members, session)
   }
 
-  claim if succeeds and tag != @members[0].tag { not @sorted_as_single }
+  claim if succeeds and tag != @members[0].tag and not (old self).is_pinned() {
+    not @sorted_as_single
+  }
 
-  // So does a calf whose mother was sorted as a single. The others keep their weights and stay put.
-  spec is_resorted = tag != (old @members)[0].tag and old @sorted_as_single
+  // A mother's trip leaves them for sale only if that weight says so, or in the pen that a PUT
+  // chose.
+  claim if tag == @members[0].tag and @pen.use is :sale {
+    @pen == chosen_pen(@members, session) or (@pen == old @pen and old @chosen_by is not :goals)
+  }
+
+  // A pinned cow is sorted again only by a trip of her own, with no calf through.
+  claim if (old self).is_pinned()
+      and any other in old @members { other.tag != tag and other.trip is not none } {
+    @is_pinned() and @pen == old @pen
+  }
+
+  claim if (old self).is_pinned() and tag != @members[0].tag { @is_pinned() and @pen == old @pen }
+
+  // The goals also choose for a calf whose mother was sorted as a single, and for a mother whose
+  // family they had put up for sale. The others keep their weights and stay put.
+  spec is_resorted = (old self).is_resorted_by(tag)
+  claim if tag == @members[0].tag { @members[0].trip?.resorted_pair == is_resorted }
   claim if succeeds and is_resorted {
     @pen == chosen_pen(@members, session) and @head().trip?.chose_pen != false
   }
 
   claim every at, other in old @members {
     if other.tag != tag {
-      @members[at].trip?.pounds == other.trip?.pounds
+      has_same_overrulings(@members[at], other)
+        and @members[at].trip?.pounds == other.trip?.pounds
         and @members[at].trip?.pen == other.trip?.pen
         and @members[at].earlier_trips.size == other.earlier_trips.size
         and @members[at].has_dropped_trips == other.has_dropped_trips
@@ -229,6 +269,11 @@ pub fn Family.record_trip(edit self, tag: Tag, pounds: Pounds, session: Session)
     if other.tag != tag and not is_resorted {
       @members[at] == other and (not other.is_through() or @pen == old @pen)
     }
+  }
+
+  // The trip can be taken back.
+  claim every animal in @members {
+    animal.tag != tag or animal.earlier_trips.size > 0 or not animal.has_dropped_trips
   }
 
   // No earlier trip is dropped unless the animal already has 20, counting its latest.
@@ -338,7 +383,7 @@ pub fn Family.wean_by_trip(edit self, tag: Tag, pounds: Pounds, session: Session
     }
   }
 
-  // She keeps her pen unless she now counts differently.
+  // She keeps her pen unless she now counts differently, and isn't pinned.
   claim if succeeds and result is not none {
     @pen
       == if @is_recounted(old self, tag, session) {
@@ -371,7 +416,8 @@ pub fn Family.wean_by_trip(edit self, tag: Tag, pounds: Pounds, session: Session
 // she's pinned.
 fn Family.recount(edit self, session: Session) {
   claim session.has_all_due(@members) == session.has_all_due(old @members)
-  claim @sorted_as_single == session.has_all_due(@members)
+  claim @sorted_as_single
+    == if (old self).is_pinned() { old @sorted_as_single } else { session.has_all_due(@members) }
   claim if @sorted_as_single == old @sorted_as_single {
     self == old self
   } else {
@@ -381,6 +427,7 @@ fn Family.recount(edit self, session: Session) {
   }
 
   claim every at, animal in old @members { has_same_trips(@members[at], animal) }
+  claim every at, animal in old @members { has_same_overrulings(@members[at], animal) }
 
   if not @is_pinned() and session.counts_as_single(@members) != @sorted_as_single {
     @pen = sort_afresh(edit @members, edit @sorted_as_single, edit @chosen_by, session)
@@ -390,9 +437,15 @@ fn Family.recount(edit self, session: Session) {
 // Takes back the animal's latest trip, and brings back the one before it. `pen_now` gives what an
 // earlier pen's name stands for now, since a goal may have given it the other use.
 pub fn Family.undo_trip(edit self, tag: Tag, session: Session, pen_now: fn(Pen) -> Pen) {
-  // The family is in a sale pen that the mistaken weight chose.
-  spec is_sold_on_it = (old @pen).use is :sale
-    and any animal in old @members { animal.tag == tag and animal.trip?.chose_pen == true }
+  // This is the calf of a cow that's pinned.
+  spec is_pinned_calf = (old self).is_pinned() and tag != (old @members)[0].tag
+
+  // The family is in a sale pen that the mistaken weight chose, or that trip sorted it afresh.
+  spec went_by_it = not is_pinned_calf and any animal in old @members {
+    animal.tag == tag
+      and animal.trip is some(trip)
+      and (trip.resorted_pair or (trip.chose_pen and (old @pen).use is :sale))
+  }
 
   // The pen of a PUT that the trip overruled.
   spec undone = (old @members).first_where(animal => animal.tag == tag)
@@ -437,6 +490,14 @@ pub fn Family.undo_trip(edit self, tag: Tag, session: Session, pen_now: fn(Pen) 
     }
   }
 
+  // The trip that's back says what it did, for when it's taken back in turn.
+  claim every at, animal in old @members {
+    if succeeds and animal.tag == tag {
+      @members[at].trip?.resorted_pair == animal.earlier_trips.last()?.trip.resorted_pair
+        and @members[at].trip?.mother_serial == animal.earlier_trips.last()?.trip.mother_serial
+    }
+  }
+
   // A calf stays weaned, unless this is the trip that weaned it.
   claim every at, animal in old @members {
     if succeeds
@@ -454,16 +515,13 @@ pub fn Family.undo_trip(edit self, tag: Tag, session: Session, pen_now: fn(Pen) 
       animal.earlier_trips.get(back) is some(was)
         and kept.trip.pounds == was.trip.pounds
         and kept.trip.pen == was.trip.pen
-        and (is_sold_on_it
-          or put_pen == @pen
-          or @is_recounted(old self, tag, session)
-          or kept == was)
+        and (went_by_it or put_pen == @pen or @is_recounted(old self, tag, session) or kept == was)
     }
   }
 
   // Unless the family is sorted afresh or put back, nothing at all changes for the others.
   claim every at, other in old @members {
-    is_sold_on_it
+    went_by_it
       or put_pen == @pen
       or @is_recounted(old self, tag, session)
       or other.tag == tag
@@ -481,28 +539,37 @@ pub fn Family.undo_trip(edit self, tag: Tag, session: Session, pen_now: fn(Pen) 
     }
   }
 
-  // The pen of a PUT that the trip overruled comes back, if that's allowed.
+  // A calf's UNDO leaves a pinned cow where she is.
+  claim if is_pinned_calf { @is_pinned() and @pen == old @pen }
+
+  // Otherwise the pen of a PUT that the trip overruled comes back, if that's allowed. If it had
+  // pinned the cow, so does the pin.
   claim every animal in old @members {
     if animal.tag == tag
+        and not is_pinned_calf
         and animal.earlier_trips.last() is some(kept)
         and kept.put_in is some(put_in)
         and (kept.family_pen else put_in) == put_in
         and pen_now(put_in) == put_in
         and is_allowed(@members, put_in) {
       @pen == put_in
+        and (@is_pinned()
+          or tag != @members[0].tag
+          or animal.kind is not :cow
+          or not kept.overruled_pin())
     }
   }
 
   // Apart from that, if another of the family is in a pen, or it has been sorted afresh since,
   // that's still the pen. But a sale pen that the mistaken weight chose is given up, for the one
-  // that the goals now choose. So is any pen, if a calf's UNDO leaves its mother counting
-  // differently.
+  // that the goals now choose. So is any pen, if that trip sorted the pair afresh, or if a calf's
+  // UNDO leaves its mother counting differently.
   claim if put_pen != @pen
       and ((any other in old @members { other.tag != tag and other.is_through() })
         or any animal in old @members {
           animal.tag == tag and animal.earlier_trips.last()?.family_pen is none
         }) {
-    if succeeds and (is_sold_on_it or @is_recounted(old self, tag, session)) {
+    if succeeds and (went_by_it or @is_recounted(old self, tag, session)) {
       @pen == chosen_pen(@members, session) and @head().trip?.chose_pen != false
     } else {
       @pen == old @pen
@@ -510,7 +577,7 @@ pub fn Family.undo_trip(edit self, tag: Tag, session: Session, pen_now: fn(Pen) 
   }
 
   claim if succeeds
-      and not is_sold_on_it
+      and not went_by_it
       and put_pen != @pen
       and not @is_recounted(old self, tag, session)
       and any other in old @members { other.tag != tag and other.is_through() } {
@@ -545,7 +612,41 @@ pub fn Family.undo_trip(edit self, tag: Tag, session: Session, pen_now: fn(Pen) 
     weaned_from: if mistaken?.weaned_from is none { none } else { kept.trip.weaned_from },
   })
 
-  if at > 0 and @is_pinned() { return }
+  if at == 0 or not @is_pinned() { @undo_sorting(at, mistaken, earlier, session, pen_now) }
+}
+
+// Chooses the family's pen, once the `mistaken` trip of the animal at `at` has been taken back.
+fn Family.undo_sorting(
+  edit self,
+  at: Size,
+  mistaken: Trip?,
+  earlier: EarlierTrip?,
+  session: Session,
+  pen_now: fn(Pen) -> Pen,
+) {
+  proved require at < @members.size and (earlier is none or @members[at].trip is not none)
+
+  claim every index, animal in old @members {
+    has_same_trips(@members[index], animal) and has_same_overrulings(@members[index], animal)
+  }
+
+  claim every index, animal in old @members {
+    Animal {
+      ..@members[index],
+      trip: animal.trip,
+      earlier_trips: animal.earlier_trips,
+      is_put: animal.is_put,
+    } == animal
+  }
+
+  // Only a fresh sorting, or a PUT's pen, makes the family forget its old ones.
+  claim (mistaken is some(trip)
+      and (trip.resorted_pair or (trip.chose_pen and (old @pen).use is :sale)))
+    or (earlier?.put_in is some(put_in) and pen_now(put_in) == @pen)
+    or @is_recounted(old self, (old @members)[at].tag, session)
+    or every index, animal in old @members { @members[index].earlier_trips == animal.earlier_trips }
+
+  tag = @members[at].tag
   if earlier is some(kept) and kept.family_pen is some(pen_then) and not @is_another_through(tag) {
     pen = pen_now(pen_then)
     if can_go_back(@members, pen_then, pen) {
@@ -588,15 +689,20 @@ fn is_right_kind(members: [Animal], pen: Pen) -> Bool {
 }
 
 // An entry that's taken back leaves every animal with the trip that it had, and the family with the
-// pen that it had. But if it's a calf whose mother counts as single, or did, they may be sorted
-// afresh. Nothing calls this, since it's here to be proved.
+// pen that it had. But if it's a calf whose mother counts as single, or did, or a mother whose pair
+// the goals had put up for sale, they may be sorted afresh. Nothing calls this, since it's here to
+// be proved.
 pub fn entry_can_be_taken_back(before: Family, tag: Tag, pounds: Pounds, session: Session) -> Bool {
   require before.members.count(animal => animal.tag == tag) == 1
 
   claim succeeds and result
 
-  may_resort = tag != before.head().tag
-    and (before.sorted_as_single or session.counts_as_single(before.members))
+  may_resort = if tag == before.head().tag {
+    before.is_sold_by_goals() and before.is_another_through(tag)
+  } else {
+    before.sorted_as_single or session.counts_as_single(before.members)
+  }
+
   prove can_go_back(before.members, before.pen, before.pen)
   prove is_allowed(before.members, before.pen)
   var after = before
@@ -625,12 +731,15 @@ pub fn entry_can_be_taken_back(before: Family, tag: Tag, pounds: Pounds, session
     }
   }
 
-  prove if any other in before.members { other.tag != tag and other.is_through() } {
-    every animal in after.members { animal.tag != tag or animal.trip?.chose_pen == false }
+  prove if not may_resort
+      and any other in before.members { other.tag != tag and other.is_through() } {
+    every animal in after.members {
+      animal.tag != tag or (animal.trip?.chose_pen == false and animal.trip?.resorted_pair == false)
+    }
   }
 
   prove is_allowed(after.members, before.pen)
-  prove tag == before.head().tag or not after.sorted_as_single
+  prove tag == before.head().tag or before.is_pinned() or not after.sorted_as_single
   after.undo_trip(tag, session, pen => pen)
 
   prove every at, animal in before.members {
@@ -885,6 +994,21 @@ pub fn Family.put_in(edit self, tag: Tag, pen: Pen, session: Session) {
     if @occupies(other) { other == pen or (old self).occupies(other) }
   }
 
+  // It pins a cow that's put in a keep pen. A PUT of her calf in that pen leaves her pinned.
+  claim if succeeds {
+    @is_pinned()
+      == if tag == @members[0].tag {
+        @members[0].kind is :cow and pen.use is :keep
+      } else {
+        (old self).is_pinned() and pen == old @pen
+      }
+  }
+
+  claim if succeeds { @chosen_by is :put | :pin }
+  claim if succeeds {
+    every animal in @members { animal.trip?.resorted_pair != true }
+  }
+
   // No UNDO goes back to how things stood before it.
   claim if succeeds {
     @sorted_as_single == session.has_all_due(@members) and every animal in @members {
@@ -908,8 +1032,8 @@ pub fn Family.put_in(edit self, tag: Tag, pen: Pen, session: Session) {
 
   if not is_right_kind(@members, pen) { fail Refusal.other_weaning_use(pen) }
   is_pin = if at == 0 { pen.use is :keep } else { @is_pinned() and pen == @pen }
+  forget_resorts(edit @members)
   forget_overruled_puts(edit @members, keeps_pin: false)
-  forget_resorts(edit @members[0])
   stand_in(edit @members[at], pen)
   @pen = pen
   @chosen_by = if is_pin { :pin } else { :put }
@@ -923,6 +1047,7 @@ fn note_put(edit members: [Animal], at: Size, edit as_single: Bool, session: Ses
 
   claim as_single == session.has_all_due(members) and members[at].is_put
   claim every index, animal in old members { has_same_trips(members[index], animal) }
+  claim every index, animal in old members { has_same_overrulings(members[index], animal) }
 
   forget_sortings(edit members)
   members[at].is_put = true
@@ -930,21 +1055,26 @@ fn note_put(edit members: [Animal], at: Size, edit as_single: Bool, session: Ses
 }
 
 // Taking back one of the mother's trips no longer sorts the family afresh just because it did.
-fn forget_resorts(edit mother: Animal) {
-  claim has_same_trips(mother, old mother)
+fn forget_resorts(edit members: [Animal]) {
+  claim every at, animal in old members { has_same_trips(members[at], animal) }
+  claim every animal in members { animal.trip?.resorted_pair != true }
 
-  if edit mother.trip is some(trip) { trip.resorted_pair = false }
-  for edit earlier in mother.earlier_trips { earlier.trip.resorted_pair = false }
+  for edit animal in members {
+    if edit animal.trip is some(trip) { trip.resorted_pair = false }
+    for edit earlier in animal.earlier_trips { earlier.trip.resorted_pair = false }
+  }
 }
 
 // No UNDO goes back to an earlier PUT's pen after this, except to a pin of the head that's kept.
 fn forget_overruled_puts(edit members: [Animal], keeps_pin: Bool) {
+  require members.size >= 1
+
   claim every at, animal in old members { has_same_trips(members[at], animal) }
   claim every animal in members {
-    every earlier in animal.earlier_trips {
-      earlier.put_in is none or (keeps_pin and earlier.overruled_pin())
-    }
+    every earlier in animal.earlier_trips { keeps_pin or earlier.put_in is none }
   }
+
+  claim if keeps_pin { keeps_overruled_pin(members[0], (old members)[0]) }
 
   for at, edit animal in members {
     for edit earlier in animal.earlier_trips {
@@ -986,11 +1116,32 @@ spec fn has_same_trips(now: Animal, was: Animal) -> Bool {
     and now.trip?.pounds == was.trip?.pounds
     and now.trip?.pen == was.trip?.pen
     and now.trip?.weaned_from == was.trip?.weaned_from
+    and now.trip?.mother_serial == was.trip?.mother_serial
     and now.earlier_trips.size == was.earlier_trips.size
     and every back, kept in was.earlier_trips {
       now.earlier_trips[back].trip.pounds == kept.trip.pounds
         and now.earlier_trips[back].trip.pen == kept.trip.pen
     }
+}
+
+// Its trips still say what they overruled, which no sorting forgets.
+spec fn has_same_overrulings(now: Animal, was: Animal) -> Bool {
+  now.trip?.resorted_pair == was.trip?.resorted_pair and every back, before in was.earlier_trips {
+    now.earlier_trips.get(back) is some(kept)
+      and kept.put_in == before.put_in
+      and kept.chosen_by == before.chosen_by
+  }
+}
+
+// The same, for just a trip that overruled a pin.
+spec fn keeps_overruled_pin(now: Animal, was: Animal) -> Bool {
+  every back, before in was.earlier_trips {
+    if before.overruled_pin() {
+      now.earlier_trips.get(back) is some(kept)
+        and kept.put_in == before.put_in
+        and kept.chosen_by == before.chosen_by
+    }
+  }
 }
 
 // Returns the pen that the goals choose by the head's latest weight, and notes that it did. Sets
@@ -1032,6 +1183,7 @@ fn sort_afresh(
 
   // Every trip keeps its weight and its pen.
   claim every at, animal in old members { has_same_trips(members[at], animal) }
+  claim every at, animal in old members { has_same_overrulings(members[at], animal) }
 
   claim every animal in members {
     every earlier in animal.earlier_trips { earlier.family_pen is none }
@@ -1043,6 +1195,7 @@ fn sort_afresh(
   for edit animal in members { animal.is_put = false }
 
   // Before the first session there are no goals, and nobody is through.
+  chosen_by = :goals
   if session is some(day) {
     sort_by_head(edit members, edit as_single, edit chosen_by, day)
   } else {
@@ -1053,6 +1206,8 @@ fn sort_afresh(
 // Forgets which pens the family had, and which weights chose them.
 fn forget_sortings(edit members: [Animal]) {
   claim every at, animal in old members { has_same_trips(members[at], animal) }
+  claim every at, animal in old members { has_same_overrulings(members[at], animal) }
+
   claim every animal in members {
     animal.trip?.chose_pen != true
       and every earlier in animal.earlier_trips { earlier.family_pen is none }
@@ -1117,6 +1272,8 @@ pub fn Family.adopt(edit self, take calf: Animal, session: Session?, is_undo: Bo
 
   claim if succeeds { @has_taken_in(old self, old calf) }
 
+  claim if is_undo { keeps_overruled_pin(@members[0], (old @members)[0]) }
+
   // The others keep their places.
   claim every at, animal in old @members { @members[at].tag == animal.tag }
 
@@ -1138,13 +1295,19 @@ pub fn Family.take_back(edit self, take calf: Animal, calf_pen: Pen, session: Se
   claim if fails { self == old self }
   claim if succeeds { @has_taken_in(old self, old calf) }
 
+  // An UNDO of the mother's own trip can still bring back a pin that it overruled.
+  claim keeps_overruled_pin(@members[0], (old @members)[0])
+
   claim if succeeds {
     is_resorted = (old calf).holds.size > 0
       or (old calf).trip is not none
-      or (old @pen).is_weaning
+      or (old self).head().kind is not :cow
+      or (old self).has_inherited_sale_pen()
       or @is_recounted(old self, (old calf).tag, session)
     @pen
-      == if (old calf).is_put and is_allowed(@members, calf_pen) {
+      == if (old self).is_pinned() {
+        old @pen
+      } else if (old calf).is_put and is_allowed(@members, calf_pen) {
         calf_pen
       } else if is_resorted {
         chosen_pen(@members, session)
@@ -1162,9 +1325,9 @@ pub fn Family.take_back(edit self, take calf: Animal, calf_pen: Pen, session: Se
     }
   }
 
-  // She's in a weaning pen only if she was removed, and added again as a heifer.
+  // She's a heifer only if an earlier release saved the weaning, and gave her the mother's tag.
   needs_sorting =
-    calf.is_held() or calf.is_through() or @pen.is_weaning or @has_inherited_sale_pen()
+    calf.is_held() or calf.is_through() or @head().kind is not :cow or @has_inherited_sale_pen()
   if needs_sorting and not @is_pinned() {
     is_put = calf.is_put
     @adopt(calf, session, is_undo: true)
@@ -1180,7 +1343,6 @@ pub fn Family.take_back(edit self, take calf: Animal, calf_pen: Pen, session: Se
 
   @check_can_nurse(calf)
   forget_own_pens(edit calf)
-  @members[0].kind = :cow
   @members.push(calf)
   @recount(session)
 }

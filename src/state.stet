@@ -74,6 +74,12 @@ fn State.has(self, tag: Tag) -> Bool {
 pub fn State.add(edit self, animal: Animal) {
   require animal.trip is none
 
+  // It gets the next serial number.
+  claim if succeeds {
+    @last_serial == old @last_serial + 1
+      and @families.row(animal.tag)?.head().serial == @last_serial
+  }
+
   if @has(animal.tag) { fail Refusal.tag_in_use(animal.tag) }
   if @families.all_by(it => it.member).count() >= max_herd_size { fail Refusal.herd_full }
   if @session is some(session) and session.is_open { check_not_after(animal, session.date) }
@@ -565,6 +571,16 @@ pub fn State.undo_trip(edit self, tag: Tag) -> Family {
   claim if succeeds { Family.undo_trip.calls.size == 1 }
   claim before Family.undo_trip(_, undone, day, _) { undone == tag and old @session == day }
   claim @session == old @session
+
+  // It pairs a calf only with the animal whose tag and serial number that trip noted.
+  claim before State.join(_, calf, mother, _) {
+    calf == tag
+      and (old self).family_of(tag).member(tag) returns animal
+      and animal.trip is some(trip)
+      and trip.weaned_from == mother
+      and (old @families).row(mother) is some(hers)
+      and hers.head().serial == trip.mother_serial
+  }
 
   // The family that's returned for the reply is the one that's stored. Whatever use a pen's name
   // had when a held animal was put there, it's listed to move if that's a sale pen now.
