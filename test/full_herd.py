@@ -93,6 +93,15 @@ def run_cow(operator, number):
     operator.send(f"CHUTE {cow(number)} 1250", pen(number))
 
 
+def call_back(operator, number):
+    """The cow's trip sorts a pair that's for sale afresh, so her calf is owed a move."""
+    operator.send(f"CHUTE {cow(number)} 1260", "PEN rest" if is_held(number) else "PEN heavy")
+
+
+def undo_cow(operator, number):
+    operator.send(f"UNDO {cow(number)}", f"OK {cow(number)} is through at 1250 lb")
+
+
 def buy_back(operator, number):
     if not is_held(number):
         add_pair(operator, number)
@@ -111,8 +120,9 @@ try:
     office.send("ADD one-more cow 2015-03-01", "ERR the herd is full")
     office.timed("ADD one-more cow 2015-03-01 125 2020-04-15", "ERR the herd is full")
     office.timed("OPEN 2020-10-15")
-    for number in range(99):
+    for number in range(98):
         office.send(f"GOAL pen-{number} SALE tag=*X{number}")
+    office.send("GOAL heavy SALE lb=1260..")
     office.timed("GOAL pairs SALE pair")
     office.timed("REPORT", "OK 2020-10-15 open: 0 through, 10000 missing")
     office.timed("CHUTE * 500", "ASK which one? Showing 10 of 10000")
@@ -127,7 +137,10 @@ try:
     for_each_pair(undo_calf)
     for_each_pair(run_cow)
     office = Operator()
-    office.timed("FIND *", "OK 10000 found")
+    for_each_pair(call_back)
+    found = office.timed("FIND *", "OK 10000 found")
+    assert sum(line.startswith("  MOVE ") for line in found) == 4500
+    for_each_pair(undo_cow)
     office.timed(f"PUT {cow(1)} sick", f"OK {cow(1)} is in sick, a KEEP pen")
     office.timed(f"PUT {cow(0)} pairs", f"ERR {calf(0)} is under a sale hold")
     office.timed(f"PUT {cow(1)} pairs", f"OK {cow(1)} is in pairs, a SALE pen")
@@ -143,7 +156,8 @@ try:
     office.timed("GOAL steers SALE wean lb=450..")
     office.send("GOAL dry KEEP single")
     for_each_pair(wean_pair)
-    office.timed(f"UNDO {calf(1)}", f"OK {calf(1)} isn't through")
+    office.send(f"PUT {cow(1)} sick")
+    assert len(office.timed(f"UNDO {calf(1)}", f"OK {calf(1)} isn't through")) == 1
     office.timed(f"CHUTE {calf(1)} 500", f"PEN steers: {calf(1)} steer, 500 lb, weaned from")
     report = office.timed("CLOSE", "OK 2020-10-16 closed: 10000 through, 0 missing, 0 to move")
     assert sum(line.startswith("  WEANED ") for line in report) == 4500
