@@ -1,7 +1,8 @@
 # Notes
 
 ## Open questions about the spec
-None.
+- **Should an `UNDO` of a weaning bring back a saved pair whose mother is too young for `PAIR`?** Here it
+  doesn't, since an `UNDO` pairs only those that `PAIR` would take. The calf stays weaned, as if by hand.
 
 ## Rules that must always hold
 1. An unweaned calf goes to its mother's pen, whichever comes through first.
@@ -32,8 +33,7 @@ None.
 **The herd**
 - A heifer becomes a cow when she's paired with a calf. A mother has to be at least 12 whole months old
   on her calf's birth date, counted as for `months=`, and can't be unweaned herself.
-- A saved pair that's closer in age stays, and repeating its `PAIR` does no harm. Once that calf is
-  weaned, neither `PAIR` nor `UNDO` pairs them again.
+- A saved pair that's closer in age stays, and repeating its `PAIR` does no harm.
 - A hold lasts until someone releases it, and never runs out by date.
 - An animal that's held, or is half of a pair, can't be removed.
 - A weighing in `ADD` is held to the chute's range for a never-weighed animal of that kind and age, on
@@ -55,7 +55,8 @@ None.
 - A known runt or giant is compared with its own last weighing. If it was under two then, it still
   has to grow up, and mustn't outgrow its kind.
 - A second trip replaces the weight, and sorts the animal again unless another of its family is
-  through. To sort a pair in a keep pen again, `UNDO` the calf until it isn't through, and run the mother.
+  through (but see Pens). To sort a pair in a keep pen again, `UNDO` the calf until it isn't through, and
+  run the mother.
 - A question belongs to its connection and its session, so it outlasts a resumed session, but not a
   new one on the same date. Any `CHUTE` ends it, even a refused one.
 
@@ -108,10 +109,10 @@ None.
 - Taking back a mother's trip that sorted her family afresh sorts them afresh again, even out of a keep
   pen, and even after a hold, a pairing or a weaning. After a later `PUT` in the family, it's like any
   other trip.
-- Apart from that, and unless a `PUT`'s pen comes back, the family's pen stays if another of the family is through, or if it
-  has been sorted afresh or `PUT` since that entry. The exception is a sale pen that the mistaken weight
-  chose, at the chute or in a later sorting. Then the family is sorted afresh as by a pairing, by the
-  mother's latest remaining trip, or else her last weighing.
+- Apart from that, and unless a `PUT`'s pen comes back, the family's pen stays if another of the family
+  is through, or if it has been sorted afresh or `PUT` since that entry. The exception is a sale pen that
+  the mistaken weight chose, at the chute or in a later sorting.
+- Either sorting goes as a pairing's does, by the mother's latest remaining trip, or else her last weighing.
 - A weight chose a pen if it was the mother's latest when the goals were tried, even if no goal has a
   weight condition. A pen that was saved with no note of what chose it stays.
 - Otherwise the pen goes back to what it was before the entry. If that's a sale pen and one of the
@@ -123,12 +124,12 @@ None.
 - None of those choices outlasts a further `UNDO`, as a sorting afresh does.
 - A mother's `UNDO` doesn't call back a calf that has been weaned since it followed her, even from a
   sale pen that the mistaken weight chose. Another trip sorts the calf by itself.
-- Taking back the trip that weaned a calf pairs it again with its mother,
-  as the last of her calves. Unless she's pinned, they're sorted afresh if the calf is held or still through. So they are
-  if she has had a sale pen from another cow, as that one's calf. If `PAIR`
-  would refuse them, it stays weaned, as if by hand. After a `PAIR` of it, that trip is like any other.
-- It also stays weaned if she has been removed or shipped since, even if she was then added again. Only
-  if an earlier release saved both the weaning and the new animal does the `UNDO` go by her tag.
+- Taking back the trip that weaned a calf pairs it again with its mother, as the last of her calves.
+  Unless she's pinned, they're sorted afresh if the calf is held or still through, or if she got a sale pen
+  as another cow's calf. After a `PAIR` of it, that trip is like any other.
+- The calf stays weaned, as if by hand, if `PAIR` would refuse them. So it does if she has been removed or
+  shipped since, even if she was then added again. Only if an earlier release saved both the weaning and
+  the new animal does the `UNDO` go by her tag.
 
 **Pens**
 - If a calf comes first, its mother's last weighing stands in for today's weight.

@@ -56,6 +56,10 @@ You type the lines that are marked with `>`, without the mark.
       MISSING 90 bull, born 2021-02-01
     OK 2026-10-15 closed: 4 through, 1 missing, 0 to move
 
+The second of a pair follows the first, except into the sale. If a calf is through and the goals have
+put the pair in a sale pen, the mother's trip sorts them afresh by her new weight, and may call the calf
+back. An `UNDO` of that trip sorts them afresh again.
+
 ## A weaning day
 A goal with `wean` weans each nursing calf that fits it. Here the steer is heavy enough, but the
 heifer isn't, so she stays on the cow, who is called back from the sale.
@@ -111,8 +115,10 @@ heifer isn't, so she stays on the cow, who is called back from the sale.
   it, or a new session, ends that.
 - A nursing calf is *due*, and is shown as `to wean`, if it isn't through and would fit a weaning goal
   with `lb=` left aside. For the goals, a mother is `single` if all her calves are due. For holds and
-  `SHIP` they're still a pair. If a calf's trip or `UNDO` changes how she counts, she's sorted afresh.
-- An `UNDO` of the trip that weaned a calf makes them a pair again, unless `PAIR` would refuse that.
+  `SHIP` they're still a pair. If a calf's trip or `UNDO` changes how she counts, she's sorted afresh,
+  unless you `PUT` her in a keep pen.
+- An `UNDO` of the trip that weaned a calf makes them a pair again, unless `PAIR` would refuse that, or
+  she has been removed or shipped.
 
 ## Putting an animal in a pen by eye
 `PUT` overrules the goals for an animal that's through, even after `CLOSE`. Suppose that on the working
@@ -133,6 +139,9 @@ day above, the cow turns out to be lame.
   weaned can only be put in a weaning pen, which a new name then makes.
 - It isn't a trip, so another `PUT` takes it back, and `UNDO` doesn't. Whatever else sorts an animal
   again, such as a second trip, still goes by the goals. An `UNDO` of its trip brings your pen back.
+- A cow that you put in a keep pen is *pinned* there, and no calf's trip or `UNDO` changes her pen. That
+  lasts while she's through, until her own trip or a `PAIR` sorts her again, or a `PUT` gives her family
+  another pen. A `PUT` in a sale pen, or of only the calf, pins nobody.
 
 ## Commands
 Case doesn't matter, and weights are whole pounds. A *reading* is a tag with `?` for one unreadable
@@ -150,7 +159,7 @@ with `OK`, `PEN`, `ASK` or `ERR`.
 | `CHUTE reading pounds` | Enters the animal in the chute |
 | `PICK tag`, `YES`, `NO` | Answers a question. A new `CHUTE` replaces it |
 | `UNDO tag` | Takes back the animal's latest trip, which was entered by mistake. Any earlier one counts again. If that weight chose a sale pen for its family, the family is sorted again without it |
-| `MOVED tag pen` | Confirms a `MOVE`, which a late hold, a pairing, a calf's trip, a `PUT` or an `UNDO` can ask for |
+| `MOVED tag pen` | Confirms a `MOVE`, which a late hold, a pairing, a trip of its mother or calf, a `PUT` or an `UNDO` can ask for |
 | `PUT tag pen` | Says where you've put an animal that's through, whatever the goals say |
 | `CLOSE`, `REPORT` | Closes the session with a report, or just shows the report |
 | `SHIP pen` | After the close, takes a sale group out of the herd |
@@ -171,7 +180,7 @@ only tested:
 - That a refused command's changes are thrown away, and a confirmed one's are kept. The rules below on
   `ADD`'s weighing and on opening a new session depend on this.
 - An `UNDO` of the trip that weaned a calf. The rules below on which trips and pens an `UNDO` leaves
-  aren't proved for that one, and nor is it proved that the two are paired again.
+  aren't proved for that one unless they say so, and nor is it proved that the two are paired again.
 
 **The chute**
 - A trip's weight outside the likely range is recorded only on a `YES` to a question about that
@@ -195,8 +204,11 @@ only tested:
   Pairing, or a hold that takes a family out of a sale pen, chooses in the same way. That `GOAL` and
   `DROP` leave the right goals, in the right order, is only tested.
 - An animal in the chute gets its family's pen. If another of the family is already through, that
-  pen doesn't change, and nor does anything about the others. Weaning, below, makes exceptions to this
-  rule and the one before it.
+  pen doesn't change, and nor does anything about the others. The next rule makes an exception, and
+  weaning, below, makes others to this rule and the one before it.
+- A mother's trip leaves her family in a sale pen only if the goals choose it by that weight, or it's the
+  pen that they had and a `PUT` chose it. That goes by the server's note of what chose the pen (see UNDO).
+  That no longer run of commands sells a pair by another weight is only tested.
 - A family with a held animal is never given a sale pen.
 - An animal is owed a move exactly when it stands in another pen than its family's.
 - A name stands for one pen only. So a held animal that stands in a sale pen is always owed a move,
@@ -207,14 +219,17 @@ only tested:
   What happens at that limit is only tested.
 - If you take an entry straight back, the whole family has the weights that it had, and stands where
   it stood. If any of it was through, it also belongs where it did. That last part isn't proved for a
-  calf's entry if the mother counts as `single`, or did, since they may be sorted afresh.
+  calf's entry if the mother counts as `single`, or did, or for a mother's that sorts her pair afresh.
 - If another of the family is through, or it has been sorted afresh since the entry, an `UNDO` keeps
-  its pen, with three exceptions. A `PUT`'s pen may come back. The goals choose again if the mistaken
-  weight chose a sale pen, or if a calf's `UNDO` changes whether its mother counts as `single`.
+  its pen, with four exceptions. A `PUT`'s pen may come back. The goals choose again if the mistaken
+  weight chose a sale pen, if that trip sorted a pair afresh, or if a calf's `UNDO` changes whether a
+  mother who isn't pinned counts as `single`.
+- An `UNDO` pairs a weaned calf only with the animal that has the tag and the serial number which its
+  mother had at that trip. Each `ADD` gives the next number. That none is ever used twice is only tested.
 - Suppose that a mother's entry chooses the pen, and a calf follows her or is paired with her. If you
   take her entry back next, they're for sale only if the weight that's left says so, or if a `PUT`'s
   sale pen comes back.
-- The server keeps notes of which weight chose a pen, which `PUT` a trip overruled, and how a mother
+- The server keeps notes of which weight or `PUT` chose a pen, which `PUT` a trip overruled, and how a mother
   counted. That they're still right after a longer run of commands is only tested. So is which pen
   comes back after a hold or a move, and that a pen that was left empty comes back with the same use.
 
@@ -225,9 +240,12 @@ only tested:
 - A `PUT` is refused if the animal isn't through, or if a hold or the rule on weaning pens bars its
   family. That it's refused for nothing else is only tested.
 - If an `UNDO` of the animal comes straight after the `PUT` and leaves it a trip, it stays in that pen.
-  That isn't so if the `UNDO` pairs a weaned calf again, since the goals then sort the pair.
+  That isn't so if the `UNDO` pairs a weaned calf again, since the pair then goes by the mother.
+- A `PUT` of a cow in a keep pen pins her. She stays pinned in that pen through any trip or `UNDO` of a
+  calf, even one that weans it or pairs it with her again, and through any hold, move or `WEAN`.
 - If the animal's own trip overrules a `PUT`, and you take it straight back, your pen comes back, with
-  the gaps listed under UNDO. After other commands it may not, and NOTES.md says when.
+  the gaps listed under UNDO. After other commands it may not, and NOTES.md says when. A pin comes back
+  with its pen, and a pairing by `UNDO` doesn't forget it.
 
 **Weaning**
 - The chute takes a calf from its mother only if a weaning goal fits the calf at the weight that was
@@ -237,10 +255,11 @@ only tested:
   always does, so the two never belong behind one gate. No trip, hold, move or `PUT` ends that weaning.
   That only the right `UNDO` does is only tested.
 - When the chute weans her calf, a mother keeps her pen unless that changes whether she counts as
-  `single`. Then the goals choose, even if you `PUT` her there. So they do if she was sorted as `single`
-  and a calf comes through unweaned. Both go by the server's note of how she counted (see UNDO).
+  `single`. Then the goals choose, unless she's pinned. So they do if she was sorted as `single` and a calf
+  comes through unweaned. Both go by the server's note of how she counted (see UNDO).
 
 **The herd**
+- No calf is paired with a mother who wasn't 12 whole months old at its birth, though saved pairs stay.
 - Only `REMOVE` and `SHIP` take an animal out of the herd. A hold ends only with its own `RELEASE`, so
   a held animal never leaves. A calf stays with its mother until it's weaned or they're shipped.
 - `OPEN` confirms a new session only if no move is owed. Each animal's latest weight then becomes its
@@ -276,3 +295,5 @@ In the generated working days of src/talk.tests, a crew enters whole and partial
 goals, overrules them, leaves moves owed, ships and opens new sessions. It keeps its own account of five
 animals, which the report has to agree with after every step. src/undo_model.tests compares generated
 runs of entries, `PUT`s, `UNDO`s and weaning goals with a plain model, for a cow and her twins.
+src/harms.tests knows none of the rules. It draws days and looks for a pair that's sold on the wrong
+weight, a pinned cow that's moved, or a calf that's paired with a stranger.
