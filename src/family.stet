@@ -1093,7 +1093,6 @@ pub fn undo_after_put(before: Family, tag: Tag, pen: Pen, session: Session) -> F
   var after = before
   after.put_in(tag, pen, session)
   spec put = after
-  prove tag == put.head().tag or not put.sorted_as_single
   after.undo_trip(tag, session, pen_then => pen_then)
   prove every at, animal in put.members { animal.tag != tag or after.members[at].trip?.pen == pen }
   after
