@@ -1,21 +1,10 @@
 import server/scenarios
-import ./operator { play, send, set_up, with_server }
+import ./operator { play, send, set_up, with_sorting_day }
 
 with scenarios
 
-// A cow with a calf, and two yearling steers.
-fn with_herd(scene: fn()) {
-  with_server(() => {
-    set_up(["ADD 10 cow 2019-03-01 1200 2026-04-15", "ADD 11 steer 2026-03-15", "PAIR 11 10"])
-    set_up(["ADD 21 steer 2025-09-01", "ADD 22 steer 2025-09-01", "OPEN 2026-10-15"])
-    set_up(["GOAL heavy SALE steer lb=800..", "GOAL light SALE steer"])
-    set_up(["GOAL north KEEP cow lb=1200..", "GOAL thin KEEP cow"])
-    scene()
-  })
-}
-
 test "a calf follows its mother, though a goal would sell it" {
-  with_herd(() => play("""
+  with_sorting_day(() => play("""
     > CHUTE 10 1150
     PEN thin: 10 cow, 1150 lb, gain -0.3 lb/day, 11 to follow
     > CHUTE 11 500
@@ -24,7 +13,7 @@ test "a calf follows its mother, though a goal would sell it" {
 }
 
 test "a calf that comes first goes by its mother's last weight, and she follows it" {
-  with_herd(() => play("""
+  with_sorting_day(() => play("""
     > CHUTE 11 500
     PEN north: 11 steer, 500 lb, 10 to follow
     > CHUTE 10 1150
@@ -33,7 +22,7 @@ test "a calf that comes first goes by its mother's last weight, and she follows 
 }
 
 test "a weaned calf is sorted by itself" {
-  with_herd(() => {
+  with_sorting_day(() => {
     set_up(["CHUTE 10 1200", "WEAN 11"])
     play("""
       > CHUTE 11 500
@@ -43,7 +32,7 @@ test "a weaned calf is sorted by itself" {
 }
 
 test "a second trip replaces the first, and can't split a pair" {
-  with_herd(() => {
+  with_sorting_day(() => {
     set_up(["CHUTE 21 790", "CHUTE 10 1200", "CHUTE 11 500"])
     play("""
       > CHUTE 21 805
@@ -55,7 +44,7 @@ test "a second trip replaces the first, and can't split a pair" {
 }
 
 test "UNDO forgets a trip, and the pen that it settled" {
-  with_herd(() => play("""
+  with_sorting_day(() => play("""
     > CHUTE 11 500
     PEN north: 11 steer, 500 lb, 10 to follow
     > UNDO 11
@@ -66,7 +55,7 @@ test "UNDO forgets a trip, and the pen that it settled" {
 }
 
 test "a session's weights are the next one's last weights" {
-  with_herd(() => {
+  with_sorting_day(() => {
     set_up(["CHUTE 21 790", "CLOSE"])
     play("""
       > CHUTE 22 800
@@ -86,7 +75,7 @@ test "a session's weights are the next one's last weights" {
 }
 
 test "a pen with animals in it keeps its use after its goal is dropped" {
-  with_herd(() => {
+  with_sorting_day(() => {
     set_up(["CHUTE 10 1200", "DROP 4", "DROP 3"])
     play("""
       > GOAL north SALE
@@ -98,7 +87,7 @@ test "a pen with animals in it keeps its use after its goal is dropped" {
 }
 
 test "an unlikely weight is recorded only if the operator confirms it" {
-  with_herd(() => play("""
+  with_sorting_day(() => play("""
     > CHUTE 10 120
     ASK is 120 lb right for 10? After 1200 lb on 2026-04-15 it should be 900 to 1620. YES or NO
     > NO
@@ -121,7 +110,7 @@ test "an unlikely weight is recorded only if the operator confirms it" {
 test "a cow that was born small or large is still asked about a weight that no cow has" {
   birth_weight = each(35, 145)
   pounds = each(320, 2100, 9999)
-  with_herd(() => {
+  with_sorting_day(() => {
     set_up(["ADD 30 cow 2019-03-01 {birth_weight} 2019-03-01 SURE"])
     expect send("chute", "CHUTE 30 {pounds}").starts_with("ASK is {pounds} lb right for 30?")
     expect send("chute", "CHUTE 30 1200").starts_with("PEN north")
@@ -129,7 +118,7 @@ test "a cow that was born small or large is still asked about a weight that no c
 }
 
 test "a second trip at another weight is questioned, since it may be another animal" {
-  with_herd(() => {
+  with_sorting_day(() => {
     set_up(["CHUTE 21 800"])
     play("""
       > CHUTE 21 700
@@ -142,7 +131,7 @@ test "a second trip at another weight is questioned, since it may be another ani
 
 test "a new entry ends the open question, even if it's refused" {
   entry = each("CHUTE 22 800", "CHUTE 99 800", "CHUTE 22", "CHUTE 22 8oo")
-  with_herd(() => {
+  with_sorting_day(() => {
     set_up(["CHUTE 21 80"])
     _ = send("chute", entry)
     expect send("chute", "YES") == "ERR no question is open"
@@ -150,7 +139,7 @@ test "a new entry ends the open question, even if it's refused" {
 }
 
 test "a question belongs to its connection and its session" {
-  with_herd(() => {
+  with_sorting_day(() => {
     set_up(["CHUTE 21 80"])
     expect send("office", "YES") == "ERR no question is open"
     set_up(["CLOSE", "OPEN 2026-10-16"])
@@ -160,7 +149,7 @@ test "a question belongs to its connection and its session" {
 
 test "a question doesn't carry over to a new session on the same date" {
   (entry, answer) = each(("CHUTE 21 80", "YES"), ("CHUTE 2? 800", "PICK 21"))
-  with_herd(() => {
+  with_sorting_day(() => {
     set_up([entry, "CLOSE", "OPEN 2026-10-16", "CLOSE"])
     expect send("office", "OPEN 2026-10-15") == "OK opened 2026-10-15"
     expect send("chute", answer) == "ERR no question is open"
@@ -172,7 +161,7 @@ type Day = yesterday | today | tomorrow
 // The office's replies say when a new session has begun.
 test "a question can be answered for just as long as its session can be resumed" (days: List<Day>) {
   (entry, answer) = each(("CHUTE 21 80", "YES"), ("CHUTE 2? 800", "PICK 21"), ("CHUTE 21 80", "NO"))
-  with_herd(() => {
+  with_sorting_day(() => {
     set_up([entry])
     var is_same_session = true
     for day in days {
@@ -192,7 +181,7 @@ test "a question can be answered for just as long as its session can be resumed"
 }
 
 test "an answer takes account of what happened while the question was open" {
-  with_herd(() => {
+  with_sorting_day(() => {
     set_up(["CHUTE 21 80"])
     expect send("office", "CHUTE 21 800") == "PEN heavy: 21 steer, 800 lb"
     expect send("chute", "YES").contains("already through at 800 lb")
@@ -202,7 +191,7 @@ test "an answer takes account of what happened while the question was open" {
 }
 
 test "a partial tag that fits one animal identifies it, unless that one is through" {
-  with_herd(() => play("""
+  with_sorting_day(() => play("""
     > CHUTE ?2 700
     PEN light: 22 steer, 700 lb
     > CHUTE *2 705
@@ -218,7 +207,7 @@ test "a partial tag that fits one animal identifies it, unless that one is throu
 }
 
 test "the operator chooses among the animals that fit, and the likeliest are listed first" {
-  with_herd(() => {
+  with_sorting_day(() => {
     set_up(["CHUTE 11 500"])
     play("""
       > CHUTE ?? 500
@@ -246,7 +235,7 @@ test "the operator chooses among the animals that fit, and the likeliest are lis
 }
 
 test "with a lost tag, ten animals are offered, and any other can be picked" {
-  with_herd(() => {
+  with_sorting_day(() => {
     for tag in 30..40 { set_up(["ADD {tag} steer 2025-09-01"]) }
 
     reply = send("chute", "CHUTE * 800")

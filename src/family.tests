@@ -4,7 +4,7 @@ import ./operator { play, send, set_up, with_server }
 with scenarios
 
 // An old cow with a calf, and a yearling steer. The goals would sell all three.
-fn with_herd(scene: fn()) {
+fn with_all_for_sale(scene: fn()) {
   with_server(() => {
     set_up(["ADD 10 cow 2014-03-01", "ADD 11 steer 2026-03-15", "PAIR 11 10"])
     set_up(["ADD 21 steer 2025-09-01", "OPEN 2026-10-15"])
@@ -14,7 +14,7 @@ fn with_herd(scene: fn()) {
 }
 
 test "a held animal passes over sale goals until its last hold is released" {
-  with_herd(() => play("""
+  with_all_for_sale(() => play("""
     > HOLD 21 antibiotic
     OK 21 is held for antibiotic
     > HOLD 21 lien
@@ -37,7 +37,7 @@ test "a held animal passes over sale goals until its last hold is released" {
 test "a hold on either of a pair keeps both from the sale, whichever comes first" {
   held = each("10", "11")
   order = each(["10 1200", "11 500"], ["11 500", "10 1200"])
-  with_herd(() => {
+  with_all_for_sale(() => {
     set_up(["HOLD {held} antibiotic"])
     for trip in order {
       expect send("chute", "CHUTE {trip}").starts_with("PEN north:")
@@ -46,7 +46,7 @@ test "a hold on either of a pair keeps both from the sale, whichever comes first
 }
 
 test "a late hold calls a pair back out of the sale pen, and says so until that's done" {
-  with_herd(() => {
+  with_all_for_sale(() => {
     set_up(["CHUTE 10 1200"])
     play("""
       > HOLD 11 antibiotic
@@ -71,7 +71,7 @@ test "a late hold calls a pair back out of the sale pen, and says so until that'
 }
 
 test "a hold still works after the close, and the next session waits for its move" {
-  with_herd(() => {
+  with_all_for_sale(() => {
     set_up(["CHUTE 21 800", "CLOSE"])
     play("""
       > HOLD 21 lien
@@ -88,7 +88,7 @@ test "a hold still works after the close, and the next session waits for its mov
 }
 
 test "a calf that's paired late is moved to its mother, and brings its hold" {
-  with_herd(() => {
+  with_all_for_sale(() => {
     set_up(["WEAN 11", "CHUTE 10 1200", "CHUTE 11 500", "HOLD 21 lien"])
     play("""
       > PAIR 11 10
@@ -103,7 +103,7 @@ test "a calf that's paired late is moved to its mother, and brings its hold" {
 }
 
 test "an animal has up to sixteen holds" {
-  with_herd(() => {
+  with_all_for_sale(() => {
     for reason in 1..=16 { set_up(["HOLD 21 {reason}"]) }
 
     expect send("chute", "HOLD 21 more").starts_with("ERR 21 is already held")

@@ -1,7 +1,7 @@
 // Generated days that look only for the harms that must never happen. Unlike the models, these
 // don't know the rules, so they can't share a mistake in one.
-import ./state { State, empty_state }
-import ./undo_model { say }
+import ./serverless { say, say_all, state_after }
+import ./state { State }
 
 // The granny is there so that a mistyped PAIR can make a calf of the cow.
 table Beast | record: Str {
@@ -43,10 +43,8 @@ const weaning_goal = "GOAL young KEEP wean lb=1000.."
 fn Beast.tag(self) -> Text { @name.upper_ascii() }
 
 fn open_the_day() -> Ranch {
-  var state = empty_state()
-  for beast in Beast.all { _ = say(edit state, "ADD {beast.name} {beast.record}") }
-
-  for line in [
+  var state = state_after(Beast.all.map(beast => "ADD {beast.name} {beast.record}"))
+  say_all(edit state, [
     "PAIR calf cow",
     "OPEN 2026-10-15",
     "GOAL culls SALE cow lb=..999",
@@ -54,9 +52,7 @@ fn open_the_day() -> Ranch {
     "GOAL fat SALE cow lb=1200..",
     "GOAL load SALE bull",
     weaning_goal,
-  ] {
-    _ = say(edit state, line)
-  }
+  ])
 
   Ranch { state }
 }

@@ -12,6 +12,17 @@ pub fn with_server(scene: fn()) {
   })
 }
 
+// A pair and two yearling steers, all sorted by weight. Only the steers are for sale.
+pub fn with_sorting_day(scene: fn()) {
+  with_server(() => {
+    set_up(["ADD 10 cow 2019-03-01 1200 2026-04-15", "ADD 11 steer 2026-03-15", "PAIR 11 10"])
+    set_up(["ADD 21 steer 2025-09-01", "ADD 22 steer 2025-09-01", "OPEN 2026-10-15"])
+    set_up(["GOAL heavy SALE steer lb=800..", "GOAL light SALE steer"])
+    set_up(["GOAL north KEEP cow lb=1200..", "GOAL thin KEEP cow"])
+    scene()
+  })
+}
+
 // A pair and a yearling steer. The steer is for sale, and so is the pair if the cow is light.
 pub fn with_sale_day(scene: fn()) {
   with_server(() => {

@@ -4,7 +4,7 @@ import ./operator { play, set_up, with_server }
 with scenarios
 
 // A pair that's for sale, three steers and a bull.
-fn with_herd(scene: fn()) {
+fn with_sale_groups(scene: fn()) {
   with_server(() => {
     set_up(["ADD 10 cow 2014-03-01", "ADD 11 steer 2026-03-15", "PAIR 11 10"])
     for tag in 21..=23 { set_up(["ADD {tag} steer 2025-09-01"]) }
@@ -16,7 +16,7 @@ fn with_herd(scene: fn()) {
 }
 
 test "closing lists the sale groups and the missing, and counts a second trip once" {
-  with_herd(() => {
+  with_sale_groups(() => {
     set_up(["CHUTE 21 790", "CHUTE 30 1900", "CHUTE 11 500", "CHUTE 22 751", "CHUTE 21 800"])
     play("""
       > CLOSE
@@ -34,7 +34,7 @@ test "closing lists the sale groups and the missing, and counts a second trip on
 }
 
 test "the report can be had again, and a late hold comes out of its sale group" {
-  with_herd(() => {
+  with_sale_groups(() => {
     set_up(["CHUTE 10 1200", "CHUTE 11 500", "CHUTE 21 800", "REMOVE 22", "REMOVE 23", "REMOVE 30"])
     set_up(["CLOSE", "HOLD 11 antibiotic", "CLOSE"])
     play("""
@@ -63,7 +63,7 @@ test "there's no report before the first session, and an empty one has no lines"
 }
 
 test "a shipped group leaves the herd, so it isn't missing next time" {
-  with_herd(() => {
+  with_sale_groups(() => {
     set_up(["CHUTE 21 800", "CHUTE 22 750", "CHUTE 10 1200", "CHUTE 11 500", "CHUTE 30 1900"])
     play("""
       > SHIP steers
@@ -90,7 +90,7 @@ test "a shipped group leaves the herd, so it isn't missing next time" {
 }
 
 test "a pen isn't shipped with half of a pair, or with a held animal still standing in it" {
-  with_herd(() => {
+  with_sale_groups(() => {
     set_up(["CHUTE 21 800", "CHUTE 22 750", "CHUTE 10 1200", "CLOSE", "HOLD 22 lien"])
     play("""
       > SHIP culls

@@ -1,22 +1,11 @@
 // UNDO, for an animal that was entered more than once.
 import server/scenarios
-import ./operator { play, restart, send, set_up, with_sale_day, with_server }
+import ./operator { play, restart, send, set_up, with_sale_day, with_sorting_day }
 
 with scenarios
 
-// A cow with a calf, and two yearling steers.
-fn with_herd(scene: fn()) {
-  with_server(() => {
-    set_up(["ADD 10 cow 2019-03-01 1200 2026-04-15", "ADD 11 steer 2026-03-15", "PAIR 11 10"])
-    set_up(["ADD 21 steer 2025-09-01", "ADD 22 steer 2025-09-01", "OPEN 2026-10-15"])
-    set_up(["GOAL heavy SALE steer lb=800..", "GOAL light SALE steer"])
-    set_up(["GOAL north KEEP cow lb=1200..", "GOAL thin KEEP cow"])
-    scene()
-  })
-}
-
 test "UNDO of a mistyped tag leaves that animal's real trip, so a hold still finds it" {
-  with_herd(() => {
+  with_sorting_day(() => {
     set_up(["CHUTE 21 800", "CHUTE 21 790"])
     play("""
       > UNDO 21
@@ -42,7 +31,7 @@ test "UNDO of a mistyped tag leaves that animal's real trip, so a hold still fin
 
 test "after a hold, UNDO calls the animal back from the pen that it really stands in" {
   lines = each(["CHUTE 21 790", "HOLD 21 antibiotic"], ["HOLD 21 antibiotic", "CHUTE 21 790"])
-  with_herd(() => {
+  with_sorting_day(() => {
     set_up(["CHUTE 21 800"])
     set_up(lines)
     play("""
@@ -54,14 +43,14 @@ test "after a hold, UNDO calls the animal back from the pen that it really stand
 }
 
 test "UNDO leaves an animal where a MOVED has since placed it" {
-  with_herd(() => {
+  with_sorting_day(() => {
     set_up(["CHUTE 21 800", "CHUTE 21 790", "HOLD 21 antibiotic", "MOVED 21 rest"])
     expect send("chute", "UNDO 21") == "OK 21 is through at 800 lb to rest"
   })
 }
 
 test "UNDO gives a family its pen back, and a calf that's still to come follows" {
-  with_herd(() => {
+  with_sorting_day(() => {
     set_up(["CHUTE 10 1200", "CHUTE 10 1190"])
     play("""
       > UNDO 10
@@ -73,7 +62,7 @@ test "UNDO gives a family its pen back, and a calf that's still to come follows"
 }
 
 test "after UNDO, a mother is moved to the calf that followed the mistaken entry" {
-  with_herd(() => {
+  with_sorting_day(() => {
     set_up(["CHUTE 10 1200", "CHUTE 10 1190"])
     play("""
       > CHUTE 11 500
@@ -90,7 +79,7 @@ test "after UNDO, a mother is moved to the calf that followed the mistaken entry
 
 test "each UNDO takes back one more trip, after a restart or in a resumed session" {
   is_resumed = each(false, true)
-  with_herd(() => {
+  with_sorting_day(() => {
     set_up(["CHUTE 21 800", "CHUTE 21 790", "CHUTE 21 805"])
     if is_resumed { set_up(["CLOSE", "OPEN 2026-10-15"]) } else { restart() }
 
@@ -108,7 +97,7 @@ test "each UNDO takes back one more trip, after a restart or in a resumed sessio
 }
 
 test "UNDO gives back a pen whose goal has been dropped" {
-  with_herd(() => {
+  with_sorting_day(() => {
     set_up(["CHUTE 21 800", "DROP 1"])
     play("""
       > CHUTE 21 805
@@ -120,7 +109,7 @@ test "UNDO gives back a pen whose goal has been dropped" {
 }
 
 test "UNDO keeps the pen that a pairing has since chosen" {
-  with_herd(() => {
+  with_sorting_day(() => {
     set_up(["WEAN 11", "CHUTE 11 500", "CHUTE 11 510", "PAIR 11 10"])
     play("""
       > UNDO 11
@@ -135,7 +124,7 @@ test "UNDO keeps the pen that a pairing has since chosen" {
 
 test "UNDO doesn't give a sale pen back to a family that's now held" {
   held = each("10", "11")
-  with_herd(() => {
+  with_sorting_day(() => {
     set_up(["DROP 4", "GOAL culls SALE cow", "CHUTE 10 1190", "CHUTE 10 1200", "HOLD {held} lien"])
     play("""
       > UNDO 10
@@ -146,7 +135,7 @@ test "UNDO doesn't give a sale pen back to a family that's now held" {
 }
 
 test "a new session keeps only the latest weight" {
-  with_herd(() => {
+  with_sorting_day(() => {
     set_up(["CHUTE 21 800", "CHUTE 21 790", "CLOSE", "OPEN 2026-10-16 UNSOLD"])
     play("""
       > UNDO 21
@@ -167,7 +156,7 @@ test "a new session keeps only the latest weight" {
 test "UNDO calls an animal out of a pen that has since become a sale pen" {
   is_held = each(false, true)
   is_dropped = each(false, true)
-  with_herd(() => {
+  with_sorting_day(() => {
     set_up(["CHUTE 10 1200", "CHUTE 10 1190", "DROP 3", "DROP 2", "GOAL north SALE steer"])
     set_up(["CHUTE 22 700"])
     if is_held { set_up(["HOLD 10 lien"]) }
@@ -190,7 +179,7 @@ test "UNDO calls an animal out of a pen that has since become a sale pen" {
 }
 
 test "UNDO doesn't make a sale group in a pen that has since become a keep pen" {
-  with_herd(() => {
+  with_sorting_day(() => {
     set_up(["CHUTE 21 800", "CHUTE 21 790", "DROP 3", "DROP 1"])
     set_up(["DROP 2", "GOAL heavy KEEP cow", "CHUTE 10 1200"])
     expect send("chute", "UNDO 21") == "OK 21 is through at 800 lb to heavy"
@@ -201,7 +190,7 @@ test "UNDO doesn't make a sale group in a pen that has since become a keep pen" 
 
 test "twenty trips are kept, and an UNDO that needs an older one is refused" {
   trips = each(20, 21, 23)
-  with_herd(() => {
+  with_sorting_day(() => {
     for trip in 1..=trips { set_up(["CHUTE 21 {800 + trip}"]) }
 
     for back in 1..20 {

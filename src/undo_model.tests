@@ -1,11 +1,8 @@
 // Compares the records with a plain model of UNDO, PUT and weaning, for a cow and her twins. It
 // notes when each thing happened and never rewrites an entry. It uses none of the server's code.
-import ./chute
-import ./commands
-import ./protocol
-import ./queries
 import ./refusal { Refusal }
-import ./state { State, empty_state }
+import ./serverless { say, state_after }
+import ./state { State }
 
 type Beast = cow | calf | twin  // The calf is a steer, and its twin is a heifer.
 
@@ -291,20 +288,6 @@ fn Model.moves(self, beasts: [Beast]) -> Text {
     .join("")
 }
 
-// Sends a line that has to be accepted, and confirms any weight that's questioned.
-pub fn say(edit state: State, line: Str) -> Text {
-  match protocol.parse(line) {
-    :command(command) => commands.run(edit state, command, Clock.now())
-    :query(query) => queries.run(state, query)
-    :step(step) => {
-      turn = chute.take_turn(edit state, none, step)
-      if turn.question is none { return turn.reply }
-      chute.take_turn(edit state, turn.question, :yes).reply
-    }
-    :quit => panic("no act hangs up")
-  }
-}
-
 fn Model.act(edit self, edit state: State, act: Act) {
   @now += 1
   match act {
@@ -415,8 +398,7 @@ fn Model.check_report(self, report: Str) {
 }
 
 fn open_the_day() -> State {
-  var state = empty_state()
-  for line in [
+  state_after([
     "ADD cow cow 2019-03-01 1100 2026-04-15",
     "ADD calf steer 2026-03-15",
     "ADD twin heifer 2026-03-15",
@@ -426,11 +408,7 @@ fn open_the_day() -> State {
     "GOAL north KEEP lb=1000..",
     "GOAL feed SALE lb=800..",
     "GOAL thin KEEP lb=600..",
-  ] {
-    _ = say(edit state, line)
-  }
-
-  state
+  ])
 }
 
 const undo_twice: List<Act> = [

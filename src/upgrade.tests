@@ -1,10 +1,9 @@
 // A session that the last release began, with no serial numbers and no note of what chose a pen.
-import ./state { State, empty_state, save_as_earlier }
-import ./undo_model { say }
+import ./serverless { say, say_all, state_after }
+import ./state { State, save_as_earlier }
 
-fn saved_after(lines: [Str]) -> State {
-  var state = empty_state()
-  for line in [
+fn saved_after(lines: [Text]) -> State {
+  var state = state_after([
     "ADD 20 cow 2013-03-01",
     "ADD 21 heifer 2026-04-01",
     "PAIR 21 20",
@@ -12,12 +11,8 @@ fn saved_after(lines: [Str]) -> State {
     "GOAL heifers KEEP wean heifer lb=400..",
     "GOAL north KEEP cow lb=1000..",
     "GOAL culls SALE cow",
-  ] {
-    _ = say(edit state, line)
-  }
-
-  for line in lines { _ = say(edit state, line) }
-
+  ])
+  say_all(edit state, lines)
   save_as_earlier(edit state)
   state
 }
@@ -30,12 +25,10 @@ test "a saved pair is called back from the sale, unless a PUT chose that pen" {
 
 test "a saved PUT pins the cow, and comes back if her trip had overruled it" {
   is_overruled = each(false, true)
-  lines = ["CHUTE 20 900", "PUT 20 sick", "CHUTE 20 905"]
+  lines: List<Text> = ["CHUTE 20 900", "PUT 20 sick", "CHUTE 20 905"]
   var state = saved_after(lines[..if is_overruled { 3 } else { 2 }])
   if is_overruled {
-    for line in ["CHUTE 21 399", "CHUTE 21 400", "UNDO 21", "UNDO 21", "UNDO 20"] {
-      _ = say(edit state, line)
-    }
+    say_all(edit state, ["CHUTE 21 399", "CHUTE 21 400", "UNDO 21", "UNDO 21", "UNDO 20"])
   }
 
   expect say(edit state, "CHUTE 21 399") == "PEN sick: 21 heifer, 399 lb, with 20"
@@ -44,10 +37,7 @@ test "a saved PUT pins the cow, and comes back if her trip had overruled it" {
 test "a saved weaning is taken back, unless the mother has since been replaced" {
   is_replaced = each(false, true)
   var state = saved_after(["CHUTE 21 450"])
-  if is_replaced {
-    for line in ["REMOVE 20", "ADD 20 cow 2013-03-01"] { _ = say(edit state, line) }
-  }
-
+  if is_replaced { say_all(edit state, ["REMOVE 20", "ADD 20 cow 2013-03-01"]) }
   _ = say(edit state, "UNDO 21")
   expect say(edit state, "FIND 21").contains("calf of 20") == not is_replaced
 }
