@@ -160,7 +160,7 @@ test "no calf's trip or UNDO takes a cow out of a keep pen that she was put in" 
   ranch.check_stays_sick(after)
 }
 
-test "nor once her next trip has been taken back, whatever her calves did in between" (
+test "a cow is pinned again once her next trip is taken back, whatever her calves did meanwhile" (
   before: List<Act>,
   load: Load,
   between: List<CalfAct>,

@@ -25,7 +25,7 @@ test "a heavy cow calls back the calf that came first, until her trip is taken b
   })
 }
 
-test "today's weight replaces last spring's" {
+test "a pair that was for sale on last spring's weight is sorted afresh by today's" {
   with_sale_day(() => {
     set_up(["ADD 30 cow 2019-03-01 850 2026-04-15", "ADD 31 steer 2026-03-15", "PAIR 31 30"])
     play("""
@@ -38,7 +38,7 @@ test "today's weight replaces last spring's" {
   })
 }
 
-test "a second trip that corrects her weight sorts the pair afresh, and so does its UNDO" {
+test "a trip that corrects a mother's weight sorts a pair for sale afresh, and so does its UNDO" {
   with_culling_day(() => {
     set_up(["CHUTE 10 920", "CHUTE 11 500"])
     expect send("chute", "CHUTE 10 930") == "PEN culls: 10 cow, 930 lb, again (was 920 lb), with 11"
@@ -68,7 +68,7 @@ test "a cow that was taken for another's calf doesn't bring that one's sale pen 
 
 // ## Pens that stay
 
-test "a keep pen stays, and so does a sale pen that a PUT chose" {
+test "a mother's second trip leaves a pair in a keep pen, or in a sale pen that a PUT chose" {
   with_culling_day(() => {
     set_up(["CHUTE 10 1010", "CHUTE 11 500"])
     play("""
@@ -97,7 +97,7 @@ test "a PUT's pen stays even if the animal that was put there has left, or isn't
   })
 }
 
-test "after a later PUT, taking back her trip leaves the pen alone" {
+test "after a later PUT, taking back a trip that sorted a pair afresh leaves the pen alone" {
   pen = each("north", "sick")
   with_culling_day(() => {
     set_up(["CHUTE 11 500", "CHUTE 10 1200", "CHUTE 10 1205", "PUT 11 {pen}", "UNDO 10"])
@@ -106,7 +106,7 @@ test "after a later PUT, taking back her trip leaves the pen alone" {
   })
 }
 
-test "a later pairing doesn't stop the UNDO from sorting them afresh" {
+test "taking back a trip that sorted a pair afresh sorts it again, even after a later pairing" {
   with_culling_day(() => {
     set_up(["CHUTE 11 500", "CHUTE 10 1200", "MOVED 11 north", "WEAN 11", "PAIR 11 10"])
     expect send("chute", "UNDO 10") == "  MOVE 11 from north to culls\nOK 10 isn't through"

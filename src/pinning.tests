@@ -4,7 +4,7 @@ import ./operator { play, restart, send, set_up, with_old_cow }
 
 with scenarios
 
-test "her calf follows her, is weaned and is paired with her again, and she stays" {
+test "a pinned cow stays as her calf follows her, is weaned and is paired with her again" {
   with_old_cow(() => {
     set_up(["CHUTE 20 1000", "PUT 20 sick"])
     restart()
@@ -29,7 +29,7 @@ test "her calf follows her, is weaned and is paired with her again, and she stay
   })
 }
 
-test "she stays if a calf that's paired with her again is held, or had an older PUT" {
+test "a pinned cow stays if a calf that's paired with her again is held, or had an older PUT" {
   with_old_cow(() => {
     set_up(["CHUTE 21 390", "PUT 21 show", "CHUTE 21 399", "CHUTE 21 400", "HOLD 21 pinkeye"])
     set_up(["CHUTE 20 1000", "PUT 20 sick"])
@@ -46,7 +46,7 @@ test "she stays if a calf that's paired with her again is held, or had an older 
   })
 }
 
-test "that outlasts a trip of hers that doesn't sort her, and a PUT of the calf in her pen" {
+test "a pin outlasts a trip that doesn't sort the cow, and a PUT of her calf in her pen" {
   line = each("CHUTE 20 1005", "PUT 21 sick")
   with_old_cow(() => {
     set_up(["CHUTE 20 1000", "CHUTE 21 399", "PUT 20 sick", line, "CHUTE 21 400"])
@@ -54,7 +54,7 @@ test "that outlasts a trip of hers that doesn't sort her, and a PUT of the calf 
   })
 }
 
-test "an UNDO of her own trip brings it back, even if an UNDO has paired her calf since" {
+test "an UNDO of a cow's own trip brings her pin back, even if an UNDO has paired her calf since" {
   with_old_cow(() => {
     set_up(["CHUTE 20 1000", "PUT 20 sick"])
     expect send("chute", "CHUTE 20 1005").starts_with("PEN culls:")
@@ -75,9 +75,9 @@ test "an UNDO of her own trip brings it back, even if an UNDO has paired her cal
   })
 }
 
-// ## When it gives way
+// ## When a pin gives way
 
-test "it ends with a PAIR, a PUT of the calf in another pen, or when she isn't through" {
+test "a pin ends with a PAIR, a PUT of the calf in another pen, or when the cow isn't through" {
   lines = each(
     ["WEAN 21", "PAIR 21 20"],
     ["PUT 21 show"],
@@ -91,14 +91,14 @@ test "it ends with a PAIR, a PUT of the calf in another pen, or when she isn't t
   })
 }
 
-test "a PUT of only the calf gives way" {
+test "a PUT of only the calf doesn't pin its mother" {
   with_old_cow(() => {
     set_up(["CHUTE 20 1000", "CHUTE 21 399", "PUT 21 sick", "MOVED 20 sick"])
     expect send("chute", "CHUTE 21 400").starts_with("  MOVE 20 from sick to culls\n")
   })
 }
 
-test "her sale pen doesn't come back once an UNDO has paired her calf again" {
+test "a sale pen that a cow was PUT in doesn't come back once an UNDO has paired her calf again" {
   with_old_cow(() => {
     set_up(["CHUTE 20 1000", "PUT 20 load", "CHUTE 20 1005"])
     set_up(["CHUTE 21 399", "CHUTE 21 400", "UNDO 21", "UNDO 21"])

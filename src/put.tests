@@ -104,7 +104,7 @@ test "a PUT that's refused changes nothing, and takes no name" {
   })
 }
 
-test "before the first session, nobody is through" {
+test "PUT is refused before the first session, since nobody is through" {
   with_server(() => {
     set_up(["ADD 40 cow 2018-03-01"])
     expect send("chute", "PUT 40 sick") == "ERR 40 isn't through"
@@ -173,7 +173,7 @@ test "a PUT of either of a pair calls the other to that pen" {
   })
 }
 
-test "the one of a pair that's still to come follows" {
+test "the one of a pair that's still to come follows the one that was PUT" {
   (first, second) = each(("10 1100", "11 500"), ("11 500", "10 1100"))
   with_sale_day(() => {
     set_up(["CHUTE {first}", "PUT {first[..2]} sick"])
@@ -271,7 +271,7 @@ test "a second trip sorts the animal by the goals, and its UNDO brings back the 
   })
 }
 
-test "it does so even if a calf has followed that trip, and after a restart" {
+test "UNDO brings back a PUT's pen even if a calf has followed the trip, and after a restart" {
   with_sale_day(() => {
     set_up(["CHUTE 10 880", "PUT 10 sick", "CHUTE 10 885", "CHUTE 11 500"])
     restart()
@@ -283,7 +283,7 @@ test "it does so even if a calf has followed that trip, and after a restart" {
   })
 }
 
-test "or if a hold has sorted the animal since, unless that pen is for sale" {
+test "UNDO brings back a PUT's pen after a hold has sorted the animal, unless it's a sale pen" {
   (pen, moves) = each(("show", ""), ("culls", "  MOVE 21 from culls to rest\n"))
   with_sale_day(() => {
     set_up(["CHUTE 21 800", "PUT 21 {pen}", "CHUTE 21 805", "HOLD 21 lien"])
@@ -291,7 +291,7 @@ test "or if a hold has sorted the animal since, unless that pen is for sale" {
   })
 }
 
-test "or if that trip weaned the calf, unless it would sell a mother who's now held" {
+test "UNDO of a weaning brings back the calf's PUT, unless that would sell a mother who's held" {
   (lines, moves) = each(
     (["MOVED 10 dry"], "  MOVE 10 from dry to culls\n"),
     (["HOLD 10 lien"], "  MOVE 11 from culls to pairs\n"),
@@ -304,7 +304,7 @@ test "or if that trip weaned the calf, unless it would sell a mother who's now h
   })
 }
 
-test "but not after a pairing, or a PUT of another of the family" {
+test "UNDO doesn't bring back a PUT's pen after a pairing, or a PUT of another of the family" {
   (lines, pen) = each((["WEAN 11", "PAIR 11 10"], "north"), (["PUT 10 sick"], "sick"))
   with_sale_day(() => {
     set_up(["CHUTE 11 500", "PUT 11 steers", "CHUTE 11 505", "CHUTE 10 1100"])
@@ -314,7 +314,7 @@ test "but not after a pairing, or a PUT of another of the family" {
   })
 }
 
-test "nor if the PUT's keep pen has become a sale pen" {
+test "UNDO doesn't bring back a PUT's keep pen that has become a sale pen" {
   with_sale_day(() => {
     set_up(["CHUTE 10 1100", "PUT 10 sick", "CHUTE 10 1105", "CHUTE 11 500", "GOAL sick SALE bull"])
     expect send("chute", "UNDO 10")

@@ -67,7 +67,7 @@ test "every other refusal of OPEN comes first, and resuming keeps the groups" {
   })
 }
 
-test "the group that's named is the report's first, even if it's half of a pair" {
+test "a refused OPEN names the report's first sale group, even if it's half of a pair" {
   with_sale_day(() => {
     set_up(["DROP 3", "GOAL tops SALE cow", "CHUTE 11 500", "CLOSE"])
     expect send("chute", "OPEN 2026-10-16").starts_with("ERR tops hasn't been shipped;")

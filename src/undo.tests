@@ -288,7 +288,7 @@ test "a sale pen that one UNDO chose is given up when that weight is taken back 
 }
 
 // The 850 chooses nothing until the first UNDO 10 finds that north has become a sale pen.
-test "so is one that an UNDO chose in place of a keep pen that's gone" {
+test "a sale pen that an UNDO chose in place of a lost keep pen is given up with its weight" {
   with_sale_day(() => {
     set_up(["CHUTE 11 500", "CHUTE 10 850", "UNDO 11", "CHUTE 10 860"])
     set_up(["DROP 3", "GOAL north SALE bull", "UNDO 10", "CHUTE 11 500"])

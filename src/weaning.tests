@@ -358,7 +358,7 @@ test "a calf whose mother has been removed stays weaned, as if by hand" {
   })
 }
 
-test "it isn't paired with another animal that has been given her tag" {
+test "UNDO doesn't pair a calf with an animal that was given its removed mother's tag" {
   with_old_cow(() => {
     set_up(["CHUTE 21 450", "REMOVE 20", "ADD 20 cow 2020-04-01"])
     restart()
@@ -373,7 +373,7 @@ test "it isn't paired with another animal that has been given her tag" {
   })
 }
 
-test "nor if she was shipped, even with an animal that has just the same record" {
+test "UNDO doesn't pair a calf with its shipped mother's successor, even one with her record" {
   record = each("heifer 2025-04-01", "cow 2013-03-01")
   with_old_cow(() => {
     set_up(["CHUTE 21 450", "CHUTE 20 1000", "CLOSE", "SHIP culls", "ADD 20 {record}"])
@@ -382,7 +382,7 @@ test "nor if she was shipped, even with an animal that has just the same record"
   })
 }
 
-test "a calf also stays weaned if its mother has no room or is unweaned, and it's back in its earlier pen" {
+test "UNDO leaves a calf weaned, in its earlier pen, if its mother has no room or is unweaned" {
   is_full = each(false, true)
   with_weaning_day(() => {
     set_up(["CHUTE 11 449", "CHUTE 11 450"])
