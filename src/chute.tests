@@ -1,5 +1,5 @@
 import server/scenarios
-import ./operator { play, send, set_up, with_sorting_day }
+import ./operator { play, send, set_up, with_server, with_sorting_day }
 
 with scenarios
 
@@ -242,5 +242,20 @@ test "with a lost tag, ten animals are offered, and any other can be picked" {
     expect reply.lines().size == 11 and reply.contains("Showing 10 of 14")
     expect not reply.contains("39 steer")
     expect send("chute", "PICK 39") == "PEN heavy: 39 steer, 800 lb"
+  })
+}
+
+test "leading zeros tell tags apart, and an animal born on the 31st isn't a month old on the 28th" {
+  with_server(() => {
+    set_up(["ADD 007 steer 2026-01-31", "ADD 7 steer 2026-01-28", "OPEN 2026-02-28"])
+    set_up(["GOAL older KEEP months=1.."])
+    play("""
+      > CHUTE 007 100
+      PEN rest: 007 steer, 100 lb
+      > CHUTE 7 100
+      PEN older: 7 steer, 100 lb
+      > CHUTE 07 100
+      ERR no animal has tag 07
+      """)
   })
 }

@@ -124,3 +124,6 @@ pub fn as_saved_earlier(family: Family) -> Family {
 
   Family { ..family, members, chosen_by: :unnoted }
 }
+
+// Returns a pair that has had none of PAIR's checks.
+pub fn unchecked_pair(mother: Animal, calf: Animal) -> Family { Family { members: [mother, calf] } }

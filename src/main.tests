@@ -50,6 +50,18 @@ test "a line that's too long closes the connection" {
   })
 }
 
+test "half a line that waits five minutes closes the connection, and isn't run" {
+  (pause, is_closed) = each((290s, false), (310s, true))
+  with_server(() => {
+    set_up(["HELP"])
+    _ = write_bytes("chute", "ADD 1 cow 2020-01-01", 1s)
+    wait(pause)
+    reply = write_bytes("chute", "", 1s)
+    expect reply.bytes().is_empty() and reply.is_closed() == is_closed
+    expect send("office", "FIND *") == "OK 0 found"
+  })
+}
+
 test "a mother and her calf in two chutes at once get one pen" {
   with_pair(() => simulate(only: [], () => {
     replies = tasks.map(["10 1150", "11 500"], entry => send(entry, "CHUTE {entry}"))

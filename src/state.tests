@@ -40,3 +40,10 @@ pub fn save_as_earlier(edit state: State) {
 
   state.last_serial = 0
 }
+
+// Stores two animals as a pair, as a release with other rules for PAIR could have.
+pub fn save_as_pair(edit state: State, calf: Tag, mother: Tag) {
+  pair = family.unchecked_pair(state.family_of(mother).head(), state.family_of(calf).head())
+  state.families.remove(calf)
+  state.put(pair)
+}

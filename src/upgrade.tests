@@ -1,6 +1,7 @@
 // A session that the last release began, with no serial numbers and no note of what chose a pen.
+import ./refusal { Refusal }
 import ./serverless { say, say_all, state_after }
-import ./state { State, save_as_earlier }
+import ./state { State, save_as_earlier, save_as_pair }
 
 fn saved_after(lines: [Text]) -> State {
   var state = state_after([
@@ -46,4 +47,14 @@ test "a heifer that already had the mother's tag is paired, and called out of th
   var state =
     saved_after(["CHUTE 21 450", "REMOVE 20", "ADD 20 heifer 2024-03-01", "CHUTE 20 1000"])
   expect say(edit state, "UNDO 21") == "  MOVE 20 from heifers to north\nOK 21 isn't through"
+}
+
+test "a saved pair whose mother is too young stays, but UNDO doesn't pair them once it's weaned" {
+  var state = state_after(["ADD 30 cow 2026-03-14", "ADD 31 steer 2026-03-15"])
+  save_as_pair(edit state, "31", "30")
+  save_as_earlier(edit state)
+  expect say(edit state, "PAIR 31 30") == "OK 31 is the calf of 30"
+  say_all(edit state, ["OPEN 2026-10-15", "GOAL young KEEP wean", "CHUTE 31 500", "UNDO 31"])
+  expect say(edit state, "FIND 31") == "  31 steer, born 2026-03-15\nOK 1 found"
+  expect say(edit state, "PAIR 31 30") fails Refusal.not_a_mother("30", "31")
 }
