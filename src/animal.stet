@@ -20,12 +20,12 @@ pub data Trip {
 
 // What chose a family's pen.
 pub type Chooser =
-  | unnoted  // It has no pen yet, or an earlier release saved it.
+  | unnoted  // It has no pen yet, or that was saved before the server noted this.
   | goals
   | put
   | pin  // A PUT of its head in a keep pen, which a cow's calves can't take her out of.
 
-// A PUT that an earlier release saved is given the benefit of the doubt.
+// A PUT that was saved without a note is given the benefit of the doubt.
 pub fn Chooser.may_pin(self) -> Bool { self is :pin | :unnoted }
 
 // A trip that a later entry replaced, kept so that UNDO can bring it back.
@@ -45,7 +45,7 @@ pub fn EarlierTrip.overruled_pin(self) -> Bool { @put_in?.use == :keep and @chos
 
 pub data Animal {
   tag: Tag,
-  // Tells it from the others that have had its tag. It's 0 if an earlier release added it.
+  // Tells it from the others that have had its tag. Those from before serial numbers all have 0.
   serial: Int = 0,
   kind: Kind,
   born: time.Date,

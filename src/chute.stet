@@ -1,6 +1,7 @@
 // The dialogue about the animal that's in the chute. Each connection has at most one open question,
 // and nothing is recorded until it's settled.
 import ./animal { Animal }
+import ./family { Family }
 import ./growth { Expectation }
 import ./refusal { Refusal }
 import ./session { Session }
@@ -179,7 +180,7 @@ fn weigh(edit state: State, tag: Tag, pounds: Pounds, overruled: Expectation? = 
   session = state.open_session()
   expected = growth.expected_weight(state.family_of(tag).member(tag), session.date)
   if expected.range.has(pounds) or overruled == expected {
-    return Turn { reply: sort(edit state, tag, pounds, session) }
+    return Turn { reply: record_and_reply(edit state, tag, pounds, session) }
   }
 
   Turn {
@@ -190,12 +191,18 @@ fn weigh(edit state: State, tag: Tag, pounds: Pounds, overruled: Expectation? = 
 
 // ## Where it goes
 
-// Records a trip, and returns the reply that names the pen.
-fn sort(edit state: State, tag: Tag, pounds: Pounds, session: Session) -> Text {
+fn record_and_reply(edit state: State, tag: Tag, pounds: Pounds, session: Session) -> Text {
   came_with = state.family_of(tag)
-  before = came_with.member(tag)
   family = state.record_trip(tag, pounds)
 
+  // A calf that has just been weaned has no move of its own, but the family that it left may.
+  moves = wording.moves(state.family_of(came_with.head().tag))
+  wording.reply(moves, pen_line(came_with.member(tag), pounds, family, session))
+}
+
+// `before` is the animal as it came into the chute, and `family` is its family after the trip.
+fn pen_line(before: Animal, pounds: Pounds, family: Family, session: Session) -> Text {
+  tag = before.tag
   var verdict = "PEN {family.pen.name}: {tag} {before.kind.name}, {pounds} lb"
   if growth.daily_gain(before, pounds, session.date) is some(gain) {
     verdict.add(", gain {gain} lb/day")
@@ -212,7 +219,5 @@ fn sort(edit state: State, tag: Tag, pounds: Pounds, session: Session) -> Text {
   if not to_come.is_empty() { verdict.add(", {wording.tags(to_come)} to follow") }
   if not due.is_empty() { verdict.add(", {wording.tags(due)} to wean") }
   if not held.is_empty() { verdict.add(", hold on {wording.tags(held)}") }
-
-  // A calf that has just been weaned has no move of its own, but the family that it left may.
-  wording.reply(wording.moves(state.family_of(came_with.head().tag)), verdict)
+  verdict
 }

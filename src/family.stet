@@ -31,7 +31,7 @@ pub type Family {
     every other in @members[..at] { other.tag != animal.tag }
   }
   // Only pairing and weaning change who is in a family.
-  claim every method except [adopt, take_back, wean, wean_by_trip] {
+  claim every method except [adopt, reunite, wean, wean_by_trip] {
     @members.size == (old @members).size
       and every at, animal in old @members { @members[at].tag == animal.tag }
   }
@@ -75,7 +75,7 @@ pub type Family {
     if (old self).is_pinned() { @is_pinned() and @pen == old @pen }
   }
   // Any other new pen than a PUT's, or one that an UNDO brings back, is noted as the goals' choice.
-  claim every method except [undo_trip, undo_sorting, put_in, take_back] {
+  claim every method except [undo_trip, undo_sorting, put_in, reunite] {
     @chosen_by is :goals or (@chosen_by == old @chosen_by and @pen == old @pen)
   }
   // A mother stays a cow when her calves are gone.
@@ -83,7 +83,7 @@ pub type Family {
     @members[0].kind is :cow or (old @members)[0].kind is not :cow
   }
   // Only a pairing, an UNDO or the end of the session ends a weaning at the chute.
-  claim every method except [adopt, take_back, undo_trip, end_session] {
+  claim every method except [adopt, reunite, undo_trip, end_session] {
     @members[0].trip?.weaned_from == (old @members)[0].trip?.weaned_from
   }
 
@@ -914,8 +914,9 @@ pub fn Family.release(edit self, tag: Tag, reason: Label) {
 
 // ## Moves
 
-// A hold, a new calf, a PUT or an UNDO can leave an animal in another pen than its family's. It's
-// owed a move until the operator says that it's done, so a lost reply can't hide one.
+// A hold, a pairing, a PUT, an UNDO, or a trip of its mother or calf can leave an animal in another
+// pen than its family's. It's owed a move until the operator says that it's done, so a lost reply
+// can't hide one.
 pub data Move { tag: Tag, from: Pen, to: Pen }
 
 pub fn Family.moves(self) -> List<Move> {
@@ -1285,10 +1286,10 @@ pub fn Family.adopt(edit self, take calf: Animal, session: Session?, is_undo: Bo
   @pen = sort_afresh(edit @members, edit @sorted_as_single, edit @chosen_by, session)
 }
 
-// Takes back a calf whose weaning was a mistake. A mother who's pinned keeps her pen. So does any
+// Pairs a calf again whose weaning was a mistake. A mother who's pinned keeps her pen. So does any
 // other if she still counts as she did, unless the calf is held or through. Then they're sorted
 // afresh, or go to `calf_pen` if a PUT chose that and they may.
-pub fn Family.take_back(edit self, take calf: Animal, calf_pen: Pen, session: Session) {
+pub fn Family.reunite(edit self, take calf: Animal, calf_pen: Pen, session: Session) {
   proved require not @has(calf.tag)
 
   claim if fails { self == old self }
@@ -1324,7 +1325,7 @@ pub fn Family.take_back(edit self, take calf: Animal, calf_pen: Pen, session: Se
     }
   }
 
-  // She's a heifer only if an earlier release saved the weaning, and gave her the mother's tag.
+  // She's a heifer only if she was given the mother's tag before animals had serial numbers.
   needs_sorting =
     calf.is_held() or calf.is_through() or @head().kind is not :cow or @has_inherited_sale_pen()
   if needs_sorting and not @is_pinned() {

@@ -110,8 +110,8 @@ test "an animal has up to sixteen holds" {
   })
 }
 
-// Returns the family as it's read from what the last release saved, which had fewer notes.
-pub fn as_saved_earlier(family: Family) -> Family {
+// Returns the family as it's read from records with no serial numbers or note of what chose a pen.
+pub fn without_serials_or_choosers(family: Family) -> Family {
   var members = family.members
   for edit animal in members {
     animal.serial = 0

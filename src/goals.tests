@@ -95,7 +95,7 @@ test "a session takes up to 100 goals" {
   })
 }
 
-test "no weaning goal is added while an earlier release's rest-calves has another use" {
+test "no weaning goal is added while a rest-calves from before weaning pens has another use" {
   weaning = goal("steers sale wean")
   for_sale = Pen { name: "rest-calves", use: :sale }
   expect check_can_add([], [for_sale], weaning) fails Refusal.other_use(_)

@@ -96,7 +96,7 @@ pub fn State.family_of(self, tag: Tag) -> Family {
   family
 }
 
-fn State.put(edit self, take family: Family) {
+fn State.save_family(edit self, take family: Family) {
   claim @families.row((old family).head().tag) == old family
   claim @families.differs_only_at(old @families, (old family).head().tag)
     and @session == old @session
@@ -111,7 +111,7 @@ fn State.put(edit self, take family: Family) {
 fn State.edit_family(edit self, tag: Tag, make_edit: fn(edit Family) fails Refusal) -> Family {
   var family = @family_of(tag)
   make_edit(edit family)
-  @put(family)
+  @save_family(family)
   family
 }
 
@@ -143,14 +143,14 @@ fn State.join(edit self, calf: Tag, mother: Tag, is_undo: Bool) -> Family {
   single.check_is_alone(calf)
   if calf == mother { fail Refusal.not_a_mother(mother, calf) }
   if is_undo {
-    family.take_back(single.head(), single.pen, @open_session())
+    family.reunite(single.head(), single.pen, @open_session())
   } else {
     family.adopt(single.head(), @session)
   }
 
   spec before = self
   @families.remove(calf)
-  @put(family)
+  @save_family(family)
 
   // The mother's row now has all that the two rows had.
   prove if before.is_keyed() {
@@ -185,7 +185,7 @@ pub fn State.wean(edit self, calf: Tag) {
 
   var family = @family_of(calf)
   weaned = family.wean(calf)
-  @put(family)
+  @save_family(family)
   @families.insert(calf, weaned)
 }
 
@@ -264,7 +264,7 @@ pub fn State.put_in_pen(edit self, tag: Tag, pen_name: Label) -> Family {
   prove if @is_keyed() { @families.row(family.head().tag) == before }
 
   spec start = self
-  @put(family)
+  @save_family(family)
 
   prove if start.is_keyed() { @keeps_herd_of(start) }
   family
@@ -542,7 +542,7 @@ pub fn State.record_trip(edit self, tag: Tag, pounds: Pounds) -> Family {
   if family.wean_by_trip(tag, pounds, session) is some(weaned) {
     spec start = self
     spec left = family
-    @put(family)
+    @save_family(family)
     @families.insert(tag, weaned)
 
     // The two rows have all that the mother's had.
@@ -561,7 +561,7 @@ pub fn State.record_trip(edit self, tag: Tag, pounds: Pounds) -> Family {
   }
 
   family.record_trip(tag, pounds, session)
-  @put(family)
+  @save_family(family)
   family
 }
 
@@ -663,7 +663,7 @@ fn State.undo_in_family(edit self, tag: Tag, session: Session) -> Family {
   }
 
   spec start = self
-  @put(family)
+  @save_family(family)
 
   prove if start.is_keyed() { @keeps_herd_of(start) }
   family

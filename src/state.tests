@@ -34,16 +34,16 @@ test "a calf can't be a family of its own too" {
   expect state.families.has_conflict("11", alone)
 }
 
-// For the tests of records that the last release saved.
-pub fn save_as_earlier(edit state: State) {
-  for saved in state.all_families() { state.put(family.as_saved_earlier(saved)) }
+// For the tests of records from before animals had serial numbers.
+pub fn save_as_before_serials(edit state: State) {
+  for saved in state.all_families() { state.save_family(family.without_serials_or_choosers(saved)) }
 
   state.last_serial = 0
 }
 
-// Stores two animals as a pair, as a release with other rules for PAIR could have.
+// Stores two animals as a pair, as PAIR could before a mother had to be 12 months older.
 pub fn save_as_pair(edit state: State, calf: Tag, mother: Tag) {
   pair = family.unchecked_pair(state.family_of(mother).head(), state.family_of(calf).head())
   state.families.remove(calf)
-  state.put(pair)
+  state.save_family(pair)
 }

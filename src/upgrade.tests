@@ -1,7 +1,7 @@
-// A session that the last release began, with no serial numbers and no note of what chose a pen.
+// Records that were saved before there were serial numbers, or a note of what chose a pen.
 import ./refusal { Refusal }
 import ./serverless { say, say_all, state_after }
-import ./state { State, save_as_earlier, save_as_pair }
+import ./state { State, save_as_before_serials, save_as_pair }
 
 fn saved_after(lines: [Text]) -> State {
   var state = state_after([
@@ -14,7 +14,7 @@ fn saved_after(lines: [Text]) -> State {
     "GOAL culls SALE cow",
   ])
   say_all(edit state, lines)
-  save_as_earlier(edit state)
+  save_as_before_serials(edit state)
   state
 }
 
@@ -52,7 +52,7 @@ test "a heifer that already had the mother's tag is paired, and called out of th
 test "a saved pair whose mother is too young stays, but UNDO doesn't pair them once it's weaned" {
   var state = state_after(["ADD 30 cow 2026-03-14", "ADD 31 steer 2026-03-15"])
   save_as_pair(edit state, "31", "30")
-  save_as_earlier(edit state)
+  save_as_before_serials(edit state)
   expect say(edit state, "PAIR 31 30") == "OK 31 is the calf of 30"
   say_all(edit state, ["OPEN 2026-10-15", "GOAL young KEEP wean", "CHUTE 31 500", "UNDO 31"])
   expect say(edit state, "FIND 31") == "  31 steer, born 2026-03-15\nOK 1 found"
