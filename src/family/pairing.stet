@@ -1,0 +1,177 @@
+// A calf joins a family, or leaves it.
+part of family
+
+const max_calves = 8          // Twins, and the calves that are grafted onto a nurse cow.
+const min_mother_months = 12  // Her age at the calf's birth.
+
+pub fn Family.check_is_alone(self, tag: Tag) {
+  if @head().tag != tag { fail Refusal.unweaned(tag) }
+  if @members.size > 1 { fail Refusal.has_calves(tag) }
+}
+
+fn Family.check_can_nurse(self, calf: Animal) {
+  mother = @head().tag
+  if @head().kind is :bull | :steer or @head().born.months_until(calf.born) < min_mother_months {
+    fail Refusal.not_a_mother(mother, calf.tag)
+  }
+
+  if @calves().size >= max_calves { fail Refusal.too_many_calves(mother) }
+}
+
+// Makes `calf` one of the head's calves. A heifer becomes a cow with her first. The family is
+// sorted afresh, since it isn't the one that the goals were tried on. Neither of the two counts as
+// weaned by the chute any longer.
+pub fn Family.adopt(edit self, take calf: Animal, session: Session?, is_undo: Bool = false) {
+  proved require not @has(calf.tag)
+
+  claim if fails { self == old self }
+  claim succeeds
+    == ((old self).head().kind is :cow | :heifer
+      and (old self).head().born.months_until((old calf).born) >= 12
+      and (old self).calves().size < 8)
+
+  // The calf brings its holds and its trip, and the goals choose the pen of the whole family.
+  claim if succeeds {
+    @members.size == (old @members).size + 1
+      and @members.last() is some(added)
+      and added.tag == (old calf).tag
+      and added.holds == (old calf).holds
+      and added.trip?.pounds == (old calf).trip?.pounds
+      and added.trip?.pen == (old calf).trip?.pen
+  }
+
+  claim if succeeds and session is some(day) { @pen == chosen_pen(@members, day) }
+
+  claim if succeeds and session is none { @pen == rest }
+  claim every pen: Pen {
+    if @occupies(pen) {
+      (old self).occupies(pen)
+        or (old calf).trip?.pen == pen
+        or pen == rest
+        or (session is some(day) and day.can_choose(pen))
+    }
+  }
+
+  claim if succeeds { @has_taken_in(old self, old calf) }
+
+  claim if is_undo { keeps_overruled_pin(@members[0], (old @members)[0]) }
+
+  // The others keep their places.
+  claim every at, animal in old @members { @members[at].tag == animal.tag }
+
+  @check_can_nurse(calf)
+  @members[0].kind = :cow
+  @members[0].forget_weaning()
+  calf.forget_weaning()
+  @members.push(calf)
+  forget_overruled_puts(edit @members, keeps_pin: is_undo)
+  @pen = sort_afresh(edit @members, edit @sorted_as_single, edit @chosen_by, session)
+}
+
+// Pairs a calf again whose weaning was a mistake. A mother who's pinned keeps her pen. So does any
+// other if she still counts as she did, unless the calf is held or through. Then they're sorted
+// afresh, or go to `calf_pen` if a PUT chose that and they may.
+pub fn Family.reunite(edit self, take calf: Animal, calf_pen: Pen, session: Session) {
+  proved require not @has(calf.tag)
+
+  claim if fails { self == old self }
+  claim if succeeds { @has_taken_in(old self, old calf) }
+
+  // An UNDO of the mother's own trip can still bring back a pin that it overruled.
+  claim keeps_overruled_pin(@members[0], (old @members)[0])
+
+  claim if succeeds {
+    is_resorted = (old calf).holds.size > 0
+      or (old calf).trip is not none
+      or (old self).head().kind is not :cow
+      or (old self).has_inherited_sale_pen()
+      or @is_recounted(old self, (old calf).tag, session)
+    @pen
+      == if (old self).is_pinned() {
+        old @pen
+      } else if (old calf).is_put and is_allowed(@members, calf_pen) {
+        calf_pen
+      } else if is_resorted {
+        chosen_pen(@members, session)
+      } else {
+        old @pen
+      }
+  }
+
+  claim every pen: Pen {
+    if @occupies(pen) {
+      (old self).occupies(pen)
+        or (old calf).trip?.pen == pen
+        or session.can_choose(pen)
+        or ((old calf).is_put and pen == calf_pen)
+    }
+  }
+
+  // She's a heifer only if she was given the mother's tag before animals had serial numbers.
+  needs_sorting =
+    calf.is_held() or calf.is_through() or @head().kind is not :cow or @has_inherited_sale_pen()
+  if needs_sorting and not @is_pinned() {
+    is_put = calf.is_put
+    @adopt(calf, session, is_undo: true)
+    if is_put and can_go_back(@members, calf_pen, calf_pen) {
+      @pen = calf_pen
+      @chosen_by = :put
+      at = @members.size - 1
+      note_put(edit @members, at, edit @sorted_as_single, session)
+    }
+
+    return
+  }
+
+  @check_can_nurse(calf)
+  forget_own_pens(edit calf)
+  @members.push(calf)
+  @recount(session)
+}
+
+// The calf goes by its mother's pen from now on, so no UNDO goes back to one that it had.
+fn forget_own_pens(edit calf: Animal) {
+  calf.is_put = false
+  calf.forget_weaning()
+  if edit calf.trip is some(trip) { trip.chose_pen = false }
+  for edit earlier in calf.earlier_trips {
+    earlier.family_pen = none
+    earlier.put_in = none
+    earlier.trip.chose_pen = false
+  }
+}
+
+// The head is in a sale pen that another cow's weight chose, or an UNDO could put her back in one.
+// That happens if she was paired as that cow's calf, and then weaned.
+fn Family.has_inherited_sale_pen(self) -> Bool {
+  (@is_sold_by_goals() and @head().trip?.chose_pen == false) or @head().earlier_trips.any(kept => {
+    kept.family_pen?.use == :sale and kept.chosen_by is :goals and not kept.trip.chose_pen
+  })
+}
+
+// Takes a calf out, and returns it as a family of its own. Neither changes pens.
+pub fn Family.wean(edit self, calf: Tag) -> Family {
+  claim if fails { self == old self }
+  claim succeeds == (@head().tag != calf and (old @members).any(animal => animal.tag == calf))
+
+  // Every animal ends up in one of the two families just as it was, and the mother stays.
+  claim if succeeds {
+    result.members.size == 1
+      and result.head().tag == calf
+      and result.pen == old @pen
+      and @pen == old @pen
+      and @head() == (old self).head()
+      and any at in 0..(old @members).size {
+        result.head() == (old @members)[at] and @members == (old @members).without(at)
+      }
+  }
+
+  at = @position(calf)
+  if at == 0 { fail Refusal.not_nursing(calf) }
+  Family {
+    members: [@members.remove(at)],
+    pen: @pen,
+    sorted_as_single: @sorted_as_single,
+    chosen_by: @chosen_by,
+  }
+}
