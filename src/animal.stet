@@ -1,6 +1,8 @@
 // What the ranch knows about one animal.
 import glob
 import time
+import server/store
+import ./sorting { Chooser, Sorting }
 import ./terms { Kind, Label, Pen, Pounds, Reading, Tag }
 
 pub data Weighing { pounds: Pounds, date: time.Date }
@@ -18,30 +20,18 @@ pub data Trip {
   resorted_pair: Bool = false,
 }
 
-// What chose a family's pen.
-pub type Chooser =
-  | unnoted  // It has no pen yet, or that was saved before the server noted this.
-  | goals
-  | put
-  | pin  // A PUT of its head in a keep pen, which a cow's calves can't take her out of.
-
-// A PUT that was saved without a note is given the benefit of the doubt.
-pub fn Chooser.may_pin(self) -> Bool { self is :pin | :unnoted }
-
 // A trip that a later entry replaced, kept so that UNDO can bring it back.
 pub data EarlierTrip {
   trip: Trip,
-  // Where the family belonged just before that entry, until it's sorted afresh.
-  family_pen: Pen?,
-  sorted_as_single: Bool = false,  // How its head counted when that pen was chosen.
-  chosen_by: Chooser = :unnoted,
-  // The pen of a PUT that the entry overruled, until the family's next PUT or pairing. A pin's
+  // How the family was sorted just before that entry, until it's sorted afresh.
+  sorting: Sorting?,
+  // The sorting by a PUT that the entry overruled, until the family's next PUT or pairing. A pin
   // outlasts a pairing by UNDO.
-  put_in: Pen? = none,
+  overruled_put: Sorting? = none,
 }
 
 // Only means something for the trip of a family's head.
-pub fn EarlierTrip.overruled_pin(self) -> Bool { @put_in?.use == :keep and @chosen_by.may_pin() }
+pub fn EarlierTrip.overruled_pin(self) -> Bool { @overruled_put is some(put) and put.may_pin() }
 
 pub data Animal {
   tag: Tag,
@@ -82,4 +72,33 @@ pub fn Animal.latest_pounds(self) -> Pounds? { @trip?.pounds else @last_weighing
 
 pub fn Animal.trip_pounds(self) -> Int {
   @trip?.pounds else panic("only an animal that's through is in a pen")
+}
+
+// ## Saved records
+
+pub EarlierTrip is store.Row {
+  version = 2
+
+  fn upgrade(take old: EarlierTripV1) -> EarlierTrip {
+    EarlierTrip {
+      trip: old.trip,
+      sorting: old.family_pen.map(pen => old.sorting_in(pen)),
+      overruled_put: old.put_in.map(pen => old.sorting_in(pen)),
+    }
+  }
+}
+
+// An EarlierTrip as it was saved before there was a Sorting. Keep it while any backup may have one.
+data EarlierTripV1 {
+  trip: Trip,
+  family_pen: Pen?,
+  sorted_as_single: Bool = false,
+  chosen_by: Chooser = :unnoted,
+  put_in: Pen? = none,
+}
+
+pub EarlierTripV1 is store.Row
+
+fn EarlierTripV1.sorting_in(self, pen: Pen) -> Sorting {
+  Sorting { pen, as_single: @sorted_as_single, chosen_by: @chosen_by }
 }

@@ -203,7 +203,7 @@ fn record_and_reply(edit state: State, tag: Tag, pounds: Pounds, session: Sessio
 // `before` is the animal as it came into the chute, and `family` is its family after the trip.
 fn pen_line(before: Animal, pounds: Pounds, family: Family, session: Session) -> Text {
   tag = before.tag
-  var verdict = "PEN {family.pen.name}: {tag} {before.kind.name}, {pounds} lb"
+  var verdict = "PEN {family.pen().name}: {tag} {before.kind.name}, {pounds} lb"
   if growth.daily_gain(before, pounds, session.date) is some(gain) {
     verdict.add(", gain {gain} lb/day")
   }

@@ -129,7 +129,10 @@ pub fn run(edit state: State, command: Command, now: Moment) -> Text {
     }
     :put(tag, pen_name) => {
       family = state.put_in_pen(tag, pen_name)
-      wording.reply(wording.moves(family), "OK {tag} is in {pen_name}, a {family.pen.use.word} pen")
+      wording.reply(
+        wording.moves(family),
+        "OK {tag} is in {pen_name}, a {family.pen().use.word} pen",
+      )
     }
     :close => {
       state.close()

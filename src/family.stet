@@ -1,29 +1,31 @@
 // A family is what gets sorted as one: a cow with her unweaned calves, or an animal by itself.
-part family/trips, family/undo, family/put, family/pairing, family/sorting
-part family/claim_terms, family/sequences
+part family/trips, family/undo, family/put, family/pairing
+part family/claim_terms, family/sequences, family/old_rows
 
 import time
 import server/store
-import ./animal { Animal, Chooser, EarlierTrip, Trip, Weighing }
-import ./goals { Subject }
+import ./animal { Animal, EarlierTrip, Trip, Weighing }
 import ./refusal { Refusal }
 import ./session { Session }
+import ./sorting {
+  Chooser, Sorting, can_go_back, chosen_pen, forget_overruled_puts, forget_resorts,
+  has_same_overrulings, has_same_trips, is_allowed, is_right_kind, keeps_overruled_pin, sort_afresh,
+  sort_by_goals, sort_by_put,
+}
 import ./terms { Label, Pen, Pounds, Tag, rest }
 
 const max_holds = 16
 
 pub type Family {
   pub readonly members: List<Animal>,  // The head comes first, and then her calves.
-  pub readonly pen: Pen = rest,  // Where all of them belong, once any of them is through.
-  pub readonly sorted_as_single: Bool = false,  // How the head counted when that pen was chosen.
-  pub readonly chosen_by: Chooser = :unnoted,
+  pub readonly sorting: Sorting = Sorting {},
 } where members.size >= 1
   // An animal under a sale hold is never in a sale group.
-  claim every animal in @members { animal.holds.size == 0 or @pen.use is not :sale }
+  claim every animal in @members { animal.holds.size == 0 or @sorting.pen.use is not :sale }
   // A mother is a cow, and no cow is ever in a weaning pen. A calf that the chute weaned always is.
   claim @members.size == 1 or @members[0].kind is :cow
   claim every animal in @members {
-    if @pen.is_weaning { animal.kind is not :cow } else { animal.trip?.weaned_from is none }
+    if @sorting.pen.is_weaning { animal.kind is not :cow } else { animal.trip?.weaned_from is none }
   }
   // No animal is in it twice.
   // allow(slow-guard): a family has at most nine members.
@@ -72,11 +74,11 @@ pub type Family {
   // A cow that's pinned stays so, in that pen. Trips, UNDOs and PUTs say for themselves when she
   // does.
   claim every method except [record_trip, undo_trip, undo_sorting, put_in, adopt, end_session] {
-    if (old self).is_pinned() { @is_pinned() and @pen == old @pen }
+    if (old self).is_pinned() { @is_pinned() and @pen() == old @pen() }
   }
   // Any other new pen than a PUT's, or one that an UNDO brings back, is noted as the goals' choice.
   claim every method except [undo_trip, undo_sorting, put_in, reunite] {
-    @chosen_by is :goals or (@chosen_by == old @chosen_by and @pen == old @pen)
+    @sorting.chosen_by is :goals or @sorting == old @sorting
   }
   // A mother stays a cow when her calves are gone.
   claim every method {
@@ -87,8 +89,6 @@ pub type Family {
     @members[0].trip?.weaned_from == (old @members)[0].trip?.weaned_from
   }
 
-pub Family is store.Row
-
 pub fn Family.new(take head: Animal) -> Family {
   require head.trip is none
 
@@ -97,6 +97,9 @@ pub fn Family.new(take head: Animal) -> Family {
 
 // The mother, or the only animal.
 pub fn Family.head(self) -> read Animal { @members[0] }
+
+// Where all of them belong, once any of them is through.
+pub fn Family.pen(self) -> read Pen { @sorting.pen }
 
 pub fn Family.calves(self) -> [Animal] { @members[1..] }
 
@@ -116,7 +119,7 @@ fn Family.is_another_through(self, tag: Tag) -> Bool {
 
 // The family's pen is a sale pen, and no PUT chose it.
 fn Family.is_sold_by_goals(self) -> Bool {
-  @pen.use is :sale and match @chosen_by {
+  @pen().use is :sale and match @sorting.chosen_by {
     :unnoted => not @members.any(animal => animal.is_put)
     :goals => true
     :put | :pin => false
@@ -125,7 +128,7 @@ fn Family.is_sold_by_goals(self) -> Bool {
 
 // The head is a cow that's still in the keep pen that she herself was PUT in.
 pub fn Family.is_pinned(self) -> Bool {
-  @head().kind is :cow and @head().is_put and @pen.use is :keep and @chosen_by.may_pin()
+  @head().kind is :cow and @head().is_put and @sorting.may_pin()
 }
 
 pub fn pens_occupied_by(families: [Family]) -> List<Pen> {
@@ -136,7 +139,7 @@ pub fn pens_occupied_by(families: [Family]) -> List<Pen> {
   var pens = Set<Pen>()
   for family in families {
     for animal in family.members {
-      if animal.trip is some(trip) { pens.extend([trip.pen, family.pen]) }
+      if animal.trip is some(trip) { pens.extend([trip.pen, family.pen()]) }
     }
   }
 
@@ -148,7 +151,7 @@ pub fn pens_occupied_by(families: [Family]) -> List<Pen> {
 pub fn Family.hold(edit self, tag: Tag, reason: Label, session: Session?) {
   require session is not none or @head().weaned_from() is none
 
-  claim @pen == old @pen or @pen == rest or (session is some(day) and day.can_choose(@pen))
+  claim @pen() == old @pen() or @pen() == rest or (session is some(day) and day.can_choose(@pen()))
   claim if succeeds {
     any animal in @members { animal.tag == tag and animal.holds.has(reason) }
   }
@@ -159,16 +162,14 @@ pub fn Family.hold(edit self, tag: Tag, reason: Label, session: Session?) {
   }
 
   // Only a sale pen is given up, for the one that the goals now choose.
-  claim if (old @pen).use is :keep { @pen == old @pen }
-  claim if @pen != old @pen and session is some(day) { @pen == chosen_pen(@members, day) }
+  claim if (old @pen()).use is :keep { @pen() == old @pen() }
+  claim if @pen() != old @pen() and session is some(day) { @pen() == chosen_pen(@members, day) }
 
   at = @position(tag)
   if @members[at].holds.has(reason) { return }
   if @members[at].holds.size >= max_holds { fail Refusal.too_many_holds(tag) }
   @members[at].holds.push(reason)
-  if @pen.use is :sale {
-    @pen = sort_afresh(edit @members, edit @sorted_as_single, edit @chosen_by, session)
-  }
+  if @sorting.pen.use is :sale { @sorting = sort_afresh(edit @members, session) }
 }
 
 // Nobody changes pens. An animal that may now be sold is sorted again by another trip.
@@ -179,7 +180,7 @@ pub fn Family.release(edit self, tag: Tag, reason: Label) {
   }
 
   // No other hold is lifted, and the pen stays.
-  claim @pen == old @pen
+  claim @pen() == old @pen()
   claim every at, animal in old @members {
     every other in animal.holds {
       @members[at].holds.has(other) or (animal.tag == tag and other == reason)
@@ -201,39 +202,39 @@ pub data Move { tag: Tag, from: Pen, to: Pen }
 pub fn Family.moves(self) -> List<Move> {
   // Each animal that was put in some other pen than the family's is listed.
   claim every animal in @members {
-    if animal.trip is some(trip) and trip.pen != @pen {
-      result.has(Move { tag: animal.tag, from: trip.pen, to: @pen })
+    if animal.trip is some(trip) and trip.pen != @pen() {
+      result.has(Move { tag: animal.tag, from: trip.pen, to: @pen() })
     }
   }
 
   // No other move is listed, and none twice.
   claim every move in result {
-    move.to == @pen
-      and move.from != @pen
+    move.to == @pen()
+      and move.from != @pen()
       and any animal in @members { animal.tag == move.tag and animal.trip?.pen == move.from }
   }
 
-  claim result.size == @members.count(animal => animal.trip is some(trip) and trip.pen != @pen)
+  claim result.size == @members.count(animal => animal.trip is some(trip) and trip.pen != @pen())
 
   @members.filter_map(animal => {
     trip = try animal.trip
-    if trip.pen == @pen { none } else { Move { tag: animal.tag, from: trip.pen, to: @pen } }
+    if trip.pen == @pen() { none } else { Move { tag: animal.tag, from: trip.pen, to: @pen() } }
   })
 }
 
 pub fn Family.record_move(edit self, tag: Tag, pen_name: Label) {
   // It settles that animal's move and no other, and only if it names the family's pen.
-  claim @pen == old @pen and (fails or pen_name == @pen.name)
+  claim @pen() == old @pen() and (fails or pen_name == @pen().name)
   claim if succeeds {
-    any animal in @members { animal.tag == tag and animal.trip?.pen == @pen }
+    any animal in @members { animal.tag == tag and animal.trip?.pen == @pen() }
   }
 
   claim every at, other in old @members { other.tag == tag or @members[at] == other }
 
   at = @position(tag)
   if not @members[at].is_through() { fail Refusal.not_through(tag) }
-  if pen_name != @pen.name { fail Refusal.wrong_pen(tag, @pen) }
-  stand_in(edit @members[at], @pen)
+  if pen_name != @pen().name { fail Refusal.wrong_pen(tag, @pen()) }
+  stand_in(edit @members[at], @pen())
 }
 
 // The animal stands in the pen, whichever of its entries turn out to be mistaken.
@@ -257,14 +258,14 @@ pub fn Family.leaves_with(self, pen: Pen) -> Bool {
   }
 
   // A family that's all in its pen does go.
-  claim if @pen == pen and every animal in @members { animal.trip?.pen == pen } {
+  claim if @pen() == pen and every animal in @members { animal.trip?.pen == pen } {
     succeeds and result
   }
 
-  claim if succeeds and result { @pen == pen }
+  claim if succeeds and result { @pen() == pen }
 
   // If it stays, none of it belongs in that pen.
-  claim if succeeds and not result and @pen == pen {
+  claim if succeeds and not result and @pen() == pen {
     every animal in @members { animal.trip is none }
   }
 
@@ -275,12 +276,12 @@ pub fn Family.leaves_with(self, pen: Pen) -> Bool {
 
   for animal in @members {
     trip = animal.trip else continue
-    if trip.pen != @pen and (trip.pen == pen or @pen == pen) {
-      fail Refusal.move_owed(animal.tag, @pen)
+    if trip.pen != @pen() and (trip.pen == pen or @pen() == pen) {
+      fail Refusal.move_owed(animal.tag, @pen())
     }
   }
 
-  if @pen != pen or not @members.any(animal => animal.is_through()) { return false }
+  if @pen() != pen or not @members.any(animal => animal.is_through()) { return false }
   if @members.first_where(animal => not animal.is_through()) is some(missing) {
     fail Refusal.would_split_pair(missing.tag)
   }

@@ -117,12 +117,13 @@ pub fn without_serials_or_choosers(family: Family) -> Family {
     animal.serial = 0
     if edit animal.trip is some(trip) { trip.mother_serial = 0 }
     for edit earlier in animal.earlier_trips {
-      earlier.chosen_by = :unnoted
+      if edit earlier.sorting is some(was) { was.chosen_by = :unnoted }
+      if edit earlier.overruled_put is some(put) { put.chosen_by = :unnoted }
       earlier.trip.mother_serial = 0
     }
   }
 
-  Family { ..family, members, chosen_by: :unnoted }
+  Family { members, sorting: Sorting { ..family.sorting, chosen_by: :unnoted } }
 }
 
 // Returns a pair that has had none of PAIR's checks.

@@ -93,10 +93,10 @@ fn Ranch.act(edit self, act: Act) {
 
 fn Ranch.check_sale(self) {
   family = @state.family_of("COW")
-  is_sold = family.pen.use is :sale and family.members.any(animal => animal.is_through())
-  if is_sold and family.members.size > 1 and family.pen.name != "load" {
+  is_sold = family.pen().use is :sale and family.members.any(animal => animal.is_through())
+  if is_sold and family.members.size > 1 and family.pen().name != "load" {
     latest = @loads.get(:cow)?.last() else Load.light
-    expect family.pen.name == latest.pen
+    expect family.pen().name == latest.pen
   }
 }
 
@@ -144,11 +144,11 @@ fn with_lame_cow(before: [Act]) -> Ranch {
 }
 
 fn Ranch.check_stays_sick(edit self, acts: [CalfAct]) {
-  expect @state.family_of("COW").pen.name == "sick"
+  expect @state.family_of("COW").pen().name == "sick"
   unwinding = acts.flat_map(_ => [CalfAct.undo(is_twin: false), :undo(is_twin: true)])
   for act in (acts + unwinding).flat_map(each => each.steps()) {
     @act(act)
-    expect @state.family_of("COW").pen.name == "sick"
+    expect @state.family_of("COW").pen().name == "sick"
   }
 }
 

@@ -41,8 +41,8 @@ spec fn State.is_occupied(self, pen: Pen) -> Bool {
 pub spec fn State.has_sale_group(self, name: Label) -> Bool {
   any key: Tag {
     @families.row(key) is some(family)
-      and family.pen.name == name
-      and family.pen.use is :sale
+      and family.pen().name == name
+      and family.pen().use is :sale
       and any animal in family.members { animal.trip is not none }
   }
 }
@@ -58,8 +58,8 @@ spec fn State.uses_only_pens_of(self, before: State) -> Bool {
 spec fn State.calls_held_out_of_sale(self, family: Family) -> Bool {
   every animal in family.members {
     if animal.holds.size > 0 and animal.trip is some(trip) and @names_sale_pen(trip.pen.name) {
-      family.moves().has(Move { tag: animal.tag, from: trip.pen, to: family.pen })
-        and not @names_sale_pen(family.pen.name)
+      family.moves().has(Move { tag: animal.tag, from: trip.pen, to: family.pen() })
+        and not @names_sale_pen(family.pen().name)
     }
   }
 }
@@ -79,7 +79,7 @@ pub proof fn no_weaned_calf_is_with_a_cow(state: State, one: Tag, other: Tag) {
       and state.families.row(other) is some(hers)
       and (any calf in its.members { calf.trip?.weaned_from is not none })
       and (any cow in hers.members { cow.kind is :cow and cow.trip is not none }) {
-    its.pen.name != hers.pen.name
+    its.pen().name != hers.pen().name
   }
 }
 
@@ -101,8 +101,8 @@ pub spec fn State.nurses(self, mother: Tag, calf: Tag) -> Bool {
 pub spec fn State.has_in_pen(self, tag: Tag, name: Label) -> Bool {
   any key: Tag {
     @families.row(key) is some(family)
-      and family.pen.name == name
-      and family.stands_in(tag, family.pen)
+      and family.pen().name == name
+      and family.stands_in(tag, family.pen())
   }
 }
 

@@ -143,7 +143,7 @@ fn State.join(edit self, calf: Tag, mother: Tag, is_undo: Bool) -> Family {
   single.check_is_alone(calf)
   if calf == mother { fail Refusal.not_a_mother(mother, calf) }
   if is_undo {
-    family.reunite(single.head(), single.pen, @open_session())
+    family.reunite(single.head(), single.pen(), @open_session())
   } else {
     family.adopt(single.head(), @session)
   }
@@ -239,9 +239,9 @@ pub fn State.put_in_pen(edit self, tag: Tag, pen_name: Label) -> Family {
 
   // A name that's in use keeps its use, and no other starts a sale group.
   claim if succeeds {
-    result.pen.name == pen_name
-      and ((old self).is_in_use(result.pen)
-        or (result.pen.use is :keep
+    result.pen().name == pen_name
+      and ((old self).is_in_use(result.pen())
+        or (result.pen().use is :keep
           and every other: Pen { not (old self).is_in_use(other) or other.name != pen_name }))
   }
 
@@ -322,8 +322,10 @@ fn State.first_sale_group(self) -> Label? {
   }
 
   @all_families()
-    .filter(family => family.pen.use is :sale and family.members.any(animal => animal.is_through()))
-    .map(family => family.pen.name)
+    .filter(
+      family => family.pen().use is :sale and family.members.any(animal => animal.is_through())
+    )
+    .map(family => family.pen().name)
     .min()
 }
 
@@ -529,7 +531,7 @@ pub fn State.record_trip(edit self, tag: Tag, pounds: Pounds) -> Family {
 
   claim if succeeds {
     @families.row(result.head().tag) == result and any animal in result.members {
-      animal.tag == tag and animal.trip?.pounds == pounds and animal.trip?.pen == result.pen
+      animal.tag == tag and animal.trip?.pounds == pounds and animal.trip?.pen == result.pen()
     }
   }
 
@@ -649,17 +651,17 @@ fn State.undo_in_family(edit self, tag: Tag, session: Session) -> Family {
     if animal.trip is some(trip) { before.occupies(trip.pen) or back_in == trip.pen }
   }
 
-  prove if family.occupies(family.pen) { before.occupies(before.pen) }
-  prove if family.occupies(family.pen) {
-    @is_in_use(family.pen)
-      or every other: Pen { not @is_in_use(other) or other.name != family.pen.name }
+  prove if family.occupies(family.pen()) { before.occupies(before.pen()) }
+  prove if family.occupies(family.pen()) {
+    @is_in_use(family.pen())
+      or every other: Pen { not @is_in_use(other) or other.name != family.pen().name }
   }
 
-  prove if family.occupies(family.pen)
+  prove if family.occupies(family.pen())
       and back_in is some(pen)
-      and pen.name == family.pen.name
+      and pen.name == family.pen().name
       and @has_one_pen_per_name() {
-    pen == family.pen
+    pen == family.pen()
   }
 
   spec start = self

@@ -12,14 +12,14 @@ pub data Tally { pens: Map<Pen, List<Place>>, missing: List<Place> }
 // What the animals that are through and belong in `pen` weighed on their latest trips.
 pub spec fn pounds_in(families: [Family], pen: Pen) -> Int {
   families.sum(family => {
-    family.members.sum(animal => if family.pen == pen { animal.trip?.pounds else 0 } else { 0 })
+    family.members.sum(animal => if family.pen() == pen { animal.trip?.pounds else 0 } else { 0 })
   })
 }
 
 // How many of them there are.
 pub spec fn head_in(families: [Family], pen: Pen) -> Int {
   families.sum(
-    family => family.members.count(animal => family.pen == pen and animal.trip is not none)
+    family => family.members.count(animal => family.pen() == pen and animal.trip is not none)
   )
 }
 
@@ -40,7 +40,8 @@ pub fn count(families: [Family]) -> Tally {
       if animal.trip is none {
         any place in result.missing { place.animal == animal }
       } else {
-        result.pens.get(family.pen) is some(group) and any place in group { place.animal == animal }
+        result.pens.get(family.pen()) is some(group)
+          and any place in group { place.animal == animal }
       }
     }
   }
@@ -67,7 +68,7 @@ fn all_places(families: [Family]) -> List<Place> {
   claim result.size == families.sum(family => family.members.size)
   claim every family in families {
     every animal in family.members {
-      any place in result { place.animal == animal and place.pen == family.pen }
+      any place in result { place.animal == animal and place.pen == family.pen() }
     }
   }
 
@@ -82,7 +83,7 @@ fn all_places(families: [Family]) -> List<Place> {
 
   var places = List<Place>()
   for family in families {
-    for animal in family.members { places.push(Place { animal, pen: family.pen }) }
+    for animal in family.members { places.push(Place { animal, pen: family.pen() }) }
   }
 
   places

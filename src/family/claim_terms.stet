@@ -41,7 +41,7 @@ spec fn Family.has_taken_in(self, before: Family, calf: Animal) -> Bool {
 // One of its animals stands in the pen, or is through and belongs there.
 pub spec fn Family.occupies(self, pen: Pen) -> Bool {
   any animal in @members {
-    animal.trip is some(trip) and (trip.pen == pen or @pen == pen)
+    animal.trip is some(trip) and (trip.pen == pen or @pen() == pen)
   }
 }
 
@@ -50,7 +50,7 @@ pub spec fn Family.stands_in(self, tag: Tag, pen: Pen) -> Bool {
 }
 
 pub spec fn Family.is_all_in(self, pen: Pen) -> Bool {
-  @pen == pen and every animal in @members { animal.trip?.pen == pen }
+  @pen() == pen and every animal in @members { animal.trip?.pen == pen }
 }
 
 // `tag` is a calf, and its mother doesn't count as she did when the pen in `before` was chosen.
@@ -58,7 +58,7 @@ pub spec fn Family.is_all_in(self, pen: Pen) -> Bool {
 spec fn Family.is_recounted(self, before: Family, tag: Tag, session: Session) -> Bool {
   tag != before.members[0].tag
     and not before.is_pinned()
-    and session.has_all_due(@members) != before.sorted_as_single
+    and session.has_all_due(@members) != before.sorting.as_single
 }
 
 // A trip of this animal sorts the family afresh, though another of it may be through.
@@ -66,7 +66,7 @@ spec fn Family.is_resorted_by(self, tag: Tag) -> Bool {
   if tag == @members[0].tag {
     @is_sold_by_goals() and any other in @members { other.tag != tag and other.trip is not none }
   } else {
-    @sorted_as_single and not @is_pinned()
+    @sorting.as_single and not @is_pinned()
   }
 }
 

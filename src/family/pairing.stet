@@ -40,9 +40,9 @@ pub fn Family.adopt(edit self, take calf: Animal, session: Session?, is_undo: Bo
       and added.trip?.pen == (old calf).trip?.pen
   }
 
-  claim if succeeds and session is some(day) { @pen == chosen_pen(@members, day) }
+  claim if succeeds and session is some(day) { @pen() == chosen_pen(@members, day) }
 
-  claim if succeeds and session is none { @pen == rest }
+  claim if succeeds and session is none { @pen() == rest }
   claim every pen: Pen {
     if @occupies(pen) {
       (old self).occupies(pen)
@@ -65,7 +65,7 @@ pub fn Family.adopt(edit self, take calf: Animal, session: Session?, is_undo: Bo
   calf.forget_weaning()
   @members.push(calf)
   forget_overruled_puts(edit @members, keeps_pin: is_undo)
-  @pen = sort_afresh(edit @members, edit @sorted_as_single, edit @chosen_by, session)
+  @sorting = sort_afresh(edit @members, session)
 }
 
 // Pairs a calf again whose weaning was a mistake. A mother who's pinned keeps her pen. So does any
@@ -86,15 +86,15 @@ pub fn Family.reunite(edit self, take calf: Animal, calf_pen: Pen, session: Sess
       or (old self).head().kind is not :cow
       or (old self).has_inherited_sale_pen()
       or @is_recounted(old self, (old calf).tag, session)
-    @pen
+    @pen()
       == if (old self).is_pinned() {
-        old @pen
+        old @pen()
       } else if (old calf).is_put and is_allowed(@members, calf_pen) {
         calf_pen
       } else if is_resorted {
         chosen_pen(@members, session)
       } else {
-        old @pen
+        old @pen()
       }
   }
 
@@ -114,10 +114,8 @@ pub fn Family.reunite(edit self, take calf: Animal, calf_pen: Pen, session: Sess
     is_put = calf.is_put
     @adopt(calf, session, is_undo: true)
     if is_put and can_go_back(@members, calf_pen, calf_pen) {
-      @pen = calf_pen
-      @chosen_by = :put
       at = @members.size - 1
-      note_put(edit @members, at, edit @sorted_as_single, session)
+      @sorting = sort_by_put(edit @members, at, calf_pen, is_pin: false, session)
     }
 
     return
@@ -135,8 +133,8 @@ fn forget_own_pens(edit calf: Animal) {
   calf.forget_weaning()
   if edit calf.trip is some(trip) { trip.chose_pen = false }
   for edit earlier in calf.earlier_trips {
-    earlier.family_pen = none
-    earlier.put_in = none
+    earlier.sorting = none
+    earlier.overruled_put = none
     earlier.trip.chose_pen = false
   }
 }
@@ -145,7 +143,10 @@ fn forget_own_pens(edit calf: Animal) {
 // That happens if she was paired as that cow's calf, and then weaned.
 fn Family.has_inherited_sale_pen(self) -> Bool {
   (@is_sold_by_goals() and @head().trip?.chose_pen == false) or @head().earlier_trips.any(kept => {
-    kept.family_pen?.use == :sale and kept.chosen_by is :goals and not kept.trip.chose_pen
+    kept.sorting is some(was)
+      and was.pen.use is :sale
+      and was.chosen_by is :goals
+      and not kept.trip.chose_pen
   })
 }
 
@@ -158,8 +159,8 @@ pub fn Family.wean(edit self, calf: Tag) -> Family {
   claim if succeeds {
     result.members.size == 1
       and result.head().tag == calf
-      and result.pen == old @pen
-      and @pen == old @pen
+      and result.pen() == old @pen()
+      and @pen() == old @pen()
       and @head() == (old self).head()
       and any at in 0..(old @members).size {
         result.head() == (old @members)[at] and @members == (old @members).without(at)
@@ -168,10 +169,5 @@ pub fn Family.wean(edit self, calf: Tag) -> Family {
 
   at = @position(calf)
   if at == 0 { fail Refusal.not_nursing(calf) }
-  Family {
-    members: [@members.remove(at)],
-    pen: @pen,
-    sorted_as_single: @sorted_as_single,
-    chosen_by: @chosen_by,
-  }
+  Family { members: [@members.remove(at)], sorting: @sorting }
 }

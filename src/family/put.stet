@@ -8,7 +8,7 @@ pub fn Family.put_in(edit self, tag: Tag, pen: Pen, session: Session) {
     == (is_allowed(old @members, pen)
       and any animal in old @members { animal.tag == tag and animal.trip is not none })
 
-  claim if fails { self == old self } else { @pen == pen and @stands_in(tag, pen) }
+  claim if fails { self == old self } else { @pen() == pen and @stands_in(tag, pen) }
   claim every other: Pen {
     if @occupies(other) { other == pen or (old self).occupies(other) }
   }
@@ -19,21 +19,21 @@ pub fn Family.put_in(edit self, tag: Tag, pen: Pen, session: Session) {
       == if tag == @members[0].tag {
         @members[0].kind is :cow and pen.use is :keep
       } else {
-        (old self).is_pinned() and pen == old @pen
+        (old self).is_pinned() and pen == old @pen()
       }
   }
 
-  claim if succeeds { @chosen_by is :put | :pin }
+  claim if succeeds { @sorting.chosen_by is :put | :pin }
   claim if succeeds {
     every animal in @members { animal.trip?.resorted_pair != true }
   }
 
   // No UNDO goes back to how things stood before it.
   claim if succeeds {
-    @sorted_as_single == session.has_all_due(@members) and every animal in @members {
+    @sorting.as_single == session.has_all_due(@members) and every animal in @members {
       animal.trip?.chose_pen != true and every earlier in animal.earlier_trips {
-        earlier.family_pen is none
-          and earlier.put_in is none
+        earlier.sorting is none
+          and earlier.overruled_put is none
           and (animal.tag != tag or earlier.trip.pen == pen)
       }
     }
@@ -50,11 +50,9 @@ pub fn Family.put_in(edit self, tag: Tag, pen: Pen, session: Session) {
   }
 
   if not is_right_kind(@members, pen) { fail Refusal.other_weaning_use(pen) }
-  is_pin = if at == 0 { pen.use is :keep } else { @is_pinned() and pen == @pen }
+  is_pin = if at == 0 { pen.use is :keep } else { @is_pinned() and pen == @pen() }
   forget_resorts(edit @members)
   forget_overruled_puts(edit @members, keeps_pin: false)
   stand_in(edit @members[at], pen)
-  @pen = pen
-  @chosen_by = if is_pin { :pin } else { :put }
-  note_put(edit @members, at, edit @sorted_as_single, session)
+  @sorting = sort_by_put(edit @members, at, pen, is_pin, session)
 }

@@ -12,11 +12,11 @@ pub fn entry_can_be_taken_back(before: Family, tag: Tag, pounds: Pounds, session
   may_resort = if tag == before.head().tag {
     before.is_sold_by_goals() and before.is_another_through(tag)
   } else {
-    before.sorted_as_single or session.counts_as_single(before.members)
+    before.sorting.as_single or session.counts_as_single(before.members)
   }
 
-  prove can_go_back(before.members, before.pen, before.pen)
-  prove is_allowed(before.members, before.pen)
+  prove can_go_back(before.members, before.pen(), before.pen())
+  prove is_allowed(before.members, before.pen())
   var after = before
   after.record_trip(tag, pounds, session)
   prove every at, animal in before.members {
@@ -31,11 +31,9 @@ pub fn entry_can_be_taken_back(before: Family, tag: Tag, pounds: Pounds, session
     if animal.tag == tag and not may_resort {
       after.members[at].earlier_trips.last() == animal.trip.map(trip => EarlierTrip {
         trip,
-        family_pen: before.pen,
-        sorted_as_single: before.sorted_as_single,
-        chosen_by: before.chosen_by,
-        put_in: if animal.is_put and not before.is_another_through(tag) {
-          before.pen
+        sorting: before.sorting,
+        overruled_put: if animal.is_put and not before.is_another_through(tag) {
+          before.sorting
         } else {
           none
         },
@@ -50,8 +48,8 @@ pub fn entry_can_be_taken_back(before: Family, tag: Tag, pounds: Pounds, session
     }
   }
 
-  prove is_allowed(after.members, before.pen)
-  prove tag == before.head().tag or before.is_pinned() or not after.sorted_as_single
+  prove is_allowed(after.members, before.pen())
+  prove tag == before.head().tag or before.is_pinned() or not after.sorting.as_single
   after.undo_trip(tag, session, pen => pen)
 
   prove every at, animal in before.members {
@@ -82,11 +80,11 @@ pub fn entry_can_be_taken_back(before: Family, tag: Tag, pounds: Pounds, session
 
   prove if not may_resort
       and any other in before.members { other.tag != tag and other.is_through() } {
-    after.pen == before.pen
+    after.pen() == before.pen()
   }
 
   prove every animal in before.members {
-    if not may_resort and animal.tag == tag and animal.is_through() { after.pen == before.pen }
+    if not may_resort and animal.tag == tag and animal.is_through() { after.pen() == before.pen() }
   }
 
   if may_resort {
@@ -95,7 +93,7 @@ pub fn entry_can_be_taken_back(before: Family, tag: Tag, pounds: Pounds, session
   }
 
   after.members.map(animal => animal.trip) == before.members.map(animal => animal.trip)
-    and (after.pen == before.pen or not before.members.any(animal => animal.is_through()))
+    and (after.pen() == before.pen() or not before.members.any(animal => animal.is_through()))
 }
 
 // A mother's entry chooses the pen, a calf follows her, and her entry is taken back. They're then
@@ -111,20 +109,20 @@ pub fn follow_mistaken_entry(
   require before.calves().all(animal => not animal.is_through())
 
   claim succeeds
-    and (result.pen.use is :keep
-      or result.pen == chosen_pen(result.members, session)
-      or (before.head().is_put and result.pen == before.pen))
+    and (result.pen().use is :keep
+      or result.pen() == chosen_pen(result.members, session)
+      or (before.head().is_put and result.pen() == before.pen()))
 
   var after = before
   after.record_trip(before.head().tag, pounds, session)
   spec mother = after.head()
   prove mother.earlier_trips.size > 0 or not mother.has_dropped_trips
   prove mother.trip?.chose_pen == true
-  spec put_in = mother.earlier_trips.last()?.put_in
-  prove put_in is none or (before.head().is_put and put_in == before.pen)
+  spec put_in = mother.earlier_trips.last()?.overruled_put?.pen
+  prove put_in is none or (before.head().is_put and put_in == before.pen())
   after.record_trip(calf, calf_pounds, session)
   prove after.head().trip?.chose_pen == true
-  prove after.head().earlier_trips.last()?.put_in == put_in
+  prove after.head().earlier_trips.last()?.overruled_put?.pen == put_in
   after.undo_trip(before.head().tag, session, pen => pen)
   after
 }
@@ -134,7 +132,7 @@ pub fn pair_on_mistaken_entry(before: Family, calf: Animal, session: Session) ->
   proved require before.head().is_through() and not before.has(calf.tag)
 
   claim if succeeds {
-    result.pen.use is :keep or result.pen == chosen_pen(result.members, session)
+    result.pen().use is :keep or result.pen() == chosen_pen(result.members, session)
   }
 
   var after = before
@@ -147,7 +145,7 @@ pub fn pair_on_mistaken_entry(before: Family, calf: Animal, session: Session) ->
 pub fn undo_after_put(before: Family, tag: Tag, pen: Pen, session: Session) -> Family {
   require before.members.any(animal => animal.tag == tag and not animal.earlier_trips.is_empty())
 
-  claim if succeeds { result.pen == pen and result.stands_in(tag, pen) }
+  claim if succeeds { result.pen() == pen and result.stands_in(tag, pen) }
 
   var after = before
   after.put_in(tag, pen, session)

@@ -13,39 +13,42 @@ pub fn Family.record_trip(edit self, tag: Tag, pounds: Pounds, session: Session)
   claim @members.size == (old @members).size
   claim if succeeds {
     any animal in @members {
-      animal.tag == tag and animal.trip?.pounds == pounds and animal.trip?.pen == @pen
+      animal.tag == tag and animal.trip?.pounds == pounds and animal.trip?.pen == @pen()
     }
   }
 
   // The first of the family through gets the pen that the goals choose.
   claim if succeeds and every other in old @members { other.tag == tag or other.trip is none } {
-    @pen == chosen_pen(@members, session)
+    @pen() == chosen_pen(@members, session)
   }
 
   claim if succeeds and tag != @members[0].tag and not (old self).is_pinned() {
-    not @sorted_as_single
+    not @sorting.as_single
   }
 
   // A mother's trip leaves them for sale only if that weight says so, or in the pen that a PUT
   // chose.
-  claim if tag == @members[0].tag and @pen.use is :sale {
-    @pen == chosen_pen(@members, session) or (@pen == old @pen and old @chosen_by is not :goals)
+  claim if tag == @members[0].tag and @pen().use is :sale {
+    @pen() == chosen_pen(@members, session)
+      or (@pen() == old @pen() and old @sorting.chosen_by is not :goals)
   }
 
   // A pinned cow is sorted again only by a trip of her own, with no calf through.
   claim if (old self).is_pinned()
       and any other in old @members { other.tag != tag and other.trip is not none } {
-    @is_pinned() and @pen == old @pen
+    @is_pinned() and @pen() == old @pen()
   }
 
-  claim if (old self).is_pinned() and tag != @members[0].tag { @is_pinned() and @pen == old @pen }
+  claim if (old self).is_pinned() and tag != @members[0].tag {
+    @is_pinned() and @pen() == old @pen()
+  }
 
   // The goals also choose for a calf whose mother was sorted as a single, and for a mother whose
   // family they had put up for sale. The others keep their weights and stay put.
   spec is_resorted = (old self).is_resorted_by(tag)
   claim if tag == @members[0].tag { @members[0].trip?.resorted_pair == is_resorted }
   claim if succeeds and is_resorted {
-    @pen == chosen_pen(@members, session) and @head().trip?.chose_pen != false
+    @pen() == chosen_pen(@members, session) and @head().trip?.chose_pen != false
   }
 
   claim every at, other in old @members {
@@ -61,7 +64,7 @@ pub fn Family.record_trip(edit self, tag: Tag, pounds: Pounds, session: Session)
   // Otherwise nothing changes for them, and if one of them is already in a pen, that's the pen.
   claim every at, other in old @members {
     if other.tag != tag and not is_resorted {
-      @members[at] == other and (not other.is_through() or @pen == old @pen)
+      @members[at] == other and (not other.is_through() or @pen() == old @pen())
     }
   }
 
@@ -77,7 +80,7 @@ pub fn Family.record_trip(edit self, tag: Tag, pounds: Pounds, session: Session)
         @members[at].earlier_trips.get(back) is some(kept)
           and kept.trip.pounds == was.trip.pounds
           and kept.trip.pen == was.trip.pen
-          and kept.put_in == was.put_in
+          and kept.overruled_put == was.overruled_put
           and (is_resorted or kept == was)
       }
     }
@@ -86,33 +89,26 @@ pub fn Family.record_trip(edit self, tag: Tag, pounds: Pounds, session: Session)
   at = @position(tag)
   is_first = not @is_another_through(tag)
   resorted_pair = at == 0 and not is_first and @is_sold_by_goals()
-  entry = Trip { pounds, pen: @pen, weaned_from: @members[at].weaned_from(), resorted_pair }
-  replace_trip(edit @members[at], entry, @pen, @sorted_as_single, @chosen_by, is_sorted: is_first)
+  entry = Trip { pounds, pen: @pen(), weaned_from: @members[at].weaned_from(), resorted_pair }
+  replace_trip(edit @members[at], entry, @sorting, is_sorted: is_first)
   if is_first {
-    @pen = sort_by_head(edit @members, edit @sorted_as_single, edit @chosen_by, session)
+    @sorting = sort_by_goals(edit @members, session)
   } else if resorted_pair {
-    @pen = sort_afresh(edit @members, edit @sorted_as_single, edit @chosen_by, session)
+    @sorting = sort_afresh(edit @members, session)
   } else if at > 0 {
     @recount(session)
   }
 
   chose_pen = at == 0 and (is_first or resorted_pair)
-  @members[at].trip = Trip { ..entry, pen: @pen, chose_pen }
+  @members[at].trip = Trip { ..entry, pen: @pen(), chose_pen }
 }
 
 // Keeps the animal's latest trip for UNDO, along with how its family is sorted. If the goals sort
 // the animal on this entry, they overrule any PUT of it.
-fn replace_trip(
-  edit animal: Animal,
-  take entry: Trip,
-  family_pen: Pen,
-  sorted_as_single: Bool,
-  chosen_by: Chooser,
-  is_sorted: Bool,
-) {
+fn replace_trip(edit animal: Animal, take entry: Trip, sorting: Sorting, is_sorted: Bool) {
   if animal.trip is some(trip) {
-    put_in: Pen? = if is_sorted and animal.is_put { family_pen } else { none }
-    animal.earlier_trips.push(EarlierTrip { trip, family_pen, sorted_as_single, chosen_by, put_in })
+    overruled_put: Sorting? = if is_sorted and animal.is_put { sorting } else { none }
+    animal.earlier_trips.push(EarlierTrip { trip, sorting, overruled_put })
     if animal.earlier_trips.size >= max_trips {
       _ = animal.earlier_trips.remove(0)
       animal.has_dropped_trips = true
@@ -139,12 +135,12 @@ pub fn Family.wean_by_trip(edit self, tag: Tag, pounds: Pounds, session: Session
       and weaned.head().tag == tag
       and weaned.head().trip == Trip {
         pounds,
-        pen: weaned.pen,
+        pen: weaned.pen(),
         chose_pen: true,
         weaned_from: @head().tag,
         mother_serial: @head().serial,
       }
-      and weaned.pen == chosen_pen(weaned.members, session)
+      and weaned.pen() == chosen_pen(weaned.members, session)
   }
 
   // Every animal and every hold ends up in one of the two families, and the mother stays.
@@ -179,11 +175,11 @@ pub fn Family.wean_by_trip(edit self, tag: Tag, pounds: Pounds, session: Session
 
   // She keeps her pen unless she now counts differently, and isn't pinned.
   claim if succeeds and result is not none {
-    @pen
+    @pen()
       == if @is_recounted(old self, tag, session) {
         chosen_pen(@members, session)
       } else {
-        old @pen
+        old @pen()
       }
   }
 
@@ -193,37 +189,37 @@ pub fn Family.wean_by_trip(edit self, tag: Tag, pounds: Pounds, session: Session
   var members = @wean(tag).members
   entry = Trip {
     pounds,
-    pen: @pen,
+    pen: @pen(),
     chose_pen: true,
     weaned_from: mother,
     mother_serial: @head().serial,
   }
 
-  replace_trip(edit members[0], entry, @pen, @sorted_as_single, @chosen_by, is_sorted: true)
-  pen = session.choose_pen(members)
-  members[0].trip = Trip { ..entry, pen }
+  replace_trip(edit members[0], entry, @sorting, is_sorted: true)
+  sorting = sort_by_goals(edit members, session)
+  members[0].trip = Trip { ..entry, pen: sorting.pen }
   @recount(session)
-  Family { members, pen, sorted_as_single: true, chosen_by: :goals }
+  Family { members, sorting }
 }
 
 // Sorts the family afresh if the mother no longer counts as she did when its pen was chosen, unless
 // she's pinned.
 fn Family.recount(edit self, session: Session) {
   claim session.has_all_due(@members) == session.has_all_due(old @members)
-  claim @sorted_as_single
-    == if (old self).is_pinned() { old @sorted_as_single } else { session.has_all_due(@members) }
-  claim if @sorted_as_single == old @sorted_as_single {
+  claim @sorting.as_single
+    == if (old self).is_pinned() { old @sorting.as_single } else { session.has_all_due(@members) }
+  claim if @sorting.as_single == old @sorting.as_single {
     self == old self
   } else {
-    session.can_choose(@pen)
-      and @pen == chosen_pen(@members, session)
+    session.can_choose(@pen())
+      and @pen() == chosen_pen(@members, session)
       and @members[0].trip?.chose_pen != false
   }
 
   claim every at, animal in old @members { has_same_trips(@members[at], animal) }
   claim every at, animal in old @members { has_same_overrulings(@members[at], animal) }
 
-  if not @is_pinned() and session.counts_as_single(@members) != @sorted_as_single {
-    @pen = sort_afresh(edit @members, edit @sorted_as_single, edit @chosen_by, session)
+  if not @is_pinned() and session.counts_as_single(@members) != @sorting.as_single {
+    @sorting = sort_afresh(edit @members, session)
   }
 }

@@ -11,12 +11,12 @@ pub fn Family.undo_trip(edit self, tag: Tag, session: Session, pen_now: fn(Pen) 
   spec went_by_it = not is_pinned_calf and any animal in old @members {
     animal.tag == tag
       and animal.trip is some(trip)
-      and (trip.resorted_pair or (trip.chose_pen and (old @pen).use is :sale))
+      and (trip.resorted_pair or (trip.chose_pen and (old @pen()).use is :sale))
   }
 
   // The pen of a PUT that the trip overruled.
   spec undone = (old @members).first_where(animal => animal.tag == tag)
-  spec put_pen = (undone?.earlier_trips.last()?.put_in).map(pen => pen_now(pen))
+  spec put_pen = (undone?.earlier_trips.last()?.overruled_put?.pen).map(pen => pen_now(pen))
 
   // It's refused only for another family's tag, or if the trip before is no longer kept.
   claim succeeds == any animal in old @members {
@@ -28,10 +28,11 @@ pub fn Family.undo_trip(edit self, tag: Tag, session: Session, pen_now: fn(Pen) 
   claim every at, animal in old @members {
     if succeeds and animal.tag == tag {
       @members[at].trip?.pen == animal.earlier_trips.last().map(kept => pen_now(kept.trip.pen))
-        and (@pen == old @pen
-          or session.can_choose(@pen)
-          or animal.earlier_trips.last()?.family_pen is some(pen_then) and @pen == pen_now(pen_then)
-          or put_pen == @pen)
+        and (@pen() == old @pen()
+          or session.can_choose(@pen())
+          or animal.earlier_trips.last()?.sorting?.pen is some(pen_then)
+            and @pen() == pen_now(pen_then)
+          or put_pen == @pen())
     }
   }
 
@@ -82,14 +83,17 @@ pub fn Family.undo_trip(edit self, tag: Tag, session: Session, pen_now: fn(Pen) 
       animal.earlier_trips.get(back) is some(was)
         and kept.trip.pounds == was.trip.pounds
         and kept.trip.pen == was.trip.pen
-        and (went_by_it or put_pen == @pen or @is_recounted(old self, tag, session) or kept == was)
+        and (went_by_it
+          or put_pen == @pen()
+          or @is_recounted(old self, tag, session)
+          or kept == was)
     }
   }
 
   // Unless the family is sorted afresh or put back, nothing at all changes for the others.
   claim every at, other in old @members {
     went_by_it
-      or put_pen == @pen
+      or put_pen == @pen()
       or @is_recounted(old self, tag, session)
       or other.tag == tag
       or @members[at] == other
@@ -98,16 +102,16 @@ pub fn Family.undo_trip(edit self, tag: Tag, session: Session, pen_now: fn(Pen) 
   // A family that was sorted to be kept goes into a sale pen only if the goals now choose that.
   claim every animal in old @members {
     if animal.tag == tag
-        and animal.earlier_trips.last()?.family_pen is some(pen_then)
+        and animal.earlier_trips.last()?.sorting?.pen is some(pen_then)
         and pen_then.use is :keep
-        and animal.earlier_trips.last()?.put_in?.use != :sale
-        and @pen.use is :sale {
-      @pen == old @pen or @pen == chosen_pen(@members, session)
+        and animal.earlier_trips.last()?.overruled_put?.pen.use != :sale
+        and @pen().use is :sale {
+      @pen() == old @pen() or @pen() == chosen_pen(@members, session)
     }
   }
 
   // A calf's UNDO leaves a pinned cow where she is.
-  claim if is_pinned_calf { @is_pinned() and @pen == old @pen }
+  claim if is_pinned_calf { @is_pinned() and @pen() == old @pen() }
 
   // Otherwise the pen of a PUT that the trip overruled comes back, if that's allowed. If it had
   // pinned the cow, so does the pin.
@@ -115,11 +119,11 @@ pub fn Family.undo_trip(edit self, tag: Tag, session: Session, pen_now: fn(Pen) 
     if animal.tag == tag
         and not is_pinned_calf
         and animal.earlier_trips.last() is some(kept)
-        and kept.put_in is some(put_in)
-        and (kept.family_pen else put_in) == put_in
+        and kept.overruled_put?.pen is some(put_in)
+        and (kept.sorting?.pen else put_in) == put_in
         and pen_now(put_in) == put_in
         and is_allowed(@members, put_in) {
-      @pen == put_in
+      @pen() == put_in
         and (@is_pinned()
           or tag != @members[0].tag
           or animal.kind is not :cow
@@ -131,21 +135,21 @@ pub fn Family.undo_trip(edit self, tag: Tag, session: Session, pen_now: fn(Pen) 
   // that's still the pen. But a sale pen that the mistaken weight chose is given up, for the one
   // that the goals now choose. So is any pen, if that trip sorted the pair afresh, or if a calf's
   // UNDO leaves its mother counting differently.
-  claim if put_pen != @pen
+  claim if put_pen != @pen()
       and ((any other in old @members { other.tag != tag and other.is_through() })
         or any animal in old @members {
-          animal.tag == tag and animal.earlier_trips.last()?.family_pen is none
+          animal.tag == tag and animal.earlier_trips.last()?.sorting is none
         }) {
     if succeeds and (went_by_it or @is_recounted(old self, tag, session)) {
-      @pen == chosen_pen(@members, session) and @head().trip?.chose_pen != false
+      @pen() == chosen_pen(@members, session) and @head().trip?.chose_pen != false
     } else {
-      @pen == old @pen
+      @pen() == old @pen()
     }
   }
 
   claim if succeeds
       and not went_by_it
-      and put_pen != @pen
+      and put_pen != @pen()
       and not @is_recounted(old self, tag, session)
       and any other in old @members { other.tag != tag and other.is_through() } {
     every at, animal in old @members {
@@ -157,12 +161,12 @@ pub fn Family.undo_trip(edit self, tag: Tag, session: Session, pen_now: fn(Pen) 
   // Otherwise the family has its old pen back, if that's allowed.
   claim every at, animal in old @members {
     if animal.tag == tag
-        and animal.earlier_trips.last()?.family_pen is some(pen_then)
+        and animal.earlier_trips.last()?.sorting?.pen is some(pen_then)
         and (every other in old @members { other.tag == tag or other.trip is none })
         and pen_now(pen_then) == pen_then
         and animal.trip?.weaned_from == animal.earlier_trips.last()?.trip.weaned_from
         and is_allowed(old @members, pen_then) {
-      @pen == pen_then
+      @pen() == pen_then
         and @members[at].trip?.chose_pen == animal.earlier_trips.last()?.trip.chose_pen
     }
   }
@@ -208,31 +212,27 @@ fn Family.undo_sorting(
 
   // Only a fresh sorting, or a PUT's pen, makes the family forget its old ones.
   claim (mistaken is some(trip)
-      and (trip.resorted_pair or (trip.chose_pen and (old @pen).use is :sale)))
-    or (earlier?.put_in is some(put_in) and pen_now(put_in) == @pen)
+      and (trip.resorted_pair or (trip.chose_pen and (old @pen()).use is :sale)))
+    or (earlier?.overruled_put?.pen is some(put_in) and pen_now(put_in) == @pen())
     or @is_recounted(old self, (old @members)[at].tag, session)
     or every index, animal in old @members { @members[index].earlier_trips == animal.earlier_trips }
 
   tag = @members[at].tag
-  if earlier is some(kept) and kept.family_pen is some(pen_then) and not @is_another_through(tag) {
-    pen = pen_now(pen_then)
-    if can_go_back(@members, pen_then, pen) {
-      @pen = pen
-      @sorted_as_single = kept.sorted_as_single
-      @chosen_by = kept.chosen_by
-      if kept.put_in is not none { @members[at].is_put = true }
+  if earlier is some(kept) and kept.sorting is some(was) and not @is_another_through(tag) {
+    pen = pen_now(was.pen)
+    if can_go_back(@members, was.pen, pen) {
+      @sorting = Sorting { ..was, pen }
+      if kept.overruled_put is not none { @members[at].is_put = true }
     } else {
-      @pen = sort_by_head(edit @members, edit @sorted_as_single, edit @chosen_by, session)
+      @sorting = sort_by_goals(edit @members, session)
     }
-  } else if earlier is some(kept)
-      and kept.put_in is some(put_in)
-      and can_go_back(@members, put_in, pen_now(put_in)) {
-    @pen = pen_now(put_in)
-    @chosen_by = if at == 0 and kept.overruled_pin() { :pin } else { :put }
-    note_put(edit @members, at, edit @sorted_as_single, session)
+  } else if earlier?.overruled_put is some(put)
+      and can_go_back(@members, put.pen, pen_now(put.pen)) {
+    is_pin = at == 0 and put.may_pin()
+    @sorting = sort_by_put(edit @members, at, pen_now(put.pen), is_pin, session)
   } else if mistaken is some(trip)
-      and (trip.resorted_pair or (trip.chose_pen and @pen.use is :sale)) {
-    @pen = sort_afresh(edit @members, edit @sorted_as_single, edit @chosen_by, session)
+      and (trip.resorted_pair or (trip.chose_pen and @pen().use is :sale)) {
+    @sorting = sort_afresh(edit @members, session)
   } else if at > 0 {
     @recount(session)
   }

@@ -1,51 +1,61 @@
 // How a family gets its pen, and what it remembers of that for UNDO.
-part of family
+import ./animal { Animal }
+import ./goals { Subject }
+import ./session { Session }
+import ./terms { Pen, rest }
+
+// A family's pen, and how it got that.
+pub data Sorting {
+  pen: Pen = rest,          // Where all of them belong, once any of them is through.
+  as_single: Bool = false,  // How the head counted for the goals when that pen was chosen.
+  chosen_by: Chooser = :unnoted,
+}
+
+pub type Chooser =
+  | unnoted  // It has no pen yet, or that was saved before the server noted this.
+  | goals
+  | put
+  | pin  // A PUT of its head in a keep pen, which a cow's calves can't take her out of.
+
+// A PUT that was saved without a note is given the benefit of the doubt.
+pub fn Sorting.may_pin(self) -> Bool { @pen.use is :keep and @chosen_by is :pin | :unnoted }
 
 // ## Choosing a pen
 
-// Returns the pen that the goals choose by the head's latest weight, and notes that it did. Sets
-// `as_single` to how she counted.
-fn sort_by_head(
-  edit members: [Animal],
-  edit as_single: Bool,
-  edit chosen_by: Chooser,
-  session: Session,
-) -> Pen {
+// Tries the goals, by the head's latest weight, and marks that weight as the one that chose.
+pub fn sort_by_goals(edit members: [Animal], session: Session) -> Sorting {
   require members.size >= 1
 
-  claim session.can_choose(result) and result == chosen_pen(members, session)
-  claim as_single == session.has_all_due(members) and is_allowed(members, result)
+  claim session.can_choose(result.pen) and result.pen == chosen_pen(members, session)
+  claim result.as_single == session.has_all_due(members) and is_allowed(members, result.pen)
 
   if edit members[0].trip is some(trip) { trip.chose_pen = true }
-  as_single = session.counts_as_single(members)
-  chosen_by = :goals
-  session.choose_pen(members)
+  Sorting {
+    pen: session.choose_pen(members),
+    as_single: session.counts_as_single(members),
+    chosen_by: :goals,
+  }
 }
 
 // Sorts the family, and forgets how it was sorted before, so that no UNDO goes back to that.
-fn sort_afresh(
-  edit members: [Animal],
-  edit as_single: Bool,
-  edit chosen_by: Chooser,
-  session: Session?,
-) -> Pen {
+pub fn sort_afresh(edit members: [Animal], session: Session?) -> Sorting {
   require members.size >= 1
 
   claim if session is some(day) {
-    day.can_choose(result) and result == chosen_pen(members, day)
+    day.can_choose(result.pen) and result.pen == chosen_pen(members, day)
   } else {
-    result == rest
+    result.pen == rest
   }
 
-  claim if session is some(day) { as_single == day.has_all_due(members) }
-  claim if session is not none { is_allowed(members, result) }
+  claim if session is some(day) { result.as_single == day.has_all_due(members) }
+  claim if session is not none { is_allowed(members, result.pen) }
 
   // Every trip keeps its weight and its pen.
   claim every at, animal in old members { has_same_trips(members[at], animal) }
   claim every at, animal in old members { has_same_overrulings(members[at], animal) }
 
   claim every animal in members {
-    every earlier in animal.earlier_trips { earlier.family_pen is none }
+    every earlier in animal.earlier_trips { earlier.sorting is none }
   }
 
   claim if session is not none { members[0].trip?.chose_pen != false }
@@ -54,30 +64,32 @@ fn sort_afresh(
   for edit animal in members { animal.is_put = false }
 
   // Before the first session there are no goals, and nobody is through.
-  chosen_by = :goals
-  if session is some(day) {
-    sort_by_head(edit members, edit as_single, edit chosen_by, day)
-  } else {
-    rest
-  }
+  day = session else return Sorting { chosen_by: :goals }
+  sort_by_goals(edit members, day)
 }
 
-// Notes that a PUT of the animal at `at` chose the family's pen, and forgets how it was sorted
-// before. Sets `as_single` to how the head counts.
-fn note_put(edit members: [Animal], at: Size, edit as_single: Bool, session: Session) {
+// A PUT of the animal at `at` chooses the pen. The family forgets how it was sorted before.
+pub fn sort_by_put(
+  edit members: [Animal],
+  at: Size,
+  pen: Pen,
+  is_pin: Bool,
+  session: Session,
+) -> Sorting {
   require at < members.size and members[at].trip is not none
 
-  claim as_single == session.has_all_due(members) and members[at].is_put
+  claim result.as_single == session.has_all_due(members) and members[at].is_put
   claim every index, animal in old members { has_same_trips(members[index], animal) }
   claim every index, animal in old members { has_same_overrulings(members[index], animal) }
 
   forget_sortings(edit members)
   members[at].is_put = true
-  as_single = session.counts_as_single(members)
+  chosen_by: Chooser = if is_pin { :pin } else { :put }
+  Sorting { pen, as_single: session.counts_as_single(members), chosen_by }
 }
 
 // `pen` is what the name of the family's old pen stands for now.
-fn can_go_back(members: [Animal], pen_then: Pen, pen: Pen) -> Bool {
+pub fn can_go_back(members: [Animal], pen_then: Pen, pen: Pen) -> Bool {
   require members.size >= 1
 
   // Going back mustn't sell a family that's now held, or one that was sorted to be kept.
@@ -87,7 +99,7 @@ fn can_go_back(members: [Animal], pen_then: Pen, pen: Pen) -> Bool {
 }
 
 // No cow goes in a weaning pen, and a calf that the chute weaned goes in no other.
-fn is_right_kind(members: [Animal], pen: Pen) -> Bool {
+pub fn is_right_kind(members: [Animal], pen: Pen) -> Bool {
   require members.size >= 1
 
   if pen.is_weaning { members[0].kind is not :cow } else { members[0].weaned_from() is none }
@@ -102,20 +114,20 @@ fn forget_sortings(edit members: [Animal]) {
 
   claim every animal in members {
     animal.trip?.chose_pen != true
-      and every earlier in animal.earlier_trips { earlier.family_pen is none }
+      and every earlier in animal.earlier_trips { earlier.sorting is none }
   }
 
   for edit animal in members {
     if edit animal.trip is some(trip) { trip.chose_pen = false }
     for edit earlier in animal.earlier_trips {
-      earlier.family_pen = none
+      earlier.sorting = none
       earlier.trip.chose_pen = false
     }
   }
 }
 
 // Taking back one of the mother's trips no longer sorts the family afresh just because it did.
-fn forget_resorts(edit members: [Animal]) {
+pub fn forget_resorts(edit members: [Animal]) {
   claim every at, animal in old members { has_same_trips(members[at], animal) }
   claim every animal in members { animal.trip?.resorted_pair != true }
 
@@ -126,19 +138,19 @@ fn forget_resorts(edit members: [Animal]) {
 }
 
 // No UNDO goes back to an earlier PUT's pen after this, except to a pin of the head that's kept.
-fn forget_overruled_puts(edit members: [Animal], keeps_pin: Bool) {
+pub fn forget_overruled_puts(edit members: [Animal], keeps_pin: Bool) {
   require members.size >= 1
 
   claim every at, animal in old members { has_same_trips(members[at], animal) }
   claim every animal in members {
-    every earlier in animal.earlier_trips { keeps_pin or earlier.put_in is none }
+    every earlier in animal.earlier_trips { keeps_pin or earlier.overruled_put is none }
   }
 
   claim if keeps_pin { keeps_overruled_pin(members[0], (old members)[0]) }
 
   for at, edit animal in members {
     for edit earlier in animal.earlier_trips {
-      if not (keeps_pin and at == 0 and earlier.overruled_pin()) { earlier.put_in = none }
+      if not (keeps_pin and at == 0 and earlier.overruled_pin()) { earlier.overruled_put = none }
     }
   }
 }
@@ -147,7 +159,7 @@ fn forget_overruled_puts(edit members: [Animal], keeps_pin: Bool) {
 
 // The pen that the goals choose for these animals: by the mother and her latest weight, as a pair
 // if a calf isn't due, and as a held family if any of them is held.
-spec fn chosen_pen(members: [Animal], session: Session) -> Pen {
+pub spec fn chosen_pen(members: [Animal], session: Session) -> Pen {
   mother = members.first() else return rest
   goals.choose_pen(session.goals, Subject {
     animal: mother,
@@ -160,7 +172,7 @@ spec fn chosen_pen(members: [Animal], session: Session) -> Pen {
 }
 
 // Nothing about these animals bars them from the pen.
-spec fn is_allowed(members: [Animal], pen: Pen) -> Bool {
+pub spec fn is_allowed(members: [Animal], pen: Pen) -> Bool {
   head = members.first() else return true
   (every animal in members { animal.holds.size == 0 or pen.use is :keep })
     and if head.trip?.weaned_from is none {
@@ -171,7 +183,7 @@ spec fn is_allowed(members: [Animal], pen: Pen) -> Bool {
 }
 
 // The two differ at most in their trips' notes of how the family was sorted.
-spec fn has_same_trips(now: Animal, was: Animal) -> Bool {
+pub spec fn has_same_trips(now: Animal, was: Animal) -> Bool {
   (was.trip is not none or now == was)
     and now.trip?.pounds == was.trip?.pounds
     and now.trip?.pen == was.trip?.pen
@@ -185,21 +197,19 @@ spec fn has_same_trips(now: Animal, was: Animal) -> Bool {
 }
 
 // Its trips still say what they overruled, which no sorting forgets.
-spec fn has_same_overrulings(now: Animal, was: Animal) -> Bool {
+pub spec fn has_same_overrulings(now: Animal, was: Animal) -> Bool {
   now.trip?.resorted_pair == was.trip?.resorted_pair and every back, before in was.earlier_trips {
     now.earlier_trips.get(back) is some(kept)
-      and kept.put_in == before.put_in
-      and kept.chosen_by == before.chosen_by
+      and kept.overruled_put == before.overruled_put
+      and (kept.sorting is none or kept.sorting == before.sorting)
   }
 }
 
 // The same, for just a trip that overruled a pin.
-spec fn keeps_overruled_pin(now: Animal, was: Animal) -> Bool {
+pub spec fn keeps_overruled_pin(now: Animal, was: Animal) -> Bool {
   every back, before in was.earlier_trips {
     if before.overruled_pin() {
-      now.earlier_trips.get(back) is some(kept)
-        and kept.put_in == before.put_in
-        and kept.chosen_by == before.chosen_by
+      now.earlier_trips.get(back) is some(kept) and kept.overruled_put == before.overruled_put
     }
   }
 }
