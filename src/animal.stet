@@ -11,24 +11,15 @@ pub data Weighing { pounds: Pounds, date: time.Date }
 pub data Trip {
   pounds: Pounds,
   pen: Pen,
-  // The goals chose the family's pen by this weight, at the chute or later. Only a head's can.
-  chose_pen: Bool = false,
+  chose_pen: Bool = false,  // A mark, as sorting.stet explains.
   // Its mother, if the chute weaned it on this trip or an earlier one, until a PAIR of it.
   weaned_from: Tag? = none,
-  mother_serial: Int = 0,  // Which animal had that tag. Only the trip that weaned it says.
-  // A calf was through and they were for sale, so it sorted them afresh. A later PUT clears this.
-  resorted_pair: Bool = false,
+  mother_serial: Int = 0,       // Which animal had that tag. Only the trip that weaned it says.
+  resorted_pair: Bool = false,  // A mark.
 }
 
-// A trip that a later entry replaced, kept so that UNDO can bring it back.
-pub data EarlierTrip {
-  trip: Trip,
-  // How the family was sorted just before that entry, until it's sorted afresh.
-  sorting: Sorting?,
-  // The sorting by a PUT that the entry overruled, until the family's next PUT or pairing. A pin
-  // outlasts a pairing by UNDO.
-  overruled_put: Sorting? = none,
-}
+// A trip that a later entry replaced, kept so that UNDO can bring it back. The other two are marks.
+pub data EarlierTrip { trip: Trip, sorting: Sorting?, overruled_put: Sorting? = none }
 
 // Only means something for the trip of a family's head.
 pub fn EarlierTrip.overruled_pin(self) -> Bool { @overruled_put is some(put) and put.may_pin() }
@@ -44,7 +35,7 @@ pub data Animal {
   trip: Trip? = none,  // Its latest in this session. Only this one counts, so none counts twice.
   earlier_trips: List<EarlierTrip> = [],  // Its others in this session, oldest first.
   has_dropped_trips: Bool = false,  // It made still earlier ones, which there was no room for.
-  is_put: Bool = false,  // A PUT placed it, and the goals haven't sorted it since.
+  is_put: Bool = false,  // A mark, as sorting.stet explains.
 } where trip is not none or (earlier_trips.is_empty() and not has_dropped_trips and not is_put)
 
 pub fn Animal.is_held(self) -> Bool { not @holds.is_empty() }
@@ -54,7 +45,7 @@ pub fn Animal.is_through(self) -> Bool { @trip is not none }
 // Returns the mother of a calf that the chute weaned in this session.
 pub fn Animal.weaned_from(self) -> Tag? { @trip?.weaned_from }
 
-pub fn Animal.forget_weaning(edit self) {
+pub fn Animal.end_weaning(edit self) {
   if edit @trip is some(trip) { trip.weaned_from = none }
 }
 

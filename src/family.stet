@@ -8,9 +8,8 @@ import ./animal { Animal, EarlierTrip, Trip, Weighing }
 import ./refusal { Refusal }
 import ./session { Session }
 import ./sorting {
-  Chooser, Sorting, can_go_back, chosen_pen, forget_overruled_puts, forget_resorts,
-  has_same_overrulings, has_same_trips, is_allowed, is_right_kind, keeps_overruled_pin, sort_afresh,
-  sort_by_goals, sort_by_put,
+  Chooser, Sorting, can_go_back, chosen_pen, forget_marks, has_same_overrulings, has_same_trips,
+  is_allowed, is_right_kind, keeps_overruled_pin, sort_afresh, sort_by_goals, sort_by_put,
 }
 import ./terms { Label, Pen, Pounds, Tag, rest }
 

@@ -1,5 +1,20 @@
-// How a family gets its pen, and what it remembers of that for UNDO.
-import ./animal { Animal }
+// How a family gets its pen. Its Sorting says which pen that is now, and its animals carry five
+// marks:
+//
+//   EarlierTrip.sorting        The Sorting that the next entry found.
+//   EarlierTrip.overruled_put  The same, if it was a PUT of this animal and that entry overruled it.
+//   Trip.resorted_pair         This trip of the mother sorted a pair that was for sale afresh.
+//   Trip.chose_pen             The goals chose the pen by this weight of the head.
+//   Animal.is_put              A PUT placed this animal, and the goals haven't sorted it since.
+//
+// An UNDO goes by the first of the top four that applies, in that order (Family.undo_sorting). But
+// a pin beats them all in a calf's UNDO, and a cow is pinned while she has `is_put` and her Sorting
+// may pin.
+//
+// The table Cause says what ends each mark. Apart from that, a trip's marks go when it's taken
+// back, `is_put` goes when the animal's own trip sorts it or it's no longer through, and a new
+// session starts with none.
+import ./animal { Animal, Trip }
 import ./goals { Subject }
 import ./session { Session }
 import ./terms { Pen, rest }
@@ -22,33 +37,27 @@ pub fn Sorting.may_pin(self) -> Bool { @pen.use is :keep and @chosen_by is :pin 
 
 // ## Choosing a pen
 
-// Tries the goals, by the head's latest weight, and marks that weight as the one that chose.
-pub fn sort_by_goals(edit members: [Animal], session: Session) -> Sorting {
+// Tries the goals by the head's latest weight, and marks that weight as the one that chose.
+pub fn sort_by_goals(edit members: [Animal], session: Session?) -> Sorting {
   require members.size >= 1
 
-  claim session.can_choose(result.pen) and result.pen == chosen_pen(members, session)
-  claim result.as_single == session.has_all_due(members) and is_allowed(members, result.pen)
+  claim is_by_goals(result, members, session)
 
+  // Before the first session there are no goals, and nobody is through.
+  day = session else return Sorting { chosen_by: :goals }
   if edit members[0].trip is some(trip) { trip.chose_pen = true }
   Sorting {
-    pen: session.choose_pen(members),
-    as_single: session.counts_as_single(members),
+    pen: day.choose_pen(members),
+    as_single: day.counts_as_single(members),
     chosen_by: :goals,
   }
 }
 
-// Sorts the family, and forgets how it was sorted before, so that no UNDO goes back to that.
+// The same, but no UNDO goes back to how the family was sorted before.
 pub fn sort_afresh(edit members: [Animal], session: Session?) -> Sorting {
   require members.size >= 1
 
-  claim if session is some(day) {
-    day.can_choose(result.pen) and result.pen == chosen_pen(members, day)
-  } else {
-    result.pen == rest
-  }
-
-  claim if session is some(day) { result.as_single == day.has_all_due(members) }
-  claim if session is not none { is_allowed(members, result.pen) }
+  claim is_by_goals(result, members, session)
 
   // Every trip keeps its weight and its pen.
   claim every at, animal in old members { has_same_trips(members[at], animal) }
@@ -58,17 +67,11 @@ pub fn sort_afresh(edit members: [Animal], session: Session?) -> Sorting {
     every earlier in animal.earlier_trips { earlier.sorting is none }
   }
 
-  claim if session is not none { members[0].trip?.chose_pen != false }
-
-  forget_sortings(edit members)
-  for edit animal in members { animal.is_put = false }
-
-  // Before the first session there are no goals, and nobody is through.
-  day = session else return Sorting { chosen_by: :goals }
-  sort_by_goals(edit members, day)
+  forget_marks(edit members, :fresh_sorting)
+  sort_by_goals(edit members, session)
 }
 
-// A PUT of the animal at `at` chooses the pen. The family forgets how it was sorted before.
+// Gives the family the pen of a PUT of the animal at `at`, and marks that animal.
 pub fn sort_by_put(
   edit members: [Animal],
   at: Size,
@@ -82,7 +85,6 @@ pub fn sort_by_put(
   claim every index, animal in old members { has_same_trips(members[index], animal) }
   claim every index, animal in old members { has_same_overrulings(members[index], animal) }
 
-  forget_sortings(edit members)
   members[at].is_put = true
   chosen_by: Chooser = if is_pin { :pin } else { :put }
   Sorting { pen, as_single: session.counts_as_single(members), chosen_by }
@@ -105,54 +107,59 @@ pub fn is_right_kind(members: [Animal], pen: Pen) -> Bool {
   if pen.is_weaning { members[0].kind is not :cow } else { members[0].weaned_from() is none }
 }
 
-// ## Forgetting
+// ## What ends a mark
 
-// Forgets which pens the family had, and which weights chose them.
-fn forget_sortings(edit members: [Animal]) {
+// Each of these ends `sorting` and `chose_pen`, on all the trips. The columns say what else it
+// ends: `is_put`, `overruled_put`, the head's `overruled_put` if that may pin, and `resorted_pair`.
+pub table Cause | ends_is_put: Bool | ends_old_put: Bool | ends_old_pin: Bool | ends_resort: Bool {
+  fresh_sorting | true              | false              | false              | false
+  put           | false             | true               | true               | true
+  put_by_undo   | false             | false              | false              | false
+  pair          | true              | true               | true               | false
+  pair_by_undo  | true              | true               | false              | false
+}
+
+pub fn forget_marks(edit members: [Animal], cause: Cause) {
+  require members.size >= 1
+
   claim every at, animal in old members { has_same_trips(members[at], animal) }
-  claim every at, animal in old members { has_same_overrulings(members[at], animal) }
-
   claim every animal in members {
     animal.trip?.chose_pen != true
       and every earlier in animal.earlier_trips { earlier.sorting is none }
   }
 
-  for edit animal in members {
-    if edit animal.trip is some(trip) { trip.chose_pen = false }
-    for edit earlier in animal.earlier_trips {
-      earlier.sorting = none
-      earlier.trip.chose_pen = false
+  claim if cause is :fresh_sorting | :put_by_undo {
+    every at, animal in old members { has_same_overrulings(members[at], animal) }
+  }
+
+  claim if cause is :put | :pair {
+    every animal in members {
+      every earlier in animal.earlier_trips { earlier.overruled_put is none }
     }
   }
-}
 
-// Taking back one of the mother's trips no longer sorts the family afresh just because it did.
-pub fn forget_resorts(edit members: [Animal]) {
-  claim every at, animal in old members { has_same_trips(members[at], animal) }
-  claim every animal in members { animal.trip?.resorted_pair != true }
-
-  for edit animal in members {
-    if edit animal.trip is some(trip) { trip.resorted_pair = false }
-    for edit earlier in animal.earlier_trips { earlier.trip.resorted_pair = false }
-  }
-}
-
-// No UNDO goes back to an earlier PUT's pen after this, except to a pin of the head that's kept.
-pub fn forget_overruled_puts(edit members: [Animal], keeps_pin: Bool) {
-  require members.size >= 1
-
-  claim every at, animal in old members { has_same_trips(members[at], animal) }
-  claim every animal in members {
-    every earlier in animal.earlier_trips { keeps_pin or earlier.overruled_put is none }
+  claim if cause is :put {
+    every animal in members { animal.trip?.resorted_pair != true }
   }
 
-  claim if keeps_pin { keeps_overruled_pin(members[0], (old members)[0]) }
+  claim if cause is :pair_by_undo { keeps_overruled_pin(members[0], (old members)[0]) }
 
   for at, edit animal in members {
+    if cause.ends_is_put { animal.is_put = false }
+    if edit animal.trip is some(trip) { unmark(edit trip, cause) }
     for edit earlier in animal.earlier_trips {
-      if not (keeps_pin and at == 0 and earlier.overruled_pin()) { earlier.overruled_put = none }
+      is_pin = at == 0 and earlier.overruled_pin()
+      is_ended = if is_pin { cause.ends_old_pin } else { cause.ends_old_put }
+      if is_ended { earlier.overruled_put = none }
+      earlier.sorting = none
+      unmark(edit earlier.trip, cause)
     }
   }
+}
+
+fn unmark(edit trip: Trip, cause: Cause) {
+  trip.chose_pen = false
+  if cause.ends_resort { trip.resorted_pair = false }
 }
 
 // ## Terms for claims
@@ -169,6 +176,16 @@ pub spec fn chosen_pen(members: [Animal], session: Session) -> Pen {
     is_held: any animal in members { animal.holds.size > 0 },
     needs_weaning_pen: mother.trip?.weaned_from is not none,
   })
+}
+
+// The goals chose this for these animals, as they are now.
+spec fn is_by_goals(sorting: Sorting, members: [Animal], session: Session?) -> Bool {
+  day = session else return sorting.pen == rest
+  day.can_choose(sorting.pen)
+    and sorting.pen == chosen_pen(members, day)
+    and is_allowed(members, sorting.pen)
+    and sorting.as_single == day.has_all_due(members)
+    and members.first()?.trip?.chose_pen != false
 }
 
 // Nothing about these animals bars them from the pen.

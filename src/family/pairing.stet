@@ -61,11 +61,11 @@ pub fn Family.adopt(edit self, take calf: Animal, session: Session?, is_undo: Bo
 
   @check_can_nurse(calf)
   @members[0].kind = :cow
-  @members[0].forget_weaning()
-  calf.forget_weaning()
+  @members[0].end_weaning()
+  calf.end_weaning()
   @members.push(calf)
-  forget_overruled_puts(edit @members, keeps_pin: is_undo)
-  @sorting = sort_afresh(edit @members, session)
+  forget_marks(edit @members, if is_undo { :pair_by_undo } else { :pair })
+  @sorting = sort_by_goals(edit @members, session)
 }
 
 // Pairs a calf again whose weaning was a mistake. A mother who's pinned keeps her pen. So does any
@@ -115,6 +115,7 @@ pub fn Family.reunite(edit self, take calf: Animal, calf_pen: Pen, session: Sess
     @adopt(calf, session, is_undo: true)
     if is_put and can_go_back(@members, calf_pen, calf_pen) {
       at = @members.size - 1
+      forget_marks(edit @members, :put_by_undo)
       @sorting = sort_by_put(edit @members, at, calf_pen, is_pin: false, session)
     }
 
@@ -122,21 +123,10 @@ pub fn Family.reunite(edit self, take calf: Animal, calf_pen: Pen, session: Sess
   }
 
   @check_can_nurse(calf)
-  forget_own_pens(edit calf)
+  calf.end_weaning()
   @members.push(calf)
+  forget_marks(edit @members[@members.size - 1..], :pair)
   @recount(session)
-}
-
-// The calf goes by its mother's pen from now on, so no UNDO goes back to one that it had.
-fn forget_own_pens(edit calf: Animal) {
-  calf.is_put = false
-  calf.forget_weaning()
-  if edit calf.trip is some(trip) { trip.chose_pen = false }
-  for edit earlier in calf.earlier_trips {
-    earlier.sorting = none
-    earlier.overruled_put = none
-    earlier.trip.chose_pen = false
-  }
 }
 
 // The head is in a sale pen that another cow's weight chose, or an UNDO could put her back in one.

@@ -51,8 +51,7 @@ pub fn Family.put_in(edit self, tag: Tag, pen: Pen, session: Session) {
 
   if not is_right_kind(@members, pen) { fail Refusal.other_weaning_use(pen) }
   is_pin = if at == 0 { pen.use is :keep } else { @is_pinned() and pen == @pen() }
-  forget_resorts(edit @members)
-  forget_overruled_puts(edit @members, keeps_pin: false)
+  forget_marks(edit @members, :put)
   stand_in(edit @members[at], pen)
   @sorting = sort_by_put(edit @members, at, pen, is_pin, session)
 }

@@ -229,6 +229,7 @@ fn Family.undo_sorting(
   } else if earlier?.overruled_put is some(put)
       and can_go_back(@members, put.pen, pen_now(put.pen)) {
     is_pin = at == 0 and put.may_pin()
+    forget_marks(edit @members, :put_by_undo)
     @sorting = sort_by_put(edit @members, at, pen_now(put.pen), is_pin, session)
   } else if mistaken is some(trip)
       and (trip.resorted_pair or (trip.chose_pen and @pen().use is :sale)) {
