@@ -125,45 +125,62 @@ pub fn State.pair(edit self, calf: Tag, mother: Tag) {
   family = @family_of(mother)
   if family.head().tag == mother and family.calves().any(animal => animal.tag == calf) { return }
 
-  _ = @join(calf, mother, is_undo: false)
+  var (joined, single) = @families_to_pair(calf, mother)
+  joined.adopt(single.head(), @session)
+  @save_pairing(joined, calf)
 }
 
-// Moves the calf into the mother's family, for a PAIR or an UNDO, and returns that family.
-fn State.join(edit self, calf: Tag, mother: Tag, is_undo: Bool) -> Family {
+// Pairs a calf again for an UNDO, and returns its mother's family.
+fn State.reunite(edit self, calf: Tag, mother: Tag, session: Session) -> Family {
+  proved require @session == session
+
   claim @keeps_all_of(old self)
   claim @session == old @session
   claim if fails { identical(self, old self) }
   claim if succeeds and (old self).is_keyed() { @nurses(mother, calf) }
   claim if succeeds { @families.row(result.head().tag) == result }
 
-  var family = @family_of(mother)
-  if family.head().tag != mother { fail Refusal.unweaned(mother) }
+  var (joined, single) = @families_to_pair(calf, mother)
+  joined.reunite(single.head(), single.pen(), session)
+  @save_pairing(joined, calf)
+  joined
+}
+
+// Returns the mother's family and the calf's.
+fn State.families_to_pair(self, calf: Tag, mother: Tag) -> (Family, Family) {
+  hers = @family_of(mother)
+  if hers.head().tag != mother { fail Refusal.unweaned(mother) }
 
   single = @family_of(calf)
   single.check_is_alone(calf)
   if calf == mother { fail Refusal.not_a_mother(mother, calf) }
-  if is_undo {
-    family.reunite(single.head(), single.pen(), @open_session())
-  } else {
-    family.adopt(single.head(), @session)
+  (hers, single)
+}
+
+// Stores a family that has taken in the calf, in place of the two that there were.
+fn State.save_pairing(edit self, joined: Family, calf: Tag) {
+  proved require every pen: Pen {
+    if joined.occupies(pen) { @is_in_use(pen) }
   }
+
+  proved require if @is_keyed() {
+    joined.head().tag != calf
+      and @families.row(calf) is some(single)
+      and single.members.size == 1
+      and @families.row(joined.head().tag) is some(hers)
+      and joined.joins(hers, single)
+  }
+
+  claim @keeps_all_of(old self)
+  claim @session == old @session and @families.row(joined.head().tag) == joined
 
   spec before = self
   @families.remove(calf)
-  @save_family(family)
-
-  // The mother's row now has all that the two rows had.
-  prove if before.is_keyed() {
-    before.families.row(calf) == single
-      and before.families.row(mother) is some(was)
-      and @families.row(mother) is some(now)
-      and now.joins(was, single)
-  }
+  @save_family(joined)
 
   // These parts of the claim are quicker to prove by themselves.
   prove @uses_only_pens_of(before)
   prove if before.is_keyed() { @keeps_herd_of(before) }
-  family
 }
 
 pub fn State.wean(edit self, calf: Tag) {
@@ -575,7 +592,7 @@ pub fn State.undo_trip(edit self, tag: Tag) -> Family {
   claim @session == old @session
 
   // It pairs a calf only with the animal whose tag and serial number that trip noted.
-  claim before State.join(_, calf, mother, _) {
+  claim before State.reunite(_, calf, mother, _) {
     calf == tag
       and (old self).family_of(tag).member(tag) returns animal
       and animal.trip is some(trip)
@@ -599,7 +616,7 @@ pub fn State.undo_trip(edit self, tag: Tag) -> Family {
   var family = @undo_in_family(tag, session)
   if weaned_from is some(mother) and family.member(tag).weaned_from() is none {
     // If PAIR would refuse them, or she's gone, the calf stays weaned, as if by hand.
-    family = @join(tag, mother, is_undo: true) catch _ { family }
+    family = @reunite(tag, mother, session) catch _ { family }
   }
 
   proof if @has_one_pen_per_name() {

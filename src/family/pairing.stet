@@ -18,10 +18,20 @@ fn Family.check_can_nurse(self, calf: Animal) {
   if @calves().size >= max_calves { fail Refusal.too_many_calves(mother) }
 }
 
-// Makes `calf` one of the head's calves. A heifer becomes a cow with her first. The family is
-// sorted afresh, since it isn't the one that the goals were tried on. Neither of the two counts as
-// weaned by the chute any longer.
-pub fn Family.adopt(edit self, take calf: Animal, session: Session?, is_undo: Bool = false) {
+// Makes `calf` one of the head's calves. A heifer becomes a cow with her first, and neither of the
+// two counts as weaned by the chute any longer.
+fn add_calf(edit members: List<Animal>, take calf: Animal) {
+  require members.size >= 1
+
+  members[0].kind = :cow
+  members[0].end_weaning()
+  calf.end_weaning()
+  members.push(calf)
+}
+
+// Pairs a calf for PAIR. The family is sorted afresh, since it isn't the one that the goals were
+// tried on.
+pub fn Family.adopt(edit self, take calf: Animal, session: Session?) {
   proved require not @has(calf.tag)
 
   claim if fails { self == old self }
@@ -54,23 +64,16 @@ pub fn Family.adopt(edit self, take calf: Animal, session: Session?, is_undo: Bo
 
   claim if succeeds { @has_taken_in(old self, old calf) }
 
-  claim if is_undo { keeps_overruled_pin(@members[0], (old @members)[0]) }
-
   // The others keep their places.
   claim every at, animal in old @members { @members[at].tag == animal.tag }
 
   @check_can_nurse(calf)
-  @members[0].kind = :cow
-  @members[0].end_weaning()
-  calf.end_weaning()
-  @members.push(calf)
-  forget_marks(edit @members, if is_undo { :pair_by_undo } else { :pair })
+  add_calf(edit @members, calf)
+  forget_marks(edit @members, :pair)
   @sorting = sort_by_goals(edit @members, session)
 }
 
-// Pairs a calf again whose weaning was a mistake. A mother who's pinned keeps her pen. So does any
-// other if she still counts as she did, unless the calf is held or through. Then they're sorted
-// afresh, or go to `calf_pen` if a PUT chose that and they may.
+// Pairs a calf again for an UNDO of the trip that weaned it. That UNDO has left it in `calf_pen`.
 pub fn Family.reunite(edit self, take calf: Animal, calf_pen: Pen, session: Session) {
   proved require not @has(calf.tag)
 
@@ -107,26 +110,27 @@ pub fn Family.reunite(edit self, take calf: Animal, calf_pen: Pen, session: Sess
     }
   }
 
-  // She's a heifer only if she was given the mother's tag before animals had serial numbers.
-  needs_sorting =
-    calf.is_held() or calf.is_through() or @head().kind is not :cow or @has_inherited_sale_pen()
-  if needs_sorting and not @is_pinned() {
-    is_put = calf.is_put
-    @adopt(calf, session, is_undo: true)
-    if is_put and can_go_back(@members, calf_pen, calf_pen) {
-      at = @members.size - 1
-      forget_marks(edit @members, :put_by_undo)
-      @sorting = sort_by_put(edit @members, at, calf_pen, is_pin: false, session)
-    }
-
-    return
-  }
-
   @check_can_nurse(calf)
-  calf.end_weaning()
-  @members.push(calf)
-  forget_marks(edit @members[@members.size - 1..], :pair)
-  @recount(session)
+  joins_her_pen = @is_pinned() or not @needs_sorting_with(calf)
+  was_put = calf.is_put
+  at = @members.size
+  add_calf(edit @members, calf)
+  if joins_her_pen {
+    forget_marks(edit @members[at..], :pair)  // Only the calf's are out of date.
+    @recount(session)
+  } else if was_put and can_go_back(@members, calf_pen, calf_pen) {
+    forget_marks(edit @members, :pair_by_undo)
+    @sorting = sort_by_put(edit @members, at, calf_pen, is_pin: false, session)
+  } else {
+    forget_marks(edit @members, :pair_by_undo)
+    @sorting = sort_by_goals(edit @members, session)
+  }
+}
+
+// The family's pen won't do for it with this calf back, even if the mother counts as she did.
+fn Family.needs_sorting_with(self, calf: Animal) -> Bool {
+  // She's a heifer only if she was given the mother's tag before animals had serial numbers.
+  calf.is_held() or calf.is_through() or @head().kind is not :cow or @has_inherited_sale_pen()
 }
 
 // The head is in a sale pen that another cow's weight chose, or an UNDO could put her back in one.
