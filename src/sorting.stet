@@ -14,7 +14,7 @@
 // The table Cause says what ends each mark. Apart from that, a trip's marks go when it's taken
 // back, `is_put` goes when the animal's own trip sorts it or it's no longer through, and a new
 // session starts with none.
-import ./animal { Animal, Trip }
+import ./animal { Animal, EarlierTrip, Trip }
 import ./goals { Subject }
 import ./session { Session }
 import ./terms { Pen, rest }
@@ -122,6 +122,7 @@ pub table Cause | ends_is_put: Bool | ends_old_put: Bool | ends_old_pin: Bool | 
 pub fn forget_marks(edit members: [Animal], cause: Cause) {
   require members.size >= 1
 
+  claim every at, animal in old members { has_forgotten(members[at], animal, cause, at == 0) }
   claim every at, animal in old members { has_same_trips(members[at], animal) }
   claim every animal in members {
     animal.trip?.chose_pen != true
@@ -145,15 +146,25 @@ pub fn forget_marks(edit members: [Animal], cause: Cause) {
   claim if cause is :pair_by_undo { keeps_overruled_pin(members[0], (old members)[0]) }
 
   for at, edit animal in members {
-    if cause.ends_is_put { animal.is_put = false }
-    if edit animal.trip is some(trip) { unmark(edit trip, cause) }
-    for edit earlier in animal.earlier_trips {
-      is_pin = at == 0 and earlier.overruled_pin()
-      is_ended = if is_pin { cause.ends_old_pin } else { cause.ends_old_put }
-      if is_ended { earlier.overruled_put = none }
-      earlier.sorting = none
-      unmark(edit earlier.trip, cause)
+    invariant every done in 0..at {
+      has_forgotten(members[done], (old members)[done], cause, done == 0)
     }
+
+    forget_own_marks(edit animal, cause, is_head: at == 0)
+  }
+}
+
+fn forget_own_marks(edit animal: Animal, cause: Cause, is_head: Bool) {
+  claim has_forgotten(animal, old animal, cause, is_head)
+
+  if cause.ends_is_put { animal.is_put = false }
+  if edit animal.trip is some(trip) { unmark(edit trip, cause) }
+  for edit earlier in animal.earlier_trips {
+    is_pin = is_head and earlier.overruled_pin()
+    is_ended = if is_pin { cause.ends_old_pin } else { cause.ends_old_put }
+    if is_ended { earlier.overruled_put = none }
+    earlier.sorting = none
+    unmark(edit earlier.trip, cause)
   }
 }
 
@@ -197,6 +208,34 @@ pub spec fn is_allowed(members: [Animal], pen: Pen) -> Bool {
     } else {
       pen.is_weaning
     }
+}
+
+// The two differ just in the marks that `cause` ends.
+spec fn has_forgotten(now: Animal, was: Animal, cause: Cause, is_head: Bool) -> Bool {
+  now == Animal {
+    ..was,
+    trip: if was.trip is some(trip) { unmarked(trip, cause) } else { none },
+    earlier_trips: now.earlier_trips,
+    is_put: was.is_put and not cause.ends_is_put,
+  }
+    and now.earlier_trips.size == was.earlier_trips.size
+    and every back, kept in was.earlier_trips {
+      is_ended = if is_head and kept.overruled_pin() {
+        cause.ends_old_pin
+      } else {
+        cause.ends_old_put
+      }
+
+      now.earlier_trips[back] == EarlierTrip {
+        trip: unmarked(kept.trip, cause),
+        sorting: none,
+        overruled_put: if is_ended { none } else { kept.overruled_put },
+      }
+    }
+}
+
+spec fn unmarked(trip: Trip, cause: Cause) -> Trip {
+  Trip { ..trip, chose_pen: false, resorted_pair: trip.resorted_pair and not cause.ends_resort }
 }
 
 // The two differ at most in their trips' notes of how the family was sorted.
