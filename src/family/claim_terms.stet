@@ -53,6 +53,11 @@ pub spec fn Family.is_all_in(self, pen: Pen) -> Bool {
   @pen() == pen and every animal in @members { animal.trip?.pen == pen }
 }
 
+// Another of the family than this animal is through.
+spec fn Family.has_company_for(self, tag: Tag) -> Bool {
+  any other in @members { other.tag != tag and other.trip is not none }
+}
+
 // `tag` is a calf, and its mother doesn't count as she did when the pen in `before` was chosen.
 // That doesn't matter if she's pinned.
 spec fn Family.is_recounted(self, before: Family, tag: Tag, session: Session) -> Bool {
@@ -64,7 +69,7 @@ spec fn Family.is_recounted(self, before: Family, tag: Tag, session: Session) ->
 // A trip of this animal sorts the family afresh, though another of it may be through.
 spec fn Family.is_resorted_by(self, tag: Tag) -> Bool {
   if tag == @members[0].tag {
-    @is_sold_by_goals() and any other in @members { other.tag != tag and other.trip is not none }
+    @is_sold_by_goals() and @has_company_for(tag)
   } else {
     @sorting.as_single and not @is_pinned()
   }

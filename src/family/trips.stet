@@ -10,7 +10,6 @@ pub fn Family.record_trip(edit self, tag: Tag, pounds: Pounds, session: Session)
 
   // The animal goes to the family's pen, and its trip replaces any earlier one.
   claim succeeds == (old @members).any(animal => animal.tag == tag)
-  claim @members.size == (old @members).size
   claim if succeeds {
     any animal in @members {
       animal.tag == tag and animal.trip?.pounds == pounds and animal.trip?.pen == @pen()
@@ -18,7 +17,7 @@ pub fn Family.record_trip(edit self, tag: Tag, pounds: Pounds, session: Session)
   }
 
   // The first of the family through gets the pen that the goals choose.
-  claim if succeeds and every other in old @members { other.tag == tag or other.trip is none } {
+  claim if succeeds and not (old self).has_company_for(tag) {
     @pen() == chosen_pen(@members, session)
   }
 
@@ -34,12 +33,7 @@ pub fn Family.record_trip(edit self, tag: Tag, pounds: Pounds, session: Session)
   }
 
   // A pinned cow is sorted again only by a trip of her own, with no calf through.
-  claim if (old self).is_pinned()
-      and any other in old @members { other.tag != tag and other.trip is not none } {
-    @is_pinned() and @pen() == old @pen()
-  }
-
-  claim if (old self).is_pinned() and tag != @members[0].tag {
+  claim if (old self).is_pinned() and (old self).has_company_for(tag) {
     @is_pinned() and @pen() == old @pen()
   }
 

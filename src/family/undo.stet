@@ -4,110 +4,52 @@ part of family
 // Takes back the animal's latest trip, and brings back the one before it. `pen_now` gives what an
 // earlier pen's name stands for now, since a goal may have given it the other use.
 pub fn Family.undo_trip(edit self, tag: Tag, session: Session, pen_now: fn(Pen) -> Pen) {
-  // This is the calf of a cow that's pinned.
-  spec is_pinned_calf = (old self).is_pinned() and tag != (old @members)[0].tag
-
-  // The family is in a sale pen that the mistaken weight chose, or that trip sorted it afresh.
-  spec went_by_it = not is_pinned_calf and any animal in old @members {
-    animal.tag == tag
-      and animal.trip is some(trip)
-      and (trip.resorted_pair or (trip.chose_pen and (old @pen()).use is :sale))
-  }
-
-  // The pen of a PUT that the trip overruled.
+  // The animal as it was, the trip that comes back, and the pens that its marks name.
   spec undone = (old @members).first_where(animal => animal.tag == tag)
-  spec put_pen = (undone?.earlier_trips.last()?.overruled_put?.pen).map(pen => pen_now(pen))
+  spec kept = undone?.earlier_trips.last()
+  spec pen_then = kept?.sorting?.pen
+  spec put_pen = kept?.overruled_put.map(put => pen_now(put.pen))
+
+  spec has_company = (old self).has_company_for(tag)
+  spec is_pinned_calf = (old self).is_pinned_calf(tag)
 
   // It's refused only for another family's tag, or if the trip before is no longer kept.
-  claim succeeds == any animal in old @members {
-    animal.tag == tag and (animal.earlier_trips.size > 0 or not animal.has_dropped_trips)
-  }
+  claim succeeds == (kept is not none or undone?.has_dropped_trips == false)
 
-  // It's back in the pen that has the name of its old one, and any other pen that comes into use is
-  // the family's old one or a PUT's, or is chosen by the goals.
-  claim every at, animal in old @members {
-    if succeeds and animal.tag == tag {
-      @members[at].trip?.pen == animal.earlier_trips.last().map(kept => pen_now(kept.trip.pen))
-        and (@pen() == old @pen()
-          or session.can_choose(@pen())
-          or animal.earlier_trips.last()?.sorting?.pen is some(pen_then)
-            and @pen() == pen_now(pen_then)
-          or put_pen == @pen())
+  // The animal has its earlier trip again, in the pen that has the name of its old one. The others
+  // keep their weights, pens and records.
+  claim if succeeds {
+    every at, was in old @members {
+      if was.tag == tag {
+        has_last_trip_back(@members[at], was)
+          and @members[at].trip?.pen == was.earlier_trips.last().map(last => pen_now(last.trip.pen))
+      } else {
+        has_same_record(@members[at], was)
+      }
     }
   }
 
-  claim @members.size == (old @members).size
-
-  // The animal has its earlier weight again, and the others keep their weights, pens and records.
-  claim every at, animal in old @members {
-    if succeeds and animal.tag == tag {
-      @members[at].trip?.pounds == animal.earlier_trips.last()?.trip.pounds
-        and @members[at].earlier_trips.size == max(animal.earlier_trips.size - 1, 0)
-    } else if succeeds {
-      @members[at].trip?.pounds == animal.trip?.pounds
-        and @members[at].trip?.pen == animal.trip?.pen
-        and @members[at].earlier_trips.size == animal.earlier_trips.size
-        and Animal {
-          ..@members[at],
-          trip: animal.trip,
-          earlier_trips: animal.earlier_trips,
-          is_put: animal.is_put,
-        } == animal
-    } else {
-      true
+  // The trips before those are all still there. Unless the family is sorted afresh or put back, so
+  // are their marks, and nothing at all changes for the others.
+  claim every at, was in old @members { has_trips_from(@members[at], was) }
+  claim @is_resorted_by_undo(old self, tag, session)
+    or put_pen == @pen()
+    or every at, was in old @members {
+      has_marks_from(@members[at], was) and (was.tag == tag or @members[at] == was)
     }
-  }
 
-  // The trip that's back says what it did, for when it's taken back in turn.
-  claim every at, animal in old @members {
-    if succeeds and animal.tag == tag {
-      @members[at].trip?.resorted_pair == animal.earlier_trips.last()?.trip.resorted_pair
-        and @members[at].trip?.mother_serial == animal.earlier_trips.last()?.trip.mother_serial
-    }
-  }
-
-  // A calf stays weaned, unless this is the trip that weaned it.
-  claim every at, animal in old @members {
-    if succeeds
-        and animal.tag == tag
-        and animal.earlier_trips.last() is some(kept)
-        and animal.trip?.weaned_from == kept.trip.weaned_from {
-      @members[at].trip?.weaned_from == kept.trip.weaned_from
-    }
-  }
-
-  // The trips before those are all still there. Only a fresh sorting, or a PUT's pen, makes the
-  // family forget its old ones.
-  claim every at, animal in old @members {
-    every back, kept in @members[at].earlier_trips {
-      animal.earlier_trips.get(back) is some(was)
-        and kept.trip.pounds == was.trip.pounds
-        and kept.trip.pen == was.trip.pen
-        and (went_by_it
-          or put_pen == @pen()
-          or @is_recounted(old self, tag, session)
-          or kept == was)
-    }
-  }
-
-  // Unless the family is sorted afresh or put back, nothing at all changes for the others.
-  claim every at, other in old @members {
-    went_by_it
+  // Any new pen of the family's is its old one or a PUT's, or is chosen by the goals.
+  claim if succeeds and @pen() != old @pen() {
+    (pen_then is some(pen) and @pen() == pen_now(pen))
       or put_pen == @pen()
-      or @is_recounted(old self, tag, session)
-      or other.tag == tag
-      or @members[at] == other
+      or session.can_choose(@pen())
   }
 
   // A family that was sorted to be kept goes into a sale pen only if the goals now choose that.
-  claim every animal in old @members {
-    if animal.tag == tag
-        and animal.earlier_trips.last()?.sorting?.pen is some(pen_then)
-        and pen_then.use is :keep
-        and animal.earlier_trips.last()?.overruled_put?.pen.use != :sale
-        and @pen().use is :sale {
-      @pen() == old @pen() or @pen() == chosen_pen(@members, session)
-    }
+  claim if pen_then?.use == :keep
+      and kept?.overruled_put?.pen.use != :sale
+      and @pen().use is :sale {
+    @pen() == old @pen() or @pen() == chosen_pen(@members, session)
   }
 
   // A calf's UNDO leaves a pinned cow where she is.
@@ -115,59 +57,37 @@ pub fn Family.undo_trip(edit self, tag: Tag, session: Session, pen_now: fn(Pen) 
 
   // Otherwise the pen of a PUT that the trip overruled comes back, if that's allowed. If it had
   // pinned the cow, so does the pin.
-  claim every animal in old @members {
-    if animal.tag == tag
-        and not is_pinned_calf
-        and animal.earlier_trips.last() is some(kept)
-        and kept.overruled_put?.pen is some(put_in)
-        and (kept.sorting?.pen else put_in) == put_in
-        and pen_now(put_in) == put_in
-        and is_allowed(@members, put_in) {
-      @pen() == put_in
-        and (@is_pinned()
-          or tag != @members[0].tag
-          or animal.kind is not :cow
-          or not kept.overruled_pin())
+  spec is_head_cow = tag == (old @members)[0].tag and undone?.kind == :cow
+  claim if not is_pinned_calf
+      and kept?.overruled_put is some(put)
+      and (kept?.sorting else put) == put {
+    if pen_now(put.pen) == put.pen and is_allowed(@members, put.pen) {
+      @pen() == put.pen and (@is_pinned() or not (is_head_cow and put.may_pin()))
     }
   }
 
   // Apart from that, if another of the family is in a pen, or it has been sorted afresh since,
-  // that's still the pen. But a sale pen that the mistaken weight chose is given up, for the one
-  // that the goals now choose. So is any pen, if that trip sorted the pair afresh, or if a calf's
-  // UNDO leaves its mother counting differently.
-  claim if put_pen != @pen()
-      and ((any other in old @members { other.tag != tag and other.is_through() })
-        or any animal in old @members {
-          animal.tag == tag and animal.earlier_trips.last()?.sorting is none
-        }) {
-    if succeeds and (went_by_it or @is_recounted(old self, tag, session)) {
+  // that's still the pen, unless this sorts it afresh.
+  claim if put_pen != @pen() and (has_company or (undone is not none and pen_then is none)) {
+    if succeeds and @is_resorted_by_undo(old self, tag, session) {
       @pen() == chosen_pen(@members, session) and @head().trip?.chose_pen != false
     } else {
       @pen() == old @pen()
     }
   }
 
+  // If that pen stays, so does the mark on the weight that's back.
   claim if succeeds
-      and not went_by_it
+      and has_company
       and put_pen != @pen()
-      and not @is_recounted(old self, tag, session)
-      and any other in old @members { other.tag != tag and other.is_through() } {
-    every at, animal in old @members {
-      animal.tag != tag
-        or @members[at].trip?.chose_pen == animal.earlier_trips.last()?.trip.chose_pen
-    }
+      and not @is_resorted_by_undo(old self, tag, session) {
+    @has_choosing_mark(tag, kept?.trip.chose_pen)
   }
 
   // Otherwise the family has its old pen back, if that's allowed.
-  claim every at, animal in old @members {
-    if animal.tag == tag
-        and animal.earlier_trips.last()?.sorting?.pen is some(pen_then)
-        and (every other in old @members { other.tag == tag or other.trip is none })
-        and pen_now(pen_then) == pen_then
-        and animal.trip?.weaned_from == animal.earlier_trips.last()?.trip.weaned_from
-        and is_allowed(old @members, pen_then) {
-      @pen() == pen_then
-        and @members[at].trip?.chose_pen == animal.earlier_trips.last()?.trip.chose_pen
+  claim if not has_company and undone?.trip?.weaned_from == kept?.trip.weaned_from {
+    if pen_then is some(pen) and pen_now(pen) == pen and is_allowed(old @members, pen) {
+      @pen() == pen and @has_choosing_mark(tag, kept?.trip.chose_pen)
     }
   }
 
@@ -176,17 +96,18 @@ pub fn Family.undo_trip(edit self, tag: Tag, session: Session, pen_now: fn(Pen) 
   earlier = @members[at].earlier_trips.pop()
   if earlier is none and @members[at].has_dropped_trips { fail Refusal.trip_not_kept(tag) }
   if earlier is none { @members[at].is_put = false }
-  @members[at].trip = earlier.map(kept => Trip {
-    ..kept.trip,
-    pen: pen_now(kept.trip.pen),
+  @members[at].trip = earlier.map(last => Trip {
+    ..last.trip,
+    pen: pen_now(last.trip.pen),
     // A weaning that a PAIR has ended doesn't come back.
-    weaned_from: if mistaken?.weaned_from is none { none } else { kept.trip.weaned_from },
+    weaned_from: if mistaken?.weaned_from is none { none } else { last.trip.weaned_from },
   })
 
   if at == 0 or not @is_pinned() { @undo_sorting(at, mistaken, earlier, session, pen_now) }
 }
 
-// Chooses the family's pen, once the `mistaken` trip of the animal at `at` has been taken back.
+// Chooses the family's pen, once the `mistaken` trip of the animal at `at` has been taken back. The
+// branches go by the marks that sorting.stet explains, and NOTES.md lists them in a user's words.
 fn Family.undo_sorting(
   edit self,
   at: Size,
@@ -201,18 +122,10 @@ fn Family.undo_sorting(
     has_same_trips(@members[index], animal) and has_same_overrulings(@members[index], animal)
   }
 
-  claim every index, animal in old @members {
-    Animal {
-      ..@members[index],
-      trip: animal.trip,
-      earlier_trips: animal.earlier_trips,
-      is_put: animal.is_put,
-    } == animal
-  }
+  claim every index, animal in old @members { differs_only_in_trips(@members[index], animal) }
 
   // Only a fresh sorting, or a PUT's pen, makes the family forget its old ones.
-  claim (mistaken is some(trip)
-      and (trip.resorted_pair or (trip.chose_pen and (old @pen()).use is :sale)))
+  claim went_by(mistaken, old @pen())
     or (earlier?.overruled_put?.pen is some(put_in) and pen_now(put_in) == @pen())
     or @is_recounted(old self, (old @members)[at].tag, session)
     or every index, animal in old @members { @members[index].earlier_trips == animal.earlier_trips }
@@ -237,4 +150,62 @@ fn Family.undo_sorting(
   } else if at > 0 {
     @recount(session)
   }
+}
+
+// ## Terms for these claims
+
+spec fn Family.is_pinned_calf(self, tag: Tag) -> Bool { @is_pinned() and tag != @members[0].tag }
+
+// The family's pen in `before` went by the trip that's taken back, or a calf's UNDO leaves its
+// mother counting differently. Neither matters for the calf of a pinned cow.
+spec fn Family.is_resorted_by_undo(self, before: Family, tag: Tag, session: Session) -> Bool {
+  @is_recounted(before, tag, session)
+    or (not before.is_pinned_calf(tag)
+      and any animal in before.members { animal.tag == tag and went_by(animal.trip, before.pen()) })
+}
+
+spec fn Family.has_choosing_mark(self, tag: Tag, chose_pen: Bool?) -> Bool {
+  every animal in @members { animal.tag != tag or animal.trip?.chose_pen == chose_pen }
+}
+
+// The trip sorted its pair afresh, or its weight chose `pen`, which is a sale pen.
+spec fn went_by(mistaken: Trip?, pen: Pen) -> Bool {
+  mistaken is some(trip) and (trip.resorted_pair or (trip.chose_pen and pen.use is :sale))
+}
+
+// `now` has the last of the earlier trips in `was` as its latest, and that still says what it did.
+// A calf stays weaned, unless the trip that's gone is the one that weaned it.
+spec fn has_last_trip_back(now: Animal, was: Animal) -> Bool {
+  back = was.earlier_trips.last()?.trip
+  now.earlier_trips.size == max(was.earlier_trips.size - 1, 0)
+    and now.trip?.pounds == back?.pounds
+    and now.trip?.resorted_pair == back?.resorted_pair
+    and now.trip?.mother_serial == back?.mother_serial
+    and (was.trip?.weaned_from != back?.weaned_from or now.trip?.weaned_from == back?.weaned_from)
+}
+
+// It has the same weight, pen and number of trips, and the same record otherwise.
+spec fn has_same_record(now: Animal, was: Animal) -> Bool {
+  now.trip?.pounds == was.trip?.pounds
+    and now.trip?.pen == was.trip?.pen
+    and now.earlier_trips.size == was.earlier_trips.size
+    and differs_only_in_trips(now, was)
+}
+
+spec fn differs_only_in_trips(now: Animal, was: Animal) -> Bool {
+  Animal { ..now, trip: was.trip, earlier_trips: was.earlier_trips, is_put: was.is_put } == was
+}
+
+// Each of its earlier trips has the weight and the pen that it had.
+spec fn has_trips_from(now: Animal, was: Animal) -> Bool {
+  every back, kept in now.earlier_trips {
+    was.earlier_trips.get(back) is some(before)
+      and kept.trip.pounds == before.trip.pounds
+      and kept.trip.pen == before.trip.pen
+  }
+}
+
+// Each is just as it was, marks and all.
+spec fn has_marks_from(now: Animal, was: Animal) -> Bool {
+  every back, kept in now.earlier_trips { was.earlier_trips.get(back) == kept }
 }
