@@ -558,6 +558,7 @@ pub fn State.record_trip(edit self, tag: Tag, pounds: Pounds) -> Family {
 
   session = @open_session()
   var family = @family_of(tag)
+  spec came_with = family
   if family.wean_by_trip(tag, pounds, session) is some(weaned) {
     spec start = self
     spec left = family
@@ -576,11 +577,27 @@ pub fn State.record_trip(edit self, tag: Tag, pounds: Pounds) -> Family {
       every other: Tag { @has_animal(other) == start.has_animal(other) }
     }
 
+    // Only this calf has left its mother, and a weaning goal fits it.
+    prove any calf in came_with.members { calf.tag == tag and session.has_goal_for(calf, pounds) }
+    prove if start.is_keyed() { start.families.row(left.head().tag) == came_with }
+    prove if start.is_keyed() {
+      every mother: Tag {
+        every calf: Tag {
+          if start.nurses(mother, calf) and not @nurses(mother, calf) {
+            calf == tag and mother == left.head().tag
+          }
+        }
+      }
+    }
+
     return weaned
   }
 
   family.record_trip(tag, pounds, session)
+  spec start = self
   @save_family(family)
+
+  prove if start.is_keyed() { @keeps_pairs_of(start) }
   family
 }
 
@@ -669,6 +686,9 @@ fn State.undo_in_family(edit self, tag: Tag, session: Session) -> Family {
   }
 
   prove if family.occupies(family.pen()) { before.occupies(before.pen()) }
+
+  // Only the longer search proves this step. An edit here or to Family.undo_trip's claims loses its
+  // saved proof, so then run `stet prove --thorough`, and commit proofs/found/.
   prove if family.occupies(family.pen()) {
     @is_in_use(family.pen())
       or every other: Pen { not @is_in_use(other) or other.name != family.pen().name }

@@ -8,7 +8,7 @@ pub fn Family.undo_trip(edit self, tag: Tag, session: Session, pen_now: fn(Pen) 
   spec undone = (old @members).first_where(animal => animal.tag == tag)
   spec kept = undone?.earlier_trips.last()
   spec pen_then = kept?.sorting?.pen
-  spec put_pen = kept?.overruled_put.map(put => pen_now(put.pen))
+  spec put_pen = if kept?.overruled_put is some(put) { pen_now(put.pen) } else { none }
 
   spec has_company = (old self).has_company_for(tag)
   spec is_pinned_calf = (old self).is_pinned_calf(tag)
