@@ -1,18 +1,24 @@
 # Cattle chute sorting dialogue
-A TCP server for working day. The operator types what can be read of a tag, and a weight. The server
-identifies the animal, questions an unlikely weight, and names a pen by the day's goals, keeping
-nursing pairs together and held animals out of the sale. It can wean the calves as they come through.
-Closing lists the missing and the weights of the sale groups.
+This is a TCP server for working day, when a ranch runs its cattle one at a time through a chute.
+You type what you can read of a tag, and a weight. The server identifies the animal, questions an
+unlikely weight, and names a pen by the day's goals. It keeps nursing pairs together, keeps held
+animals out of the sale, and can wean the calves as they come through. When you close the day, it
+lists the missing animals and the weights of the sale groups.
+
+## Starting the server
 
     stet build
     tmp/main --listen 127.0.0.1:7000 --data data
 
-Connect with `nc 127.0.0.1 7000`, or any client that sends lines. All connections share one herd, of
-up to 10,000 head, which is saved in the data folder. There's no sign-in, so listen only on a
-network that you trust.
+Then connect from another terminal with `nc 127.0.0.1 7000`, or any client that sends lines. All
+connections share one herd of up to 10,000 head, which is saved in the folder that `--data` names.
+The herd starts empty. There's no sign-in, so anyone who can reach the port may do anything. Listen
+only on a network that you trust. Ctrl-C stops the server.
 
 ## A working day
-You type the lines that are marked with `>`, without the mark.
+Start with an empty herd, and type the lines that are marked with `>`, without the mark. First you
+add the cattle, pair each calf with its mother, and hold any animal that mustn't be sold. Then you
+open the day's *session*, set its goals, run the cattle through, and close it.
 
     > ADD 101 cow 2019-03-02 1250 2026-04-20
     OK added 101
@@ -56,11 +62,47 @@ You type the lines that are marked with `>`, without the mark.
       MISSING 90 bull, born 2021-02-01
     OK 2026-10-15 closed: 4 through, 1 missing, 0 to move
 
-The second of a pair follows the first, except into the sale. If a calf is through and the goals have
-put the pair in a sale pen, the mother's trip sorts them afresh by her new weight, and may call the calf
-back. An `UNDO` of that trip sorts them afresh again.
+A *family* is a cow with her unweaned calves, or an animal by itself. The goals choose a pen for the
+whole family when the first of it comes through, and the others follow. There's one exception. If
+the goals have put a pair in a sale pen and the calf is through, the mother's trip sorts them afresh
+by her new weight.
+
+A hold, a pairing, a `PUT`, an `UNDO`, or a trip of its mother or calf can leave an animal in
+another pen than its family's. The reply then has a `MOVE` line. Move the animal, and say so with
+`MOVED`.
+
+The animals in a sale pen are a *sale group*. When the truck has taken one, `SHIP steers` takes it
+out of the herd.
+
+## Putting an animal in a pen by eye
+`PUT` overrules the goals for an animal that's through, even after `CLOSE`. This goes on from the
+working day above, where the cow turns out to be lame.
+
+    > PUT 101 sick
+      MOVE 601 from north to sick
+    OK 101 is in sick, a KEEP pen
+    > MOVED 601 sick
+    OK 601 is in sick
+    > PUT 517 steers
+    ERR 517 is under a sale hold; RELEASE it first
+
+- The animal stands and belongs in that pen, with no `MOVED`. A pair stays together, so the other
+  has to join it.
+- A name that's in use keeps its use, and any other makes a keep pen.
+- A held family can't be put in a sale pen, nor a cow or a pair in a weaning pen (see below). A calf
+  that the chute weaned can only be put in a weaning pen, which a new name then makes.
+- A `PUT` isn't a trip, so you correct it with another `PUT`, and not with `UNDO`. Whatever else
+  sorts an animal again, such as a second trip, still goes by the goals. An `UNDO` of that trip
+  usually brings your pen back, and NOTES.md says when.
+- A cow that you put in a keep pen is *pinned* there, which means that no calf's trip or `UNDO`
+  changes her pen. A `PUT` in a sale pen, or of only the calf, pins nobody.
 
 ## A weaning day
+This is another ranch's day, so it needs an empty herd again. Stop the server, start it on a new
+folder, and connect as before.
+
+    tmp/main --listen 127.0.0.1:7000 --data data-weaning
+
 A goal with `wean` weans each nursing calf that fits it. Here the steer is heavy enough, but the
 heifer isn't, so she stays on the cow, who is called back from the sale.
 
@@ -107,41 +149,18 @@ heifer isn't, so she stays on the cow, who is called back from the sale.
       WEANED 11 from 10: 500 lb at 214 days
     OK 2026-10-15 closed: 4 through, 0 missing, 0 to move
 
-- A weaning goal's pen is a *weaning pen*, which no other kind of goal can share. Cows and pairs pass
-  over the goal. For any other animal by itself, such as an orphan, it's an ordinary one.
+- A weaning goal's pen is a *weaning pen*, which no other kind of goal can share. Cows and pairs
+  pass over the goal. For any other animal by itself, such as an orphan or a calf that you weaned
+  with `WEAN`, it's an ordinary goal.
 - A nursing calf tries only the weaning goals, as `single`, by its own kind, age, tag, weight and
   holds. If none fits, it goes with its mother.
-- A calf that the chute weaned goes on trying only those, and else goes to `rest-calves`. A `PAIR` of
-  it, or a new session, ends that.
-- A nursing calf is *due*, and is shown as `to wean`, if it isn't through and would fit a weaning goal
-  with `lb=` left aside. For the goals, a mother is `single` if all her calves are due. For holds and
-  `SHIP` they're still a pair. If a calf's trip or `UNDO` changes how she counts, she's sorted afresh,
-  unless you `PUT` her in a keep pen.
-- An `UNDO` of the trip that weaned a calf makes them a pair again, unless `PAIR` would refuse that, or
-  she has been removed or shipped.
-
-## Putting an animal in a pen by eye
-`PUT` overrules the goals for an animal that's through, even after `CLOSE`. Suppose that on the working
-day above, the cow turns out to be lame.
-
-    > PUT 101 sick
-      MOVE 601 from north to sick
-    OK 101 is in sick, a KEEP pen
-    > MOVED 601 sick
-    OK 601 is in sick
-    > PUT 517 steers
-    ERR 517 is under a sale hold; RELEASE it first
-
-- The animal stands and belongs in that pen, with no `MOVED`. A pair stays together, so the other
-  has to join it.
-- A name that's in use keeps its use, and any other makes a keep pen.
-- A held family can't be put in a sale pen, nor a cow or a pair in a weaning pen. A calf that the chute
-  weaned can only be put in a weaning pen, which a new name then makes.
-- It isn't a trip, so another `PUT` takes it back, and `UNDO` doesn't. Whatever else sorts an animal
-  again, such as a second trip, still goes by the goals. An `UNDO` of its trip brings your pen back.
-- A cow that you put in a keep pen is *pinned* there, and no calf's trip or `UNDO` changes her pen. That
-  lasts while she's through, until her own trip or a `PAIR` sorts her again, or a `PUT` gives her family
-  another pen. A `PUT` in a sale pen, or of only the calf, pins nobody.
+- A calf that the chute weaned goes on trying only those goals, and otherwise goes to `rest-calves`.
+  A `PAIR` of it, or a new session, ends that.
+- A nursing calf is *due*, and is shown as `to wean`, if it isn't through and would fit a weaning
+  goal with `lb=` left aside. For the goals, a mother is `single` if all her calves are due. For
+  holds and `SHIP` they're still a pair. If a calf's trip or `UNDO` changes how she counts, she's
+  sorted afresh, unless she's pinned.
+- An `UNDO` of the trip that weaned a calf makes them a pair again, if they still can be one.
 
 ## Commands
 Case doesn't matter, and weights are whole pounds. A *reading* is a tag with `?` for one unreadable
@@ -159,7 +178,7 @@ with `OK`, `PEN`, `ASK` or `ERR`.
 | `CHUTE reading pounds` | Enters the animal in the chute |
 | `PICK tag`, `YES`, `NO` | Answers a question. A new `CHUTE` replaces it |
 | `UNDO tag` | Takes back the animal's latest trip, which was entered by mistake. Any earlier one counts again. If that weight chose a sale pen for its family, the family is sorted again without it |
-| `MOVED tag pen` | Confirms a `MOVE`, which a late hold, a pairing, a trip of its mother or calf, a `PUT` or an `UNDO` can ask for |
+| `MOVED tag pen` | Confirms that you've made a `MOVE` |
 | `PUT tag pen` | Says where you've put an animal that's through, whatever the goals say |
 | `CLOSE`, `REPORT` | Closes the session with a report, or just shows the report |
 | `SHIP pen` | After the close, takes a sale group out of the herd |
@@ -170,130 +189,96 @@ An animal's last 20 trips in a session are kept, and an `UNDO` that needs an old
 The first goal whose conditions all hold names the pen, and any other animal goes to `rest`. The
 conditions are kinds (`steer,bull`), weight (`lb=500..650`), age (`months=120..`), a tag (`tag=Y*`),
 `pair` or `single`, and `wean`. A pair is judged by the mother, and passes over sale goals if either
-is held.
+is held. NOTES.md has the finer rules.
+
+## Looking after the records
+The data folder is the only copy of the herd's records, and a change is on disk before you get its
+reply.
+
+**Leave the folder alone while the server runs.** Don't copy it, move it or write over anything in
+it. If you do, the server may be unable to save, or may go on answering `OK` and then refuse to
+start the next time.
+
+**To back up,** stop the server and copy the whole folder to a new name. Keep the copy on another
+disk or machine.
+
+    cp -a data data-2026-10-15
+
+**To restore,** stop the server, set its folder aside, and copy the backup into its place. You lose
+whatever came after the backup.
+
+    mv data data-set-aside
+    cp -a data-2026-10-15 data
+
+**A missing folder gives an empty herd,** and only the server's log says so. That can happen if you
+mistype `--data`, or a disk isn't mounted. Once you have records, set `DATA_THERE=1`, and the server
+refuses to start without them.
+
+    DATA_THERE=1 tmp/main --listen 127.0.0.1:7000 --data data
+
+**A copy that's cut short loses its latest changes.** If the server had been stopped cleanly, it
+notices, and refuses to start on that copy. Otherwise it may start with the older records. So check
+a restored herd with `FIND *` and `REPORT`.
+
+**An older release refuses newer data,** and leaves it as it is. A newer release opens older data,
+even in the middle of a session. So back up before you upgrade, since going back takes that backup.
 
 ## What's proved
-A *family* is a cow with her unweaned calves, or an animal by itself. The proofs cover what's
-recorded, and take the store's word that it keeps what it's given. They share three gaps, which are
-only tested:
-- Reading a line, and writing the reply.
-- That a refused command's changes are thrown away, and a confirmed one's are kept. The rules below on
-  `ADD`'s weighing and on opening a new session depend on this.
-- An `UNDO` of the trip that weaned a calf. The rules below on which trips and pens an `UNDO` leaves
-  aren't proved for that one unless they say so, and nor is it proved that the two are paired again.
+The compiler proves these rules for every herd and every command, starting from an empty herd.
+They're about what goes into the records, and take it on trust that the store keeps what it's given.
 
-**The chute**
-- A trip's weight outside the likely range is recorded only on a `YES` to a question about that
-  animal, that weight and that range. A likely one for a whole tag isn't questioned. That the question
-  is the one last shown on that connection, and in this session, is only tested.
-- Without `SURE`, `ADD` confirms a weighing only if it's in the likely range for a never-weighed animal
-  of that kind and birth date, on that day. That it takes every such weighing, and any with `SURE`,
-  is only tested.
-- A trip is recorded only for the weight that was entered, and for the animal whose whole tag was
-  typed or picked, or that alone fits the reading. What `?` and `*` fit is proved too.
-- The likely range is never empty. For an animal that last weighed 100 lb or more, it leaves out a
-  loss of a third, and a gain of half within the session or since a weighing at two years or older.
-  For one that was never weighed, it's within 40 to 3,000 lb.
-- The range goes over 2,200 lb, or 3,000 for a bull, only if that's a gain of less than half. From
-  two years old, it starts at 400 lb or more for an animal that was last weighed in its first 180
-  days. The exact figures are only tested.
+**Holds and the sale**
+- A family with a held animal is never given a sale pen, counted in a sale group or shipped. A held
+  animal that stands in a sale pen is always owed a move.
+- Only its own `RELEASE` ends a hold, and only `REMOVE` and `SHIP` take an animal out of the herd.
+- `SHIP` takes only whole families, and the load has the head and the weight of that sale group.
+- `OPEN` doesn't confirm a new session while a move is owed. Nor does it while a sale group is
+  waiting, unless you say `UNSOLD`.
 
-**Pens**
-- The first of a family through gets the pen of the first goal whose conditions hold for the mother,
-  or else `rest`. She's `single` if all her calves are due, and a held family passes over sale goals.
-  Pairing, or a hold that takes a family out of a sale pen, chooses in the same way. That `GOAL` and
-  `DROP` leave the right goals, in the right order, is only tested.
-- An animal in the chute gets its family's pen. If another of the family is already through, that
-  pen doesn't change, and nor does anything about the others. The next rule makes an exception, and
-  weaning, below, makes others to this rule and the one before it.
-- A mother's trip leaves her family in a sale pen only if the goals choose it by that weight, or it's the
-  pen that they had and a `PUT` chose it. That goes by the server's note of what chose the pen (see UNDO).
-  That no longer run of commands sells a pair by another weight is only tested.
-- A family with a held animal is never given a sale pen.
-- An animal is owed a move exactly when it stands in another pen than its family's.
-- A name stands for one pen only. So a held animal that stands in a sale pen is always owed a move,
-  even if that name was a keep pen's when it first went there.
+**Pairs and pens**
+- An animal in the chute gets its family's pen, and is owed a move whenever it stands in any other.
+- Unless its trip weans it, the first of a family through gets the pen of the first goal that suits
+  the family, if any does.
+- A calf stays in its mother's family until it's weaned or they're shipped.
+- The chute weans a calf only on its own trip, and by a weaning goal that fits it. While it counts
+  as weaned by the chute, it never belongs in a pen with a cow.
 
-**UNDO**
-- An entry loses no trip of an animal that has fewer than 20, and an `UNDO` takes away only the latest.
-  What happens at that limit is only tested.
-- If you take an entry straight back, the whole family has the weights that it had, and stands where
-  it stood. If any of it was through, it also belongs where it did. That last part isn't proved for a
-  calf's entry if the mother counts as `single`, or did, or for a mother's that sorts her pair afresh.
-- If another of the family is through, or it has been sorted afresh since the entry, an `UNDO` keeps
-  its pen, with four exceptions. A `PUT`'s pen may come back. The goals choose again if the mistaken
-  weight chose a sale pen, if that trip sorted a pair afresh, or if a calf's `UNDO` changes whether a
-  mother who isn't pinned counts as `single`.
-- An `UNDO` pairs a weaned calf only with the animal that has the tag and the serial number which its
-  mother had at that trip. Each `ADD` gives the next number. That none is ever used twice is only tested.
-- Suppose that a mother's entry chooses the pen, and a calf follows her or is paired with her. If you
-  take her entry back next, they're for sale only if the weight that's left says so, or if a `PUT`'s
-  sale pen comes back.
-- The server keeps notes of which weight or `PUT` chose a pen, which `PUT` a trip overruled, and how a mother
-  counted. That they're still right after a longer run of commands is only tested. So is which pen
-  comes back after a hold or a move, and that a pen that was left empty comes back with the same use.
+**Weights and counts**
+- A trip is recorded only at the weight that you entered, and for the animal that you named or
+  picked, or the only one that fits your reading.
+- An unlikely weight is confirmed only after your `YES` to a question about it, or with `SURE` in an
+  `ADD`.
+- The count behind the report has each animal once, in one pen or among the missing, however many
+  trips it made. A pen's head and weight are those of the animals that belong in it, by their latest
+  trips.
 
-**PUT**
-- After a `PUT` that's confirmed, the animal stands in the pen of that name, and its family belongs
-  there. No `PUT` changes a weight, who is through or who is in a family.
-- A name that's in use keeps its use, and any other makes a keep pen.
-- A `PUT` is refused if the animal isn't through, or if a hold or the rule on weaning pens bars its
-  family. That it's refused for nothing else is only tested.
-- If an `UNDO` of the animal comes straight after the `PUT` and leaves it a trip, it stays in that pen.
-  That isn't so if the `UNDO` pairs a weaned calf again, since the pair then goes by the mother.
-- A `PUT` of a cow in a keep pen pins her. She stays pinned in that pen through any trip or `UNDO` of a
-  calf, even one that weans it or pairs it with her again, and through any hold, move or `WEAN`.
-- If the animal's own trip overrules a `PUT`, and you take it straight back, your pen comes back, with
-  the gaps listed under UNDO. After other commands it may not, and NOTES.md says when. A pin comes back
-  with its pen, and a pairing by `UNDO` doesn't forget it.
+**Corrections**
+- After a `PUT` is confirmed, the animal stands in that pen and its family belongs there. No `PUT`
+  changes a weight.
+- A `PUT` of a cow in a keep pen pins her, and no calf's trip or `UNDO` changes a pinned cow's pen.
+- An `UNDO` takes away only the animal's latest trip. That's only tested for the trip that weaned a
+  calf.
 
-**Weaning**
-- The chute takes a calf from its mother only if a weaning goal fits the calf at the weight that was
-  typed, and its own trip at that weight is then on record. The weaning goals are tried on every trip
-  of a nursing calf, and the first that fits names its pen.
-- A mother is a cow, and stays one. No cow belongs in a weaning pen, and a calf that the chute weaned
-  always does, so the two never belong behind one gate. No trip, hold, move or `PUT` ends that weaning.
-  That only the right `UNDO` does is only tested.
-- When the chute weans her calf, a mother keeps her pen unless that changes whether she counts as
-  `single`. Then the goals choose, unless she's pinned. So they do if she was sorted as `single` and a calf
-  comes through unweaned. Both go by the server's note of how she counted (see UNDO).
-
-**The herd**
-- No calf is paired with a mother who wasn't 12 whole months old at its birth, though saved pairs stay.
-- Only `REMOVE` and `SHIP` take an animal out of the herd. A hold ends only with its own `RELEASE`, so
-  a held animal never leaves. A calf stays with its mother until it's weaned or they're shipped.
-- `OPEN` confirms a new session only if no move is owed. Each animal's latest weight then becomes its
-  last weighing, and its trips are forgotten, but nothing else about it changes.
-- While a sale group has an animal in it, `OPEN` confirms a new session only with `UNSOLD`. Neither
-  that nor resuming is refused for a sale group. That a refusal names the report's first group is only
-  tested.
-- A command or an entry is confirmed only after the store has answered that it has finished saving.
-
-**The report and the truck**
-- The tally behind the report has each animal exactly once, in its family's pen or among the
-  missing, however many trips it made. No held animal is in a sale group.
-- The head and the weight that go into a pen's line are those of the animals that belong in it, by
-  their latest trips. That every line is written, and the averages, are only tested.
-- A family is shipped only whole, from that pen, and with no hold. The animals that leave have the head
-  and the weight of that sale group, and every other family stays as it was. The totals in `SHIP`'s
-  reply are only tested, and so is its refusal while an animal still has to be moved out of the pen.
+**Saving**
+- A change is confirmed only after the store has answered that it's saved.
 
 ## What's checked as it runs
-Nothing is saved if a change would put a tag in two families, or take a held animal out of the herd.
-The first of those isn't proved, and counting each animal once rests on it.
-
-The proofs about the herd and about pens' names go from one change to the next, starting with an
-empty herd. Nothing checks a data folder's pen names when it's opened. So those about names don't
-cover a session that an earlier release saved with its own `rest-calves` (see NOTES.md).
+No change is saved that would put a tag in two families. Counting each animal once rests on that
+check.
 
 ## What's only tested
-That's all the rest: parsing, the wording of replies and the `MOVE` lines in them, most refusals, the
-order of candidates, several operators at once, and that what was confirmed survives a crash or a
-power failure.
+- Reading your line and writing the reply are only tested. That includes the `MOVE` lines, the
+  averages, the order of candidates and most refusals.
+- So is that a refused command changes nothing, that several operators can work at once, and that
+  what was confirmed survives a crash or a power failure.
+- So are the exact ranges of likely weights, that a `YES` answers the question last shown on your
+  connection, and that `GOAL` and `DROP` leave the right goals.
+- Some rules are proved for one command or a few in a row, and only tested over a whole day. Those
+  say that a pair is sold only by its mother's latest weight unless a `PUT` chose the pen, which pen
+  an `UNDO` leaves, and that an `UNDO` pairs a calf only with its own mother.
+- That older records mean what they did is only tested. The proofs about pens don't cover a session
+  from before there were weaning pens, if it has its own pen called `rest-calves`.
 
-In the generated working days of src/talk.tests, a crew enters whole and partial tags, changes the
-goals, overrules them, leaves moves owed, ships and opens new sessions. It keeps its own account of five
-animals, which the report has to agree with after every step. src/undo_model.tests compares generated
-runs of entries, `PUT`s, `UNDO`s and weaning goals with a plain model, for a cow and her twins.
-src/harms.tests knows none of the rules. It draws days and looks for a pair that's sold on the wrong
-weight, a pinned cow that's moved, or a calf that's paired with a stranger.
+The tests play this page's dialogues, generated working days, and a herd of 10,000 head.
+`stet prove --list-claims` lists all that's proved, including the finer points that this page leaves
+out.
