@@ -148,6 +148,24 @@ fn State.reunite(edit self, calf: Tag, mother: Tag, session: Session) -> Family 
 
 // Returns the mother's family and the calf's.
 fn State.families_to_pair(self, calf: Tag, mother: Tag) -> (Family, Family) {
+  claim if succeeds {
+    (hers, single) = result
+    hers.head().tag == mother
+      and not hers.has(calf)
+      and single.head().tag == calf
+      and single.members.size == 1
+  }
+
+  claim if succeeds and @is_keyed() {
+    @families.row(mother) == result.0 and @families.row(calf) == result.1
+  }
+
+  claim if succeeds {
+    every pen: Pen {
+      if result.0.occupies(pen) or result.1.occupies(pen) { @is_in_use(pen) }
+    }
+  }
+
   hers = @family_of(mother)
   if hers.head().tag != mother { fail Refusal.unweaned(mother) }
 
@@ -609,7 +627,7 @@ pub fn State.undo_trip(edit self, tag: Tag) -> Family {
   claim @session == old @session
 
   // It pairs a calf only with the animal whose tag and serial number that trip noted.
-  claim before State.reunite(_, calf, mother, _) {
+  claim before State.families_to_pair(_, calf, mother) {
     calf == tag
       and (old self).family_of(tag).member(tag) returns animal
       and animal.trip is some(trip)

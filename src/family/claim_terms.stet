@@ -29,11 +29,32 @@ pub spec fn Family.splits_into(self, one: Family, other: Family) -> Bool {
   }
 }
 
-// It has the same head as `before`, just its animals and the calf, and the calf's holds.
+// It has the same head as `before`, just its animals and the calf, and all of their holds.
 spec fn Family.has_taken_in(self, before: Family, calf: Animal) -> Bool {
   @members[0].tag == before.members[0].tag
     and (every tag: Tag { @has(tag) == (before.has(tag) or tag == calf.tag) })
     and (every reason in calf.holds { @has_hold(calf.tag, reason) })
+    and every tag: Tag {
+      every reason: Label {
+        if before.has_hold(tag, reason) { @has_hold(tag, reason) }
+      }
+    }
+}
+
+// It has one more animal than `before`, which is the calf, with its holds and its trip.
+spec fn Family.has_as_last_calf(self, before: Family, calf: Animal) -> Bool {
+  @members.size == before.members.size + 1
+    and @members.last() is some(added)
+    and added.tag == calf.tag
+    and added.holds == calf.holds
+    and added.trip?.pounds == calf.trip?.pounds
+    and added.trip?.pen == calf.trip?.pen
+}
+
+spec fn Family.can_nurse(self, calf: Animal) -> Bool {
+  @head().kind is :cow | :heifer
+    and @head().born.months_until(calf.born) >= 12
+    and @calves().size < 8
 }
 
 // ## Pens

@@ -35,21 +35,9 @@ pub fn Family.adopt(edit self, take calf: Animal, session: Session?) {
   proved require not @has(calf.tag)
 
   claim if fails { self == old self }
-  claim succeeds
-    == ((old self).head().kind is :cow | :heifer
-      and (old self).head().born.months_until((old calf).born) >= 12
-      and (old self).calves().size < 8)
+  claim succeeds == (old self).can_nurse(old calf)
 
-  // The calf brings its holds and its trip, and the goals choose the pen of the whole family.
-  claim if succeeds {
-    @members.size == (old @members).size + 1
-      and @members.last() is some(added)
-      and added.tag == (old calf).tag
-      and added.holds == (old calf).holds
-      and added.trip?.pounds == (old calf).trip?.pounds
-      and added.trip?.pen == (old calf).trip?.pen
-  }
-
+  // The goals choose the pen of the whole family.
   claim if succeeds and session is some(day) { @pen() == chosen_pen(@members, day) }
 
   claim if succeeds and session is none { @pen() == rest }
@@ -62,7 +50,9 @@ pub fn Family.adopt(edit self, take calf: Animal, session: Session?) {
     }
   }
 
-  claim if succeeds { @has_taken_in(old self, old calf) }
+  claim if succeeds {
+    @has_taken_in(old self, old calf) and @has_as_last_calf(old self, old calf)
+  }
 
   // The others keep their places.
   claim every at, animal in old @members { @members[at].tag == animal.tag }
@@ -78,7 +68,10 @@ pub fn Family.reunite(edit self, take calf: Animal, calf_pen: Pen, session: Sess
   proved require not @has(calf.tag)
 
   claim if fails { self == old self }
-  claim if succeeds { @has_taken_in(old self, old calf) }
+  claim succeeds == (old self).can_nurse(old calf)
+  claim if succeeds {
+    @has_taken_in(old self, old calf) and @has_as_last_calf(old self, old calf)
+  }
 
   // An UNDO of the mother's own trip can still bring back a pin that it overruled.
   claim keeps_overruled_pin(@members[0], (old @members)[0])
