@@ -79,6 +79,7 @@ pub fn run(edit state: State, command: Command, now: Moment) -> Text {
   }
 
   claim if (old state).is_keyed() { state.keeps_held_animals_of(old state) } by {
+    // This follows from the claim above, since an animal that has a hold is in the herd.
     holds_keep_their_animals(old state, state)
   }
 
