@@ -196,7 +196,13 @@ fn record_and_reply(edit state: State, tag: Tag, pounds: Pounds, session: Sessio
   family = state.record_trip(tag, pounds)
 
   // A calf that has just been weaned has no move of its own, but the family that it left may.
-  moves = wording.moves(state.family_of(came_with.head().tag))
+  head = came_with.head().tag
+  moves = if family.head().tag == head {
+    wording.moves(family)
+  } else {
+    wording.moves(state.family_of(head))
+  }
+
   wording.reply(moves, pen_line(came_with.member(tag), pounds, family, session))
 }
 
